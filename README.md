@@ -1,0 +1,2 @@
+# Robotic weight comparator
+A simulated robot and precision balance for calibrating weights, served over TCP.

@@ -1,0 +1,92 @@
+// These tests run the real main on a simulated network and clock, so a wait takes no time and a
+// race can be repeated.
+import tasks
+import server/scenarios { checkpoint, send_sigterm, write_bytes }
+
+fn with_server(scenario: fn()) {
+  scenarios.run(main, settings: ["--listen", "127.0.0.1:8090"], scenario)
+}
+
+// Sends a line on the named connection, which stays open, and returns the reply.
+fn ask_on(connection: Str, line: Str) -> Text {
+  write_bytes(connection, "{line}\n", 1h).bytes().utf8_lossy().trim_suffix("\n")
+}
+
+fn ask(line: Str) -> Text { ask_on("lab", line) }
+
+// ## The rack
+
+test "the rack lists its weights by position, to any client" with scenarios {
+  with_server(() => {
+    expect ask("RACK") == "OK 0"
+    expect ask("PLACE 64 A 500mg 0.0625cm3") == "OK"
+    expect ask("PLACE 1 K 1kg 46.5cm3 certified=1000.000042g") == "OK"
+    expect ask_on("other", "RACK") == """
+      OK 2
+      WEIGHT 1 K 1000g 46.5cm3 certified=1000.000042g
+      WEIGHT 64 A 0.5g 0.0625cm3
+      """
+  })
+}
+
+test "a position and a name are each used once" with scenarios {
+  with_server(() => {
+    expect ask("PLACE 1 A 1g 0.125cm3") == "OK"
+    expect ask("PLACE 1 B 1g 0.125cm3") == "ERR position_taken"
+    expect ask("PLACE 2 A 1g 0.125cm3") == "ERR name_taken"
+    expect ask("RACK") == "OK 1\nWEIGHT 1 A 1g 0.125cm3"
+  })
+}
+
+test "of clients that want one position at once, one gets it" with scenarios {
+  with_server(() => {
+    replies = simulate(
+      only: [],
+      () => tasks.map_index(3, i => ask_on("client-{i}", "PLACE 1 W{i} 1g 0.125cm3")),
+    )
+    expect replies.sorted() == ["ERR position_taken", "ERR position_taken", "OK"]
+  })
+}
+
+// ## Connections
+
+test "a bad argument is refused, and the connection stays open" with scenarios {
+  with_server(() => {
+    lines = [
+      "RACK 1",
+      "PLACE 1 A 1g",
+      "PLACE 0 A 1g 1cm3",
+      "PLACE 65 A 1g 1cm3",
+      "PLACE 1 A+B 1g 1cm3",
+      "PLACE 1 A 1 1cm3",
+      "PLACE 1 A 1g 1",
+      "PLACE 1 A 1g 1cm3 certified=1g certified=2g",
+    ]
+    for line in lines {
+      reply = write_bytes("lab", "{line}\n", 1s)
+      expect reply.bytes().starts_with("ERR bad_argument expected ") and not reply.is_closed()
+    }
+
+    expect ask("\r\nRACK\r") == "OK 0"
+  })
+}
+
+test "a line that isn't a command, or is too long, closes the connection" with scenarios {
+  with_server(() => {
+    unknown = write_bytes("a", "HELLO\nRACK\n", 1s)
+    expect unknown.bytes() == "ERR bad_command\n" and unknown.is_closed()
+
+    long = write_bytes("b", "RACK{" ".repeat(64 << 10)}\n", 1s)
+    expect long.bytes() == "ERR too_long\n" and long.is_closed()
+  })
+}
+
+test "a shutdown doesn't wait for an idle client" with scenarios {
+  with_server(() => {
+    expect ask("RACK") == "OK 0"
+    since = checkpoint()
+    send_sigterm()
+    expect since.exit_codes() == [0]
+    expect checkpoint().at - since.at < 1000
+  })
+}

@@ -1,0 +1,45 @@
+// The rack, and what the laboratory has said about the weights in it.
+import ./refusal { Refusal }
+import ./units { Mass, Volume }
+
+pub const position_count = 64
+pub const max_name_size = 32
+
+pub type Position = Int where 1 <= it <= position_count
+pub type Name = Text where 1 <= it.size <= max_name_size and it.bytes.all(is_name_byte)
+
+fn is_name_byte(byte: u8) -> Bool {
+  byte.is_letter() or byte.is_digit() or byte is '_' | '-' | '.'
+}
+
+pub data Weight {
+  name: Name,
+  position: Position,
+  nominal: Mass,
+  volume: Volume,
+  certified: Mass? = none,  // The known mass of a standard. Any other weight is an unknown.
+}
+
+pub type Rack { pub readonly weights: Map<Position, Frozen<Weight>> = Map() }
+  // Every weight is at its own position.
+  claim every position, weight in @weights { weight.position == position }
+
+pub fn Rack.new() -> Rack { Rack {} }
+
+pub fn Rack.find(self, name: Str) -> Frozen<Weight>? {
+  for _, weight in @weights {
+    if weight.name == name { return weight }
+  }
+
+  none
+}
+
+pub fn Rack.place(edit self, take weight: Weight) {
+  // A new weight never displaces another.
+  claim every position, other in old @weights { @weights.get(position) == other }
+
+  position = weight.position
+  if @weights.has(position) { fail Refusal.position_taken }
+  if @find(weight.name) is not none { fail Refusal.name_taken }
+  @weights[position] = Frozen.of(weight)
+}

@@ -1,0 +1,40 @@
+// Masses and volumes, which are whole numbers inside the program, and how they're written.
+
+pub const microgram = 1_000
+pub const milligram = 1_000 * microgram
+pub const gram = 1_000 * milligram
+pub const kilogram = 1_000 * gram
+
+pub const cubic_centimeter = 1_000_000_000
+
+// A mass in nanograms.
+pub type Mass = Int where 1 <= it <= 1_000 * kilogram
+
+// A volume in billionths of a cubic centimeter.
+pub type Volume = Int where 1 <= it <= 1_000_000 * cubic_centimeter
+
+// Each of these has as many places as make its last digit one of the units above.
+type Kilograms = Decimal(12)
+type Grams = Decimal(9)
+type Milligrams = Decimal(6)
+pub type Micrograms = Decimal(3)
+type CubicCentimeters = Decimal(9)
+
+// Reads a mass such as "1kg" or "0.25mg". Part of a nanogram is refused, and never rounded.
+pub fn parse_mass(text: Str) -> Mass? {
+  if text.strip_suffix("kg") is some(number) { return Mass.of(try Kilograms.read(number)?.units) }
+  if text.strip_suffix("mg") is some(number) { return Mass.of(try Milligrams.read(number)?.units) }
+  if text.strip_suffix("ug") is some(number) { return Mass.of(try Micrograms.read(number)?.units) }
+  Mass.of(try Grams.read(try text.strip_suffix("g"))?.units)
+}
+
+// Reads a volume such as "125.3cm3".
+pub fn parse_volume(text: Str) -> Volume? {
+  Volume.of(try CubicCentimeters.read(try text.strip_suffix("cm3"))?.units)
+}
+
+pub fn mass_text(mass: Mass) -> Text { "{Grams.units(mass).text().without_trailing_zeros()}g" }
+
+pub fn volume_text(volume: Volume) -> Text {
+  "{CubicCentimeters.units(volume).text().without_trailing_zeros()}cm3"
+}
