@@ -1,0 +1,114 @@
+// Solves a system of linear equations that has more equations than unknowns, by least squares.
+//
+// All the arithmetic is exact, in integers of any size. So whether an unknown is determined never
+// depends on a tolerance, and a chain from milligrams to kilograms loses nothing to rounding.
+import big { Integer }
+
+// One equation's coefficient for each unknown.
+pub type Row = List<Int>
+
+// The unknowns that the equations leave open, by index.
+pub data Undetermined { unknowns: List<Int> }
+
+// Equations that determine every unknown. The inverse of their normal matrix is `adjugate` divided
+// by `determinant`, which is positive.
+pub type System { rows: List<Row>, adjugate: List<List<Integer>>, determinant: Integer }
+
+pub fn System.new(take rows: List<Row>, unknown_count: Size) -> System fails Undetermined {
+  require rows.all(row => row.size == unknown_count)
+
+  // This is Gauss-Jordan elimination without fractions (Bareiss's method), on the normal matrix
+  // with an identity matrix to its right.
+  var matrix = List.filled_by(unknown_count, i => augmented_normal_row(rows, unknown_count, i))
+  var determinant = Integer.from_int(1), free = List<Int>()
+  for k in 0..unknown_count {
+    // In a normal matrix, a pivot of zero has only zeros below it, so swapping rows wouldn't help.
+    pivot_row = matrix[k]
+    if pivot_row[k].is_zero() {
+      free.push(k)
+      continue
+    }
+
+    for i, edit row in matrix {
+      if i == k { continue }
+      factor = row[k]
+      for j, edit cell in row {
+        cell = divide_exactly(cell.mul(pivot_row[k]).sub(factor.mul(pivot_row[j])), determinant)
+      }
+    }
+
+    determinant = pivot_row[k]
+  }
+
+  if not free.is_empty() {
+    // An unknown that depends on a free one is open too.
+    unknowns = List
+      .filled_by(unknown_count, i => i)
+      .filter(i => free.any(k => i == k or not matrix[i][k].is_zero()))
+    fail Undetermined { unknowns }
+  }
+
+  System { rows, adjugate: matrix.map(row => copy row[unknown_count..]), determinant }
+}
+
+fn augmented_normal_row(rows: [Row], unknown_count: Size, i: Int) -> List<Integer> {
+  normal = List.filled_by(unknown_count, j => Integer.from_int(rows.sum(row => row[i] * row[j])))
+  identity = List.filled_by(unknown_count, j => Integer.from_int(if i == j { 1 } else { 0 }))
+  normal + identity
+}
+
+// Returns the unknowns that best fit the equations' measured values, to the nearest integer.
+pub fn System.solve(self, values: [Int]) -> List<Integer> {
+  @scaled_solution(values).map(scaled => divide_rounded(scaled, @determinant))
+}
+
+// Returns how far each value is above what the best fit gives for it, to the nearest integer.
+pub fn System.residuals(self, values: [Int]) -> List<Integer> {
+  @scaled_residuals(values).map(scaled => divide_rounded(scaled, @determinant))
+}
+
+// Returns each unknown's standard deviation, rounded down, if each value has the given variance.
+pub fn System.standard_deviations(self, variance: Size) -> List<Integer> {
+  List.filled_by(@adjugate.size, i => {
+    divide_rounded(@adjugate[i][i].mul_int(variance), @determinant).magnitude.sqrt().to_integer()
+  })
+}
+
+// ## Exact results, which are multiplied by the determinant to keep them whole
+
+fn System.scaled_solution(self, values: [Int]) -> List<Integer> {
+  require values.size == @rows.size
+
+  measured = values.map(value => Integer.from_int(value))
+  totals = List.filled_by(@adjugate.size, j => dot(@rows.map(row => row[j]), measured))
+  @adjugate.map(inverse_row => {
+    var sum = Integer.from_int(0)
+    for j, total in totals { sum = sum.add(inverse_row[j].mul(total)) }
+
+    sum
+  })
+}
+
+fn System.scaled_residuals(self, values: [Int]) -> List<Integer> {
+  solution = @scaled_solution(values)
+  List.filled_by(@rows.size, i => @determinant.mul_int(values[i]).sub(dot(@rows[i], solution)))
+}
+
+fn dot(coefficients: [Int], numbers: [Integer]) -> Integer {
+  var sum = Integer.from_int(0)
+  for i, coefficient in coefficients {
+    if coefficient != 0 { sum = sum.add(numbers[i].mul_int(coefficient)) }
+  }
+
+  sum
+}
+
+fn divide_exactly(dividend: Integer, determinant: Integer) -> Integer {
+  division = dividend.div_rem_truncated(determinant) else panic("a determinant is positive")
+  if not division.remainder.is_zero() { panic("Bareiss's divisions leave no remainder") }
+  division.quotient
+}
+
+fn divide_rounded(dividend: Integer, determinant: Integer) -> Integer {
+  dividend.div_rounded(determinant, :half_even) else panic("a determinant is positive")
+}

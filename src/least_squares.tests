@@ -1,0 +1,83 @@
+type Coefficient = Int where -1 <= it <= 1
+type Value = Int where -1_000_000 <= it <= 1_000_000
+
+fn ints(numbers: [Integer]) -> List<Int> {
+  numbers.map(number => number.to_int() else panic("the test's numbers are small"))
+}
+
+fn rows_of(arrays: [[Coefficient; 4]]) -> List<Row> {
+  arrays.map(array => List.filled_by(4, j => Int(array[j])))
+}
+
+fn product(row: [Int], unknowns: [Int]) -> Int {
+  List.filled_by(row.size, j => row[j] * unknowns[j]).sum()
+}
+
+// The plain meaning of "undetermined": some change to the unknowns moves this one, and no equation
+// notices. With four unknowns, such a change can be made of 3 by 3 minors, which are at most 4.
+fn open_by_search(rows: [Row]) -> List<Int> {
+  var found = Set<Int>()
+  for code in 0..9 * 9 * 9 * 9 {
+    change = [code % 9 - 4, code / 9 % 9 - 4, code / 81 % 9 - 4, code / 729 - 4]
+    if rows.any(row => product(row, change) != 0) { continue }
+    for j, amount in change {
+      if amount != 0 { found.add(j) }
+    }
+  }
+
+  found.keys().sorted()
+}
+
+test "a loop of three measurements shares out its error" {
+  system = System([[1, 0], [0, 1], [1, -1]], 2)
+  expect ints(system.solve([100, 40, 90])) == [110, 30]
+  expect ints(system.residuals([100, 40, 90])) == [-10, 10, 10]
+  expect ints(system.standard_deviations(600)) == [20, 20]
+}
+
+test "with no unknowns, each value is its own residual" {
+  system = System([[], []], 0)
+  expect system.solve([5, -7]).is_empty()
+  expect ints(system.residuals([5, -7])) == [5, -7]
+}
+
+test "only the unknowns that are left open are named" {
+  expect System([[1, 0, 0], [1, -1, -1], [-1, 1, 1]], 3) fails Undetermined { unknowns: [1, 2] }
+  expect System([], 1) fails Undetermined { unknowns: [0] }
+}
+
+test "the open unknowns are those that a search finds" (arrays: [[Coefficient; 4]]) {
+  rows = rows_of(arrays.first_items(6))
+  var found = List<Int>()
+  _ = System(rows, 4) catch e { found = e.unknowns }
+  expect found == open_by_search(rows)
+}
+
+test "values without error give back the unknowns" (arrays: [[Coefficient; 4]], truth: [Value; 4]) {
+  rows = rows_of(arrays)
+  unknowns = List.filled_by(4, j => Int(truth[j]))
+  system = System(rows, 4) catch _ { return }
+  expect ints(system.solve(rows.map(row => product(row, unknowns)))) == unknowns
+}
+
+// That's what makes the sum of their squares the least.
+test "the residuals are at right angles to every column" (equations: [([Coefficient; 4], Value)]) {
+  rows = rows_of(equations.map(equation => equation.0))
+  system = System(rows, 4) catch _ { return }
+  residuals = system.scaled_residuals(equations.map(equation => Int(equation.1)))
+  for j in 0..4 { expect dot(rows.map(row => row[j]), residuals).is_zero() }
+}
+
+test "a chain that doubles 63 times is solved exactly" {
+  // Each unknown is the sum of all those before it.
+  rows = List.filled_by(65, i => List.filled_by(65, j => if j > i {
+    0
+  } else if j == i {
+    1
+  } else {
+    -1
+  }))
+
+  values = List.filled_by(65, i => if i == 0 { 1 } else { 0 })
+  expect System(rows, 65).solve(values)[64].decimal() == "9223372036854775808"
+}
