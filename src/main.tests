@@ -2,6 +2,7 @@
 // race can be repeated.
 import tasks
 import server/scenarios { checkpoint, send_sigterm, write_bytes }
+import ./fixtures { subdivision }
 
 fn with_server(scenario: fn()) {
   scenarios.run(main, settings: ["--listen", "127.0.0.1:8090"], scenario)
@@ -48,6 +49,31 @@ test "of clients that want one position at once, one gets it" with scenarios {
   })
 }
 
+// ## Plans
+
+// Fills the rack with a platinum standard and five steel unknowns.
+fn place_kilogram_set() {
+  expect ask("PLACE 1 K 1kg 46cm3 certified=1000.000042g") == "OK"
+  expect ask("PLACE 2 A 500g 62.5cm3") == "OK"
+  expect ask("PLACE 3 B 200g 25cm3") == "OK"
+  expect ask("PLACE 4 C 200g 25cm3") == "OK"
+  expect ask("PLACE 5 D 100g 12.5cm3") == "OK"
+  expect ask("PLACE 6 E 100g 12.5cm3") == "OK"
+}
+
+test "CHECK says whether a plan would be accepted, and why not" with scenarios {
+  with_server(() => {
+    place_kilogram_set()
+    expect ask("CHECK {subdivision}") == "OK comparisons=10 unknowns=5"
+    expect ask("CHECK D:E K:A+B+C") == "ERR nominal_mismatch 2 1000g 900g"
+    expect ask("CHECK K:A+B+C+D A:B+C+D") == "ERR undetermined B C D"
+    expect ask("CHECK K:X") == "ERR no_such_weight X"
+    expect ask("CHECK K:A+A") == "ERR used_twice A"
+    expect ask("CHECK{" K:K".repeat(256)}") == "OK comparisons=256 unknowns=0"
+    expect ask("CHECK{" K:K".repeat(257)}") == "ERR bad_argument expected 1 to 256 comparisons"
+  })
+}
+
 // ## Connections
 
 test "a bad argument is refused, and the connection stays open" with scenarios {
@@ -61,6 +87,11 @@ test "a bad argument is refused, and the connection stays open" with scenarios {
       "PLACE 1 A 1 1cm3",
       "PLACE 1 A 1g 1",
       "PLACE 1 A 1g 1cm3 certified=1g certified=2g",
+      "CHECK",
+      "CHECK A",
+      "CHECK A:",
+      "CHECK A:B:C",
+      "CHECK A+:B",
     ]
     for line in lines {
       reply = write_bytes("lab", "{line}\n", 1s)

@@ -1,9 +1,10 @@
 // Parses a line into a command. Every number's range is checked here.
+import ./plan { Request }
 import ./rack { Name, Position, Weight }
 import ./refusal { Refusal }
 import ./units { Mass }
 
-pub type Command = place(Weight) | rack
+pub type Command = place(Weight) | rack | check(List<Request>)
 
 // Returns none if the line doesn't begin with a command's name, and fails if the rest is wrong.
 pub fn parse(line: Str) -> Command? fails Refusal {
@@ -13,6 +14,7 @@ pub fn parse(line: Str) -> Command? fails Refusal {
   match verb {
     "PLACE" => parse_place(arguments)
     "RACK" => without_arguments(:rack, arguments)
+    "CHECK" => :check(parse_comparisons(arguments))
     else => none
   }
 }
@@ -43,6 +45,19 @@ fn parse_place(arguments: [Str]) -> Command {
 
   :place(weight)
 }
+
+fn parse_comparisons(arguments: [Str]) -> List<Request> {
+  if not (1 <= arguments.size <= plan.max_comparisons) {
+    fail expected("1 to {plan.max_comparisons} comparisons")
+  }
+
+  arguments.map(argument => {
+    (a, some(b)) = argument.cut(':') else fail expected("a comparison such as K:A+B+C")
+    Request { a: parse_load(a), b: parse_load(b) }
+  })
+}
+
+fn parse_load(text: Str) -> List<Name> { text.split('+').map(name => parse_name(name)) }
 
 fn parse_position(text: Str) -> Position {
   if text.to_int() is some(number) and Position.of(number) is some(position) { return position }

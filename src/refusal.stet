@@ -1,6 +1,14 @@
 // The reasons that a command can be refused. A refused command changes nothing.
+import ./units { mass_text }
 
-pub type Refusal = bad_argument(expected: Text) | position_taken | name_taken
+pub type Refusal =
+  | bad_argument(expected: Text)
+  | position_taken
+  | name_taken
+  | no_such_weight(name: Text)
+  | used_twice(name: Text)
+  | nominal_mismatch(number: Int, a: Int, b: Int)
+  | undetermined(names: List<Text>)
 
 // Returns what follows ERR in the reply: one word for a program to match, and then any details.
 pub fn Refusal.explain(self) -> Text {
@@ -8,5 +16,9 @@ pub fn Refusal.explain(self) -> Text {
     :bad_argument(expected) => "bad_argument expected {expected}"
     :position_taken => "position_taken"
     :name_taken => "name_taken"
+    :no_such_weight(name) => "no_such_weight {name}"
+    :used_twice(name) => "used_twice {name}"
+    :nominal_mismatch(number, a, b) => "nominal_mismatch {number} {mass_text(a)} {mass_text(b)}"
+    :undetermined(names) => "undetermined {names.join(" ")}"
   }
 }

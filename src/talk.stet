@@ -1,9 +1,11 @@
 // Handles one connection: it reads each line, carries out the command, and sends the reply.
+import cores
 import net
 import shared_state
 import tasks
 import server/listener
 import ./lab { Shared }
+import ./plan { Plan, Request }
 import ./protocol { Command }
 import ./refusal { Refusal }
 import ./replies
@@ -42,7 +44,17 @@ fn carry_out(command: Command) -> Text {
       "OK"
     }
     :rack => shared_state.read(Shared, lab => replies.rack_listing(lab.rack))
+    :check(requests) => {
+      plan = make_plan(requests)
+      "OK comparisons={plan.comparisons.size} unknowns={plan.unknowns.size}"
+    }
   }
+}
+
+// A large plan takes a while to check, so that's done off this core, with a copy of the rack.
+fn make_plan(requests: [Request]) -> Frozen<Plan> {
+  rack = shared_state.read(Shared, lab => lab.rack)
+  cores.compute(() => Frozen.of(Plan(rack, requests))) else fail listener.EndReason.full
 }
 
 // The listener calls this whenever a connection ends, unless handle_connection returned normally.

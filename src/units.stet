@@ -33,7 +33,7 @@ pub fn parse_volume(text: Str) -> Volume? {
   Volume.of(try CubicCentimeters.read(try text.strip_suffix("cm3"))?.units)
 }
 
-pub fn mass_text(mass: Mass) -> Text { "{Grams.units(mass).text().without_trailing_zeros()}g" }
+pub fn mass_text(mass: Int) -> Text { "{Grams.units(mass).text().without_trailing_zeros()}g" }
 
 pub fn volume_text(volume: Volume) -> Text {
   "{CubicCentimeters.units(volume).text().without_trailing_zeros()}cm3"

@@ -1,0 +1,38 @@
+// A set of weights and a plan that several modules' tests share.
+import ./plan { Plan, Request }
+import ./rack { Name, Position, Rack, Weight }
+import ./units { Mass, Volume, cubic_centimeter, gram, microgram }
+
+// A platinum standard K, which is 42 micrograms heavy, and five steel unknowns.
+pub fn kilogram_set() -> Rack {
+  var rack = Rack()
+  rack.place(Weight {
+    ..steel(1, "K", 1000),
+    volume: 46 * cubic_centimeter,
+    certified: 1000 * gram + 42 * microgram,
+  })
+
+  rack.place(steel(2, "A", 500))
+  rack.place(steel(3, "B", 200))
+  rack.place(steel(4, "C", 200))
+  rack.place(steel(5, "D", 100))
+  rack.place(steel(6, "E", 100))
+  rack
+}
+
+fn steel(position: Position, name: Str, grams: Int) -> Weight {
+  Weight { name: Name(name), position, nominal: grams * gram, volume: grams * cubic_centimeter / 8 }
+}
+
+// The usual way to carry a kilogram down to 100 g.
+pub const subdivision = "K:A+B+C+D K:A+B+C+E A:B+C+D A:B+C+E B:C B+D:C+E B+E:C+D B:D+E C:D+E D:E"
+
+// Makes a plan from comparisons that are written as in the protocol.
+pub fn plan_of(rack: Rack, text: Str) -> Plan {
+  Plan(rack, text.words().map(word => {
+    (a, b) = word.cut(':')
+    Request { a: names(a), b: names(b else panic("a comparison has a colon")) }
+  }))
+}
+
+fn names(load: Str) -> List<Name> { load.split('+').map(name => Name(name)) }
