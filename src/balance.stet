@@ -1,0 +1,75 @@
+// The simulated balance. It alone knows the weights' true masses, so nothing else can learn them
+// except by weighing.
+import random
+import ./air { Air }
+import ./rack { Position, Weight }
+import ./units { Mass, gram, microgram, milligram }
+
+// How far a load can be from the one that the balance was zeroed on.
+const range = 1 * gram
+
+// A load starts the pan swinging by some amount up to this, which then dies away.
+const max_swing = 10 * milligram
+const swing_decay_seconds = 2.0
+
+// The balance's flaws, in nanograms. `noise` is the standard deviation of one reading.
+pub data Flaws { drift_per_minute: Int, noise: Size }
+
+pub type Display = swinging | out_of_range | steady(Int)
+
+// What's on the pan. `mass` includes this reading's noise.
+data Burden { mass: Int, volume: Int, swing: F64 }
+
+pub type Balance {
+  pub readonly flaws: Flaws,
+  rng: random.Rng,
+  true_masses: Map<Position, Int> = Map(),
+  burden: Burden = Burden { mass: 0, volume: 0, swing: 0.0 },
+  zero: Int? = none,
+  pub readonly second: Int = 0,  // The simulated time since the balance was reset.
+}
+
+pub fn Balance.new(flaws: Flaws, seed: Int) -> Balance { Balance { flaws, rng: random.new(seed) } }
+
+// Settles the true mass of a weight that has just been put in the rack. Unless the client gives
+// one, a standard is as certified, and an unknown is off by about as much as a fine weight may be.
+pub fn Balance.set_true_mass(edit self, weight: Weight, actual: Mass?) {
+  if (actual else weight.certified) is some(mass) {
+    @true_masses[weight.position] = mass
+    return
+  }
+
+  tolerance = min(max(weight.nominal / 2_000_000, 3 * microgram), weight.nominal / 100)
+  @true_masses[weight.position] = weight.nominal + @rng.below(2 * tolerance + 1) - tolerance
+}
+
+// Prepares for a comparison. The next steady load becomes the balance's zero.
+pub fn Balance.reset(edit self) {
+  @zero = none
+  @second = 0
+}
+
+// Lets the pan take up a load, which sets it swinging.
+pub fn Balance.release(edit self, load: [Frozen<Weight>]) {
+  noise = (@rng.normal() * F64(@flaws.noise)).round().to_int() else panic("noise is finite")
+  @burden = Burden {
+    mass: load.sum(weight => @true_masses[weight.position]) + noise,
+    volume: load.sum(weight => Int(weight.volume)),
+    swing: F64(max_swing) * (0.1 + 0.9 * @rng.float()),
+  }
+}
+
+pub fn Balance.let_time_pass(edit self, seconds: Size) {
+  @second += seconds
+  @burden.swing *= (-F64(seconds) / swing_decay_seconds).exp()
+}
+
+// The display is steady once the swing is too small to change its last digit, which is a nanogram.
+pub fn Balance.look(edit self, air: Air) -> Display {
+  if @burden.swing >= 0.5 { return :swinging }
+
+  felt = @burden.mass - air.lift(@burden.volume) + @flaws.drift_per_minute * @second / 60
+  zero = @zero else felt
+  @zero = zero
+  if (felt - zero).abs() > range { :out_of_range } else { :steady(felt - zero) }
+}
