@@ -20,7 +20,11 @@ pub data Weight {
   certified: Mass? = none,  // The known mass of a standard. Any other weight is an unknown.
 }
 
-pub type Rack { pub readonly weights: Map<Position, Frozen<Weight>> = Map() }
+// A weight that's on the pan is still in `weights`, so its position stays its own.
+pub type Rack {
+  pub readonly weights: Map<Position, Frozen<Weight>> = Map(),
+  pub readonly pan: List<Frozen<Weight>> = [],
+}
   // Every weight is at its own position.
   claim every position, weight in @weights { weight.position == position }
 
@@ -43,3 +47,16 @@ pub fn Rack.place(edit self, take weight: Weight) {
   if @find(weight.name) is not none { fail Refusal.name_taken }
   @weights[position] = Frozen.of(weight)
 }
+
+pub fn Rack.is_on_pan(self, position: Position) -> Bool {
+  @pan.any(weight => weight.position == position)
+}
+
+pub fn Rack.move_to_pan(edit self, position: Position) {
+  require @weights.has(position) and not @is_on_pan(position)
+
+  @pan.push(@weights[position])
+}
+
+// Returns the top weight on the pan to its position. Returns false if the pan was empty.
+pub fn Rack.return_one(edit self) -> Bool { @pan.pop() is not none }

@@ -3,6 +3,7 @@ import ./units { mass_text }
 
 pub type Refusal =
   | bad_argument(expected: Text)
+  | busy
   | position_taken
   | name_taken
   | no_such_weight(name: Text)
@@ -14,6 +15,7 @@ pub type Refusal =
 pub fn Refusal.explain(self) -> Text {
   match self {
     :bad_argument(expected) => "bad_argument expected {expected}"
+    :busy => "busy"
     :position_taken => "position_taken"
     :name_taken => "name_taken"
     :no_such_weight(name) => "no_such_weight {name}"

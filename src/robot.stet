@@ -1,0 +1,146 @@
+// The robot, which moves weights between the rack and the balance, one step at a time.
+//
+// For each reading, it carries a load's weights to the pan, waits for the balance to settle, notes
+// what it shows, and carries the weights back. Nothing here waits: a step says how long it took.
+import ./air { Air }
+import ./balance { Balance }
+import ./comparison { Load }
+import ./cycles { Difference, Reading, readings_per_cycle }
+import ./plan { Plan }
+import ./rack { Rack, Weight }
+import ./refusal { Refusal }
+import ./units { Mass }
+
+const carry_seconds = 5  // to carry one weight to the pan or back
+const look_seconds = 2   // between looks at a balance that's settling
+
+pub const max_cycles = 100
+
+pub type CycleCount = Int where 1 <= it <= max_cycles
+
+// What the robot is asked to measure: the plan's comparisons at these indexes, in this order.
+pub data Order { plan: Frozen<Plan>, indexes: List<Size>, cycle_count: CycleCount }
+  where indexes.size > 0 and indexes.all(index => index < plan.comparisons.size)
+
+pub type Outcome =
+  | measured(List<Difference>)  // one for each of the order's indexes
+  | out_of_range(index: Size)
+
+pub type Phase = loading | settling | unloading | ending(Outcome)
+
+// An order in progress. The readings are those of the comparison that's under way.
+pub data Job {
+  order: Order,
+  differences: List<Difference> = [],
+  readings: List<Reading> = [],
+  phase: Phase = :loading,
+}
+
+// The index in the plan of the comparison that's under way.
+pub fn Job.index(self) -> Size { @order.indexes[@differences.size] }
+
+pub fn Job.readings_needed(self) -> Int { @order.cycle_count * readings_per_cycle }
+
+fn Job.load(self) -> read Load {
+  match cycles.side_of(@readings.size) {
+    :a => @order.plan.comparisons[@index()].a
+    :b => @order.plan.comparisons[@index()].b
+  }
+}
+
+pub type Robot {
+  pub readonly rack: Rack = Rack(),
+  balance: Balance,
+  pub readonly air: Air = Air {},
+  pub readonly job: Job? = none,
+}
+  // **Rule 3.** However the last job ended, every weight is back in the rack.
+  claim if @job is none { @rack.pan.is_empty() }
+
+pub fn Robot.new(take balance: Balance) -> Robot { Robot { balance } }
+
+pub fn Robot.check_idle(self) {
+  if @job is not none { fail Refusal.busy }
+}
+
+// `actual` is the weight's true mass, or none to let the simulation choose it.
+pub fn Robot.place(edit self, weight: Weight, actual: Mass? = none) {
+  // Nobody reaches into the rack while the robot is working.
+  claim if old @job is not none { fails and identical(@rack, old @rack) }
+
+  @check_idle()
+  @rack.place(weight)
+  @balance.set_true_mass(weight, actual)
+}
+
+pub fn Robot.start(edit self, take order: Order) {
+  @check_idle()
+  @balance.reset()
+  @job = Job { order }
+}
+
+// A step either takes some simulated seconds, or ends the job.
+pub type Step = took(seconds: Size) | ended(Outcome)
+
+pub fn Robot.step(edit self) -> Step {
+  require @job is not none
+
+  // **Rule 3.** Whatever the robot does, each position still belongs to the same weight.
+  claim identical(@rack.weights, old @rack.weights)
+  claim (result is :ended(_)) == (@job is none)
+
+  edit job = @job else panic("there's a job")
+  var seconds: Size = 0
+  match job.phase {
+    :loading => if job.load().get(@rack.pan.size) is some(weight) {
+      @rack.move_to_pan(weight.position)
+      seconds = carry_seconds
+    } else {
+      @balance.release(@rack.pan)
+      job.phase = :settling
+    }
+    :settling => {
+      job.note(edit @balance, @air)
+      seconds = look_seconds
+    }
+    :unloading => if @rack.return_one() {
+      seconds = carry_seconds
+    } else {
+      job.go_on(edit @balance)
+    }
+    :ending(outcome) => if @rack.return_one() {
+      seconds = carry_seconds
+    } else {
+      last = Step.ended(outcome)
+      @job = none
+      return last
+    }
+  }
+
+  @balance.let_time_pass(seconds)
+  :took(seconds)
+}
+
+// Looks at the balance, and takes a reading if it has settled.
+fn Job.note(edit self, edit balance: Balance, air: Air) {
+  match balance.look(air) {
+    :swinging => {}
+    :out_of_range => @phase = :ending(:out_of_range(@index()))
+    :steady(shown) => {
+      lift = air.lift(@load().sum(weight => Int(weight.volume)))
+      @readings.push(Reading { second: balance.second, shown, lift })
+      @phase = :unloading
+    }
+  }
+}
+
+// Goes on to the next reading or comparison, if there is one.
+fn Job.go_on(edit self, edit balance: Balance) {
+  @phase = :loading
+  if @readings.size < @readings_needed() { return }
+
+  @differences.push(cycles.difference(@readings))
+  @readings.clear()
+  balance.reset()
+  if @differences.size == @order.indexes.size { @phase = :ending(:measured(@differences)) }
+}
