@@ -1,11 +1,11 @@
 // These tests run the real main on a simulated network and clock, so a wait takes no time and a
 // race can be repeated.
 import tasks
-import server/scenarios { checkpoint, send_sigterm, write_bytes }
+import server/scenarios { checkpoint, close, send_sigterm, wait, write_bytes }
 import ./fixtures { subdivision }
 
-fn with_server(scenario: fn()) {
-  scenarios.run(main, settings: ["--listen", "127.0.0.1:8090"], scenario)
+fn with_server(speed: Int = 100_000, scenario: fn()) {
+  scenarios.run(main, settings: ["--listen", "127.0.0.1:8090", "--speed", "{speed}"], scenario)
 }
 
 // Sends a line on the named connection, which stays open, and returns the reply.
@@ -74,6 +74,75 @@ test "CHECK says whether a plan would be accepted, and why not" with scenarios {
   })
 }
 
+// ## Runs
+
+test "a run is numbered, and ends with the rack as it was" with scenarios {
+  with_server(() => {
+    place_kilogram_set()
+    rack = ask("RACK")
+    expect ask("WAIT 1") == "ERR no_such_run"
+    expect ask("RUN {subdivision}") == "OK 1"
+    expect ask_on("other", "WAIT 1") == "OK done"
+    expect ask("WAIT 1") == "OK done"
+    expect ask("STATUS") == "OK idle"
+    expect ask("RACK") == rack
+  })
+}
+
+test "a refused plan moves nothing" with scenarios {
+  with_server(speed: 1, () => {
+    place_kilogram_set()
+    expect ask("RUN K:A+B+C+D") == "ERR undetermined A B C D"
+    expect ask("RUN {subdivision} K:A") == "ERR nominal_mismatch 11 1000g 500g"
+    expect ask("STATUS") == "OK idle"
+    expect ask("WAIT 1") == "ERR no_such_run"
+  })
+}
+
+test "a run can be watched, keeps the rack to itself, and outlasts its client" with scenarios {
+  with_server(speed: 1, () => {
+    place_kilogram_set()
+    expect ask("RUN cycles=1 K:K") == "OK 1"
+    expect ask("STATUS") == "OK loading run=1 comparison=1 readings=0/4"
+    close("lab")
+    wait(20s)
+    expect ask("STATUS") == "OK settling run=1 comparison=1 readings=0/4"
+    expect ask("RACK").lines()[1] == "WEIGHT 1 K 1000g 46cm3 certified=1000.000042g on_pan"
+    expect ask("RUN K:K") == "ERR busy"
+    expect ask("PLACE 7 F 1g 1cm3") == "ERR busy"
+    expect ask("WAIT 1") == "OK done"
+  })
+}
+
+test "a weight that's far from its nominal mass ends the run" with scenarios {
+  with_server(() => {
+    place_kilogram_set()
+    expect ask("PLACE 7 F 100g 12.5cm3 actual=98g") == "OK"
+    rack = ask("RACK")
+    expect ask("RUN {subdivision} E:F") == "OK 1"
+    expect ask("WAIT 1") == "OK out_of_range 11"
+    expect ask("RACK") == rack
+  })
+}
+
+test "of clients that start a run at once, one gets the robot" with scenarios {
+  with_server(speed: 1, () => {
+    place_kilogram_set()
+    replies = simulate(only: [], () => tasks.map_index(3, i => ask_on("client-{i}", "RUN K:K")))
+    expect replies.sorted() == ["ERR busy", "ERR busy", "OK 1"]
+  })
+}
+
+test "the latest 100 runs are kept" with scenarios {
+  with_server(() => {
+    place_kilogram_set()
+    for id in 1..=101 { expect ask("RUN cycles=1 K:K") == "OK {id}" }
+
+    expect ask("WAIT 1") == "ERR no_such_run"
+    expect ask("WAIT 2") == "OK done"
+  })
+}
+
 // ## Connections
 
 test "a bad argument is refused, and the connection stays open" with scenarios {
@@ -87,6 +156,12 @@ test "a bad argument is refused, and the connection stays open" with scenarios {
       "PLACE 1 A 1 1cm3",
       "PLACE 1 A 1g 1",
       "PLACE 1 A 1g 1cm3 certified=1g certified=2g",
+      "PLACE 1 A 1g 1cm3 actual=0g",
+      "WAIT",
+      "WAIT x",
+      "RUN cycles=0 A:A",
+      "RUN cycles=101 A:A",
+      "RUN speed=1 A:A",
       "CHECK",
       "CHECK A",
       "CHECK A:",

@@ -2,9 +2,18 @@
 import ./plan { Request }
 import ./rack { Name, Position, Weight }
 import ./refusal { Refusal }
+import ./robot { CycleCount }
 import ./units { Mass }
 
-pub type Command = place(Weight) | rack | check(List<Request>)
+pub data RunRequest { comparisons: List<Request> = [], cycle_count: CycleCount = 3 }
+
+pub type Command =
+  | place(weight: Weight, actual: Mass?)
+  | rack
+  | check(RunRequest)
+  | run(RunRequest)
+  | status
+  | wait(id: Int)
 
 // Returns none if the line doesn't begin with a command's name, and fails if the rest is wrong.
 pub fn parse(line: Str) -> Command? fails Refusal {
@@ -14,7 +23,10 @@ pub fn parse(line: Str) -> Command? fails Refusal {
   match verb {
     "PLACE" => parse_place(arguments)
     "RACK" => without_arguments(:rack, arguments)
-    "CHECK" => :check(parse_comparisons(arguments))
+    "CHECK" => :check(parse_run(arguments))
+    "RUN" => :run(parse_run(arguments))
+    "STATUS" => without_arguments(:status, arguments)
+    "WAIT" => :wait(parse_only_id(arguments))
     else => none
   }
 }
@@ -36,25 +48,48 @@ fn parse_place(arguments: [Str]) -> Command {
     volume: units.parse_volume(volume) else fail expected("a volume such as 125.3cm3"),
   }
 
+  var actual: Mass? = none
   for option in arguments[4..] {
     match option.cut('=') {
       ("certified", some(mass)) if weight.certified is none => weight.certified = parse_mass(mass)
-      else => fail expected("at most one certified=MASS")
+      ("actual", some(mass)) if actual is none => actual = parse_mass(mass)
+      else => fail expected("at most one each of certified=MASS and actual=MASS")
     }
   }
 
-  :place(weight)
+  :place(weight, actual)
 }
 
-fn parse_comparisons(arguments: [Str]) -> List<Request> {
-  if not (1 <= arguments.size <= plan.max_comparisons) {
+fn parse_run(arguments: [Str]) -> RunRequest {
+  var request = RunRequest {}
+  for argument in arguments {
+    match argument.cut('=') {
+      (_, none) => request.comparisons.push(parse_comparison(argument))
+      ("cycles", some(count)) => request.cycle_count = parse_cycle_count(count)
+      else => fail expected("a comparison or cycles=N")
+    }
+  }
+
+  if not (1 <= request.comparisons.size <= plan.max_comparisons) {
     fail expected("1 to {plan.max_comparisons} comparisons")
   }
 
-  arguments.map(argument => {
-    (a, some(b)) = argument.cut(':') else fail expected("a comparison such as K:A+B+C")
-    Request { a: parse_load(a), b: parse_load(b) }
-  })
+  request
+}
+
+fn parse_comparison(text: Str) -> Request {
+  (a, some(b)) = text.cut(':') else fail expected("a comparison such as K:A+B+C")
+  Request { a: parse_load(a), b: parse_load(b) }
+}
+
+fn parse_cycle_count(text: Str) -> CycleCount {
+  if text.to_int() is some(number) and CycleCount.of(number) is some(count) { return count }
+  fail expected("1 to {robot.max_cycles} cycles")
+}
+
+fn parse_only_id(arguments: [Str]) -> Int {
+  if arguments is [text] and text.to_int() is some(id) { return id }
+  fail expected("a run's number")
 }
 
 fn parse_load(text: Str) -> List<Name> { text.split('+').map(name => parse_name(name)) }

@@ -10,6 +10,7 @@ pub type Refusal =
   | used_twice(name: Text)
   | nominal_mismatch(number: Int, a: Int, b: Int)
   | undetermined(names: List<Text>)
+  | no_such_run
 
 // Returns what follows ERR in the reply: one word for a program to match, and then any details.
 pub fn Refusal.explain(self) -> Text {
@@ -22,5 +23,6 @@ pub fn Refusal.explain(self) -> Text {
     :used_twice(name) => "used_twice {name}"
     :nominal_mismatch(number, a, b) => "nominal_mismatch {number} {mass_text(a)} {mass_text(b)}"
     :undetermined(names) => "undetermined {names.join(" ")}"
+    :no_such_run => "no_such_run"
   }
 }

@@ -11,6 +11,7 @@ import ./refusal { Refusal }
 import ./replies
 
 const max_line_size = 64 << 10
+const shutdown_check_interval = 500ms
 
 pub const options: listener.Options = listener.Options {
   shutdown_timeout: 4s,
@@ -28,7 +29,7 @@ pub fn handle_connection(edit connection: listener.Connection) {
     reply = {
       // Anything else closes the connection, since the client may be speaking some other protocol.
       command = protocol.parse(line) else return connection.send("ERR bad_command\n")
-      carry_out(command)
+      carry_out(edit connection, command)
     } catch Refusal(refusal) {
       "ERR {refusal.explain()}"
     }
@@ -37,23 +38,54 @@ pub fn handle_connection(edit connection: listener.Connection) {
   }
 }
 
-fn carry_out(command: Command) -> Text {
+fn carry_out(edit connection: listener.Connection, command: Command) -> Text {
   match command {
-    :place(weight) => {
-      shared_state.change(Shared, (lab, _) => lab.rack.place(weight))
+    :place(weight, actual) => {
+      shared_state.change(Shared, (lab, _) => lab.robot.place(weight, actual))
       "OK"
     }
-    :rack => shared_state.read(Shared, lab => replies.rack_listing(lab.rack))
-    :check(requests) => {
-      plan = make_plan(requests)
+    :rack => shared_state.read(Shared, lab => replies.rack_listing(lab.robot.rack))
+    :check(request) => {
+      plan = make_plan(request.comparisons)
       "OK comparisons={plan.comparisons.size} unknowns={plan.unknowns.size}"
+    }
+    :run(request) => {
+      plan = make_plan(request.comparisons)
+      id = shared_state.change(Shared, (lab, tx) => lab.start(edit tx, plan, request.cycle_count))
+      "OK {id}"
+    }
+    :status => shared_state.read(Shared, lab => replies.status(lab))
+    :wait(id) => {
+      wait_for_run(edit connection, id)
+      "OK {shared_state.read(Shared, lab => replies.ending(lab.run(id)))}"
     }
   }
 }
 
+// Returns when the run isn't running. A client that has closed its sending side may be gone, or may
+// still be listening, so it gets only as long as an idle one would.
+fn wait_for_run(edit connection: listener.Connection, id: Int) {
+  connection.flush()
+  var closed_at: MonotonicTime? = none
+  loop {
+    match connection.wait_for(lab.run_ended, shutdown_check_interval, () => not is_running(id)) {
+      :condition_met => return
+      :peer_closed => closed_at = Clock.monotonic()
+      :timed_out => {
+        if listener.is_draining() { fail listener.EndReason.draining }
+        if closed_at is some(time) and Clock.monotonic() - time > options.idle_timeout {
+          fail listener.EndReason.closed
+        }
+      }
+    }
+  }
+}
+
+fn is_running(id: Int) -> Bool { shared_state.read(Shared, lab => lab.is_running(id)) }
+
 // A large plan takes a while to check, so that's done off this core, with a copy of the rack.
 fn make_plan(requests: [Request]) -> Frozen<Plan> {
-  rack = shared_state.read(Shared, lab => lab.rack)
+  rack = shared_state.read(Shared, lab => lab.robot.rack)
   cores.compute(() => Frozen.of(Plan(rack, requests))) else fail listener.EndReason.full
 }
 
