@@ -9,7 +9,7 @@ pub type Speed = Int where 1 <= it <= 1_000_000
 // Sleeps can't be shorter than this, so at a high speed the robot takes several steps between them.
 const shortest_sleep = 1ms
 
-// Returns when the server shuts down.
+// Returns when the server shuts down, with every weight in the rack.
 pub fn drive(speed: Speed) {
   while lab.run_started.wait_until(forever, has_job) { finish_run(speed) }
 }
@@ -21,7 +21,12 @@ fn finish_run(speed: Speed) {
   while shared_state.change(Shared, (lab, tx) => lab.step(edit tx)) is some(seconds) {
     owed += Duration.from_seconds(seconds) / speed
     if owed < shortest_sleep { continue }
-    _ = tasks.sleep(owed)
+
+    // A shutdown cancels this task, and then no sleep waits, so the weights go straight back.
+    if tasks.sleep(owed) is :canceled {
+      shared_state.change(Shared, (lab, _) => lab.robot.cancel())
+    }
+
     owed = 0s
   }
 }

@@ -41,6 +41,11 @@ pub fn Lab.start(edit self, edit tx: Tx, plan: Frozen<Plan>, cycle_count: CycleC
   @latest_run
 }
 
+pub fn Lab.cancel(edit self, id: Int) {
+  if @run(id).outcome is not none { fail Refusal.not_running }
+  @robot.cancel()
+}
+
 // Has the robot take one step. Returns the simulated seconds that it took, or none if the run
 // ended.
 pub fn Lab.step(edit self, edit tx: Tx) -> Size? {

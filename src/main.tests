@@ -1,7 +1,7 @@
 // These tests run the real main on a simulated network and clock, so a wait takes no time and a
 // race can be repeated.
 import tasks
-import server/scenarios { checkpoint, close, send_sigterm, wait, write_bytes }
+import server/scenarios { becomes_true, checkpoint, close, send_sigterm, wait, write_bytes }
 import ./fixtures { subdivision }
 
 fn with_server(speed: Int = 100_000, scenario: fn()) {
@@ -140,6 +140,67 @@ test "the latest 100 runs are kept" with scenarios {
 
     expect ask("WAIT 1") == "ERR no_such_run"
     expect ask("WAIT 2") == "OK done"
+  })
+}
+
+// ## Canceling
+
+// Starts a run, and waits until its four steel weights are on the pan.
+fn load_the_pan() {
+  expect ask("RUN {subdivision}") == "OK 1"
+  expect becomes_true(2m, () => ask("RACK").count("on_pan") == 4)
+}
+
+test "a canceled run isn't over until its weights are back" with scenarios {
+  with_server(speed: 2, () => {
+    place_kilogram_set()
+    rack = ask("RACK")
+    load_the_pan()
+    expect ask_on("other", "CANCEL 1") == "OK"
+    expect ask("STATUS") == "OK ending run=1"
+    expect ask("RUN K:K") == "ERR busy"
+    expect ask("WAIT 1") == "OK canceled"
+    expect ask("RACK") == rack
+  })
+}
+
+test "a late cancel doesn't stop the next run" with scenarios {
+  with_server(speed: 100, () => {
+    place_kilogram_set()
+    expect ask("RUN cycles=1 K:K") == "OK 1"
+    expect ask("WAIT 1") == "OK done"
+    expect ask("RUN K:K") == "OK 2"
+    expect ask("CANCEL 1") == "ERR not_running"
+    expect ask("CANCEL 3") == "ERR no_such_run"
+    expect ask("WAIT 2") == "OK done"
+  })
+}
+
+test "clients that wait and cancel at once all see the run canceled" with scenarios {
+  with_server(speed: 100, () => {
+    place_kilogram_set()
+    rack = ask("RACK")
+    expect ask("RUN {subdivision}") == "OK 1"
+    replies = simulate(only: [], () => tasks.map_index(4, i => {
+      if i % 2 == 1 { _ = ask_on("client-{i}", "CANCEL 1") }
+      ask_on("client-{i}", "WAIT 1")
+    }))
+
+    expect replies.all(reply => reply == "OK canceled")
+    expect ask("RACK") == rack
+  })
+}
+
+test "a shutdown returns the weights, and tells a client that's waiting" with scenarios {
+  with_server(speed: 2, () => {
+    place_kilogram_set()
+    load_the_pan()
+    expect write_bytes("lab", "WAIT 1\n", 1s).bytes() == ""
+    since = checkpoint()
+    send_sigterm()
+    expect since.exit_codes() == [0]
+    expect since.was_logged("run 1 ended, with every weight back in the rack")
+    expect write_bytes("lab", "", 1s).bytes() == "ERR shutting_down\n"
   })
 }
 

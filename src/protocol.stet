@@ -14,6 +14,7 @@ pub type Command =
   | run(RunRequest)
   | status
   | wait(id: Int)
+  | cancel(id: Int)
 
 // Returns none if the line doesn't begin with a command's name, and fails if the rest is wrong.
 pub fn parse(line: Str) -> Command? fails Refusal {
@@ -26,6 +27,7 @@ pub fn parse(line: Str) -> Command? fails Refusal {
     "CHECK" => :check(parse_run(arguments))
     "RUN" => :run(parse_run(arguments))
     "STATUS" => without_arguments(:status, arguments)
+    "CANCEL" => :cancel(parse_only_id(arguments))
     "WAIT" => :wait(parse_only_id(arguments))
     else => none
   }

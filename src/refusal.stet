@@ -11,6 +11,7 @@ pub type Refusal =
   | nominal_mismatch(number: Int, a: Int, b: Int)
   | undetermined(names: List<Text>)
   | no_such_run
+  | not_running
 
 // Returns what follows ERR in the reply: one word for a program to match, and then any details.
 pub fn Refusal.explain(self) -> Text {
@@ -24,5 +25,6 @@ pub fn Refusal.explain(self) -> Text {
     :nominal_mismatch(number, a, b) => "nominal_mismatch {number} {mass_text(a)} {mass_text(b)}"
     :undetermined(names) => "undetermined {names.join(" ")}"
     :no_such_run => "no_such_run"
+    :not_running => "not_running"
   }
 }

@@ -42,6 +42,7 @@ pub fn ending(run: Run) -> Text {
   match run.outcome {
     none => "running"
     some(:measured(_)) => "done"
+    some(:canceled) => "canceled"
     some(:out_of_range(index)) => "out_of_range {index + 1}"
   }
 }

@@ -25,6 +25,7 @@ pub data Order { plan: Frozen<Plan>, indexes: List<Size>, cycle_count: CycleCoun
 pub type Outcome =
   | measured(List<Difference>)  // one for each of the order's indexes
   | out_of_range(index: Size)
+  | canceled
 
 pub type Phase = loading | settling | unloading | ending(Outcome)
 
@@ -79,6 +80,18 @@ pub fn Robot.start(edit self, take order: Order) {
   @job = Job { order }
 }
 
+// True if all that the robot has left to do is to clear the pan.
+pub fn Robot.is_ending(self) -> Bool { @job?.phase is some(:ending(_)) }
+
+// The job goes on until the pan is clear. One that's already ending keeps its outcome.
+pub fn Robot.cancel(edit self) {
+  claim if old @job is not none { @is_ending() }
+  claim identical(@rack, old @rack)
+
+  edit job = @job else return
+  if job.phase is not :ending(_) { job.phase = :ending(:canceled) }
+}
+
 // A step either takes some simulated seconds, or ends the job.
 pub type Step = took(seconds: Size) | ended(Outcome)
 
@@ -88,6 +101,15 @@ pub fn Robot.step(edit self) -> Step {
   // **Rule 3.** Whatever the robot does, each position still belongs to the same weight.
   claim identical(@rack.weights, old @rack.weights)
   claim (result is :ended(_)) == (@job is none)
+
+  // Once it's ending, each step takes a weight back, and the job ends when there are none left.
+  claim if old @is_ending() {
+    if old @rack.pan.is_empty() {
+      @job is none
+    } else {
+      @is_ending() and @rack.pan.size == old @rack.pan.size - 1
+    }
+  }
 
   edit job = @job else panic("there's a job")
   var seconds: Size = 0

@@ -96,3 +96,24 @@ test "a busy robot takes no other order and no new weight" {
   expect robot.begin(subdivision) fails Refusal.busy
   expect robot.place(Weight { name: "F", position: 7, nominal: 1, volume: 1 }) fails Refusal.busy
 }
+
+test "a cancel after any step returns every weight, and the next job is sound" {
+  var robot = robot_with([0, 0, 0, 0, 0])
+  robot.begin("K:A+B+C+D A:B+C+D B:C B:D+E D:E")
+  var step_count = 0
+  while not robot.is_ending() {
+    var canceled = copy robot
+    canceled.cancel()
+    expect canceled.finish() == :canceled
+    expect canceled.rack == kilogram_set()
+
+    canceled.begin("K:K")
+    expect canceled.finish() == :measured([Difference { mass: 0, air_correction: 0 }])
+    _ = robot.step()
+    step_count += 1
+  }
+
+  // It's too late to cancel once everything has been measured.
+  robot.cancel()
+  expect step_count > 300 and robot.finish() is :measured(_)
+}

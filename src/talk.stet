@@ -55,6 +55,10 @@ fn carry_out(edit connection: listener.Connection, command: Command) -> Text {
       "OK {id}"
     }
     :status => shared_state.read(Shared, lab => replies.status(lab))
+    :cancel(id) => {
+      shared_state.change(Shared, (lab, _) => lab.cancel(id))
+      "OK"
+    }
     :wait(id) => {
       wait_for_run(edit connection, id)
       "OK {shared_state.read(Shared, lab => replies.ending(lab.run(id)))}"
@@ -94,6 +98,7 @@ pub fn send_goodbye(socket: net.Conn, reason: listener.EndReason) {
   match reason {
     :full => _ = Net.write(socket, "ERR full\n")
     :too_long => _ = Net.write(socket, "ERR too_long\n")
-    :draining | :idle | :stopped(_) | :closed | :aborted => {}
+    :draining => _ = Net.write(socket, "ERR shutting_down\n")
+    :idle | :stopped(_) | :closed | :aborted => {}
   }
 }
