@@ -5,6 +5,7 @@ import shared_state { SharedState, Table, Tx, Visitor }
 import tasks
 import ./plan { Plan }
 import ./refusal { Refusal }
+import ./report { Report }
 import ./robot { CycleCount, Order, Outcome, Robot }
 
 const runs_kept = 100
@@ -15,7 +16,13 @@ pub const run_ended = tasks.Notify.new()
 pub shared port Shared = SharedState<Lab>
 
 // `outcome` is none until the run has ended, and its weights are back in the rack.
-pub data Run { order: Order, outcome: Outcome? = none }
+// `variance` is that of each of its differences.
+pub data Run { order: Order, variance: Size, outcome: Outcome? = none }
+
+pub fn Run.report(self) -> Report {
+  some(:measured(differences)) = @outcome else fail Refusal.no_result
+  Report(@order.plan.value, differences, @variance)
+}
 
 // Runs are numbered from 1. If the robot is busy, it's with the latest.
 pub type Lab { pub robot: Robot, runs: Table<Int, Run> = Table(), pub readonly latest_run: Int = 0 }
@@ -34,8 +41,9 @@ pub fn Lab.is_running(self, id: Int) -> Bool { id == @latest_run and @robot.job 
 pub fn Lab.start(edit self, edit tx: Tx, plan: Frozen<Plan>, cycle_count: CycleCount) -> Int {
   order = Order { plan, indexes: List.filled_by(plan.comparisons.size, i => i), cycle_count }
   @robot.start(order)
+  variance = report.variance(@robot.balance.flaws.noise, cycle_count)
   @latest_run += 1
-  @runs.put(@latest_run, Run { order })
+  @runs.put(@latest_run, Run { order, variance })
   @runs.remove(@latest_run - runs_kept)
   tx.wake_all(run_started)
   @latest_run

@@ -3,6 +3,7 @@
 import tasks
 import server/scenarios { becomes_true, checkpoint, close, send_sigterm, wait, write_bytes }
 import ./fixtures { subdivision }
+import ./units
 
 fn with_server(speed: Int = 100_000, scenario: fn()) {
   scenarios.run(main, settings: ["--listen", "127.0.0.1:8090", "--speed", "{speed}"], scenario)
@@ -54,11 +55,11 @@ test "of clients that want one position at once, one gets it" with scenarios {
 // Fills the rack with a platinum standard and five steel unknowns.
 fn place_kilogram_set() {
   expect ask("PLACE 1 K 1kg 46cm3 certified=1000.000042g") == "OK"
-  expect ask("PLACE 2 A 500g 62.5cm3") == "OK"
-  expect ask("PLACE 3 B 200g 25cm3") == "OK"
-  expect ask("PLACE 4 C 200g 25cm3") == "OK"
-  expect ask("PLACE 5 D 100g 12.5cm3") == "OK"
-  expect ask("PLACE 6 E 100g 12.5cm3") == "OK"
+  expect ask("PLACE 2 A 500g 62.5cm3 actual=500.000110g") == "OK"
+  expect ask("PLACE 3 B 200g 25cm3 actual=199.999930g") == "OK"
+  expect ask("PLACE 4 C 200g 25cm3 actual=200.000050g") == "OK"
+  expect ask("PLACE 5 D 100g 12.5cm3 actual=100.000030g") == "OK"
+  expect ask("PLACE 6 E 100g 12.5cm3 actual=99.999980g") == "OK"
 }
 
 test "CHECK says whether a plan would be accepted, and why not" with scenarios {
@@ -140,6 +141,69 @@ test "the latest 100 runs are kept" with scenarios {
 
     expect ask("WAIT 1") == "ERR no_such_run"
     expect ask("WAIT 2") == "OK done"
+  })
+}
+
+// ## Results
+
+// Returns the words of the result's lines that begin with `kind`.
+fn lines_of(report: Str, kind: Str) -> List<List<Str>> {
+  report.lines().map(line => line.words().list()).filter(words => words[0] == kind)
+}
+
+// Checks the masses of the kilogram set against the `actual` ones, to half a microgram.
+fn expect_true_masses(report: Str) {
+  truth = [
+    ("A", 500_000_110),
+    ("B", 199_999_930),
+    ("C", 200_000_050),
+    ("D", 100_000_030),
+    ("E", 99_999_980),
+  ]
+  masses = lines_of(report, "MASS")
+  expect masses.size == truth.size
+  for i, (name, micrograms) in truth {
+    expect masses[i][1] == name
+    expect units.parse_mass(masses[i][2]) is some(mass) and (mass - micrograms * 1000).abs() < 500
+  }
+}
+
+test "a run finds the weights' true masses" with scenarios {
+  with_server(() => {
+    place_kilogram_set()
+    expect ask("RUN {subdivision}") == "OK 1"
+    expect ask("WAIT 1") == "OK done"
+    report = ask("RESULT 1")
+    expect report.starts_with("OK 15\n") and lines_of(report, "COMPARISON").size == 10
+    expect_true_masses(report)
+  })
+}
+
+test "a result shows each difference, and what the air added to it" with scenarios {
+  flawless = ["--listen", "127.0.0.1:8090", "--drift", "0", "--noise", "0"]
+  scenarios.run(main, settings: flawless, () => {
+    expect ask("PLACE 1 S 1g 0.125cm3 certified=1.000002g") == "OK"
+    expect ask("PLACE 2 X 1g 0.375cm3 actual=0.999990g") == "OK"
+    expect ask("RUN S:X X:S") == "OK 1"
+    expect ask("WAIT 1") == "OK done"
+    expect ask("RESULT 1") == """
+      OK 3
+      COMPARISON 1 S:X difference=12.000ug air=-299.823ug residual=0.000ug
+      COMPARISON 2 X:S difference=-12.000ug air=299.823ug residual=0.000ug
+      MASS X 0.999990000g correction=-10.000ug uncertainty=0.001ug
+      """
+  })
+}
+
+test "only a run that's done has a result" with scenarios {
+  with_server(speed: 1, () => {
+    place_kilogram_set()
+    expect ask("RESULT 1") == "ERR no_such_run"
+    expect ask("RUN K:K") == "OK 1"
+    expect ask("RESULT 1") == "ERR no_result"
+    expect ask("CANCEL 1") == "OK"
+    expect ask("WAIT 1") == "OK canceled"
+    expect ask("RESULT 1") == "ERR no_result"
   })
 }
 

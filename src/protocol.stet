@@ -15,6 +15,7 @@ pub type Command =
   | status
   | wait(id: Int)
   | cancel(id: Int)
+  | result(id: Int)
 
 // Returns none if the line doesn't begin with a command's name, and fails if the rest is wrong.
 pub fn parse(line: Str) -> Command? fails Refusal {
@@ -28,6 +29,7 @@ pub fn parse(line: Str) -> Command? fails Refusal {
     "RUN" => :run(parse_run(arguments))
     "STATUS" => without_arguments(:status, arguments)
     "CANCEL" => :cancel(parse_only_id(arguments))
+    "RESULT" => :result(parse_only_id(arguments))
     "WAIT" => :wait(parse_only_id(arguments))
     else => none
   }

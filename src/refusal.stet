@@ -12,6 +12,7 @@ pub type Refusal =
   | undetermined(names: List<Text>)
   | no_such_run
   | not_running
+  | no_result
 
 // Returns what follows ERR in the reply: one word for a program to match, and then any details.
 pub fn Refusal.explain(self) -> Text {
@@ -26,5 +27,6 @@ pub fn Refusal.explain(self) -> Text {
     :undetermined(names) => "undetermined {names.join(" ")}"
     :no_such_run => "no_such_run"
     :not_running => "not_running"
+    :no_result => "no_result"
   }
 }

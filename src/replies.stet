@@ -1,7 +1,10 @@
 // Writes the replies that hold data. None of them ends with a newline.
+import big { Integer }
+import ./comparison { Load }
 import ./lab { Lab, Run }
 import ./rack { Position, Rack }
-import ./units { mass_text, volume_text }
+import ./report { Finding, Fitted, Report }
+import ./units { mass_text, result_in_grams, result_in_micrograms, volume_text }
 
 // A listing says how many lines follow, so that a client knows where it ends.
 fn listing(lines: [Text]) -> Text {
@@ -45,4 +48,26 @@ pub fn ending(run: Run) -> Text {
     some(:canceled) => "canceled"
     some(:out_of_range(index)) => "out_of_range {index + 1}"
   }
+}
+
+pub fn report_listing(report: Report) -> Text {
+  findings = List.filled_by(report.findings.size, i => finding_line(i + 1, report.findings[i]))
+  listing(findings + report.masses.map(mass_line))
+}
+
+fn finding_line(number: Int, finding: Finding) -> Text {
+  var line = "COMPARISON {number} {names(finding.comparison.a)}:{names(finding.comparison.b)}"
+  line.add(" difference={result_in_micrograms(Integer.from_int(finding.difference.mass))}")
+  line.add(" air={result_in_micrograms(Integer.from_int(finding.difference.air_correction))}")
+  line.add(" residual={result_in_micrograms(finding.residual)}")
+  line
+}
+
+fn names(load: Load) -> Text { load.map(weight => weight.name[..]).join("+") }
+
+fn mass_line(fitted: Fitted) -> Text {
+  var line = "MASS {fitted.weight.name} {result_in_grams(fitted.mass())}"
+  line.add(" correction={result_in_micrograms(fitted.correction)}")
+  line.add(" uncertainty={result_in_micrograms(fitted.uncertainty)}")
+  line
 }

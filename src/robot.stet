@@ -51,7 +51,7 @@ fn Job.load(self) -> read Load {
 
 pub type Robot {
   pub readonly rack: Rack = Rack(),
-  balance: Balance,
+  pub readonly balance: Balance,
   pub readonly air: Air = Air {},
   pub readonly job: Job? = none,
 }

@@ -9,6 +9,7 @@ import ./plan { Plan, Request }
 import ./protocol { Command }
 import ./refusal { Refusal }
 import ./replies
+import ./report { Report }
 
 const max_line_size = 64 << 10
 const shutdown_check_interval = 500ms
@@ -63,6 +64,7 @@ fn carry_out(edit connection: listener.Connection, command: Command) -> Text {
       wait_for_run(edit connection, id)
       "OK {shared_state.read(Shared, lab => replies.ending(lab.run(id)))}"
     }
+    :result(id) => replies.report_listing(make_report(id))
   }
 }
 
@@ -91,6 +93,11 @@ fn is_running(id: Int) -> Bool { shared_state.read(Shared, lab => lab.is_running
 fn make_plan(requests: [Request]) -> Frozen<Plan> {
   rack = shared_state.read(Shared, lab => lab.robot.rack)
   cores.compute(() => Frozen.of(Plan(rack, requests))) else fail listener.EndReason.full
+}
+
+fn make_report(id: Int) -> Report {
+  run = shared_state.read(Shared, lab => copy lab.run(id))
+  cores.compute(() => run.report()) else fail listener.EndReason.full
 }
 
 // The listener calls this whenever a connection ends, unless handle_connection returned normally.

@@ -1,4 +1,5 @@
 // Masses and volumes, which are whole numbers inside the program, and how they're written.
+import big { Integer }
 
 pub const microgram = 1_000
 pub const milligram = 1_000 * microgram
@@ -37,4 +38,18 @@ pub fn mass_text(mass: Int) -> Text { "{Grams.units(mass).text().without_trailin
 
 pub fn volume_text(volume: Volume) -> Text {
   "{CubicCentimeters.units(volume).text().without_trailing_zeros()}cm3"
+}
+
+// A result shows all its places. It's an Integer because a plan can multiply an error without
+// limit.
+pub fn result_in_grams(nanograms: Integer) -> Text { "{with_places(nanograms, Grams.places)}g" }
+
+pub fn result_in_micrograms(nanograms: Integer) -> Text {
+  "{with_places(nanograms, Micrograms.places)}ug"
+}
+
+fn with_places(units: Integer, places: Size) -> Text {
+  digits = units.magnitude.decimal().pad_start(places + 1, '0')
+  point = digits.size - places
+  "{if units.negative { "-" } else { "" }}{digits[..point]}.{digits[point..]}"
 }

@@ -16,3 +16,9 @@ test "what's written reads back the same" (mass: Mass, volume: Volume) {
   expect parse_mass(mass_text(mass)) == mass
   expect parse_volume(volume_text(volume)) == volume
 }
+
+test "a result keeps its sign and its zeros" {
+  expect result_in_micrograms(Integer.from_int(-5)) == "-0.005ug"
+  expect result_in_micrograms(Integer.from_int(0)) == "0.000ug"
+  expect result_in_grams(Integer.from_int(500_000_000_010)) == "500.000000010g"
+}

@@ -1,0 +1,56 @@
+// Works out what a run's differences say about the masses. All amounts are in nanograms.
+import big { Integer }
+import ./comparison { Comparison }
+import ./cycles { Difference }
+import ./plan { Plan }
+import ./rack { Weight }
+import ./robot { CycleCount }
+
+// Rounding to nanograms can move a difference by up to 2, even on a balance with no noise.
+const rounding_variance = 2 * 2
+
+// `residual` is the measured difference, less the one between the fitted masses.
+pub data Finding { comparison: Comparison, difference: Difference, residual: Integer }
+
+// `correction` is the mass less the nominal mass, and `uncertainty` is its standard deviation.
+pub data Fitted { weight: Frozen<Weight>, correction: Integer, uncertainty: Integer }
+
+pub fn Fitted.mass(self) -> Integer { @correction.add_int(@weight.nominal) }
+
+pub data Report { findings: List<Finding>, masses: List<Fitted> }
+
+// The variance of one difference. A cycle subtracts the mean of two readings from the mean of two
+// others, so it's as noisy as a single reading.
+pub fn variance(noise: Size, cycle_count: CycleCount) -> Size {
+  noise * noise / cycle_count + rounding_variance
+}
+
+pub fn Report.new(plan: Plan, differences: [Difference], variance: Size) -> Report {
+  require differences.size == plan.comparisons.size
+
+  // The nominal masses cancel. Taking out the standards leaves just the unknowns' corrections.
+  values = List.filled_by(differences.size, i => {
+    differences[i].mass - plan.comparisons[i].net(known_correction)
+  })
+
+  corrections = plan.system.solve(values)
+  uncertainties = plan.system.standard_deviations(variance)
+  residuals = plan.system.residuals(values)
+
+  Report {
+    findings: List.filled_by(differences.size, i => Finding {
+      comparison: plan.comparisons[i],
+      difference: differences[i],
+      residual: residuals[i],
+    }),
+    masses: List.filled_by(plan.unknowns.size, j => Fitted {
+      weight: plan.unknowns[j],
+      correction: corrections[j],
+      uncertainty: uncertainties[j],
+    }),
+  }
+}
+
+fn known_correction(weight: Weight) -> Int {
+  if weight.certified is some(mass) { mass - weight.nominal } else { 0 }
+}
