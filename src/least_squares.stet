@@ -2,6 +2,8 @@
 //
 // All the arithmetic is exact, in integers of any size. So whether an unknown is determined never
 // depends on a tolerance, and a chain from milligrams to kilograms loses nothing to rounding.
+part outliers
+
 import big { Integer }
 
 // One equation's coefficient for each unknown.

@@ -81,3 +81,58 @@ test "a chain that doubles 63 times is solved exactly" {
   values = List.filled_by(65, i => if i == 0 { 1 } else { 0 })
   expect System(rows, 65).solve(values)[64].decimal() == "9223372036854775808"
 }
+
+// ## Outliers
+
+fn misfit_texts(misfits: [Integer?]) -> List<Text> {
+  misfits.map(each => if each is some(misfit) { "{misfit}" } else { "unchecked" })
+}
+
+test "a misfit is how far the sum of squares would fall, if anything checks the equation" {
+  // With all three values of the first unknown, the sum is 600. Without a 0, it's 450.
+  system = System([[1, 0], [1, 0], [1, 0], [1, 1]], 2)
+  expect misfit_texts(system.misfits([0, 0, 30, 999])) == ["150", "150", "600", "unchecked"]
+  expect system.outliers([0, 0, 30, 999], 100) == [2]
+  expect system.outliers([0, 0, 30, 999], 599) == [2]
+  expect system.outliers([0, 0, 30, 999], 600).is_empty()
+}
+
+test "equations that can't be told apart are all named" {
+  expect System([[1, 0], [0, 1], [1, -1]], 2).outliers([100, 40, 90], 16) == [0, 1, 2]
+}
+
+test "a small outlier is found behind a large one" {
+  system = System(List.filled_by(6, _ => [1]), 1)
+  expect system.outliers([0, 1_000_000, 1, -1, 50, 0], 16) == [1, 4]
+}
+
+test "setting equations aside is the same as solving without them" (
+  equations: [([Coefficient; 4], Value)],
+) {
+  var rows = rows_of(equations.map(equation => equation.0))
+  var values = equations.map(equation => Int(equation.1))
+  var screen = Screen(System(rows, 4) catch _ { return }, values)
+  var left = List.filled_by(rows.size, i => i)
+  while left.find_where(i => not screen.redundancies[i].is_zero()) is some(at) {
+    screen.set_aside(left.remove(at))
+    _ = rows.remove(at)
+    _ = values.remove(at)
+    misfits = screen.misfits()
+    expect left.map(i => misfits[i]) == System(rows, 4).misfits(values)
+  }
+
+  expect rows.size == 4
+}
+
+test "one bad value is named, unless nothing could have shown it" (arrays: [[Coefficient; 4]]) {
+  rows = rows_of(arrays.first_items(12))
+  system = System(rows, 4) catch _ { return }
+  for bad in 0..rows.size {
+    var is_needed = false
+    _ = System(rows[..bad] + rows[bad + 1..], 4) catch _ { is_needed = true }
+
+    values = List.filled_by(rows.size, i => if i == bad { 1_000_000 } else { 0 })
+    expect system.outliers(values, 16).has(bad) == not is_needed
+    expect (system.misfits(values)[bad] is none) == is_needed
+  }
+}
