@@ -49,11 +49,11 @@ pub fn Balance.reset(edit self) {
   @second = 0
 }
 
-// Lets the pan take up a load, which sets it swinging.
-pub fn Balance.release(edit self, load: [Frozen<Weight>]) {
+// Lets the pan take up a load, which sets it swinging. `dust` is the mass of any dirt on it.
+pub fn Balance.release(edit self, load: [Frozen<Weight>], dust: Mass? = none) {
   noise = (@rng.normal() * F64(@flaws.noise)).round().to_int() else panic("noise is finite")
   @burden = Burden {
-    mass: load.sum(weight => @true_masses[weight.position]) + noise,
+    mass: load.sum(weight => @true_masses[weight.position]) + (dust else 0) + noise,
     volume: load.sum(weight => Int(weight.volume)),
     swing: F64(max_swing) * (0.1 + 0.9 * @rng.float()),
   }

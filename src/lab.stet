@@ -6,7 +6,7 @@ import tasks
 import ./plan { Plan }
 import ./refusal { Refusal }
 import ./report { Report }
-import ./robot { CycleCount, Order, Outcome, Robot }
+import ./robot { CycleCount, Dust, Order, Outcome, Robot }
 
 const runs_kept = 100
 
@@ -38,8 +38,14 @@ pub fn Lab.run(self, id: Int) -> read Run { @runs.get(id) else fail Refusal.no_s
 pub fn Lab.is_running(self, id: Int) -> Bool { id == @latest_run and @robot.job is not none }
 
 // Starts measuring all of a plan, and returns the run's number.
-pub fn Lab.start(edit self, edit tx: Tx, plan: Frozen<Plan>, cycle_count: CycleCount) -> Int {
-  order = Order { plan, indexes: List.filled_by(plan.comparisons.size, i => i), cycle_count }
+pub fn Lab.start(
+  edit self,
+  edit tx: Tx,
+  plan: Frozen<Plan>,
+  cycle_count: CycleCount,
+  dust: Dust,
+) -> Int {
+  order = Order { plan, indexes: List.filled_by(plan.comparisons.size, i => i), cycle_count, dust }
   @robot.start(order)
   variance = report.variance(@robot.balance.flaws.noise, cycle_count)
   @latest_run += 1

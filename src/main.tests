@@ -176,6 +176,20 @@ test "a run finds the weights' true masses" with scenarios {
     report = ask("RESULT 1")
     expect report.starts_with("OK 15\n") and lines_of(report, "COMPARISON").size == 10
     expect_true_masses(report)
+    expect not report.contains("provisional")
+  })
+}
+
+test "the robot asks to repeat a comparison that dust has spoiled" with scenarios {
+  with_server(() => {
+    place_kilogram_set()
+    expect ask("RUN dust=6:20ug {subdivision}") == "OK 1"
+    expect ask("WAIT 1") == "OK done"
+    report = ask("RESULT 1")
+    expect report.starts_with("OK 16\n") and report.ends_with("\nREPEAT 6")
+    expect lines_of(report, "COMPARISON").map(words => words[6]).join(" ")
+      == "ok ok ok ok ok repeat ok ok ok ok"
+    expect report.count(" provisional\n") == 5
   })
 }
 
@@ -188,8 +202,8 @@ test "a result shows each difference, and what the air added to it" with scenari
     expect ask("WAIT 1") == "OK done"
     expect ask("RESULT 1") == """
       OK 3
-      COMPARISON 1 S:X difference=12.000ug air=-299.823ug residual=0.000ug
-      COMPARISON 2 X:S difference=-12.000ug air=299.823ug residual=0.000ug
+      COMPARISON 1 S:X difference=12.000ug air=-299.823ug residual=0.000ug ok
+      COMPARISON 2 X:S difference=-12.000ug air=299.823ug residual=0.000ug ok
       MASS X 0.999990000g correction=-10.000ug uncertainty=0.001ug
       """
   })
@@ -287,6 +301,10 @@ test "a bad argument is refused, and the connection stays open" with scenarios {
       "RUN cycles=0 A:A",
       "RUN cycles=101 A:A",
       "RUN speed=1 A:A",
+      "RUN dust=1 A:A",
+      "RUN dust=0:1ug A:A",
+      "RUN dust=2:1ug A:A",
+      "RUN dust=1:1ug dust=1:2ug A:A",
       "CHECK",
       "CHECK A",
       "CHECK A:",

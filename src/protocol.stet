@@ -2,10 +2,14 @@
 import ./plan { Request }
 import ./rack { Name, Position, Weight }
 import ./refusal { Refusal }
-import ./robot { CycleCount }
+import ./robot { CycleCount, Dust }
 import ./units { Mass }
 
-pub data RunRequest { comparisons: List<Request> = [], cycle_count: CycleCount = 3 }
+pub data RunRequest {
+  comparisons: List<Request> = [],
+  cycle_count: CycleCount = 3,
+  dust: Dust = Map(),
+}
 
 pub type Command =
   | place(weight: Weight, actual: Mass?)
@@ -70,7 +74,8 @@ fn parse_run(arguments: [Str]) -> RunRequest {
     match argument.cut('=') {
       (_, none) => request.comparisons.push(parse_comparison(argument))
       ("cycles", some(count)) => request.cycle_count = parse_cycle_count(count)
-      else => fail expected("a comparison or cycles=N")
+      ("dust", some(speck)) => add_dust(edit request.dust, speck)
+      else => fail expected("a comparison, cycles=N or dust=N:MASS")
     }
   }
 
@@ -78,7 +83,24 @@ fn parse_run(arguments: [Str]) -> RunRequest {
     fail expected("1 to {plan.max_comparisons} comparisons")
   }
 
+  if request.dust.any((index, _) => index >= request.comparisons.size) {
+    fail expected("dust on one of the plan's comparisons")
+  }
+
   request
+}
+
+fn add_dust(edit dust: Dust, text: Str) {
+  (number, some(mass)) = text.cut(':') else fail expected("dust such as dust=3:20ug")
+  if dust.put(parse_index(number), parse_mass(mass)) is not none {
+    fail expected("at most one dust for a comparison")
+  }
+}
+
+// Clients number comparisons from 1.
+fn parse_index(text: Str) -> Size {
+  if text.to_int() is some(number) and 1 <= number <= plan.max_comparisons { return number - 1 }
+  fail expected("a comparison's number")
 }
 
 fn parse_comparison(text: Str) -> Request {

@@ -52,22 +52,27 @@ pub fn ending(run: Run) -> Text {
 
 pub fn report_listing(report: Report) -> Text {
   findings = List.filled_by(report.findings.size, i => finding_line(i + 1, report.findings[i]))
-  listing(findings + report.masses.map(mass_line))
+  numbers = report.to_repeat().map(index => "{index + 1}")
+  is_provisional = not numbers.is_empty()
+  var lines = findings + report.masses.map(fitted => mass_line(fitted, is_provisional))
+  if is_provisional { lines.push("REPEAT {numbers.join(" ")}") }
+  listing(lines)
 }
 
 fn finding_line(number: Int, finding: Finding) -> Text {
   var line = "COMPARISON {number} {names(finding.comparison.a)}:{names(finding.comparison.b)}"
   line.add(" difference={result_in_micrograms(Integer.from_int(finding.difference.mass))}")
   line.add(" air={result_in_micrograms(Integer.from_int(finding.difference.air_correction))}")
-  line.add(" residual={result_in_micrograms(finding.residual)}")
+  line.add(" residual={result_in_micrograms(finding.residual)} {finding.verdict.name}")
   line
 }
 
 fn names(load: Load) -> Text { load.map(weight => weight.name[..]).join("+") }
 
-fn mass_line(fitted: Fitted) -> Text {
+fn mass_line(fitted: Fitted, is_provisional: Bool) -> Text {
   var line = "MASS {fitted.weight.name} {result_in_grams(fitted.mass())}"
   line.add(" correction={result_in_micrograms(fitted.correction)}")
   line.add(" uncertainty={result_in_micrograms(fitted.uncertainty)}")
+  if is_provisional { line.add(" provisional") }
   line
 }

@@ -2,6 +2,7 @@
 import big { Integer }
 import ./comparison { Comparison }
 import ./cycles { Difference }
+import ./least_squares { System }
 import ./plan { Plan }
 import ./rack { Weight }
 import ./robot { CycleCount }
@@ -9,8 +10,20 @@ import ./robot { CycleCount }
 // Rounding to nanograms can move a difference by up to 2, even on a balance with no noise.
 const rounding_variance = 2 * 2
 
+// A comparison disagrees if it's more standard deviations than this from what the rest predict.
+// Noise alone does that to about one in 16,000.
+const allowed_deviations = 4
+
+// An unchecked comparison is one that the rest of the plan says nothing about.
+pub type Verdict = ok | unchecked | repeat
+
 // `residual` is the measured difference, less the one between the fitted masses.
-pub data Finding { comparison: Comparison, difference: Difference, residual: Integer }
+pub data Finding {
+  comparison: Comparison,
+  difference: Difference,
+  residual: Integer,
+  verdict: Verdict,
+}
 
 // `correction` is the mass less the nominal mass, and `uncertainty` is its standard deviation.
 pub data Fitted { weight: Frozen<Weight>, correction: Integer, uncertainty: Integer }
@@ -18,6 +31,11 @@ pub data Fitted { weight: Frozen<Weight>, correction: Integer, uncertainty: Inte
 pub fn Fitted.mass(self) -> Integer { @correction.add_int(@weight.nominal) }
 
 pub data Report { findings: List<Finding>, masses: List<Fitted> }
+
+// Returns the indexes of the comparisons that the robot asks to repeat.
+pub fn Report.to_repeat(self) -> List<Size> {
+  List<Size>.filled_by(@findings.size, i => i).filter(i => @findings[i].verdict is :repeat)
+}
 
 // The variance of one difference. A cycle subtracts the mean of two readings from the mean of two
 // others, so it's as noisy as a single reading.
@@ -36,12 +54,14 @@ pub fn Report.new(plan: Plan, differences: [Difference], variance: Size) -> Repo
   corrections = plan.system.solve(values)
   uncertainties = plan.system.standard_deviations(variance)
   residuals = plan.system.residuals(values)
+  verdicts = judge(plan.system, values, variance)
 
   Report {
     findings: List.filled_by(differences.size, i => Finding {
       comparison: plan.comparisons[i],
       difference: differences[i],
       residual: residuals[i],
+      verdict: verdicts[i],
     }),
     masses: List.filled_by(plan.unknowns.size, j => Fitted {
       weight: plan.unknowns[j],
@@ -49,6 +69,15 @@ pub fn Report.new(plan: Plan, differences: [Difference], variance: Size) -> Repo
       uncertainty: uncertainties[j],
     }),
   }
+}
+
+fn judge(system: System, values: [Int], variance: Size) -> List<Verdict> {
+  limit = allowed_deviations * allowed_deviations * variance
+  var verdicts =
+    system.misfits(values).map(misfit => if misfit is none { Verdict.unchecked } else { :ok })
+  for index in system.outliers(values, limit) { verdicts[index] = :repeat }
+
+  verdicts
 }
 
 fn known_correction(weight: Weight) -> Int {

@@ -1,4 +1,4 @@
-import ./fixtures { kilogram_set, plan_of }
+import ./fixtures { kilogram_set, plan_of, subdivision }
 
 fn report_of(plan: Str, masses: [Int]) -> Report {
   differences = masses.map(mass => Difference { mass, air_correction: 0 })
@@ -23,3 +23,32 @@ test "it makes no difference which load the standard is in" {
 }
 
 expect variance(200, 4) == 10_004
+
+fn Report.verdicts(self) -> List<Verdict> { @findings.map(finding => finding.verdict) }
+
+test "a comparison may be four standard deviations off, and no more" {
+  sign = each(1, -1)
+  expect report_of("K:K K:K", [0, sign * 400]).verdicts() == [:ok, :ok]
+  expect report_of("K:K K:K", [0, sign * 401]).verdicts() == [:ok, :repeat]
+}
+
+test "a plan with nothing to spare is unchecked, and never called ok" {
+  report = report_of("K:A+B+C+D A:B+C+D B:C B:D+E D:E D:E", [1, 99_999, 3, 4, 5, 6])
+  expect report.verdicts() == [:unchecked, :unchecked, :unchecked, :unchecked, :ok, :ok]
+}
+
+test "in the usual plan, any one bad comparison is asked for" {
+  bad = each(0..10)
+  masses =
+    List.filled_by(10, i => (if i < 2 { 42_000 } else { 0 }) + (if i == bad { 5_000 } else { 0 }))
+
+  // A pair shares the blame if each is the other's only check. Just two comparisons involve K, two
+  // set A against its parts, and two set 200 g against 100 g and 100 g.
+  asked = report_of(subdivision, masses).to_repeat()
+  expect asked == match bad {
+    0 | 1 => [0, 1]
+    2 | 3 => [2, 3]
+    7 | 8 => [7, 8]
+    else => [bad]
+  }
+}

@@ -18,9 +18,16 @@ pub const max_cycles = 100
 
 pub type CycleCount = Int where 1 <= it <= max_cycles
 
+// A simulated mishap: by a comparison's index, the mass of a speck that rides on its load A.
+pub type Dust = Map<Size, Mass>
+
 // What the robot is asked to measure: the plan's comparisons at these indexes, in this order.
-pub data Order { plan: Frozen<Plan>, indexes: List<Size>, cycle_count: CycleCount }
-  where indexes.size > 0 and indexes.all(index => index < plan.comparisons.size)
+pub data Order {
+  plan: Frozen<Plan>,
+  indexes: List<Size>,
+  cycle_count: CycleCount,
+  dust: Dust = Map(),
+} where indexes.size > 0 and indexes.all(index => index < plan.comparisons.size)
 
 pub type Outcome =
   | measured(List<Difference>)  // one for each of the order's indexes
@@ -47,6 +54,10 @@ fn Job.load(self) -> read Load {
     :a => @order.plan.comparisons[@index()].a
     :b => @order.plan.comparisons[@index()].b
   }
+}
+
+fn Job.dust(self) -> Mass? {
+  if cycles.side_of(@readings.size) is :a { @order.dust.get(@index()) } else { none }
 }
 
 pub type Robot {
@@ -118,7 +129,7 @@ pub fn Robot.step(edit self) -> Step {
       @rack.move_to_pan(weight.position)
       seconds = carry_seconds
     } else {
-      @balance.release(@rack.pan)
+      @balance.release(@rack.pan, job.dust())
       job.phase = :settling
     }
     :settling => {

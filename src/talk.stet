@@ -52,7 +52,10 @@ fn carry_out(edit connection: listener.Connection, command: Command) -> Text {
     }
     :run(request) => {
       plan = make_plan(request.comparisons)
-      id = shared_state.change(Shared, (lab, tx) => lab.start(edit tx, plan, request.cycle_count))
+      id = shared_state.change(
+        Shared,
+        (lab, tx) => lab.start(edit tx, plan, request.cycle_count, request.dust),
+      )
       "OK {id}"
     }
     :status => shared_state.read(Shared, lab => replies.status(lab))
