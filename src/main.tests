@@ -40,6 +40,16 @@ test "a position and a name are each used once" with scenarios {
   })
 }
 
+test "removing a weight frees its position and its name" with scenarios {
+  with_server(() => {
+    expect ask("PLACE 1 A 1g 0.125cm3") == "OK"
+    expect ask("REMOVE A") == "OK"
+    expect ask("REMOVE A") == "ERR no_such_weight A"
+    expect ask("PLACE 1 A 2g 0.25cm3") == "OK"
+    expect ask("RACK") == "OK 1\nWEIGHT 1 A 2g 0.25cm3"
+  })
+}
+
 test "of clients that want one position at once, one gets it" with scenarios {
   with_server(() => {
     replies = simulate(
@@ -111,6 +121,7 @@ test "a run can be watched, keeps the rack to itself, and outlasts its client" w
     expect ask("RACK").lines()[1] == "WEIGHT 1 K 1000g 46cm3 certified=1000.000042g on_pan"
     expect ask("RUN K:K") == "ERR busy"
     expect ask("PLACE 7 F 1g 1cm3") == "ERR busy"
+    expect ask("REMOVE K") == "ERR busy"
     expect ask("WAIT 1") == "OK done"
   })
 }
@@ -131,6 +142,15 @@ test "of clients that start a run at once, one gets the robot" with scenarios {
     place_kilogram_set()
     replies = simulate(only: [], () => tasks.map_index(3, i => ask_on("client-{i}", "RUN K:K")))
     expect replies.sorted() == ["ERR busy", "ERR busy", "OK 1"]
+  })
+}
+
+test "a run and a removal at once never both succeed" with scenarios {
+  with_server(speed: 1, () => {
+    place_kilogram_set()
+    lines = ["RUN {subdivision}", "REMOVE E"]
+    replies = simulate(only: [], () => tasks.map_index(2, i => ask_on("client-{i}", lines[i])))
+    expect replies is ["OK 1", "ERR busy"] | ["ERR no_such_weight E" | "ERR weight_removed E", "OK"]
   })
 }
 
@@ -206,6 +226,20 @@ test "a result shows each difference, and what the air added to it" with scenari
       COMPARISON 2 X:S difference=-12.000ug air=299.823ug residual=0.000ug ok
       MASS X 0.999990000g correction=-10.000ug uncertainty=0.001ug
       """
+  })
+}
+
+test "the masses are the same if the weather changes throughout the run" with scenarios {
+  with_server(speed: 1000, () => {
+    place_kilogram_set()
+    expect ask("AIR") == "OK temperature=20 pressure=1013.25 humidity=50 density=1.19929"
+    expect ask("RUN {subdivision}") == "OK 1"
+    while ask("STATUS") != "OK idle" {
+      expect ask("AIR 30 900 80") == "OK temperature=30 pressure=900 humidity=80 density=1.01977"
+      expect ask("AIR 10 1100 0").starts_with("OK ")
+    }
+
+    expect_true_masses(ask("RESULT 1"))
   })
 }
 
@@ -296,6 +330,12 @@ test "a bad argument is refused, and the connection stays open" with scenarios {
       "PLACE 1 A 1g 1",
       "PLACE 1 A 1g 1cm3 certified=1g certified=2g",
       "PLACE 1 A 1g 1cm3 actual=0g",
+      "REMOVE",
+      "AIR 20 1000",
+      "AIR 31 1000 50",
+      "AIR 20 899 50",
+      "AIR 20 1000 81",
+      "AIR nan 1000 50",
       "WAIT",
       "WAIT x",
       "RUN cycles=0 A:A",

@@ -1,4 +1,5 @@
 // Parses a line into a command. Every number's range is checked here.
+import ./air { Air, Celsius, Hectopascals, Percent }
 import ./plan { Request }
 import ./rack { Name, Position, Weight }
 import ./refusal { Refusal }
@@ -13,7 +14,9 @@ pub data RunRequest {
 
 pub type Command =
   | place(weight: Weight, actual: Mass?)
+  | remove(Name)
   | rack
+  | air(Air?)
   | check(RunRequest)
   | run(RunRequest)
   | status
@@ -28,7 +31,13 @@ pub fn parse(line: Str) -> Command? fails Refusal {
   arguments = words[1..]
   match verb {
     "PLACE" => parse_place(arguments)
+    "REMOVE" => if arguments is [name] {
+      :remove(parse_name(name))
+    } else {
+      fail expected("a name")
+    }
     "RACK" => without_arguments(:rack, arguments)
+    "AIR" => :air(if arguments.is_empty() { none } else { parse_air(arguments) })
     "CHECK" => :check(parse_run(arguments))
     "RUN" => :run(parse_run(arguments))
     "STATUS" => without_arguments(:status, arguments)
@@ -66,6 +75,18 @@ fn parse_place(arguments: [Str]) -> Command {
   }
 
   :place(weight, actual)
+}
+
+fn parse_air(arguments: [Str]) -> Air {
+  if arguments.map(text => text.to_float()) is [some(celsius), some(hectopascals), some(percent)] {
+    return Air {
+      temperature: Celsius.of(celsius) else fail expected("a temperature from 10 to 30 C"),
+      pressure: Hectopascals.of(hectopascals) else fail expected("a pressure from 900 to 1100 hPa"),
+      humidity: Percent.of(percent) else fail expected("a humidity from 0 to 80 percent"),
+    }
+  }
+
+  fail expected("a temperature, a pressure and a humidity")
 }
 
 fn parse_run(arguments: [Str]) -> RunRequest {

@@ -18,12 +18,14 @@ pub data Weight {
   nominal: Mass,
   volume: Volume,
   certified: Mass? = none,  // The known mass of a standard. Any other weight is an unknown.
+  serial: Int = 0,  // The rack sets this, to tell a weight from a later one that's just like it.
 }
 
 // A weight that's on the pan is still in `weights`, so its position stays its own.
 pub type Rack {
   pub readonly weights: Map<Position, Frozen<Weight>> = Map(),
   pub readonly pan: List<Frozen<Weight>> = [],
+  placed_count: Int = 0,
 }
   // Every weight is at its own position.
   claim every position, weight in @weights { weight.position == position }
@@ -45,8 +47,20 @@ pub fn Rack.place(edit self, take weight: Weight) {
   position = weight.position
   if @weights.has(position) { fail Refusal.position_taken }
   if @find(weight.name) is not none { fail Refusal.name_taken }
+  @placed_count += 1
+  weight.serial = @placed_count
   @weights[position] = Frozen.of(weight)
 }
+
+pub fn Rack.remove(edit self, name: Str) {
+  require @pan.is_empty()
+
+  weight = @find(name) else fail Refusal.no_such_weight(name)
+  @weights.swap_remove(weight.position)
+}
+
+// True if this very weight is still here.
+pub fn Rack.has(self, weight: Weight) -> Bool { @weights.get(weight.position)?.value == weight }
 
 pub fn Rack.is_on_pan(self, position: Position) -> Bool {
   @pan.any(weight => weight.position == position)

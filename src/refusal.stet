@@ -10,6 +10,7 @@ pub type Refusal =
   | used_twice(name: Text)
   | nominal_mismatch(number: Int, a: Int, b: Int)
   | undetermined(names: List<Text>)
+  | weight_removed(name: Text)
   | no_such_run
   | not_running
   | no_result
@@ -25,6 +26,7 @@ pub fn Refusal.explain(self) -> Text {
     :used_twice(name) => "used_twice {name}"
     :nominal_mismatch(number, a, b) => "nominal_mismatch {number} {mass_text(a)} {mass_text(b)}"
     :undetermined(names) => "undetermined {names.join(" ")}"
+    :weight_removed(name) => "weight_removed {name}"
     :no_such_run => "no_such_run"
     :not_running => "not_running"
     :no_result => "no_result"

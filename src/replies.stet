@@ -1,5 +1,6 @@
 // Writes the replies that hold data. None of them ends with a newline.
 import big { Integer }
+import ./air { Air }
 import ./comparison { Load }
 import ./lab { Lab, Run }
 import ./rack { Position, Rack }
@@ -25,6 +26,11 @@ fn weight_line(rack: Rack, position: Position) -> Text {
   if weight.certified is some(mass) { line.add(" certified={mass_text(mass)}") }
   if rack.is_on_pan(position) { line.add(" on_pan") }
   line
+}
+
+pub fn conditions(air: Air) -> Text {
+  sensors = "temperature={air.temperature} pressure={air.pressure} humidity={air.humidity}"
+  "OK {sensors} density={air.density().to_fixed(5)}"
 }
 
 pub fn status(lab: Lab) -> Text {

@@ -63,7 +63,7 @@ fn Job.dust(self) -> Mass? {
 pub type Robot {
   pub readonly rack: Rack = Rack(),
   pub readonly balance: Balance,
-  pub readonly air: Air = Air {},
+  pub air: Air = Air {},
   pub readonly job: Job? = none,
 }
   // **Rule 3.** However the last job ended, every weight is back in the rack.
@@ -85,8 +85,30 @@ pub fn Robot.place(edit self, weight: Weight, actual: Mass? = none) {
   @balance.set_true_mass(weight, actual)
 }
 
-pub fn Robot.start(edit self, take order: Order) {
+pub fn Robot.remove(edit self, name: Str) {
+  claim if old @job is not none { fails and identical(@rack, old @rack) }
+
   @check_idle()
+  @rack.remove(name)
+}
+
+pub fn Robot.start(edit self, take order: Order) {
+  // **Rule 6.** The plan's weights are the very ones in the rack, though it may have changed since
+  // the plan was made.
+  claim if succeeds {
+    every comparison in order.plan.comparisons {
+      every weight in comparison.a + comparison.b { @rack.has(weight.value) }
+    }
+  }
+
+  @check_idle()
+  for comparison in order.plan.comparisons {
+    if (comparison.a + comparison.b).first_where(weight => not @rack.has(weight.value))
+        is some(gone) {
+      fail Refusal.weight_removed(gone.name)
+    }
+  }
+
   @balance.reset()
   @job = Job { order }
 }

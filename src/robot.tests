@@ -117,3 +117,13 @@ test "a cancel after any step returns every weight, and the next job is sound" {
   robot.cancel()
   expect step_count > 300 and robot.finish() is :measured(_)
 }
+
+test "a plan isn't started if one of its weights has been swapped for a twin" {
+  var robot = robot_with([0, 0, 0, 0, 0])
+  order = Order { plan: Frozen.of(plan_of(robot.rack, subdivision)), indexes: [0], cycle_count: 1 }
+  twin = robot.rack.weights[6].value
+  robot.remove("E")
+  expect robot.start(order) fails Refusal.weight_removed("E")
+  robot.place(twin)
+  expect robot.start(order) fails Refusal.weight_removed("E")
+}

@@ -45,6 +45,14 @@ fn carry_out(edit connection: listener.Connection, command: Command) -> Text {
       shared_state.change(Shared, (lab, _) => lab.robot.place(weight, actual))
       "OK"
     }
+    :remove(name) => {
+      shared_state.change(Shared, (lab, _) => lab.robot.remove(name))
+      "OK"
+    }
+    :air(wanted) => shared_state.change(Shared, (lab, _) => {
+      if wanted is some(air) { lab.robot.air = air }
+      replies.conditions(lab.robot.air)
+    })
     :rack => shared_state.read(Shared, lab => replies.rack_listing(lab.robot.rack))
     :check(request) => {
       plan = make_plan(request.comparisons)
