@@ -3,10 +3,9 @@
 // on.
 import shared_state { SharedState, Table, Tx, Visitor }
 import tasks
-import ./plan { Plan }
 import ./refusal { Refusal }
-import ./report { Report }
-import ./robot { CycleCount, Dust, Order, Outcome, Robot }
+import ./robot { Robot }
+import ./runs { Run }
 
 const runs_kept = 100
 
@@ -14,15 +13,6 @@ pub const run_started = tasks.Notify.new()
 pub const run_ended = tasks.Notify.new()
 
 pub shared port Shared = SharedState<Lab>
-
-// `outcome` is none until the run has ended, and its weights are back in the rack.
-// `variance` is that of each of its differences.
-pub data Run { order: Order, variance: Size, outcome: Outcome? = none }
-
-pub fn Run.report(self) -> Report {
-  some(:measured(differences)) = @outcome else fail Refusal.no_result
-  Report(@order.plan.value, differences, @variance)
-}
 
 // Runs are numbered from 1. If the robot is busy, it's with the latest.
 pub type Lab { pub robot: Robot, runs: Table<Int, Run> = Table(), pub readonly latest_run: Int = 0 }
@@ -37,19 +27,11 @@ pub fn Lab.run(self, id: Int) -> read Run { @runs.get(id) else fail Refusal.no_s
 
 pub fn Lab.is_running(self, id: Int) -> Bool { id == @latest_run and @robot.job is not none }
 
-// Starts measuring all of a plan, and returns the run's number.
-pub fn Lab.start(
-  edit self,
-  edit tx: Tx,
-  plan: Frozen<Plan>,
-  cycle_count: CycleCount,
-  dust: Dust,
-) -> Int {
-  order = Order { plan, indexes: List.filled_by(plan.comparisons.size, i => i), cycle_count, dust }
-  @robot.start(order)
-  variance = report.variance(@robot.balance.flaws.noise, cycle_count)
+// Returns the run's number.
+pub fn Lab.start(edit self, edit tx: Tx, take run: Run) -> Int {
+  @robot.start(run.order)
   @latest_run += 1
-  @runs.put(@latest_run, Run { order, variance })
+  @runs.put(@latest_run, run)
   @runs.remove(@latest_run - runs_kept)
   tx.wake_all(run_started)
   @latest_run

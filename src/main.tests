@@ -252,6 +252,66 @@ test "only a run that's done has a result" with scenarios {
     expect ask("CANCEL 1") == "OK"
     expect ask("WAIT 1") == "OK canceled"
     expect ask("RESULT 1") == "ERR no_result"
+    expect ask("REPEAT 1 1") == "ERR no_result"
+  })
+}
+
+// ## Repeats
+
+// Starts a run, which has to get this number, and returns its result.
+fn result_of(command: Str, id: Int) -> Text {
+  expect ask(command) == "OK {id}"
+  expect ask("WAIT {id}") == "OK done"
+  ask("RESULT {id}")
+}
+
+// Returns the numbers of the comparisons whose differences aren't the same in two results.
+fn changed(before: Str, after: Str) -> List<Text> {
+  earlier = lines_of(before, "COMPARISON")
+  lines_of(after, "COMPARISON")
+    .filter(words => not earlier.any(other => other[..4] == words[..4]))
+    .map(words => copy words[1])
+}
+
+test "a repeat measures what the robot asked for, and mends the masses" with scenarios {
+  with_server(() => {
+    place_kilogram_set()
+    spoiled = result_of("RUN dust=6:20ug {subdivision}", 1)
+    mended = result_of("REPEAT 1", 2)
+    expect changed(spoiled, mended) == ["6"]
+    expect_true_masses(mended)
+    expect ask("REPEAT 2") == "ERR nothing_to_repeat"
+    expect ask("RESULT 1") == spoiled
+  })
+}
+
+test "a client can choose what to repeat" with scenarios {
+  with_server(() => {
+    place_kilogram_set()
+    first = result_of("RUN {subdivision}", 1)
+    expect ask("REPEAT 1 11") == "ERR no_such_comparison"
+    expect changed(first, result_of("REPEAT 1 10 2 10", 2)) == ["2", "10"]
+  })
+}
+
+test "two specks that put the blame on a sound comparison are still got rid of" with scenarios {
+  with_server(() => {
+    place_kilogram_set()
+    expect ask("PLACE 7 F 1kg 125cm3") == "OK"
+    expect result_of("RUN dust=1:9ug dust=2:9ug K:F K:F K:F", 1).ends_with("\nREPEAT 3")
+    expect result_of("REPEAT 1", 2).ends_with("\nREPEAT 1 2 3")
+    expect not result_of("REPEAT 2", 3).contains("REPEAT")
+  })
+}
+
+test "a repeat is refused once any of the plan's weights has left the rack" with scenarios {
+  with_server(() => {
+    place_kilogram_set()
+    spoiled = result_of("RUN dust=6:20ug {subdivision}", 1)
+    expect ask("REMOVE A") == "OK"
+    expect ask("PLACE 2 A 500g 62.5cm3") == "OK"
+    expect ask("REPEAT 1") == "ERR weight_removed A"
+    expect ask("RESULT 1") == spoiled
   })
 }
 
@@ -336,6 +396,8 @@ test "a bad argument is refused, and the connection stays open" with scenarios {
       "AIR 20 899 50",
       "AIR 20 1000 81",
       "AIR nan 1000 50",
+      "REPEAT",
+      "REPEAT 1 0",
       "WAIT",
       "WAIT x",
       "RUN cycles=0 A:A",

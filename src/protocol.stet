@@ -23,6 +23,7 @@ pub type Command =
   | wait(id: Int)
   | cancel(id: Int)
   | result(id: Int)
+  | repeat(id: Int, indexes: List<Size>)
 
 // Returns none if the line doesn't begin with a command's name, and fails if the rest is wrong.
 pub fn parse(line: Str) -> Command? fails Refusal {
@@ -43,6 +44,7 @@ pub fn parse(line: Str) -> Command? fails Refusal {
     "STATUS" => without_arguments(:status, arguments)
     "CANCEL" => :cancel(parse_only_id(arguments))
     "RESULT" => :result(parse_only_id(arguments))
+    "REPEAT" => :repeat(parse_only_id(arguments.first_items(1)), arguments[1..].map(parse_index))
     "WAIT" => :wait(parse_only_id(arguments))
     else => none
   }

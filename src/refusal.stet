@@ -14,6 +14,8 @@ pub type Refusal =
   | no_such_run
   | not_running
   | no_result
+  | nothing_to_repeat
+  | no_such_comparison
 
 // Returns what follows ERR in the reply: one word for a program to match, and then any details.
 pub fn Refusal.explain(self) -> Text {
@@ -30,5 +32,7 @@ pub fn Refusal.explain(self) -> Text {
     :no_such_run => "no_such_run"
     :not_running => "not_running"
     :no_result => "no_result"
+    :nothing_to_repeat => "nothing_to_repeat"
+    :no_such_comparison => "no_such_comparison"
   }
 }

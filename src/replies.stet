@@ -2,9 +2,10 @@
 import big { Integer }
 import ./air { Air }
 import ./comparison { Load }
-import ./lab { Lab, Run }
+import ./lab { Lab }
 import ./rack { Position, Rack }
 import ./report { Finding, Fitted, Report }
+import ./runs { Run }
 import ./units { mass_text, result_in_grams, result_in_micrograms, volume_text }
 
 // A listing says how many lines follow, so that a client knows where it ends.

@@ -43,7 +43,12 @@ pub fn variance(noise: Size, cycle_count: CycleCount) -> Size {
   noise * noise / cycle_count + rounding_variance
 }
 
-pub fn Report.new(plan: Plan, differences: [Difference], variance: Size) -> Report {
+pub fn Report.new(
+  plan: Plan,
+  differences: [Difference],
+  variance: Size,
+  is_repeat: Bool = false,
+) -> Report {
   require differences.size == plan.comparisons.size
 
   // The nominal masses cancel. Taking out the standards leaves just the unknowns' corrections.
@@ -54,7 +59,7 @@ pub fn Report.new(plan: Plan, differences: [Difference], variance: Size) -> Repo
   corrections = plan.system.solve(values)
   uncertainties = plan.system.standard_deviations(variance)
   residuals = plan.system.residuals(values)
-  verdicts = judge(plan.system, values, variance)
+  verdicts = judge(plan.system, values, variance, is_repeat)
 
   Report {
     findings: List.filled_by(differences.size, i => Finding {
@@ -71,10 +76,16 @@ pub fn Report.new(plan: Plan, differences: [Difference], variance: Size) -> Repo
   }
 }
 
-fn judge(system: System, values: [Int], variance: Size) -> List<Verdict> {
+// Two bad comparisons can look just like one other, and repeating that one would never help. So if
+// a repeat still disagrees, we ask for every comparison that's off, and not just the likeliest.
+fn judge(system: System, values: [Int], variance: Size, is_repeat: Bool) -> List<Verdict> {
   limit = allowed_deviations * allowed_deviations * variance
-  var verdicts =
-    system.misfits(values).map(misfit => if misfit is none { Verdict.unchecked } else { :ok })
+  var verdicts = system.misfits(values).map(each => match each {
+    none => Verdict.unchecked
+    some(misfit) if is_repeat and least_squares.exceeds(misfit, limit) => :repeat
+    some(_) => :ok
+  })
+
   for index in system.outliers(values, limit) { verdicts[index] = :repeat }
 
   verdicts

@@ -10,6 +10,7 @@ import ./protocol { Command }
 import ./refusal { Refusal }
 import ./replies
 import ./report { Report }
+import ./runs { Run }
 
 const max_line_size = 64 << 10
 const shutdown_check_interval = 500ms
@@ -58,14 +59,7 @@ fn carry_out(edit connection: listener.Connection, command: Command) -> Text {
       plan = make_plan(request.comparisons)
       "OK comparisons={plan.comparisons.size} unknowns={plan.unknowns.size}"
     }
-    :run(request) => {
-      plan = make_plan(request.comparisons)
-      id = shared_state.change(
-        Shared,
-        (lab, tx) => lab.start(edit tx, plan, request.cycle_count, request.dust),
-      )
-      "OK {id}"
-    }
+    :run(request) => start(Run(make_plan(request.comparisons), request.cycle_count, request.dust))
     :status => shared_state.read(Shared, lab => replies.status(lab))
     :cancel(id) => {
       shared_state.change(Shared, (lab, _) => lab.cancel(id))
@@ -73,11 +67,22 @@ fn carry_out(edit connection: listener.Connection, command: Command) -> Text {
     }
     :wait(id) => {
       wait_for_run(edit connection, id)
-      "OK {shared_state.read(Shared, lab => replies.ending(lab.run(id)))}"
+      "OK {replies.ending(find_run(id))}"
     }
-    :result(id) => replies.report_listing(make_report(id))
+    :result(id) => replies.report_listing(make_report(find_run(id)))
+    :repeat(id, chosen) => {
+      run = find_run(id)
+      start(run.repeat(if chosen.is_empty() { make_report(run).to_repeat() } else { chosen }))
+    }
   }
 }
+
+fn start(run: Run) -> Text {
+  id = shared_state.change(Shared, (lab, tx) => lab.start(edit tx, run))
+  "OK {id}"
+}
+
+fn find_run(id: Int) -> Run { shared_state.read(Shared, lab => copy lab.run(id)) }
 
 // Returns when the run isn't running. A client that has closed its sending side may be gone, or may
 // still be listening, so it gets only as long as an idle one would.
@@ -106,9 +111,9 @@ fn make_plan(requests: [Request]) -> Frozen<Plan> {
   cores.compute(() => Frozen.of(Plan(rack, requests))) else fail listener.EndReason.full
 }
 
-fn make_report(id: Int) -> Report {
-  run = shared_state.read(Shared, lab => copy lab.run(id))
-  cores.compute(() => run.report()) else fail listener.EndReason.full
+fn make_report(run: Run) -> Report {
+  noise = shared_state.read(Shared, lab => lab.robot.balance.flaws.noise)
+  cores.compute(() => run.report(noise)) else fail listener.EndReason.full
 }
 
 // The listener calls this whenever a connection ends, unless handle_connection returned normally.
