@@ -66,10 +66,10 @@ pub fn Rack.is_on_pan(self, position: Position) -> Bool {
   @pan.any(weight => weight.position == position)
 }
 
-pub fn Rack.move_to_pan(edit self, position: Position) {
-  require @weights.has(position) and not @is_on_pan(position)
+pub fn Rack.move_to_pan(edit self, weight: Frozen<Weight>) {
+  require @has(weight.value) and not @is_on_pan(weight.position)
 
-  @pan.push(@weights[position])
+  @pan.push(weight)
 }
 
 // Returns the top weight on the pan to its position. Returns false if the pan was empty.

@@ -60,6 +60,16 @@ fn Job.dust(self) -> Mass? {
   if cycles.side_of(@readings.size) is :a { @order.dust.get(@index()) } else { none }
 }
 
+spec fn Job.accounts_for(self, pan: [Frozen<Weight>]) -> Bool {
+  if @phase is :ending(_) { return true }
+  if @differences.size >= @order.indexes.size { return false }
+  match @phase {
+    :loading => pan.size <= @load().size and pan == @load()[..pan.size]
+    :settling => pan == @load()
+    :unloading | :ending(_) => true
+  }
+}
+
 pub type Robot {
   pub readonly rack: Rack = Rack(),
   pub readonly balance: Balance,
@@ -68,6 +78,10 @@ pub type Robot {
 }
   // **Rule 3.** However the last job ended, every weight is back in the rack.
   claim if @job is none { @rack.pan.is_empty() }
+
+  // **Rule 1.** The balance only ever weighs a comparison's whole load, with nothing left over from
+  // the one before.
+  claim if @job is some(job) { job.accounts_for(@rack.pan) }
 
 pub fn Robot.new(take balance: Balance) -> Robot { Robot { balance } }
 
@@ -148,7 +162,7 @@ pub fn Robot.step(edit self) -> Step {
   var seconds: Size = 0
   match job.phase {
     :loading => if job.load().get(@rack.pan.size) is some(weight) {
-      @rack.move_to_pan(weight.position)
+      @rack.move_to_pan(weight)
       seconds = carry_seconds
     } else {
       @balance.release(@rack.pan, job.dust())
