@@ -11,7 +11,14 @@ const shortest_sleep = 1ms
 
 // Returns when the server shuts down, with every weight in the rack.
 pub fn drive(speed: Speed) {
-  while lab.run_started.wait_until(forever, has_job) { finish_run(speed) }
+  while lab.run_started.wait_until(forever, has_job) {
+    // If a step panics, it's undone, and the robot is left to clear the pan.
+    tasks.isolated(() => finish_run(speed)) catch why {
+      Log.line("the robot stopped: {why}")
+      shared_state.change(Shared, (lab, _) => lab.robot.stop(:fault))
+      finish_run(speed)
+    }
+  }
 }
 
 fn has_job() -> Bool { shared_state.read(Shared, lab => lab.robot.job is not none) }
@@ -24,7 +31,7 @@ fn finish_run(speed: Speed) {
 
     // A shutdown cancels this task, and then no sleep waits, so the weights go straight back.
     if tasks.sleep(owed) is :canceled {
-      shared_state.change(Shared, (lab, _) => lab.robot.cancel())
+      shared_state.change(Shared, (lab, _) => lab.robot.stop(:canceled))
     }
 
     owed = 0s

@@ -39,7 +39,7 @@ pub fn Lab.start(edit self, edit tx: Tx, take run: Run) -> Int {
 
 pub fn Lab.cancel(edit self, id: Int) {
   if @run(id).outcome is not none { fail Refusal.not_running }
-  @robot.cancel()
+  @robot.stop(:canceled)
 }
 
 // Has the robot take one step. Returns the simulated seconds that it took, or none if the run

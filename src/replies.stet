@@ -53,6 +53,7 @@ pub fn ending(run: Run) -> Text {
     none => "running"
     some(:measured(_)) => "done"
     some(:canceled) => "canceled"
+    some(:fault) => "fault"
     some(:out_of_range(index)) => "out_of_range {index + 1}"
   }
 }

@@ -33,6 +33,7 @@ pub type Outcome =
   | measured(List<Difference>)  // one for each of the order's indexes
   | out_of_range(index: Size)
   | canceled
+  | fault  // a bug in the server
 
 pub type Phase = loading | settling | unloading | ending(Outcome)
 
@@ -131,12 +132,12 @@ pub fn Robot.start(edit self, take order: Order) {
 pub fn Robot.is_ending(self) -> Bool { @job?.phase is some(:ending(_)) }
 
 // The job goes on until the pan is clear. One that's already ending keeps its outcome.
-pub fn Robot.cancel(edit self) {
+pub fn Robot.stop(edit self, take outcome: Outcome) {
   claim if old @job is not none { @is_ending() }
   claim identical(@rack, old @rack)
 
   edit job = @job else return
-  if job.phase is not :ending(_) { job.phase = :ending(:canceled) }
+  if job.phase is not :ending(_) { job.phase = :ending(outcome) }
 }
 
 // A step either takes some simulated seconds, or ends the job.

@@ -103,7 +103,7 @@ test "a cancel after any step returns every weight, and the next job is sound" {
   var step_count = 0
   while not robot.is_ending() {
     var canceled = copy robot
-    canceled.cancel()
+    canceled.stop(:canceled)
     expect canceled.finish() == :canceled
     expect canceled.rack == kilogram_set()
 
@@ -114,7 +114,7 @@ test "a cancel after any step returns every weight, and the next job is sound" {
   }
 
   // It's too late to cancel once everything has been measured.
-  robot.cancel()
+  robot.stop(:canceled)
   expect step_count > 300 and robot.finish() is :measured(_)
 }
 
