@@ -163,6 +163,7 @@ pub fn Robot.step(edit self) -> Step {
   var seconds: Size = 0
   match job.phase {
     :loading => if job.load().get(@rack.pan.size) is some(weight) {
+      // allow(slow-guard): the pan holds at most 64 weights.
       @rack.move_to_pan(weight)
       seconds = carry_seconds
     } else {
