@@ -1,4 +1,3 @@
-import arrays
 import ./balance { Flaws }
 import ./fixtures { kilogram_set, plan_of, subdivision }
 import ./units { gram, microgram }
@@ -57,7 +56,7 @@ test "the differences are true to 2 ng, despite drift and air" (
   offsets: [Offset; 5],
   drift: Drift,
 ) {
-  [a, b, c, d, e] = arrays.map(offsets, offset => Int(offset))
+  [a, b, c, d, e] = offsets
   var robot = robot_with([a, b, c, d, e], drift)
   robot.begin(subdivision)
   :measured(differences) = robot.finish() else panic("the run failed")
