@@ -64,9 +64,10 @@ fn Job.dust(self) -> Mass? {
 spec fn Job.accounts_for(self, pan: [Frozen<Weight>]) -> Bool {
   if @phase is :ending(_) { return true }
   if @differences.size >= @order.indexes.size { return false }
+  comparison = @order.plan.comparisons[@order.indexes[@differences.size]]
   match @phase {
     :loading => pan.size <= @load().size and pan == @load()[..pan.size]
-    :settling => pan == @load()
+    :settling => pan == @load() and (pan == comparison.a or pan == comparison.b)
     :unloading | :ending(_) => true
   }
 }
@@ -112,7 +113,7 @@ pub fn Robot.start(edit self, take order: Order) {
   // the plan was made.
   claim if succeeds {
     every comparison in order.plan.comparisons {
-      every weight in comparison.a + comparison.b { @rack.has(weight.value) }
+      every weight in comparison.a + comparison.b { @rack.weights.get(weight.position) == weight }
     }
   }
 
