@@ -16,3 +16,21 @@
 4. Neither steady drift nor the lift of the air shows up in a difference or in a mass.
 5. A comparison that disagrees with the rest is never passed as good: the robot asks to repeat it.
 6. A result never mixes measurements of different weights, even if they had the same name.
+
+## Other rules that a user would notice
+- A comparison disagrees if it's over four standard deviations from what the rest predict. The
+  deviation comes from the balance's known noise, and not from the run's own scatter.
+- The robot asks for the likeliest culprits, and for all of those that the plan can't tell apart. If
+  a repeat still disagrees, it asks for every comparison that's off.
+- Provisional masses are fitted to all the comparisons, including those that disagree.
+- A standard's certified mass is never adjusted, so a wrong certificate beside a right one keeps
+  causing requests to repeat.
+- A weight may be in both loads of a comparison, where it cancels out.
+- A weight that's removed and placed again counts as a new one, so its earlier runs can't be repeated.
+- Without `actual`, a standard's true mass is as certified. An unknown's is drawn within 0.5 parts
+  in a million or 3 micrograms of nominal, whichever is more, and never over 1% away.
+- A run goes on if its client disconnects. A shutdown cancels it, and returns the weights at once.
+- A run that doesn't finish gives no differences. A cancel that comes once a run is already
+  `ending` doesn't change how it ends.
+- A client that closes its sending side during a `WAIT` is kept for one more minute.
+- A blank line gets no reply.

@@ -1,2 +1,101 @@
 # Robotic weight comparator
-A simulated robot and precision balance for calibrating weights, served over TCP.
+A simulated robot and precision balance for calibrating weights, served over TCP. A laboratory's software fills the rack and sends a plan of comparisons. The robot reads each pair of loads in the order ABBA, waits for the balance to settle, and corrects for drift and for the lift of the air. It returns the differences and the masses that fit them best, and asks to repeat any comparison that disagrees with the rest.
+
+## Running it
+
+    stet build
+    tmp/main --listen 127.0.0.1:7000
+
+`--speed` is how many simulated seconds pass in a real one (1000). `--drift` is in micrograms a minute (2), `--noise` is a reading's standard deviation in micrograms (0.2), and `--seed` seeds the simulation. There's no sign-in, so listen only where you trust every client. Nothing is saved when the server stops.
+
+Here a platinum kilogram K calibrates three steel weights, and a speck of dust spoils the third comparison. The client sends the lines after `>`. It takes about five seconds.
+
+    > PLACE 1 K 1kg 46.5cm3 certified=1000.000042g
+    OK
+    > PLACE 2 A 500g 62.4cm3 actual=500.000110g
+    OK
+    > PLACE 3 B 250g 31.2cm3
+    OK
+    > PLACE 4 C 250g 31.3cm3
+    OK
+    > RUN K:A+B
+    ERR nominal_mismatch 1 1000g 750g
+    > RUN K:A+B+C A:B+C
+    ERR undetermined B C
+    > RUN dust=3:20ug K:A+B+C K:A+B+C A:B+C A:B+C B:C
+    OK 1
+    > WAIT 1
+    OK done
+    > RESULT 1
+    OK 9
+    COMPARISON 1 K:A+B+C difference=-123.857ug air=-94024.674ug residual=-0.032ug ok
+    COMPARISON 2 K:A+B+C difference=-123.792ug air=-94024.674ug residual=0.032ug ok
+    COMPARISON 3 A:B+C difference=74.151ug air=-119.929ug residual=10.050ug repeat
+    COMPARISON 4 A:B+C difference=54.051ug air=-119.929ug residual=-10.050ug repeat
+    COMPARISON 5 B:C difference=45.564ug air=-119.930ug residual=0.000ug unchecked
+    MASS A 500.000114963g correction=114.963ug uncertainty=0.057ug provisional
+    MASS B 250.000048213g correction=48.213ug uncertainty=0.064ug provisional
+    MASS C 250.000002649g correction=2.649ug uncertainty=0.064ug provisional
+    REPEAT 3 4
+    > REPEAT 1
+    OK 2
+    > WAIT 2
+    OK done
+    > RESULT 2
+    OK 8
+    COMPARISON 1 K:A+B+C difference=-123.857ug air=-94024.674ug residual=-0.032ug ok
+    COMPARISON 2 K:A+B+C difference=-123.792ug air=-94024.674ug residual=0.032ug ok
+    COMPARISON 3 A:B+C difference=54.209ug air=-119.929ug residual=0.131ug ok
+    COMPARISON 4 A:B+C difference=53.947ug air=-119.929ug residual=-0.131ug ok
+    COMPARISON 5 B:C difference=45.564ug air=-119.930ug residual=0.000ug unchecked
+    MASS A 500.000109951g correction=109.951ug uncertainty=0.057ug
+    MASS B 250.000050719g correction=50.719ug uncertainty=0.064ug
+    MASS C 250.000005155g correction=5.155ug uncertainty=0.064ug
+
+## The protocol
+A request is one line of words, of up to 64 KiB. The reply is `OK …` or `ERR word …`, and a listing is `OK n` followed by n lines. A refused request changes nothing. A mass ends in `kg`, `g`, `mg` or `ug`, and is a whole number of nanograms up to 1000 kg. A volume ends in `cm3`, and is at most a cubic meter. A name is up to 32 letters, digits, `_`, `-` and `.`.
+
+| Request | What it does |
+|-|-|
+| `PLACE position name nominal volume [certified=mass] [actual=mass]` | Puts a weight in one of 64 positions. A `certified` one is a standard, and any other is an unknown. `actual` is its true mass, which only the simulated balance knows. |
+| `REMOVE name` | Takes a weight out of the rack. |
+| `RACK` | Lists `WEIGHT position name nominal volume`, then `certified=mass` for a standard, and `on_pan` if the robot has it. |
+| `AIR [celsius hPa percent]` | Shows or sets the air, from 10 to 30 °C, 900 to 1100 hPa and 0 to 80% humidity. It may change during a run. |
+| `RUN [cycles=n] [dust=number:mass]… A:B+C…` | Starts a plan of up to 256 comparisons, and returns the run's number. Each gets 1 to 100 ABBA cycles (3). `dust` simulates a speck on a comparison's first load. |
+| `CHECK …` | Checks a plan as `RUN` would, and moves nothing. |
+| `STATUS` | Returns `idle`, or `loading`, `settling`, `unloading` or `ending` with the run's progress. |
+| `WAIT run` | Waits for the run to end, and returns `done`, `canceled`, `out_of_range number` if two loads were over 1 g apart, or `fault` after a bug in the server. |
+| `CANCEL run` | Stops a run. It ends once the weights are back. |
+| `RESULT run` | Lists the comparisons and masses of a run that's done. The latest 100 runs are kept. |
+| `REPEAT run [number…]` | Starts a new run that measures these comparisons again, or else those that the robot asked for, and keeps the other differences. |
+
+In a result, `difference` is the first load's mass less the second's, and `air` is the part of it that corrects for the air. A comparison is `ok`, `repeat`, or `unchecked` if nothing else in the plan could show it to be wrong. While any is `repeat`, the masses are `provisional`. `correction` is a mass less its nominal mass. `uncertainty` is one standard deviation from the balance's noise, with the standards and the volumes taken as exact.
+
+| Error | Why |
+|-|-|
+| `bad_argument expected …` | An argument is malformed or out of range. |
+| `busy` | A run is under way, so the rack can't change and no other run can start. |
+| `position_taken`, `name_taken`, `no_such_weight name` | The rack doesn't allow it. |
+| `used_twice name` | A load names a weight twice. |
+| `nominal_mismatch number mass mass` | That comparison's nominal masses differ. |
+| `undetermined name…` | The plan can't determine these masses. |
+| `weight_removed name` | One of the plan's weights has left the rack since the plan was made. |
+| `no_such_run`, `not_running`, `no_result` | The run is unknown, has already ended, or isn't `done`. |
+| `nothing_to_repeat`, `no_such_comparison` | The robot asked for no repeat, or the plan is shorter than that. |
+| `bad_command`, `too_long`, `full`, `shutting_down` | The server closes the connection after these, and silently after a minute without a request. |
+
+## What's proved
+- A comparison can be made exactly when its loads' nominal masses match. While the robot waits for a reading, the pan holds one of the comparison's two loads, whole, and nothing else. Their ABBA order is only tested.
+- When the robot is idle, the pan is empty. No step of a run changes which weight a position belongs to, and no weight is placed or removed meanwhile. Once a run is canceled, each step takes one weight back, and the run ends when none is left. That `CANCEL` reaches the robot, and that the server keeps taking steps, are only tested.
+- A new weight never displaces another.
+- The formula for one ABBA cycle cancels a steady drift exactly, however its readings are spaced. Feeding it the right readings, and averaging the cycles, are only tested.
+- A run starts only if the rack has each of its plan's weights, down to the serial number. That a replacement gets a new number is only tested.
+
+## What's only tested or checked at run time
+- Every plan is checked, in exact arithmetic, to determine its unknowns. The check is tested against a search.
+- The air correction and the fitted masses are tested against the simulation's true masses. The largest plan is also checked against a separate fit, through the built server.
+- Finding the comparisons that disagree is tested on generated plans and with simulated dust. Errors that agree with each other can't be found.
+- Parsing, replies, repeats, clients that act at once and shutting down are tested.
+
+## The code
+In src/, talk, protocol and replies handle a connection. lab is the shared state, and driver keeps its robot moving. plan and comparison check a plan, robot carries it out with rack and balance, and cycles and air reduce the readings. runs and report make a result, with least_squares and outliers.

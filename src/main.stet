@@ -21,7 +21,7 @@ data Options is cli.Cli {
   speed: Speed = 1000,  // how many simulated seconds pass in a real one
   drift: Drift = 2,     // how many micrograms the balance drifts in a simulated minute
   noise: Noise = 0.2,   // the standard deviation of a reading, in micrograms
-  seed: Int = 1,        // the same seed and the same commands give the same results
+  seed: Int = 1,        // for the simulation's random numbers
 }
 
 // The exit code is 2 for a bad option, and 1 for any other failure.
