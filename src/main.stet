@@ -28,7 +28,11 @@ data Options is cli.Cli {
 fn main() {
   Options { listen: address, speed, drift, noise, seed } = cli.read<Options>("comparator")
   flaws = Flaws { drift_per_minute: drift.units, noise: noise.units }
-  with Shared = lab.new(Robot(Balance(flaws, seed))) {
+  serve(address, speed, Balance(flaws, seed))
+}
+
+fn serve(address: net.Address, speed: Speed, balance: Balance) {
+  with Shared = lab.new(Robot(balance)) {
     has_listened = listener.serve(
       address.host,
       address.port,

@@ -1,6 +1,8 @@
 // These tests run the real main on a simulated network and clock, so a wait takes no time and a
 // race can be repeated.
+import sim
 import tasks
+import server/fakes
 import server/scenarios { becomes_true, checkpoint, close, send_sigterm, wait, write_bytes }
 import ./fixtures { subdivision }
 import ./units
@@ -376,6 +378,41 @@ test "a shutdown returns the weights, and tells a client that's waiting" with sc
   })
 }
 
+// ## Faults
+
+// No option allows this much drift. It overflows 80 seconds into a comparison, which makes the
+// robot's step panic as it reads the second load.
+fn serve_with_broken_balance() -> u8 {
+  Options { listen: address, speed, .. } = cli.read<Options>("comparator") catch _ { return 2 }
+  serve(address, speed, Balance(Flaws { drift_per_minute: Int.max_value() / 80, noise: 0 }, 1))
+  0
+}
+
+test "a step that panics ends its run, with the weights back and the robot ready" with scenarios {
+  sim.allow_panics(2)
+  settings = ["--listen", "127.0.0.1:8090", "--speed", "2"]
+  scenarios.run(serve_with_broken_balance, settings: settings, () => {
+    place_kilogram_set()
+    rack = ask("RACK")
+    since = checkpoint()
+    load_the_pan()
+    expect becomes_true(1m, () => since.was_logged("the robot stopped"))
+
+    // The run has no outcome yet, and a cancel doesn't hide the fault.
+    expect ask("STATUS") == "OK ending run=1"
+    expect ask("RACK").count("on_pan") == 3
+    expect ask("CANCEL 1") == "OK"
+    expect ask("WAIT 1") == "OK fault"
+    expect ask("RACK") == rack
+    expect ask("RESULT 1") == "ERR no_result"
+
+    // The robot takes the next run, and gets over a second panic too.
+    expect ask("RUN {subdivision}") == "OK 2"
+    expect ask("WAIT 2") == "OK fault"
+    expect ask("RACK") == rack
+  })
+}
+
 // ## Connections
 
 test "a bad argument is refused, and the connection stays open" with scenarios {
@@ -439,5 +476,32 @@ test "a shutdown doesn't wait for an idle client" with scenarios {
     send_sigterm()
     expect since.exit_codes() == [0]
     expect checkpoint().at - since.at < 1000
+  })
+}
+
+// Waits for run 1 on a new connection whose sending side is closed. Returns all that the server
+// sent, and how long it kept the connection.
+fn wait_half_closed() -> (Text, Duration) {
+  started = Clock.monotonic()
+  (reply, ended) = fakes.send_request(8090, "WAIT 1\n", half_close: true, read_delay_ms: 0)
+  (reply, ended - started)
+}
+
+test "a half-closed WAIT is dropped after a minute, and an open one isn't" with scenarios {
+  with_server(speed: 2, () => {
+    place_kilogram_set()
+    expect ask("RUN cycles=1 K:K") == "OK 1"  // This takes about 85 seconds.
+    ((reply, kept), open_reply) = tasks.all(wait_half_closed, () => ask("WAIT 1"))
+    expect reply == "" and 60s < kept < 61s
+    expect open_reply == "OK done"
+  })
+}
+
+test "a half-closed WAIT is answered if the run ends within a minute" with scenarios {
+  with_server(speed: 3, () => {
+    place_kilogram_set()
+    expect ask("RUN cycles=1 K:K") == "OK 1"
+    (reply, kept) = wait_half_closed()
+    expect reply == "OK done\n" and 50s < kept < 60s
   })
 }
