@@ -15,7 +15,7 @@ pub fn drive(speed: Speed) {
     // If a step panics, it's undone, and the robot is left to clear the pan.
     tasks.isolated(() => finish_run(speed)) catch why {
       Log.line("the robot stopped: {why}")
-      shared_state.change(Shared, (lab, _) => lab.robot.stop(:fault))
+      shared_state.change(Shared, (lab, _) => lab.stop(:fault))
       finish_run(speed)
     }
   }
@@ -31,7 +31,7 @@ fn finish_run(speed: Speed) {
 
     // A shutdown cancels this task, and then no sleep waits, so the weights go straight back.
     if tasks.sleep(owed) is :canceled {
-      shared_state.change(Shared, (lab, _) => lab.robot.stop(:canceled))
+      shared_state.change(Shared, (lab, _) => lab.stop(:canceled))
     }
 
     owed = 0s

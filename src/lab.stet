@@ -3,9 +3,13 @@
 // on.
 import shared_state { SharedState, Table, Tx, Visitor }
 import tasks
+import ./air { Air }
+import ./balance { Balance }
+import ./rack { Weight }
 import ./refusal { Refusal }
-import ./robot { Robot }
+import ./robot { Outcome, Robot }
 import ./runs { Run }
+import ./units { Mass }
 
 const runs_kept = 100
 
@@ -14,21 +18,75 @@ pub const run_ended = tasks.Notify.new()
 
 pub shared port Shared = SharedState<Lab>
 
-// Runs are numbered from 1. If the robot is busy, it's with the latest.
-pub type Lab { pub robot: Robot, runs: Table<Int, Run> = Table(), pub readonly latest_run: Int = 0 }
+// Runs are numbered from 1.
+pub type Lab {
+  pub readonly robot: Robot,
+  runs: Table<Int, Run> = Table(),
+  pub readonly latest_run: Int = 0,
+}
+  // If the robot is busy, it's with the latest run's order.
+  claim if @robot.job is some(job) {
+    @runs.get(@latest_run) is some(run) and identical(run.order, job.order)
+  }
+
+  // **Rule 3.** A run has an outcome exactly when the robot is done with it. So the latest has none
+  // while any weight is on the pan.
+  claim every id: Int {
+    if @runs.get(id) is some(run) {
+      id <= @latest_run and (run.outcome is none) == (id == @latest_run and @robot.job is not none)
+    }
+  }
+
+  // **Rule 3.** Nothing else disturbs a run that's under way.
+  claim every method except [cancel, stop, step] {
+    if old @robot.job is not none {
+      identical(@robot.job, old @robot.job) and identical(@robot.rack, old @robot.rack)
+    }
+  }
+
+  // Once a run has ended, its record never changes, though it's dropped in the end.
+  claim every method {
+    every id: Int {
+      if (old self).runs.get(id) is some(was) and was.outcome is not none {
+        identical(@runs.get(id), some(was)) or (not @runs.has(id) and id <= @latest_run - runs_kept)
+      }
+    }
+  }
 
 fn Lab.visit_tables(edit self, edit visitor: Visitor) { @runs.visit(edit visitor) }
 
-pub fn new(take robot: Robot) -> SharedState<Lab> {
-  shared_state.new(Lab { robot }, Lab.visit_tables)
+pub fn new(take balance: Balance) -> SharedState<Lab> {
+  shared_state.new(Lab { robot: Robot(balance) }, Lab.visit_tables)
 }
+
+pub fn Lab.place(edit self, weight: Weight, actual: Mass?) { @robot.place(weight, actual) }
+
+pub fn Lab.remove(edit self, name: Str) { @robot.remove(name) }
+
+pub fn Lab.set_air(edit self, air: Air) { @robot.air = air }
 
 pub fn Lab.run(self, id: Int) -> read Run { @runs.get(id) else fail Refusal.no_such_run }
 
-pub fn Lab.is_running(self, id: Int) -> Bool { id == @latest_run and @robot.job is not none }
+pub fn Lab.is_running(self, id: Int) -> Bool {
+  claim result == (@runs.get(id) is some(run) and run.outcome is none)
+
+  id == @latest_run and @robot.job is not none
+}
 
 // Returns the run's number.
 pub fn Lab.start(edit self, edit tx: Tx, take run: Run) -> Int {
+  require run.outcome is none
+
+  // **Rule 2.** A run that's refused moves nothing, and isn't recorded.
+  claim if fails { identical(self, old self) }
+
+  // One that's accepted gets a new number, and goes to the robot.
+  claim if succeeds {
+    result == old @latest_run + 1
+      and @is_running(result)
+      and identical(@runs.get(result), some(run))
+  }
+
   @robot.start(run.order)
   @latest_run += 1
   @runs.put(@latest_run, run)
@@ -38,13 +96,41 @@ pub fn Lab.start(edit self, edit tx: Tx, take run: Run) -> Int {
 }
 
 pub fn Lab.cancel(edit self, id: Int) {
+  // **Rule 3.** The run that's under way can always be canceled, and it then ends as canceled,
+  // unless it was ending already.
+  claim if old @is_running(id) {
+    succeeds
+      and @is_running(id)
+      and @robot.ending() == ((old @robot).ending() else :canceled)
+      and identical(@robot.rack, old @robot.rack)
+  }
+
+  // Canceling any other run is refused, and changes nothing.
+  claim if not old @is_running(id) { fails and identical(self, old self) }
+
   if @run(id).outcome is not none { fail Refusal.not_running }
   @robot.stop(:canceled)
+}
+
+// Stops whichever run is under way, if any is.
+pub fn Lab.stop(edit self, take outcome: Outcome) {
+  claim if old @robot.job is not none { @robot.ending() == ((old @robot).ending() else outcome) }
+
+  @robot.stop(outcome)
 }
 
 // Has the robot take one step. Returns the simulated seconds that it took, or none if the run
 // ended.
 pub fn Lab.step(edit self, edit tx: Tx) -> Size? {
+  claim @latest_run == old @latest_run and (result is none) == (@robot.job is none)
+
+  // **Rule 3.** The outcome that's recorded is the robot's, and every weight is back by then.
+  claim if result is none {
+    @robot.rack.pan.is_empty()
+      and @runs.get(@latest_run) is some(run)
+      and run.outcome == (old @robot).ending()
+  }
+
   match @robot.step() {
     :took(seconds) => seconds
     :ended(outcome) => {

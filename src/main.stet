@@ -8,7 +8,6 @@ import server/listener
 import ./balance { Balance, Flaws }
 import ./driver { Speed }
 import ./lab { Shared }
-import ./robot { Robot }
 import ./talk
 import ./units { Micrograms }
 
@@ -32,7 +31,7 @@ fn main() {
 }
 
 fn serve(address: net.Address, speed: Speed, balance: Balance) {
-  with Shared = lab.new(Robot(balance)) {
+  with Shared = lab.new(balance) {
     has_listened = listener.serve(
       address.host,
       address.port,

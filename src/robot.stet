@@ -129,12 +129,14 @@ pub fn Robot.start(edit self, take order: Order) {
   @job = Job { order }
 }
 
-// True if all that the robot has left to do is to clear the pan.
-pub fn Robot.is_ending(self) -> Bool { @job?.phase is some(:ending(_)) }
+// How the job will end, if all that the robot has left to do is to clear the pan.
+pub spec fn Robot.ending(self) -> Outcome? {
+  if @job is some(job) and job.phase is :ending(outcome) { outcome } else { none }
+}
 
 // The job goes on until the pan is clear. One that's already ending keeps its outcome.
 pub fn Robot.stop(edit self, take outcome: Outcome) {
-  claim if old @job is not none { @is_ending() }
+  claim if old @job is not none { @ending() == (old @ending() else outcome) }
   claim identical(@rack, old @rack)
 
   edit job = @job else return
@@ -152,11 +154,11 @@ pub fn Robot.step(edit self) -> Step {
   claim (result is :ended(_)) == (@job is none)
 
   // Once it's ending, each step takes a weight back, and the job ends when there are none left.
-  claim if old @is_ending() {
+  claim if old @ending() is some(outcome) {
     if old @rack.pan.is_empty() {
-      @job is none
+      result == :ended(outcome)
     } else {
-      @is_ending() and @rack.pan.size == old @rack.pan.size - 1
+      @ending() == outcome and @rack.pan.size == old @rack.pan.size - 1
     }
   }
 

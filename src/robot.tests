@@ -100,7 +100,7 @@ test "a cancel after any step returns every weight, and the next job is sound" {
   var robot = robot_with([0, 0, 0, 0, 0])
   robot.begin("K:A+B+C+D A:B+C+D B:C B:D+E D:E")
   var step_count = 0
-  while not robot.is_ending() {
+  while robot.job?.phase is not some(:ending(_)) {
     var canceled = copy robot
     canceled.stop(:canceled)
     expect canceled.finish() == :canceled

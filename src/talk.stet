@@ -4,7 +4,7 @@ import net
 import shared_state
 import tasks
 import server/listener
-import ./lab { Shared }
+import ./lab { Lab, Shared }
 import ./plan { Plan, Request }
 import ./protocol { Command }
 import ./refusal { Refusal }
@@ -41,17 +41,27 @@ pub fn handle_connection(edit connection: listener.Connection) {
 }
 
 fn carry_out(edit connection: listener.Connection, command: Command) -> Text {
+  // **Rule 2.** A refused command commits no change, and only RUN and REPEAT can start a run.
+  claim if fails { shared_state.change never returned _ }
+  claim if Lab.start called { command is :run(_) | :repeat(_, _) }
+
+  // **Rule 3.** CANCEL goes to the run that it names, and a client has no other way to stop a run
+  // or to move a weight.
+  claim if succeeds and command is :cancel(id) { Lab.cancel(_, id) returned _ }
+  claim before Lab.cancel(_, id) { command == :cancel(id) }
+  claim Lab.stop never called and Lab.step never called
+
   match command {
     :place(weight, actual) => {
-      shared_state.change(Shared, (lab, _) => lab.robot.place(weight, actual))
+      shared_state.change(Shared, (lab, _) => lab.place(weight, actual))
       "OK"
     }
     :remove(name) => {
-      shared_state.change(Shared, (lab, _) => lab.robot.remove(name))
+      shared_state.change(Shared, (lab, _) => lab.remove(name))
       "OK"
     }
     :air(wanted) => shared_state.change(Shared, (lab, _) => {
-      if wanted is some(air) { lab.robot.air = air }
+      if wanted is some(air) { lab.set_air(air) }
       replies.conditions(lab.robot.air)
     })
     :rack => shared_state.read(Shared, lab => replies.rack_listing(lab.robot.rack))
