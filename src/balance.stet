@@ -31,6 +31,9 @@ pub type Balance {
 
 pub fn Balance.new(flaws: Flaws, seed: Int) -> Balance { Balance { flaws, rng: random.new(seed) } }
 
+// Only claims can ask this.
+pub spec fn Balance.true_mass(self, position: Position) -> Int { @true_masses.get(position) else 0 }
+
 // Settles the true mass of a weight that has just been put in the rack. Unless the client gives
 // one, a standard is as certified, and an unknown is off by about as much as a fine weight may be.
 pub fn Balance.set_true_mass(edit self, weight: Weight, actual: Mass?) {

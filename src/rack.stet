@@ -27,8 +27,22 @@ pub type Rack {
   pub readonly pan: List<Frozen<Weight>> = [],
   placed_count: Int = 0,
 }
-  // Every weight is at its own position.
-  claim every position, weight in @weights { weight.position == position }
+  // Every weight is at its own position, and has a serial number that's been given out.
+  claim every position, weight in @weights {
+    weight.position == position and weight.serial <= @placed_count
+  }
+
+  // **Rule 6.** A weight that has left never comes back, however like it a later one is.
+  claim every method {
+    every weight: Weight {
+      if (old self).has_lost(weight) { @has_lost(weight) }
+    }
+  }
+
+// True if the weight isn't here, though its serial number has been given out.
+pub spec fn Rack.has_lost(self, weight: Weight) -> Bool {
+  weight.serial <= @placed_count and @weights.get(weight.position)?.value != weight
+}
 
 pub fn Rack.new() -> Rack { Rack {} }
 
@@ -44,6 +58,11 @@ pub fn Rack.place(edit self, take weight: Weight) {
   // A new weight never displaces another.
   claim every position, other in old @weights { @weights.get(position) == other }
 
+  // It's put in as described, with the next serial number.
+  claim if succeeds {
+    @weights.get(weight.position)?.value == Weight { ..weight, serial: old @placed_count + 1 }
+  }
+
   position = weight.position
   if @weights.has(position) { fail Refusal.position_taken }
   if @find(weight.name) is not none { fail Refusal.name_taken }
@@ -54,6 +73,15 @@ pub fn Rack.place(edit self, take weight: Weight) {
 
 pub fn Rack.remove(edit self, name: Str) {
   require @pan.is_empty()
+
+  // A weight of that name leaves for good, and no other does.
+  claim if succeeds {
+    any _, weight in old @weights { weight.name == name and @has_lost(weight.value) }
+  }
+
+  claim every position, weight in old @weights {
+    weight.name == name or @weights.get(position) == weight
+  }
 
   weight = @find(name) else fail Refusal.no_such_weight(name)
   @weights.swap_remove(weight.position)

@@ -85,6 +85,18 @@ pub type Robot {
   // the one before.
   claim if @job is some(job) { job.accounts_for(@rack.pan) }
 
+  // **Rule 6.** A weight that has left never comes back, and one that stays keeps its true mass.
+  claim every method {
+    every weight: Weight {
+      if (old @rack).has_lost(weight) { @rack.has_lost(weight) }
+    }
+  }
+  claim every method {
+    every position, _ in old @rack.weights {
+      @balance.true_mass(position) == (old @balance).true_mass(position)
+    }
+  }
+
 pub fn Robot.new(take balance: Balance) -> Robot { Robot { balance } }
 
 pub fn Robot.check_idle(self) {
@@ -114,6 +126,13 @@ pub fn Robot.start(edit self, take order: Order) {
   claim if succeeds {
     every comparison in order.plan.comparisons {
       every weight in comparison.a + comparison.b { @rack.weights.get(weight.position) == weight }
+    }
+  }
+
+  // Nothing else makes an idle robot refuse an order.
+  claim if fails and old @job is none {
+    any comparison in order.plan.comparisons {
+      any weight in comparison.a + comparison.b { @rack.weights.get(weight.position) != weight }
     }
   }
 
