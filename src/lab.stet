@@ -114,6 +114,7 @@ pub fn Lab.cancel(edit self, id: Int) {
 
 // Stops whichever run is under way, if any is.
 pub fn Lab.stop(edit self, take outcome: Outcome) {
+  proved require outcome is not :measured(_)
   claim if old @robot.job is not none { @robot.ending() == ((old @robot).ending() else outcome) }
 
   @robot.stop(outcome)
@@ -135,7 +136,7 @@ pub fn Lab.step(edit self, edit tx: Tx) -> Size? {
     :took(seconds) => seconds
     :ended(outcome) => {
       tx.log_after_commit("run {@latest_run} ended, with every weight back in the rack")
-      @runs.at_to_edit(@latest_run).outcome = outcome
+      @runs.at_to_edit(@latest_run).end(outcome)
       tx.wake_all(run_ended)
       none
     }

@@ -85,6 +85,11 @@ pub type Robot {
   // the one before.
   claim if @job is some(job) { job.accounts_for(@rack.pan) }
 
+  // A job is only done once it has a difference for each comparison that was ordered.
+  claim if @job is some(job) and job.phase is :ending(:measured(measured)) {
+    measured == job.differences and measured.size == job.order.indexes.size
+  }
+
   // **Rule 6.** A weight that has left never comes back, and one that stays keeps its true mass.
   claim every method {
     every weight: Weight {
@@ -155,6 +160,7 @@ pub spec fn Robot.ending(self) -> Outcome? {
 
 // The job goes on until the pan is clear. One that's already ending keeps its outcome.
 pub fn Robot.stop(edit self, take outcome: Outcome) {
+  proved require outcome is not :measured(_)  // Only the robot's own steps can measure.
   claim if old @job is not none { @ending() == (old @ending() else outcome) }
   claim identical(@rack, old @rack)
 
