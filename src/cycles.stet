@@ -4,6 +4,7 @@
 // so the readings aren't evenly spaced, and a plain average of them would keep part of the drift.
 // Instead we draw a line through the two readings of A, and compare it with the mean of B's at the
 // time halfway between those.
+part proofs/cycles
 
 pub type Side = a | b
 
@@ -23,22 +24,32 @@ pub data Difference { mass: Int, air_correction: Int }
 pub fn difference(readings: [Reading]) -> Difference {
   require readings.size > 0 and readings.size % readings_per_cycle == 0
 
-  Difference {
-    mass: mean_difference(readings, reading => reading.shown + reading.lift),
-    air_correction: mean_difference(readings, reading => reading.lift),
+  // **Rule 4.** Wherever the balance's zero is, at whatever steady rate it drifts, and however the
+  // air changes, the result is the difference between the loads. It's exact if the readings are.
+  claim every trend: Trend {
+    if trend.explains(readings) { trend.allows(result.mass, 1) }
   }
+
+  masses = readings.map(each => Point { second: each.second, value: each.shown + each.lift })
+  lifts = readings.map(each => Point { second: each.second, value: each.lift })
+  Difference { mass: mean_difference(masses), air_correction: mean_difference(lifts) }
 }
 
-fn mean_difference(readings: [Reading], value: fn(Reading) -> Int) -> Int {
-  count = readings.size / readings_per_cycle
-  var total = 0
-  for cycle in readings.chunks(readings_per_cycle) {
-    [a1, b1, b2, a2] = cycle.map(reading => Point {
-      second: reading.second,
-      value: value(reading),
-    })[..] else panic("the readings are whole cycles")
+fn mean_difference(points: [Point]) -> Int {
+  require points.size > 0 and points.size % readings_per_cycle == 0
+  claim every trend: Trend {
+    if trend.passes_through(points) { trend.allows(result, 1) }
+  }
 
-    total += without_drift(a1, b1, b2, a2)
+  count = points.size / readings_per_cycle
+  var total = 0
+  for cycle in 0..count {
+    invariant every trend: Trend {
+      if trend.passes_through(points) { trend.allows(total, cycle) }
+    }
+
+    at = cycle * readings_per_cycle
+    total += without_drift(points[at], points[at + 1], points[at + 2], points[at + 3])
   }
 
   divide_rounded(total, count)
@@ -61,18 +72,80 @@ fn without_drift(a1: Point, b1: Point, b2: Point, a2: Point) -> Int {
     }
   }
 
+  // If the readings are a little off, the result is at most twice as far off.
+  claim every trend: Trend {
+    if trend.fits_cycle(a1, b1, b2, a2) { trend.allows(result, 1) }
+  }
+
   // These times are doubled, so that the one halfway between B's readings is whole.
   middle = b1.second + b2.second
   before = i128(middle - 2 * a1.second)
   after = i128(2 * a2.second - middle)
   span = i128(a2.second - a1.second)
   weighted = after * a1.value + before * a2.value - span * (b1.value + b2.value)
+  prove every trend: Trend {
+    if trend.fits_cycle(a1, b1, b2, a2) { trend.allows(weighted, 2 * span) }
+  } by {
+    errors_add_up(trend, a1, b1, b2, a2, weighted)
+  }
+
   divide_rounded(weighted, 2 * span)
 }
 
 // A half is rounded up.
 fn divide_rounded(dividend: i128, divisor: i128) -> Int {
   require divisor > 0
+  claim every whole: Int {
+    if dividend == whole * divisor { result == whole }
+  }
+
+  claim every trend: Trend {
+    if trend.allows(dividend, divisor) { trend.allows(result, 1) }
+  }
 
   Int((2 * dividend + divisor).floor_div(2 * divisor))
+}
+
+// ## For claims
+
+// What a balance that drifts steadily would show for two loads, in a vacuum. `a` and `b` are its
+// readings at second 0, and any reading may be up to `slack` off.
+pub spec data Trend { a: Int, b: Int, drift_per_minute: Int, slack: Int }
+
+// How far a value is from the line that begins at `start`, in sixtieths of a nanogram.
+spec fn Trend.error(self, start: Int, second: Int, value: Int) -> Int {
+  60 * (value - start) - @drift_per_minute * second
+}
+
+spec fn Trend.fits(self, start: Int, second: Int, value: Int) -> Bool {
+  -60 * @slack <= @error(start, second, value) <= 60 * @slack
+}
+
+// True if the readings are of the trend's loads, in the order ABBA.
+pub spec fn Trend.explains(self, readings: [Reading]) -> Bool {
+  every i, reading in readings {
+    @fits(
+      if i % 4 == 0 or i % 4 == 3 { @a } else { @b },
+      reading.second,
+      reading.shown + reading.lift,
+    )
+  }
+}
+
+// True if `total / count` is the loads' difference, to within twice the slack.
+pub spec fn Trend.allows(self, total: Int, count: Int) -> Bool {
+  count * (@a - @b - 2 * @slack) <= total <= count * (@a - @b + 2 * @slack)
+}
+
+spec fn Trend.passes_through(self, points: [Point]) -> Bool {
+  every i, point in points {
+    @fits(if i % 4 == 0 or i % 4 == 3 { @a } else { @b }, point.second, point.value)
+  }
+}
+
+spec fn Trend.fits_cycle(self, a1: Point, b1: Point, b2: Point, a2: Point) -> Bool {
+  @fits(@a, a1.second, a1.value)
+    and @fits(@b, b1.second, b1.value)
+    and @fits(@b, b2.second, b2.value)
+    and @fits(@a, a2.second, a2.value)
 }
