@@ -25,14 +25,23 @@ pub type Balance {
   rng: random.Rng,
   true_masses: Map<Position, Int> = Map(),
   burden: Burden = Burden { mass: 0, volume: 0, swing: 0.0 },
-  zero: Int? = none,
+  pub readonly zero: Int? = none,
   pub readonly second: Int = 0,  // The simulated time since the balance was reset.
 }
 
 pub fn Balance.new(flaws: Flaws, seed: Int) -> Balance { Balance { flaws, rng: random.new(seed) } }
 
-// Only claims can ask this.
+// Only claims can ask for a true mass.
 pub spec fn Balance.true_mass(self, position: Position) -> Int { @true_masses.get(position) else 0 }
+
+pub spec fn Balance.true_total(self, load: [Frozen<Weight>]) -> Int {
+  load.sum(weight => @true_mass(weight.position))
+}
+
+// True if the pan has taken up just this load and this much dust, with no noise.
+pub spec fn Balance.bears(self, load: [Frozen<Weight>], dust: Int) -> Bool {
+  @burden.mass == @true_total(load) + dust and @burden.volume == load.sum(weight => weight.volume)
+}
 
 // Settles the true mass of a weight that has just been put in the rack. Unless the client gives
 // one, a standard is as certified, and an unknown is off by about as much as a fine weight may be.
@@ -54,6 +63,8 @@ pub fn Balance.reset(edit self) {
 
 // Lets the pan take up a load, which sets it swinging. `dust` is the mass of any dirt on it.
 pub fn Balance.release(edit self, load: [Frozen<Weight>], dust: Mass? = none) {
+  claim if @flaws.noise == 0 { @bears(load, dust else 0) }
+
   noise = (@rng.normal() * F64(@flaws.noise)).round().to_int() else panic("noise is finite")
   @burden = Burden {
     mass: load.sum(weight => @true_masses[weight.position]) + (dust else 0) + noise,

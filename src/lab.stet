@@ -132,6 +132,13 @@ pub fn Lab.step(edit self, edit tx: Tx) -> Size? {
       and run.outcome == (old @robot).ending()
   }
 
+  // **Rule 4.** Without noise, the differences that are recorded are true.
+  claim if result is none and @robot.balance.flaws.noise == 0 {
+    if @runs.get(@latest_run) is some(run) and run.outcome is some(:measured(measured)) {
+      run.order.is_met_by(measured, @robot.balance)
+    }
+  }
+
   match @robot.step() {
     :took(seconds) => seconds
     :ended(outcome) => {

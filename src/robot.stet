@@ -5,7 +5,7 @@
 import ./air { Air }
 import ./balance { Balance }
 import ./comparison { Load }
-import ./cycles { Difference, Reading, readings_per_cycle }
+import ./cycles { Difference, Reading, Trend, readings_per_cycle }
 import ./plan { Plan }
 import ./rack { Rack, Weight }
 import ./refusal { Refusal }
@@ -61,17 +61,6 @@ fn Job.dust(self) -> Mass? {
   if cycles.side_of(@readings.size) is :a { @order.dust.get(@index()) } else { none }
 }
 
-spec fn Job.accounts_for(self, pan: [Frozen<Weight>]) -> Bool {
-  if @phase is :ending(_) { return true }
-  if @differences.size >= @order.indexes.size { return false }
-  comparison = @order.plan.comparisons[@order.indexes[@differences.size]]
-  match @phase {
-    :loading => pan.size <= @load().size and pan == @load()[..pan.size]
-    :settling => pan == @load() and (pan == comparison.a or pan == comparison.b)
-    :unloading | :ending(_) => true
-  }
-}
-
 pub type Robot {
   pub readonly rack: Rack = Rack(),
   pub readonly balance: Balance,
@@ -81,13 +70,18 @@ pub type Robot {
   // **Rule 3.** However the last job ended, every weight is back in the rack.
   claim if @job is none { @rack.pan.is_empty() }
 
-  // **Rule 1.** The balance only ever weighs a comparison's whole load, with nothing left over from
-  // the one before.
+  // **Rule 1.** The balance only ever weighs a comparison's whole loads, in the order ABBA, with
+  // nothing left over from the one before.
   claim if @job is some(job) { job.accounts_for(@rack.pan) }
 
   // A job is only done once it has a difference for each comparison that was ordered.
   claim if @job is some(job) and job.phase is :ending(:measured(measured)) {
     measured == job.differences and measured.size == job.order.indexes.size
+  }
+
+  // **Rule 4.** Without noise, every difference is true, whatever the drift and the air.
+  claim if @job is some(job) and @balance.flaws.noise == 0 {
+    job.order.is_met_by(job.differences, @balance) and job.has_true_readings(@balance)
   }
 
   // **Rule 6.** A weight that has left never comes back, and one that stays keeps its true mass.
@@ -242,4 +236,51 @@ fn Job.go_on(edit self, edit balance: Balance) {
   @readings.clear()
   balance.reset()
   if @differences.size == @order.indexes.size { @phase = :ending(:measured(@differences)) }
+}
+
+// ## For claims
+
+spec fn Job.accounts_for(self, pan: [Frozen<Weight>]) -> Bool {
+  if @phase is :ending(_) { return true }
+  if @differences.size >= @order.indexes.size { return false }
+  comparison = @order.plan.comparisons[@order.indexes[@differences.size]]
+  match @phase {
+    :loading => pan.size <= @load().size and pan == @load()[..pan.size]
+    :settling => pan == if @readings.size % 4 is 0 | 3 { comparison.a } else { comparison.b }
+    :unloading | :ending(_) => true
+  }
+}
+
+// True if each difference is within 2 ng of what its comparison's loads truly differ by, counting
+// any dust.
+pub spec fn Order.is_met_by(self, differences: [Difference], balance: Balance) -> Bool {
+  differences.size <= @indexes.size and every at, difference in differences {
+    index = @indexes[at]
+    comparison = @plan.comparisons[index]
+    truth = balance.true_total(comparison.a)
+      + (@dust.get(index) else 0)
+      - balance.true_total(comparison.b)
+    -2 <= difference.mass - truth <= 2
+  }
+}
+
+// What the balance should show for the comparison that's under way. It rounds its drift to 1 ng.
+spec fn Job.trend(self, balance: Balance) -> Trend {
+  index = @order.indexes[@differences.size]
+  comparison = @order.plan.comparisons[index]
+  zero = balance.zero else 0
+  Trend {
+    a: balance.true_total(comparison.a) + (@order.dust.get(index) else 0) - zero,
+    b: balance.true_total(comparison.b) - zero,
+    drift_per_minute: balance.flaws.drift_per_minute,
+    slack: 1,
+  }
+}
+
+spec fn Job.has_true_readings(self, balance: Balance) -> Bool {
+  if @phase is :ending(_) { return true }
+  @differences.size < @order.indexes.size
+    and (@readings.size == 0 or balance.zero is not none)
+    and @trend(balance).explains(@readings)
+    and (@phase is not :settling or balance.bears(@load(), @dust() else 0))
 }
