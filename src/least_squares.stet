@@ -2,7 +2,7 @@
 //
 // All the arithmetic is exact, in integers of any size. So whether an unknown is determined never
 // depends on a tolerance, and a chain from milligrams to kilograms loses nothing to rounding.
-part outliers
+part outliers, proofs/least_squares
 
 import big { Integer }
 
@@ -14,16 +14,37 @@ pub data Undetermined { unknowns: List<Int> }
 
 // Equations that determine every unknown. The inverse of their normal matrix is `adjugate` divided
 // by `determinant`, which is positive.
-pub type System { rows: List<Row>, adjugate: List<List<Integer>>, determinant: Integer }
+pub type System {
+  pub readonly rows: List<Row>,
+  adjugate: List<List<Integer>>,
+  determinant: Integer,
+}
+  claim every row in @rows { row.size == @adjugate.size }
+  claim every row in @adjugate { row.size == @adjugate.size }
+  claim @determinant.value() != 0
+  claim every i in 0..@adjugate.size {
+    every j in 0..@adjugate.size {
+      times_normal(@adjugate[i], @rows, j) == if i == j { @determinant.value() } else { 0 }
+    }
+  }
 
 pub fn System.new(take rows: List<Row>, unknown_count: Size) -> System fails Undetermined {
   require rows.all(row => row.size == unknown_count)
+  claim if succeeds {
+    result.rows == rows and result.unknown_count() == unknown_count
+  }
 
   // This is Gauss-Jordan elimination without fractions (Bareiss's method), on the normal matrix
   // with an identity matrix to its right.
   var matrix = List.filled_by(unknown_count, i => augmented_normal_row(rows, unknown_count, i))
   var determinant = Integer.from_int(1), free = List<Int>()
   for k in 0..unknown_count {
+    invariant matrix.size == unknown_count and determinant.value() != 0
+    invariant every row in matrix { is_augmented(row, rows, unknown_count) }
+    invariant if free.is_empty() {
+      every i, row in matrix { is_cleared(row, i, k, determinant.value()) }
+    }
+
     // In a normal matrix, a pivot of zero has only zeros below it, so swapping rows wouldn't help.
     pivot_row = matrix[k]
     if pivot_row[k].is_zero() {
@@ -32,11 +53,25 @@ pub fn System.new(take rows: List<Row>, unknown_count: Size) -> System fails Und
     }
 
     for i, edit row in matrix {
-      if i == k { continue }
-      factor = row[k]
-      for j, edit cell in row {
-        cell = divide_exactly(cell.mul(pivot_row[k]).sub(factor.mul(pivot_row[j])), determinant)
+      invariant matrix.size == unknown_count
+      invariant every each in matrix { is_augmented(each, rows, unknown_count) }
+      invariant if free.is_empty() {
+        every at, each in matrix {
+          if at < i {
+            is_cleared(each, at, k + 1, pivot_row[k].value())
+          } else {
+            is_cleared(each, at, k, determinant.value())
+          }
+        }
       }
+
+      invariant identical(matrix[k], pivot_row)
+
+      if i == k { continue }
+      spec before = row
+      eliminate(edit row, pivot_row, k, determinant)
+      proof stays_augmented(before, row, pivot_row, k, determinant.value(), rows, unknown_count)
+      proof clears_a_column(before, row, pivot_row, i, k, determinant.value())
     }
 
     determinant = pivot_row[k]
@@ -53,9 +88,23 @@ pub fn System.new(take rows: List<Row>, unknown_count: Size) -> System fails Und
   System { rows, adjugate: matrix.map(row => copy row[unknown_count..]), determinant }
 }
 
+// Takes a multiple of the pivot's row from this one, to make its cell in column k zero.
+fn eliminate(edit row: List<Integer>, pivot_row: [Integer], k: Size, determinant: Integer) {
+  claim is_eliminated(old row, row, pivot_row, k, determinant.value())
+
+  factor = row[k]
+  for j, edit cell in row {
+    cell = divide_exactly(cell.mul(pivot_row[k]).sub(factor.mul(pivot_row[j])), determinant)
+  }
+}
+
 fn augmented_normal_row(rows: [Row], unknown_count: Size, i: Int) -> List<Integer> {
+  require 0 <= i < unknown_count
+  claim is_augmented(result, rows, unknown_count)
+
   normal = List.filled_by(unknown_count, j => Integer.from_int(rows.sum(row => row[i] * row[j])))
   identity = List.filled_by(unknown_count, j => Integer.from_int(if i == j { 1 } else { 0 }))
+  proof identity_picks_a_row(identity, rows, i)
   normal + identity
 }
 
@@ -106,6 +155,8 @@ fn dot(coefficients: [Int], numbers: [Integer]) -> Integer {
 }
 
 fn divide_exactly(dividend: Integer, determinant: Integer) -> Integer {
+  claim result.value() * determinant.value() == dividend.value()
+
   division = dividend.div_rem_truncated(determinant) else panic("a determinant is positive")
   if not division.remainder.is_zero() { panic("Bareiss's divisions leave no remainder") }
   division.quotient
@@ -113,4 +164,42 @@ fn divide_exactly(dividend: Integer, determinant: Integer) -> Integer {
 
 fn divide_rounded(dividend: Integer, determinant: Integer) -> Integer {
   dividend.div_rounded(determinant, :half_even) else panic("a determinant is positive")
+}
+
+// ## For claims
+
+pub spec fn System.unknown_count(self) -> Int { @adjugate.size }
+
+// What an equation's value would be, if these were the unknowns.
+pub spec fn value_of(row: [Int], unknowns: [Int]) -> Int {
+  range_list(0, row.size).sum(j => row[j] * item(unknowns, j))
+}
+
+// **Rule 2.** No two sets of unknowns give the same values.
+pub proof fn System.determines(self, one: [Int], other: [Int]) {
+  require one.size == @unknown_count(), other.size == @unknown_count()
+  require every row in @rows { value_of(row, one) == value_of(row, other) }
+  claim one == other
+
+  values = @rows.map(row => value_of(row, one))
+  prove every i in 0..one.size { one[i] == other[i] } by {
+    fit_is_exact(self, values, one, i)
+    fit_is_exact(self, values, other, i)
+  }
+}
+
+spec fn item(numbers: [Int], at: Int) -> Int { numbers.get(at) else 0 }
+
+spec fn big_item(numbers: [Integer], at: Int) -> Int {
+  if numbers.get(at) is some(number) { number.value() } else { 0 }
+}
+
+// A cell of the normal matrix.
+spec fn normal_cell(rows: [Row], i: Int, j: Int) -> Int {
+  rows.sum(row => item(row, i) * item(row, j))
+}
+
+// The product of these numbers and a column of the normal matrix.
+spec fn times_normal(numbers: [Integer], rows: [Row], column: Int) -> Int {
+  range_list(0, numbers.size).sum(j => big_item(numbers, j) * normal_cell(rows, j, column))
 }

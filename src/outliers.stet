@@ -41,26 +41,35 @@ fn above(misfits: [Integer?], limit: Int) -> List<(Int, Integer)> {
 
 // A fit that equations can be taken out of, far more cheaply than by solving it again. An
 // equation's redundancy is the share of an error in its value that shows in its residual. It's zero
-// for one that's set aside. Both lists are multiplied by the system's determinant.
-type Screen { system: System, residuals: List<Integer>, redundancies: List<Integer> }
+// for one that's set aside. Both lists are multiplied by the determinant.
+type Screen {
+  rows: List<Row>,
+  adjugate: List<List<Integer>>,
+  determinant: Integer,
+  residuals: List<Integer>,
+  redundancies: List<Integer>,
+}
 
 fn Screen.new(system: System, values: [Int]) -> Screen {
   Screen {
-    system,
+    rows: system.rows,
+    adjugate: system.adjugate,
+    determinant: system.determinant,
     residuals: system.scaled_residuals(values),
-    redundancies: system.rows.map(row => system.determinant.sub(dot(row, system.influence(row)))),
+    redundancies: system.rows.map(
+      row => system.determinant.sub(dot(row, influence_of(row, system.adjugate)))
+    ),
   }
 }
 
 // How the solution moves with this equation's value, multiplied by the determinant.
-fn System.influence(self, row: Row) -> List<Integer> {
-  @adjugate.map(inverse_row => dot(row, inverse_row))
+fn influence_of(row: Row, adjugate: [List<Integer>]) -> List<Integer> {
+  adjugate.map(inverse_row => dot(row, inverse_row))
 }
 
 fn Screen.misfits(self) -> List<Integer?> {
   List.filled_by(@residuals.size, i => {
-    @residuals[i].mul(@residuals[i])
-      .div_rounded(@redundancies[i].mul(@system.determinant), :half_even)
+    @residuals[i].mul(@residuals[i]).div_rounded(@redundancies[i].mul(@determinant), :half_even)
   })
 }
 
@@ -68,23 +77,23 @@ fn Screen.misfits(self) -> List<Integer?> {
 fn Screen.set_aside(edit self, index: Int) {
   require not @redundancies[index].is_zero()
 
-  before = @system.determinant
+  before = @determinant
   after = @redundancies[index]
   residual = @residuals[index]
-  influence = @system.influence(@system.rows[index])
+  influence = influence_of(@rows[index], @adjugate)
   @redundancies[index] = Integer.from_int(0)
-  for i, row in @system.rows {
+  for i, row in @rows {
     if @redundancies[i].is_zero() { continue }
     pull = dot(row, influence)
     @redundancies[i] = divide_exactly(@redundancies[i].mul(after).sub(pull.mul(pull)), before)
     @residuals[i] = divide_exactly(@residuals[i].mul(after).add(pull.mul(residual)), before)
   }
 
-  for i, edit inverse_row in @system.adjugate {
+  for i, edit inverse_row in @adjugate {
     for j, edit cell in inverse_row {
       cell = divide_exactly(cell.mul(after).add(influence[i].mul(influence[j])), before)
     }
   }
 
-  @system.determinant = after
+  @determinant = after
 }
