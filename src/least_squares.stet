@@ -172,7 +172,7 @@ pub spec fn System.unknown_count(self) -> Int { @adjugate.size }
 
 // What an equation's value would be, if these were the unknowns.
 pub spec fn value_of(row: [Int], unknowns: [Int]) -> Int {
-  range_list(0, row.size).sum(j => row[j] * item(unknowns, j))
+  range_list(0, row.size).sum(j => item(row, j) * item(unknowns, j))
 }
 
 // **Rule 2.** No two sets of unknowns give the same values.
@@ -188,7 +188,7 @@ pub proof fn System.determines(self, one: [Int], other: [Int]) {
   }
 }
 
-spec fn item(numbers: [Int], at: Int) -> Int { numbers.get(at) else 0 }
+pub spec fn item(numbers: [Int], at: Int) -> Int { numbers.get(at) else 0 }
 
 spec fn big_item(numbers: [Integer], at: Int) -> Int {
   if numbers.get(at) is some(number) { number.value() } else { 0 }

@@ -1,6 +1,8 @@
 // A plan is a list of comparisons that has passed every check, so the robot can carry it out.
+part proofs/plan
+
 import ./comparison { Comparison, Load }
-import ./least_squares { Row, System }
+import ./least_squares { Row, System, value_of }
 import ./rack { Name, Rack, Weight }
 import ./refusal { Refusal }
 
@@ -9,17 +11,36 @@ pub const max_comparisons = 256
 // A comparison as a client asks for it, by the names of the weights in each load.
 pub data Request { a: List<Name>, b: List<Name> }
 
-// The system has an equation for each comparison, and a column for each unknown. It can only be
-// made if it determines them all, so no plan breaks rule 2.
 pub type Plan {
   pub readonly comparisons: List<Comparison>,
   pub readonly unknowns: List<Frozen<Weight>>,
   pub readonly system: System,
 }
+  // Each weight that's compared is a standard, or else is one of the unknowns.
+  claim every comparison in @comparisons {
+    every weight in comparison.a + comparison.b { is_listed_if_unknown(weight, @unknowns) }
+  }
+
+  // The system has an equation for each comparison, and a column for each unknown.
+  claim @system.rows.size == @comparisons.size and @system.unknown_count() == @unknowns.size
+  claim every i, comparison in @comparisons { is_equation(@system.rows[i], comparison, @unknowns) }
 
 pub fn Plan.new(rack: Rack, requests: [Request]) -> Plan fails Refusal {
+  // It has the comparisons that were asked for, in order.
+  claim if succeeds {
+    result.comparisons.size == requests.size and every i, comparison in result.comparisons {
+      is_load_of(comparison.a, requests[i].a, rack)
+        and is_load_of(comparison.b, requests[i].b, rack)
+    }
+  }
+
   var comparisons = List<Comparison>()
   for index, request in requests {
+    invariant comparisons.size == index and every i, comparison in comparisons {
+      is_load_of(comparison.a, requests[i].a, rack)
+        and is_load_of(comparison.b, requests[i].b, rack)
+    }
+
     a = find_load(rack, request.a)
     b = find_load(rack, request.b)
     comparisons.push(
@@ -32,6 +53,12 @@ pub fn Plan.new(rack: Rack, requests: [Request]) -> Plan fails Refusal {
   }
 
   unknowns = unknowns_in(comparisons)
+  prove every comparison in comparisons {
+    every weight in comparison.a + comparison.b { is_listed_if_unknown(weight, unknowns) }
+  } by {
+    counted_once(unknowns, weight.position)
+  }
+
   system = System(comparisons.map(each => equation(each, unknowns)), unknowns.size) catch e {
     fail Refusal.undetermined(e.unknowns.map(index => copy unknowns[index].name[..]))
   }
@@ -40,8 +67,12 @@ pub fn Plan.new(rack: Rack, requests: [Request]) -> Plan fails Refusal {
 }
 
 fn find_load(rack: Rack, names: [Name]) -> Load {
+  claim if succeeds { is_load_of(result, names, rack) }
+
   var load: Load = []
-  for name in names {
+  for at, name in names {
+    invariant is_load_of(load, names[..at], rack)
+
     weight = rack.find(name) else fail Refusal.no_such_weight(name)
     if load.any(other => other.position == weight.position) { fail Refusal.used_twice(name) }
     load.push(weight)
@@ -52,13 +83,106 @@ fn find_load(rack: Rack, names: [Name]) -> Load {
 
 // Returns them in the order of their positions.
 fn unknowns_in(comparisons: [Comparison]) -> List<Frozen<Weight>> {
+  claim result.all_distinct(weight => weight.position)
+  claim every unknown in result {
+    unknown.certified is none and any each in comparisons { (each.a + each.b).has(unknown) }
+  }
+
+  claim every each in comparisons {
+    every weight in each.a + each.b {
+      weight.certified is not none or any unknown in result { unknown.position == weight.position }
+    }
+  }
+
   var unknowns = comparisons.flat_map(each => each.a + each.b)
   unknowns.retain(weight => weight.certified is none)
   unknowns.sort_by(weight => weight.position)
+  spec sorted = unknowns
+  prove every each in comparisons {
+    every weight in each.a + each.b { weight.certified is not none or sorted.has(weight) }
+  }
+
   unknowns.dedup_by(weight => weight.position)
+  prove every weight in sorted {
+    any unknown in unknowns { unknown.position == weight.position }
+  }
+
   unknowns
 }
 
 fn equation(of: Comparison, unknowns: [Frozen<Weight>]) -> Row {
+  claim is_equation(result, of, unknowns)
+
   unknowns.map(unknown => of.net(weight => if weight.position == unknown.position { 1 } else { 0 }))
+}
+
+// ## For claims
+
+// What the weights' true masses might be: by position, how far each is above its nominal mass.
+pub spec data Masses { corrections: SpecMap<Int, Int> }
+
+pub spec fn Masses.correction(self, weight: Frozen<Weight>) -> Int {
+  @corrections.get(weight.position) else 0
+}
+
+pub spec fn Masses.of(self, weight: Frozen<Weight>) -> Int { weight.nominal + @correction(weight) }
+
+pub spec fn Masses.difference(self, comparison: Comparison) -> Int {
+  comparison.a.sum(weight => @of(weight)) - comparison.b.sum(weight => @of(weight))
+}
+
+pub spec fn Masses.are_as_certified(self, comparison: Comparison) -> Bool {
+  every weight in comparison.a + comparison.b {
+    if weight.certified is some(mass) { @of(weight) == mass }
+  }
+}
+
+// **Rule 2.** A plan determines the mass of every weight that it names. If two sets of masses both
+// have the standards right, and none of its comparisons can tell them apart, they're the same.
+pub proof fn Plan.determines(self, one: Masses, other: Masses) {
+  require every comparison in @comparisons {
+    one.are_as_certified(comparison)
+      and other.are_as_certified(comparison)
+      and one.difference(comparison) == other.difference(comparison)
+  }
+
+  claim every comparison in @comparisons {
+    every weight in comparison.a + comparison.b { one.of(weight) == other.of(weight) }
+  }
+
+  prove every i, row in @system.rows {
+    value_of(row, @corrections_in(one)) == value_of(row, @corrections_in(other))
+  } by {
+    @equation_holds(one, i)
+    @equation_holds(other, i)
+  }
+
+  @system.determines(@corrections_in(one), @corrections_in(other))
+  prove every j, unknown in @unknowns {
+    @corrections_in(one)[j] == one.correction(unknown) and one.of(unknown) == other.of(unknown)
+  }
+}
+
+// True if these are the rack's weights of these names, with none twice.
+spec fn is_load_of(load: [Frozen<Weight>], names: [Name], rack: Rack) -> Bool {
+  load.size == names.size
+    and load.all_distinct(weight => weight.position)
+    and every i, weight in load {
+      weight.name == names[i] and rack.weights.get(weight.position) == weight
+    }
+}
+
+spec fn count_at(weights: [Frozen<Weight>], position: Int) -> Int {
+  weights.sum(weight => if weight.position == position { 1 } else { 0 })
+}
+
+spec fn is_listed_if_unknown(weight: Frozen<Weight>, unknowns: [Frozen<Weight>]) -> Bool {
+  count = count_at(unknowns, weight.position)
+  if weight.certified is none { count == 1 and unknowns.has(weight) } else { count == 0 }
+}
+
+spec fn is_equation(row: [Int], comparison: Comparison, unknowns: [Frozen<Weight>]) -> Bool {
+  row.size == unknowns.size and every j, unknown in unknowns {
+    row[j] == count_at(comparison.a, unknown.position) - count_at(comparison.b, unknown.position)
+  }
 }

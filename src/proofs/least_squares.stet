@@ -185,7 +185,7 @@ proof fn sum_of_one(size: Int, at: Int, term: fn(Int) -> Int) {
   sum_differs_at(range_list(0, size), at, term, _ => 0)
 }
 
-proof fn sum_by_index<T: Exact>(items: [T], term: fn(T) -> Int, term_at: fn(Int) -> Int) {
+pub proof fn sum_by_index<T: Exact>(items: [T], term: fn(T) -> Int, term_at: fn(Int) -> Int) {
   require every i, each in items { term(each) == term_at(i) }
   claim items.sum(term) == range_list(0, items.size).sum(term_at)
 

@@ -1,0 +1,107 @@
+// Why a plan's equations say what its comparisons measure.
+part of plan
+
+proof fn counted_once(weights: [Frozen<Weight>], position: Int) {
+  require weights.all_distinct(weight => weight.position)
+  claim count_at(weights, position)
+    == if (any weight in weights { weight.position == position }) { 1 } else { 0 }
+
+  if weights.size > 0 { counted_once(weights[..weights.size - 1], position) }
+}
+
+pub spec fn Plan.corrections_in(self, masses: Masses) -> [Int] {
+  @unknowns.map(unknown => masses.correction(unknown))
+}
+
+pub spec fn certified_correction(load: [Frozen<Weight>]) -> Int {
+  load.sum(weight => if weight.certified is some(mass) { mass - weight.nominal } else { 0 })
+}
+
+// A comparison's true difference is its equation's value, plus what its standards add.
+pub proof fn Plan.equation_holds(self, masses: Masses, i: Int) {
+  require 0 <= i < @comparisons.size, masses.are_as_certified(@comparisons[i])
+  claim masses.difference(@comparisons[i])
+    == value_of(@system.rows[i], @corrections_in(masses))
+      + certified_correction(@comparisons[i].a)
+      - certified_correction(@comparisons[i].b)
+
+  (a, b) = (@comparisons[i].a, @comparisons[i].b)
+  row = @system.rows[i]
+  corrections = @corrections_in(masses)
+  prove every at, weight in a { (a + b)[at] == weight }
+  prove every at, weight in b { (a + b)[a.size + at] == weight }
+  load_adds_up(a, @unknowns, masses)
+  load_adds_up(b, @unknowns, masses)
+  row_adds_up(row, a, b, @unknowns, masses)
+}
+
+spec fn unknown_correction(
+  load: [Frozen<Weight>],
+  unknowns: [Frozen<Weight>],
+  masses: Masses,
+) -> Int {
+  unknowns.sum(unknown => count_at(load, unknown.position) * masses.correction(unknown))
+}
+
+proof fn row_adds_up(
+  row: [Int],
+  a: [Frozen<Weight>],
+  b: [Frozen<Weight>],
+  unknowns: [Frozen<Weight>],
+  masses: Masses,
+) {
+  require row.size == unknowns.size
+  require every j, unknown in unknowns {
+    row[j] == count_at(a, unknown.position) - count_at(b, unknown.position)
+  }
+
+  claim value_of(row, unknowns.map(unknown => masses.correction(unknown)))
+    == unknown_correction(a, unknowns, masses) - unknown_correction(b, unknowns, masses)
+
+  corrections = unknowns.map(unknown => masses.correction(unknown))
+  least_squares.sum_by_index(
+    unknowns,
+    unknown => count_at(a, unknown.position) * masses.correction(unknown)
+      - count_at(b, unknown.position) * masses.correction(unknown),
+    j => least_squares.item(row, j) * least_squares.item(corrections, j),
+  )
+}
+
+proof fn load_adds_up(load: [Frozen<Weight>], unknowns: [Frozen<Weight>], masses: Masses) {
+  require every weight in load { is_listed_if_unknown(weight, unknowns) }
+  require every weight in load {
+    if weight.certified is some(mass) { masses.of(weight) == mass }
+  }
+
+  claim load.sum(weight => masses.of(weight))
+    == load.sum(weight => weight.nominal)
+      + certified_correction(load)
+      + unknown_correction(load, unknowns, masses)
+
+  if load.last() is some(last) {
+    load_adds_up(load[..load.size - 1], unknowns, masses)
+    one_more_weight(load, last, unknowns, masses)
+  }
+}
+
+proof fn one_more_weight(
+  load: [Frozen<Weight>],
+  last: Frozen<Weight>,
+  unknowns: [Frozen<Weight>],
+  masses: Masses,
+) {
+  require load.size > 0, load[load.size - 1] == last
+  claim unknown_correction(load, unknowns, masses)
+    == unknown_correction(load[..load.size - 1], unknowns, masses)
+      + count_at(unknowns, last.position) * masses.correction(last)
+
+  if unknowns.last() is some(unknown) {
+    one_more_weight(load, last, unknowns[..unknowns.size - 1], masses)
+    prove count_at(load, unknown.position)
+      == count_at(load[..load.size - 1], unknown.position)
+        + if last.position == unknown.position { 1 } else { 0 }
+    prove count_at(unknowns, last.position)
+      == count_at(unknowns[..unknowns.size - 1], last.position)
+        + if last.position == unknown.position { 1 } else { 0 }
+  }
+}
