@@ -110,6 +110,25 @@ fn augmented_normal_row(rows: [Row], unknown_count: Size, i: Int) -> List<Intege
 
 // Returns the unknowns that best fit the equations' measured values, to the nearest integer.
 pub fn System.solve(self, values: [Int]) -> List<Integer> {
+  claim result.size == @unknown_count()
+
+  // If the values have no error, it finds the very unknowns that they came from.
+  claim every truth: Solution {
+    if @is_solved_by(truth, values) {
+      every i, unknown in result { unknown.value() == item(truth.unknowns, i) }
+    }
+  }
+
+  prove every truth: Solution {
+    every i in 0..@unknown_count() {
+      if @is_solved_by(truth, values) {
+        @scaled_fit(values, i) == @determinant.value() * item(truth.unknowns, i)
+      }
+    }
+  } by {
+    fit_is_exact(self, values, truth.unknowns, i)
+  }
+
   @scaled_solution(values).map(scaled => divide_rounded(scaled, @determinant))
 }
 
@@ -129,12 +148,20 @@ pub fn System.standard_deviations(self, variance: Size) -> List<Integer> {
 
 fn System.scaled_solution(self, values: [Int]) -> List<Integer> {
   require values.size == @rows.size
+  claim result.size == @unknown_count()
+  claim every i, scaled in result { scaled.value() == @scaled_fit(values, i) }
 
   measured = values.map(value => Integer.from_int(value))
   totals = List.filled_by(@adjugate.size, j => dot(@rows.map(row => row[j]), measured))
-  @adjugate.map(inverse_row => {
+  prove every j, total in totals { total.value() == @column_total(values, j) }
+  List.filled_by(@adjugate.size, i => {
     var sum = Integer.from_int(0)
-    for j, total in totals { sum = sum.add(inverse_row[j].mul(total)) }
+    for j, total in totals {
+      invariant sum.value()
+        == range_list(0, j).sum(at => @inverse(i, at) * @column_total(values, at))
+
+      sum = sum.add(@adjugate[i][j].mul(total))
+    }
 
     sum
   })
@@ -146,8 +173,14 @@ fn System.scaled_residuals(self, values: [Int]) -> List<Integer> {
 }
 
 fn dot(coefficients: [Int], numbers: [Integer]) -> Integer {
+  claim result.value()
+    == range_list(0, coefficients.size).sum(at => item(coefficients, at) * big_item(numbers, at))
+
   var sum = Integer.from_int(0)
   for i, coefficient in coefficients {
+    invariant sum.value()
+      == range_list(0, i).sum(at => item(coefficients, at) * big_item(numbers, at))
+
     if coefficient != 0 { sum = sum.add(numbers[i].mul_int(coefficient)) }
   }
 
@@ -163,6 +196,9 @@ fn divide_exactly(dividend: Integer, determinant: Integer) -> Integer {
 }
 
 fn divide_rounded(dividend: Integer, determinant: Integer) -> Integer {
+  claim 2 * (result.value() * determinant.value() - dividend.value()).abs()
+    <= determinant.value().abs()
+
   dividend.div_rounded(determinant, :half_even) else panic("a determinant is positive")
 }
 
@@ -173,6 +209,12 @@ pub spec fn System.unknown_count(self) -> Int { @adjugate.size }
 // What an equation's value would be, if these were the unknowns.
 pub spec fn value_of(row: [Int], unknowns: [Int]) -> Int {
   range_list(0, row.size).sum(j => item(row, j) * item(unknowns, j))
+}
+
+pub spec data Solution { unknowns: List<Int> }
+
+pub spec fn System.is_solved_by(self, solution: Solution, values: [Int]) -> Bool {
+  every i, row in @rows { item(values, i) == value_of(row, solution.unknowns) }
 }
 
 // **Rule 2.** No two sets of unknowns give the same values.

@@ -2,8 +2,8 @@
 import big { Integer }
 import ./comparison { Comparison }
 import ./cycles { Difference }
-import ./least_squares { System }
-import ./plan { Plan }
+import ./least_squares { Solution, System }
+import ./plan { Masses, Plan }
 import ./rack { Weight }
 import ./robot { CycleCount }
 
@@ -28,7 +28,11 @@ pub data Finding {
 // `correction` is the mass less the nominal mass, and `uncertainty` is its standard deviation.
 pub data Fitted { weight: Frozen<Weight>, correction: Integer, uncertainty: Integer }
 
-pub fn Fitted.mass(self) -> Integer { @correction.add_int(@weight.nominal) }
+pub fn Fitted.mass(self) -> Integer {
+  claim result.value() == @weight.nominal + @correction.value()
+
+  @correction.add_int(@weight.nominal)
+}
 
 pub data Report { findings: List<Finding>, masses: List<Fitted> }
 
@@ -51,10 +55,35 @@ pub fn Report.new(
 ) -> Report {
   require differences.size == plan.comparisons.size
 
+  // It has a mass for each of the plan's unknowns.
+  claim result.masses.size == plan.unknowns.size
+  claim every j, fitted in result.masses { fitted.weight == plan.unknowns[j] }
+
+  // **Rule 4.** If the differences and the certificates are true, then so is every mass.
+  claim every masses: Masses {
+    if explain(masses, plan, differences) {
+      every fitted in result.masses {
+        fitted.correction.value() == masses.correction(fitted.weight)
+      }
+    }
+  }
+
   // The nominal masses cancel. Taking out the standards leaves just the unknowns' corrections.
   values = List.filled_by(differences.size, i => {
     differences[i].mass - plan.comparisons[i].net(known_correction)
   })
+
+  prove every masses: Masses {
+    if explain(masses, plan, differences) {
+      plan.system.is_solved_by(Solution { unknowns: plan.corrections_in(masses) }, values)
+    }
+  } by {
+    prove every i, row in plan.system.rows {
+      values[i] == least_squares.value_of(row, plan.corrections_in(masses))
+    } by {
+      plan.equation_holds(masses, i)
+    }
+  }
 
   corrections = plan.system.solve(values)
   uncertainties = plan.system.standard_deviations(variance)
@@ -93,4 +122,12 @@ fn judge(system: System, values: [Int], variance: Size, is_repeat: Bool) -> List
 
 fn known_correction(weight: Weight) -> Int {
   if weight.certified is some(mass) { mass - weight.nominal } else { 0 }
+}
+
+// ## For claims
+
+spec fn explain(masses: Masses, plan: Plan, differences: [Difference]) -> Bool {
+  differences.size == plan.comparisons.size and every i, comparison in plan.comparisons {
+    masses.are_as_certified(comparison) and differences[i].mass == masses.difference(comparison)
+  }
 }
