@@ -20,8 +20,9 @@
 ## Other rules that a user would notice
 - A comparison disagrees if it's over four standard deviations from what the rest predict. The
   deviation comes from the balance's known noise, and not from the run's own scatter.
-- The robot asks for the likeliest culprits, and for all of those that the plan can't tell apart. If
-  a repeat still disagrees, it asks for every comparison that's off.
+- The robot asks for the likeliest culprits, and for all of those that the plan can't tell apart. Those
+  that it doesn't ask for agree among themselves, though a culprit may have pulled them off the fit.
+  If a repeat still disagrees, it asks for every comparison that's off.
 - Provisional masses are fitted to all the comparisons, including those that disagree.
 - A standard's certified mass is never adjusted, so a wrong certificate beside a right one keeps
   causing requests to repeat.

@@ -1,3 +1,5 @@
+import random
+
 type Coefficient = Int where -1 <= it <= 1
 type Value = Int where -1_000_000 <= it <= 1_000_000
 
@@ -134,5 +136,59 @@ test "one bad value is named, unless nothing could have shown it" (arrays: [[Coe
     values = List.filled_by(rows.size, i => if i == bad { 1_000_000 } else { 0 })
     expect system.outliers(values, 16).has(bad) == not is_needed
     expect (system.misfits(values)[bad] is none) == is_needed
+  }
+}
+
+test "a suspect doesn't vouch for a value that disagrees with those that are left" {
+  // Equations 0 and 1 are about equally bad. Equation 6 only seems sound while one of them is kept.
+  system = System([[1, 1], [0, 1], [0, 0], [0, 1], [1, -1], [1, -1], [1, 0], [-1, 0]], 2)
+  expect system.outliers([-36, 38, -24, 11, 40, 36, -14, -45], 1600) == [0, 1, 6]
+}
+
+// Returns a few equations whose values scatter by about as much as a limit of 1600 allows.
+fn borderline_equations(edit rng: random.Rng, size: Size) -> (List<Row>, List<Int>) {
+  count = size + 2 + rng.below(5)
+  rows = List.filled_by(count, _ => List.filled_by(size, _ => rng.below(3) - 1))
+  (rows, List.filled_by(count, _ => rng.below(121) - 60))
+}
+
+test "the values that aren't named agree among themselves" (seed: Int) {
+  var rng = random.new(seed)
+  for _ in 0..20 {
+    size = 1 + rng.below(3)
+    (rows, values) = borderline_equations(edit rng, size)
+    named = System(rows, size).outliers(values, 1600) catch _ { continue }
+    left = List.filled_by(rows.size, i => i).filter(i => not named.has(i))
+    rest = System(left.map(i => rows[i]), size) catch _ { continue }
+    for misfit in rest.misfits(left.map(i => values[i])) {
+      expect misfit is none or (misfit is some(number) and ints([number])[0] <= 1600)
+    }
+  }
+}
+
+// The plain meaning of a misfit, by a fit that leaves the equation out.
+test "a misfit is the squared gap from what the rest predict, over that gap's variance" (
+  seed: Int,
+) {
+  var rng = random.new(seed)
+  size = 1 + rng.below(3)
+  (rows, values) = borderline_equations(edit rng, size)
+  misfits = System(rows, size).misfits(values) catch _ { return }
+  for i, row in rows {
+    rest = System(rows[..i] + rows[i + 1..], size) catch _ {
+      expect misfits[i] is none
+      continue
+    }
+
+    // The prediction is a weighted sum of the other values. These are multiplied by `scale`.
+    scale = ints([rest.determinant])[0]
+    weights = List.filled_by(rows.size - 1, k => {
+      product(row, ints(rest.scaled_solution(List.filled_by(rows.size - 1, at => Int(at == k)))))
+    })
+
+    gap = scale * values[i] - product(weights, values[..i] + values[i + 1..])
+    variance = scale * scale + product(weights, weights)
+    expect misfits[i]
+      == Integer.from_int(gap.mul_div(gap, variance, :half_even) else panic("it's small"))
   }
 }

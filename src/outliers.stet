@@ -17,7 +17,15 @@ pub fn System.outliers(self, values: [Int], limit: Int) -> List<Int> {
   var screen = Screen(self, values), suspects = Set<Int>()
   loop {
     suspicious = above(screen.misfits(), limit)
-    (worst, worst_misfit) = suspicious.first() else return suspects.keys().sorted()
+    (worst, worst_misfit) = suspicious.first() else {
+      // A suspect that's still in the fit could be hiding a disagreement among the others.
+      named = suspects.keys().sorted()
+      screen.set_aside(
+        named.first_where(i => not screen.redundancies[i].is_zero()) else return named
+      )
+      continue
+    }
+
     for (index, misfit) in suspicious {
       if not exceeds(worst_misfit.sub(misfit), limit) { suspects.add(index) }
     }
