@@ -2,7 +2,7 @@
 //
 // All the arithmetic is exact, in integers of any size. So whether an unknown is determined never
 // depends on a tolerance, and a chain from milligrams to kilograms loses nothing to rounding.
-part outliers, proofs/least_squares
+part outliers, proofs/least_squares, proofs/outliers
 
 import big { Integer }
 
@@ -134,6 +134,11 @@ pub fn System.solve(self, values: [Int]) -> List<Integer> {
 
 // Returns how far each value is above what the best fit gives for it, to the nearest integer.
 pub fn System.residuals(self, values: [Int]) -> List<Integer> {
+  claim result.size == @rows.size
+  claim every i, residual in result {
+    is_rounded(residual.value(), @scaled_residual(values, i), @determinant.value())
+  }
+
   @scaled_residuals(values).map(scaled => divide_rounded(scaled, @determinant))
 }
 
@@ -168,13 +173,16 @@ fn System.scaled_solution(self, values: [Int]) -> List<Integer> {
 }
 
 fn System.scaled_residuals(self, values: [Int]) -> List<Integer> {
+  claim result.size == @rows.size
+  claim every i, scaled in result { scaled.value() == @scaled_residual(values, i) }
+
   solution = @scaled_solution(values)
+  prove every i, row in @rows { product_with(row, solution) == @scaled_prediction(values, i) }
   List.filled_by(@rows.size, i => @determinant.mul_int(values[i]).sub(dot(@rows[i], solution)))
 }
 
 fn dot(coefficients: [Int], numbers: [Integer]) -> Integer {
-  claim result.value()
-    == range_list(0, coefficients.size).sum(at => item(coefficients, at) * big_item(numbers, at))
+  claim result.value() == product_with(coefficients, numbers)
 
   var sum = Integer.from_int(0)
   for i, coefficient in coefficients {
@@ -196,8 +204,7 @@ fn divide_exactly(dividend: Integer, determinant: Integer) -> Integer {
 }
 
 fn divide_rounded(dividend: Integer, determinant: Integer) -> Integer {
-  claim 2 * (result.value() * determinant.value() - dividend.value()).abs()
-    <= determinant.value().abs()
+  claim is_rounded(result.value(), dividend.value(), determinant.value())
 
   dividend.div_rounded(determinant, :half_even) else panic("a determinant is positive")
 }
@@ -244,4 +251,12 @@ spec fn normal_cell(rows: [Row], i: Int, j: Int) -> Int {
 // The product of these numbers and a column of the normal matrix.
 spec fn times_normal(numbers: [Integer], rows: [Row], column: Int) -> Int {
   range_list(0, numbers.size).sum(j => big_item(numbers, j) * normal_cell(rows, j, column))
+}
+
+spec fn product_with(coefficients: [Int], numbers: [Integer]) -> Int {
+  range_list(0, coefficients.size).sum(at => item(coefficients, at) * big_item(numbers, at))
+}
+
+spec fn is_rounded(quotient: Int, dividend: Int, divisor: Int) -> Bool {
+  2 * (quotient * divisor - dividend).abs() <= divisor.abs()
 }

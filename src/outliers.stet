@@ -6,7 +6,11 @@
 part of least_squares
 
 // Returns each equation's misfit, or none if the others can't predict its value at all.
-pub fn System.misfits(self, values: [Int]) -> List<Integer?> { Screen(self, values).misfits() }
+pub fn System.misfits(self, values: [Int]) -> List<Integer?> {
+  claim @has_misfits(values, result)
+
+  Screen(self, values).misfits()
+}
 
 // Returns the equations that may be at fault, in order. The others have no misfit above `limit`
 // among themselves.
@@ -14,8 +18,27 @@ pub fn System.misfits(self, values: [Int]) -> List<Integer?> { Screen(self, valu
 // One bad value raises the misfit of its neighbors too, so the worst is set aside before the others
 // are judged. Any that explains the disagreement about as well as the worst is named with it.
 pub fn System.outliers(self, values: [Int], limit: Int) -> List<Int> {
+  // **Rule 5.** If any value disagrees, then the worst is named, and so is each that's about as
+  // bad.
+  claim every i in 0..@rows.size {
+    if is_among_worst(@misfits(values), i, limit) { result.has(i) }
+  }
+
+  // If none does, none is named.
+  claim result.size == 0 or any misfit in @misfits(values) { is_above(misfit, limit) }
+
   var screen = Screen(self, values), suspects = Set<Int>()
+  spec first = screen.misfits()
+  spec var has_begun = false
   loop {
+    invariant if has_begun {
+      (any misfit in first { is_above(misfit, limit) }) and every i in 0..@rows.size {
+        if is_among_worst(first, i, limit) { suspects.has(i) }
+      }
+    } else {
+      suspects.size == 0 and screen.misfits() == first
+    }
+
     suspicious = above(screen.misfits(), limit)
     (worst, worst_misfit) = suspicious.first() else {
       // A suspect that's still in the fit could be hiding a disagreement among the others.
@@ -26,10 +49,17 @@ pub fn System.outliers(self, values: [Int], limit: Int) -> List<Int> {
       continue
     }
 
-    for (index, misfit) in suspicious {
+    spec earlier = suspects
+    for at, (index, misfit) in suspicious {
+      invariant every i in earlier { suspects.has(i) }
+      invariant every pair in suspicious[..at] {
+        worst_misfit.value() - pair.1.value() > limit or suspects.has(pair.0)
+      }
+
       if not exceeds(worst_misfit.sub(misfit), limit) { suspects.add(index) }
     }
 
+    spec has_begun = true
     screen.set_aside(worst)
   }
 }
@@ -38,6 +68,18 @@ pub fn exceeds(misfit: Integer, limit: Int) -> Bool { misfit.sub_int(limit).sign
 
 // Returns the misfits that are above the limit, each with its index, largest first.
 fn above(misfits: [Integer?], limit: Int) -> List<(Int, Integer)> {
+  claim every pair in result {
+    misfits.get(pair.0) == some(some(pair.1)) and pair.1.value() > limit
+  }
+
+  claim every i, misfit in misfits {
+    if is_above(misfit, limit) {
+      any pair in result { pair.0 == i }
+    }
+  }
+
+  claim every pair in result { pair.1.value() <= result[0].1.value() }
+
   var found = List<(Int, Integer)>()
   for index, each in misfits {
     if each is some(misfit) and exceeds(misfit, limit) { found.push((index, misfit)) }
@@ -59,23 +101,45 @@ type Screen {
 }
 
 fn Screen.new(system: System, values: [Int]) -> Screen {
+  claim result.determinant == system.determinant
+  claim result.residuals.size == system.rows.size and result.redundancies.size == system.rows.size
+  claim every i, residual in result.residuals {
+    residual.value() == system.scaled_residual(values, i)
+  }
+
+  claim every i, redundancy in result.redundancies { redundancy.value() == system.redundancy(i) }
+
   Screen {
     rows: system.rows,
     adjugate: system.adjugate,
     determinant: system.determinant,
     residuals: system.scaled_residuals(values),
-    redundancies: system.rows.map(
-      row => system.determinant.sub(dot(row, influence_of(row, system.adjugate)))
-    ),
+    redundancies: List.filled_by(system.rows.size, i => system.redundancy_of(i)),
   }
+}
+
+fn System.redundancy_of(self, i: Int) -> Integer {
+  claim result.value() == @redundancy(i)
+
+  influence = influence_of(@rows[i], @adjugate)
+  proof leverage_of_row(self, i, influence)
+  @determinant.sub(dot(@rows[i], influence))
 }
 
 // How the solution moves with this equation's value, multiplied by the determinant.
 fn influence_of(row: Row, adjugate: [List<Integer>]) -> List<Integer> {
+  claim result.size == adjugate.size
+  claim every j, each in result { each.value() == product_with(row, adjugate[j]) }
+
   adjugate.map(inverse_row => dot(row, inverse_row))
 }
 
 fn Screen.misfits(self) -> List<Integer?> {
+  claim result.size == @residuals.size
+  claim every i, misfit in result {
+    is_misfit(misfit, big_item(@residuals, i), big_item(@redundancies, i) * @determinant.value())
+  }
+
   List.filled_by(@residuals.size, i => {
     @residuals[i].mul(@residuals[i]).div_rounded(@redundancies[i].mul(@determinant), :half_even)
   })
@@ -104,4 +168,32 @@ fn Screen.set_aside(edit self, index: Int) {
   }
 
   @determinant = after
+}
+
+// ## For claims
+
+// True if the misfit is the residual's square over `scale`, to the nearest integer.
+spec fn is_misfit(misfit: Integer?, residual: Int, scale: Int) -> Bool {
+  if misfit is some(number) {
+    scale != 0 and is_rounded(number.value(), residual * residual, scale)
+  } else {
+    scale == 0
+  }
+}
+
+pub spec fn System.has_misfits(self, values: [Int], misfits: [Integer?]) -> Bool {
+  misfits.size == @rows.size and every i, misfit in misfits {
+    is_misfit(misfit, @scaled_residual(values, i), @redundancy(i) * @determinant.value())
+  }
+}
+
+pub spec fn is_above(misfit: Integer?, limit: Int) -> Bool {
+  misfit is some(number) and number.value() > limit
+}
+
+// True if this misfit is above the limit, and no other is larger by more than the limit.
+pub spec fn is_among_worst(misfits: [Integer?], i: Int, limit: Int) -> Bool {
+  misfits.get(i) is some(some(misfit))
+    and misfit.value() > limit
+    and every other in misfits { not is_above(other, misfit.value() + limit) }
 }

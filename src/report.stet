@@ -2,7 +2,7 @@
 import big { Integer }
 import ./comparison { Comparison }
 import ./cycles { Difference }
-import ./least_squares { Solution, System }
+import ./least_squares { Solution, System, is_above, is_among_worst }
 import ./plan { Masses, Plan }
 import ./rack { Weight }
 import ./robot { CycleCount }
@@ -38,6 +38,8 @@ pub data Report { findings: List<Finding>, masses: List<Fitted> }
 
 // Returns the indexes of the comparisons that the robot asks to repeat.
 pub fn Report.to_repeat(self) -> List<Size> {
+  claim every i, finding in @findings { result.has(i) == (finding.verdict is :repeat) }
+
   List<Size>.filled_by(@findings.size, i => i).filter(i => @findings[i].verdict is :repeat)
 }
 
@@ -68,11 +70,26 @@ pub fn Report.new(
     }
   }
 
-  // The nominal masses cancel. Taking out the standards leaves just the unknowns' corrections.
-  values = List.filled_by(differences.size, i => {
-    differences[i].mass - plan.comparisons[i].net(known_correction)
-  })
+  // **Rule 5.** The robot asks for a repeat exactly when some comparison is over four standard
+  // deviations from what the rest predict.
+  spec misfits = plan.system.misfits(values_of(plan, differences))
+  claim result.findings.size == misfits.size
+  claim result.findings.any(finding => finding.verdict is :repeat)
+    == (any misfit in misfits { is_above(misfit, 16 * variance) })
+  claim every i, finding in result.findings {
+    is_fair(finding.verdict, misfits, i, 16 * variance, is_repeat)
+  }
 
+  // Unless it asks, no comparison that's called ok is further than that from the fitted masses,
+  // apart from a nanogram of rounding.
+  claim (any finding in result.findings { finding.verdict is :repeat })
+    or every finding in result.findings {
+      if finding.verdict is :ok {
+        finding.residual.value().abs() * (finding.residual.value().abs() - 1) <= 16 * variance
+      }
+    }
+
+  values = values_of(plan, differences)
   prove every masses: Masses {
     if explain(masses, plan, differences) {
       plan.system.is_solved_by(Solution { unknowns: plan.corrections_in(masses) }, values)
@@ -89,6 +106,15 @@ pub fn Report.new(
   uncertainties = plan.system.standard_deviations(variance)
   residuals = plan.system.residuals(values)
   verdicts = judge(plan.system, values, variance, is_repeat)
+  prove every i, each in misfits {
+    if each is some(misfit) {
+      residuals[i].value().abs() * (residuals[i].value().abs() - 1) <= misfit.value()
+    }
+  } by {
+    if each is some(misfit) {
+      plan.system.misfit_bounds_residual(values, i, misfit, residuals[i])
+    }
+  }
 
   Report {
     findings: List.filled_by(differences.size, i => Finding {
@@ -105,9 +131,22 @@ pub fn Report.new(
   }
 }
 
+// The nominal masses cancel. Taking out the standards leaves just the unknowns' corrections.
+fn values_of(plan: Plan, differences: [Difference]) -> List<Int> {
+  List.filled_by(
+    differences.size,
+    i => differences[i].mass - plan.comparisons[i].net(known_correction),
+  )
+}
+
 // Two bad comparisons can look just like one other, and repeating that one would never help. So if
 // a repeat still disagrees, we ask for every comparison that's off, and not just the likeliest.
 fn judge(system: System, values: [Int], variance: Size, is_repeat: Bool) -> List<Verdict> {
+  spec misfits = system.misfits(values)
+  claim result.size == misfits.size
+  claim result.has(:repeat) == (any misfit in misfits { is_above(misfit, 16 * variance) })
+  claim every i, verdict in result { is_fair(verdict, misfits, i, 16 * variance, is_repeat) }
+
   limit = allowed_deviations * allowed_deviations * variance
   var verdicts = system.misfits(values).map(each => match each {
     none => Verdict.unchecked
@@ -115,6 +154,7 @@ fn judge(system: System, values: [Int], variance: Size, is_repeat: Bool) -> List
     some(_) => :ok
   })
 
+  proof least_squares.has_a_worst(misfits, limit)
   for index in system.outliers(values, limit) { verdicts[index] = :repeat }
 
   verdicts
@@ -129,5 +169,24 @@ fn known_correction(weight: Weight) -> Int {
 spec fn explain(masses: Masses, plan: Plan, differences: [Difference]) -> Bool {
   differences.size == plan.comparisons.size and every i, comparison in plan.comparisons {
     masses.are_as_certified(comparison) and differences[i].mass == masses.difference(comparison)
+  }
+}
+
+// The worst comparison is always asked for, with any that's about as bad, and after a repeat so is
+// every one that disagrees. One that nothing checks is never called ok.
+spec fn is_fair(
+  verdict: Verdict,
+  misfits: [Integer?],
+  i: Int,
+  limit: Int,
+  is_repeat: Bool,
+) -> Bool {
+  misfit = misfits.get(i) else return false
+  match verdict {
+    :repeat => true
+    :unchecked => misfit is none
+    :ok => misfit is not none
+      and not is_among_worst(misfits, i, limit)
+      and not (is_repeat and is_above(misfit, limit))
   }
 }

@@ -117,6 +117,25 @@ spec fn System.scaled_fit(self, values: [Int], i: Int) -> Int {
   range_list(0, @adjugate.size).sum(j => @inverse(i, j) * @column_total(values, j))
 }
 
+spec fn System.scaled_prediction(self, values: [Int], i: Int) -> Int {
+  range_list(0, @adjugate.size).sum(j => @coefficient(i, j) * @scaled_fit(values, j))
+}
+
+spec fn System.scaled_residual(self, values: [Int], i: Int) -> Int {
+  @determinant.value() * item(values, i) - @scaled_prediction(values, i)
+}
+
+spec fn System.influence(self, i: Int, unknown: Int) -> Int {
+  range_list(0, @adjugate.size).sum(j => @inverse(unknown, j) * @coefficient(i, j))
+}
+
+// How much an equation's own value counts in its prediction, multiplied by the determinant.
+spec fn System.leverage(self, i: Int) -> Int {
+  range_list(0, @adjugate.size).sum(j => @coefficient(i, j) * @influence(i, j))
+}
+
+spec fn System.redundancy(self, i: Int) -> Int { @determinant.value() - @leverage(i) }
+
 proof fn fit_is_exact(system: System, values: [Int], unknowns: [Int], i: Int) {
   require 0 <= i < system.adjugate.size
   require every r, row in system.rows { item(values, r) == value_of(row, unknowns) }
@@ -132,26 +151,7 @@ proof fn fit_is_exact(system: System, values: [Int], unknowns: [Int], i: Int) {
     system.column_total(values, j)
       == range_list(0, size).sum(c => normal_cell(system.rows, j, c) * item(unknowns, c))
   } by {
-    prove every c in 0..size {
-      normal_cell(system.rows, j, c) == range_list(0, system.rows.size)
-        .sum(r => system.coefficient(r, j) * system.coefficient(r, c))
-    } by {
-      sum_by_index(
-        system.rows,
-        row => item(row, j) * item(row, c),
-        r => system.coefficient(r, j) * system.coefficient(r, c),
-      )
-    }
-
-    regroup(
-      system.rows.size,
-      size,
-      r => system.coefficient(r, j),
-      (r, c) => system.coefficient(r, c),
-      c => item(unknowns, c),
-      r => item(values, r),
-      c => normal_cell(system.rows, j, c),
-    )
+    totals_are_normal(system, j, c => item(unknowns, c), r => item(values, r))
   }
 
   prove every c in 0..size {
@@ -169,6 +169,37 @@ proof fn fit_is_exact(system: System, values: [Int], unknowns: [Int], i: Int) {
     c => times_normal(inverse_row, system.rows, c),
   )
   sum_of_one(size, i, c => times_normal(inverse_row, system.rows, c) * item(unknowns, c))
+}
+
+proof fn totals_are_normal(system: System, j: Int, unknown: fn(Int) -> Int, value: fn(Int) -> Int) {
+  require every r in 0..system.rows.size {
+    value(r) == range_list(0, system.adjugate.size).sum(c => system.coefficient(r, c) * unknown(c))
+  }
+
+  claim range_list(0, system.rows.size).sum(r => system.coefficient(r, j) * value(r))
+    == range_list(0, system.adjugate.size).sum(c => normal_cell(system.rows, j, c) * unknown(c))
+
+  size = system.adjugate.size
+  prove every c in 0..size {
+    normal_cell(system.rows, j, c) == range_list(0, system.rows.size)
+      .sum(r => system.coefficient(r, j) * system.coefficient(r, c))
+  } by {
+    sum_by_index(
+      system.rows,
+      row => item(row, j) * item(row, c),
+      r => system.coefficient(r, j) * system.coefficient(r, c),
+    )
+  }
+
+  regroup(
+    system.rows.size,
+    size,
+    r => system.coefficient(r, j),
+    (r, c) => system.coefficient(r, c),
+    unknown,
+    value,
+    c => normal_cell(system.rows, j, c),
+  )
 }
 
 // ## Sums
