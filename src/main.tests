@@ -231,6 +231,41 @@ test "a result shows each difference, and what the air added to it" with scenari
   })
 }
 
+test "a residual is a difference less what the fitted masses give" with scenarios {
+  scenarios.run(
+    main,
+    settings: ["--listen", "127.0.0.1:8090", "--drift", "0", "--noise", "0"],
+    () => {
+      expect ask("PLACE 1 S 1g 0.125cm3 certified=1g") == "OK"
+      expect ask("PLACE 2 X 1g 0.125cm3 actual=1g") == "OK"
+      expect result_of("RUN dust=2:8ug X:S X:S X:S X:S", 1) == """
+        OK 6
+        COMPARISON 1 X:S difference=0.000ug air=0.000ug residual=-2.000ug ok
+        COMPARISON 2 X:S difference=8.000ug air=0.000ug residual=6.000ug repeat
+        COMPARISON 3 X:S difference=0.000ug air=0.000ug residual=-2.000ug ok
+        COMPARISON 4 X:S difference=0.000ug air=0.000ug residual=-2.000ug ok
+        MASS X 1.000002000g correction=2.000ug uncertainty=0.001ug provisional
+        REPEAT 2
+        """
+    },
+  )
+}
+
+test "a run is judged by the balance's noise and its own number of cycles" with scenarios {
+  settings = ["--listen", "127.0.0.1:8090", "--speed", "100000", "--noise", "8"]
+  scenarios.run(main, settings: settings, () => {
+    expect ask("PLACE 1 S 1g 0.125cm3 certified=1g") == "OK"
+    expect ask("PLACE 2 X 1g 0.125cm3") == "OK"
+
+    // The speck is one standard deviation of a single cycle, and eight of the mean of 64.
+    rough = result_of("RUN cycles=1 dust=1:8ug S:S S:X", 1)
+    expect rough.ends_with(" uncertainty=8.000ug")
+    fine = result_of("RUN cycles=64 dust=1:8ug S:S S:X", 2)
+    expect fine.ends_with(" uncertainty=1.000ug provisional\nREPEAT 1")
+    expect result_of("REPEAT 2", 3).ends_with(" uncertainty=1.000ug")
+  })
+}
+
 test "the masses are the same if the weather changes throughout the run" with scenarios {
   with_server(speed: 1000, () => {
     place_kilogram_set()
@@ -345,7 +380,8 @@ test "a late cancel doesn't stop the next run" with scenarios {
     expect ask("WAIT 1") == "OK done"
     expect ask("RUN K:K") == "OK 2"
     expect ask("CANCEL 1") == "ERR not_running"
-    expect ask("CANCEL 3") == "ERR no_such_run"
+    for id in [3, 0, -2] { expect ask("CANCEL {id}") == "ERR no_such_run" }
+
     expect ask("WAIT 2") == "OK done"
   })
 }
