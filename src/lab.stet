@@ -53,6 +53,13 @@ pub type Lab {
     }
   }
 
+  // **Rule 6.** Old runs are kept, so the rack must never forget which weights have left it.
+  claim every method {
+    every weight: Weight {
+      if (old @robot).rack.has_lost(weight) { @robot.rack.has_lost(weight) }
+    }
+  }
+
 fn Lab.visit_tables(edit self, edit visitor: Visitor) { @runs.visit(edit visitor) }
 
 pub fn new(take balance: Balance) -> SharedState<Lab> {
