@@ -21,6 +21,8 @@ pub type System {
 }
   claim every row in @rows { row.size == @adjugate.size }
   claim every row in @adjugate { row.size == @adjugate.size }
+
+  // The adjugate times the normal matrix is the determinant times an identity matrix.
   claim @determinant.value() != 0
   claim every i in 0..@adjugate.size {
     every j in 0..@adjugate.size {
@@ -53,8 +55,6 @@ pub fn System.new(take rows: List<Row>, unknown_count: Size) -> System fails Und
     }
 
     for i, edit row in matrix {
-      invariant matrix.size == unknown_count
-      invariant every each in matrix { is_augmented(each, rows, unknown_count) }
       invariant if free.is_empty() {
         every at, each in matrix {
           if at < i {
@@ -237,7 +237,7 @@ pub proof fn System.determines(self, one: [Int], other: [Int]) {
   }
 }
 
-pub spec fn item(numbers: [Int], at: Int) -> Int { numbers.get(at) else 0 }
+spec fn item(numbers: [Int], at: Int) -> Int { numbers.get(at) else 0 }
 
 spec fn big_item(numbers: [Integer], at: Int) -> Int {
   if numbers.get(at) is some(number) { number.value() } else { 0 }

@@ -70,9 +70,7 @@ fn find_load(rack: Rack, names: [Name]) -> Load {
   claim if succeeds { is_load_of(result, names, rack) }
 
   var load: Load = []
-  for at, name in names {
-    invariant is_load_of(load, names[..at], rack)
-
+  for name in names {
     weight = rack.find(name) else fail Refusal.no_such_weight(name)
     if load.any(other => other.position == weight.position) { fail Refusal.used_twice(name) }
     load.push(weight)
@@ -158,9 +156,6 @@ pub proof fn Plan.determines(self, one: Masses, other: Masses) {
   }
 
   @system.determines(@corrections_in(one), @corrections_in(other))
-  prove every j, unknown in @unknowns {
-    @corrections_in(one)[j] == one.correction(unknown) and one.of(unknown) == other.of(unknown)
-  }
 }
 
 // True if these are the rack's weights of these names, with none twice.

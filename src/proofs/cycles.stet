@@ -20,12 +20,4 @@ proof fn errors_add_up(trend: Trend, a1: Point, b1: Point, b2: Point, a2: Point,
   inner = trend.error(trend.b, b1.second, b1.value) + trend.error(trend.b, b2.second, b2.value)
   prove 60 * (weighted - 2 * span * (trend.a - trend.b))
     == after * first + before * last - span * inner
-  scaled_bound(first, 60 * trend.slack, after)
-  scaled_bound(last, 60 * trend.slack, before)
-  scaled_bound(inner, 120 * trend.slack, span)
-}
-
-proof fn scaled_bound(error: Int, bound: Int, factor: Int) {
-  require -bound <= error <= bound, factor >= 0
-  claim -factor * bound <= factor * error <= factor * bound
 }

@@ -41,6 +41,7 @@ proof fn identity_picks_a_row(identity: [Integer], rows: [Row], i: Int) {
   }
 }
 
+// A sum of multiples of two such rows is one too.
 proof fn stays_augmented(
   before: [Integer],
   after: [Integer],
@@ -88,14 +89,6 @@ proof fn clears_a_column(
   claim if is_cleared(before, i, k, divisor) and is_cleared(pivot_row, k, k, divisor) {
     is_cleared(after, i, k + 1, big_item(pivot_row, k))
   }
-
-  if is_cleared(before, i, k, divisor) and is_cleared(pivot_row, k, k, divisor) {
-    prove every j in 0..k + 1 {
-      big_item(after, j) == if i == j { big_item(pivot_row, k) } else { 0 }
-    } by {
-      cancels(big_item(after, j), if i == j { big_item(pivot_row, k) } else { 0 }, divisor)
-    }
-  }
 }
 
 // ## The fit
@@ -136,6 +129,7 @@ spec fn System.leverage(self, i: Int) -> Int {
 
 spec fn System.redundancy(self, i: Int) -> Int { @determinant.value() - @leverage(i) }
 
+// The column totals are the normal matrix times the unknowns, and the adjugate undoes that.
 proof fn fit_is_exact(system: System, values: [Int], unknowns: [Int], i: Int) {
   require 0 <= i < system.adjugate.size
   require every r, row in system.rows { item(values, r) == value_of(row, unknowns) }
@@ -180,16 +174,6 @@ proof fn totals_are_normal(system: System, j: Int, unknown: fn(Int) -> Int, valu
     == range_list(0, system.adjugate.size).sum(c => normal_cell(system.rows, j, c) * unknown(c))
 
   size = system.adjugate.size
-  prove every c in 0..size {
-    normal_cell(system.rows, j, c) == range_list(0, system.rows.size)
-      .sum(r => system.coefficient(r, j) * system.coefficient(r, c))
-  } by {
-    sum_by_index(
-      system.rows,
-      row => item(row, j) * item(row, c),
-      r => system.coefficient(r, j) * system.coefficient(r, c),
-    )
-  }
 
   regroup(
     system.rows.size,
@@ -214,13 +198,6 @@ proof fn sum_of_one(size: Int, at: Int, term: fn(Int) -> Int) {
   claim range_list(0, size).sum(term) == term(at)
 
   sum_differs_at(range_list(0, size), at, term, _ => 0)
-}
-
-pub proof fn sum_by_index<T: Exact>(items: [T], term: fn(T) -> Int, term_at: fn(Int) -> Int) {
-  require every i, each in items { term(each) == term_at(i) }
-  claim items.sum(term) == range_list(0, items.size).sum(term_at)
-
-  if items.size > 0 { sum_by_index(items[..items.size - 1], term, term_at) }
 }
 
 proof fn sum_is_linear(

@@ -1,4 +1,4 @@
-// Why a small misfit means a small residual: no value counts for more than all of its prediction.
+// Why some misfit is always the worst, and why a small misfit means a small residual.
 part of least_squares
 
 pub proof fn has_a_worst(misfits: [Integer?], limit: Int) {
@@ -100,6 +100,7 @@ proof fn shares_total_a_coefficient(system: System, i: Int, column: Int) {
   totals_are_normal(system, column, c => system.pull(i, c), k => system.share(i, k))
 }
 
+// The squares of the shares add up to the determinant times the leverage, which is itself a share.
 proof fn leverage_is_bounded(system: System, i: Int) {
   require 0 <= i < system.rows.size
   claim system.leverage(i) * system.leverage(i) <= system.determinant.value() * system.leverage(i)
@@ -137,10 +138,7 @@ proof fn squares_add_up(size: Int, at: Int, term: fn(Int) -> Int) {
     >= if 0 <= at < size { term(at) * term(at) } else { 0 }
   decreases size
 
-  if size > 0 {
-    squares_add_up(size - 1, at, term)
-    prove term(size - 1) * term(size - 1) >= 0
-  }
+  if size > 0 { squares_add_up(size - 1, at, term) }
 }
 
 // The residual is at most the root of the misfit, apart from rounding.
@@ -157,7 +155,6 @@ pub proof fn System.misfit_bounds_residual(
   claim residual.value().abs() * (residual.value().abs() - 1) <= misfit.value()
 
   leverage_is_bounded(self, i)
-  scale_is_bounded(@determinant.value(), @leverage(i))
   root_is_bounded(
     residual.value(),
     misfit.value(),
@@ -167,30 +164,16 @@ pub proof fn System.misfit_bounds_residual(
   )
 }
 
-proof fn scale_is_bounded(determinant: Int, leverage: Int) {
-  require leverage * leverage <= determinant * leverage
-  claim 0 <= (determinant - leverage) * determinant <= determinant * determinant
-
-  prove (determinant - leverage) * (determinant - leverage) >= 0 and leverage * leverage >= 0
-}
-
 proof fn root_is_bounded(residual: Int, misfit: Int, exact: Int, scale: Int, determinant: Int) {
   require 0 < scale <= determinant * determinant
   require is_rounded(misfit, exact * exact, scale), is_rounded(residual, exact, determinant)
   claim residual.abs() * (residual.abs() - 1) <= misfit
 
-  prove 2 * exact * exact <= (2 * misfit + 1) * scale
   prove misfit >= 0
 
-  scaling_keeps_order(scale, determinant * determinant, 2 * misfit + 1)
   if residual != 0 {
     (least, size) = (2 * residual.abs() - 1, determinant.abs())
-    prove (residual * determinant).abs() == residual.abs() * size
-    prove 0 <= least * size <= 2 * exact.abs()
     squaring_keeps_order(least * size, 2 * exact.abs())
-    prove exact.abs() * exact.abs() == exact * exact and size * size == determinant * determinant
-    prove least * least * (size * size) <= (4 * misfit + 2) * (size * size)
-    scaling_keeps_order(least * least, 4 * misfit + 2, size * size)
   }
 }
 

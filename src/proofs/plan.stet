@@ -27,9 +27,6 @@ pub proof fn Plan.equation_holds(self, masses: Masses, i: Int) {
 
   (a, b) = (@comparisons[i].a, @comparisons[i].b)
   row = @system.rows[i]
-  corrections = @corrections_in(masses)
-  prove every at, weight in a { (a + b)[at] == weight }
-  prove every at, weight in b { (a + b)[a.size + at] == weight }
   load_adds_up(a, @unknowns, masses)
   load_adds_up(b, @unknowns, masses)
   row_adds_up(row, a, b, @unknowns, masses)
@@ -57,14 +54,6 @@ proof fn row_adds_up(
 
   claim value_of(row, unknowns.map(unknown => masses.correction(unknown)))
     == unknown_correction(a, unknowns, masses) - unknown_correction(b, unknowns, masses)
-
-  corrections = unknowns.map(unknown => masses.correction(unknown))
-  least_squares.sum_by_index(
-    unknowns,
-    unknown => count_at(a, unknown.position) * masses.correction(unknown)
-      - count_at(b, unknown.position) * masses.correction(unknown),
-    j => least_squares.item(row, j) * least_squares.item(corrections, j),
-  )
 }
 
 proof fn load_adds_up(load: [Frozen<Weight>], unknowns: [Frozen<Weight>], masses: Masses) {
@@ -97,11 +86,5 @@ proof fn one_more_weight(
 
   if unknowns.last() is some(unknown) {
     one_more_weight(load, last, unknowns[..unknowns.size - 1], masses)
-    prove count_at(load, unknown.position)
-      == count_at(load[..load.size - 1], unknown.position)
-        + if last.position == unknown.position { 1 } else { 0 }
-    prove count_at(unknowns, last.position)
-      == count_at(unknowns[..unknowns.size - 1], last.position)
-        + if last.position == unknown.position { 1 } else { 0 }
   }
 }
