@@ -5,6 +5,9 @@
   those that the plan names, so that a lab can keep other weights in the rack.
 - **Does the robot repeat a comparison by itself?** The spec says that it "asks", so it names the
   comparisons, and waits for the lab's software to say so.
+- **Does a comparison "disagree with the rest" if it's only off because a bad one pulls the fit?**
+  We took it that it doesn't. It's shown as `ok` if it agrees with those that aren't asked for, and
+  the masses stay provisional until nothing is off.
 - **Should anything outlast a restart, or need a sign-in?** The spec asks for neither. The rack and
   the results are in memory, and anyone who can connect may do anything, including cancel a run.
 
@@ -21,8 +24,8 @@
 - A comparison disagrees if it's over four standard deviations from what the rest predict. The
   deviation comes from the balance's known noise, and not from the run's own scatter.
 - The robot asks for the likeliest culprits, and for all of those that the plan can't tell apart. Those
-  that it doesn't ask for agree among themselves, though a culprit may have pulled them off the fit.
-  If a repeat still disagrees, it asks for every comparison that's off.
+  that it doesn't ask for agree among themselves. If a repeat still disagrees, it asks for every
+  comparison that's off.
 - Provisional masses are fitted to all the comparisons, including those that disagree.
 - A standard's certified mass is never adjusted, so a wrong certificate beside a right one keeps
   causing requests to repeat.

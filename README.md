@@ -85,17 +85,27 @@ In a result, `difference` is the first load's mass less the second's, and `air` 
 | `bad_command`, `too_long`, `full`, `shutting_down` | The server closes the connection after these, and silently after a minute without a request. |
 
 ## What's proved
-- A comparison can be made exactly when its loads' nominal masses match. While the robot waits for a reading, the pan holds one of the comparison's two loads, whole, and nothing else. Their ABBA order is only tested.
-- When the robot is idle, the pan is empty. No step of a run changes which weight a position belongs to, and no weight is placed or removed meanwhile. Once a run is canceled, each step takes one weight back, and the run ends when none is left. That `CANCEL` reaches the robot, and that the server keeps taking steps, are only tested.
-- A new weight never displaces another.
-- The formula for one ABBA cycle cancels a steady drift exactly, however its readings are spaced. Feeding it the right readings, and averaging the cycles, are only tested.
-- A run starts only if the rack has each of its plan's weights, down to the serial number. That a replacement gets a new number is only tested.
+The numbers are those of the rules in NOTES.md. The proofs start from a parsed command, stop at the values in a result, and are about calls that don't panic.
+
+1. **Nominal masses.** A comparison can be made exactly when its loads' nominal masses match. A plan has the comparisons that were asked for, with the rack's weights of those names. While the robot waits for a reading, the pan holds one whole load and nothing else, in the order ABBA.
+2. **Undetermined plans.** An accepted plan determines every weight that it names: no two sets of masses agree with its standards and give the same differences. A refused command commits no change, and only `RUN` and `REPEAT` can start a run. That a sound plan is accepted, and which weights a refusal names, are only tested, against a search.
+3. **Returning the weights.**
+   - When the robot is idle, the pan is empty. A new weight never displaces another, no step changes which weight a position belongs to, and no weight is placed or removed during a run.
+   - `CANCEL` of the run that's under way is accepted, and that run ends as `canceled` unless it was already ending. `CANCEL` of any other run is refused and changes nothing. No other command stops a run.
+   - Once a run is ending, each of the robot's steps takes one weight back. Its outcome is recorded only when none is left, and never changes afterward.
+   - That the server keeps taking steps, also after a panic or at a shutdown, is only tested.
+4. **Drift and air.** With `--noise 0`, each difference that's recorded is within 2 ng of what its loads truly differ by, counting any dust, whatever the drift and however the air changes. A result lists each comparison with its own difference. If the differences and the certificates are exactly true, so is every fitted mass. The robot and the simulated balance share one formula for the air's lift, so that formula is only tested. So is the effect of noise and rounding on the masses.
+5. **Disagreements.** The robot asks for a repeat exactly when some comparison's misfit is over four standard deviations. It always asks for the worst, and for any that's about as bad, and in the result of a repeat for all that are over. Unless it asks, every `ok` comparison is within four standard deviations of the fit, give or take 1 ng. These are only tested:
+   - that the formula for a misfit measures the gap from what the rest predict
+   - that the standard deviation, and whether the run is a repeat, are those of the run
+   - finding more culprits behind the worst, so that the comparisons that are left agree among themselves
+6. **Mixing weights.** A weight that has left the rack never comes back, even if a twin takes its place, and one that stays keeps its true mass. An idle robot starts a run exactly when the rack still has each of its plan's weights. A repeat has the same plan and measures just the chosen comparisons. Each new difference lands on its own comparison, and the others are kept. That `REPEAT` passes on the right numbers is only tested.
 
 ## What's only tested or checked at run time
-- Every plan is checked, in exact arithmetic, to determine its unknowns. The check is tested against a search.
-- The air correction and the fitted masses are tested against the simulation's true masses. The largest plan is also checked against a separate fit, through the built server.
-- Finding the comparisons that disagree is tested on generated plans and with simulated dust. Errors that agree with each other can't be found.
-- Parsing, replies, repeats, clients that act at once and shutting down are tested.
+- The solver checks on every call that its divisions leave no remainder, and the proofs of 2, 4 and 5 rely on that. Indexes and overflow are checked at run time too. A failed check ends that connection, or ends the run as `fault`.
+- That the fit is the one of least squares, and its uncertainties, are tested. So are the masses from a noisy balance, against the simulation's true ones. The largest plan is also checked against a separate fit, through the built server.
+- Disagreements are tested on generated plans and with simulated dust. Errors that agree with each other can't be found, and noise alone makes the robot ask for about one comparison in 16,000.
+- Parsing, the text of replies, clients that act at once, the `fault` ending, the limit on a half-closed `WAIT` and shutting down are tested.
 
 ## The code
-In src/, talk, protocol and replies handle a connection. lab is the shared state, and driver keeps its robot moving. plan and comparison check a plan, robot carries it out with rack and balance, and cycles and air reduce the readings. runs and report make a result, with least_squares and outliers.
+In src/, talk, protocol and replies handle a connection. lab is the shared state, and driver keeps its robot moving. plan and comparison check a plan, robot carries it out with rack and balance, and cycles and air reduce the readings. runs and report make a result, with least_squares and outliers. The lemmas are in src/proofs/, and proofs/found/ holds the results of the prover's longer searches.
