@@ -85,7 +85,7 @@ In a result, `difference` is the first load's mass less the second's, and `air` 
 | `bad_command`, `too_long`, `full`, `shutting_down` | The server closes the connection after these, and silently after a minute without a request. |
 
 ## What's proved
-The numbers are those of the rules in NOTES.md. The proofs start from a parsed command, stop at the values in a result, and are about calls that don't panic.
+The numbers are those of the rules in NOTES.md. The proofs are about calls that don't panic, and stop at the values in a result. Parsing a command is only tested, and so is passing on its arguments, except for `CANCEL`'s.
 
 1. **Nominal masses.** A comparison can be made exactly when its loads' nominal masses match. A plan has the comparisons that were asked for, with the rack's weights of those names. While the robot waits for a reading, the pan holds one whole load and nothing else, in the order ABBA.
 2. **Undetermined plans.** An accepted plan determines every weight that it names: no two sets of masses agree with its standards and give the same differences. A refused command commits no change, and only `RUN` and `REPEAT` can start a run. That a sound plan is accepted, and which weights a refusal names, are only tested, against a search.
@@ -99,7 +99,7 @@ The numbers are those of the rules in NOTES.md. The proofs start from a parsed c
    - that the formula for a misfit measures the gap from what the rest predict
    - that the standard deviation, and whether the run is a repeat, are those of the run
    - finding more culprits behind the worst, so that the comparisons that are left agree among themselves
-6. **Mixing weights.** A weight that has left the rack never comes back, even if a twin takes its place, and one that stays keeps its true mass. An idle robot starts a run exactly when the rack still has each of its plan's weights. A repeat has the same plan and measures just the chosen comparisons. Each new difference lands on its own comparison, and the others are kept. That `REPEAT` passes on the right numbers is only tested.
+6. **Mixing weights.** A weight that has left the rack never comes back, even if a twin takes its place, and one that stays keeps its true mass. An idle robot starts a run exactly when the rack still has each of its plan's weights. A repeat has the same plan and measures just the chosen comparisons. Each new difference lands on its own comparison, and the others are kept.
 
 ## What's only tested or checked at run time
 - The solver checks on every call that its divisions leave no remainder, and the proofs of 2, 4 and 5 rely on that. Indexes and overflow are checked at run time too. A failed check ends that connection, or ends the run as `fault`.

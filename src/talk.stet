@@ -47,7 +47,10 @@ fn carry_out(edit connection: listener.Connection, command: Command) -> Text {
 
   // **Rule 3.** CANCEL goes to the run that it names, and a client has no other way to stop a run
   // or to move a weight.
-  claim if succeeds and command is :cancel(id) { Lab.cancel(_, id) returned _ }
+  claim if command is :cancel(id) {
+    if succeeds { last Lab.cancel(_, id) returned _ } else { Lab.cancel(_, id) failed _ }
+  }
+
   claim before Lab.cancel(_, id) { command == :cancel(id) }
   claim Lab.stop never called and Lab.step never called
 
