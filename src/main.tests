@@ -341,6 +341,36 @@ test "two specks that put the blame on a sound comparison are still got rid of" 
   })
 }
 
+// Starts a flawless balance, with a standard S and unknowns A and B that each weigh exactly 1 g.
+fn with_three_grams(scenario: fn()) {
+  flawless = ["--listen", "127.0.0.1:8090", "--drift", "0", "--noise", "0"]
+  scenarios.run(main, settings: flawless, () => {
+    expect ask("PLACE 1 S 1g 0.125cm3 certified=1g") == "OK"
+    expect ask("PLACE 2 A 1g 0.125cm3 actual=1g") == "OK"
+    expect ask("PLACE 3 B 1g 0.125cm3 actual=1g") == "OK"
+    scenario()
+  })
+}
+
+test "a comparison that's off isn't passed on the word of suspects alone" with scenarios {
+  with_three_grams(() => {
+    // 3, 4 and 5 contradict each other, and nothing else checks 1 or 2.
+    report = result_of("RUN dust=2:30ug dust=3:10ug dust=4:30ug A:S B:A S:B B:S S:B", 1)
+    expect report.ends_with("\nREPEAT 1 2 3 4 5")
+  })
+}
+
+test "after a repeat too, the comparisons that are passed agree with each other" with scenarios {
+  with_three_grams(() => {
+    dust =
+      "dust=1:0.003ug dust=2:0.021ug dust=3:0.02ug dust=5:0.012ug dust=6:0.003ug dust=7:0.011ug"
+    _ = result_of("RUN {dust} S:A A:S A:B B:S S:B S:A A:B S:B", 1)
+
+    // 1, 2, 3 and 6 are off. Without them, 5 is nearly five standard deviations from 4 and 8.
+    expect result_of("REPEAT 1 8", 2).ends_with("\nREPEAT 1 2 3 5 6")
+  })
+}
+
 test "a repeat is refused once any of the plan's weights has left the rack" with scenarios {
   with_server(() => {
     place_kilogram_set()
