@@ -1,4 +1,5 @@
-// A set of weights and a plan that several modules' tests share.
+// Sets of weights and plans that several modules' tests share.
+import random
 import ./plan { Plan, Request }
 import ./rack { Name, Position, Rack, Weight }
 import ./units { Mass, Volume, cubic_centimeter, gram, microgram }
@@ -36,3 +37,21 @@ pub fn plan_of(rack: Rack, text: Str) -> Plan {
 }
 
 fn names(load: Str) -> List<Name> { load.split('+').map(name => Name(name)) }
+
+// Draws a short plan for a standard and up to three unknowns, which all have one nominal mass.
+pub fn draw_plan(edit rng: random.Rng) -> Plan {
+  var rack = Rack(), all = ["S", "A", "B", "C"]
+  rack.place(Weight { ..steel(1, "S", 1), certified: gram })
+  for i in 1..4 { rack.place(steel(i + 1, all[i], 1)) }
+
+  loop {
+    count = 2 + rng.below(3)
+    words = List.filled_by(3 + rng.below(7), _ => {
+      rng.shuffle(edit all[..count])
+      is_of_pairs = count == 4 and rng.below(3) == 0
+      if is_of_pairs { "{all[0]}+{all[1]}:{all[2]}+{all[3]}" } else { "{all[0]}:{all[1]}" }
+    })
+
+    return plan_of(rack, words.join(" ")) catch _ { continue }
+  }
+}

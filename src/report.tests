@@ -1,4 +1,5 @@
-import ./fixtures { kilogram_set, plan_of, subdivision }
+import random
+import ./fixtures { draw_plan, kilogram_set, plan_of, subdivision }
 
 fn report_of(plan: Str, masses: [Int]) -> Report {
   differences = masses.map(mass => Difference { mass, air_correction: 0 })
@@ -50,5 +51,35 @@ test "in the usual plan, any one bad comparison is asked for" {
     2 | 3 => [2, 3]
     7 | 8 => [7, 8]
     else => [bad]
+  }
+}
+
+// Fits these equations afresh. An unknown that they leave open is dropped, which changes no misfit.
+fn misfits_among(rows: [List<Int>], values: [Int]) -> List<Integer?> {
+  system = System(rows, rows.first()?.size else 0) catch e {
+    open = e.unknowns[0]
+    return misfits_among(rows.map(row => row[..open] + row[open + 1..]), values)
+  }
+
+  system.misfits(values)
+}
+
+// The differences scatter by about as much as is allowed, where verdicts are hardest to get right.
+test "a comparison is ok only if the other ok ones bear it out, or else it isn't off" (seed: Int) {
+  var rng = random.new(seed)
+  limit = 16 * 100
+  for _ in 0..100 {
+    plan = draw_plan(edit rng)
+    values = plan.comparisons.map(_ => rng.below(141) - 70)
+    differences = values.map(mass => Difference { mass, air_correction: 0 })
+    verdicts = Report(plan, differences, 100, is_repeat: rng.below(2) == 0).verdicts()
+
+    passed = List.filled_by(values.size, i => i).filter(i => verdicts[i] is :ok)
+    among_all = plan.system.misfits(values)
+    among_passed = misfits_among(passed.map(i => plan.system.rows[i]), passed.map(i => values[i]))
+    for at, i in passed {
+      expect (among_passed[at] else among_all[i]) is some(misfit)
+        and not least_squares.exceeds(misfit, limit)
+    }
   }
 }
