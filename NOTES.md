@@ -6,8 +6,8 @@
 - **Does the robot repeat a comparison by itself?** The spec says that it "asks", so it names the
   comparisons, and waits for the lab's software to say so.
 - **Does a comparison "disagree with the rest" if it's only off because a bad one pulls the fit?**
-  We took it that it doesn't. It's shown as `ok` if it agrees with those that aren't asked for, and
-  the masses stay provisional until nothing is off.
+  We took it that it doesn't. It's shown as `ok` if those that aren't asked for can check it and
+  agree with it, and the masses stay provisional until nothing is off.
 - **Should anything outlast a restart, or need a sign-in?** The spec asks for neither. The rack and
   the results are in memory, and anyone who can connect may do anything, including cancel a run.
 
@@ -23,9 +23,9 @@
 ## Other rules that a user would notice
 - A comparison disagrees if it's over four standard deviations from what the rest predict. The
   deviation comes from the balance's known noise, and not from the run's own scatter.
-- The robot asks for the likeliest culprits, and for all of those that the plan can't tell apart. Those
-  that it doesn't ask for agree among themselves. If a repeat still disagrees, it asks for every
-  comparison that's off.
+- The robot asks for the likeliest culprits, for all of those that the plan can't tell apart, and for
+  any that's off and that only these could check. Those that it doesn't ask for agree among themselves.
+- If a repeat still disagrees, the robot asks for every comparison that's off.
 - Provisional masses are fitted to all the comparisons, including those that disagree.
 - A standard's certified mass is never adjusted, so a wrong certificate beside a right one keeps
   causing requests to repeat.

@@ -12,40 +12,41 @@ pub fn System.misfits(self, values: [Int]) -> List<Integer?> {
   Screen(self, values).misfits()
 }
 
-// Returns the equations that may be at fault, in order. The others have no misfit above `limit`
-// among themselves.
+// Returns the equations that may be at fault, in order, including those that the caller `doubts`.
+// The others have no misfit above `limit` among themselves.
 //
 // One bad value raises the misfit of its neighbors too, so the worst is set aside before the others
 // are judged. Any that explains the disagreement about as well as the worst is named with it.
-pub fn System.outliers(self, values: [Int], limit: Int) -> List<Int> {
+pub fn System.outliers(self, values: [Int], limit: Int, doubts: [Int] = []) -> List<Int> {
   // **Rule 5.** If any value disagrees, then the worst is named, and so is each that's about as
   // bad.
   claim every i in 0..@rows.size {
     if is_among_worst(@misfits(values), i, limit) { result.has(i) }
   }
 
-  // If none does, none is named.
-  claim result.size == 0 or any misfit in @misfits(values) { is_above(misfit, limit) }
+  // So is each that the caller doubts. If there's neither kind, none is named.
+  claim every i in doubts { result.has(i) }
+  claim result.size == 0
+    or doubts.size > 0
+    or any misfit in @misfits(values) { is_above(misfit, limit) }
 
-  var screen = Screen(self, values), suspects = Set<Int>()
-  spec first = screen.misfits()
-  spec var has_begun = false
+  var screen = Screen(self, values), suspects = Set.of(doubts)
+  first = screen.misfits()
   loop {
-    invariant if has_begun {
-      (any misfit in first { is_above(misfit, limit) }) and every i in 0..@rows.size {
-        if is_among_worst(first, i, limit) { suspects.has(i) }
-      }
-    } else {
-      suspects.size == 0 and screen.misfits() == first
+    invariant every i in doubts { suspects.has(i) }
+    invariant screen.misfits() == first or every i in 0..@rows.size {
+      if is_among_worst(first, i, limit) { suspects.has(i) }
     }
+
+    invariant (suspects.size == 0 and screen.misfits() == first)
+      or doubts.size > 0
+      or any misfit in first { is_above(misfit, limit) }
 
     suspicious = above(screen.misfits(), limit)
     (worst, worst_misfit) = suspicious.first() else {
       // A suspect that's still in the fit could be hiding a disagreement among the others.
       named = suspects.keys().sorted()
-      screen.set_aside(
-        named.first_where(i => not screen.redundancies[i].is_zero()) else return named
-      )
+      screen.set_aside(named.first_where(i => not screen.redundancies[i].is_zero()) else break)
       continue
     }
 
@@ -59,9 +60,21 @@ pub fn System.outliers(self, values: [Int], limit: Int) -> List<Int> {
       if not exceeds(worst_misfit.sub(misfit), limit) { suspects.add(index) }
     }
 
-    spec has_begun = true
     screen.set_aside(worst)
   }
+
+  prove every i in 0..@rows.size {
+    if is_among_worst(first, i, limit) { suspects.has(i) }
+  }
+
+  // One that disagreed at first isn't cleared if only suspects could check it.
+  uncleared = above(first, limit).map(pair => pair.0).filter(i => screen.redundancies[i].is_zero())
+  suspects.extend(uncleared)
+  prove every i in 0..@rows.size {
+    if is_among_worst(@misfits(values), i, limit) { suspects.has(i) }
+  }
+
+  suspects.keys().sorted()
 }
 
 pub fn exceeds(misfit: Integer, limit: Int) -> Bool { misfit.sub_int(limit).sign() > 0 }

@@ -148,14 +148,14 @@ fn judge(system: System, values: [Int], variance: Size, is_repeat: Bool) -> List
   claim every i, verdict in result { is_fair(verdict, misfits, i, 16 * variance, is_repeat) }
 
   limit = allowed_deviations * allowed_deviations * variance
-  var verdicts = system.misfits(values).map(each => match each {
-    none => Verdict.unchecked
-    some(misfit) if is_repeat and least_squares.exceeds(misfit, limit) => :repeat
-    some(_) => :ok
+  found = system.misfits(values)
+  doubts = List.filled_by(found.size, i => i).filter(i => {
+    is_repeat and found[i] is some(misfit) and least_squares.exceeds(misfit, limit)
   })
 
+  var verdicts = found.map(misfit => if misfit is none { Verdict.unchecked } else { :ok })
   proof least_squares.has_a_worst(misfits, limit)
-  for index in system.outliers(values, limit) { verdicts[index] = :repeat }
+  for index in system.outliers(values, limit, doubts) { verdicts[index] = :repeat }
 
   verdicts
 }
