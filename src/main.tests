@@ -371,6 +371,19 @@ test "after a repeat too, the comparisons that are passed agree with each other"
   })
 }
 
+test "small specks that outvote a sound comparison are got rid of too" with scenarios {
+  with_server(() => {
+    place_kilogram_set()
+    expect ask("PLACE 7 F 1kg 125cm3") == "OK"
+
+    // Each of the seven is close to what the rest predict, so only the eighth is ever off.
+    dust = List.filled_by(7, i => "dust={i + 1}:1.5ug").join(" ")
+    expect result_of("RUN {dust}{" K:F".repeat(8)} K:K", 1).ends_with("\nREPEAT 8")
+    expect result_of("REPEAT 1", 2).ends_with("\nREPEAT 1 2 3 4 5 6 7 8")
+    expect not result_of("REPEAT 2", 3).contains("REPEAT")
+  })
+}
+
 test "a repeat is refused once any of the plan's weights has left the rack" with scenarios {
   with_server(() => {
     place_kilogram_set()
