@@ -1,4 +1,5 @@
-import ./fixtures { kilogram_set, plan_of, subdivision }
+import random
+import ./fixtures { draw_plan, kilogram_set, plan_of, subdivision }
 
 type Index = Int where 0 <= it < 10
 
@@ -22,5 +23,31 @@ test "after any chain of repeats, each comparison shows its latest difference" (
 
     expect run.report(200).findings.map(finding => finding.difference)
       == List.filled_by(10, index => Difference { mass: latest[index], air_correction: index })
+  }
+}
+
+// Ends the run with differences that are this far from the truth, which is 0.
+fn Run.measure_with(edit self, errors: [Int]) {
+  @end(:measured(errors.map(mass => Difference { mass, air_correction: 0 })))
+}
+
+// The specks are only there in the first run, and are of any size up to 16 standard deviations.
+test "doing as the robot asks gets rid of any disagreement, in two repeats a speck" (seed: Int) {
+  var rng = random.new(seed)
+  for _ in 0..50 {
+    plan = draw_plan(edit rng)
+    specks = plan.comparisons.map(_ => rng.below(2) * rng.below(160))
+    var run = Run(Frozen.of(plan), 1, Map())
+    run.measure_with(specks)
+
+    // The first repeat is on top of those, since it only tries the likeliest culprits.
+    for _ in 0..1 + 2 * specks.count(mass => mass > 0) {
+      asked = run.report(10).to_repeat()
+      if asked.is_empty() { break }
+      run = run.repeat(asked)
+      run.measure_with(asked.map(_ => 0))
+    }
+
+    expect run.report(10).to_repeat() == []
   }
 }
