@@ -25,7 +25,8 @@
   deviation comes from the balance's known noise, and not from the run's own scatter.
 - The robot asks for the likeliest culprits, for all of those that the plan can't tell apart, and for
   any that's off and that only these could check. Those that it doesn't ask for agree among themselves.
-- If a repeat still disagrees, the robot asks for every comparison that's off.
+- If a repeat still disagrees, the robot asks for every comparison that's off. If it has just measured
+  all of those again, it also asks for the older ones that check them, though these aren't off.
 - Provisional masses are fitted to all the comparisons, including those that disagree.
 - A standard's certified mass is never adjusted, so a wrong certificate beside a right one keeps
   causing requests to repeat.

@@ -77,6 +77,14 @@ pub fn System.outliers(self, values: [Int], limit: Int, doubts: [Int] = []) -> L
   suspects.keys().sorted()
 }
 
+// Returns the equations whose values count in the fit of any of these, in order.
+pub fn System.checks_on(self, indexes: [Int]) -> List<Int> {
+  influences = indexes.map(index => influence_of(@rows[index], @adjugate))
+  List
+    .filled_by(@rows.size, i => i)
+    .filter(i => influences.any(influence => not dot(@rows[i], influence).is_zero()))
+}
+
 pub fn exceeds(misfit: Integer, limit: Int) -> Bool { misfit.sub_int(limit).sign() > 0 }
 
 // Returns the misfits that are above the limit, each with its index, largest first.

@@ -49,11 +49,12 @@ pub fn variance(noise: Size, cycle_count: CycleCount) -> Size {
   noise * noise / cycle_count + rounding_variance
 }
 
+// In the result of a repeat, `repeated` has the indexes of the comparisons that it measured again.
 pub fn Report.new(
   plan: Plan,
   differences: [Difference],
   variance: Size,
-  is_repeat: Bool = false,
+  repeated: [Size] = [],
 ) -> Report {
   require differences.size == plan.comparisons.size
 
@@ -77,7 +78,7 @@ pub fn Report.new(
   claim result.findings.any(finding => finding.verdict is :repeat)
     == (any misfit in misfits { is_above(misfit, 16 * variance) })
   claim every i, finding in result.findings {
-    is_fair(finding.verdict, misfits, i, 16 * variance, is_repeat)
+    is_fair(finding.verdict, misfits, i, 16 * variance, repeated.size > 0)
   }
 
   // Unless it asks, no comparison that's called ok is further than that from the fitted masses,
@@ -105,7 +106,7 @@ pub fn Report.new(
   corrections = plan.system.solve(values)
   uncertainties = plan.system.standard_deviations(variance)
   residuals = plan.system.residuals(values)
-  verdicts = judge(plan.system, values, variance, is_repeat)
+  verdicts = judge(plan.system, values, variance, repeated)
   prove every i, each in misfits {
     if each is some(misfit) {
       residuals[i].value().abs() * (residuals[i].value().abs() - 1) <= misfit.value()
@@ -139,19 +140,29 @@ fn values_of(plan: Plan, differences: [Difference]) -> List<Int> {
   )
 }
 
-// Two bad comparisons can look just like one other, and repeating that one would never help. So if
-// a repeat still disagrees, we ask for every comparison that's off, and not just the likeliest.
-fn judge(system: System, values: [Int], variance: Size, is_repeat: Bool) -> List<Verdict> {
+fn judge(system: System, values: [Int], variance: Size, repeated: [Size]) -> List<Verdict> {
   spec misfits = system.misfits(values)
   claim result.size == misfits.size
   claim result.has(:repeat) == (any misfit in misfits { is_above(misfit, 16 * variance) })
-  claim every i, verdict in result { is_fair(verdict, misfits, i, 16 * variance, is_repeat) }
+  claim every i, verdict in result {
+    is_fair(verdict, misfits, i, 16 * variance, repeated.size > 0)
+  }
 
   limit = allowed_deviations * allowed_deviations * variance
   found = system.misfits(values)
-  doubts = List.filled_by(found.size, i => i).filter(i => {
-    is_repeat and found[i] is some(misfit) and least_squares.exceeds(misfit, limit)
+
+  // Two bad comparisons can look just like one other, and repeating that one would never help. So
+  // if a repeat still disagrees, we ask for every comparison that's off, and not just the
+  // likeliest.
+  var doubts = List.filled_by(found.size, i => i).filter(i => {
+    not repeated.is_empty() and found[i] is some(misfit) and least_squares.exceeds(misfit, limit)
   })
+
+  // If all of those have just been measured again, the fault is likelier to be in the older ones
+  // that check them. Each of these may be too little off to show.
+  if not doubts.is_empty() and doubts.all(i => repeated.has(i)) {
+    doubts += system.checks_on(doubts).filter(i => not repeated.has(Size(i)))
+  }
 
   var verdicts = found.map(misfit => if misfit is none { Verdict.unchecked } else { :ok })
   proof least_squares.has_a_worst(misfits, limit)

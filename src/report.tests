@@ -54,6 +54,17 @@ test "in the usual plan, any one bad comparison is asked for" {
   }
 }
 
+test "if what was just repeated is all that's off, the older ones that check it are asked for" {
+  // Of the first four, only the last is off. The other five have no bearing on them.
+  plan = plan_of(kilogram_set(), "{"K:A+B+C+D ".repeat(4)}A:B+C+D B:C B:D+E D:E D:E")
+  masses: List<Int> = [900, 900, 900, 0, 0, 0, 0, 0, 0]
+  differences = masses.map(mass => Difference { mass, air_correction: 0 })
+  expect Report(plan, differences, 100 * 100, repeated: [3]).to_repeat() == [0, 1, 2, 3]
+  expect Report(plan, differences, 100 * 100, repeated: [1, 3]).to_repeat() == [0, 2, 3]
+  expect Report(plan, differences, 100 * 100, repeated: [0]).to_repeat() == [3]
+  expect Report(plan, differences, 100 * 100, repeated: [0, 1, 2, 3]).to_repeat() == [3]
+}
+
 // Fits these equations afresh. An unknown that they leave open is dropped, which changes no misfit.
 fn misfits_among(rows: [List<Int>], values: [Int]) -> List<Integer?> {
   system = System(rows, rows.first()?.size else 0) catch e {
@@ -72,7 +83,10 @@ test "a comparison is ok only if the other ok ones bear it out, or else it isn't
     plan = draw_plan(edit rng)
     values = plan.comparisons.map(_ => rng.below(141) - 70)
     differences = values.map(mass => Difference { mass, air_correction: 0 })
-    verdicts = Report(plan, differences, 100, is_repeat: rng.below(2) == 0).verdicts()
+    is_repeat = rng.below(2) == 0
+    repeated =
+      List<Size>.filled_by(values.size, i => i).filter(_ => is_repeat and rng.below(2) == 0)
+    verdicts = Report(plan, differences, 100, repeated).verdicts()
 
     passed = List.filled_by(values.size, i => i).filter(i => verdicts[i] is :ok)
     among_all = plan.system.misfits(values)

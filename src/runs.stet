@@ -95,5 +95,6 @@ pub fn Run.report(self, noise: Size) -> Report {
   }
 
   variance = report.variance(noise, @order.cycle_count)
-  Report(@order.plan.value, @differences(), variance, is_repeat: @earlier is not none)
+  repeated: List<Size> = if @earlier is none { [] } else { @order.indexes }
+  Report(@order.plan.value, @differences(), variance, repeated)
 }
