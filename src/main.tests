@@ -139,6 +139,34 @@ test "a weight that's far from its nominal mass ends the run" with scenarios {
   })
 }
 
+test "drift uses up some of the balance's range" with scenarios {
+  settings = ["--listen", "127.0.0.1:8090", "--drift", "100", "--noise", "0"]
+  scenarios.run(main, settings: settings, () => {
+    expect ask("PLACE 1 S 10g 1cm3 certified=10g") == "OK"
+    expect ask("PLACE 2 X 10g 1cm3 actual=10.9998g") == "OK"
+    expect ask("PLACE 3 Y 10g 1cm3 actual=10.9999g") == "OK"
+
+    // By its last reading of the second load, the balance has drifted about 140 micrograms.
+    expect ask("RUN cycles=1 S:X S:Y") == "OK 1"
+    expect ask("WAIT 1") == "OK out_of_range 2"
+  })
+}
+
+test "so does the air's lift, even if the loads' true masses are equal" with scenarios {
+  with_server(speed: 10, () => {
+    expect ask("PLACE 1 S 500kg 62500cm3 certified=500kg") == "OK"
+    expect ask("PLACE 2 X 500kg 62500cm3 actual=500kg") == "OK"
+    expect ask("PLACE 3 Iron 500kg 69400cm3 actual=500kg") == "OK"
+    expect ask("RUN cycles=1 S:X S:Iron") == "OK 1"
+    expect ask("WAIT 1") == "OK out_of_range 2"
+
+    expect ask("RUN cycles=1 S:X") == "OK 2"
+    expect becomes_true(1m, () => ask("STATUS").ends_with("readings=1/4"))
+    expect ask("AIR 22 1005 50").starts_with("OK ")
+    expect ask("WAIT 2") == "OK out_of_range 1"
+  })
+}
+
 test "of clients that start a run at once, one gets the robot" with scenarios {
   with_server(speed: 1, () => {
     place_kilogram_set()
@@ -153,6 +181,16 @@ test "a run and a removal at once never both succeed" with scenarios {
     lines = ["RUN {subdivision}", "REMOVE E"]
     replies = simulate(only: [], () => tasks.map_index(2, i => ask_on("client-{i}", lines[i])))
     expect replies is ["OK 1", "ERR busy"] | ["ERR no_such_weight E" | "ERR weight_removed E", "OK"]
+  })
+}
+
+test "a wait that races with a run's start hears that there's none, or how it ended"
+    with scenarios {
+  with_server(speed: 100, () => {
+    place_kilogram_set()
+    lines = ["RUN cycles=1 K:K", "WAIT 1"]
+    replies = simulate(only: [], () => tasks.map_index(2, i => ask_on("client-{i}", lines[i])))
+    expect replies is ["OK 1", "ERR no_such_run" | "OK done"]
   })
 }
 
