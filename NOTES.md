@@ -8,6 +8,13 @@
 - **Does a comparison "disagree with the rest" if it's only off because a bad one pulls the fit?**
   We took it that it doesn't. It's shown as `ok` if those that aren't asked for can check it and
   agree with it, and the masses stay provisional until nothing is off.
+- **Should a comparison be `ok` if the plan can barely check it?** We call it `unchecked` only if
+  nothing checks it at all. So if a kilogram is carried down to a 1 mg standard, 100 mg of dust on the
+  first comparison passes as `ok`, and the 500 g weight comes out 50 mg light, with an uncertainty of
+  0.08 micrograms. The robot could instead show the smallest error that it could have found.
+- **Should the air's lift count against the balance's 1 g range?** We took it that it does. So 100 kg
+  of iron can't be compared with 100 kg of steel, and a change of 2 °C and 8 hPa ends a comparison of
+  two identical 500 kg weights as `out_of_range`. The range could instead apply to corrected readings.
 - **Should anything outlast a restart, or need a sign-in?** The spec asks for neither. The rack and
   the results are in memory, and anyone who can connect may do anything, including cancel a run.
 
@@ -38,4 +45,5 @@
 - A run that doesn't finish gives no differences. A cancel that comes once a run is already
   `ending` doesn't change how it ends.
 - A client that closes its sending side during a `WAIT` is kept for one more minute.
+- If a plan gives `cycles=` more than once, the last one counts.
 - A blank line gets no reply.

@@ -53,7 +53,7 @@ Here a platinum kilogram K calibrates three steel weights, and a speck of dust s
     MASS C 250.000005155g correction=5.155ug uncertainty=0.064ug
 
 ## The protocol
-A request is one line of words, of up to 64 KiB. The reply is `OK …` or `ERR word …`, and a listing is `OK n` followed by n lines. A refused request changes nothing. A mass ends in `kg`, `g`, `mg` or `ug`, and is a whole number of nanograms up to 1000 kg. A volume ends in `cm3`, and is at most a cubic meter. A name is up to 32 letters, digits, `_`, `-` and `.`.
+A request is one line of words, of up to 64 KiB. The reply is `OK …` or `ERR word …`, and a listing is `OK n` followed by n lines. A refused request changes nothing. A mass ends in `kg`, `g`, `mg` or `ug`, and is a whole number of nanograms up to 1000 kg. A volume ends in `cm3`, has at most nine decimal places, and is at most a cubic meter. A name is up to 32 letters, digits, `_`, `-` and `.`.
 
 | Request | What it does |
 |-|-|
@@ -64,12 +64,14 @@ A request is one line of words, of up to 64 KiB. The reply is `OK …` or `ERR w
 | `RUN [cycles=n] [dust=number:mass]… A:B+C…` | Starts a plan of up to 256 comparisons, and returns the run's number. Each gets 1 to 100 ABBA cycles (3). `dust` simulates a speck on a comparison's first load. |
 | `CHECK …` | Checks a plan as `RUN` would, and moves nothing. |
 | `STATUS` | Returns `idle`, or `loading`, `settling`, `unloading` or `ending` with the run's progress. |
-| `WAIT run` | Waits for the run to end, and returns `done`, `canceled`, `out_of_range number` if two loads were over 1 g apart, or `fault` after a bug in the server. |
+| `WAIT run` | Waits for the run to end, and returns `done`, `canceled`, `out_of_range number` if a reading was over 1 g from that comparison's first, or `fault` after a bug in the server. |
 | `CANCEL run` | Stops a run. It ends once the weights are back. |
 | `RESULT run` | Lists the comparisons and masses of a run that's done. The latest 100 runs are kept. |
 | `REPEAT run [number…]` | Starts a new run that measures these comparisons again, or else those that the robot asked for, and keeps the other differences. |
 
-In a result, `difference` is the first load's mass less the second's, and `air` is the part of it that corrects for the air. A comparison is `ok`, `repeat`, or `unchecked` if nothing else in the plan could show it to be wrong. While any is `repeat`, the masses are `provisional`. `correction` is a mass less its nominal mass. `uncertainty` is one standard deviation from the balance's noise, with the standards and the volumes taken as exact.
+In a result, `difference` is the first load's mass less the second's, and `air` is the part of it that corrects for the air. A comparison is `ok`, `repeat`, or `unchecked` if nothing else in the plan could show it to be wrong. `ok` only says that the rest of the plan found no fault, and a much smaller standard can find only a very large one. While any is `repeat`, the masses are `provisional`. `correction` is a mass less its nominal mass. `uncertainty` is one standard deviation from the balance's noise, with the standards and the volumes taken as exact.
+
+The balance's 1 g range applies before any correction. So drift counts against it, as do loads that differ in volume by about 830 cm3, and a change of air while a large load is being compared.
 
 | Error | Why |
 |-|-|
@@ -94,11 +96,12 @@ The numbers are those of the rules in NOTES.md. The proofs are about calls that 
    - `CANCEL` of the run that's under way is accepted, and that run ends as `canceled` unless it was already ending. `CANCEL` of any other run is refused and changes nothing. No other command stops a run.
    - Once a run is ending, each of the robot's steps takes one weight back. Its outcome is recorded only when none is left, and never changes afterward.
    - That the server keeps taking steps, also after a panic or at a shutdown, is only tested.
-4. **Drift and air.** With `--noise 0`, each difference that's recorded is within 2 ng of what its loads truly differ by, counting any dust, whatever the drift and however the air changes. A result lists each comparison with its own difference. If the differences and the certificates are exactly true, so is every fitted mass. The robot and the simulated balance share one formula for the air's lift, so that formula is only tested. So is the effect of noise and rounding on the masses.
+4. **Drift and air.** With `--noise 0`, each difference that's recorded is within 2 ng of what its loads truly differ by, counting any dust, whatever the drift and however the air changes. A result lists each comparison with its own difference. If the differences and the certificates are exactly true, so is every fitted mass. The robot and the simulated balance share one formula for the air's lift, so that formula is only tested. So are the effect of noise and rounding on the masses, and that a run within the balance's range ends as `done`.
 5. **Disagreements.** The robot asks for a repeat exactly when some comparison's misfit is over four standard deviations. It always asks for the worst, and for any that's about as bad, and in the result of a repeat for all that are over. Unless it asks, every `ok` comparison is within four standard deviations of the fit, give or take 1 ng. These are only tested:
    - that the formula for a misfit measures the gap from what the rest predict
    - that the standard deviation, and whether the run is a repeat, are those of the run
-   - finding more culprits behind the worst, so that the comparisons that are left agree among themselves
+   - which other comparisons it asks for, so that those that are left agree among themselves, and one that's off is `ok` only if they can check it
+   - that doing as it asks brings the requests to an end, if the faults don't recur
 6. **Mixing weights.** A weight that has left the rack never comes back, even if a twin takes its place, and one that stays keeps its true mass. An idle robot starts a run exactly when the rack still has each of its plan's weights. A repeat has the same plan and measures just the chosen comparisons. Each new difference lands on its own comparison, and the others are kept.
 
 ## What's only tested or checked at run time
