@@ -422,6 +422,27 @@ test "small specks that outvote a sound comparison are got rid of too" with scen
   })
 }
 
+test "the older checks on each of the comparisons that are still off are asked for" with scenarios {
+  with_three_grams(() => {
+    // The specks outvote 4 and 8, and no comparison checks both of those.
+    dust = [1, 2, 3, 5, 6, 7].map(number => "dust={number}:0.02ug").join(" ")
+    expect result_of("RUN {dust} A:S A:S A:S A:S B:S B:S B:S B:S", 1).ends_with("\nREPEAT 4 8")
+    expect result_of("REPEAT 1", 2).ends_with("\nREPEAT 1 2 3 4 5 6 7 8")
+    mended = result_of("REPEAT 2", 3)
+    expect not mended.contains("REPEAT")
+    expect lines_of(mended, "MASS").map(words => words[3])
+      == ["correction=0.000ug", "correction=0.000ug"]
+  })
+}
+
+test "older checks aren't asked for until all that's off has been measured again" with scenarios {
+  with_three_grams(() => {
+    dust = "dust=1:0.02ug dust=2:0.02ug dust=3:0.02ug dust=5:1ug"
+    expect result_of("RUN {dust} A:S A:S A:S A:S B:S B:S", 1).ends_with("\nREPEAT 4 5 6")
+    expect result_of("REPEAT 1 4", 2).ends_with("\nREPEAT 4 5 6")
+  })
+}
+
 test "a repeat is refused once any of the plan's weights has left the rack" with scenarios {
   with_server(() => {
     place_kilogram_set()
