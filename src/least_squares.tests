@@ -166,6 +166,16 @@ test "the values that aren't named agree among themselves" (seed: Int) {
   }
 }
 
+// What the equations predict for another row is a weighted sum of their values. Returns the
+// weights, and the scale that they've been multiplied by.
+fn System.prediction_weights(self, row: Row) -> (List<Int>, Int) {
+  weights = List.filled_by(@rows.size, k => {
+    product(row, ints(@scaled_solution(List.filled_by(@rows.size, at => Int(at == k)))))
+  })
+
+  (weights, ints([@determinant])[0])
+}
+
 // The plain meaning of a misfit, by a fit that leaves the equation out.
 test "a misfit is the squared gap from what the rest predict, over that gap's variance" (
   seed: Int,
@@ -180,15 +190,31 @@ test "a misfit is the squared gap from what the rest predict, over that gap's va
       continue
     }
 
-    // The prediction is a weighted sum of the other values. These are multiplied by `scale`.
-    scale = ints([rest.determinant])[0]
-    weights = List.filled_by(rows.size - 1, k => {
-      product(row, ints(rest.scaled_solution(List.filled_by(rows.size - 1, at => Int(at == k)))))
-    })
-
+    (weights, scale) = rest.prediction_weights(row)
     gap = scale * values[i] - product(weights, values[..i] + values[i + 1..])
     variance = scale * scale + product(weights, weights)
     expect misfits[i]
       == Integer.from_int(gap.mul_div(gap, variance, :half_even) else panic("it's small"))
+  }
+}
+
+// The plain meaning of a detectable error, by a fit that leaves the equation out.
+test "a detectable error's square is the limit times the variance of the gap from the rest" (
+  seed: Int,
+) {
+  var rng = random.new(seed)
+  size = 1 + rng.below(3)
+  (rows, _) = borderline_equations(edit rng, size)
+  limit = 1 + rng.below(10_000)
+  squares = System(rows, size).squared_detectable_errors(limit) catch _ { return }
+  for i, row in rows {
+    rest = System(rows[..i] + rows[i + 1..], size) catch _ {
+      expect squares[i] is none
+      continue
+    }
+
+    (weights, scale) = rest.prediction_weights(row)
+    variance = scale * scale + product(weights, weights)
+    expect squares[i] == Integer.from_int((limit * variance).ceil_div(scale * scale))
   }
 }

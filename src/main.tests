@@ -247,7 +247,7 @@ test "the robot asks to repeat a comparison that dust has spoiled" with scenario
     expect ask("WAIT 1") == "OK done"
     report = ask("RESULT 1")
     expect report.starts_with("OK 16\n") and report.ends_with("\nREPEAT 6")
-    expect lines_of(report, "COMPARISON").map(words => words[6]).join(" ")
+    expect lines_of(report, "COMPARISON").map(words => words[7]).join(" ")
       == "ok ok ok ok ok repeat ok ok ok ok"
     expect report.count(" provisional\n") == 5
   })
@@ -262,8 +262,8 @@ test "a result shows each difference, and what the air added to it" with scenari
     expect ask("WAIT 1") == "OK done"
     expect ask("RESULT 1") == """
       OK 3
-      COMPARISON 1 S:X difference=12.000ug air=-299.823ug residual=0.000ug ok
-      COMPARISON 2 X:S difference=-12.000ug air=299.823ug residual=0.000ug ok
+      COMPARISON 1 S:X difference=12.000ug air=-299.823ug residual=0.000ug detectable=0.012ug ok
+      COMPARISON 2 X:S difference=-12.000ug air=299.823ug residual=0.000ug detectable=0.012ug ok
       MASS X 0.999990000g correction=-10.000ug uncertainty=0.001ug
       """
   })
@@ -278,10 +278,10 @@ test "a residual is a difference less what the fitted masses give" with scenario
       expect ask("PLACE 2 X 1g 0.125cm3 actual=1g") == "OK"
       expect result_of("RUN dust=2:8ug X:S X:S X:S X:S", 1) == """
         OK 6
-        COMPARISON 1 X:S difference=0.000ug air=0.000ug residual=-2.000ug ok
-        COMPARISON 2 X:S difference=8.000ug air=0.000ug residual=6.000ug repeat
-        COMPARISON 3 X:S difference=0.000ug air=0.000ug residual=-2.000ug ok
-        COMPARISON 4 X:S difference=0.000ug air=0.000ug residual=-2.000ug ok
+        COMPARISON 1 X:S difference=0.000ug air=0.000ug residual=-2.000ug detectable=0.010ug ok
+        COMPARISON 2 X:S difference=8.000ug air=0.000ug residual=6.000ug detectable=0.010ug repeat
+        COMPARISON 3 X:S difference=0.000ug air=0.000ug residual=-2.000ug detectable=0.010ug ok
+        COMPARISON 4 X:S difference=0.000ug air=0.000ug residual=-2.000ug detectable=0.010ug ok
         MASS X 1.000002000g correction=2.000ug uncertainty=0.001ug provisional
         REPEAT 2
         """
@@ -451,6 +451,61 @@ test "a repeat is refused once any of the plan's weights has left the rack" with
     expect ask("PLACE 2 A 500g 62.5cm3") == "OK"
     expect ask("REPEAT 1") == "ERR weight_removed A"
     expect ask("RESULT 1") == spoiled
+  })
+}
+
+// ## How well a comparison is checked
+
+// Carries the kilogram K down to the 1 g check standard S.
+const descent = "K:A+B+C+D A:B+C+D B:C B:D+E D:E D:F+G+H+I F:G+H+I G:H G:I+J I:J "
+  + "I:L+M+N+O L:M+N+O M:N M:O+S O:S"
+
+// Fills the rack with the weights of that plan, which all have exactly their nominal masses.
+fn place_descent_set() {
+  grams = [1000, 1, 500, 200, 200, 100, 100, 50, 20, 20, 10, 10, 5, 2, 2, 1]
+  for i, name in "K S A B C D E F G H I J L M N O".words().list() {
+    weight = "{name} {grams[i]}g {units.volume_text(grams[i] * units.cubic_centimeter / 8)}"
+    certificate = if i < 2 { " certified={grams[i]}g" } else { "" }
+    expect ask("PLACE {i + 1} {weight} actual={grams[i]}g{certificate}") == "OK"
+  }
+}
+
+// Returns what follows the residual on each of a result's comparisons.
+fn endings(report: Str) -> List<Text> {
+  lines_of(report, "COMPARISON").map(words => words[6..].join(" "))
+}
+
+// How the lines of the descent end, if it has four cycles and these verdicts.
+fn descent_endings(verdict: fn(Int) -> Text) -> List<Text> {
+  detectable = """
+    305.699 305.699 152.850 76.425 76.425 30.570 30.570 15.285 7.643 7.643
+    3.057 3.057 1.529 0.765 0.510
+    """.words()
+    .list()
+  List.filled_by(detectable.size, i => "detectable={detectable[i]}ug {verdict(i + 1)}")
+}
+
+test "neither dust nor a repeat changes what's detectable" with scenarios {
+  with_server(() => {
+    place_descent_set()
+    expect endings(result_of("RUN cycles=4 dust=1:1mg {descent}", 1))
+      == descent_endings(_ => "repeat")
+    expect endings(result_of("REPEAT 1", 2)) == descent_endings(_ => "ok")
+  })
+}
+
+test "what's detectable depends on the balance's noise" with scenarios {
+  (noise, ending) = each(("0.2", "detectable=0.654ug ok"), ("0", "detectable=0.012ug ok"))
+  scenarios.run(main, settings: ["--listen", "127.0.0.1:8090", "--noise", noise], () => {
+    place_descent_set()
+    expect endings(result_of("RUN O:S O:S", 1)) == [ending, ending]
+  })
+}
+
+test "a comparison that nothing checks has no detectable error" with scenarios {
+  with_server(() => {
+    place_descent_set()
+    expect result_of("RUN O:S", 1).lines()[1].ends_with(" residual=0.000ug unchecked")
   })
 }
 

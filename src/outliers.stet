@@ -85,6 +85,13 @@ pub fn System.checks_on(self, indexes: [Int]) -> List<Int> {
     .filter(i => influences.any(influence => not dot(@rows[i], influence).is_zero()))
 }
 
+// Returns the square of the error, in each equation alone, that would give it a misfit of `limit`.
+// It's rounded up, and is none if the others can't predict that equation's value at all.
+pub fn System.squared_detectable_errors(self, limit: Int) -> List<Integer?> {
+  scaled_limit = @determinant.mul_int(limit)
+  List.filled_by(@rows.size, i => scaled_limit.div_rounded(@redundancy_of(i), :ceiling))
+}
+
 pub fn exceeds(misfit: Integer, limit: Int) -> Bool { misfit.sub_int(limit).sign() > 0 }
 
 // Returns the misfits that are above the limit, each with its index, largest first.

@@ -71,7 +71,9 @@ fn finding_line(number: Int, finding: Finding) -> Text {
   var line = "COMPARISON {number} {names(finding.comparison.a)}:{names(finding.comparison.b)}"
   line.add(" difference={result_in_micrograms(Integer.from_int(finding.difference.mass))}")
   line.add(" air={result_in_micrograms(Integer.from_int(finding.difference.air_correction))}")
-  line.add(" residual={result_in_micrograms(finding.residual)} {finding.verdict.name}")
+  line.add(" residual={result_in_micrograms(finding.residual)}")
+  if finding.detectable is some(error) { line.add(" detectable={result_in_micrograms(error)}") }
+  line.add(" {finding.verdict.name}")
   line
 }
 

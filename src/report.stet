@@ -17,11 +17,13 @@ const allowed_deviations = 4
 // An unchecked comparison is one that the rest of the plan says nothing about.
 pub type Verdict = ok | unchecked | repeat
 
-// `residual` is the measured difference, less the one between the fitted masses.
+// `residual` is the measured difference, less the one between the fitted masses. `detectable`
+// is the error, in this comparison alone, that would put it just at the limit for a repeat.
 pub data Finding {
   comparison: Comparison,
   difference: Difference,
   residual: Integer,
+  detectable: Integer?,
   verdict: Verdict,
 }
 
@@ -106,6 +108,7 @@ pub fn Report.new(
   corrections = plan.system.solve(values)
   uncertainties = plan.system.standard_deviations(variance)
   residuals = plan.system.residuals(values)
+  squared_detectable = plan.system.squared_detectable_errors(misfit_limit(variance))
   verdicts = judge(plan.system, values, variance, repeated)
   prove every i, each in misfits {
     if each is some(misfit) {
@@ -122,6 +125,7 @@ pub fn Report.new(
       comparison: plan.comparisons[i],
       difference: differences[i],
       residual: residuals[i],
+      detectable: squared_detectable[i].map(square => root_rounded_up(square)),
       verdict: verdicts[i],
     }),
     masses: List.filled_by(plan.unknowns.size, j => Fitted {
@@ -148,7 +152,7 @@ fn judge(system: System, values: [Int], variance: Size, repeated: [Size]) -> Lis
     is_fair(verdict, misfits, i, 16 * variance, repeated.size > 0)
   }
 
-  limit = allowed_deviations * allowed_deviations * variance
+  limit = misfit_limit(variance)
   found = system.misfits(values)
 
   // Two bad comparisons can look just like one other, and repeating that one would never help. So
@@ -169,6 +173,15 @@ fn judge(system: System, values: [Int], variance: Size, repeated: [Size]) -> Lis
   for index in system.outliers(values, limit, doubts) { verdicts[index] = :repeat }
 
   verdicts
+}
+
+fn misfit_limit(variance: Size) -> Int { allowed_deviations * allowed_deviations * variance }
+
+fn root_rounded_up(square: Integer) -> Integer {
+  var root = square.magnitude.sqrt().to_integer()
+  while root.mul(root).compare(square) < 0 { root = root.add_int(1) }
+
+  root
 }
 
 fn known_correction(weight: Weight) -> Int {

@@ -33,6 +33,21 @@ test "a comparison may be four standard deviations off, and no more" {
   expect report_of("K:K K:K", [0, sign * 401]).verdicts() == [:ok, :repeat]
 }
 
+test "a detectable error is rounded up, unless it's already whole" {
+  expect report_of("K:K", [0]).findings[0].detectable == Integer.from_int(400)
+
+  // For either D:E, it's 400 times the root of 2, or 565.7.
+  report = report_of("K:A+B+C+D A:B+C+D B:C B:D+E D:E D:E", [0, 0, 0, 0, 0, 0])
+  expect report.findings[5].detectable == Integer.from_int(566)
+}
+
+test "a root is rounded up, however large it is" (low: u32, power: u8) {
+  root = Integer.from_int(low).add_int(2).shl(power)
+  expect root_rounded_up(root.mul(root).sub_int(1)) == root
+  expect root_rounded_up(root.mul(root)) == root
+  expect root_rounded_up(root.mul(root).add_int(1)) == root.add_int(1)
+}
+
 test "a plan with nothing to spare is unchecked, and never called ok" {
   report = report_of("K:A+B+C+D A:B+C+D B:C B:D+E D:E D:E", [1, 99_999, 3, 4, 5, 6])
   expect report.verdicts() == [:unchecked, :unchecked, :unchecked, :unchecked, :ok, :ok]

@@ -20,6 +20,7 @@ rng = random.Random(1)
 TRUTH = {name: rng.randint(-10_000, 0) for name in NAMES}  # corrections, in micrograms
 PLAN = [(names[:32], names[32:]) for names in (rng.sample(NAMES, 64) for _ in range(256))]
 PLAN_TEXT = " ".join("+".join(a) + ":" + "+".join(b) for a, b in PLAN)
+SIGNS = [[1 if name in a else -1 for name in NAMES] for a, _ in PLAN]
 
 
 class Client:
@@ -54,12 +55,9 @@ def micrograms(word):
     return float(word.split("=")[1].removesuffix("ug"))
 
 
-def reference_fit(differences):
+def reference_fit(values):
     """Solves the normal equations in floats, by Gauss-Jordan elimination."""
-    rows = []
-    for (a, _), difference in zip(PLAN, differences, strict=True):
-        signs = [1 if name in a else -1 for name in NAMES]
-        rows.append(signs[1:] + [difference - signs[0] * TRUTH[STANDARD]])
+    rows = [signs[1:] + [value] for signs, value in zip(SIGNS, values, strict=True)]
     size = len(UNKNOWNS)
     matrix = [[sum(row[i] * row[j] for row in rows) for j in range(size + 1)] for i in range(size)]
     for k in range(size):
@@ -71,11 +69,22 @@ def reference_fit(differences):
 
 def check_masses(result):
     differences = [micrograms(words[3]) for words in result if words[0] == "COMPARISON"]
+    values = [each - signs[0] * TRUTH[STANDARD] for signs, each in zip(SIGNS, differences)]
     masses = [words for words in result if words[0] == "MASS"]
-    for name, words, reference in zip(UNKNOWNS, masses, reference_fit(differences), strict=True):
+    for name, words, reference in zip(UNKNOWNS, masses, reference_fit(values), strict=True):
         assert words[1] == name and len(words) == 5, words
         assert abs(micrograms(words[3]) - reference) < 0.00051, (words, reference)
         assert abs(micrograms(words[3]) - TRUTH[name]) < 4 * micrograms(words[4]), words
+
+
+def check_detectable(result):
+    """An error in one comparison pulls the fit along, and only the rest of it shows."""
+    deviation = (200**2 // CYCLES + 2**2) ** 0.5 / 1000
+    for index in range(0, len(PLAN), 51):
+        fit = reference_fit([int(at == index) for at in range(len(PLAN))])
+        shown = 1 - sum(sign * mass for sign, mass in zip(SIGNS[index][1:], fit))
+        words = result[index]
+        assert 0 <= micrograms(words[6]) - 4 * deviation / shown**0.5 < 0.001, (words, shown)
 
 
 def dust_on(numbers):
@@ -96,6 +105,7 @@ def check_server():
     spoiled = sorted(rng.sample(range(1, 257), 8))
     run, result = lab.result_of(f"RUN cycles={CYCLES} {dust_on(spoiled)} {PLAN_TEXT}")
     assert result[-1] == ["REPEAT"] + [str(number) for number in spoiled], result[-1]
+    check_detectable(result)
     check_masses(lab.result_of(f"REPEAT {run}")[1])
 
     # The most work that a result can take is when nothing agrees. Others are served meanwhile.
