@@ -189,7 +189,12 @@ fn dot(coefficients: [Int], numbers: [Integer]) -> Integer {
     invariant sum.value()
       == range_list(0, i).sum(at => item(coefficients, at) * big_item(numbers, at))
 
-    if coefficient != 0 { sum = sum.add(numbers[i].mul_int(coefficient)) }
+    match coefficient {
+      0 => {}
+      1 => sum = sum.add(numbers[i])
+      -1 => sum = sum.sub(numbers[i])
+      else => sum = sum.add(numbers[i].mul_int(coefficient))
+    }
   }
 
   sum
