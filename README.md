@@ -28,10 +28,10 @@ Here a platinum kilogram K calibrates three steel weights, and a speck of dust s
     OK done
     > RESULT 1
     OK 9
-    COMPARISON 1 K:A+B+C difference=-123.857ug air=-94024.674ug residual=-0.032ug ok
-    COMPARISON 2 K:A+B+C difference=-123.792ug air=-94024.674ug residual=0.032ug ok
-    COMPARISON 3 A:B+C difference=74.151ug air=-119.929ug residual=10.050ug repeat
-    COMPARISON 4 A:B+C difference=54.051ug air=-119.929ug residual=-10.050ug repeat
+    COMPARISON 1 K:A+B+C difference=-123.857ug air=-94024.674ug residual=-0.032ug detectable=0.654ug ok
+    COMPARISON 2 K:A+B+C difference=-123.792ug air=-94024.674ug residual=0.032ug detectable=0.654ug ok
+    COMPARISON 3 A:B+C difference=74.151ug air=-119.929ug residual=10.050ug detectable=0.654ug repeat
+    COMPARISON 4 A:B+C difference=54.051ug air=-119.929ug residual=-10.050ug detectable=0.654ug repeat
     COMPARISON 5 B:C difference=45.564ug air=-119.930ug residual=0.000ug unchecked
     MASS A 500.000114963g correction=114.963ug uncertainty=0.057ug provisional
     MASS B 250.000048213g correction=48.213ug uncertainty=0.064ug provisional
@@ -43,10 +43,10 @@ Here a platinum kilogram K calibrates three steel weights, and a speck of dust s
     OK done
     > RESULT 2
     OK 8
-    COMPARISON 1 K:A+B+C difference=-123.857ug air=-94024.674ug residual=-0.032ug ok
-    COMPARISON 2 K:A+B+C difference=-123.792ug air=-94024.674ug residual=0.032ug ok
-    COMPARISON 3 A:B+C difference=54.209ug air=-119.929ug residual=0.131ug ok
-    COMPARISON 4 A:B+C difference=53.947ug air=-119.929ug residual=-0.131ug ok
+    COMPARISON 1 K:A+B+C difference=-123.857ug air=-94024.674ug residual=-0.032ug detectable=0.654ug ok
+    COMPARISON 2 K:A+B+C difference=-123.792ug air=-94024.674ug residual=0.032ug detectable=0.654ug ok
+    COMPARISON 3 A:B+C difference=54.209ug air=-119.929ug residual=0.131ug detectable=0.654ug ok
+    COMPARISON 4 A:B+C difference=53.947ug air=-119.929ug residual=-0.131ug detectable=0.654ug ok
     COMPARISON 5 B:C difference=45.564ug air=-119.930ug residual=0.000ug unchecked
     MASS A 500.000109951g correction=109.951ug uncertainty=0.057ug
     MASS B 250.000050719g correction=50.719ug uncertainty=0.064ug
@@ -69,7 +69,16 @@ A request is one line of words, of up to 64 KiB. The reply is `OK …` or `ERR w
 | `RESULT run` | Lists the comparisons and masses of a run that's done. The latest 100 runs are kept. |
 | `REPEAT run [number…]` | Starts a new run that measures these comparisons again, or else those that the robot asked for, and keeps the other differences. |
 
-In a result, `difference` is the first load's mass less the second's, and `air` is the part of it that corrects for the air. A comparison is `ok`, `repeat`, or `unchecked` if nothing else in the plan could show it to be wrong. `ok` only says that the rest of the plan found no fault, and a much smaller standard can find only a very large one. While any is `repeat`, the masses are `provisional`. `correction` is a mass less its nominal mass. `uncertainty` is one standard deviation from the balance's noise, with the standards and the volumes taken as exact.
+In a result, `difference` is the first load's mass less the second's, and `air` is the part of it that corrects for the air. `detectable` is the error, in that comparison alone, that would put it exactly four standard deviations from what all the rest predict, which is the limit for a repeat. It's rounded up to a nanogram, and depends only on the plan, the noise and the cycles. The line ends in a verdict:
+
+| Verdict | Meaning |
+|-|-|
+| `ok` | The rest of the plan found no fault, and `detectable` is at most 40 standard deviations of one difference. |
+| `weak` | It found no fault, but `detectable` is more than that, as when the only check is a much smaller standard. This is only a warning. |
+| `unchecked` | Nothing else in the plan could show it to be wrong, so it has no `detectable`. This is only a warning too. |
+| `repeat` | The robot asks to repeat it. |
+
+While any is `repeat`, the masses are `provisional`. `correction` is a mass less its nominal mass. `uncertainty` is one standard deviation from the balance's noise, with the standards and the volumes taken as exact.
 
 The balance's 1 g range applies before any correction. So drift counts against it, as do loads that differ in volume by about 830 cm3, and a change of air while a large load is being compared.
 

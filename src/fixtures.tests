@@ -21,7 +21,7 @@ pub fn kilogram_set() -> Rack {
   rack
 }
 
-fn steel(position: Position, name: Str, grams: Int) -> Weight {
+pub fn steel(position: Position, name: Str, grams: Int) -> Weight {
   Weight { name: Name(name), position, nominal: grams * gram, volume: grams * cubic_centimeter / 8 }
 }
 
@@ -54,4 +54,19 @@ pub fn draw_plan(edit rng: random.Rng) -> Plan {
 
     return plan_of(rack, words.join(" ")) catch _ { continue }
   }
+}
+
+// Draws a plan that doubles a 1 g standard five times, to reach a 32 g one. Each of its six steps
+// is measured one to three times, and the last two are often barely checked.
+pub fn draw_ladder(edit rng: random.Rng) -> Plan {
+  var rack = Rack(), smaller = "S", words = List<Text>()
+  rack.place(Weight { ..steel(1, "S", 1), certified: gram })
+  for step in 0..6 {
+    weight = steel(step + 2, "W{step}", 1 << step)
+    rack.place(if step == 5 { Weight { ..weight, certified: weight.nominal } } else { weight })
+    words.grow_by(1 + rng.below(3), "W{step}:{smaller}")
+    smaller.add("+W{step}")
+  }
+
+  plan_of(rack, words.join(" "))
 }

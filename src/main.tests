@@ -485,12 +485,36 @@ fn descent_endings(verdict: fn(Int) -> Text) -> List<Text> {
   List.filled_by(detectable.size, i => "detectable={detectable[i]}ug {verdict(i + 1)}")
 }
 
+fn weak_to_ten(number: Int) -> Text {
+  if number <= 10 { "weak" } else { "ok" }
+}
+
+test "a comparison that's barely checked is weak, which is only a warning" with scenarios {
+  with_server(() => {
+    place_descent_set()
+    report = result_of("RUN cycles=4 dust=1:100ug {descent}", 1)
+    expect endings(report) == descent_endings(weak_to_ten)
+    expect not report.contains("provisional") and not report.contains("REPEAT")
+    expect ask("REPEAT 1") == "ERR nothing_to_repeat"
+  })
+}
+
+test "measuring a weak comparison twice finds the dust on it" with scenarios {
+  with_server(() => {
+    place_descent_set()
+    report = result_of("RUN cycles=4 dust=1:100ug K:A+B+C+D {descent}", 1)
+    expect endings(report)[..3]
+      == ["detectable=0.566ug repeat", "detectable=0.566ug repeat", "detectable=305.699ug weak"]
+    expect report.ends_with("\nREPEAT 1 2")
+  })
+}
+
 test "neither dust nor a repeat changes what's detectable" with scenarios {
   with_server(() => {
     place_descent_set()
     expect endings(result_of("RUN cycles=4 dust=1:1mg {descent}", 1))
       == descent_endings(_ => "repeat")
-    expect endings(result_of("REPEAT 1", 2)) == descent_endings(_ => "ok")
+    expect endings(result_of("REPEAT 1", 2)) == descent_endings(weak_to_ten)
   })
 }
 

@@ -14,8 +14,13 @@ const rounding_variance = 2 * 2
 // Noise alone does that to about one in 16,000.
 const allowed_deviations = 4
 
-// An unchecked comparison is one that the rest of the plan says nothing about.
-pub type Verdict = ok | unchecked | repeat
+// A comparison is only weakly checked if an error of this many standard deviations in it would fall
+// short of that limit.
+const weak_deviations = 40
+
+// A weak comparison is one that the rest of the plan can barely check, and an unchecked one is one
+// that it says nothing about.
+pub type Verdict = ok | weak | unchecked | repeat
 
 // `residual` is the measured difference, less the one between the fitted masses. `detectable`
 // is the error, in this comparison alone, that would put it just at the limit for a repeat.
@@ -83,11 +88,11 @@ pub fn Report.new(
     is_fair(finding.verdict, misfits, i, 16 * variance, repeated.size > 0)
   }
 
-  // Unless it asks, no comparison that's called ok is further than that from the fitted masses,
-  // apart from a nanogram of rounding.
+  // Unless it asks, no comparison that's called ok or weak is further than that from the fitted
+  // masses, apart from a nanogram of rounding.
   claim (any finding in result.findings { finding.verdict is :repeat })
     or every finding in result.findings {
-      if finding.verdict is :ok {
+      if finding.verdict is :ok | :weak {
         finding.residual.value().abs() * (finding.residual.value().abs() - 1) <= 16 * variance
       }
     }
@@ -126,7 +131,7 @@ pub fn Report.new(
       difference: differences[i],
       residual: residuals[i],
       detectable: squared_detectable[i].map(square => root_rounded_up(square)),
-      verdict: verdicts[i],
+      verdict: qualify(verdicts[i], squared_detectable[i], variance),
     }),
     masses: List.filled_by(plan.unknowns.size, j => Fitted {
       weight: plan.unknowns[j],
@@ -175,6 +180,14 @@ fn judge(system: System, values: [Int], variance: Size, repeated: [Size]) -> Lis
   verdicts
 }
 
+// Turns ok into weak if only a very large error could have been detected. The square has been
+// rounded up, but that can't take it past a whole limit.
+fn qualify(verdict: Verdict, squared_detectable: Integer?, variance: Size) -> Verdict {
+  is_barely_checked = squared_detectable is some(square)
+    and least_squares.exceeds(square, weak_deviations * weak_deviations * variance)
+  if verdict is :ok and is_barely_checked { :weak } else { verdict }
+}
+
 fn misfit_limit(variance: Size) -> Int { allowed_deviations * allowed_deviations * variance }
 
 fn root_rounded_up(square: Integer) -> Integer {
@@ -197,7 +210,7 @@ spec fn explain(masses: Masses, plan: Plan, differences: [Difference]) -> Bool {
 }
 
 // The worst comparison is always asked for, with any that's about as bad, and after a repeat so is
-// every one that disagrees. One that nothing checks is never called ok.
+// every one that disagrees. One that nothing checks is never called ok or weak.
 spec fn is_fair(
   verdict: Verdict,
   misfits: [Integer?],
@@ -209,7 +222,7 @@ spec fn is_fair(
   match verdict {
     :repeat => true
     :unchecked => misfit is none
-    :ok => misfit is not none
+    :ok | :weak => misfit is not none
       and not is_among_worst(misfits, i, limit)
       and not (is_repeat and is_above(misfit, limit))
   }

@@ -1,9 +1,14 @@
 import random
-import ./fixtures { draw_plan, kilogram_set, plan_of, subdivision }
+import ./fixtures { draw_ladder, draw_plan, kilogram_set, plan_of, steel, subdivision }
+import ./rack { Rack }
+import ./units { gram }
+
+fn differences_of(masses: [Int]) -> List<Difference> {
+  masses.map(mass => Difference { mass, air_correction: 0 })
+}
 
 fn report_of(plan: Str, masses: [Int]) -> Report {
-  differences = masses.map(mass => Difference { mass, air_correction: 0 })
-  Report(plan_of(kilogram_set(), plan), differences, 100 * 100)
+  Report(plan_of(kilogram_set(), plan), differences_of(masses), 100 * 100)
 }
 
 test "a kilogram is carried down to its parts" {
@@ -53,6 +58,32 @@ test "a plan with nothing to spare is unchecked, and never called ok" {
   expect report.verdicts() == [:unchecked, :unchecked, :unchecked, :unchecked, :ok, :ok]
 }
 
+// This plan has just one check, in which the first comparison counts nine times and each other
+// once. So an error in one of those others shows in its residual as 1 part in 90 + `extra`.
+fn star_plan(extra: Size) -> Plan {
+  var rack = Rack()
+  rack.place(Weight { ..steel(1, "S", 1), certified: gram })
+  for i in 0..9 { rack.place(steel(2 + i, "A{i}", 1)) }
+  rack.place(Weight { ..steel(11, "B0", 9), certified: 9 * gram })
+  for i in 1..=extra { rack.place(steel(11 + i, "B{i}", 9)) }
+
+  spokes = List.filled_by(8, i => "A{i + 1}:A0")
+  chain = List.filled_by(extra, i => "B{i + 1}:B{i}")
+  whole = List.filled_by(9, i => "A{i}").join("+")
+  plan_of(rack, "A0:S {(spokes + chain).join(" ")} B{extra}:{whole}")
+}
+
+test "a comparison is ok at exactly 40 standard deviations, and weak beyond" {
+  // With the second variance, 40 standard deviations are 4,000.8 ng, which is rounded up.
+  (variance, detectable) = each((10_000, 4_000), (10_004, 4_001))
+  exact = Report(star_plan(10), differences_of(List.filled(20, 0)), variance)
+  expect exact.findings[1].detectable == Integer.from_int(detectable)
+  expect exact.verdicts() == List.filled(20, Verdict.ok)
+
+  beyond = Report(star_plan(11), differences_of(List.filled(21, 0)), variance)
+  expect beyond.verdicts() == List.filled(1, Verdict.ok) + List.filled(20, Verdict.weak)
+}
+
 test "in the usual plan, any one bad comparison is asked for" {
   bad = each(0..10)
   masses =
@@ -91,11 +122,14 @@ fn misfits_among(rows: [List<Int>], values: [Int]) -> List<Integer?> {
 }
 
 // The differences scatter by about as much as is allowed, where verdicts are hardest to get right.
-test "a comparison is ok only if the other ok ones bear it out, or else it isn't off" (seed: Int) {
+test "a comparison is ok or weak only if the other such bear it out, or else it isn't off" (
+  seed: Int,
+) {
+  is_ladder = each(false, true)
   var rng = random.new(seed)
   limit = 16 * 100
   for _ in 0..100 {
-    plan = draw_plan(edit rng)
+    plan = if is_ladder { draw_ladder(edit rng) } else { draw_plan(edit rng) }
     values = plan.comparisons.map(_ => rng.below(141) - 70)
     differences = values.map(mass => Difference { mass, air_correction: 0 })
     is_repeat = rng.below(2) == 0
@@ -103,7 +137,7 @@ test "a comparison is ok only if the other ok ones bear it out, or else it isn't
       List<Size>.filled_by(values.size, i => i).filter(_ => is_repeat and rng.below(2) == 0)
     verdicts = Report(plan, differences, 100, repeated).verdicts()
 
-    passed = List.filled_by(values.size, i => i).filter(i => verdicts[i] is :ok)
+    passed = List.filled_by(values.size, i => i).filter(i => verdicts[i] is :ok | :weak)
     among_all = plan.system.misfits(values)
     among_passed = misfits_among(passed.map(i => plan.system.rows[i]), passed.map(i => values[i]))
     for at, i in passed {
@@ -111,4 +145,34 @@ test "a comparison is ok only if the other ok ones bear it out, or else it isn't
         and not least_squares.exceeds(misfit, limit)
     }
   }
+}
+
+test "an error is asked for if it's twice the detectable, or 41 deviations in an ok comparison" (
+  seed: Int,
+) {
+  var rng = random.new(seed)
+  plan = if each(false, true) { draw_ladder(edit rng) } else { draw_plan(edit rng) }
+  truth = plan.unknowns.map(_ => rng.below(20_001) - 10_000)
+  sound = plan.system.rows.map(row => List.filled_by(row.size, j => row[j] * truth[j]).sum())
+  deviation = 2 + rng.below(100)
+  for i, finding in Report(plan, differences_of(sound), deviation * deviation).findings {
+    detectable = finding.detectable?.to_int() else continue
+    var errors: List<Int> = [2 * detectable, -2 * detectable - rng.below(1_000_000)]
+    if finding.verdict is :ok { errors.push(41 * deviation) }
+    for error in errors {
+      spoiled = List.filled_by(sound.size, at => sound[at] + if at == i { error } else { 0 })
+      expect Report(plan, differences_of(spoiled), deviation * deviation).to_repeat().has(Size(i))
+    }
+  }
+}
+
+test "a drawn ladder often has weak comparisons, and often has none" {
+  var rng = random.new(1), with_weak = 0
+  for _ in 0..100 {
+    plan = draw_ladder(edit rng)
+    report = Report(plan, differences_of(plan.comparisons.map(_ => 0)), 100)
+    if report.verdicts().has(:weak) { with_weak += 1 }
+  }
+
+  expect 20 <= with_weak <= 80
 }
