@@ -88,8 +88,18 @@ pub fn System.checks_on(self, indexes: [Int]) -> List<Int> {
 // Returns the square of the error, in each equation alone, that would give it a misfit of `limit`.
 // It's rounded up, and is none if the others can't predict that equation's value at all.
 pub fn System.squared_detectable_errors(self, limit: Int) -> List<Integer?> {
-  scaled_limit = @determinant.mul_int(limit)
-  List.filled_by(@rows.size, i => scaled_limit.div_rounded(@redundancy_of(i), :ceiling))
+  claim result.size == @rows.size
+  claim every i, square in result { @is_least_to_reach(i, square, limit) }
+
+  List.filled_by(@rows.size, i => @squared_detectable_error(i, limit))
+}
+
+fn System.squared_detectable_error(self, i: Int, limit: Int) -> Integer? {
+  require 0 <= i < @rows.size
+  claim @is_least_to_reach(i, result, limit)
+
+  proof leverage_is_bounded(self, i)
+  @determinant.mul_int(limit).div_rounded(@redundancy_of(i), :ceiling)
 }
 
 pub fn exceeds(misfit: Integer, limit: Int) -> Bool { misfit.sub_int(limit).sign() > 0 }
@@ -212,6 +222,19 @@ spec fn is_misfit(misfit: Integer?, residual: Int, scale: Int) -> Bool {
 pub spec fn System.has_misfits(self, values: [Int], misfits: [Integer?]) -> Bool {
   misfits.size == @rows.size and every i, misfit in misfits {
     is_misfit(misfit, @scaled_residual(values, i), @redundancy(i) * @determinant.value())
+  }
+}
+
+// True if an error with this square, in equation i alone, gives it a misfit of at least `limit`.
+pub spec fn System.reaches(self, i: Int, square: Int, limit: Int) -> Bool {
+  @redundancy(i) != 0 and square * @redundancy(i).abs() >= limit * @determinant.value().abs()
+}
+
+pub spec fn System.is_least_to_reach(self, i: Int, square: Integer?, limit: Int) -> Bool {
+  if square is some(least) {
+    @reaches(i, least.value(), limit) and not @reaches(i, least.value() - 1, limit)
+  } else {
+    @redundancy(i) == 0
   }
 }
 

@@ -97,6 +97,12 @@ pub fn Report.new(
       }
     }
 
+  // Each comparison that's checked has a detectable error, which is enough to reach that limit.
+  // It's ok only if 40 standard deviations are enough too, and weak only if they aren't.
+  claim every i, finding in result.findings { (finding.detectable is none) == (misfits[i] is none) }
+
+  claim every i, finding in result.findings { is_rated(finding, plan.system, i, variance) }
+
   values = values_of(plan, differences)
   prove every masses: Masses {
     if explain(masses, plan, differences) {
@@ -125,14 +131,28 @@ pub fn Report.new(
     }
   }
 
+  findings = List.filled_by(differences.size, i => Finding {
+    comparison: plan.comparisons[i],
+    difference: differences[i],
+    residual: residuals[i],
+    detectable: squared_detectable[i].map(square => root_rounded_up(square)),
+    verdict: qualify(verdicts[i], squared_detectable[i], variance),
+  })
+
+  prove every i, finding in findings { is_rated(finding, plan.system, i, variance) } by {
+    prove (squared_detectable[i] is none) == (misfits[i] is none)
+    prove (finding.detectable is none) == (misfits[i] is none)
+    prove is_fair(verdicts[i], misfits, i, 16 * variance, repeated.size > 0)
+    prove verdicts[i] is not :weak
+    if squared_detectable[i] is some(least) and finding.detectable is some(error) {
+      plan.system.reaches_from_least(i, least, 40 * 40 * variance, 16 * variance)
+      plan.system.reaches_from_least(i, least, error.value() * error.value(), 16 * variance)
+      prove error.value() >= 0 and error.value() * error.value() >= least.value()
+    }
+  }
+
   Report {
-    findings: List.filled_by(differences.size, i => Finding {
-      comparison: plan.comparisons[i],
-      difference: differences[i],
-      residual: residuals[i],
-      detectable: squared_detectable[i].map(square => root_rounded_up(square)),
-      verdict: qualify(verdicts[i], squared_detectable[i], variance),
-    }),
+    findings,
     masses: List.filled_by(plan.unknowns.size, j => Fitted {
       weight: plan.unknowns[j],
       correction: corrections[j],
@@ -151,7 +171,7 @@ fn values_of(plan: Plan, differences: [Difference]) -> List<Int> {
 
 fn judge(system: System, values: [Int], variance: Size, repeated: [Size]) -> List<Verdict> {
   spec misfits = system.misfits(values)
-  claim result.size == misfits.size
+  claim result.size == misfits.size and not result.has(:weak)
   claim result.has(:repeat) == (any misfit in misfits { is_above(misfit, 16 * variance) })
   claim every i, verdict in result {
     is_fair(verdict, misfits, i, 16 * variance, repeated.size > 0)
@@ -191,6 +211,8 @@ fn qualify(verdict: Verdict, squared_detectable: Integer?, variance: Size) -> Ve
 fn misfit_limit(variance: Size) -> Int { allowed_deviations * allowed_deviations * variance }
 
 fn root_rounded_up(square: Integer) -> Integer {
+  claim result.value() >= 0 and result.value() * result.value() >= square.value()
+
   var root = square.magnitude.sqrt().to_integer()
   while root.mul(root).compare(square) < 0 { root = root.add_int(1) }
 
@@ -207,6 +229,19 @@ spec fn explain(masses: Masses, plan: Plan, differences: [Difference]) -> Bool {
   differences.size == plan.comparisons.size and every i, comparison in plan.comparisons {
     masses.are_as_certified(comparison) and differences[i].mass == masses.difference(comparison)
   }
+}
+
+spec fn is_rated(finding: Finding, system: System, i: Int, variance: Int) -> Bool {
+  error = finding.detectable else return finding.verdict is :unchecked | :repeat
+  is_well_checked = system.reaches(i, 40 * 40 * variance, 16 * variance)
+  error.value() >= 0
+    and system.reaches(i, error.value() * error.value(), 16 * variance)
+    and match finding.verdict {
+      :ok => is_well_checked
+      :weak => not is_well_checked
+      :unchecked => false
+      :repeat => true
+    }
 }
 
 // The worst comparison is always asked for, with any that's about as bad, and after a repeat so is

@@ -181,3 +181,9 @@ proof fn squaring_keeps_order(a: Int, b: Int) {
   require 0 <= a <= b
   claim a * a <= b * b
 }
+
+// A larger error only raises the misfit.
+pub proof fn System.reaches_from_least(self, i: Int, least: Integer, square: Int, limit: Int) {
+  require @is_least_to_reach(i, least, limit)
+  claim @reaches(i, square, limit) == (square >= least.value())
+}
