@@ -106,16 +106,19 @@ The numbers are those of the rules in NOTES.md. The proofs are about calls that 
    - Once a run is ending, each of the robot's steps takes one weight back. Its outcome is recorded only when none is left, and never changes afterward.
    - That the server keeps taking steps, also after a panic or at a shutdown, is only tested.
 4. **Drift and air.** With `--noise 0`, each difference that's recorded is within 2 ng of what its loads truly differ by, counting any dust, whatever the drift and however the air changes. A result lists each comparison with its own difference. If the differences and the certificates are exactly true, so is every fitted mass. The robot and the simulated balance share one formula for the air's lift, so that formula is only tested. So are the effect of noise and rounding on the masses, and that a run within the balance's range ends as `done`.
-5. **Disagreements.** The robot asks for a repeat exactly when some comparison's misfit is over four standard deviations. It always asks for the worst, and for any that's about as bad, and in the result of a repeat for all that are over. Unless it asks, every `ok` comparison is within four standard deviations of the fit, give or take 1 ng. These are only tested:
+5. **Disagreements.** The robot asks for a repeat exactly when some comparison's misfit is over four standard deviations. It always asks for the worst, and for any that's about as bad, and in the result of a repeat for all that are over. Unless it asks, every `ok` or `weak` comparison is within four standard deviations of the fit, give or take 1 ng. These are only tested:
    - that the formula for a misfit measures the gap from what the rest predict
    - that the standard deviation, and whether the run is a repeat, are those of the run
-   - which other comparisons it asks for, so that those that are left agree among themselves, and one that's off is `ok` only if they can check it
+   - which other comparisons it asks for, so that those that are left agree among themselves, and one that's off is `ok` or `weak` only if they can check it
+   - when it also asks for the older comparisons that check those that are off, and for which
    - that doing as it asks brings the requests to an end, if the faults don't recur
 6. **Mixing weights.** A weight that has left the rack never comes back, even if a twin takes its place, and one that stays keeps its true mass. An idle robot starts a run exactly when the rack still has each of its plan's weights. A repeat has the same plan and measures just the chosen comparisons. Each new difference lands on its own comparison, and the others are kept.
+7. **Barely checked comparisons.** If a comparison is `ok`, an error of 40 standard deviations or more in it alone would bring its misfit at least to the limit for a repeat. It's `weak` only if 40 would fall short. As in 5, that the standard deviation is the run's own is only tested.
+8. **Detectable errors.** A comparison has a `detectable` exactly when the rest can predict it, and an error of that size reaches the limit. If one comparison is wrong by twice that or more, and the other differences and the certificates are exactly true, the robot asks to repeat it. That `detectable` is no larger than it has to be, and so is the same whatever was measured, is only tested.
 
 ## What's only tested or checked at run time
-- The solver checks on every call that its divisions leave no remainder, and the proofs of 2, 4 and 5 rely on that. Indexes and overflow are checked at run time too. A failed check ends that connection, or ends the run as `fault`.
-- That the fit is the one of least squares, and its uncertainties, are tested. So are the masses from a noisy balance, against the simulation's true ones. The largest plan is also checked against a separate fit, through the built server.
+- The solver checks on every call that its divisions leave no remainder, and the proofs of 2, 4, 5, 7 and 8 rely on that. Indexes and overflow are checked at run time too. A failed check ends that connection, or ends the run as `fault`.
+- That the fit is the one of least squares, and its uncertainties, are tested. So are the masses from a noisy balance, against the simulation's true ones. The largest plan's masses, and some of its `detectable` errors, are also checked against a separate fit, through the built server.
 - Disagreements are tested on generated plans and with simulated dust. Errors that agree with each other can't be found, and noise alone makes the robot ask for about one comparison in 16,000.
 - Parsing, the text of replies, clients that act at once, the `fault` ending, the limit on a half-closed `WAIT` and shutting down are tested.
 

@@ -2,7 +2,7 @@
 //
 // All the arithmetic is exact, in integers of any size. So whether an unknown is determined never
 // depends on a tolerance, and a chain from milligrams to kilograms loses nothing to rounding.
-part outliers, proofs/least_squares, proofs/outliers
+part outliers, proofs/least_squares, proofs/outliers, proofs/one_error
 
 import big { Integer }
 
@@ -227,6 +227,19 @@ pub spec data Solution { unknowns: List<Int> }
 
 pub spec fn System.is_solved_by(self, solution: Solution, values: [Int]) -> Bool {
   every i, row in @rows { item(values, i) == value_of(row, solution.unknowns) }
+}
+
+// True if the values are those of the solution, except that value i is off by `error`.
+pub spec fn System.has_one_error(
+  self,
+  solution: Solution,
+  values: [Int],
+  i: Int,
+  error: Int,
+) -> Bool {
+  0 <= i < @rows.size and every k, row in @rows {
+    item(values, k) == value_of(row, solution.unknowns) + if k == i { error } else { 0 }
+  }
 }
 
 // **Rule 2.** No two sets of unknowns give the same values.

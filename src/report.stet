@@ -1,4 +1,6 @@
 // Works out what a run's differences say about the masses. All amounts are in nanograms.
+part proofs/report
+
 import big { Integer }
 import ./comparison { Comparison }
 import ./cycles { Difference }
@@ -53,6 +55,8 @@ pub fn Report.to_repeat(self) -> List<Size> {
 // The variance of one difference. A cycle subtracts the mean of two readings from the mean of two
 // others, so it's as noisy as a single reading.
 pub fn variance(noise: Size, cycle_count: CycleCount) -> Size {
+  claim result > 0
+
   noise * noise / cycle_count + rounding_variance
 }
 

@@ -187,3 +187,16 @@ pub proof fn System.reaches_from_least(self, i: Int, least: Integer, square: Int
   require @is_least_to_reach(i, least, limit)
   claim @reaches(i, square, limit) == (square >= least.value())
 }
+
+// The misfit grows in step with the error's square.
+pub proof fn System.reaches_further(
+  self,
+  i: Int,
+  square: Int,
+  larger: Int,
+  limit: Int,
+  times: Int,
+) {
+  require @reaches(i, square, limit), times > 0, larger >= times * square
+  claim @reaches(i, larger, times * limit)
+}

@@ -1,0 +1,101 @@
+// What a report makes of an error in just one comparison.
+part of report
+
+// One comparison's difference is off by `error`. The others are true, and so are the certificates.
+pub spec data Fault { masses: Masses, index: Int, error: Int }
+
+spec fn Fault.explains(self, plan: Plan, differences: [Difference]) -> Bool {
+  differences.size == plan.comparisons.size
+    and 0 <= @index < differences.size
+    and every i, comparison in plan.comparisons {
+      @masses.are_as_certified(comparison)
+        and differences[i].mass
+          == @masses.difference(comparison) + if i == @index { @error } else { 0 }
+    }
+}
+
+// **Rule 7.** If a comparison is called ok, then an error of 40 standard deviations or more in it
+// alone, as in `spoiled`, would have reached the limit for a repeat.
+pub proof fn ok_is_well_checked(
+  plan: Plan,
+  differences: [Difference],
+  variance: Size,
+  repeated: [Size],
+  fault: Fault,
+  spoiled: [Difference],
+) {
+  require differences.size == plan.comparisons.size, fault.explains(plan, spoiled)
+  require fault.error * fault.error >= 40 * 40 * variance
+  claim if Report(plan, differences, variance, repeated) returns report
+      and report.findings[fault.index].verdict is :ok
+      and values_of(plan, spoiled) returns values
+      and plan.system.misfits(values) returns misfits {
+    misfits[fault.index] is some(misfit) and misfit.value() >= 16 * variance
+  }
+
+  (i, error, limit) = (fault.index, fault.error, 16 * variance)
+  if Report(plan, differences, variance, repeated) returns report
+      and report.findings[i].verdict is :ok
+      and values_of(plan, spoiled) returns values
+      and plan.system.misfits(values) returns misfits {
+    fault_is_one_error(plan, spoiled, fault)
+    plan.system.reaches_further(i, 40 * 40 * variance, error * error, limit, 1)
+    plan.system.one_error_shows(fault.truth(plan), values, misfits, i, error, limit)
+  }
+}
+
+// **Rule 8.** If one comparison alone is wrong, by twice what's detectable or more, the robot asks
+// to repeat it. A run's variance is always positive.
+pub proof fn large_error_is_asked_for(
+  plan: Plan,
+  differences: [Difference],
+  variance: Size,
+  repeated: [Size],
+  fault: Fault,
+) {
+  require fault.explains(plan, differences), variance > 0
+  claim if Report(plan, differences, variance, repeated) returns report
+      and report.findings[fault.index].detectable is some(detectable)
+      and fault.error.abs() >= 2 * detectable.value() {
+    report.findings[fault.index].verdict is :repeat
+  }
+
+  (i, error, limit) = (fault.index, fault.error, 16 * variance)
+  if Report(plan, differences, variance, repeated) returns report
+      and report.findings[i].detectable is some(detectable)
+      and error.abs() >= 2 * detectable.value() {
+    values = values_of(plan, differences)
+    misfits = plan.system.misfits(values)
+    fault_is_one_error(plan, differences, fault)
+    plan.system.twice_is_the_worst(
+      fault.truth(plan),
+      values,
+      misfits,
+      i,
+      error,
+      detectable.value(),
+      limit,
+    )
+  }
+}
+
+spec fn Fault.truth(self, plan: Plan) -> Solution {
+  Solution { unknowns: plan.corrections_in(@masses) }
+}
+
+proof fn fault_is_one_error(plan: Plan, differences: [Difference], fault: Fault) {
+  require fault.explains(plan, differences)
+  claim if values_of(plan, differences) returns values {
+    plan.system.has_one_error(fault.truth(plan), values, fault.index, fault.error)
+  }
+
+  if values_of(plan, differences) returns values {
+    prove every i, row in plan.system.rows {
+      values[i]
+        == least_squares.value_of(row, plan.corrections_in(fault.masses))
+          + if i == fault.index { fault.error } else { 0 }
+    } by {
+      plan.equation_holds(fault.masses, i)
+    }
+  }
+}
