@@ -144,14 +144,9 @@ pub fn Report.new(
   })
 
   prove every i, finding in findings { is_rated(finding, plan.system, i, variance) } by {
-    prove (squared_detectable[i] is none) == (misfits[i] is none)
-    prove (finding.detectable is none) == (misfits[i] is none)
-    prove is_fair(verdicts[i], misfits, i, 16 * variance, repeated.size > 0)
-    prove verdicts[i] is not :weak
     if squared_detectable[i] is some(least) and finding.detectable is some(error) {
       plan.system.reaches_from_least(i, least, 40 * 40 * variance, 16 * variance)
       plan.system.reaches_from_least(i, least, error.value() * error.value(), 16 * variance)
-      prove error.value() >= 0 and error.value() * error.value() >= least.value()
     }
   }
 

@@ -145,7 +145,6 @@ proof fn echo_is_bounded(system: System, i: Int, j: Int) {
   claim system.echo(i, j) * system.echo(i, j) <= system.redundancy(i) * system.redundancy(j)
 
   own_share_is_leverage(system, i)
-  own_share_is_leverage(system, j)
   leverage_is_bounded(system, i)
   echoes_multiply(system, i, i)
   echoes_multiply(system, i, j)
@@ -169,8 +168,6 @@ proof fn discriminant(scale: Int, a: Int, b: Int, cross: Int) {
   require a * scale > 0
   require cross * cross * (scale * a) - 2 * cross * a * (scale * cross) + a * a * (scale * b) >= 0
   claim cross * cross <= a * b
-
-  prove (a * scale) * (a * b - cross * cross) >= 0
 }
 
 // ## Misfits
@@ -207,8 +204,6 @@ proof fn own_misfit_reaches(
   require is_rounded(misfit, (error * redundancy) * (error * redundancy), redundancy * determinant)
   require error * error * redundancy.abs() >= limit * determinant.abs()
   claim misfit >= limit
-
-  prove (error * redundancy) * (error * redundancy) >= limit * (redundancy * determinant)
 }
 
 // Twice the error that reaches the limit makes four times the misfit, and no other is larger.
@@ -226,7 +221,7 @@ pub proof fn System.twice_is_the_worst(
   require @reaches(i, detectable * detectable, limit), error.abs() >= 2 * detectable >= 0, limit > 0
   claim is_among_worst(misfits, i, limit)
 
-  squaring_keeps_order(2 * detectable, error.abs())
+  // The prover can do without this step, but it's where the factor of four comes from.
   @reaches_further(i, detectable * detectable, error * error, limit, 4)
   @one_error_shows(truth, values, misfits, i, error, 4 * limit)
   prove every j in 0..misfits.size {
@@ -257,7 +252,6 @@ proof fn System.one_error_is_worst(
     residual_is_an_echo(self, truth, values, i, error, j)
     own_share_is_leverage(self, i)
     leverage_is_bounded(self, i)
-    leverage_is_bounded(self, j)
     echo_is_bounded(self, j, i)
     (a, b, determinant) = (@redundancy(i), @redundancy(j), @determinant.value())
     (x, y) = (@scaled_residual(values, i), @scaled_residual(values, j))
@@ -270,8 +264,6 @@ proof fn echo_is_quieter(error: Int, echo: Int, a: Int, b: Int, determinant: Int
   require echo * echo <= b * a, a * determinant > 0
   claim (error * echo) * (error * echo) * (a * determinant)
     <= (error * a) * (error * a) * (b * determinant)
-
-  prove error * error * (a * determinant) * (b * a - echo * echo) >= 0
 }
 
 // If x / a is at most y / b, then they're nearly in that order once they're rounded.
@@ -280,5 +272,4 @@ proof fn rounding_keeps_order(low: Int, x: Int, a: Int, high: Int, y: Int, b: In
   claim low <= high + 1
 
   prove (2 * low - 1) * a * b <= 2 * x * b
-  prove 2 * y * a <= (2 * high + 1) * b * a
 }
