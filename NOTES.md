@@ -15,6 +15,11 @@ None.
    the limit for a repeat.
 8. If one comparison is wrong by twice its `detectable` or more, and the other differences and the
    certificates are true, the robot asks to repeat it.
+9. A weight never passes unless its conventional mass, give or take `expanded`, is within its
+   tolerance, and every comparison that it depends on is `ok`.
+10. No certificate is given for provisional masses.
+11. While a run is kept, the same request gives the same certificate, whatever has since happened to
+    the rack or the air.
 
 ## Other rules that a user would notice
 - Only the unknowns that a plan names must be determined, so a lab can keep other weights in the rack.
@@ -36,7 +41,13 @@ None.
 - Provisional masses are fitted to all the comparisons, including those that disagree.
 - A standard's certified mass is never adjusted, so a wrong certificate beside a right one keeps
   causing requests to repeat.
-- A weight may be in both loads of a comparison, where it cancels out.
+- A weight may be in both loads of a comparison, where it cancels out. A certificate still needs its
+  uncertainties, and its volume counts if the air changed between the two loads' readings.
+- A certificate's shifts are worked out without rounding any lift, difference or mass to a nanogram.
+  Only the figures that it shows are rounded, with a half going up.
+- A `tolerance` can't be zero. `u_certified` and `u_volume` have the upper limits of any mass or volume.
+- A certificate goes by the weights as they were placed for its run. So to add an uncertainty or change
+  a tolerance, a lab has to place the weight again and make a new run.
 - A weight that's removed and placed again counts as a new one, so its earlier runs can't be repeated.
 - Without `actual`, a standard's true mass is as certified. An unknown's is drawn within 0.5 parts
   in a million or 3 micrograms of nominal, whichever is more, and never over 1% away.
