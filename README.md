@@ -57,9 +57,9 @@ A request is one line of words, of up to 64 KiB. The reply is `OK …` or `ERR w
 
 | Request | What it does |
 |-|-|
-| `PLACE position name nominal volume [certified=mass] [actual=mass]` | Puts a weight in one of 64 positions. A `certified` one is a standard, and any other is an unknown. `actual` is its true mass, which only the simulated balance knows. |
+| `PLACE position name nominal volume [certified=mass] [actual=mass] [u_certified=mass] [u_volume=volume] [tolerance=mass]` | Puts a weight in one of 64 positions. A `certified` one is a standard, and any other is an unknown. `actual` is its true mass, which only the simulated balance knows. `u_certified` is the standard uncertainty of a standard's certified mass, and `u_volume` is that of any weight's volume. Both may be zero. `tolerance` is the most that an unknown's conventional mass may differ from nominal. Each option may be given once, in any order. |
 | `REMOVE name` | Takes a weight out of the rack. |
-| `RACK` | Lists `WEIGHT position name nominal volume`, then `certified=mass` for a standard, and `on_pan` if the robot has it. |
+| `RACK` | Lists `WEIGHT position name nominal volume`, then whichever it has of `certified`, `u_certified`, `u_volume` and `tolerance`, and `on_pan` if the robot has it. |
 | `AIR [celsius hPa percent]` | Shows or sets the air, from 10 to 30 °C, 900 to 1100 hPa and 0 to 80% humidity. It may change during a run. |
 | `RUN [cycles=n] [dust=number:mass]… A:B+C…` | Starts a plan of up to 256 comparisons, and returns the run's number. Each gets 1 to 100 ABBA cycles (3). `dust` simulates a speck on a comparison's first load. |
 | `CHECK …` | Checks a plan as `RUN` would, and moves nothing. |

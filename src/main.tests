@@ -33,6 +33,35 @@ test "the rack lists its weights by position, to any client" with scenarios {
   })
 }
 
+// Fills the rack with a platinum standard and three steel unknowns, ready for a certificate.
+fn place_customer_set() {
+  lines = [
+    "PLACE 1 K 1kg 46.5cm3 certified=1000.000042g u_certified=6ug u_volume=0.0005cm3",
+    "PLACE 2 A 500g 62.4cm3 tolerance=250ug actual=500.000110g u_volume=0.01cm3",
+    "PLACE 3 B 250g 31.2cm3 actual=250.000050g u_volume=0.01cm3 tolerance=100ug",
+    "PLACE 4 C 250g 31.3cm3 actual=250.000005g u_volume=0.01cm3",
+  ]
+  for line in lines { expect ask(line) == "OK" }
+}
+
+test "the rack shows uncertainties and tolerances in one order, however they were given"
+    with scenarios {
+  with_server(speed: 1, () => {
+    place_customer_set()
+    expect ask("PLACE 5 S 1g 0.125cm3 u_volume=0cm3 u_certified=0ug certified=1g") == "OK"
+    expect ask("RACK") == """
+      OK 5
+      WEIGHT 1 K 1000g 46.5cm3 certified=1000.000042g u_certified=0.000006g u_volume=0.0005cm3
+      WEIGHT 2 A 500g 62.4cm3 u_volume=0.01cm3 tolerance=0.00025g
+      WEIGHT 3 B 250g 31.2cm3 u_volume=0.01cm3 tolerance=0.0001g
+      WEIGHT 4 C 250g 31.3cm3 u_volume=0.01cm3
+      WEIGHT 5 S 1g 0.125cm3 certified=1g u_certified=0g u_volume=0cm3
+      """
+    expect ask("RUN K:K") == "OK 1"
+    expect becomes_true(1m, () => ask("RACK").contains(" u_volume=0.0005cm3 on_pan\n"))
+  })
+}
+
 test "a position and a name are each used once" with scenarios {
   with_server(() => {
     expect ask("PLACE 1 A 1g 0.125cm3") == "OK"
@@ -644,6 +673,15 @@ test "a bad argument is refused, and the connection stays open" with scenarios {
       "PLACE 1 A 1g 1",
       "PLACE 1 A 1g 1cm3 certified=1g certified=2g",
       "PLACE 1 A 1g 1cm3 actual=0g",
+      "PLACE 1 A 1g 1cm3 u_certified=0ug",
+      "PLACE 1 A 1g 1cm3 certified=1g u_certified=0ug u_certified=0ug",
+      "PLACE 1 A 1g 1cm3 certified=1g u_certified=-1ug",
+      "PLACE 1 A 1g 1cm3 u_volume=0cm3 u_volume=0cm3",
+      "PLACE 1 A 1g 1cm3 u_volume=1ug",
+      "PLACE 1 A 1g 1cm3 certified=1g tolerance=1ug",
+      "PLACE 1 A 1g 1cm3 tolerance=1ug certified=1g",
+      "PLACE 1 A 1g 1cm3 tolerance=1ug tolerance=1ug",
+      "PLACE 1 A 1g 1cm3 tolerance=0ug",
       "REMOVE",
       "AIR 20 1000",
       "AIR 31 1000 50",

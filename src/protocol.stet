@@ -72,8 +72,28 @@ fn parse_place(arguments: [Str]) -> Command {
     match option.cut('=') {
       ("certified", some(mass)) if weight.certified is none => weight.certified = parse_mass(mass)
       ("actual", some(mass)) if actual is none => actual = parse_mass(mass)
-      else => fail expected("at most one each of certified=MASS and actual=MASS")
+      ("u_certified", some(mass)) if weight.certified_uncertainty is none => {
+        weight.certified_uncertainty = units.parse_mass_uncertainty(mass)
+          else fail expected("an uncertainty from 0ug to 1000kg, in whole nanograms")
+      }
+      ("u_volume", some(amount)) if weight.volume_uncertainty is none => {
+        weight.volume_uncertainty = units.parse_volume_uncertainty(amount)
+          else fail expected("an uncertainty such as 0.01cm3")
+      }
+      ("tolerance", some(mass)) if weight.tolerance is none => weight.tolerance = parse_mass(mass)
+      else => fail expected(
+        "at most one each of certified=MASS, actual=MASS, u_certified=MASS, u_volume=VOLUME and "
+          + "tolerance=MASS"
+      )
     }
+  }
+
+  if weight.certified is none and weight.certified_uncertainty is not none {
+    fail expected("u_certified only on a standard")
+  }
+
+  if weight.certified is not none and weight.tolerance is not none {
+    fail expected("a tolerance only on an unknown")
   }
 
   :place(weight, actual)

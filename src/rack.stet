@@ -1,6 +1,6 @@
 // The rack, and what the laboratory has said about the weights in it.
 import ./refusal { Refusal }
-import ./units { Mass, Volume }
+import ./units { Mass, MassUncertainty, Volume, VolumeUncertainty }
 
 pub const position_count = 64
 pub const max_name_size = 32
@@ -18,6 +18,9 @@ pub data Weight {
   nominal: Mass,
   volume: Volume,
   certified: Mass? = none,  // The known mass of a standard. Any other weight is an unknown.
+  certified_uncertainty: MassUncertainty? = none,
+  volume_uncertainty: VolumeUncertainty? = none,
+  tolerance: Mass? = none,  // The most that an unknown's conventional mass may differ from nominal.
   serial: Int = 0,  // The rack sets this, to tell a weight from a later one that's just like it.
 }
 
