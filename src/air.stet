@@ -17,6 +17,11 @@ pub fn Air.density(self) -> F64 {
   (0.34848 * @pressure - vapor) / (273.15 + @temperature)
 }
 
+// Returns the density as a whole number, which keeps about all of the float's digits.
+pub fn Air.picograms_per_cubic_meter(self) -> Int {
+  (@density() * 1e15).round().to_int() else panic("air is under 2 kg/m3")
+}
+
 // Returns the mass of the air that a volume displaces, in nanograms.
 pub fn Air.lift(self, volume: Int) -> Int {
   // At 1 kg/m3, a billionth of a cubic centimeter holds a thousandth of a nanogram.
@@ -25,6 +30,7 @@ pub fn Air.lift(self, volume: Int) -> Int {
 
 expect Air {}.density().to_fixed(4) == "1.1993"
 expect Air { temperature: 30.0, pressure: 900.0, humidity: 80.0 }.density().to_fixed(4) == "1.0198"
+expect Air {}.picograms_per_cubic_meter() / 100_000_000_000 == 11_992
 
 test "a steel kilogram is lifted by 150 mg" {
   expect Air {}.lift(125_000_000_000) / 1000 == 149_911

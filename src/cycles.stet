@@ -15,10 +15,15 @@ const pattern: [Side; readings_per_cycle] = [:a, :b, :b, :a]
 pub fn side_of(reading: Size) -> Side { pattern[reading % readings_per_cycle] }
 
 // What the balance showed, and how much the air was lifting the load just then, in nanograms.
-pub data Reading { second: Int, shown: Int, lift: Int }
+// `density` is that air's, in picograms per cubic meter.
+pub data Reading { second: Int, shown: Int, lift: Int, density: Int }
+
+// The mean density of the air around each load, with each reading counting as much as it does in
+// the difference. So the correction for the air is A's volume times `a`, less B's times `b`.
+pub data Densities { a: Int, b: Int }
 
 // How much heavier load A is than load B, and how much of that is the correction for the air.
-pub data Difference { mass: Int, air_correction: Int }
+pub data Difference { mass: Int, air_correction: Int, densities: Densities }
 
 // Returns the mean of the cycles' differences.
 pub fn difference(readings: [Reading]) -> Difference {
@@ -32,7 +37,22 @@ pub fn difference(readings: [Reading]) -> Difference {
 
   masses = readings.map(each => Point { second: each.second, value: each.shown + each.lift })
   lifts = readings.map(each => Point { second: each.second, value: each.lift })
-  Difference { mass: mean_difference(masses), air_correction: mean_difference(lifts) }
+  Difference {
+    mass: mean_difference(masses),
+    air_correction: mean_difference(lifts),
+    densities: Densities {
+      a: mean_difference(densities_around(:a, readings)),
+      b: -mean_difference(densities_around(:b, readings)),
+    },
+  }
+}
+
+// The other load's readings count as zero.
+fn densities_around(side: Side, readings: [Reading]) -> List<Point> {
+  List.filled_by(readings.size, i => Point {
+    second: readings[i].second,
+    value: if side_of(i) == side { readings[i].density } else { 0 },
+  })
 }
 
 fn mean_difference(points: [Point]) -> Int {

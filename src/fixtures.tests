@@ -1,5 +1,6 @@
 // Sets of weights and plans that several modules' tests share.
 import random
+import ./cycles { Densities, Difference }
 import ./plan { Plan, Request }
 import ./rack { Name, Position, Rack, Weight }
 import ./units { Mass, Volume, cubic_centimeter, gram, microgram }
@@ -37,6 +38,11 @@ pub fn plan_of(rack: Rack, text: Str) -> Plan {
 }
 
 fn names(load: Str) -> List<Name> { load.split('+').map(name => Name(name)) }
+
+// A difference that was measured in a vacuum.
+pub fn difference_of(mass: Int) -> Difference {
+  Difference { mass, air_correction: 0, densities: Densities { a: 0, b: 0 } }
+}
 
 // Draws a short plan for a standard and up to three unknowns, which all have one nominal mass.
 pub fn draw_plan(edit rng: random.Rng) -> Plan {

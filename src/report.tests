@@ -1,11 +1,11 @@
 import random
-import ./fixtures { draw_ladder, draw_plan, kilogram_set, plan_of, steel, subdivision }
+import ./fixtures {
+  difference_of, draw_ladder, draw_plan, kilogram_set, plan_of, steel, subdivision,
+}
 import ./rack { Rack }
 import ./units { gram }
 
-fn differences_of(masses: [Int]) -> List<Difference> {
-  masses.map(mass => Difference { mass, air_correction: 0 })
-}
+fn differences_of(masses: [Int]) -> List<Difference> { masses.map(difference_of) }
 
 fn report_of(plan: Str, masses: [Int]) -> Report {
   Report(plan_of(kilogram_set(), plan), differences_of(masses), 100 * 100)
@@ -104,7 +104,7 @@ test "if what was just repeated is all that's off, the older ones that check it 
   // Of the first four, only the last is off. The other five have no bearing on them.
   plan = plan_of(kilogram_set(), "{"K:A+B+C+D ".repeat(4)}A:B+C+D B:C B:D+E D:E D:E")
   masses: List<Int> = [900, 900, 900, 0, 0, 0, 0, 0, 0]
-  differences = masses.map(mass => Difference { mass, air_correction: 0 })
+  differences = differences_of(masses)
   expect Report(plan, differences, 100 * 100, repeated: [3]).to_repeat() == [0, 1, 2, 3]
   expect Report(plan, differences, 100 * 100, repeated: [1, 3]).to_repeat() == [0, 2, 3]
   expect Report(plan, differences, 100 * 100, repeated: [0]).to_repeat() == [3]
@@ -131,7 +131,7 @@ test "a comparison is ok or weak only if the other such bear it out, or else it 
   for _ in 0..100 {
     plan = if is_ladder { draw_ladder(edit rng) } else { draw_plan(edit rng) }
     values = plan.comparisons.map(_ => rng.below(141) - 70)
-    differences = values.map(mass => Difference { mass, air_correction: 0 })
+    differences = differences_of(values)
     is_repeat = rng.below(2) == 0
     repeated =
       List<Size>.filled_by(values.size, i => i).filter(_ => is_repeat and rng.below(2) == 0)

@@ -221,7 +221,8 @@ fn Job.note(edit self, edit balance: Balance, air: Air) {
     :out_of_range => @phase = :ending(:out_of_range(@index()))
     :steady(shown) => {
       lift = air.lift(@load().sum(weight => Int(weight.volume)))
-      @readings.push(Reading { second: balance.second, shown, lift })
+      density = air.picograms_per_cubic_meter()
+      @readings.push(Reading { second: balance.second, shown, lift, density })
       @phase = :unloading
     }
   }

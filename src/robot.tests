@@ -1,4 +1,5 @@
 import ./balance { Flaws }
+import ./cycles { Densities }
 import ./fixtures { kilogram_set, plan_of, subdivision }
 import ./units { gram, microgram }
 
@@ -82,6 +83,20 @@ test "the differences are true to 2 ng, despite drift and air" (
   expect differences[4].air_correction == 0
 }
 
+test "a difference keeps the air that each of its loads was read in" {
+  (thin, thick) = (Air { pressure: 900.0 }, Air { pressure: 1100.0 })
+  var robot = robot_with([0, 0, 0, 0, 0])
+  robot.begin("K:K", cycle_count: max_cycles)
+  while robot.job is some(job) and job.phase is not :ending(_) {
+    robot.air = if job.readings.size % 4 is 0 | 3 { thin } else { thick }
+    _ = robot.step()
+  }
+
+  expect robot.finish() is :measured([difference])
+    and difference.densities
+      == Densities { a: thin.picograms_per_cubic_meter(), b: thick.picograms_per_cubic_meter() }
+}
+
 test "loads that are too unequal end the job, with every weight back" {
   var robot = robot_with([0, 0, 0, 0, 2 * gram])
   robot.begin(subdivision)
@@ -99,6 +114,8 @@ test "a busy robot takes no other order and no new weight" {
 test "a cancel after any step returns every weight, and the next job is sound" {
   var robot = robot_with([0, 0, 0, 0, 0])
   robot.begin("K:A+B+C+D A:B+C+D B:C B:D+E D:E")
+  density = robot.air.picograms_per_cubic_meter()
+  densities = Densities { a: density, b: density }
   var step_count = 0
   while robot.job?.phase is not some(:ending(_)) {
     var canceled = copy robot
@@ -107,7 +124,7 @@ test "a cancel after any step returns every weight, and the next job is sound" {
     expect canceled.rack == kilogram_set()
 
     canceled.begin("K:K")
-    expect canceled.finish() == :measured([Difference { mass: 0, air_correction: 0 }])
+    expect canceled.finish() == :measured([Difference { mass: 0, air_correction: 0, densities }])
     _ = robot.step()
     step_count += 1
   }

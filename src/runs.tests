@@ -1,11 +1,16 @@
 import random
-import ./fixtures { draw_plan, kilogram_set, plan_of, subdivision }
+import ./cycles { Densities }
+import ./fixtures { difference_of, draw_plan, kilogram_set, plan_of, subdivision }
 
 type Index = Int where 0 <= it < 10
 
-// Ends the run with differences that say which run and comparison they're from.
+// A difference that says which run and comparison it's from.
+fn marked(number: Int, index: Int) -> Difference {
+  Difference { mass: number, air_correction: index, densities: Densities { a: number, b: index } }
+}
+
 fn Run.measure(edit self, number: Int) {
-  @end(:measured(@order.indexes.map(index => Difference { mass: number, air_correction: index })))
+  @end(:measured(@order.indexes.map(index => marked(number, index))))
 }
 
 test "after any chain of repeats, each comparison shows its latest difference" (
@@ -22,14 +27,12 @@ test "after any chain of repeats, each comparison shows its latest difference" (
     for index in chosen { latest[index] = at + 1 }
 
     expect run.report(200).findings.map(finding => finding.difference)
-      == List.filled_by(10, index => Difference { mass: latest[index], air_correction: index })
+      == List.filled_by(10, index => marked(latest[index], index))
   }
 }
 
 // Ends the run with differences that are this far from the truth, which is 0.
-fn Run.measure_with(edit self, errors: [Int]) {
-  @end(:measured(errors.map(mass => Difference { mass, air_correction: 0 })))
-}
+fn Run.measure_with(edit self, errors: [Int]) { @end(:measured(errors.map(difference_of))) }
 
 // The specks are only there in the first run, and are of any size up to 16 standard deviations.
 test "doing as the robot asks gets rid of any disagreement, in two repeats a speck" (seed: Int) {
