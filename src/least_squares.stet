@@ -17,7 +17,7 @@ pub data Undetermined { unknowns: List<Int> }
 pub type System {
   pub readonly rows: List<Row>,
   adjugate: List<List<Integer>>,
-  determinant: Integer,
+  pub readonly determinant: Integer,
 }
   claim every row in @rows { row.size == @adjugate.size }
   claim every row in @adjugate { row.size == @adjugate.size }
@@ -151,7 +151,7 @@ pub fn System.standard_deviations(self, variance: Size) -> List<Integer> {
 
 // ## Exact results, which are multiplied by the determinant to keep them whole
 
-fn System.scaled_solution(self, values: [Int]) -> List<Integer> {
+pub fn System.scaled_solution(self, values: [Int]) -> List<Integer> {
   require values.size == @rows.size
   claim result.size == @unknown_count()
   claim every i, scaled in result { scaled.value() == @scaled_fit(values, i) }

@@ -66,6 +66,14 @@ pub fn Plan.new(rack: Rack, requests: [Request]) -> Plan fails Refusal {
   Plan { comparisons, unknowns, system }
 }
 
+// Returns every weight that the plan names, in the order of their positions.
+pub fn Plan.weights(self) -> List<Frozen<Weight>> {
+  var weights = @comparisons.flat_map(each => each.a + each.b)
+  weights.sort_by(weight => weight.position)
+  weights.dedup_by(weight => weight.position)
+  weights
+}
+
 fn find_load(rack: Rack, names: [Name]) -> Load {
   claim if succeeds { is_load_of(result, names, rack) }
 

@@ -16,6 +16,7 @@ pub type Refusal =
   | no_result
   | nothing_to_repeat
   | no_such_comparison
+  | no_uncertainty(names: List<Text>)
 
 // Returns what follows ERR in the reply: one word for a program to match, and then any details.
 pub fn Refusal.explain(self) -> Text {
@@ -34,5 +35,6 @@ pub fn Refusal.explain(self) -> Text {
     :no_result => "no_result"
     :nothing_to_repeat => "nothing_to_repeat"
     :no_such_comparison => "no_such_comparison"
+    :no_uncertainty(names) => "no_uncertainty {names.join(" ")}"
   }
 }

@@ -1,0 +1,117 @@
+// A weight's conventional mass, and how uncertain it is. All results are in nanograms.
+//
+// That's the mass of steel at 8000 kg/m3 that would balance it in air of 1.2 kg/m3. An input's
+// shift is how far it would move if that input were higher by its standard uncertainty. The fit is
+// linear, so a shift is found by fitting just the change in each difference. Shifts are multiplied
+// by the system's determinant to keep them whole, and only their totals are rounded.
+import big { Integer }
+import ./comparison { Load }
+import ./cycles { Difference }
+import ./plan { Plan }
+import ./rack { Weight }
+import ./refusal { Refusal }
+import ./report { Fitted, Report }
+
+// The conventional air, in picograms per cubic meter.
+const reference_density = 1_200_000_000_000_000
+
+// A density times a volume is a mass, in units of which a nanogram has this many.
+const lift_units = 1_000_000_000_000_000_000
+
+pub const max_ppm = 10_000
+
+// The standard uncertainty of the air's density, in parts per million.
+pub type Ppm = Int where 0 <= it <= max_ppm
+
+// What each kind of input adds to a conventional mass's standard uncertainty.
+pub data Budget { balance: Integer, standards: Integer, volumes: Integer, air: Integer }
+
+pub fn mass_of(fitted: Fitted) -> Integer {
+  lift = Integer.from_int(fitted.weight.volume).mul_int(reference_density)
+  as_steel(fitted.mass().mul_int(lift_units).sub(lift), Integer.from_int(lift_units))
+}
+
+// Returns a budget for each of the report's masses. It fails if a weight lacks an uncertainty.
+pub fn budgets(plan: Plan, report: Report, air_ppm: Ppm) -> List<Budget> {
+  inputs = inputs_of(plan, report.findings.map(finding => finding.difference))
+  determinant = plan.system.determinant
+  lift_scale = determinant.mul_int(lift_units)
+  List.filled_by(report.masses.size, j => {
+    fitted = report.masses[j]
+    var standards = Integer.from_int(0), squares = Integer.from_int(0), lift = Integer.from_int(0)
+    for input in inputs {
+      standards = standards.add(input.by_certified[j].abs().mul_int(input.certified_uncertainty))
+
+      // Denser air adds to every weight's lift, just as if each volume had grown in proportion.
+      lift = lift.add(input.by_volume[j].mul_int(input.weight.volume))
+
+      own = if input.weight.position == fitted.weight.position { reference_density } else { 0 }
+      shift = input.by_volume[j].sub(determinant.mul_int(own)).mul_int(input.volume_uncertainty)
+      squares = squares.add(shift.mul(shift))
+    }
+
+    Budget {
+      balance: fitted.uncertainty,
+      standards: as_steel(standards, determinant),
+      volumes: as_steel(squares.magnitude.sqrt().to_integer(), lift_scale),
+      air: as_steel(lift.abs().mul_int(air_ppm), lift_scale.mul_int(1_000_000)),
+    }
+  })
+}
+
+// One of the plan's weights. The lists say how far each unknown's fitted mass moves with one unit
+// of this weight's certified mass, and of its volume. The second is in lift units.
+data Input {
+  weight: Frozen<Weight>,
+  certified_uncertainty: Int,
+  volume_uncertainty: Int,
+  by_certified: List<Integer>,
+  by_volume: List<Integer>,
+}
+
+fn inputs_of(plan: Plan, differences: [Difference]) -> List<Input> {
+  var inputs = List<Input>(), lacking = List<Text>()
+  for weight in plan.weights() {
+    if input_of(weight, plan, differences) is some(input) {
+      inputs.push(input)
+    } else {
+      lacking.push(weight.name)
+    }
+  }
+
+  if not lacking.is_empty() { fail Refusal.no_uncertainty(lacking) }
+  inputs
+}
+
+// Returns none if the weight lacks an uncertainty.
+fn input_of(weight: Frozen<Weight>, plan: Plan, differences: [Difference]) -> Input? {
+  is_standard = weight.certified is not none
+  certified_uncertainty = if is_standard { try weight.certified_uncertainty } else { 0 }
+  volume_uncertainty = try weight.volume_uncertainty
+
+  // A standard's mass is taken out of each difference before the fit, and a load's lift is added.
+  var masses = List<Int>(), lifts = List<Int>()
+  for i, comparison in plan.comparisons {
+    (in_a, in_b) = (count_in(comparison.a, weight), count_in(comparison.b, weight))
+    masses.push(if is_standard { in_b - in_a } else { 0 })
+    lifts.push(in_a * differences[i].densities.a - in_b * differences[i].densities.b)
+  }
+
+  Input {
+    weight,
+    certified_uncertainty,
+    volume_uncertainty,
+    by_certified: plan.system.scaled_solution(masses),
+    by_volume: plan.system.scaled_solution(lifts),
+  }
+}
+
+fn count_in(load: Load, weight: Frozen<Weight>) -> Int {
+  load.count(each => each.position == weight.position)
+}
+
+// Returns `scaled / scale`, over the 0.99985 of steel's mass that the conventional air leaves it.
+fn as_steel(scaled: Integer, scale: Integer) -> Integer {
+  scaled.mul_int(100_000).div_rounded(scale.mul_int(99_985), :half_up)
+    else panic("a scale is positive")
+}

@@ -1,0 +1,162 @@
+import random
+import ./cycles { Reading }
+import ./fixtures { difference_of, plan_of, steel }
+import ./rack { Rack }
+import ./units { cubic_centimeter, gram, kilogram }
+
+fn mass_with(nominal: Int, volume: Int, correction: Int) -> Text {
+  weight = Frozen.of(Weight { name: "X", position: 1, nominal, volume })
+  zero = Integer.from_int(0)
+  "{mass_of(Fitted { weight, correction: Integer.from_int(correction), uncertainty: zero })}"
+}
+
+test "a conventional mass is the true one for steel, and more for anything denser" {
+  expect mass_with(kilogram, 125 * cubic_centimeter, 0) == "1000000000000"
+  expect mass_with(gram, cubic_centimeter / 8, -20_000) == "999979997"
+  expect mass_with(kilogram, 46_500_000_000, 0) == "1000094214132"
+}
+
+test "a weight that would float has a conventional mass below zero" {
+  expect mass_with(1, 1_000_000 * cubic_centimeter, 0) == "-1200180027003"
+}
+
+fn budgets_of(rack: Rack, text: Str) -> List<Budget> {
+  plan = plan_of(rack, text)
+  budgets(plan, Report(plan, plan.comparisons.map(_ => difference_of(0)), 4), 200)
+}
+
+test "the plan's weights that lack an uncertainty are named once each, in rack order" {
+  var rack = Rack()
+  rack.place(Weight { ..steel(9, "A", 1), certified: gram, certified_uncertainty: 0 })
+  rack.place(Weight { ..steel(7, "B", 1), certified: gram, volume_uncertainty: 0 })
+  rack.place(Weight { ..steel(5, "C", 1), volume_uncertainty: 0 })
+  rack.place(Weight { ..steel(3, "D", 1), certified: gram })
+  rack.place(steel(2, "E", 1))
+  rack.place(steel(1, "Unused", 1))
+  expect budgets_of(rack, "A:B B:C C:E A+D:B+D") fails Refusal.no_uncertainty(["E", "D", "B", "A"])
+  expect budgets_of(rack, "B:B") fails Refusal.no_uncertainty(["B"])
+}
+
+// ## A slow model, which changes one input, and then corrects and fits every reading again
+
+// What the laboratory believes. The lists are by position, and `air` multiplies every density.
+data Beliefs { corrections: List<F64>, cubic_centimeters: List<F64>, air: F64 }
+
+fn Beliefs.difference(self, comparison: comparison.Comparison, readings: [Reading]) -> F64 {
+  var total = 0.0
+  for cycle in readings.chunks(4) {
+    values = List.filled_by(4, i => {
+      load = if i is 0 | 3 { comparison.a } else { comparison.b }
+      per_cubic_centimeter = F64(cycle[i].density) / 1e9 * @air
+      F64(cycle[i].shown) + load.sum(weight => {
+        @cubic_centimeters[weight.position] * per_cubic_centimeter - @corrections[weight.position]
+      })
+    })
+
+    seconds = cycle.map(reading => F64(reading.second))
+    along = ((seconds[1] + seconds[2]) / 2.0 - seconds[0]) / (seconds[3] - seconds[0])
+    total += values[0] + along * (values[3] - values[0]) - (values[1] + values[2]) / 2.0
+  }
+
+  total / F64(readings.size / 4)
+}
+
+// Returns each unknown's conventional mass, less a constant.
+fn Beliefs.fit(self, plan: Plan, readings: [List<Reading>]) -> List<F64> {
+  size = plan.unknowns.size
+  rows = List.filled_by(readings.size, i => {
+    plan.system.rows[i].map(cell => F64(cell)) + [@difference(plan.comparisons[i], readings[i])]
+  })
+
+  var matrix =
+    List.filled_by(size, i => List.filled_by(size + 1, j => rows.sum(row => row[i] * row[j])))
+  for k in 0..size {
+    pivot = matrix[k].map(cell => cell / matrix[k][k])
+    matrix = matrix.map(row => List.filled_by(size + 1, j => row[j] - row[k] * pivot[j]))
+    matrix[k] = pivot
+  }
+
+  List.filled_by(size, j => {
+    (matrix[j][size] - 1.2e6 * @cubic_centimeters[plan.unknowns[j].position]) / 0.99985
+  })
+}
+
+// Draws a plan for two standards and up to four unknowns. A weight may be in both of its loads.
+fn draw_uncertain_plan(edit rng: random.Rng) -> Plan {
+  var rack = Rack(), names = ["S", "A", "B", "T", "C", "D"]
+  for i, name in names {
+    is_standard = name is "S" | "T"
+    rack.place(Weight {
+      ..steel(i + 1, name, 1),
+      volume: 1 + rng.below(cubic_centimeter),
+      certified: if is_standard { gram } else { none },
+      certified_uncertainty: if is_standard { rng.below(100_000) } else { none },
+      volume_uncertainty: rng.below(cubic_centimeter / 10),
+    })
+  }
+
+  loop {
+    words = List.filled_by(2 + rng.below(7), _ => {
+      size = 1 + rng.below(3)
+      List
+        .filled_by(2, _ => {
+          rng.shuffle(edit names)
+          names[..size].join("+")
+        })
+        .join(":")
+    })
+
+    return plan_of(rack, words.join(" ")) catch _ { continue }
+  }
+}
+
+// Draws readings that are unevenly spaced, and each taken in different air.
+fn draw_readings(edit rng: random.Rng) -> List<Reading> {
+  var second = 0
+  List.filled_by(4 * (1 + rng.below(3)), _ => {
+    second += 1 + rng.below(100)
+    density = 1_000_000_000_000_000 + rng.below(360_000_000_000_000)
+    Reading { second, shown: rng.below(1_000_000), lift: 0, density }
+  })
+}
+
+fn is_nearest(figure: Integer, exact: F64) -> Bool {
+  figure.to_float() is some(shown) and (shown - exact).abs() < 0.5001
+}
+
+test "a budget is what changing each input and fitting again would give" (seed: Int, ppm: Ppm) {
+  var rng = random.new(seed)
+  plan = draw_uncertain_plan(edit rng)
+  readings = plan.comparisons.map(_ => draw_readings(edit rng))
+  weights = plan.comparisons.flat_map(each => each.a + each.b)
+  var beliefs = Beliefs {
+    corrections: List.filled(7, 0.0),
+    cubic_centimeters: List.filled(7, 0.0),
+    air: 1.0,
+  }
+
+  for weight in weights {
+    beliefs.cubic_centimeters[weight.position] = F64(weight.volume) / 1e9
+  }
+
+  report = Report(plan, readings.map(each => cycles.difference(each)), 10_000)
+  found = budgets(plan, report, ppm)
+  expect found.size == plan.unknowns.size
+  for j, before in beliefs.fit(plan, readings) {
+    var standards = 0.0, squares = 0.0
+    for position in 1..=6 {
+      weight = weights.first_where(each => each.position == position) else continue
+      var heavier = copy beliefs, larger = copy beliefs
+      heavier.corrections[position] += F64(weight.certified_uncertainty else 0)
+      standards += (heavier.fit(plan, readings)[j] - before).abs()
+      larger.cubic_centimeters[position] += F64(weight.volume_uncertainty else 0) / 1e9
+      squares += (larger.fit(plan, readings)[j] - before).powi(2)
+    }
+
+    denser = Beliefs { ..beliefs, air: 1.0 + F64(ppm) / 1e6 }
+    expect found[j].balance == report.masses[j].uncertainty
+    expect is_nearest(found[j].standards, standards)
+    expect is_nearest(found[j].volumes, squares.sqrt())
+    expect is_nearest(found[j].air, (denser.fit(plan, readings)[j] - before).abs())
+  }
+}
