@@ -149,6 +149,11 @@ pub fn System.standard_deviations(self, variance: Size) -> List<Integer> {
   })
 }
 
+// Returns whether each unknown would move at all with an error in any one of these equations.
+pub fn System.moved_by(self, indexes: [Int]) -> List<Bool> {
+  @adjugate.map(inverse_row => indexes.any(i => not dot(@rows[i], inverse_row).is_zero()))
+}
+
 // ## Exact results, which are multiplied by the determinant to keep them whole
 
 pub fn System.scaled_solution(self, values: [Int]) -> List<Integer> {

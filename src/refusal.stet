@@ -16,6 +16,7 @@ pub type Refusal =
   | no_result
   | nothing_to_repeat
   | no_such_comparison
+  | provisional
   | no_uncertainty(names: List<Text>)
 
 // Returns what follows ERR in the reply: one word for a program to match, and then any details.
@@ -35,6 +36,7 @@ pub fn Refusal.explain(self) -> Text {
     :no_result => "no_result"
     :nothing_to_repeat => "nothing_to_repeat"
     :no_such_comparison => "no_such_comparison"
+    :provisional => "provisional"
     :no_uncertainty(names) => "no_uncertainty {names.join(" ")}"
   }
 }

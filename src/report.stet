@@ -209,7 +209,7 @@ fn qualify(verdict: Verdict, squared_detectable: Integer?, variance: Size) -> Ve
 
 fn misfit_limit(variance: Size) -> Int { allowed_deviations * allowed_deviations * variance }
 
-fn root_rounded_up(square: Integer) -> Integer {
+pub fn root_rounded_up(square: Integer) -> Integer {
   claim result.value() >= 0 and result.value() * result.value() >= square.value()
 
   var root = square.magnitude.sqrt().to_integer()
