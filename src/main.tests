@@ -11,6 +11,11 @@ fn with_server(speed: Int = 100_000, scenario: fn()) {
   scenarios.run(main, settings: ["--listen", "127.0.0.1:8090", "--speed", "{speed}"], scenario)
 }
 
+fn with_flawless_server(scenario: fn()) {
+  flawless = ["--listen", "127.0.0.1:8090", "--drift", "0", "--noise", "0"]
+  scenarios.run(main, settings: flawless, scenario)
+}
+
 // Sends a line on the named connection, which stays open, and returns the reply.
 fn ask_on(connection: Str, line: Str) -> Text {
   write_bytes(connection, "{line}\n", 1h).bytes().utf8_lossy().trim_suffix("\n")
@@ -283,8 +288,7 @@ test "the robot asks to repeat a comparison that dust has spoiled" with scenario
 }
 
 test "a result shows each difference, and what the air added to it" with scenarios {
-  flawless = ["--listen", "127.0.0.1:8090", "--drift", "0", "--noise", "0"]
-  scenarios.run(main, settings: flawless, () => {
+  with_flawless_server(() => {
     expect ask("PLACE 1 S 1g 0.125cm3 certified=1.000002g") == "OK"
     expect ask("PLACE 2 X 1g 0.375cm3 actual=0.999990g") == "OK"
     expect ask("RUN S:X X:S") == "OK 1"
@@ -410,8 +414,7 @@ test "two specks that put the blame on a sound comparison are still got rid of" 
 
 // Starts a flawless balance, with a standard S and unknowns A and B that each weigh exactly 1 g.
 fn with_three_grams(scenario: fn()) {
-  flawless = ["--listen", "127.0.0.1:8090", "--drift", "0", "--noise", "0"]
-  scenarios.run(main, settings: flawless, () => {
+  with_flawless_server(() => {
     expect ask("PLACE 1 S 1g 0.125cm3 certified=1g") == "OK"
     expect ask("PLACE 2 A 1g 0.125cm3 actual=1g") == "OK"
     expect ask("PLACE 3 B 1g 0.125cm3 actual=1g") == "OK"
@@ -562,6 +565,156 @@ test "a comparison that nothing checks has no detectable error" with scenarios {
   })
 }
 
+// ## Certificates
+
+const customer_plan = "K:A+B+C K:A+B+C A:B+C A:B+C B:C B:C"
+
+// Starts a run, which has to get this number, and returns its certificate.
+fn certificate_of(command: Str, id: Int) -> Text {
+  _ = result_of(command, id)
+  ask("CERTIFICATE {id}")
+}
+
+// The certificate of the customer's set in the default air, with these verdicts.
+fn customer_certificate(a: Str, b: Str, c: Str) -> Text {
+  [
+    "OK 3",
+    "CONVENTIONAL A 500.000230035g error=230.035ug balance=0.001ug standards=3.000ug "
+      + "volumes=0.300ug air=9.392ug expanded=19.729ug {a}",
+    "CONVENTIONAL B 250.000110017g error=110.017ug balance=0.001ug standards=1.500ug "
+      + "volumes=0.150ug air=4.696ug expanded=9.865ug {b}",
+    "CONVENTIONAL C 249.999944992g error=-55.008ug balance=0.001ug standards=1.500ug "
+      + "volumes=0.150ug air=4.720ug expanded=9.910ug {c}",
+  ].join("\n")
+}
+
+test "a certificate gives each conventional mass, its uncertainty and a verdict" with scenarios {
+  with_flawless_server(() => {
+    place_customer_set()
+    expect certificate_of("RUN {customer_plan}", 1)
+      == customer_certificate("pass", "fail", "measured")
+    doubtful = ask("CERTIFICATE 1 air=400")
+    expect doubtful.lines()[1].ends_with(" air=18.784ug expanded=38.049ug undecided")
+    expect doubtful.lines()[2].ends_with(" air=9.392ug expanded=19.025ug undecided")
+    expect ask("CERTIFICATE 1 air=0").count(" air=0.000ug ") == 3
+    expect ask("CERTIFICATE 1 air=10000").contains(" air=469.594ug ")
+    expect certificate_of("RUN K:K", 2) == "OK 0"
+  })
+}
+
+test "uncertainties and tolerances change nothing in a result" with scenarios {
+  with_flawless_server(() => {
+    place_customer_set()
+    before = result_of("RUN {customer_plan}", 1)
+    expect ask("REMOVE K") == "OK" and ask("REMOVE A") == "OK"
+    expect ask("PLACE 1 K 1kg 46.5cm3 certified=1000.000042g") == "OK"
+    expect ask("PLACE 2 A 500g 62.4cm3 actual=500.000110g") == "OK"
+    expect result_of("RUN {customer_plan}", 2) == before
+  })
+}
+
+test "only the weights that an unchecked comparison moves are unverified" with scenarios {
+  with_flawless_server(() => {
+    place_customer_set()
+    expect certificate_of("RUN K:A+B+C K:A+B+C A:B+C A:B+C B:C", 1)
+      == customer_certificate("pass", "unverified", "unverified")
+  })
+}
+
+test "provisional masses get no certificate, and a repeat's has each reading's own air"
+    with scenarios {
+  with_flawless_server(() => {
+    place_customer_set()
+    expect certificate_of("RUN dust=3:20ug {customer_plan}", 1) == "ERR provisional"
+    expect ask("AIR 20 900 50").starts_with("OK ")
+    mended = certificate_of("REPEAT 1", 2)
+    expect ask("CERTIFICATE 1") == "ERR provisional"
+    expect mended.lines()[1].ends_with(" volumes=1.208ug air=9.393ug expanded=19.869ug pass")
+    expect mended.lines()[2].ends_with(" volumes=0.606ug air=4.695ug expanded=9.932ug fail")
+  })
+}
+
+test "a certificate stays the same when the air and the rack change" with scenarios {
+  with_flawless_server(() => {
+    place_customer_set()
+    expect ask("AIR 20 900 50").starts_with("OK ")
+    first = certificate_of("RUN {customer_plan}", 1)
+    expect first.lines()[1].ends_with(" volumes=1.379ug air=8.338ug expanded=17.936ug pass")
+    expect ask("AIR 20 1013.25 50").starts_with("OK ")
+    expect ask("REMOVE A") == "OK"
+    expect ask("PLACE 2 A 500g 62.4cm3 tolerance=1ug") == "OK"
+    expect ask("CERTIFICATE 1") == first
+  })
+}
+
+test "clients get the same certificate while others change the air and start a run" with scenarios {
+  with_server(speed: 100, () => {
+    place_customer_set()
+    first = certificate_of("RUN cycles=1 {customer_plan}", 1)
+    expect first.starts_with("OK 3\n")
+    lines = ["CERTIFICATE 1", "AIR 30 900 80", "REPEAT 1 1", "CERTIFICATE 1"]
+    replies = simulate(only: [], () => tasks.map_index(4, i => ask_on("client-{i}", lines[i])))
+    expect replies[0] == first and replies[3] == first
+
+    expect ask("CERTIFICATE 1") == first
+    expect ask("CERTIFICATE 2") == "ERR no_result"
+    expect ask("CANCEL 2") == "OK" and ask("WAIT 2") == "OK canceled"
+    expect ask("CERTIFICATE 2") == "ERR no_result"
+  })
+}
+
+test "a certificate is refused if a weight lacks an uncertainty" with scenarios {
+  with_flawless_server(() => {
+    place_customer_set()
+    expect ask("REMOVE K") == "OK" and ask("REMOVE C") == "OK"
+    expect ask("PLACE 4 C 250g 31.3cm3 actual=250.000005g") == "OK"
+    expect ask("PLACE 1 K 1kg 46.5cm3 certified=1000.000042g u_volume=0.0005cm3") == "OK"
+    expect certificate_of("RUN {customer_plan}", 1) == "ERR no_uncertainty K C"
+    expect ask("CERTIFICATE 1 air=10001").starts_with("ERR bad_argument ")
+    expect ask("CERTIFICATE 2") == "ERR no_such_run"
+  })
+}
+
+test "the standards' shifts add up, even if they pull opposite ways" with scenarios {
+  with_server(() => {
+    expect ask("PLACE 1 T 1kg 125cm3 certified=1kg u_certified=15ug u_volume=0cm3") == "OK"
+    expect ask("PLACE 2 S 500g 62.5cm3 certified=500g u_certified=8ug u_volume=0cm3") == "OK"
+    expect ask("PLACE 3 X 500g 62.5cm3 u_volume=0cm3") == "OK"
+    expect certificate_of("RUN T:S+X T:S+X", 1).ends_with(
+      " balance=0.081ug standards=23.003ug volumes=0.000ug air=0.000ug expanded=46.007ug measured"
+    )
+  })
+}
+
+// Calibrates a gram with this true mass at each tolerance, and checks its error and verdict.
+fn expect_verdicts(actual: Str, error: Str, cases: [(Str, Str)]) {
+  expect ask("PLACE 1 S 1g 0.125cm3 certified=1g u_certified=1ug u_volume=0cm3") == "OK"
+  for i, (tolerance, verdict) in cases {
+    expect ask("PLACE 2 X 1g 0.125cm3 u_volume=0cm3 actual={actual} tolerance={tolerance}") == "OK"
+    reply = certificate_of("RUN S:X S:X", i + 1)
+    expect reply.contains(" error={error} ") and reply.ends_with(" expanded=2.001ug {verdict}")
+    expect ask("REMOVE X") == "OK"
+  }
+}
+
+test "a verdict turns on a nanogram of tolerance, for a heavy weight or a light one"
+    with scenarios {
+  (actual, error) = each(("1.000020g", "20.003ug"), ("0.999980g", "-20.003ug"))
+  with_flawless_server(() => expect_verdicts(actual, error, [
+    ("22.004ug", "pass"),
+    ("22.003ug", "undecided"),
+    ("18.002ug", "undecided"),
+    ("18.001ug", "fail"),
+  ]))
+}
+
+test "a perfect weight passes only if its tolerance is three times its uncertainty" with scenarios {
+  with_flawless_server(() => expect_verdicts("1g", "0.000ug", [
+    ("6.003ug", "pass"),
+    ("6.002ug", "undecided"),
+  ]))
+}
+
 // ## Canceling
 
 // Starts a run, and waits until its four steel weights are on the pan.
@@ -688,6 +841,12 @@ test "a bad argument is refused, and the connection stays open" with scenarios {
       "AIR 20 899 50",
       "AIR 20 1000 81",
       "AIR nan 1000 50",
+      "CERTIFICATE",
+      "CERTIFICATE air=200",
+      "CERTIFICATE 1 200",
+      "CERTIFICATE 1 air=-1",
+      "CERTIFICATE 1 air=0.5",
+      "CERTIFICATE 1 air=1 air=1",
       "REPEAT",
       "REPEAT 1 0",
       "WAIT",

@@ -1,10 +1,13 @@
 // Parses a line into a command. Every number's range is checked here.
 import ./air { Air, Celsius, Hectopascals, Percent }
+import ./conventional { Ppm }
 import ./plan { Request }
 import ./rack { Name, Position, Weight }
 import ./refusal { Refusal }
 import ./robot { CycleCount, Dust }
 import ./units { Mass }
+
+const default_air_ppm = 200
 
 pub data RunRequest {
   comparisons: List<Request> = [],
@@ -23,6 +26,7 @@ pub type Command =
   | wait(id: Int)
   | cancel(id: Int)
   | result(id: Int)
+  | certificate(id: Int, air_ppm: Ppm)
   | repeat(id: Int, indexes: List<Size>)
 
 // Returns none if the line doesn't begin with a command's name, and fails if the rest is wrong.
@@ -44,6 +48,8 @@ pub fn parse(line: Str) -> Command? fails Refusal {
     "STATUS" => without_arguments(:status, arguments)
     "CANCEL" => :cancel(parse_only_id(arguments))
     "RESULT" => :result(parse_only_id(arguments))
+    "CERTIFICATE" =>
+      :certificate(parse_only_id(arguments.first_items(1)), parse_air_ppm(arguments[1..]))
     "REPEAT" => :repeat(parse_only_id(arguments.first_items(1)), arguments[1..].map(parse_index))
     "WAIT" => :wait(parse_only_id(arguments))
     else => none
@@ -154,6 +160,17 @@ fn parse_comparison(text: Str) -> Request {
 fn parse_cycle_count(text: Str) -> CycleCount {
   if text.to_int() is some(number) and CycleCount.of(number) is some(count) { return count }
   fail expected("1 to {robot.max_cycles} cycles")
+}
+
+fn parse_air_ppm(options: [Str]) -> Ppm {
+  if options.is_empty() { return default_air_ppm }
+  if options is [option]
+      and option.strip_prefix("air=")?.to_int() is some(number)
+      and Ppm.of(number) is some(ppm) {
+    return ppm
+  }
+
+  fail expected("at most one air=PPM, from 0 to {conventional.max_ppm}")
 }
 
 fn parse_only_id(arguments: [Str]) -> Int {

@@ -1,6 +1,7 @@
 // Writes the replies that hold data. None of them ends with a newline.
 import big { Integer }
 import ./air { Air }
+import ./certificate { Entry }
 import ./comparison { Load }
 import ./lab { Lab }
 import ./rack { Position, Rack }
@@ -87,5 +88,19 @@ fn mass_line(fitted: Fitted, is_provisional: Bool) -> Text {
   line.add(" correction={result_in_micrograms(fitted.correction)}")
   line.add(" uncertainty={result_in_micrograms(fitted.uncertainty)}")
   if is_provisional { line.add(" provisional") }
+  line
+}
+
+pub fn certificate_listing(entries: [Entry]) -> Text { listing(entries.map(conventional_line)) }
+
+fn conventional_line(entry: Entry) -> Text {
+  var line = "CONVENTIONAL {entry.weight.name} {result_in_grams(entry.mass)}"
+  line.add(" error={result_in_micrograms(entry.error)}")
+  line.add(" balance={result_in_micrograms(entry.budget.balance)}")
+  line.add(" standards={result_in_micrograms(entry.budget.standards)}")
+  line.add(" volumes={result_in_micrograms(entry.budget.volumes)}")
+  line.add(" air={result_in_micrograms(entry.budget.air)}")
+  line.add(" expanded={result_in_micrograms(entry.expanded)}")
+  line.add(" {entry.verdict.name}")
   line
 }

@@ -1,4 +1,6 @@
 // The record of one run: what was ordered, and what came of it.
+import ./certificate { Entry }
+import ./conventional { Ppm }
 import ./cycles { Difference }
 import ./plan { Plan }
 import ./refusal { Refusal }
@@ -97,4 +99,9 @@ pub fn Run.report(self, noise: Size) -> Report {
   variance = report.variance(noise, @order.cycle_count)
   repeated: List<Size> = if @earlier is none { [] } else { @order.indexes }
   Report(@order.plan.value, @differences(), variance, repeated)
+}
+
+// A certificate comes from the run's record alone, which has its own weights and air.
+pub fn Run.certificate(self, noise: Size, air_ppm: Ppm) -> List<Entry> {
+  certificate.certify(@order.plan.value, @report(noise), air_ppm)
 }

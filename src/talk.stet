@@ -4,6 +4,8 @@ import net
 import shared_state
 import tasks
 import server/listener
+import ./certificate { Entry }
+import ./conventional { Ppm }
 import ./lab { Lab, Shared }
 import ./plan { Plan, Request }
 import ./protocol { Command }
@@ -83,6 +85,8 @@ fn carry_out(edit connection: listener.Connection, command: Command) -> Text {
       "OK {replies.ending(find_run(id))}"
     }
     :result(id) => replies.report_listing(make_report(find_run(id)))
+    :certificate(id, air_ppm) =>
+      replies.certificate_listing(make_certificate(find_run(id), air_ppm))
     :repeat(id, chosen) => {
       run = find_run(id)
       start(run.repeat(if chosen.is_empty() { make_report(run).to_repeat() } else { chosen }))
@@ -125,8 +129,17 @@ fn make_plan(requests: [Request]) -> Frozen<Plan> {
 }
 
 fn make_report(run: Run) -> Report {
-  noise = shared_state.read(Shared, lab => lab.robot.balance.flaws.noise)
+  noise = balance_noise()
   cores.compute(() => run.report(noise)) else fail listener.EndReason.full
+}
+
+fn make_certificate(run: Run, air_ppm: Ppm) -> List<Entry> {
+  noise = balance_noise()
+  cores.compute(() => run.certificate(noise, air_ppm)) else fail listener.EndReason.full
+}
+
+fn balance_noise() -> Size {
+  shared_state.read(Shared, lab => lab.robot.balance.flaws.noise)
 }
 
 // The listener calls this whenever a connection ends, unless handle_connection returned normally.
