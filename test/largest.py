@@ -2,8 +2,10 @@
 """Calibrates a full rack with the largest plan, through the built server.
 
 Every comparison uses all 64 weights. The fitted masses are checked against the true ones, and
-against a least squares fit that's worked out here. CYCLES=100 makes it the longest possible run.
+against a least squares fit that's worked out here, as is their certificate. CYCLES=100 makes it the
+longest possible run.
 """
+import math
 import os
 import random
 import socket
@@ -21,6 +23,9 @@ TRUTH = {name: rng.randint(-10_000, 0) for name in NAMES}  # corrections, in mic
 PLAN = [(names[:32], names[32:]) for names in (rng.sample(NAMES, 64) for _ in range(256))]
 PLAN_TEXT = " ".join("+".join(a) + ":" + "+".join(b) for a, b in PLAN)
 SIGNS = [[1 if name in a else -1 for name in NAMES] for a, _ in PLAN]
+VOLUMES = [1_000_000 - rng.randint(0, 20) for _ in NAMES]
+U_VOLUMES = [1_000_000 / 10 ** (at % 10) for at in range(len(NAMES))]  # up to the largest allowed
+U_CERTIFIED = 10**12
 
 
 class Client:
@@ -56,15 +61,19 @@ def micrograms(word):
 
 
 def reference_fit(values):
-    """Solves the normal equations in floats, by Gauss-Jordan elimination."""
-    rows = [signs[1:] + [value] for signs, value in zip(SIGNS, values, strict=True)]
-    size = len(UNKNOWNS)
-    matrix = [[sum(row[i] * row[j] for row in rows) for j in range(size + 1)] for i in range(size)]
+    return reference_fits([values])[0]
+
+
+def reference_fits(lists):
+    """Solves the normal equations for each list, in floats, by Gauss-Jordan elimination."""
+    rows = [signs[1:] + values for signs, *values in zip(SIGNS, *lists, strict=True)]
+    size, width = len(UNKNOWNS), len(rows[0])
+    matrix = [[sum(row[i] * row[j] for row in rows) for j in range(width)] for i in range(size)]
     for k in range(size):
         pivot = [cell / matrix[k][k] for cell in matrix[k]]
         matrix = [[cell - row[k] * above for cell, above in zip(row, pivot)] for row in matrix]
         matrix[k] = pivot
-    return [row[-1] for row in matrix]
+    return list(zip(*matrix))[size:]
 
 
 def check_masses(result):
@@ -87,17 +96,47 @@ def check_detectable(result):
         assert 0 <= micrograms(words[6]) - 4 * deviation / shown**0.5 < 0.001, (words, shown)
 
 
+def lift_of_a_cm3(hectopascals):
+    return 1000 * (0.34848 * hectopascals - 0.009 * 50 * math.exp(0.061 * 20)) / 293.15
+
+
+def check_certificate(lab, run, result, lifts):
+    """`lifts` has the micrograms that a cm3 of air weighed during each comparison."""
+    started = time.monotonic()
+    lab.send(f"CERTIFICATE {run} air=10000")
+    lines = lab.read_listing()
+    print(f"its certificate took {time.monotonic() - started:.2f} s")
+
+    by_cm3 = reference_fits(
+        [[lift * signs[at] for signs, lift in zip(SIGNS, lifts)] for at in range(len(NAMES))]
+    )
+    net_volumes = [sum(sign * volume for sign, volume in zip(signs, VOLUMES)) for signs in SIGNS]
+    by_air = reference_fit([lift / 100 * volume for lift, volume in zip(lifts, net_volumes)])
+    by_standard = reference_fit([-signs[0] * U_CERTIFIED for signs in SIGNS])
+    masses = [words for words in result if words[0] == "MASS"]
+    for j, (words, fitted) in enumerate(zip(lines, masses, strict=True)):
+        shifts = [fit[j] * uncertainty for fit, uncertainty in zip(by_cm3, U_VOLUMES)]
+        shifts[j + 1] -= 1200 * U_VOLUMES[j + 1]
+        error = micrograms(fitted[3]) - 1200 * VOLUMES[j + 1] + 150_000_000
+        assert words[1] == fitted[1] and words[-1] == "undecided", words
+        assert micrograms(words[4]) == micrograms(fitted[4]), words
+        figures = {3: error, 5: abs(by_standard[j]), 6: math.hypot(*shifts), 7: abs(by_air[j])}
+        for at, figure in figures.items():
+            slack = 0.00051 + abs(figure) * 1e-12  # The fit here is only as good as its floats.
+            assert abs(micrograms(words[at]) - figure / 0.99985) < slack, (words, at)
+
+
 def dust_on(numbers):
     return " ".join(f"dust={number}:{rng.randint(20, 500_000)}ug" for number in numbers)
 
 
 def check_server():
     lab = Client()
-    for position, name in enumerate(NAMES, 1):
+    for at, name in enumerate(NAMES):
         kind = "certified" if name == STANDARD else "actual"
-        mass = 10**12 + TRUTH[name]
-        volume = 1_000_000 - rng.randint(0, 20)
-        assert lab.ask(f"PLACE {position} {name} 1000kg {volume}cm3 {kind}={mass}ug") == "OK"
+        options = f"{kind}={10**12 + TRUTH[name]}ug u_volume={U_VOLUMES[at]:.3f}cm3"
+        options += f" u_certified={U_CERTIFIED}ug" if name == STANDARD else " tolerance=1000kg"
+        assert lab.ask(f"PLACE {at + 1} {name} 1000kg {VOLUMES[at]}cm3 {options}") == "OK"
     lab.send("RACK")
     rack = lab.read_listing()
 
@@ -106,7 +145,12 @@ def check_server():
     run, result = lab.result_of(f"RUN cycles={CYCLES} {dust_on(spoiled)} {PLAN_TEXT}")
     assert result[-1] == ["REPEAT"] + [str(number) for number in spoiled], result[-1]
     check_detectable(result)
-    check_masses(lab.result_of(f"REPEAT {run}")[1])
+    assert lab.ask(f"CERTIFICATE {run}") == "ERR provisional"
+    assert lab.ask("AIR 20 900 50").startswith("OK ")
+    run, result = lab.result_of(f"REPEAT {run}")
+    check_masses(result)
+    lifts = [lift_of_a_cm3(900 if number in spoiled else 1013.25) for number in range(1, 257)]
+    check_certificate(lab, run, result, lifts)
 
     # The most work that a result can take is when nothing agrees. Others are served meanwhile.
     run, result = lab.result_of(f"RUN cycles=1 {dust_on(range(1, 257))} {PLAN_TEXT}")
