@@ -1,6 +1,9 @@
 // What a laboratory can sign for each weight of a result. All amounts are in nanograms.
+part proofs/certificate
+
 import big { Integer }
 import ./conventional { Budget, Ppm }
+import ./cycles { Difference }
 import ./plan { Plan }
 import ./rack { Weight }
 import ./refusal { Refusal }
@@ -23,6 +26,30 @@ pub data Entry {
 
 // Returns an entry for each of the report's masses. The report has to be of this plan.
 pub fn certify(plan: Plan, report: Report, air_ppm: Ppm) -> List<Entry> {
+  require report.findings.size == plan.comparisons.size, report.masses.size == plan.unknowns.size
+
+  // **Rule 10.** Provisional masses get no certificate. Any others do, unless an uncertainty is
+  // lacking.
+  claim if (any finding in report.findings { finding.verdict is :repeat }) {
+    fails Refusal.provisional
+  } else {
+    succeeds == conventional.has_uncertainties(plan)
+  }
+
+  claim if succeeds {
+    result.size == report.masses.size
+      and every j, entry in result { entry.is_of(report.masses[j]) and entry.has_fair_verdict() }
+  }
+
+  // **Rule 9.** A weight is unverified exactly if a comparison that isn't ok counts in its mass.
+  claim if succeeds {
+    every j, entry in result {
+      (entry.verdict is :unverified) == any i, finding in report.findings {
+        finding.verdict is not :ok and plan.system.moves(i, j)
+      }
+    }
+  }
+
   if not report.to_repeat().is_empty() { fail Refusal.provisional }
 
   budgets = conventional.budgets(plan, report, air_ppm)
@@ -33,6 +60,9 @@ pub fn certify(plan: Plan, report: Report, air_ppm: Ppm) -> List<Entry> {
 }
 
 fn Entry.new(fitted: Fitted, budget: Budget, is_unverified: Bool) -> Entry {
+  claim result.is_of(fitted) == (budget.balance == fitted.uncertainty)
+  claim result.has_fair_verdict() and (result.verdict is :unverified) == is_unverified
+
   weight = fitted.weight
   mass = conventional.mass_of(fitted)
   error = mass.sub_int(weight.nominal)
@@ -59,4 +89,35 @@ fn judge(error: Integer, expanded: Integer, tolerance: Mass?) -> Verdict {
   is_inside = error.abs().add(expanded).compare(limit) <= 0
   if is_inside and expanded.mul_int(3).compare(limit) <= 0 { return :pass }
   if error.abs().sub(expanded).compare(limit) > 0 { :fail } else { :undecided }
+}
+
+// ## For claims
+
+spec fn Entry.is_of(self, fitted: Fitted) -> Bool {
+  Budget { balance, standards, volumes, air } = @budget
+  squares = square(balance) + square(standards) + square(volumes) + square(air)
+  @weight == fitted.weight
+    and conventional.is_mass_of(@mass.value(), fitted)
+    and @error.value() == @mass.value() - @weight.nominal
+    and balance == fitted.uncertainty
+    and @expanded.value() >= 0
+    and square(@expanded) >= 4 * squares
+}
+
+spec fn square(number: Integer) -> Int { number.value() * number.value() }
+
+// This goes by the range of masses that the weight might have, and the range that it's allowed.
+spec fn Entry.has_fair_verdict(self) -> Bool {
+  tolerance = @weight.tolerance else return @verdict is :unverified | :measured
+  (low, high) = (@mass.value() - @expanded.value(), @mass.value() + @expanded.value())
+  (least, most) = (@weight.nominal - tolerance, @weight.nominal + tolerance)
+  is_good = least <= low and high <= most and 3 * @expanded.value() <= tolerance
+  is_bad = high < least or most < low
+  match @verdict {
+    :unverified => true
+    :measured => false
+    :pass => is_good
+    :fail => is_bad
+    :undecided => not is_good and not is_bad
+  }
 }

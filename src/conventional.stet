@@ -27,12 +27,20 @@ pub type Ppm = Int where 0 <= it <= max_ppm
 pub data Budget { balance: Integer, standards: Integer, volumes: Integer, air: Integer }
 
 pub fn mass_of(fitted: Fitted) -> Integer {
+  claim is_mass_of(result.value(), fitted)
+
   lift = Integer.from_int(fitted.weight.volume).mul_int(reference_density)
   as_steel(fitted.mass().mul_int(lift_units).sub(lift), Integer.from_int(lift_units))
 }
 
 // Returns a budget for each of the report's masses. It fails if a weight lacks an uncertainty.
 pub fn budgets(plan: Plan, report: Report, air_ppm: Ppm) -> List<Budget> {
+  claim succeeds == has_uncertainties(plan)
+  claim if succeeds {
+    result.size == report.masses.size
+      and every j, budget in result { budget.balance == report.masses[j].uncertainty }
+  }
+
   inputs = inputs_of(plan, report.findings.map(finding => finding.difference))
   determinant = plan.system.determinant
   lift_scale = determinant.mul_int(lift_units)
@@ -70,6 +78,8 @@ data Input {
 }
 
 fn inputs_of(plan: Plan, differences: [Difference]) -> List<Input> {
+  claim succeeds == has_uncertainties(plan)
+
   var inputs = List<Input>(), lacking = List<Text>()
   for weight in plan.weights() {
     if input_of(weight, plan, differences) is some(input) {
@@ -85,6 +95,8 @@ fn inputs_of(plan: Plan, differences: [Difference]) -> List<Input> {
 
 // Returns none if the weight lacks an uncertainty.
 fn input_of(weight: Frozen<Weight>, plan: Plan, differences: [Difference]) -> Input? {
+  claim (result is not none) == is_described(weight)
+
   is_standard = weight.certified is not none
   certified_uncertainty = if is_standard { try weight.certified_uncertainty } else { 0 }
   volume_uncertainty = try weight.volume_uncertainty
@@ -114,4 +126,23 @@ fn count_in(load: Load, weight: Frozen<Weight>) -> Int {
 fn as_steel(scaled: Integer, scale: Integer) -> Integer {
   scaled.mul_int(100_000).div_rounded(scale.mul_int(99_985), :half_up)
     else panic("a scale is positive")
+}
+
+// ## For claims
+
+// True if, to the nearest nanogram, this is the fitted mass less 1.2 mg for each cm3, over 0.99985.
+pub spec fn is_mass_of(mass: Int, fitted: Fitted) -> Bool {
+  true_mass = fitted.weight.nominal + fitted.correction.value()
+  2 * (99_985 * mass - (100_000 * true_mass - 120 * fitted.weight.volume)).abs() <= 99_985
+}
+
+pub spec fn has_uncertainties(plan: Plan) -> Bool {
+  every comparison in plan.comparisons {
+    every weight in comparison.a + comparison.b { is_described(weight) }
+  }
+}
+
+spec fn is_described(weight: Frozen<Weight>) -> Bool {
+  weight.volume_uncertainty is not none
+    and (weight.certified is none or weight.certified_uncertainty is not none)
 }

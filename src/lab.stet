@@ -53,6 +53,9 @@ pub type Lab {
     }
   }
 
+  // **Rule 11.** Nor does the balance's noise, which is all else that a certificate goes by.
+  claim every method { @robot.balance.flaws == (old @robot).balance.flaws }
+
   // **Rule 6.** Old runs are kept, so the rack must never forget which weights have left it.
   claim every method {
     every weight: Weight {

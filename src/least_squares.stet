@@ -111,6 +111,7 @@ fn augmented_normal_row(rows: [Row], unknown_count: Size, i: Int) -> List<Intege
 // Returns the unknowns that best fit the equations' measured values, to the nearest integer.
 pub fn System.solve(self, values: [Int]) -> List<Integer> {
   claim result.size == @unknown_count()
+  claim every j, unknown in result { @is_fit(values, j, unknown.value()) }
 
   // If the values have no error, it finds the very unknowns that they came from.
   claim every truth: Solution {
@@ -151,6 +152,11 @@ pub fn System.standard_deviations(self, variance: Size) -> List<Integer> {
 
 // Returns whether each unknown would move at all with an error in any one of these equations.
 pub fn System.moved_by(self, indexes: [Int]) -> List<Bool> {
+  claim result.size == @unknown_count()
+  claim every j, is_moved in result {
+    is_moved == any i in indexes { @moves(i, j) }
+  }
+
   @adjugate.map(inverse_row => indexes.any(i => not dot(@rows[i], inverse_row).is_zero()))
 }
 
@@ -215,6 +221,7 @@ fn divide_exactly(dividend: Integer, determinant: Integer) -> Integer {
 
 fn divide_rounded(dividend: Integer, determinant: Integer) -> Integer {
   claim is_rounded(result.value(), dividend.value(), determinant.value())
+  claim is_even_if_tied(result.value(), dividend.value(), determinant.value())
 
   dividend.div_rounded(determinant, :half_even) else panic("a determinant is positive")
 }
@@ -246,6 +253,15 @@ pub spec fn System.has_one_error(
     item(values, k) == value_of(row, solution.unknowns) + if k == i { error } else { 0 }
   }
 }
+
+// True if this is what the fit gives for unknown j, once it's rounded.
+pub spec fn System.is_fit(self, values: [Int], j: Int, unknown: Int) -> Bool {
+  is_rounded(unknown, @scaled_fit(values, j), @determinant.value())
+    and is_even_if_tied(unknown, @scaled_fit(values, j), @determinant.value())
+}
+
+// True if equation i's value counts at all in the fit of unknown j.
+pub spec fn System.moves(self, i: Int, j: Int) -> Bool { @influence(i, j) != 0 }
 
 // **Rule 2.** No two sets of unknowns give the same values.
 pub proof fn System.determines(self, one: [Int], other: [Int]) {
@@ -282,4 +298,8 @@ spec fn product_with(coefficients: [Int], numbers: [Integer]) -> Int {
 
 spec fn is_rounded(quotient: Int, dividend: Int, divisor: Int) -> Bool {
   2 * (quotient * divisor - dividend).abs() <= divisor.abs()
+}
+
+spec fn is_even_if_tied(quotient: Int, dividend: Int, divisor: Int) -> Bool {
+  2 * (quotient * divisor - dividend).abs() != divisor.abs() or quotient % 2 == 0
 }

@@ -68,9 +68,17 @@ pub fn Plan.new(rack: Rack, requests: [Request]) -> Plan fails Refusal {
 
 // Returns every weight that the plan names, in the order of their positions.
 pub fn Plan.weights(self) -> List<Frozen<Weight>> {
+  claim every weight in result {
+    any each in @comparisons { (each.a + each.b).has(weight) }
+  }
+
+  claim every each in @comparisons {
+    every weight in each.a + each.b { result.has(weight) }
+  }
+
   var weights = @comparisons.flat_map(each => each.a + each.b)
   weights.sort_by(weight => weight.position)
-  weights.dedup_by(weight => weight.position)
+  weights.dedup()
   weights
 }
 

@@ -72,6 +72,9 @@ pub fn Report.new(
   // It has a mass for each of the plan's unknowns.
   claim result.masses.size == plan.unknowns.size
   claim every j, fitted in result.masses { fitted.weight == plan.unknowns[j] }
+  claim every j, fitted in result.masses {
+    plan.system.is_fit(values_of(plan, differences), j, fitted.correction.value())
+  }
 
   // **Rule 4.** If the differences and the certificates are true, then so is every mass.
   claim every masses: Masses {

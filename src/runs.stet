@@ -103,5 +103,10 @@ pub fn Run.report(self, noise: Size) -> Report {
 
 // A certificate comes from the run's record alone, which has its own weights and air.
 pub fn Run.certificate(self, noise: Size, air_ppm: Ppm) -> List<Entry> {
+  // **Rule 10.** There's one only if the run's result has no comparison to repeat.
+  claim if succeeds {
+    every finding in @report(noise).findings { finding.verdict is not :repeat }
+  }
+
   certificate.certify(@order.plan.value, @report(noise), air_ppm)
 }

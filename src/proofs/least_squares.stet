@@ -186,6 +186,52 @@ proof fn totals_are_normal(system: System, j: Int, unknown: fn(Int) -> Int, valu
   )
 }
 
+// An unknown's fit is the sum of each value times its influence.
+proof fn fit_is_weighted(system: System, values: [Int], j: Int) {
+  claim system.scaled_fit(values, j)
+    == range_list(0, system.rows.size).sum(i => system.influence(i, j) * item(values, i))
+
+  regroup(
+    system.adjugate.size,
+    system.rows.size,
+    c => system.inverse(j, c),
+    (c, i) => system.coefficient(i, c),
+    i => item(values, i),
+    c => system.column_total(values, c),
+    i => system.influence(i, j),
+  )
+}
+
+pub proof fn System.fit_ignores_the_rest(
+  self,
+  one: [Int],
+  other: [Int],
+  j: Int,
+  first: Int,
+  second: Int,
+) {
+  require one.size == @rows.size, other.size == @rows.size
+  require every i in 0..@rows.size { one[i] == other[i] or not @moves(i, j) }
+  require @is_fit(one, j, first), @is_fit(other, j, second)
+  claim first == second
+
+  fit_is_weighted(self, one, j)
+  fit_is_weighted(self, other, j)
+  prove every i in 0..@rows.size {
+    @influence(i, j) * item(one, i) == @influence(i, j) * item(other, i)
+  }
+
+  prove @scaled_fit(one, j) == @scaled_fit(other, j)
+  rounds_one_way(first, second, @scaled_fit(one, j), @determinant.value())
+}
+
+proof fn rounds_one_way(first: Int, second: Int, dividend: Int, divisor: Int) {
+  require divisor != 0
+  require is_rounded(first, dividend, divisor), is_even_if_tied(first, dividend, divisor)
+  require is_rounded(second, dividend, divisor), is_even_if_tied(second, dividend, divisor)
+  claim first == second
+}
+
 // ## Sums
 
 proof fn cancels(a: Int, b: Int, factor: Int) {

@@ -99,3 +99,33 @@ proof fn fault_is_one_error(plan: Plan, differences: [Difference], fault: Fault)
     }
   }
 }
+
+// An unknown's mass depends only on the comparisons that move it.
+pub proof fn mass_ignores_the_rest(
+  plan: Plan,
+  one: [Difference],
+  other: [Difference],
+  variance: Size,
+  repeated: [Size],
+  j: Int,
+) {
+  require one.size == plan.comparisons.size, other.size == plan.comparisons.size
+  require 0 <= j < plan.unknowns.size
+  claim if Report(plan, one, variance, repeated) returns first
+      and Report(plan, other, variance, repeated) returns second
+      and (every i in 0..one.size { one[i] == other[i] or not plan.system.moves(i, j) }) {
+    first.masses[j].correction.value() == second.masses[j].correction.value()
+  }
+
+  if Report(plan, one, variance, repeated) returns first
+      and Report(plan, other, variance, repeated) returns second
+      and (every i in 0..one.size { one[i] == other[i] or not plan.system.moves(i, j) }) {
+    plan.system.fit_ignores_the_rest(
+      values_of(plan, one),
+      values_of(plan, other),
+      j,
+      first.masses[j].correction.value(),
+      second.masses[j].correction.value(),
+    )
+  }
+}
