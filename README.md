@@ -1,5 +1,5 @@
 # Robotic weight comparator
-A simulated robot and precision balance for calibrating weights, served over TCP. A laboratory's software fills the rack and sends a plan of comparisons. The robot reads each pair of loads in the order ABBA, waits for the balance to settle, and corrects for drift and for the lift of the air. It returns the differences and the masses that fit them best, and asks to repeat any comparison that disagrees with the rest.
+A simulated robot and precision balance for calibrating weights, served over TCP. A laboratory's software fills the rack and sends a plan of comparisons. The robot reads each pair of loads in the order ABBA, waits for the balance to settle, and corrects for drift and for the lift of the air. It returns the differences and the masses that fit them best, and asks to repeat any comparison that disagrees with the rest. A certificate then gives each weight's conventional mass and its uncertainty, and says whether it's within tolerance.
 
 ## Running it
 
@@ -10,13 +10,13 @@ A simulated robot and precision balance for calibrating weights, served over TCP
 
 Here a platinum kilogram K calibrates three steel weights, and a speck of dust spoils the third comparison. The client sends the lines after `>`. It takes about five seconds.
 
-    > PLACE 1 K 1kg 46.5cm3 certified=1000.000042g
+    > PLACE 1 K 1kg 46.5cm3 certified=1000.000042g u_certified=6ug u_volume=0.0005cm3
     OK
-    > PLACE 2 A 500g 62.4cm3 actual=500.000110g
+    > PLACE 2 A 500g 62.4cm3 actual=500.000110g u_volume=0.01cm3 tolerance=250ug
     OK
-    > PLACE 3 B 250g 31.2cm3
+    > PLACE 3 B 250g 31.2cm3 u_volume=0.01cm3 tolerance=100ug
     OK
-    > PLACE 4 C 250g 31.3cm3
+    > PLACE 4 C 250g 31.3cm3 u_volume=0.01cm3
     OK
     > RUN K:A+B
     ERR nominal_mismatch 1 1000g 750g
@@ -51,6 +51,13 @@ Here a platinum kilogram K calibrates three steel weights, and a speck of dust s
     MASS A 500.000109951g correction=109.951ug uncertainty=0.057ug
     MASS B 250.000050719g correction=50.719ug uncertainty=0.064ug
     MASS C 250.000005155g correction=5.155ug uncertainty=0.064ug
+    > CERTIFICATE 2
+    OK 3
+    CONVENTIONAL A 500.000229985g error=229.985ug balance=0.057ug standards=3.000ug volumes=0.300ug air=9.392ug expanded=19.729ug pass
+    CONVENTIONAL B 250.000110736g error=110.736ug balance=0.064ug standards=1.500ug volumes=0.150ug air=4.696ug expanded=9.865ug unverified
+    CONVENTIONAL C 249.999945147g error=-54.853ug balance=0.064ug standards=1.500ug volumes=0.150ug air=4.720ug expanded=9.911ug unverified
+
+B and C are `unverified` because nothing checks `B:C`. A plan that has it twice would mend that.
 
 ## The protocol
 A request is one line of words, of up to 64 KiB. The reply is `OK …` or `ERR word …`, and a listing is `OK n` followed by n lines. A refused request changes nothing. A mass ends in `kg`, `g`, `mg` or `ug`, and is a whole number of nanograms up to 1000 kg. A volume ends in `cm3`, has at most nine decimal places, and is at most a cubic meter. A name is up to 32 letters, digits, `_`, `-` and `.`.
@@ -67,6 +74,7 @@ A request is one line of words, of up to 64 KiB. The reply is `OK …` or `ERR w
 | `WAIT run` | Waits for the run to end, and returns `done`, `canceled`, `out_of_range number` if a reading was over 1 g from that comparison's first, or `fault` after a bug in the server. |
 | `CANCEL run` | Stops a run. It ends once the weights are back. |
 | `RESULT run` | Lists the comparisons and masses of a run that's done. The latest 100 runs are kept. |
+| `CERTIFICATE run [air=ppm]` | Lists the conventional mass, uncertainty and verdict for each of a result's masses. `air` is the standard uncertainty of the air's density, from 0 to 10000 parts in a million (200). It works during another run. |
 | `REPEAT run [number…]` | Starts a new run that measures these comparisons again, or else those that the robot asked for, and keeps the other differences. |
 
 In a result, `difference` is the first load's mass less the second's, and `air` is the part of it that corrects for the air. `detectable` is the error, in that comparison alone, that would put it exactly four standard deviations from what all the rest predict, which is the limit for a repeat. It's rounded up to a nanogram, and depends only on the plan, the noise and the cycles. The line ends in a verdict:
@@ -93,7 +101,37 @@ The balance's 1 g range applies before any correction. So drift counts against i
 | `weight_removed name` | One of the plan's weights has left the rack since the plan was made. |
 | `no_such_run`, `not_running`, `no_result` | The run is unknown, has already ended, or isn't `done`. |
 | `nothing_to_repeat`, `no_such_comparison` | The robot asked for no repeat, or the plan is shorter than that. |
+| `provisional` | The run's result asks for a repeat, so it has no certificate. |
+| `no_uncertainty name…` | These of the plan's weights lack `u_volume`, or are standards and lack `u_certified`. |
 | `bad_command`, `too_long`, `full`, `shutting_down` | The server closes the connection after these, and silently after a minute without a request. |
+
+## Certificates
+A weight's conventional mass is the result's mass, less 1.2 mg for each cm3 of its volume, all divided by 0.99985. `error` is that less the nominal mass. An input's *shift* is how far the conventional mass would move if that input alone were higher by its standard uncertainty, and the same readings were corrected and fitted again, each with the air in which it was taken.
+
+| Figure | What it is |
+|-|-|
+| `balance` | The result's `uncertainty`. |
+| `standards` | The sum of the sizes of the certified masses' shifts, since standards usually share an ancestor. |
+| `volumes` | The root of the sum of the squares of the volumes' shifts, over all the plan's weights. |
+| `air` | The size of the shift if every reading's air were denser by `ppm`. |
+| `expanded` | Twice the root of the sum of the squares of those four as shown, rounded up. The others are rounded to the nearest nanogram. |
+
+The verdict is the first of these that applies, going by the figures as shown:
+
+| Verdict | Meaning |
+|-|-|
+| `unverified` | An error in some `weak` or `unchecked` comparison would move this mass, however little. |
+| `measured` | The weight has no tolerance. |
+| `pass` | The size of `error`, plus `expanded`, is at most the tolerance, and so is three times `expanded`. |
+| `fail` | The size of `error`, less `expanded`, is over the tolerance. |
+| `undecided` | The uncertainty is too large to say. |
+
+The uncertainty leaves out:
+- dust and other faults that the checks missed, because they were too small or agreed with each other
+- any change in a standard since it was certified, or in a volume with temperature
+- any link between the errors of two volumes, or between a standard's volume and its certified mass
+- errors in the air's density that differ from one reading to the next
+- every flaw of a real balance but its stated noise, such as unsteady drift, a wrong sensitivity, off-center loads, magnetism and convection. The run's own scatter isn't used.
 
 ## What's proved
 The numbers are those of the rules in NOTES.md. The proofs are about calls that don't panic, and stop at the values in a result. Parsing a command is only tested, and so is passing on its arguments, except for `CANCEL`'s.
@@ -115,12 +153,15 @@ The numbers are those of the rules in NOTES.md. The proofs are about calls that 
 6. **Mixing weights.** A weight that has left the rack never comes back, even if a twin takes its place, and one that stays keeps its true mass. An idle robot starts a run exactly when the rack still has each of its plan's weights. A repeat has the same plan and measures just the chosen comparisons. Each new difference lands on its own comparison, and the others are kept.
 7. **Barely checked comparisons.** If a comparison is `ok`, an error of 40 standard deviations or more in it alone would bring its misfit at least to the limit for a repeat. It's `weak` only if 40 would fall short. As in 5, that the standard deviation is the run's own is only tested.
 8. **Detectable errors.** A comparison has a `detectable` exactly when the rest can predict it, and an error of that size reaches the limit. If one comparison is wrong by twice that or more, and the other differences and the certificates are exactly true, the robot asks to repeat it. That `detectable` is no larger than it has to be, and so is the same whatever was measured, is only tested.
+9. **Passing.** A weight that passes has its conventional mass, give or take `expanded`, within its tolerance. Its fitted mass would be the same to the nanogram, however wrong the comparisons that aren't `ok` were. Each verdict is the one that the table gives, the conventional mass follows its formula, and `expanded` is at least twice the root of the sum of the four squares. That `expanded` is no larger than it has to be is only tested. So are `standards`, `volumes` and `air` themselves, against a model that changes each input and fits the readings again.
+10. **Provisional masses.** A result that asks for a repeat gets no certificate. Any other gets one exactly when all of its plan's weights have their uncertainties. Which weights a refusal names is only tested.
+11. **The same certificate.** The record of a run that has ended never changes while it's kept, and nor does the balance's noise. A certificate is worked out from just those and `ppm`. That the command passes on the right ones is only tested.
 
 ## What's only tested or checked at run time
-- The solver checks on every call that its divisions leave no remainder, and the proofs of 2, 4, 5, 7 and 8 rely on that. Indexes and overflow are checked at run time too. A failed check ends that connection, or ends the run as `fault`.
-- That the fit is the one of least squares, and its uncertainties, are tested. So are the masses from a noisy balance, against the simulation's true ones. The largest plan's masses, and some of its `detectable` errors, are also checked against a separate fit, through the built server.
+- The solver checks on every call that its divisions leave no remainder, and the proofs of 2, 4, 5, 7, 8 and 9 rely on that. Indexes and overflow are checked at run time too. A failed check ends that connection, or ends the run as `fault`.
+- That the fit is the one of least squares, and its uncertainties, are tested. So are the masses from a noisy balance, against the simulation's true ones. The largest plan's masses, its certificate and some of its `detectable` errors are also checked against a separate fit, through the built server.
 - Disagreements are tested on generated plans and with simulated dust. Errors that agree with each other can't be found, and noise alone makes the robot ask for about one comparison in 16,000.
 - Parsing, the text of replies, clients that act at once, the `fault` ending, the limit on a half-closed `WAIT` and shutting down are tested.
 
 ## The code
-In src/, talk, protocol and replies handle a connection. lab is the shared state, and driver keeps its robot moving. plan and comparison check a plan, robot carries it out with rack and balance, and cycles and air reduce the readings. runs and report make a result, with least_squares and outliers. The lemmas are in src/proofs/, and proofs/found/ holds the results of the prover's longer searches.
+In src/, talk, protocol and replies handle a connection. lab is the shared state, and driver keeps its robot moving. plan and comparison check a plan, robot carries it out with rack and balance, and cycles and air reduce the readings. runs and report make a result, with least_squares and outliers, and conventional and certificate make its certificate. The lemmas are in src/proofs/, and proofs/found/ holds the results of the prover's longer searches.
