@@ -1,7 +1,12 @@
 # Notes
 
 ## Open questions about the spec
-None.
+- **Should `AMEND` change a certificate that has already been given?** Its ticket says that a
+  correction reaches the runs that have measured the weight, but rule 11 says that a certificate never
+  changes. Rule 11 wins where they clash: once `CERTIFICATE` has succeeded for a run, with any `air`,
+  no correction reaches that run. Until then, every correction does. So a lab that finds a mistyped
+  tolerance on a certificate has to `AMEND` it and `REPEAT` one comparison, and the old run still gives
+  its old verdict, by the old tolerance.
 
 ## Rules that must always hold
 1. Two loads are compared only if their nominal masses match exactly.
@@ -20,6 +25,9 @@ None.
 10. No certificate is given for provisional masses.
 11. While a run is kept, the same request gives the same certificate, whatever has since happened to
     the rack or the air.
+12. `AMEND` moves nothing, and changes no run's `RESULT`.
+13. Filling a run's gaps gives it the certificate that it would have had if `PLACE` had been given
+    those details.
 
 ## Other rules that a user would notice
 - Only the unknowns that a plan names must be determined, so a lab can keep other weights in the rack.
@@ -46,9 +54,9 @@ None.
 - A certificate's shifts are worked out without rounding any lift, difference or mass to a nanogram.
   Only the figures that it shows are rounded, with a half going up.
 - A `tolerance` can't be zero. `u_certified` and `u_volume` have the upper limits of any mass or volume.
-- A certificate goes by the weights as they were placed for its run. So to add an uncertainty or change
-  a tolerance, a lab has to place the weight again and make a new run.
-- A weight that's removed and placed again counts as a new one, so its earlier runs can't be repeated.
+- A weight that's removed and placed again counts as a new one, so its earlier runs can't be repeated,
+  and amending it doesn't reach them. They keep the details that it had when it was removed.
+- A `CERTIFICATE` that overlaps an `AMEND` may go by the details from just before it.
 - Without `actual`, a standard's true mass is as certified. An unknown's is drawn within 0.5 parts
   in a million or 3 micrograms of nominal, whichever is more, and never over 1% away.
 - The air's lift counts against the balance's 1 g range, as on a real balance. So 100 kg of iron can't
