@@ -4,6 +4,7 @@ part proofs/certificate
 import big { Integer }
 import ./conventional { Budget, Ppm }
 import ./cycles { Difference }
+import ./details { Register }
 import ./plan { Plan }
 import ./rack { Weight }
 import ./refusal { Refusal }
@@ -25,7 +26,7 @@ pub data Entry {
 }
 
 // Returns an entry for each of the report's masses. The report has to be of this plan.
-pub fn certify(plan: Plan, report: Report, air_ppm: Ppm) -> List<Entry> {
+pub fn certify(plan: Plan, register: Register, report: Report, air_ppm: Ppm) -> List<Entry> {
   require report.findings.size == plan.comparisons.size, report.masses.size == plan.unknowns.size
 
   // **Rule 10.** Provisional masses get no certificate. Any others do, unless an uncertainty is
@@ -33,12 +34,14 @@ pub fn certify(plan: Plan, report: Report, air_ppm: Ppm) -> List<Entry> {
   claim if (any finding in report.findings { finding.verdict is :repeat }) {
     fails Refusal.provisional
   } else {
-    succeeds == conventional.has_uncertainties(plan)
+    succeeds == conventional.has_uncertainties(plan, register)
   }
 
   claim if succeeds {
-    result.size == report.masses.size
-      and every j, entry in result { entry.is_of(report.masses[j]) and entry.has_fair_verdict() }
+    result.size == report.masses.size and every j, entry in result {
+      entry.is_of(report.masses[j])
+        and entry.has_fair_verdict(register.get(entry.weight.serial)?.tolerance)
+    }
   }
 
   // **Rule 9.** A weight is unverified exactly if a comparison that isn't ok counts in its mass.
@@ -52,26 +55,25 @@ pub fn certify(plan: Plan, report: Report, air_ppm: Ppm) -> List<Entry> {
 
   if not report.to_repeat().is_empty() { fail Refusal.provisional }
 
-  budgets = conventional.budgets(plan, report, air_ppm)
+  budgets = conventional.budgets(plan, register, report, air_ppm)
   doubts =
     List.filled_by(report.findings.size, i => i).filter(i => report.findings[i].verdict is not :ok)
   is_unverified = plan.system.moved_by(doubts)
-  List.filled_by(report.masses.size, j => Entry(report.masses[j], budgets[j], is_unverified[j]))
+  List.filled_by(report.masses.size, j => {
+    fitted = report.masses[j]
+    Entry(fitted, budgets[j], register[fitted.weight.serial].tolerance, is_unverified[j])
+  })
 }
 
-fn Entry.new(fitted: Fitted, budget: Budget, is_unverified: Bool) -> Entry {
+fn Entry.new(fitted: Fitted, budget: Budget, tolerance: Mass?, is_unverified: Bool) -> Entry {
   claim result.is_of(fitted) == (budget.balance == fitted.uncertainty)
-  claim result.has_fair_verdict() and (result.verdict is :unverified) == is_unverified
+  claim result.has_fair_verdict(tolerance) and (result.verdict is :unverified) == is_unverified
 
   weight = fitted.weight
   mass = conventional.mass_of(fitted)
   error = mass.sub_int(weight.nominal)
   expanded = expand(budget)
-  verdict = if is_unverified {
-    Verdict.unverified
-  } else {
-    judge(error, expanded, weight.tolerance)
-  }
+  verdict = if is_unverified { Verdict.unverified } else { judge(error, expanded, tolerance) }
 
   Entry { weight, mass, error, budget, expanded, verdict }
 }
@@ -107,8 +109,8 @@ spec fn Entry.is_of(self, fitted: Fitted) -> Bool {
 spec fn square(number: Integer) -> Int { number.value() * number.value() }
 
 // This goes by the range of masses that the weight might have, and the range that it's allowed.
-spec fn Entry.has_fair_verdict(self) -> Bool {
-  tolerance = @weight.tolerance else return @verdict is :unverified | :measured
+spec fn Entry.has_fair_verdict(self, given: Mass?) -> Bool {
+  tolerance = given else return @verdict is :unverified | :measured
   (low, high) = (@mass.value() - @expanded.value(), @mass.value() + @expanded.value())
   (least, most) = (@weight.nominal - tolerance, @weight.nominal + tolerance)
   is_good = least <= low and high <= most and 3 * @expanded.value() <= tolerance

@@ -1,7 +1,6 @@
 import random
+import ./details { Details }
 import ./fixtures { difference_of, draw_ladder, draw_plan, kilogram_set, plan_of }
-import ./plan { Request }
-import ./rack { Rack }
 
 fn verdict_of(error: Int, expanded: Int, tolerance: Mass?) -> Verdict {
   judge(Integer.from_int(error), Integer.from_int(expanded), tolerance)
@@ -32,39 +31,42 @@ test "the expanded uncertainty is doubled before it's rounded up" {
   expect expanded_of([1, 1000, 0, 0]) == "2001"
 }
 
-// Returns the same plan for weights that have uncertainties, and whose unknowns have a tolerance.
-fn ready_to_certify(plan: Plan) -> Plan {
-  var rack = Rack()
-  for weight in plan.weights() {
+// Gives each of the plan's weights its uncertainties, and each unknown a tolerance.
+fn full_register(plan: Plan) -> Register {
+  Map.of(plan.weights(), weight => {
     is_standard = weight.certified is not none
-    rack.place(Weight {
-      ..weight.value,
+    details = Details {
       certified_uncertainty: if is_standard { 0 } else { none },
       volume_uncertainty: 0,
       tolerance: if is_standard { none } else { units.milligram },
-    })
-  }
+    }
 
-  Plan(rack, plan.comparisons.map(each => Request {
-    a: each.a.map(weight => weight.name),
-    b: each.b.map(weight => weight.name),
-  }))
+    (weight.serial, details)
+  })
 }
 
 test "provisional masses get no certificate, and that's said before what the weights lack" {
   plan = plan_of(kilogram_set(), "K:K")
-  expect certify(plan, Report(plan, [difference_of(41)], 100), 200) fails Refusal.provisional
-  expect certify(plan, Report(plan, [difference_of(40)], 100), 200) fails Refusal.no_uncertainty([
-    "K",
-  ])
+  register = kilogram_set().register.value
+  expect certify(
+    plan,
+    register,
+    Report(plan, [difference_of(41)], 100),
+    200,
+  ) fails Refusal.provisional
+  expect certify(
+    plan,
+    register,
+    Report(plan, [difference_of(40)], 100),
+    200,
+  ) fails Refusal.no_uncertainty(["K"])
 }
 
 test "a weight is unverified exactly if a huge error in a weak or unchecked comparison moves it" (
   seed: Int,
 ) {
   var rng = random.new(seed)
-  plan =
-    ready_to_certify(if each(false, true) { draw_ladder(edit rng) } else { draw_plan(edit rng) })
+  plan = if each(false, true) { draw_ladder(edit rng) } else { draw_plan(edit rng) }
   report = Report(plan, plan.comparisons.map(_ => difference_of(0)), 100)
   var expected = plan.unknowns.map(_ => Verdict.pass)
   for i, finding in report.findings {
@@ -76,5 +78,5 @@ test "a weight is unverified exactly if a huge error in a weak or unchecked comp
     }
   }
 
-  expect certify(plan, report, 200).map(entry => entry.verdict) == expected
+  expect certify(plan, full_register(plan), report, 200).map(entry => entry.verdict) == expected
 }

@@ -7,6 +7,7 @@
 import big { Integer }
 import ./comparison { Load }
 import ./cycles { Difference }
+import ./details { Details, Register }
 import ./plan { Plan }
 import ./rack { Weight }
 import ./refusal { Refusal }
@@ -34,14 +35,14 @@ pub fn mass_of(fitted: Fitted) -> Integer {
 }
 
 // Returns a budget for each of the report's masses. It fails if a weight lacks an uncertainty.
-pub fn budgets(plan: Plan, report: Report, air_ppm: Ppm) -> List<Budget> {
-  claim succeeds == has_uncertainties(plan)
+pub fn budgets(plan: Plan, register: Register, report: Report, air_ppm: Ppm) -> List<Budget> {
+  claim succeeds == has_uncertainties(plan, register)
   claim if succeeds {
     result.size == report.masses.size
       and every j, budget in result { budget.balance == report.masses[j].uncertainty }
   }
 
-  inputs = inputs_of(plan, report.findings.map(finding => finding.difference))
+  inputs = inputs_of(plan, register, report.findings.map(finding => finding.difference))
   determinant = plan.system.determinant
   lift_scale = determinant.mul_int(lift_units)
   List.filled_by(report.masses.size, j => {
@@ -77,12 +78,12 @@ data Input {
   by_volume: List<Integer>,
 }
 
-fn inputs_of(plan: Plan, differences: [Difference]) -> List<Input> {
-  claim succeeds == has_uncertainties(plan)
+fn inputs_of(plan: Plan, register: Register, differences: [Difference]) -> List<Input> {
+  claim succeeds == has_uncertainties(plan, register)
 
   var inputs = List<Input>(), lacking = List<Text>()
   for weight in plan.weights() {
-    if input_of(weight, plan, differences) is some(input) {
+    if input_of(weight, register[weight.serial], plan, differences) is some(input) {
       inputs.push(input)
     } else {
       lacking.push(weight.name)
@@ -94,12 +95,17 @@ fn inputs_of(plan: Plan, differences: [Difference]) -> List<Input> {
 }
 
 // Returns none if the weight lacks an uncertainty.
-fn input_of(weight: Frozen<Weight>, plan: Plan, differences: [Difference]) -> Input? {
-  claim (result is not none) == is_described(weight)
+fn input_of(
+  weight: Frozen<Weight>,
+  details: Details,
+  plan: Plan,
+  differences: [Difference],
+) -> Input? {
+  claim (result is not none) == is_described(weight, details)
 
   is_standard = weight.certified is not none
-  certified_uncertainty = if is_standard { try weight.certified_uncertainty } else { 0 }
-  volume_uncertainty = try weight.volume_uncertainty
+  certified_uncertainty = if is_standard { try details.certified_uncertainty } else { 0 }
+  volume_uncertainty = try details.volume_uncertainty
 
   // A standard's mass is taken out of each difference before the fit, and a load's lift is added.
   var masses = List<Int>(), lifts = List<Int>()
@@ -136,13 +142,15 @@ pub spec fn is_mass_of(mass: Int, fitted: Fitted) -> Bool {
   2 * (99_985 * mass - (100_000 * true_mass - 120 * fitted.weight.volume)).abs() <= 99_985
 }
 
-pub spec fn has_uncertainties(plan: Plan) -> Bool {
+pub spec fn has_uncertainties(plan: Plan, register: Register) -> Bool {
   every comparison in plan.comparisons {
-    every weight in comparison.a + comparison.b { is_described(weight) }
+    every weight in comparison.a + comparison.b {
+      register.get(weight.serial) is some(details) and is_described(weight, details)
+    }
   }
 }
 
-spec fn is_described(weight: Frozen<Weight>) -> Bool {
-  weight.volume_uncertainty is not none
-    and (weight.certified is none or weight.certified_uncertainty is not none)
+spec fn is_described(weight: Frozen<Weight>, details: Details) -> Bool {
+  details.volume_uncertainty is not none
+    and (weight.certified is none or details.certified_uncertainty is not none)
 }

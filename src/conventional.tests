@@ -22,14 +22,19 @@ test "a weight that would float has a conventional mass below zero" {
 
 fn budgets_of(rack: Rack, text: Str) -> List<Budget> {
   plan = plan_of(rack, text)
-  budgets(plan, Report(plan, plan.comparisons.map(_ => difference_of(0)), 4), 200)
+  budgets(
+    plan,
+    rack.register.value,
+    Report(plan, plan.comparisons.map(_ => difference_of(0)), 4),
+    200,
+  )
 }
 
 test "the plan's weights that lack an uncertainty are named once each, in rack order" {
   var rack = Rack()
-  rack.place(Weight { ..steel(9, "A", 1), certified: gram, certified_uncertainty: 0 })
-  rack.place(Weight { ..steel(7, "B", 1), certified: gram, volume_uncertainty: 0 })
-  rack.place(Weight { ..steel(5, "C", 1), volume_uncertainty: 0 })
+  rack.place(Weight { ..steel(9, "A", 1), certified: gram }, Details { certified_uncertainty: 0 })
+  rack.place(Weight { ..steel(7, "B", 1), certified: gram }, Details { volume_uncertainty: 0 })
+  rack.place(steel(5, "C", 1), Details { volume_uncertainty: 0 })
   rack.place(Weight { ..steel(3, "D", 1), certified: gram })
   rack.place(steel(2, "E", 1))
   rack.place(steel(1, "Unused", 1))
@@ -82,14 +87,17 @@ fn Beliefs.fit(self, plan: Plan, readings: [List<Reading>]) -> List<F64> {
 }
 
 // Draws a plan for two standards and up to four unknowns. A weight may be in both of its loads.
-fn draw_uncertain_plan(edit rng: random.Rng) -> Plan {
+fn draw_uncertain_plan(edit rng: random.Rng) -> (Plan, Register) {
   var rack = Rack(), names = ["S", "A", "B", "T", "C", "D"]
   for i, name in names {
     is_standard = name is "S" | "T"
-    rack.place(Weight {
+    weight = Weight {
       ..steel(i + 1, name, 1),
       volume: 1 + rng.below(cubic_centimeter),
       certified: if is_standard { gram } else { none },
+    }
+
+    rack.place(weight, Details {
       certified_uncertainty: if is_standard { rng.below(100_000) } else { none },
       volume_uncertainty: rng.below(cubic_centimeter / 10),
     })
@@ -106,7 +114,8 @@ fn draw_uncertain_plan(edit rng: random.Rng) -> Plan {
         .join(":")
     })
 
-    return plan_of(rack, words.join(" ")) catch _ { continue }
+    plan = plan_of(rack, words.join(" ")) catch _ { continue }
+    return (plan, rack.register.value)
   }
 }
 
@@ -126,7 +135,7 @@ fn is_nearest(figure: Integer, exact: F64) -> Bool {
 
 test "a budget is what changing each input and fitting again would give" (seed: Int, ppm: Ppm) {
   var rng = random.new(seed)
-  plan = draw_uncertain_plan(edit rng)
+  (plan, register) = draw_uncertain_plan(edit rng)
   readings = plan.comparisons.map(_ => draw_readings(edit rng))
   weights = plan.comparisons.flat_map(each => each.a + each.b)
   var beliefs = Beliefs {
@@ -140,16 +149,17 @@ test "a budget is what changing each input and fitting again would give" (seed: 
   }
 
   report = Report(plan, readings.map(each => cycles.difference(each)), 10_000)
-  found = budgets(plan, report, ppm)
+  found = budgets(plan, register, report, ppm)
   expect found.size == plan.unknowns.size
   for j, before in beliefs.fit(plan, readings) {
     var standards = 0.0, squares = 0.0
     for position in 1..=6 {
       weight = weights.first_where(each => each.position == position) else continue
+      details = register[weight.serial]
       var heavier = copy beliefs, larger = copy beliefs
-      heavier.corrections[position] += F64(weight.certified_uncertainty else 0)
+      heavier.corrections[position] += F64(details.certified_uncertainty else 0)
       standards += (heavier.fit(plan, readings)[j] - before).abs()
-      larger.cubic_centimeters[position] += F64(weight.volume_uncertainty else 0) / 1e9
+      larger.cubic_centimeters[position] += F64(details.volume_uncertainty else 0) / 1e9
       squares += (larger.fit(plan, readings)[j] - before).powi(2)
     }
 

@@ -5,6 +5,7 @@ import shared_state { SharedState, Table, Tx, Visitor }
 import tasks
 import ./air { Air }
 import ./balance { Balance }
+import ./details { Details, Register }
 import ./rack { Weight }
 import ./refusal { Refusal }
 import ./robot { Outcome, Robot }
@@ -22,6 +23,7 @@ pub shared port Shared = SharedState<Lab>
 pub type Lab {
   pub readonly robot: Robot,
   runs: Table<Int, Run> = Table(),
+  registers: Table<Int, Frozen<Register>> = Table(),  // What each run's certificate goes by.
   pub readonly latest_run: Int = 0,
 }
   // If the robot is busy, it's with the latest run's order.
@@ -63,19 +65,28 @@ pub type Lab {
     }
   }
 
-fn Lab.visit_tables(edit self, edit visitor: Visitor) { @runs.visit(edit visitor) }
+fn Lab.visit_tables(edit self, edit visitor: Visitor) {
+  @runs.visit(edit visitor)
+  @registers.visit(edit visitor)
+}
 
 pub fn new(take balance: Balance) -> SharedState<Lab> {
   shared_state.new(Lab { robot: Robot(balance) }, Lab.visit_tables)
 }
 
-pub fn Lab.place(edit self, weight: Weight, actual: Mass?) { @robot.place(weight, actual) }
+pub fn Lab.place(edit self, weight: Weight, actual: Mass?, details: Details = Details {}) {
+  @robot.place(weight, actual, details)
+}
 
 pub fn Lab.remove(edit self, name: Str) { @robot.remove(name) }
 
 pub fn Lab.set_air(edit self, air: Air) { @robot.air = air }
 
 pub fn Lab.run(self, id: Int) -> read Run { @runs.get(id) else fail Refusal.no_such_run }
+
+pub fn Lab.register_of(self, id: Int) -> Frozen<Register> {
+  @registers.get(id) else fail Refusal.no_such_run
+}
 
 pub fn Lab.is_running(self, id: Int) -> Bool {
   claim result == (@runs.get(id) is some(run) and run.outcome is none)
@@ -101,6 +112,8 @@ pub fn Lab.start(edit self, edit tx: Tx, take run: Run) -> Int {
   @latest_run += 1
   @runs.put(@latest_run, run)
   @runs.remove(@latest_run - runs_kept)
+  @registers.put(@latest_run, @robot.rack.register)
+  @registers.remove(@latest_run - runs_kept)
   tx.wake_all(run_started)
   @latest_run
 }

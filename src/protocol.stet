@@ -1,6 +1,7 @@
 // Parses a line into a command. Every number's range is checked here.
 import ./air { Air, Celsius, Hectopascals, Percent }
 import ./conventional { Ppm }
+import ./details { Details }
 import ./plan { Request }
 import ./rack { Name, Position, Weight }
 import ./refusal { Refusal }
@@ -16,7 +17,7 @@ pub data RunRequest {
 }
 
 pub type Command =
-  | place(weight: Weight, actual: Mass?)
+  | place(weight: Weight, actual: Mass?, details: Details)
   | remove(Name)
   | rack
   | air(Air?)
@@ -73,20 +74,20 @@ fn parse_place(arguments: [Str]) -> Command {
     volume: units.parse_volume(volume) else fail expected("a volume such as 125.3cm3"),
   }
 
-  var actual: Mass? = none
+  var actual: Mass? = none, details = Details {}
   for option in arguments[4..] {
     match option.cut('=') {
       ("certified", some(mass)) if weight.certified is none => weight.certified = parse_mass(mass)
       ("actual", some(mass)) if actual is none => actual = parse_mass(mass)
-      ("u_certified", some(mass)) if weight.certified_uncertainty is none => {
-        weight.certified_uncertainty = units.parse_mass_uncertainty(mass)
+      ("u_certified", some(mass)) if details.certified_uncertainty is none => {
+        details.certified_uncertainty = units.parse_mass_uncertainty(mass)
           else fail expected("an uncertainty from 0ug to 1000kg, in whole nanograms")
       }
-      ("u_volume", some(amount)) if weight.volume_uncertainty is none => {
-        weight.volume_uncertainty = units.parse_volume_uncertainty(amount)
+      ("u_volume", some(amount)) if details.volume_uncertainty is none => {
+        details.volume_uncertainty = units.parse_volume_uncertainty(amount)
           else fail expected("an uncertainty such as 0.01cm3")
       }
-      ("tolerance", some(mass)) if weight.tolerance is none => weight.tolerance = parse_mass(mass)
+      ("tolerance", some(mass)) if details.tolerance is none => details.tolerance = parse_mass(mass)
       else => fail expected(
         "at most one each of certified=MASS, actual=MASS, u_certified=MASS, u_volume=VOLUME and "
           + "tolerance=MASS"
@@ -94,15 +95,8 @@ fn parse_place(arguments: [Str]) -> Command {
     }
   }
 
-  if weight.certified is none and weight.certified_uncertainty is not none {
-    fail expected("u_certified only on a standard")
-  }
-
-  if weight.certified is not none and weight.tolerance is not none {
-    fail expected("a tolerance only on an unknown")
-  }
-
-  :place(weight, actual)
+  details.check_kind(is_standard: weight.certified is not none)
+  :place(weight, actual, details)
 }
 
 fn parse_air(arguments: [Str]) -> Air {

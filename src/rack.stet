@@ -1,6 +1,7 @@
 // The rack, and what the laboratory has said about the weights in it.
+import ./details { Details, Register }
 import ./refusal { Refusal }
-import ./units { Mass, MassUncertainty, Volume, VolumeUncertainty }
+import ./units { Mass, Volume }
 
 pub const position_count = 64
 pub const max_name_size = 32
@@ -18,15 +19,13 @@ pub data Weight {
   nominal: Mass,
   volume: Volume,
   certified: Mass? = none,  // The known mass of a standard. Any other weight is an unknown.
-  certified_uncertainty: MassUncertainty? = none,
-  volume_uncertainty: VolumeUncertainty? = none,
-  tolerance: Mass? = none,  // The most that an unknown's conventional mass may differ from nominal.
   serial: Int = 0,  // The rack sets this, to tell a weight from a later one that's just like it.
 }
 
 // A weight that's on the pan is still in `weights`, so its position stays its own.
 pub type Rack {
   pub readonly weights: Map<Position, Frozen<Weight>> = Map(),
+  pub readonly register: Frozen<Register> = Frozen.of(Map()),
   pub readonly pan: List<Frozen<Weight>> = [],
   placed_count: Int = 0,
 }
@@ -57,13 +56,14 @@ pub fn Rack.find(self, name: Str) -> Frozen<Weight>? {
   none
 }
 
-pub fn Rack.place(edit self, take weight: Weight) {
+pub fn Rack.place(edit self, take weight: Weight, details: Details = Details {}) {
   // A new weight never displaces another.
   claim every position, other in old @weights { @weights.get(position) == other }
 
   // It's put in as described, with the next serial number.
   claim if succeeds {
     @weights.get(weight.position)?.value == Weight { ..weight, serial: old @placed_count + 1 }
+      and @register.get(old @placed_count + 1) == details
   }
 
   position = weight.position
@@ -71,6 +71,7 @@ pub fn Rack.place(edit self, take weight: Weight) {
   if @find(weight.name) is not none { fail Refusal.name_taken }
   @placed_count += 1
   weight.serial = @placed_count
+  @register.edit_value(register => register[weight.serial] = details)
   @weights[position] = Frozen.of(weight)
 }
 
@@ -87,6 +88,7 @@ pub fn Rack.remove(edit self, name: Str) {
   }
 
   weight = @find(name) else fail Refusal.no_such_weight(name)
+  _ = @register.edit_value(register => register.swap_remove(weight.serial))
   @weights.swap_remove(weight.position)
 }
 

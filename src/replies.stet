@@ -23,12 +23,13 @@ pub fn rack_listing(rack: Rack) -> Text {
 
 fn weight_line(rack: Rack, position: Position) -> Text {
   weight = rack.weights[position]
+  details = rack.register.value[weight.serial]
   var line = "WEIGHT {weight.position} {weight.name}"
   line.add(" {mass_text(weight.nominal)} {volume_text(weight.volume)}")
   if weight.certified is some(mass) { line.add(" certified={mass_text(mass)}") }
-  if weight.certified_uncertainty is some(mass) { line.add(" u_certified={mass_text(mass)}") }
-  if weight.volume_uncertainty is some(volume) { line.add(" u_volume={volume_text(volume)}") }
-  if weight.tolerance is some(mass) { line.add(" tolerance={mass_text(mass)}") }
+  if details.certified_uncertainty is some(mass) { line.add(" u_certified={mass_text(mass)}") }
+  if details.volume_uncertainty is some(volume) { line.add(" u_volume={volume_text(volume)}") }
+  if details.tolerance is some(mass) { line.add(" tolerance={mass_text(mass)}") }
   if rack.is_on_pan(position) { line.add(" on_pan") }
   line
 }

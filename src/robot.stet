@@ -6,6 +6,7 @@ import ./air { Air }
 import ./balance { Balance }
 import ./comparison { Load }
 import ./cycles { Difference, Reading, Trend, readings_per_cycle }
+import ./details { Details }
 import ./plan { Plan }
 import ./rack { Rack, Weight }
 import ./refusal { Refusal }
@@ -103,12 +104,12 @@ pub fn Robot.check_idle(self) {
 }
 
 // `actual` is the weight's true mass, or none to let the simulation choose it.
-pub fn Robot.place(edit self, weight: Weight, actual: Mass? = none) {
+pub fn Robot.place(edit self, weight: Weight, actual: Mass? = none, details: Details = Details {}) {
   // Nobody reaches into the rack while the robot is working.
   claim if old @job is not none { fails and identical(@rack, old @rack) }
 
   @check_idle()
-  @rack.place(weight)
+  @rack.place(weight, details)
   @balance.set_true_mass(weight, actual)
 }
 

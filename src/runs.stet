@@ -2,6 +2,7 @@
 import ./certificate { Entry }
 import ./conventional { Ppm }
 import ./cycles { Difference }
+import ./details { Register }
 import ./plan { Plan }
 import ./refusal { Refusal }
 import ./report { Report }
@@ -101,12 +102,12 @@ pub fn Run.report(self, noise: Size) -> Report {
   Report(@order.plan.value, @differences(), variance, repeated)
 }
 
-// A certificate comes from the run's record alone, which has its own weights and air.
-pub fn Run.certificate(self, noise: Size, air_ppm: Ppm) -> List<Entry> {
+// A certificate goes by these details and the run's record, which has its own weights and air.
+pub fn Run.certificate(self, register: Register, noise: Size, air_ppm: Ppm) -> List<Entry> {
   // **Rule 10.** There's one only if the run's result has no comparison to repeat.
   claim if succeeds {
     every finding in @report(noise).findings { finding.verdict is not :repeat }
   }
 
-  certificate.certify(@order.plan.value, @report(noise), air_ppm)
+  certificate.certify(@order.plan.value, register, @report(noise), air_ppm)
 }

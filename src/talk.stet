@@ -6,6 +6,7 @@ import tasks
 import server/listener
 import ./certificate { Entry }
 import ./conventional { Ppm }
+import ./details { Register }
 import ./lab { Lab, Shared }
 import ./plan { Plan, Request }
 import ./protocol { Command }
@@ -57,8 +58,8 @@ fn carry_out(edit connection: listener.Connection, command: Command) -> Text {
   claim Lab.stop never called and Lab.step never called
 
   match command {
-    :place(weight, actual) => {
-      shared_state.change(Shared, (lab, _) => lab.place(weight, actual))
+    :place(weight, actual, details) => {
+      shared_state.change(Shared, (lab, _) => lab.place(weight, actual, details))
       "OK"
     }
     :remove(name) => {
@@ -85,8 +86,10 @@ fn carry_out(edit connection: listener.Connection, command: Command) -> Text {
       "OK {replies.ending(find_run(id))}"
     }
     :result(id) => replies.report_listing(make_report(find_run(id)))
-    :certificate(id, air_ppm) =>
-      replies.certificate_listing(make_certificate(find_run(id), air_ppm))
+    :certificate(id, air_ppm) => {
+      register = shared_state.read(Shared, lab => lab.register_of(id))
+      replies.certificate_listing(make_certificate(find_run(id), register, air_ppm))
+    }
     :repeat(id, chosen) => {
       run = find_run(id)
       start(run.repeat(if chosen.is_empty() { make_report(run).to_repeat() } else { chosen }))
@@ -133,9 +136,10 @@ fn make_report(run: Run) -> Report {
   cores.compute(() => run.report(noise)) else fail listener.EndReason.full
 }
 
-fn make_certificate(run: Run, air_ppm: Ppm) -> List<Entry> {
+fn make_certificate(run: Run, register: Frozen<Register>, air_ppm: Ppm) -> List<Entry> {
   noise = balance_noise()
-  cores.compute(() => run.certificate(noise, air_ppm)) else fail listener.EndReason.full
+  cores.compute(() => run.certificate(register.value, noise, air_ppm))
+    else fail listener.EndReason.full
 }
 
 fn balance_noise() -> Size {

@@ -2,20 +2,29 @@
 part of certificate
 
 // **Rule 9.** A weight that passes is within its tolerance, at either end of its uncertainty.
-pub proof fn pass_is_within_tolerance(plan: Plan, report: Report, air_ppm: Ppm, j: Int, mass: Int) {
+pub proof fn pass_is_within_tolerance(
+  plan: Plan,
+  register: Register,
+  report: Report,
+  air_ppm: Ppm,
+  j: Int,
+  mass: Int,
+) {
   require report.findings.size == plan.comparisons.size, report.masses.size == plan.unknowns.size
   require 0 <= j < report.masses.size
-  claim if certify(plan, report, air_ppm) returns entries
+  claim if certify(plan, register, report, air_ppm) returns entries
       and entries[j].verdict is :pass
       and (mass - entries[j].mass.value()).abs() <= entries[j].expanded.value() {
     weight = report.masses[j].weight
-    weight.tolerance is some(tolerance) and (mass - weight.nominal).abs() <= tolerance
+    register.get(weight.serial)?.tolerance is some(tolerance)
+      and (mass - weight.nominal).abs() <= tolerance
   }
 }
 
 // **Rule 9.** Its mass would be just the same, however wrong the comparisons that aren't ok were.
 pub proof fn pass_rests_on_ok_comparisons(
   plan: Plan,
+  register: Register,
   differences: [Difference],
   spoiled: [Difference],
   variance: Size,
@@ -27,7 +36,7 @@ pub proof fn pass_rests_on_ok_comparisons(
   require 0 <= j < plan.unknowns.size
   claim if Report(plan, differences, variance, repeated) returns sound
       and Report(plan, spoiled, variance, repeated) returns other
-      and certify(plan, sound, air_ppm) returns entries
+      and certify(plan, register, sound, air_ppm) returns entries
       and entries[j].verdict is :pass
       and (every i, finding in sound.findings {
         finding.verdict is not :ok or spoiled[i] == differences[i]

@@ -1,0 +1,23 @@
+// What a certificate needs to know about a weight, and a result doesn't.
+import ./refusal { Refusal }
+import ./units { Mass, MassUncertainty, VolumeUncertainty }
+
+pub data Details {
+  certified_uncertainty: MassUncertainty? = none,
+  volume_uncertainty: VolumeUncertainty? = none,
+  tolerance: Mass? = none,  // The most that an unknown's conventional mass may differ from nominal.
+}
+
+// Each weight's details, by its serial number.
+pub type Register = Map<Int, Details>
+
+// Fails if one of the details is only for the other kind of weight.
+pub fn Details.check_kind(self, is_standard: Bool) {
+  if not is_standard and @certified_uncertainty is not none {
+    fail Refusal.bad_argument("u_certified only on a standard")
+  }
+
+  if is_standard and @tolerance is not none {
+    fail Refusal.bad_argument("a tolerance only on an unknown")
+  }
+}
