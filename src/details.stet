@@ -11,6 +11,15 @@ pub data Details {
 // Each weight's details, by its serial number.
 pub type Register = Map<Int, Details>
 
+// Returns these details, with any that the correction has in their place.
+pub fn Details.amended(self, correction: Details) -> Details {
+  Details {
+    certified_uncertainty: correction.certified_uncertainty else @certified_uncertainty,
+    volume_uncertainty: correction.volume_uncertainty else @volume_uncertainty,
+    tolerance: correction.tolerance else @tolerance,
+  }
+}
+
 // Fails if one of the details is only for the other kind of weight.
 pub fn Details.check_kind(self, is_standard: Bool) {
   if not is_standard and @certified_uncertainty is not none {

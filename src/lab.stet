@@ -80,6 +80,8 @@ pub fn Lab.place(edit self, weight: Weight, actual: Mass?, details: Details = De
 
 pub fn Lab.remove(edit self, name: Str) { @robot.remove(name) }
 
+pub fn Lab.amend(edit self, name: Str, correction: Details) { _ = @robot.amend(name, correction) }
+
 pub fn Lab.set_air(edit self, air: Air) { @robot.air = air }
 
 pub fn Lab.run(self, id: Int) -> read Run { @runs.get(id) else fail Refusal.no_such_run }

@@ -715,6 +715,112 @@ test "a perfect weight passes only if its tolerance is three times its uncertain
   ]))
 }
 
+// ## Corrections
+
+// The customer's set again, but K has no uncertainties, and C has no details at all.
+fn place_set_with_gaps() {
+  lines = [
+    "PLACE 1 K 1kg 46.5cm3 certified=1000.000042g",
+    "PLACE 2 A 500g 62.4cm3 actual=500.000110g u_volume=0.01cm3 tolerance=250ug",
+    "PLACE 3 B 250g 31.2cm3 actual=250.000050g u_volume=0.01cm3 tolerance=100ug",
+    "PLACE 4 C 250g 31.3cm3 actual=250.000005g",
+  ]
+  for line in lines { expect ask(line) == "OK" }
+}
+
+const fill_k = "AMEND K u_volume=0.0005cm3 u_certified=6ug"
+const fill_c = "AMEND C tolerance=70ug u_volume=0.01cm3"
+
+fn fill_gaps() { expect ask(fill_k) == "OK" and ask(fill_c) == "OK" }
+
+test "AMEND sets the details that it's given, and keeps the others" with scenarios {
+  with_flawless_server(() => {
+    place_set_with_gaps()
+    fill_gaps()
+    expect ask("AMEND B tolerance=200ug") == "OK"
+    expect ask("RACK") == """
+      OK 4
+      WEIGHT 1 K 1000g 46.5cm3 certified=1000.000042g u_certified=0.000006g u_volume=0.0005cm3
+      WEIGHT 2 A 500g 62.4cm3 u_volume=0.01cm3 tolerance=0.00025g
+      WEIGHT 3 B 250g 31.2cm3 u_volume=0.01cm3 tolerance=0.0002g
+      WEIGHT 4 C 250g 31.3cm3 u_volume=0.01cm3 tolerance=0.00007g
+      """
+    expect certificate_of("RUN {customer_plan}", 1) == customer_certificate("pass", "pass", "pass")
+
+    expect ask("AMEND K u_certified=0ug") == "OK" and ask("AMEND A u_volume=0cm3") == "OK"
+    expect ask("RACK").lines()[1].ends_with(" u_certified=0g u_volume=0.0005cm3")
+    expect ask("RACK").lines()[2].ends_with(" u_volume=0cm3 tolerance=0.00025g")
+  })
+}
+
+test "a run can be repeated after a correction, and the repeat goes by it" with scenarios {
+  with_flawless_server(() => {
+    place_set_with_gaps()
+    _ = result_of("RUN dust=3:20ug {customer_plan}", 1)
+    fill_gaps()
+    expect ask("CERTIFICATE 1") == "ERR provisional"
+    expect certificate_of("REPEAT 1", 2) == customer_certificate("pass", "fail", "pass")
+  })
+}
+
+test "a corrected weight keeps the true mass that was drawn for it" with scenarios {
+  with_flawless_server(() => {
+    place_set_with_gaps()
+    expect ask("PLACE 5 D 500g 62.4cm3") == "OK"
+    before = result_of("RUN K:A+D K:A+D A:D A:D", 1)
+    expect before.contains("\nMASS D ") and ask("AMEND D u_volume=0cm3") == "OK"
+    expect result_of("RUN K:A+D K:A+D A:D A:D", 2) == before
+  })
+}
+
+test "AMEND is refused for the first reason that applies, and then changes nothing" with scenarios {
+  malformed = [
+    "AMEND",
+    "AMEND K",
+    "AMEND Z",
+    "AMEND A+B u_volume=0cm3",
+    "AMEND K certified=1kg",
+    "AMEND K u_volume=1cm3 actual=1kg",
+    "AMEND K u_volume",
+    "AMEND K u_volume=",
+    "AMEND K u_volume=1cm3 u_volume=1cm3",
+    "AMEND K u_certified=1ug u_certified=1ug",
+    "AMEND K u_certified=-1ug",
+    "AMEND A tolerance=1ug tolerance=1ug",
+    "AMEND A tolerance=0g",
+  ]
+  of_the_wrong_kind = ["AMEND K tolerance=1ug", "AMEND A u_volume=0cm3 u_certified=1ug"]
+  of_no_weight = ["AMEND Z u_volume=0cm3", "AMEND Z u_certified=1ug tolerance=1ug"]
+  with_flawless_server(() => {
+    place_set_with_gaps()
+    rack = ask("RACK")
+    for line in malformed { expect ask(line).starts_with("ERR bad_argument expected ") }
+    for line in of_the_wrong_kind { expect ask(line).starts_with("ERR bad_argument expected ") }
+    for line in of_no_weight { expect ask(line) == "ERR no_such_weight Z" }
+
+    expect ask("RACK") == rack
+    expect ask("RUN cycles=100 {customer_plan}") == "OK 1"
+    for line in malformed { expect ask(line).starts_with("ERR bad_argument expected ") }
+    for line in of_the_wrong_kind { expect ask(line) == "ERR busy" }
+    for line in of_no_weight { expect ask(line) == "ERR busy" }
+
+    expect ask("AMEND C u_volume=0cm3") == "ERR busy"
+    expect ask("CANCEL 1") == "OK" and ask("WAIT 1") == "OK canceled"
+    expect ask("RACK") == rack
+  })
+}
+
+test "a run that races with a correction starts, and goes by it if it was accepted" with scenarios {
+  with_flawless_server(() => {
+    place_customer_set()
+    lines = ["RUN {customer_plan}", "AMEND B tolerance=200ug"]
+    replies = simulate(only: [], () => tasks.map_index(2, i => ask_on("client-{i}", lines[i])))
+    expect replies is ["OK 1", "OK" | "ERR busy"] and ask("WAIT 1") == "OK done"
+    verdict = if replies[1] == "OK" { "pass" } else { "fail" }
+    expect ask("CERTIFICATE 1") == customer_certificate("pass", verdict, "measured")
+  })
+}
+
 // ## Canceling
 
 // Starts a run, and waits until its four steel weights are on the pan.

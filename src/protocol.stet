@@ -19,6 +19,7 @@ pub data RunRequest {
 pub type Command =
   | place(weight: Weight, actual: Mass?, details: Details)
   | remove(Name)
+  | amend(name: Name, correction: Details)
   | rack
   | air(Air?)
   | check(RunRequest)
@@ -42,6 +43,7 @@ pub fn parse(line: Str) -> Command? fails Refusal {
     } else {
       fail expected("a name")
     }
+    "AMEND" => parse_amend(arguments)
     "RACK" => without_arguments(:rack, arguments)
     "AIR" => :air(if arguments.is_empty() { none } else { parse_air(arguments) })
     "CHECK" => :check(parse_run(arguments))
@@ -79,24 +81,48 @@ fn parse_place(arguments: [Str]) -> Command {
     match option.cut('=') {
       ("certified", some(mass)) if weight.certified is none => weight.certified = parse_mass(mass)
       ("actual", some(mass)) if actual is none => actual = parse_mass(mass)
-      ("u_certified", some(mass)) if details.certified_uncertainty is none => {
-        details.certified_uncertainty = units.parse_mass_uncertainty(mass)
-          else fail expected("an uncertainty from 0ug to 1000kg, in whole nanograms")
+      else => if not add_detail(edit details, option) {
+        fail expected(
+          "at most one each of certified=MASS, actual=MASS, u_certified=MASS, u_volume=VOLUME and "
+            + "tolerance=MASS"
+        )
       }
-      ("u_volume", some(amount)) if details.volume_uncertainty is none => {
-        details.volume_uncertainty = units.parse_volume_uncertainty(amount)
-          else fail expected("an uncertainty such as 0.01cm3")
-      }
-      ("tolerance", some(mass)) if details.tolerance is none => details.tolerance = parse_mass(mass)
-      else => fail expected(
-        "at most one each of certified=MASS, actual=MASS, u_certified=MASS, u_volume=VOLUME and "
-          + "tolerance=MASS"
-      )
     }
   }
 
   details.check_kind(is_standard: weight.certified is not none)
   :place(weight, actual, details)
+}
+
+fn parse_amend(arguments: [Str]) -> Command {
+  [word, _, ..] = arguments else fail expected("a name and at least one option")
+  name = parse_name(word)
+  var correction = Details {}
+  for option in arguments[1..] {
+    if not add_detail(edit correction, option) {
+      fail expected("at most one each of u_certified=MASS, u_volume=VOLUME and tolerance=MASS")
+    }
+  }
+
+  :amend(name, correction)
+}
+
+// Returns false if the option isn't a detail, or is one that's been given already.
+fn add_detail(edit details: Details, option: Str) -> Bool {
+  match option.cut('=') {
+    ("u_certified", some(mass)) if details.certified_uncertainty is none => {
+      details.certified_uncertainty = units.parse_mass_uncertainty(mass)
+        else fail expected("an uncertainty from 0ug to 1000kg, in whole nanograms")
+    }
+    ("u_volume", some(amount)) if details.volume_uncertainty is none => {
+      details.volume_uncertainty =
+        units.parse_volume_uncertainty(amount) else fail expected("an uncertainty such as 0.01cm3")
+    }
+    ("tolerance", some(mass)) if details.tolerance is none => details.tolerance = parse_mass(mass)
+    else => return false
+  }
+
+  true
 }
 
 fn parse_air(arguments: [Str]) -> Air {

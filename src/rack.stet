@@ -92,6 +92,15 @@ pub fn Rack.remove(edit self, name: Str) {
   @weights.swap_remove(weight.position)
 }
 
+// Corrects a weight's details, and returns its serial number.
+pub fn Rack.amend(edit self, name: Str, correction: Details) -> Int {
+  weight = @find(name) else fail Refusal.no_such_weight(name)
+  correction.check_kind(is_standard: weight.certified is not none)
+  amended = @register.value[weight.serial].amended(correction)
+  @register.edit_value(register => register[weight.serial] = amended)
+  weight.serial
+}
+
 // True if this very weight is still here.
 pub fn Rack.has(self, weight: Weight) -> Bool { @weights.get(weight.position)?.value == weight }
 

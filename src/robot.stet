@@ -120,6 +120,12 @@ pub fn Robot.remove(edit self, name: Str) {
   @rack.remove(name)
 }
 
+// Returns the weight's serial number.
+pub fn Robot.amend(edit self, name: Str, correction: Details) -> Int {
+  @check_idle()
+  @rack.amend(name, correction)
+}
+
 pub fn Robot.start(edit self, take order: Order) {
   // **Rule 6.** The plan's weights are the very ones in the rack, though it may have changed since
   // the plan was made.
