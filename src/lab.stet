@@ -5,6 +5,7 @@ import shared_state { SharedState, Table, Tx, Visitor }
 import tasks
 import ./air { Air }
 import ./balance { Balance }
+import ./basis { Basis }
 import ./details { Details, Register }
 import ./rack { Weight }
 import ./refusal { Refusal }
@@ -23,7 +24,7 @@ pub shared port Shared = SharedState<Lab>
 pub type Lab {
   pub readonly robot: Robot,
   runs: Table<Int, Run> = Table(),
-  registers: Table<Int, Frozen<Register>> = Table(),  // What each run's certificate goes by.
+  bases: Table<Int, Basis> = Table(),  // one for each run, by its number
   pub readonly latest_run: Int = 0,
 }
   // If the robot is busy, it's with the latest run's order.
@@ -67,7 +68,7 @@ pub type Lab {
 
 fn Lab.visit_tables(edit self, edit visitor: Visitor) {
   @runs.visit(edit visitor)
-  @registers.visit(edit visitor)
+  @bases.visit(edit visitor)
 }
 
 pub fn new(take balance: Balance) -> SharedState<Lab> {
@@ -80,14 +81,24 @@ pub fn Lab.place(edit self, weight: Weight, actual: Mass?, details: Details = De
 
 pub fn Lab.remove(edit self, name: Str) { @robot.remove(name) }
 
-pub fn Lab.amend(edit self, name: Str, correction: Details) { _ = @robot.amend(name, correction) }
+pub fn Lab.amend(edit self, name: Str, correction: Details) {
+  serial = @robot.amend(name, correction)
+  details = @robot.rack.register.value[serial]
+  for id in @bases.keys() { @bases.at_to_edit(id).correct(serial, details) }
+}
 
 pub fn Lab.set_air(edit self, air: Air) { @robot.air = air }
 
 pub fn Lab.run(self, id: Int) -> read Run { @runs.get(id) else fail Refusal.no_such_run }
 
 pub fn Lab.register_of(self, id: Int) -> Frozen<Register> {
-  @registers.get(id) else fail Refusal.no_such_run
+  basis = @bases.get(id) else fail Refusal.no_such_run
+  basis.register
+}
+
+pub fn Lab.finalize(edit self, id: Int, used: Frozen<Register>) {
+  edit basis = @bases.get_to_edit(id) else fail Refusal.no_such_run
+  basis.finalize(used)
 }
 
 pub fn Lab.is_running(self, id: Int) -> Bool {
@@ -114,8 +125,8 @@ pub fn Lab.start(edit self, edit tx: Tx, take run: Run) -> Int {
   @latest_run += 1
   @runs.put(@latest_run, run)
   @runs.remove(@latest_run - runs_kept)
-  @registers.put(@latest_run, @robot.rack.register)
-  @registers.remove(@latest_run - runs_kept)
+  @bases.put(@latest_run, Basis(@robot.rack.register))
+  @bases.remove(@latest_run - runs_kept)
   tx.wake_all(run_started)
   @latest_run
 }

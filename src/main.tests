@@ -821,6 +821,89 @@ test "a run that races with a correction starts, and goes by it if it was accept
   })
 }
 
+test "a run gets its certificate once its gaps are filled, and keeps its result" with scenarios {
+  with_flawless_server(() => {
+    place_set_with_gaps()
+    before = result_of("RUN {customer_plan}", 1)
+    expect ask("CERTIFICATE 1") == "ERR no_uncertainty K C"
+    expect ask(fill_k) == "OK" and ask("CERTIFICATE 1") == "ERR no_uncertainty C"
+    expect ask(fill_c) == "OK" and ask("RESULT 1") == before
+    expect ask("CERTIFICATE 1") == customer_certificate("pass", "fail", "pass")
+  })
+}
+
+test "a corrected tolerance reaches a run that has given no certificate, with gaps or without"
+    with scenarios {
+  mend_b = "AMEND B tolerance=200ug"
+  lines = each([mend_b, fill_k, fill_c], [fill_k, fill_c, mend_b])
+  with_flawless_server(() => {
+    place_set_with_gaps()
+    _ = result_of("RUN {customer_plan}", 1)
+    for line in lines { expect ask(line) == "OK" }
+
+    expect ask("CERTIFICATE 1") == customer_certificate("pass", "pass", "pass")
+  })
+}
+
+test "a correction reaches every run of the weight, and each keeps its own air" with scenarios {
+  with_flawless_server(() => {
+    place_set_with_gaps()
+    _ = result_of("RUN {customer_plan}", 1)
+    expect ask("AIR 20 900 50").starts_with("OK ")
+    _ = result_of("RUN {customer_plan}", 2)
+    fill_gaps()
+    expect ask("CERTIFICATE 1") == customer_certificate("pass", "fail", "pass")
+    line_of_a = copy ask("CERTIFICATE 2").lines()[1]
+    expect line_of_a.ends_with(" volumes=1.379ug air=8.338ug expanded=17.936ug pass")
+  })
+}
+
+test "a run keeps a removed weight's corrections, and gets none of its twin's" with scenarios {
+  with_flawless_server(() => {
+    place_set_with_gaps()
+    _ = result_of("RUN {customer_plan}", 1)
+    fill_gaps()
+    expect ask("REMOVE C") == "OK" and ask(fill_c) == "ERR no_such_weight C"
+    expect ask("PLACE 4 C 250g 31.3cm3 actual=250.000005g") == "OK"
+    expect ask("AMEND C tolerance=1ug") == "OK"
+    expect ask("CERTIFICATE 1") == customer_certificate("pass", "fail", "pass")
+    expect certificate_of("RUN {customer_plan}", 2) == "ERR no_uncertainty C"
+  })
+}
+
+test "a certificate that's been given never changes, but a repeat's has the correction"
+    with scenarios {
+  with_flawless_server(() => {
+    place_customer_set()
+    first = certificate_of("RUN {customer_plan}", 1)
+    expect first == customer_certificate("pass", "fail", "measured")
+    expect ask("AMEND B tolerance=200ug") == "OK" and ask("AMEND C tolerance=70ug") == "OK"
+    expect ask("CERTIFICATE 1") == first
+    expect ask("CERTIFICATE 1 air=0").ends_with(" measured")
+
+    second = certificate_of("REPEAT 1 1", 2)
+    expect second == customer_certificate("pass", "pass", "pass")
+    expect ask("AMEND K u_certified=1g u_volume=1cm3") == "OK"
+    expect ask("CERTIFICATE 1") == first and ask("CERTIFICATE 2") == second
+  })
+}
+
+test "clients that race with a correction all get the same certificate, now and later"
+    with scenarios {
+  with_flawless_server(() => {
+    place_customer_set()
+    _ = result_of("RUN {customer_plan}", 1)
+    replies = simulate(only: [], () => tasks.map_index(3, i => {
+      if i == 1 { expect ask_on("client-1", "AMEND B tolerance=200ug") == "OK" }
+      ask_on("client-{i}", "CERTIFICATE 1")
+    }))
+
+    later = ask("CERTIFICATE 1")
+    expect replies.all(reply => reply == later)
+    expect ["pass", "fail"].any(b => later == customer_certificate("pass", b, "measured"))
+  })
+}
+
 // ## Canceling
 
 // Starts a run, and waits until its four steel weights are on the pan.

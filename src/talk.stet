@@ -4,9 +4,9 @@ import net
 import shared_state
 import tasks
 import server/listener
+import ./basis { Superseded }
 import ./certificate { Entry }
 import ./conventional { Ppm }
-import ./details { Register }
 import ./lab { Lab, Shared }
 import ./plan { Plan, Request }
 import ./protocol { Command }
@@ -90,10 +90,7 @@ fn carry_out(edit connection: listener.Connection, command: Command) -> Text {
       "OK {replies.ending(find_run(id))}"
     }
     :result(id) => replies.report_listing(make_report(find_run(id)))
-    :certificate(id, air_ppm) => {
-      register = shared_state.read(Shared, lab => lab.register_of(id))
-      replies.certificate_listing(make_certificate(find_run(id), register, air_ppm))
-    }
+    :certificate(id, air_ppm) => replies.certificate_listing(give_certificate(id, air_ppm))
     :repeat(id, chosen) => {
       run = find_run(id)
       start(run.repeat(if chosen.is_empty() { make_report(run).to_repeat() } else { chosen }))
@@ -140,10 +137,21 @@ fn make_report(run: Run) -> Report {
   cores.compute(() => run.report(noise)) else fail listener.EndReason.full
 }
 
-fn make_certificate(run: Run, register: Frozen<Register>, air_ppm: Ppm) -> List<Entry> {
+// Other clients act while this is worked out. If one of them gets the run's first certificate
+// meanwhile, by other details, this goes around once more with those.
+fn give_certificate(id: Int, air_ppm: Ppm) -> List<Entry> {
+  run = find_run(id)
   noise = balance_noise()
-  cores.compute(() => run.certificate(register.value, noise, air_ppm))
-    else fail listener.EndReason.full
+  loop {
+    register = shared_state.read(Shared, lab => lab.register_of(id))
+    entries = cores.compute(() => run.certificate(register.value, noise, air_ppm))
+      else fail listener.EndReason.full
+    shared_state.change(Shared, (lab, _) => lab.finalize(id, register)) catch Superseded(_) {
+      continue
+    }
+
+    return entries
+  }
 }
 
 fn balance_noise() -> Size {
