@@ -1,5 +1,7 @@
 import ./balance { Flaws }
-import ./fixtures { kilogram_set, plan_of }
+import ./fixtures { kilogram_set, plan_of, steel }
+import ./replies
+import ./units { gram }
 
 // What clients and the driver can do. A cancel names a run by how many have started since.
 type Action = start | cancel(age: u8) | fault | steps(u8) | finish
@@ -78,4 +80,103 @@ test "runs start, stop and end as a plain list of them says" (actions: List<Acti
 
     expect lab.robot.rack.weights == kilogram_set().weights
   }
+}
+
+// ## Corrections, against a lab that was given the right details from the start
+
+type Slot = Int where 0 <= it < 3
+
+// A twin is placed with the details that are given. A run compares the standard with one weight.
+type Event = amend(Slot, Details) | twin(Slot, Details) | run(Slot) | certify(age: u8)
+
+// A run's weights are indexes into a list of all that were ever placed.
+data Measured { slot: Slot, weights: List<Int>, certified_with: List<Details>? = none }
+
+const names: List<Text> = ["S", "A", "B"]
+
+// Drops the detail that this slot's kind of weight can't have.
+fn suited(slot: Int, details: Details) -> Details {
+  if slot == 0 {
+    Details { ..details, tolerance: none }
+  } else {
+    Details { ..details, certified_uncertainty: none }
+  }
+}
+
+fn Lab.place_gram(edit self, slot: Int, details: Details) {
+  certified: Mass? = if slot == 0 { gram } else { none }
+  @place(Weight { ..steel(slot + 1, names[slot], 1), certified }, gram + 50 * slot, details)
+}
+
+fn lab_of_grams(details: [Details]) -> Lab {
+  var lab = Lab { robot: Robot(Balance(Flaws { drift_per_minute: 0, noise: 0 }, 1)) }
+  for slot, each in details { lab.place_gram(slot, each) }
+
+  lab
+}
+
+fn Lab.measure(edit self, slot: Slot) {
+  var tx = Tx.for_test()
+  plan = plan_of(@robot.rack, "S:{names[slot]} S:{names[slot]}")
+  _ = @start(edit tx, Run(Frozen.of(plan), 1, Map()))
+  while @step(edit tx) is not none {}
+}
+
+fn Lab.certify(edit self, id: Int) -> Text {
+  {
+    register = @register_of(id)
+    entries = @run(id).certificate(register.value, 0, 200)
+    @finalize(id, register)
+    replies.certificate_listing(entries)
+  } catch Refusal(refusal) {
+    "ERR {refusal.explain()}"
+  }
+}
+
+test "a certificate is as if its weights had been placed as they stood when it was first given" (
+  events: List<Event>,
+) {
+  var placed = List.filled(3, Details {}), in_rack: List<Int> = [0, 1, 2]
+  var lab = lab_of_grams(placed), model = List<Measured>()
+  for event in [Event.run(1)] + events.first_items(30) {
+    match event {
+      :amend(slot, drawn) => {
+        correction = suited(slot, drawn)
+        lab.amend(names[slot], correction)
+        edit details = placed[in_rack[slot]]
+        if correction.certified_uncertainty is some(new) { details.certified_uncertainty = new }
+        if correction.volume_uncertainty is some(new) { details.volume_uncertainty = new }
+        if correction.tolerance is some(new) { details.tolerance = new }
+      }
+      :twin(slot, drawn) => {
+        lab.remove(names[slot])
+        lab.place_gram(slot, suited(slot, drawn))
+        in_rack[slot] = placed.size
+        placed.push(suited(slot, drawn))
+      }
+      :run(slot) => {
+        lab.measure(slot)
+        model.push(Measured { slot, weights: in_rack })
+      }
+      :certify(age) => {
+        id = model.size - age % model.size
+        edit measured = model[id - 1]
+        details = measured.certified_with else measured.weights.map(index => placed[index])
+        var fresh = lab_of_grams(details)
+        fresh.measure(measured.slot)
+        reply = lab.certify(id)
+        expect reply == fresh.certify(1)
+        if reply.starts_with("OK ") { measured.certified_with = copy details }
+      }
+    }
+  }
+}
+
+test "a run's details are kept as long as the run is" {
+  var lab = lab_of_grams([Details {}])
+  for _ in 0..101 { lab.measure(0) }
+
+  lab.amend("S", Details { certified_uncertainty: 0, volume_uncertainty: 0 })
+  expect lab.register_of(1) fails Refusal.no_such_run
+  expect lab.certify(2) == "OK 0"
 }

@@ -130,6 +130,28 @@ def dust_on(numbers):
     return " ".join(f"dust={number}:{rng.randint(20, 500_000)}ug" for number in numbers)
 
 
+def check_corrections(lab):
+    """Amends every weight, with as many runs as are kept. Each run names the whole rack."""
+    small_plan = " ".join(f"{STANDARD}:{name}" for name in UNKNOWNS)
+    for _ in range(100):
+        run = int(lab.ask(f"RUN cycles=1 {small_plan}").removeprefix("OK "))
+        assert lab.ask(f"WAIT {run}") == "OK done"
+    lab.send(f"CERTIFICATE {run}")
+    given = lab.read_listing()
+    assert all(words[6] != "volumes=0.000ug" for words in given), given
+
+    started = time.monotonic()
+    for name in NAMES:
+        assert lab.ask(f"AMEND {name} u_volume=0cm3") == "OK"
+    print(f"{len(NAMES)} corrections took {time.monotonic() - started:.2f} s")
+
+    for earlier in (run - 99, run - 1):
+        lab.send(f"CERTIFICATE {earlier}")
+        assert [words[6] for words in lab.read_listing()] == ["volumes=0.000ug"] * len(UNKNOWNS)
+    lab.send(f"CERTIFICATE {run}")
+    assert lab.read_listing() == given
+
+
 def check_server():
     lab = Client()
     for at, name in enumerate(NAMES):
@@ -167,6 +189,8 @@ def check_server():
     assert Client().ask(f"CANCEL {run + 1}") == "OK"
     assert lab.read() == "OK canceled"
     assert lab.read_listing() == rack
+
+    check_corrections(Client())
 
 
 command = [os.environ["PROGRAM"], "--listen", f"127.0.0.1:{PORT}", "--speed", "1000000"]
