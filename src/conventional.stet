@@ -82,7 +82,12 @@ fn inputs_of(plan: Plan, register: Register, differences: [Difference]) -> List<
   claim succeeds == has_uncertainties(plan, register)
 
   var inputs = List<Input>(), lacking = List<Text>()
-  for weight in plan.weights() {
+  weights = plan.weights()
+  for at, weight in weights {
+    invariant lacking.is_empty() == every each in weights[..at] {
+      register.get(each.serial) is some(details) and is_described(each, details)
+    }
+
     if input_of(weight, register[weight.serial], plan, differences) is some(input) {
       inputs.push(input)
     } else {

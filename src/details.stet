@@ -13,6 +13,12 @@ pub type Register = Map<Int, Details>
 
 // Returns these details, with any that the correction has in their place.
 pub fn Details.amended(self, correction: Details) -> Details {
+  claim is_amended(
+    result.certified_uncertainty, @certified_uncertainty, correction.certified_uncertainty,
+  )
+  claim is_amended(result.volume_uncertainty, @volume_uncertainty, correction.volume_uncertainty)
+  claim is_amended(result.tolerance, @tolerance, correction.tolerance)
+
   Details {
     certified_uncertainty: correction.certified_uncertainty else @certified_uncertainty,
     volume_uncertainty: correction.volume_uncertainty else @volume_uncertainty,
@@ -29,4 +35,11 @@ pub fn Details.check_kind(self, is_standard: Bool) {
   if is_standard and @tolerance is not none {
     fail Refusal.bad_argument("a tolerance only on an unknown")
   }
+}
+
+// ## For claims
+
+// A detail that's given is set, whether or not there was one. Any other stays.
+spec fn is_amended(now: Int?, was: Int?, given: Int?) -> Bool {
+  if given is none { now == was } else { now == given }
 }

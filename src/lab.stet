@@ -56,8 +56,22 @@ pub type Lab {
     }
   }
 
-  // **Rule 11.** Nor does the balance's noise, which is all else that a certificate goes by.
+  // **Rule 11.** Nor does the balance's noise, or a run's details once they're final. That's all
+  // else that a certificate goes by.
   claim every method { @robot.balance.flaws == (old @robot).balance.flaws }
+  claim every method {
+    every id: Int {
+      if (old self).bases.get(id) is some(was) and was.is_final and @runs.has(id) {
+        identical(@bases.get(id), some(was))
+      }
+    }
+  }
+
+  // **Rule 13.** Until then they're the rack's, however and whenever the rack was given them.
+  claim every id: Int { @bases.has(id) == @runs.has(id) }
+  claim every id: Int {
+    if @bases.get(id) is some(basis) and not basis.is_final { basis.agrees_with(@robot.rack) }
+  }
 
   // **Rule 6.** Old runs are kept, so the rack must never forget which weights have left it.
   claim every method {
@@ -82,9 +96,24 @@ pub fn Lab.place(edit self, weight: Weight, actual: Mass?, details: Details = De
 pub fn Lab.remove(edit self, name: Str) { @robot.remove(name) }
 
 pub fn Lab.amend(edit self, name: Str, correction: Details) {
+  // **Rule 12.** It moves nothing, and changes neither a run's record nor any true mass.
+  claim identical(@runs, old @runs) and identical(@robot.balance, (old @robot).balance)
+  claim identical(@robot.rack.weights, (old @robot).rack.weights)
+  claim identical(@robot.rack.pan, (old @robot).rack.pan)
+  claim identical(@robot.job, (old @robot).job)
+  claim if (old @robot).job is not none { fails Refusal.busy }
+  claim if fails { identical(self, old self) }
+
+  // **Rule 6.** It reaches no other weight's details, in the rack or in a run. A twin that has left
+  // the rack has another serial number.
+  claim every serial: Int {
+    (any _, weight in @robot.rack.weights { weight.name == name and weight.serial == serial })
+      or (@robot.rack.register.value.get(serial) == (old @robot).rack.register.value.get(serial)
+        and every id: Int { @details_in(id, serial) == (old self).details_in(id, serial) })
+  }
+
   serial = @robot.amend(name, correction)
-  details = @robot.rack.register.value[serial]
-  for id in @bases.keys() { @bases.at_to_edit(id).correct(serial, details) }
+  basis.correct_all(edit @bases, serial, @robot.rack.register.value[serial])
 }
 
 pub fn Lab.set_air(edit self, air: Air) { @robot.air = air }
@@ -97,6 +126,11 @@ pub fn Lab.register_of(self, id: Int) -> Frozen<Register> {
 }
 
 pub fn Lab.finalize(edit self, id: Int, used: Frozen<Register>) {
+  // **Rule 11.** A certificate can only be given by the run's final details.
+  claim if succeeds {
+    @bases.get(id) is some(basis) and basis.is_final and basis.register == used
+  }
+
   edit basis = @bases.get_to_edit(id) else fail Refusal.no_such_run
   basis.finalize(used)
 }
@@ -119,6 +153,13 @@ pub fn Lab.start(edit self, edit tx: Tx, take run: Run) -> Int {
     result == old @latest_run + 1
       and @is_running(result)
       and identical(@runs.get(result), some(run))
+  }
+
+  // **Rule 13.** It begins with the rack's details as they are now, whenever its plan was made.
+  claim if succeeds {
+    @bases.get(result) is some(basis)
+      and not basis.is_final
+      and identical(basis.register, @robot.rack.register)
   }
 
   @robot.start(run.order)
@@ -184,4 +225,11 @@ pub fn Lab.step(edit self, edit tx: Tx) -> Size? {
       none
     }
   }
+}
+
+// ## For claims
+
+spec fn Lab.details_in(self, id: Int, serial: Int) -> Details? {
+  basis = try @bases.get(id)
+  basis.register.value.get(serial)
 }

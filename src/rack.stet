@@ -34,6 +34,15 @@ pub type Rack {
     weight.position == position and weight.serial <= @placed_count
   }
 
+  // Every weight has details, which are its own.
+  claim every _, weight in @weights { @register.value.has(weight.serial) }
+  claim every position, weight in @weights {
+    every other_position, other in @weights {
+      weight.serial != other.serial or position == other_position
+    }
+  }
+  claim every serial, _ in @register.value { @has_given_out(serial) }
+
   // **Rule 6.** A weight that has left never comes back, however like it a later one is.
   claim every method {
     every weight: Weight {
@@ -45,6 +54,8 @@ pub type Rack {
 pub spec fn Rack.has_lost(self, weight: Weight) -> Bool {
   weight.serial <= @placed_count and @weights.get(weight.position)?.value != weight
 }
+
+pub spec fn Rack.has_given_out(self, serial: Int) -> Bool { serial <= @placed_count }
 
 pub fn Rack.new() -> Rack { Rack {} }
 
@@ -94,6 +105,12 @@ pub fn Rack.remove(edit self, name: Str) {
 
 // Corrects a weight's details, and returns its serial number.
 pub fn Rack.amend(edit self, name: Str, correction: Details) -> Int {
+  claim if succeeds {
+    (any _, weight in @weights { weight.name == name and weight.serial == result })
+      and (old @register).value.get(result) is some(was)
+      and @register.value.get(result) == was.amended(correction)
+  }
+
   weight = @find(name) else fail Refusal.no_such_weight(name)
   correction.check_kind(is_standard: weight.certified is not none)
   amended = @register.value[weight.serial].amended(correction)

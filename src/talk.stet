@@ -7,6 +7,7 @@ import server/listener
 import ./basis { Superseded }
 import ./certificate { Entry }
 import ./conventional { Ppm }
+import ./details { Register }
 import ./lab { Lab, Shared }
 import ./plan { Plan, Request }
 import ./protocol { Command }
@@ -140,18 +141,32 @@ fn make_report(run: Run) -> Report {
 // Other clients act while this is worked out. If one of them gets the run's first certificate
 // meanwhile, by other details, this goes around once more with those.
 fn give_certificate(id: Int, air_ppm: Ppm) -> List<Entry> {
+  // **Rule 11.** What's given was worked out from the very details that were made final.
+  claim if succeeds {
+    last Lab.finalize(_, number, used) returned _
+      and number == id
+      and last make_certificate(_, gone_by, ppm) returned given
+      and identical(gone_by, used)
+      and ppm == air_ppm
+      and identical(given, result)
+  }
+
   run = find_run(id)
-  noise = balance_noise()
   loop {
     register = shared_state.read(Shared, lab => lab.register_of(id))
-    entries = cores.compute(() => run.certificate(register.value, noise, air_ppm))
-      else fail listener.EndReason.full
+    entries = make_certificate(run, register, air_ppm)
     shared_state.change(Shared, (lab, _) => lab.finalize(id, register)) catch Superseded(_) {
       continue
     }
 
     return entries
   }
+}
+
+fn make_certificate(run: Run, register: Frozen<Register>, air_ppm: Ppm) -> List<Entry> {
+  noise = balance_noise()
+  cores.compute(() => run.certificate(register.value, noise, air_ppm))
+    else fail listener.EndReason.full
 }
 
 fn balance_noise() -> Size {
