@@ -65,6 +65,7 @@ A request is one line of words, of up to 64 KiB. The reply is `OK …` or `ERR w
 | Request | What it does |
 |-|-|
 | `PLACE position name nominal volume [certified=mass] [actual=mass] [u_certified=mass] [u_volume=volume] [tolerance=mass]` | Puts a weight in one of 64 positions. A `certified` one is a standard, and any other is an unknown. `actual` is its true mass, which only the simulated balance knows. `u_certified` is the standard uncertainty of a standard's certified mass, and `u_volume` is that of any weight's volume. Both may be zero. `tolerance` is the most that an unknown's conventional mass may differ from nominal. Each option may be given once, in any order. |
+| `AMEND name [u_certified=mass] [u_volume=volume] [tolerance=mass]` | Sets one or more of a weight's details, with the values that `PLACE` allows, and keeps the others. See [Corrections](#corrections). |
 | `REMOVE name` | Takes a weight out of the rack. |
 | `RACK` | Lists `WEIGHT position name nominal volume`, then whichever it has of `certified`, `u_certified`, `u_volume` and `tolerance`, and `on_pan` if the robot has it. |
 | `AIR [celsius hPa percent]` | Shows or sets the air, from 10 to 30 °C, 900 to 1100 hPa and 0 to 80% humidity. It may change during a run. |
@@ -74,7 +75,7 @@ A request is one line of words, of up to 64 KiB. The reply is `OK …` or `ERR w
 | `WAIT run` | Waits for the run to end, and returns `done`, `canceled`, `out_of_range number` if a reading was over 1 g from that comparison's first, or `fault` after a bug in the server. |
 | `CANCEL run` | Stops a run. It ends once the weights are back. |
 | `RESULT run` | Lists the comparisons and masses of a run that's done. The latest 100 runs are kept. |
-| `CERTIFICATE run [air=ppm]` | Lists the conventional mass, uncertainty and verdict for each of a result's masses. `air` is the standard uncertainty of the air's density, from 0 to 10000 parts in a million (200). It works during another run. |
+| `CERTIFICATE run [air=ppm]` | Lists the conventional mass, uncertainty and verdict for each of a result's masses. `air` is the standard uncertainty of the air's density, from 0 to 10000 parts in a million (200). It works during another run. A run's first certificate makes its weights' details final for that run. |
 | `REPEAT run [number…]` | Starts a new run that measures these comparisons again, or else those that the robot asked for, and keeps the other differences. |
 
 In a result, `difference` is the first load's mass less the second's, and `air` is the part of it that corrects for the air. `detectable` is the error, in that comparison alone, that would put it exactly four standard deviations from what all the rest predict, which is the limit for a repeat. It's rounded up to a nanogram, and depends only on the plan, the noise and the cycles. The line ends in a verdict:
@@ -92,7 +93,7 @@ The balance's 1 g range applies before any correction. So drift counts against i
 
 | Error | Why |
 |-|-|
-| `bad_argument expected …` | An argument is malformed or out of range. |
+| `bad_argument expected …` | An argument is malformed or out of range, or gives `u_certified` to an unknown or `tolerance` to a standard. |
 | `busy` | A run is under way, so the rack can't change and no other run can start. |
 | `position_taken`, `name_taken`, `no_such_weight name` | The rack doesn't allow it. |
 | `used_twice name` | A load names a weight twice. |
@@ -102,7 +103,7 @@ The balance's 1 g range applies before any correction. So drift counts against i
 | `no_such_run`, `not_running`, `no_result` | The run is unknown, has already ended, or isn't `done`. |
 | `nothing_to_repeat`, `no_such_comparison` | The robot asked for no repeat, or the plan is shorter than that. |
 | `provisional` | The run's result asks for a repeat, so it has no certificate. |
-| `no_uncertainty name…` | These of the plan's weights lack `u_volume`, or are standards and lack `u_certified`. |
+| `no_uncertainty name…` | These of the plan's weights lack `u_volume`, or are standards and lack `u_certified`. `AMEND` can fill the gaps. |
 | `bad_command`, `too_long`, `full`, `shutting_down` | The server closes the connection after these, and silently after a minute without a request. |
 
 ## Certificates
@@ -133,6 +134,25 @@ The uncertainty leaves out:
 - errors in the air's density that differ from one reading to the next
 - every flaw of a real balance but its stated noise, such as unsteady drift, a wrong sensitivity, off-center loads, magnetism and convection. The run's own scatter isn't used.
 
+## Corrections
+`AMEND` fills in a forgotten uncertainty or mends a mistyped tolerance, with nothing weighed again. If K and C had been placed without their details:
+
+    > CERTIFICATE 1
+    ERR no_uncertainty K C
+    > AMEND K u_volume=0.0005cm3 u_certified=6ug
+    OK
+    > AMEND C tolerance=70ug u_volume=0.01cm3
+    OK
+    > CERTIFICATE 1
+    OK 3
+    …
+
+It's still the same weight, so its runs can be repeated. Later runs and repeats go by the corrected details, and so do the weight's earlier runs that haven't given a certificate yet.
+
+**A certificate that has been given never changes.** Once `CERTIFICATE` has succeeded for a run, that run keeps its details, whatever `air` is asked for later. So check `RACK` first. To get a corrected certificate afterward, `AMEND` the weight and repeat any one comparison, as in `REPEAT 1 1`. The new run keeps all the other differences.
+
+`AMEND` can't take a detail away, or change anything else about a weight. It's refused with the first that applies of `bad_argument` for a missing, malformed or repeated option, `busy`, `no_such_weight`, and `bad_argument` for a detail of the other kind of weight.
+
 ## What's proved
 The numbers are those of the rules in NOTES.md. The proofs are about calls that don't panic, and stop at the values in a result. Parsing a command is only tested, and so is passing on its arguments, except for `CANCEL`'s.
 
@@ -153,9 +173,11 @@ The numbers are those of the rules in NOTES.md. The proofs are about calls that 
 6. **Mixing weights.** A weight that has left the rack never comes back, even if a twin takes its place, and one that stays keeps its true mass. An idle robot starts a run exactly when the rack still has each of its plan's weights. A repeat has the same plan and measures just the chosen comparisons. Each new difference lands on its own comparison, and the others are kept.
 7. **Barely checked comparisons.** If a comparison is `ok`, an error of 40 standard deviations or more in it alone would bring its misfit at least to the limit for a repeat. It's `weak` only if 40 would fall short. As in 5, that the standard deviation is the run's own is only tested.
 8. **Detectable errors.** A comparison has a `detectable` exactly when the rest can predict it, and an error of that size reaches the limit. If one comparison is wrong by twice that or more, and the other differences and the certificates are exactly true, the robot asks to repeat it. That `detectable` is no larger than it has to be, and so is the same whatever was measured, is only tested.
-9. **Passing.** A weight that passes has its conventional mass, give or take `expanded`, within its tolerance. Its fitted mass would be the same to the nanogram, however wrong the comparisons that aren't `ok` were. Each verdict is the one that the table gives, the conventional mass follows its formula, and `expanded` is at least twice the root of the sum of the four squares. That `expanded` is no larger than it has to be is only tested. So are `standards`, `volumes` and `air` themselves, against a model that changes each input and fits the readings again.
+9. **Passing.** A weight that passes has its conventional mass, give or take `expanded`, within the tolerance that its run goes by. Its fitted mass would be the same to the nanogram, however wrong the comparisons that aren't `ok` were. Each verdict is the one that the table gives, the conventional mass follows its formula, and `expanded` is at least twice the root of the sum of the four squares. That `expanded` is no larger than it has to be is only tested. So are `standards`, `volumes` and `air` themselves, against a model that changes each input and fits the readings again.
 10. **Provisional masses.** A result that asks for a repeat gets no certificate. Any other gets one exactly when all of its plan's weights have their uncertainties. Which weights a refusal names is only tested.
-11. **The same certificate.** The record of a run that has ended never changes while it's kept, and nor does the balance's noise. A certificate is worked out from just those and `ppm`. That the command passes on the right ones is only tested.
+11. **The same certificate.** The record of a run that has ended never changes while it's kept, and nor does the balance's noise. A certificate is only given once the details that it was worked out from are final for its run, and final details never change. It's worked out from just those three and `ppm`. That the command passes on the right record and noise is only tested.
+12. **Correcting moves nothing.** `AMEND` changes no weight's place or true mass, no run's record and not the noise, so nothing that a result is worked out from. It's refused as `busy` during a run, and changes nothing if it's refused. Its other refusals, and that a sound one is accepted, are only tested.
+13. **Filling gaps.** A correction sets the details that it gives and keeps the others. It changes no other weight's, in the rack or in a run, even a twin's. A run starts with the rack's details, and until they're final they stay the same as the rack's, for each weight that's still there. That a run keeps a removed weight's details, and that the whole certificate is the one that `PLACE` would have led to, are tested against a fresh lab.
 
 ## What's only tested or checked at run time
 - The solver checks on every call that its divisions leave no remainder, and the proofs of 2, 4, 5, 7, 8 and 9 rely on that. Indexes and overflow are checked at run time too. A failed check ends that connection, or ends the run as `fault`.
@@ -164,4 +186,4 @@ The numbers are those of the rules in NOTES.md. The proofs are about calls that 
 - Parsing, the text of replies, clients that act at once, the `fault` ending, the limit on a half-closed `WAIT` and shutting down are tested.
 
 ## The code
-In src/, talk, protocol and replies handle a connection. lab is the shared state, and driver keeps its robot moving. plan and comparison check a plan, robot carries it out with rack and balance, and cycles and air reduce the readings. runs and report make a result, with least_squares and outliers, and conventional and certificate make its certificate. The lemmas are in src/proofs/, and proofs/found/ holds the results of the prover's longer searches.
+In src/, talk, protocol and replies handle a connection. lab is the shared state, and driver keeps its robot moving. plan and comparison check a plan, robot carries it out with rack and balance, and cycles and air reduce the readings. runs and report make a result, with least_squares and outliers, and conventional and certificate make its certificate. details has the uncertainties and tolerances, and basis has the copy that a run goes by. The lemmas are in src/proofs/, and proofs/found/ holds the results of the prover's longer searches.
