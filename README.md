@@ -135,7 +135,7 @@ The uncertainty leaves out:
 - every flaw of a real balance but its stated noise, such as unsteady drift, a wrong sensitivity, off-center loads, magnetism and convection. The run's own scatter isn't used.
 
 ## Corrections
-`AMEND` fills in a forgotten uncertainty or mends a mistyped tolerance, with nothing weighed again. If K and C had been placed without their details:
+`AMEND` fills in a forgotten uncertainty or mends a mistyped tolerance, with nothing weighed again. Here a sound run has measured K and C, which were placed without their details:
 
     > CERTIFICATE 1
     ERR no_uncertainty K C
