@@ -154,7 +154,7 @@ It's still the same weight, so its runs can be repeated. Later runs and repeats 
 `AMEND` can't take a detail away, or change anything else about a weight. It's refused with the first that applies of `bad_argument` for a missing, malformed or repeated option, `busy`, `no_such_weight`, and `bad_argument` for a detail of the other kind of weight.
 
 ## What's proved
-The numbers are those of the rules in NOTES.md. The proofs are about calls that don't panic, and stop at the values in a result. Parsing a command is only tested, and so is passing on its arguments, except for `CANCEL`'s.
+The numbers are those of the rules in NOTES.md. The proofs are about calls that don't panic. They cover the robot and the calculations, but little of the code between those and a client. So these are only tested: parsing a command, passing on its arguments (except `CANCEL`'s), working out a result or a certificate from the right run, noise and details, and writing the reply.
 
 1. **Nominal masses.** A comparison can be made exactly when its loads' nominal masses match. A plan has the comparisons that were asked for, with the rack's weights of those names. While the robot waits for a reading, the pan holds one whole load and nothing else, in the order ABBA.
 2. **Undetermined plans.** An accepted plan determines every weight that it names: no two sets of masses agree with its standards and give the same differences. A refused command commits no change, and only `RUN` and `REPEAT` can start a run. That a sound plan is accepted, and which weights a refusal names, are only tested, against a search.
@@ -166,18 +166,21 @@ The numbers are those of the rules in NOTES.md. The proofs are about calls that 
 4. **Drift and air.** With `--noise 0`, each difference that's recorded is within 2 ng of what its loads truly differ by, counting any dust, whatever the drift and however the air changes. A result lists each comparison with its own difference. If the differences and the certificates are exactly true, so is every fitted mass. The robot and the simulated balance share one formula for the air's lift, so that formula is only tested. So are the effect of noise and rounding on the masses, and that a run within the balance's range ends as `done`.
 5. **Disagreements.** The robot asks for a repeat exactly when some comparison's misfit is over four standard deviations. It always asks for the worst, and for any that's about as bad, and in the result of a repeat for all that are over. Unless it asks, every `ok` or `weak` comparison is within four standard deviations of the fit, give or take 1 ng. These are only tested:
    - that the formula for a misfit measures the gap from what the rest predict
-   - that the standard deviation, and whether the run is a repeat, are those of the run
+   - that the standard deviation follows from the noise and the cycles, and that a repeat is judged as one
    - which other comparisons it asks for, so that those that are left agree among themselves, and one that's off is `ok` or `weak` only if they can check it
    - when it also asks for the older comparisons that check those that are off, and for which
    - that doing as it asks brings the requests to an end, if the faults don't recur
 6. **Mixing weights.** A weight that has left the rack never comes back, even if a twin takes its place, and one that stays keeps its true mass. An idle robot starts a run exactly when the rack still has each of its plan's weights. A repeat has the same plan and measures just the chosen comparisons. Each new difference lands on its own comparison, and the others are kept.
-7. **Barely checked comparisons.** If a comparison is `ok`, an error of 40 standard deviations or more in it alone would bring its misfit at least to the limit for a repeat. It's `weak` only if 40 would fall short. As in 5, that the standard deviation is the run's own is only tested.
+7. **Barely checked comparisons.** If a comparison is `ok`, an error of 40 standard deviations or more in it alone would bring its misfit at least to the limit for a repeat. It's `weak` only if 40 would fall short. The formulas for a misfit and for the standard deviation are only tested, as in 5.
 8. **Detectable errors.** A comparison has a `detectable` exactly when the rest can predict it, and an error of that size reaches the limit. If one comparison is wrong by twice that or more, and the other differences and the certificates are exactly true, the robot asks to repeat it. That `detectable` is no larger than it has to be, and so is the same whatever was measured, is only tested.
-9. **Passing.** A weight that passes has its conventional mass, give or take `expanded`, within the tolerance that its run goes by. Its fitted mass would be the same to the nanogram, however wrong the comparisons that aren't `ok` were. Each verdict is the one that the table gives, the conventional mass follows its formula, and `expanded` is at least twice the root of the sum of the four squares. That `expanded` is no larger than it has to be is only tested. So are `standards`, `volumes` and `air` themselves, against a model that changes each input and fits the readings again.
+9. **Passing.** A weight that passes has its conventional mass, give or take `expanded`, within the tolerance that its run has for it. After a late [correction](#corrections), `RACK` may show another. Its fitted mass would be the same to the nanogram, however wrong the comparisons that aren't `ok` were. Each verdict is the one that the table gives, the conventional mass follows its formula, and `expanded` is at least twice the root of the sum of the four squares. That `expanded` is no larger than it has to be is only tested. So are `standards`, `volumes` and `air` themselves, against a model that changes each input and fits the readings again.
 10. **Provisional masses.** A result that asks for a repeat gets no certificate. Any other gets one exactly when all of its plan's weights have their uncertainties. Which weights a refusal names is only tested.
-11. **The same certificate.** The record of a run that has ended never changes while it's kept, and nor does the balance's noise. A certificate is only given once the details that it was worked out from are final for its run, and final details never change. It's worked out from just those three and `ppm`. That the command passes on the right record and noise is only tested.
-12. **Correcting moves nothing.** `AMEND` changes no weight's place or true mass, no run's record and not the noise, so nothing that a result is worked out from. It's refused as `busy` during a run, and changes nothing if it's refused. Its other refusals, and that a sound one is accepted, are only tested.
-13. **Filling gaps.** A correction sets the details that it gives and keeps the others. It changes no other weight's, in the rack or in a run, even a twin's. A run starts with the rack's details, and until they're final they stay the same as the rack's, for each weight that's still there. That a run keeps a removed weight's details, and that the whole certificate is the one that `PLACE` would have led to, are tested against a fresh lab.
+11. **The same certificate.** Besides `air=ppm`, a certificate depends only on the run's record, the balance's noise, and the run's copy of its weights' details (their uncertainties and tolerances). The noise never changes, and nor does the record of a run that has ended. Giving a certificate makes the run's details final, and final details never change.
+12. **Correcting moves nothing.** `AMEND` changes no weight's place or true mass, and nothing that a result is worked out from. During a run, a well-formed one is refused as `busy`. A refused one changes nothing. Its other refusals, and that a sound one is accepted, are only tested.
+13. **Filling gaps.** A correction sets the details that it gives and keeps the others. It changes no other weight's details, even those of a removed one with the same name. A run starts with a copy of the rack's details. Until that copy is final, it matches the rack for each weight that's still there. These are only tested:
+    - the rule as a whole: that the certificate is the one that `PLACE` would have led to
+    - that nothing but a certificate makes a run's details final, and so stops corrections from reaching it
+    - that a run keeps a removed weight's details
 
 ## What's only tested or checked at run time
 - The solver checks on every call that its divisions leave no remainder, and the proofs of 2, 4, 5, 7, 8 and 9 rely on that. Indexes and overflow are checked at run time too. A failed check ends that connection, or ends the run as `fault`.
