@@ -23,3 +23,41 @@ README.md or NOTES.md names each of these, but each could hurt a laboratory. All
 
 ### A slip in the wording
 README.md says that a certificate's figures other than `expanded` are rounded to the nearest nanogram. `balance` is rounded down, as the result's `uncertainty` is: `S:X S:X` at the default noise gives 0.081 ug for 0.0817. The certificate ticket's case 6 expects 0.081, so I don't count it as a bug.
+
+## 2027-01-09, of e77dc50 (the same code, where the review above didn't look)
+**No bug found.**
+
+### What I tried, on the built server
+- *Which* comparisons the robot asks for, on 21,000 drawn plans with dust, checked against the rules in NOTES.md by fitting again in exact fractions. Of the 45,000 results, 7,200 were of repeats that the client chose, and 188 had to ask for the older checks. All kept the rules, and the requests always came to an end.
+- Whether the stated scatter is the real one, with noise from 0 to 10 mg, drift up to 100 ug a minute, and 1 to 10 cycles. It is, and near zero noise it errs on the safe side. At the default noise, 141 of 2.27 million sound comparisons were asked for, which is the README's one in 16,000.
+- A chain of 64 weights from 50 ng to 530 kg, with its standard at either end, so that an error grows up to 10^13 times. Each mass was within three uncertainties of the truth.
+- The longest run, of 256 comparisons of 64 weights with 100 cycles. It took 84 s at the top speed, and no `STATUS` meanwhile took 10 ms.
+- Crowds: 900 clients in `WAIT` at a cancel, 900 asking for the largest certificate (27 s in all), 700 of the largest result left unread for 20 s, and 1.2 million `WAIT`s racing 4,200 runs' starts and ends.
+- A long life: 16,000 runs, 80,000 weights placed and removed, and 4,000 reset connections. Memory and open files didn't grow.
+- A restart on the same port after SIGTERM, SIGINT and SIGKILL during a run. Also an HTTP request, commands behind a bad one, weights named `cycles`, `dust`, `OK` and `1`, a plan with no unknown, and options out of range.
+
+### For the owner to decide
+README.md or NOTES.md names the rule behind each of these, but each could hurt a laboratory. All use the default noise, drift and seed, on a fresh server.
+
+1. **Two good standards can keep a plan from ever getting a certificate.** The checks take certified masses as exact, whatever `u_certified` says. Here L is 2 ug from its certified mass, which is a third of its stated uncertainty:
+
+       PLACE 1 K 1kg 125cm3 certified=1kg u_certified=6ug u_volume=0cm3
+       PLACE 2 L 1kg 125cm3 certified=1kg actual=1000.000002g u_certified=6ug u_volume=0cm3
+       PLACE 3 X 1kg 125cm3 actual=1kg u_volume=0cm3 tolerance=500ug
+       RUN K:X K:X L:X L:X
+
+   Each of 200 results in a row ended in `REPEAT 1 2 3 4`, and `CERTIFICATE` gave `ERR provisional`. Nothing points to the standards. NOTES.md says this of a *wrong* certificate, but real standards usually differ this much, so a plan with a check standard of the same size would seldom finish. A simulation hides it unless a standard is given an `actual`.
+2. **One speck can pass a bad weight, with every comparison `ok`.** `expanded` leaves out an error that's too small to detect, and for a milligram weight that can be the larger of the two:
+
+       PLACE 1 S 1mg 0.000125cm3 certified=1mg u_certified=0.1ug u_volume=0cm3
+       PLACE 2 X 1mg 0.000125cm3 actual=1.0031mg u_volume=0cm3 tolerance=3ug
+       PLACE 3 Y 1mg 0.000125cm3 actual=1mg u_volume=0cm3 tolerance=3ug
+       PLACE 4 Z 1mg 0.000125cm3 actual=1mg u_volume=0cm3 tolerance=3ug
+       RUN dust=1:0.7ug S:X X:Y Y:Z Z:S
+
+   X gets `error=2.557ug … expanded=0.283ug pass`, though its true error is 3.1 ug. Only the result shows `detectable=0.924ug`.
+3. **Run numbers start at 1 again after a restart, and a client can't tell that there was one.** With the `AMEND` ticket's rack, FILL and `RUN cycles=1 PLAN`, `CERTIFICATE 1` gives B `fail`. Restart, and have another client do the same with a B of `actual=249.999990g`. The first client's `CERTIFICATE 1` now gives B `pass`, for someone else's weight. Reconnecting is routine, since an idle connection is closed after a minute.
+4. **A script that closes its sending side loses its replies if the run takes over a minute.** With that rack and FILL, send `RUN cycles=70 PLAN`, `WAIT 1`, `RESULT 1` and `CERTIFICATE 1`, and then close the sending side, as `nc -N` does. The client gets `OK 1`, and 60 s later a clean close with no `ERR`. The run goes on, and its result can be fetched.
+
+### A slip in a reply
+A request that's still waiting to be worked out late in a shutdown gets `ERR full`, where `ERR shutting_down` would be right. With 200 clients asking for the largest certificate at SIGTERM, 79 got it. The connection closes either way, and it took a crowd, so I don't count it as a bug.
