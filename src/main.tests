@@ -715,6 +715,37 @@ test "a perfect weight passes only if its tolerance is three times its uncertain
   ]))
 }
 
+// ## Standards
+
+const pairs = "K:X K:X L:X L:X"
+
+// Starts a flawless balance with two standards and an unknown. Only L isn't exactly 1 kg.
+fn with_two_standards(mass_of_l: Str = "1000.000002g", scenario: fn()) {
+  with_flawless_server(() => {
+    standard = "1kg 125cm3 certified=1kg u_certified=6ug u_volume=0cm3"
+    expect ask("PLACE 1 K {standard}") == "OK"
+    expect ask("PLACE 2 L {standard} actual={mass_of_l}") == "OK"
+    expect ask("PLACE 3 X 1kg 125cm3 actual=1kg u_volume=0cm3 tolerance=500ug") == "OK"
+    scenario()
+  })
+}
+
+test "two standards that agree within their uncertainties give a certificate" with scenarios {
+  with_two_standards(() => {
+    expect result_of("RUN {pairs}", 1) == """
+      OK 5
+      COMPARISON 1 K:X difference=0.000ug air=0.000ug residual=0.000ug detectable=0.012ug ok
+      COMPARISON 2 K:X difference=0.000ug air=0.000ug residual=0.000ug detectable=0.012ug ok
+      COMPARISON 3 L:X difference=2.000ug air=0.000ug residual=0.000ug detectable=0.012ug ok
+      COMPARISON 4 L:X difference=2.000ug air=0.000ug residual=0.000ug detectable=0.012ug ok
+      MASS X 999.999999000g correction=-1.000ug uncertainty=0.001ug
+      """
+    expect ask("CERTIFICATE 1")
+      == "OK 1\nCONVENTIONAL X 999.999999000g error=-1.000ug balance=0.001ug standards=6.001ug "
+        + "volumes=0.000ug air=0.000ug expanded=12.003ug pass"
+  })
+}
+
 // ## Corrections
 
 // The customer's set again, but K has no uncertainties, and C has no details at all.
