@@ -28,6 +28,7 @@
 12. `AMEND` moves nothing, and changes no run's `RESULT`.
 13. Filling a run's gaps gives it the certificate that it would have had if `PLACE` had been given
     those details.
+14. No certified mass ever changes a comparison's verdict, or what the robot asks to repeat.
 
 ## Other rules that a user would notice
 - Only the unknowns that a plan names must be determined, so a lab can keep other weights in the rack.

@@ -85,6 +85,14 @@ pub fn Report.new(
     }
   }
 
+  // **Rule 14.** If the differences are true, the robot asks for no repeat, however wrong the
+  // certificates are.
+  claim every masses: Masses {
+    if are_true(differences, plan, masses) {
+      every finding in result.findings { finding.verdict is not :repeat }
+    }
+  }
+
   // **Rule 5.** The robot asks for a repeat exactly when some comparison is over four standard
   // deviations from what the rest predict.
   spec misfits = plan.system.misfits(values_of(plan, differences))
@@ -230,6 +238,12 @@ fn known_correction(weight: Weight) -> Int {
 spec fn explain(masses: Masses, plan: Plan, differences: [Difference]) -> Bool {
   differences.size == plan.comparisons.size and every i, comparison in plan.comparisons {
     masses.are_as_certified(comparison) and differences[i].mass == masses.difference(comparison)
+  }
+}
+
+spec fn are_true(differences: [Difference], plan: Plan, masses: Masses) -> Bool {
+  differences.size == plan.comparisons.size and every i, comparison in plan.comparisons {
+    differences[i].mass == masses.difference(comparison)
   }
 }
 

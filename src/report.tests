@@ -1,6 +1,7 @@
 import random
 import ./fixtures {
-  difference_of, draw_ladder, draw_plan, kilogram_set, plan_of, steel, subdivision,
+  difference_of, draw_job, draw_ladder, draw_near_gram, draw_plan, kilogram_set, plan_of, steel,
+  subdivision,
 }
 import ./rack { Rack }
 import ./units { gram }
@@ -175,4 +176,34 @@ test "a drawn ladder often has weak comparisons, and often has none" {
   }
 
   expect 20 <= with_weak <= 80
+}
+
+// ## Standards
+
+// All that a report says of each comparison.
+fn Report.checks(self) -> List<(Integer, Integer?, Verdict)> {
+  @findings.map(finding => (finding.residual, finding.detectable, finding.verdict))
+}
+
+fn draw_repeated(edit rng: random.Rng, count: Size) -> List<Size> {
+  is_repeat = rng.below(2) == 0
+  List<Size>.filled_by(count, i => i).filter(_ => is_repeat and rng.below(2) == 0)
+}
+
+test "no certified mass changes what's said of a comparison, and nor does having one" (seed: Int) {
+  var rng = random.new(seed)
+  for _ in 0..10 {
+    var job = draw_job(edit rng)
+    plan = job.plan()
+    differences = plan.comparisons.map(_ => difference_of(rng.below(141) - 70))
+    repeated = draw_repeated(edit rng, differences.size)
+    for edit weight in job.weights {
+      if weight.certified is not none or rng.below(3) == 0 {
+        weight.certified = draw_near_gram(edit rng)
+      }
+    }
+
+    expect Report(job.plan(), differences, 100, repeated).checks()
+      == Report(plan, differences, 100, repeated).checks()
+  }
 }
