@@ -18,8 +18,8 @@
 6. A result never mixes measurements of different weights, even if they had the same name.
 7. A comparison is never called `ok` if an error of 40 standard deviations in it would fall short of
    the limit for a repeat.
-8. If one comparison is wrong by twice its `detectable` or more, and the other differences and the
-   certificates are true, the robot asks to repeat it.
+8. If one comparison is wrong by twice its `detectable` or more, and the other differences are
+   true, the robot asks to repeat it.
 9. A weight never passes unless its conventional mass, give or take `expanded`, is within its
    tolerance, and every comparison that it depends on is `ok`.
 10. No certificate is given for provisional masses.
@@ -48,8 +48,6 @@
   deviations of one difference, and is otherwise `ok`. `weak` asks for no repeat, and makes no mass
   provisional.
 - Provisional masses are fitted to all the comparisons, including those that disagree.
-- A standard's certified mass is never adjusted, so a wrong certificate beside a right one keeps
-  causing requests to repeat.
 - A weight may be in both loads of a comparison, where it cancels out. A certificate still needs its
   uncertainties, and its volume counts if the air changed between the two loads' readings.
 - A certificate's shifts are worked out without rounding any lift, difference or mass to a nanogram.

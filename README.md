@@ -78,13 +78,13 @@ A request is one line of words, of up to 64 KiB. The reply is `OK …` or `ERR w
 | `CERTIFICATE run [air=ppm]` | Lists the conventional mass, uncertainty and verdict for each of a result's masses. `air` is the standard uncertainty of the air's density, from 0 to 10000 parts in a million (200). It works during another run. A run's first certificate makes its weights' details final for that run. |
 | `REPEAT run [number…]` | Starts a new run that measures these comparisons again, or else those that the robot asked for, and keeps the other differences. |
 
-In a result, `difference` is the first load's mass less the second's, and `air` is the part of it that corrects for the air. `detectable` is the error, in that comparison alone, that would put it exactly four standard deviations from what all the rest predict, which is the limit for a repeat. It's rounded up to a nanogram, and depends only on the plan, the noise and the cycles. The line ends in a verdict:
+In a result, `difference` is the first load's mass less the second's, and `air` is the part of it that corrects for the air. Comparisons are checked only against each other, as if no certified mass were known, and `residual` is a difference less the best such fit. `detectable` is the error, in that comparison alone, that would put it exactly four standard deviations from what all the rest predict, which is the limit for a repeat. It's rounded up to a nanogram, and depends only on the plan, the noise and the cycles. The line ends in a verdict:
 
 | Verdict | Meaning |
 |-|-|
 | `ok` | The rest of the plan found no fault, and `detectable` is at most 40 standard deviations of one difference. |
-| `weak` | It found no fault, but `detectable` is more than that, as when the only check is a much smaller standard. This is only a warning. |
-| `unchecked` | Nothing else in the plan could show it to be wrong, so it has no `detectable`. This is only a warning too. |
+| `weak` | It found no fault, but `detectable` is more than that, as when its only check runs through much smaller weights. This is only a warning. |
+| `unchecked` | No other comparisons could show it to be wrong, so it has no `detectable`. A second standard doesn't count as a check. This is only a warning too. |
 | `repeat` | The robot asks to repeat it. |
 
 While any is `repeat`, the masses are `provisional`. `correction` is a mass less its nominal mass. `uncertainty` is one standard deviation from the balance's noise, with the standards and the volumes taken as exact.

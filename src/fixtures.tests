@@ -62,16 +62,18 @@ pub fn draw_plan(edit rng: random.Rng) -> Plan {
   }
 }
 
-// Draws a plan that doubles a 1 g standard five times, to reach a 32 g one. Each of its six steps
-// is measured one to three times, and the last two are often barely checked.
+// Draws a plan that doubles a 1 g standard up to 16 g in two ways, and compares the two results.
+// Each step is measured one to three times, and the last ones are often barely checked.
 pub fn draw_ladder(edit rng: random.Rng) -> Plan {
-  var rack = Rack(), smaller = "S", words = List<Text>()
+  var rack = Rack(), words: List<Text> = ["V4:W4"]
   rack.place(Weight { ..steel(1, "S", 1), certified: gram })
-  for step in 0..6 {
-    weight = steel(step + 2, "W{step}", 1 << step)
-    rack.place(if step == 5 { Weight { ..weight, certified: weight.nominal } } else { weight })
-    words.grow_by(1 + rng.below(3), "W{step}:{smaller}")
-    smaller.add("+W{step}")
+  for side, letter in ["V", "W"] {
+    var smaller = "S"
+    for step in 0..5 {
+      rack.place(steel(2 + 5 * side + step, "{letter}{step}", 1 << step))
+      words.grow_by(1 + rng.below(3), "{letter}{step}:{smaller}")
+      smaller.add("+{letter}{step}")
+    }
   }
 
   plan_of(rack, words.join(" "))

@@ -9,8 +9,12 @@ import big { Integer }
 // One equation's coefficient for each unknown.
 pub type Row = List<Int>
 
-// The unknowns that the equations leave open, by index.
-pub data Undetermined { unknowns: List<Int> }
+// One unknown's coefficient in each equation.
+pub type Column = List<Int>
+
+// The unknowns that the equations leave open, by index. The `free` ones among them add nothing to
+// those before them, and without those the rest would be determined.
+pub data Undetermined { unknowns: List<Int>, free: List<Int> }
 
 // Equations that determine every unknown. The inverse of their normal matrix is `adjugate` divided
 // by `determinant`, which is positive.
@@ -82,10 +86,31 @@ pub fn System.new(take rows: List<Row>, unknown_count: Size) -> System fails Und
     unknowns = List
       .filled_by(unknown_count, i => i)
       .filter(i => free.any(k => i == k or not matrix[i][k].is_zero()))
-    fail Undetermined { unknowns }
+    fail Undetermined { unknowns, free }
   }
 
   System { rows, adjugate: matrix.map(row => copy row[unknown_count..]), determinant }
+}
+
+// Returns the system with these as the coefficients of more unknowns. It leaves out any that the
+// others can stand in for, since that changes no residual.
+pub fn System.widened(self, columns: [Column]) -> System {
+  require columns.all(column => column.size == @rows.size)
+
+  @with_columns(columns) catch e {
+    needed = List.filled_by(columns.size, i => i).filter(i => not e.free.has(@adjugate.size + i))
+    @with_columns(needed.map(i => columns[i])) catch _ { panic("no free unknown is left") }
+  }
+}
+
+fn System.with_columns(self, columns: [Column]) -> System {
+  rows = List.filled_by(@rows.size, i => @rows[i] + columns.map(column => column[i]))
+  System(rows, @adjugate.size + columns.size)
+}
+
+// True if the best fit to these values leaves no residual at all.
+pub fn System.fits_exactly(self, values: [Int]) -> Bool {
+  @scaled_residuals(values).all(residual => residual.is_zero())
 }
 
 // Takes a multiple of the pivot's row from this one, to make its cell in column k zero.

@@ -44,8 +44,12 @@ test "with no unknowns, each value is its own residual" {
 }
 
 test "only the unknowns that are left open are named" {
-  expect System([[1, 0, 0], [1, -1, -1], [-1, 1, 1]], 3) fails Undetermined { unknowns: [1, 2] }
-  expect System([], 1) fails Undetermined { unknowns: [0] }
+  expect System([[1, 0, 0], [1, -1, -1], [-1, 1, 1]], 3) fails Undetermined {
+    unknowns: [1, 2],
+    free: [2],
+  }
+
+  expect System([], 1) fails Undetermined { unknowns: [0], free: [0] }
 }
 
 test "the open unknowns are those that a search finds" (arrays: [[Coefficient; 4]]) {

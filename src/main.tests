@@ -507,46 +507,76 @@ fn endings(report: Str) -> List<Text> {
   lines_of(report, "COMPARISON").map(words => words[6..].join(" "))
 }
 
-// How the lines of the descent end, if it has four cycles and these verdicts.
-fn descent_endings(verdict: fn(Int) -> Text) -> List<Text> {
-  detectable = """
-    305.699 305.699 152.850 76.425 76.425 30.570 30.570 15.285 7.643 7.643
-    3.057 3.057 1.529 0.765 0.510
-    """.words()
-    .list()
+test "a comparison that only a second standard could check is unchecked" with scenarios {
+  dust = each("100ug", "1mg")
+  with_server(() => {
+    place_descent_set()
+    report = result_of("RUN cycles=4 dust=1:{dust} {descent}", 1)
+    expect endings(report) == List<Text>.filled(15, "unchecked")
+    expect not report.contains("provisional") and not report.contains("REPEAT")
+  })
+}
+
+test "measuring an unchecked comparison twice finds the dust on it" with scenarios {
+  with_server(() => {
+    place_descent_set()
+    report = result_of("RUN cycles=4 dust=1:100ug K:A+B+C+D {descent}", 1)
+    expect endings(report)[..3]
+      == ["detectable=0.566ug repeat", "detectable=0.566ug repeat", "unchecked"]
+    expect report.ends_with("\nREPEAT 1 2")
+  })
+}
+
+// Builds up from the 1 g standard S to 8 g in two ways, and compares the two results.
+const ascents = "E:Z S:T A:S B:S+A C:A+B D:B+C E:C+D U:T V:T+U W:U+V Y:V+W Z:W+Y"
+
+// Starts a flawless balance with that plan's weights, which all have exactly their nominal masses.
+fn with_ascent_set(scenario: fn()) {
+  with_flawless_server(() => {
+    for i, name in "S A B C D E T U V W Y Z".words().list() {
+      grams = [1, 1, 2, 3, 5, 8][i % 6]
+      weight = "{name} {grams}g {units.volume_text(grams * units.cubic_centimeter / 8)}"
+      kind = if name == "S" { "certified" } else { "actual" }
+      expect ask("PLACE {i + 1} {weight} {kind}={grams}g") == "OK"
+    }
+
+    scenario()
+  })
+}
+
+// How the lines of the ascents end, if they have these verdicts.
+fn ascent_endings(verdict: fn(Int) -> Text) -> List<Text> {
+  detectable =
+    "0.097 0.013 0.020 0.033 0.049 0.097 0.097 0.020 0.033 0.049 0.097 0.097".words().list()
   List.filled_by(detectable.size, i => "detectable={detectable[i]}ug {verdict(i + 1)}")
 }
 
-fn weak_to_ten(number: Int) -> Text {
-  if number <= 10 { "weak" } else { "ok" }
+fn weak_at_the_top(number: Int) -> Text {
+  if number is 1 | 6 | 7 | 11 | 12 { "weak" } else { "ok" }
 }
 
 test "a comparison that's barely checked is weak, which is only a warning" with scenarios {
-  with_server(() => {
-    place_descent_set()
-    report = result_of("RUN cycles=4 dust=1:100ug {descent}", 1)
-    expect endings(report) == descent_endings(weak_to_ten)
+  with_ascent_set(() => {
+    report = result_of("RUN dust=1:0.05ug {ascents}", 1)
+    expect endings(report) == ascent_endings(weak_at_the_top)
     expect not report.contains("provisional") and not report.contains("REPEAT")
     expect ask("REPEAT 1") == "ERR nothing_to_repeat"
   })
 }
 
 test "measuring a weak comparison twice finds the dust on it" with scenarios {
-  with_server(() => {
-    place_descent_set()
-    report = result_of("RUN cycles=4 dust=1:100ug K:A+B+C+D {descent}", 1)
-    expect endings(report)[..3]
-      == ["detectable=0.566ug repeat", "detectable=0.566ug repeat", "detectable=305.699ug weak"]
+  with_ascent_set(() => {
+    report = result_of("RUN dust=1:0.05ug E:Z {ascents}", 1)
+    expect endings(report)[..2] == ["detectable=0.012ug repeat", "detectable=0.012ug repeat"]
+    expect endings(report)[6] == "detectable=0.097ug weak"
     expect report.ends_with("\nREPEAT 1 2")
   })
 }
 
 test "neither dust nor a repeat changes what's detectable" with scenarios {
-  with_server(() => {
-    place_descent_set()
-    expect endings(result_of("RUN cycles=4 dust=1:1mg {descent}", 1))
-      == descent_endings(_ => "repeat")
-    expect endings(result_of("REPEAT 1", 2)) == descent_endings(weak_to_ten)
+  with_ascent_set(() => {
+    expect endings(result_of("RUN dust=1:1mg {ascents}", 1)) == ascent_endings(_ => "repeat")
+    expect endings(result_of("REPEAT 1", 2)) == ascent_endings(weak_at_the_top)
   })
 }
 

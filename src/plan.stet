@@ -2,7 +2,7 @@
 part proofs/plan
 
 import ./comparison { Comparison, Load }
-import ./least_squares { Row, System, value_of }
+import ./least_squares { Column, Row, System, value_of }
 import ./rack { Name, Rack, Weight }
 import ./refusal { Refusal }
 
@@ -11,10 +11,14 @@ pub const max_comparisons = 256
 // A comparison as a client asks for it, by the names of the weights in each load.
 pub data Request { a: List<Name>, b: List<Name> }
 
+// `system` fits the unknowns' masses, given the standards'. `checks` takes no mass as known, so it
+// only says how well the comparisons agree with each other.
 pub type Plan {
   pub readonly comparisons: List<Comparison>,
   pub readonly unknowns: List<Frozen<Weight>>,
-  pub readonly system: System,
+  pub readonly standards: List<Frozen<Weight>>,
+  pub readonly system: Frozen<System>,
+  pub readonly checks: Frozen<System>,
 }
   // Each weight that's compared is a standard, or else is one of the unknowns.
   claim every comparison in @comparisons {
@@ -52,7 +56,7 @@ pub fn Plan.new(rack: Rack, requests: [Request]) -> Plan fails Refusal {
     )
   }
 
-  unknowns = unknowns_in(comparisons)
+  unknowns = weights_in(comparisons, are_standards: false)
   prove every comparison in comparisons {
     every weight in comparison.a + comparison.b { is_listed_if_unknown(weight, unknowns) }
   } by {
@@ -63,7 +67,22 @@ pub fn Plan.new(rack: Rack, requests: [Request]) -> Plan fails Refusal {
     fail Refusal.undetermined(e.unknowns.map(index => copy unknowns[index].name[..]))
   }
 
-  Plan { comparisons, unknowns, system }
+  standards = weights_in(comparisons, are_standards: true)
+  shared = Frozen.of(system)
+  checks = checks_for(shared, standards.map(standard => column_of(standard, comparisons)))
+  Plan { comparisons, unknowns, standards, system: shared, checks }
+}
+
+// Makes unknowns of the standards too. A lone standard only sets the scale, and then the system
+// itself will do.
+fn checks_for(system: Frozen<System>, columns: [Column]) -> Frozen<System> {
+  if columns.all(column => system.fits_exactly(column)) { return system }
+  Frozen.of(system.widened(columns))
+}
+
+// Returns how many times the weight counts in each comparison's difference.
+pub fn column_of(weight: Frozen<Weight>, comparisons: [Comparison]) -> Column {
+  comparisons.map(each => each.net(other => if other.position == weight.position { 1 } else { 0 }))
 }
 
 // Returns every weight that the plan names, in the order of their positions.
@@ -95,33 +114,37 @@ fn find_load(rack: Rack, names: [Name]) -> Load {
   load
 }
 
-// Returns them in the order of their positions.
-fn unknowns_in(comparisons: [Comparison]) -> List<Frozen<Weight>> {
+// Returns the standards or else the unknowns, in the order of their positions.
+fn weights_in(comparisons: [Comparison], are_standards: Bool) -> List<Frozen<Weight>> {
   claim result.all_distinct(weight => weight.position)
-  claim every unknown in result {
-    unknown.certified is none and any each in comparisons { (each.a + each.b).has(unknown) }
+  claim every listed in result {
+    (listed.certified is not none) == are_standards
+      and any each in comparisons { (each.a + each.b).has(listed) }
   }
 
   claim every each in comparisons {
     every weight in each.a + each.b {
-      weight.certified is not none or any unknown in result { unknown.position == weight.position }
+      (weight.certified is not none) != are_standards
+        or any listed in result { listed.position == weight.position }
     }
   }
 
-  var unknowns = comparisons.flat_map(each => each.a + each.b)
-  unknowns.retain(weight => weight.certified is none)
-  unknowns.sort_by(weight => weight.position)
-  spec sorted = unknowns
+  var weights = comparisons.flat_map(each => each.a + each.b)
+  weights.retain(weight => (weight.certified is not none) == are_standards)
+  weights.sort_by(weight => weight.position)
+  spec sorted = weights
   prove every each in comparisons {
-    every weight in each.a + each.b { weight.certified is not none or sorted.has(weight) }
+    every weight in each.a + each.b {
+      (weight.certified is not none) != are_standards or sorted.has(weight)
+    }
   }
 
-  unknowns.dedup_by(weight => weight.position)
+  weights.dedup_by(weight => weight.position)
   prove every weight in sorted {
-    any unknown in unknowns { unknown.position == weight.position }
+    any listed in weights { listed.position == weight.position }
   }
 
-  unknowns
+  weights
 }
 
 fn equation(of: Comparison, unknowns: [Frozen<Weight>]) -> Row {

@@ -24,7 +24,7 @@ const weak_deviations = 40
 // that it says nothing about.
 pub type Verdict = ok | weak | unchecked | repeat
 
-// `residual` is the measured difference, less the one between the fitted masses. `detectable`
+// `residual` is the measured difference, less the best fit to the comparisons alone. `detectable`
 // is the error, in this comparison alone, that would put it just at the limit for a repeat.
 pub data Finding {
   comparison: Comparison,
@@ -95,7 +95,7 @@ pub fn Report.new(
 
   // **Rule 5.** The robot asks for a repeat exactly when some comparison is over four standard
   // deviations from what the rest predict.
-  spec misfits = plan.system.misfits(values_of(plan, differences))
+  spec misfits = plan.checks.misfits(measured_in(differences))
   claim result.findings.size == misfits.size
   claim result.findings.any(finding => finding.verdict is :repeat)
     == (any misfit in misfits { is_above(misfit, 16 * variance) })
@@ -103,8 +103,8 @@ pub fn Report.new(
     is_fair(finding.verdict, misfits, i, 16 * variance, repeated.size > 0)
   }
 
-  // Unless it asks, no comparison that's called ok or weak is further than that from the fitted
-  // masses, apart from a nanogram of rounding.
+  // Unless it asks, no comparison that's called ok or weak is further than that from the fit,
+  // apart from a nanogram of rounding.
   claim (any finding in result.findings { finding.verdict is :repeat })
     or every finding in result.findings {
       if finding.verdict is :ok | :weak {
@@ -116,7 +116,7 @@ pub fn Report.new(
   // It's ok only if 40 standard deviations are enough too, and weak only if they aren't.
   claim every i, finding in result.findings { (finding.detectable is none) == (misfits[i] is none) }
 
-  claim every i, finding in result.findings { is_rated(finding, plan.system, i, variance) }
+  claim every i, finding in result.findings { is_rated(finding, plan.checks.value, i, variance) }
 
   values = values_of(plan, differences)
   prove every masses: Masses {
@@ -133,16 +133,18 @@ pub fn Report.new(
 
   corrections = plan.system.solve(values)
   uncertainties = plan.system.standard_deviations(variance)
-  residuals = plan.system.residuals(values)
-  squared_detectable = plan.system.squared_detectable_errors(misfit_limit(variance))
-  verdicts = judge(plan.system, values, variance, repeated)
+
+  measured = measured_in(differences)
+  residuals = plan.checks.residuals(measured)
+  squared_detectable = plan.checks.squared_detectable_errors(misfit_limit(variance))
+  verdicts = judge(plan.checks.value, measured, variance, repeated)
   prove every i, each in misfits {
     if each is some(misfit) {
       residuals[i].value().abs() * (residuals[i].value().abs() - 1) <= misfit.value()
     }
   } by {
     if each is some(misfit) {
-      plan.system.misfit_bounds_residual(values, i, misfit, residuals[i])
+      plan.checks.misfit_bounds_residual(measured, i, misfit, residuals[i])
     }
   }
 
@@ -154,10 +156,10 @@ pub fn Report.new(
     verdict: qualify(verdicts[i], squared_detectable[i], variance),
   })
 
-  prove every i, finding in findings { is_rated(finding, plan.system, i, variance) } by {
+  prove every i, finding in findings { is_rated(finding, plan.checks.value, i, variance) } by {
     if squared_detectable[i] is some(least) and finding.detectable is some(error) {
-      plan.system.reaches_from_least(i, least, 40 * 40 * variance, 16 * variance)
-      plan.system.reaches_from_least(i, least, error.value() * error.value(), 16 * variance)
+      plan.checks.reaches_from_least(i, least, 40 * 40 * variance, 16 * variance)
+      plan.checks.reaches_from_least(i, least, error.value() * error.value(), 16 * variance)
     }
   }
 
@@ -170,6 +172,8 @@ pub fn Report.new(
     }),
   }
 }
+
+fn measured_in(differences: [Difference]) -> List<Int> { differences.map(each => each.mass) }
 
 // The nominal masses cancel. Taking out the standards leaves just the unknowns' corrections.
 fn values_of(plan: Plan, differences: [Difference]) -> List<Int> {

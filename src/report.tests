@@ -60,28 +60,29 @@ test "a plan with nothing to spare is unchecked, and never called ok" {
 }
 
 // This plan has just one check, in which the first comparison counts nine times and each other
-// once. So an error in one of those others shows in its residual as 1 part in 90 + `extra`.
+// once. So an error in one of those others shows in its residual as 1 part in 99 + `extra`.
 fn star_plan(extra: Size) -> Plan {
   var rack = Rack()
   rack.place(Weight { ..steel(1, "S", 1), certified: gram })
   for i in 0..9 { rack.place(steel(2 + i, "A{i}", 1)) }
-  rack.place(Weight { ..steel(11, "B0", 9), certified: 9 * gram })
-  for i in 1..=extra { rack.place(steel(11 + i, "B{i}", 9)) }
+  for i in 0..8 { rack.place(steel(11 + i, "T{i}", 1)) }
+  for i in 0..=extra { rack.place(steel(19 + i, "B{i}", 9)) }
 
-  spokes = List.filled_by(8, i => "A{i + 1}:A0")
+  spokes = List.filled_by(8, i => "A{i + 1}:A0") + List.filled_by(8, i => "T{i}:S")
   chain = List.filled_by(extra, i => "B{i + 1}:B{i}")
-  whole = List.filled_by(9, i => "A{i}").join("+")
-  plan_of(rack, "A0:S {(spokes + chain).join(" ")} B{extra}:{whole}")
+  first = List.filled_by(8, i => "T{i}").join("+")
+  last = List.filled_by(9, i => "A{i}").join("+")
+  plan_of(rack, "A0:S {(spokes + chain).join(" ")} B0:S+{first} B{extra}:{last}")
 }
 
 test "a comparison is ok at exactly 40 standard deviations, and weak beyond" {
   // With the second variance, 40 standard deviations are 4,000.8 ng, which is rounded up.
   (variance, detectable) = each((10_000, 4_000), (10_004, 4_001))
-  exact = Report(star_plan(10), differences_of(List.filled(20, 0)), variance)
+  exact = Report(star_plan(1), differences_of(List.filled(20, 0)), variance)
   expect exact.findings[1].detectable == Integer.from_int(detectable)
   expect exact.verdicts() == List.filled(20, Verdict.ok)
 
-  beyond = Report(star_plan(11), differences_of(List.filled(21, 0)), variance)
+  beyond = Report(star_plan(2), differences_of(List.filled(21, 0)), variance)
   expect beyond.verdicts() == List.filled(1, Verdict.ok) + List.filled(20, Verdict.weak)
 }
 
@@ -122,6 +123,11 @@ fn misfits_among(rows: [List<Int>], values: [Int]) -> List<Integer?> {
   system.misfits(values)
 }
 
+fn draw_repeated(edit rng: random.Rng, count: Size) -> List<Size> {
+  is_repeat = rng.below(2) == 0
+  List<Size>.filled_by(count, i => i).filter(_ => is_repeat and rng.below(2) == 0)
+}
+
 // The differences scatter by about as much as is allowed, where verdicts are hardest to get right.
 test "a comparison is ok or weak only if the other such bear it out, or else it isn't off" (
   seed: Int,
@@ -133,9 +139,7 @@ test "a comparison is ok or weak only if the other such bear it out, or else it 
     plan = if is_ladder { draw_ladder(edit rng) } else { draw_plan(edit rng) }
     values = plan.comparisons.map(_ => rng.below(141) - 70)
     differences = differences_of(values)
-    is_repeat = rng.below(2) == 0
-    repeated =
-      List<Size>.filled_by(values.size, i => i).filter(_ => is_repeat and rng.below(2) == 0)
+    repeated = draw_repeated(edit rng, values.size)
     verdicts = Report(plan, differences, 100, repeated).verdicts()
 
     passed = List.filled_by(values.size, i => i).filter(i => verdicts[i] is :ok | :weak)
@@ -185,11 +189,6 @@ fn Report.checks(self) -> List<(Integer, Integer?, Verdict)> {
   @findings.map(finding => (finding.residual, finding.detectable, finding.verdict))
 }
 
-fn draw_repeated(edit rng: random.Rng, count: Size) -> List<Size> {
-  is_repeat = rng.below(2) == 0
-  List<Size>.filled_by(count, i => i).filter(_ => is_repeat and rng.below(2) == 0)
-}
-
 test "no certified mass changes what's said of a comparison, and nor does having one" (seed: Int) {
   var rng = random.new(seed)
   for _ in 0..10 {
@@ -206,4 +205,16 @@ test "no certified mass changes what's said of a comparison, and nor does having
     expect Report(job.plan(), differences, 100, repeated).checks()
       == Report(plan, differences, 100, repeated).checks()
   }
+}
+
+test "comparisons are checked by a fit in which every weight is an unknown" (seed: Int) {
+  var rng = random.new(seed)
+  job = draw_job(edit rng)
+  plan = job.plan()
+  rows = plan.comparisons.map(each => job.weights.map(weight => {
+    each.net(other => Int(other.name == weight.name))
+  }))
+
+  values = rows.map(_ => rng.below(141) - 70)
+  expect plan.checks.misfits(values) == misfits_among(rows, values)
 }
