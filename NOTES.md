@@ -48,6 +48,8 @@
   deviations of one difference, and is otherwise `ok`. `weak` asks for no repeat, and makes no mass
   provisional.
 - Provisional masses are fitted to all the comparisons, including those that disagree.
+- An offset is rounded once, to the nearest nanogram, with a half going to the even one. Its line is
+  the same whether or not the masses are provisional.
 - A weight may be in both loads of a comparison, where it cancels out. A certificate still needs its
   uncertainties, and its volume counts if the air changed between the two loads' readings.
 - A certificate's shifts are worked out without rounding any lift, difference or mass to a nanogram.

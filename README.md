@@ -74,7 +74,7 @@ A request is one line of words, of up to 64 KiB. The reply is `OK …` or `ERR w
 | `STATUS` | Returns `idle`, or `loading`, `settling`, `unloading` or `ending` with the run's progress. |
 | `WAIT run` | Waits for the run to end, and returns `done`, `canceled`, `out_of_range number` if a reading was over 1 g from that comparison's first, or `fault` after a bug in the server. |
 | `CANCEL run` | Stops a run. It ends once the weights are back. |
-| `RESULT run` | Lists the comparisons and masses of a run that's done. The latest 100 runs are kept. |
+| `RESULT run` | Lists the comparisons, masses and standards' offsets of a run that's done. The latest 100 runs are kept. |
 | `CERTIFICATE run [air=ppm]` | Lists the conventional mass, uncertainty and verdict for each of a result's masses. `air` is the standard uncertainty of the air's density, from 0 to 10000 parts in a million (200). It works during another run. A run's first certificate makes its weights' details final for that run. |
 | `REPEAT run [number…]` | Starts a new run that measures these comparisons again, or else those that the robot asked for, and keeps the other differences. |
 
@@ -88,6 +88,8 @@ In a result, `difference` is the first load's mass less the second's, and `air` 
 | `repeat` | The robot asks to repeat it. |
 
 While any is `repeat`, the masses are `provisional`. `correction` is a mass less its nominal mass. `uncertainty` is one standard deviation from the balance's noise, with the standards and the volumes taken as exact.
+
+A standard's *offset* is the mass that it would get if it alone were made an unknown, less its certified mass. After the masses comes `STANDARD name offset=…ug`, in rack order, for each standard that the plan could determine that way. That takes at least two standards.
 
 The balance's 1 g range applies before any correction. So drift counts against it, as do loads that differ in volume by about 830 cm3, and a change of air while a large load is being compared.
 

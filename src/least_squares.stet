@@ -208,7 +208,7 @@ pub fn System.scaled_solution(self, values: [Int]) -> List<Integer> {
   })
 }
 
-fn System.scaled_residuals(self, values: [Int]) -> List<Integer> {
+pub fn System.scaled_residuals(self, values: [Int]) -> List<Integer> {
   claim result.size == @rows.size
   claim every i, scaled in result { scaled.value() == @scaled_residual(values, i) }
 
@@ -217,7 +217,7 @@ fn System.scaled_residuals(self, values: [Int]) -> List<Integer> {
   List.filled_by(@rows.size, i => @determinant.mul_int(values[i]).sub(dot(@rows[i], solution)))
 }
 
-fn dot(coefficients: [Int], numbers: [Integer]) -> Integer {
+pub fn dot(coefficients: [Int], numbers: [Integer]) -> Integer {
   claim result.value() == product_with(coefficients, numbers)
 
   var sum = Integer.from_int(0)
@@ -244,7 +244,7 @@ fn divide_exactly(dividend: Integer, determinant: Integer) -> Integer {
   division.quotient
 }
 
-fn divide_rounded(dividend: Integer, determinant: Integer) -> Integer {
+pub fn divide_rounded(dividend: Integer, determinant: Integer) -> Integer {
   claim is_rounded(result.value(), dividend.value(), determinant.value())
   claim is_even_if_tied(result.value(), dividend.value(), determinant.value())
 

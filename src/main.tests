@@ -760,19 +760,42 @@ fn with_two_standards(mass_of_l: Str = "1000.000002g", scenario: fn()) {
   })
 }
 
+const result_of_pairs = """
+  OK 7
+  COMPARISON 1 K:X difference=0.000ug air=0.000ug residual=0.000ug detectable=0.012ug ok
+  COMPARISON 2 K:X difference=0.000ug air=0.000ug residual=0.000ug detectable=0.012ug ok
+  COMPARISON 3 L:X difference=2.000ug air=0.000ug residual=0.000ug detectable=0.012ug ok
+  COMPARISON 4 L:X difference=2.000ug air=0.000ug residual=0.000ug detectable=0.012ug ok
+  MASS X 999.999999000g correction=-1.000ug uncertainty=0.001ug
+  STANDARD K offset=-2.000ug
+  STANDARD L offset=2.000ug
+  """
+
 test "two standards that agree within their uncertainties give a certificate" with scenarios {
   with_two_standards(() => {
-    expect result_of("RUN {pairs}", 1) == """
-      OK 5
-      COMPARISON 1 K:X difference=0.000ug air=0.000ug residual=0.000ug detectable=0.012ug ok
-      COMPARISON 2 K:X difference=0.000ug air=0.000ug residual=0.000ug detectable=0.012ug ok
-      COMPARISON 3 L:X difference=2.000ug air=0.000ug residual=0.000ug detectable=0.012ug ok
-      COMPARISON 4 L:X difference=2.000ug air=0.000ug residual=0.000ug detectable=0.012ug ok
-      MASS X 999.999999000g correction=-1.000ug uncertainty=0.001ug
-      """
+    expect result_of("RUN {pairs}", 1) == result_of_pairs
     expect ask("CERTIFICATE 1")
       == "OK 1\nCONVENTIONAL X 999.999999000g error=-1.000ug balance=0.001ug standards=6.001ug "
         + "volumes=0.000ug air=0.000ug expanded=12.003ug pass"
+  })
+}
+
+test "dust moves the offsets, which are listed before the request to repeat" with scenarios {
+  with_two_standards(() => {
+    expect result_of("RUN dust=3:20ug {pairs}", 1).ends_with(
+      " provisional\nSTANDARD K offset=-12.000ug\nSTANDARD L offset=12.000ug\nREPEAT 3 4"
+    )
+    expect result_of("REPEAT 1", 2) == result_of_pairs
+  })
+}
+
+test "a second standard gives offsets, but doesn't vouch for a comparison" with scenarios {
+  with_two_standards(() => {
+    report = result_of("RUN K:X L:X", 1)
+    expect endings(report) == ["unchecked", "unchecked"]
+    expect report.ends_with("\nSTANDARD K offset=-2.000ug\nSTANDARD L offset=2.000ug")
+    expect ask("CERTIFICATE 1").ends_with(" unverified")
+    expect not result_of("RUN K:X K:X", 2).contains("STANDARD")
   })
 }
 

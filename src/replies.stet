@@ -4,6 +4,7 @@ import ./air { Air }
 import ./certificate { Entry }
 import ./comparison { Load }
 import ./lab { Lab }
+import ./offsets { Offset }
 import ./rack { Position, Rack }
 import ./report { Finding, Fitted, Report }
 import ./runs { Run }
@@ -68,6 +69,7 @@ pub fn report_listing(report: Report) -> Text {
   numbers = report.to_repeat().map(index => "{index + 1}")
   is_provisional = not numbers.is_empty()
   var lines = findings + report.masses.map(fitted => mass_line(fitted, is_provisional))
+  lines += report.offsets.map(standard_line)
   if is_provisional { lines.push("REPEAT {numbers.join(" ")}") }
   listing(lines)
 }
@@ -90,6 +92,10 @@ fn mass_line(fitted: Fitted, is_provisional: Bool) -> Text {
   line.add(" uncertainty={result_in_micrograms(fitted.uncertainty)}")
   if is_provisional { line.add(" provisional") }
   line
+}
+
+fn standard_line(offset: Offset) -> Text {
+  "STANDARD {offset.weight.name} offset={result_in_micrograms(offset.rounded())}"
 }
 
 pub fn certificate_listing(entries: [Entry]) -> Text { listing(entries.map(conventional_line)) }

@@ -5,6 +5,7 @@ import big { Integer }
 import ./comparison { Comparison }
 import ./cycles { Difference }
 import ./least_squares { Solution, System, is_above, is_among_worst }
+import ./offsets { Offset, offsets_of }
 import ./plan { Masses, Plan }
 import ./rack { Weight }
 import ./robot { CycleCount }
@@ -43,7 +44,7 @@ pub fn Fitted.mass(self) -> Integer {
   @correction.add_int(@weight.nominal)
 }
 
-pub data Report { findings: List<Finding>, masses: List<Fitted> }
+pub data Report { findings: List<Finding>, masses: List<Fitted>, offsets: List<Offset> }
 
 // Returns the indexes of the comparisons that the robot asks to repeat.
 pub fn Report.to_repeat(self) -> List<Size> {
@@ -170,6 +171,7 @@ pub fn Report.new(
       correction: corrections[j],
       uncertainty: uncertainties[j],
     }),
+    offsets: offsets_of(plan, values),
   }
 }
 
