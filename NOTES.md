@@ -29,6 +29,7 @@
 13. Filling a run's gaps gives it the certificate that it would have had if `PLACE` had been given
     those details.
 14. No certified mass ever changes a comparison's verdict, or what the robot asks to repeat.
+15. No certificate is given while a standard's offset is over four standard deviations.
 
 ## Other rules that a user would notice
 - Only the unknowns that a plan names must be determined, so a lab can keep other weights in the rack.
@@ -48,8 +49,8 @@
   deviations of one difference, and is otherwise `ok`. `weak` asks for no repeat, and makes no mass
   provisional.
 - Provisional masses are fitted to all the comparisons, including those that disagree.
-- An offset is rounded once, to the nearest nanogram, with a half going to the even one. Its line is
-  the same whether or not the masses are provisional.
+- An offset is rounded once, to the nearest nanogram, with a half going to the even one, and is judged
+  before that. Its line is the same whether or not the masses are provisional.
 - A weight may be in both loads of a comparison, where it cancels out. A certificate still needs its
   uncertainties, and its volume counts if the air changed between the two loads' readings.
 - A certificate's shifts are worked out without rounding any lift, difference or mass to a nanogram.

@@ -106,9 +106,12 @@ The balance's 1 g range applies before any correction. So drift counts against i
 | `nothing_to_repeat`, `no_such_comparison` | The robot asked for no repeat, or the plan is shorter than that. |
 | `provisional` | The run's result asks for a repeat, so it has no certificate. |
 | `no_uncertainty name…` | These of the plan's weights lack `u_volume`, or are standards and lack `u_certified`. `AMEND` can fill the gaps. |
+| `standards_disagree name…` | These standards' offsets are over four of their standard deviations. See [Certificates](#certificates). |
 | `bad_command`, `too_long`, `full`, `shutting_down` | The server closes the connection after these, and silently after a minute without a request. |
 
 ## Certificates
+There's no certificate while a standard's offset is over four of its standard deviations. That deviation combines the balance's noise and each standard's `u_certified`, including its own, as independent errors. So two standards of 6 ug each may be 33.94 ug apart. This is checked after `provisional` and `no_uncertainty`. Weighing again can't mend a standard, but dust on an `unchecked` comparison also moves the offsets, and repeating that one does help.
+
 A weight's conventional mass is the result's mass, less 1.2 mg for each cm3 of its volume, all divided by 0.99985. `error` is that less the nominal mass. An input's *shift* is how far the conventional mass would move if that input alone were higher by its standard uncertainty, and the same readings were corrected and fitted again, each with the air in which it was taken.
 
 | Figure | What it is |

@@ -29,12 +29,14 @@ pub data Entry {
 pub fn certify(plan: Plan, register: Register, report: Report, air_ppm: Ppm) -> List<Entry> {
   require report.findings.size == plan.comparisons.size, report.masses.size == plan.unknowns.size
 
-  // **Rule 10.** Provisional masses get no certificate. Any others do, unless an uncertainty is
-  // lacking.
+  // **Rules 10 and 15.** Provisional masses get no certificate. Any others do, unless an
+  // uncertainty is lacking or a standard disagrees.
   claim if (any finding in report.findings { finding.verdict is :repeat }) {
     fails Refusal.provisional
   } else {
-    succeeds == conventional.has_uncertainties(plan, register)
+    succeeds
+      == (conventional.has_uncertainties(plan, register)
+        and every offset in report.offsets { not offset.disagrees(register) })
   }
 
   claim if succeeds {
@@ -56,6 +58,11 @@ pub fn certify(plan: Plan, register: Register, report: Report, air_ppm: Ppm) -> 
   if not report.to_repeat().is_empty() { fail Refusal.provisional }
 
   budgets = conventional.budgets(plan, register, report, air_ppm)
+  disagreeing = report.offsets.filter(offset => offset.disagrees(register))
+  if not disagreeing.is_empty() {
+    fail Refusal.standards_disagree(disagreeing.map(offset => copy offset.weight.name[..]))
+  }
+
   doubts =
     List.filled_by(report.findings.size, i => i).filter(i => report.findings[i].verdict is not :ok)
   is_unverified = plan.system.moved_by(doubts)

@@ -1,6 +1,6 @@
 import random
 import ./details { Details }
-import ./fixtures { difference_of, draw_ladder, draw_plan, kilogram_set, plan_of }
+import ./fixtures { difference_of, draw_job, draw_ladder, draw_plan, kilogram_set, plan_of }
 
 fn verdict_of(error: Int, expanded: Int, tolerance: Mass?) -> Verdict {
   judge(Integer.from_int(error), Integer.from_int(expanded), tolerance)
@@ -36,7 +36,7 @@ fn full_register(plan: Plan) -> Register {
   Map.of(plan.weights(), weight => {
     is_standard = weight.certified is not none
     details = Details {
-      certified_uncertainty: if is_standard { 0 } else { none },
+      certified_uncertainty: if is_standard { 10 * units.microgram } else { none },
       volume_uncertainty: 0,
       tolerance: if is_standard { none } else { units.milligram },
     }
@@ -66,7 +66,12 @@ test "a weight is unverified exactly if a huge error in a weak or unchecked comp
   seed: Int,
 ) {
   var rng = random.new(seed)
-  plan = if each(false, true) { draw_ladder(edit rng) } else { draw_plan(edit rng) }
+  plan = match each(0..3) {
+    0 => draw_plan(edit rng)
+    1 => draw_ladder(edit rng)
+    else => draw_job(edit rng).plan()
+  }
+
   report = Report(plan, plan.comparisons.map(_ => difference_of(0)), 100)
   var expected = plan.unknowns.map(_ => Verdict.pass)
   for i, finding in report.findings {
@@ -74,7 +79,7 @@ test "a weight is unverified exactly if a huge error in a weak or unchecked comp
     spoiled =
       List.filled_by(report.findings.size, at => difference_of(if at == i { 1 << 60 } else { 0 }))
     for j, fitted in Report(plan, spoiled, 100).masses {
-      if not fitted.correction.is_zero() { expected[j] = :unverified }
+      if fitted.correction != report.masses[j].correction { expected[j] = :unverified }
     }
   }
 

@@ -799,6 +799,38 @@ test "a second standard gives offsets, but doesn't vouch for a comparison" with 
   })
 }
 
+test "two standards may be four deviations apart, and no more" with scenarios {
+  with_two_standards("1000.0000339g", () => {
+    certificate = certificate_of("RUN {pairs}", 1)
+    expect certificate.contains(" error=-16.953ug ") and certificate.ends_with(" pass")
+  })
+}
+
+test "standards that disagree ask for no repeat, and get no certificate while they do"
+    with scenarios {
+  with_two_standards("1000.000034g", () => {
+    expect not result_of("RUN {pairs}", 1).contains("REPEAT")
+    expect ask("CERTIFICATE 1") == "ERR standards_disagree K L"
+    expect ask("AMEND L u_certified=7ug") == "OK"
+    certificate = ask("CERTIFICATE 1")
+    expect certificate.contains(" error=-17.003ug balance=0.001ug standards=6.501ug ")
+    expect certificate.ends_with(" pass")
+  })
+}
+
+test "of three standards, the odd one is named, after any other refusal" with scenarios {
+  with_two_standards("1kg", () => {
+    expect ask("PLACE 4 M 1kg 125cm3 certified=1kg actual=1000.000040g u_volume=0cm3") == "OK"
+    expect certificate_of("RUN dust=1:1ug {pairs} M:X M:X", 1) == "ERR provisional"
+    expect lines_of(result_of("RUN {pairs} M:X M:X", 2), "STANDARD")
+        .map(words => words[1..].join(" "))
+      == ["K offset=-20.000ug", "L offset=-20.000ug", "M offset=40.000ug"]
+    expect ask("CERTIFICATE 2") == "ERR no_uncertainty M"
+    expect ask("AMEND M u_certified=6ug") == "OK"
+    expect ask("CERTIFICATE 2") == "ERR standards_disagree M"
+  })
+}
+
 // ## Corrections
 
 // The customer's set again, but K has no uncertainties, and C has no details at all.

@@ -1,4 +1,5 @@
 import random
+import ./details { Details }
 import ./fixtures { Job, difference_of, draw_job, steel }
 import ./report { Report }
 import ./units { gram }
@@ -43,4 +44,73 @@ test "half a nanogram goes to the even offset, whatever the certified masses are
   job = Job { weights, text: "S:T S:T" }
   expect report_of(job, [0, 1]).offsets.map(each => "{each.rounded()}") == ["0", "0"]
   expect report_of(job, [1, 2]).offsets.map(each => "{each.rounded()}") == ["2", "-2"]
+}
+
+// The standard deviation of an offset, found by moving each input in turn and fitting again.
+fn deviation_by_refit(job: Job, at: Int, masses: [Int], noise: Int, uncertainties: [Int]) -> F64 {
+  step = 1_000_000_000
+  before = offset_by_refit(job, at, masses) else panic("it has an offset")
+  var variance = 0.0
+  for i in 0..masses.size {
+    var moved = copy masses
+    moved[i] += step
+    variance += (F64(noise) * slope(before, offset_by_refit(job, at, moved), step)).powi(2)
+  }
+
+  for i, weight in job.weights {
+    var moved = copy job
+    moved.weights[i].certified = (weight.certified else continue) + step
+    shift = F64(uncertainties[i]) * slope(before, offset_by_refit(moved, at, masses), step)
+    variance += shift.powi(2)
+  }
+
+  variance.sqrt()
+}
+
+fn slope(before: Integer, after: Integer?, step: Int) -> F64 {
+  (after?.sub(before).to_float() else panic("it still has an offset")) / F64(step)
+}
+
+// The weights are placed in rack order, so each one's serial number is its position.
+fn register_of(uncertainties: [Int]) -> Register {
+  Map.of_pairs(
+    List.filled_by(
+      uncertainties.size,
+      i => (i + 1, Details { certified_uncertainty: uncertainties[i] }),
+    )
+  )
+}
+
+test "a standard disagrees if its offset is over four deviations, by all that could move it" (
+  seed: Int,
+) {
+  var rng = random.new(seed)
+  job = draw_job(edit rng)
+  masses = job.plan().comparisons.map(_ => rng.below(2_001) - 1_000)
+  noise = rng.below(500)
+  uncertainties = job.weights.map(_ => rng.below(2) * rng.below(500))
+  for offset in Report(job.plan(), masses.map(difference_of), noise * noise).offsets {
+    limit = 4.0 * deviation_by_refit(job, offset.weight.position - 1, masses, noise, uncertainties)
+    size = offset.rounded().abs().to_float() else panic("it's small")
+
+    // Within rounding of the limit, this model can't tell. The next test is exact there.
+    if (size - limit).abs() > 0.51 {
+      expect offset.disagrees(register_of(uncertainties)) == (size > limit)
+    }
+  }
+}
+
+test "an offset may be exactly four deviations, and is judged before it's rounded" {
+  // With five comparisons, the balance adds a variance of 400 / 5. With 4 and 2, that makes 100.
+  sign = each(1, -1)
+  (last, disagrees) = each((40, false), (41, true))
+  weights = [
+    Weight { ..steel(1, "S", 1), certified: gram },
+    Weight { ..steel(2, "T", 1), certified: gram },
+  ]
+  plan = Job { weights, text: "S:T ".repeat(5) }.plan()
+  differences = [40, 40, 40, 40, last].map(mass => difference_of(sign * mass))
+  offset = Report(plan, differences, 400).offsets[0]
+  expect offset.rounded() == Integer.from_int(sign * 40)
+  expect offset.disagrees(register_of([4, 2])) == disagrees
 }

@@ -18,6 +18,7 @@ pub type Refusal =
   | no_such_comparison
   | provisional
   | no_uncertainty(names: List<Text>)
+  | standards_disagree(names: List<Text>)
 
 // Returns what follows ERR in the reply: one word for a program to match, and then any details.
 pub fn Refusal.explain(self) -> Text {
@@ -38,5 +39,6 @@ pub fn Refusal.explain(self) -> Text {
     :no_such_comparison => "no_such_comparison"
     :provisional => "provisional"
     :no_uncertainty(names) => "no_uncertainty {names.join(" ")}"
+    :standards_disagree(names) => "standards_disagree {names.join(" ")}"
   }
 }

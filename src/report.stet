@@ -171,7 +171,7 @@ pub fn Report.new(
       correction: corrections[j],
       uncertainty: uncertainties[j],
     }),
-    offsets: offsets_of(plan, values),
+    offsets: offsets_of(plan, values, variance),
   }
 }
 
