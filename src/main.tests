@@ -1004,6 +1004,18 @@ test "a certificate that's been given never changes, but a repeat's has the corr
   })
 }
 
+test "AMEND names the runs that are left with other details than the rack's" with scenarios {
+  with_flawless_server(() => {
+    place_customer_set()
+    first = certificate_of("RUN {customer_plan}", 1)
+    expect ask("AMEND A tolerance=25ug") == "OK not_reached 1"
+    expect ask("CERTIFICATE 1") == first
+    expect certificate_of("REPEAT 1 1", 2).lines()[1].ends_with(" fail")
+    expect ask("AMEND A tolerance=250ug") == "OK not_reached 2"
+    expect ask("AMEND A tolerance=30ug") == "OK not_reached 1 2"
+  })
+}
+
 test "clients that race with a correction all get the same certificate, now and later"
     with scenarios {
   with_flawless_server(() => {
