@@ -1032,6 +1032,20 @@ test "clients that race with a correction all get the same certificate, now and 
   })
 }
 
+// A certificate for run 1 is asked for first, but it takes a while to work out.
+test "a correction reaches a run unless its reply names it, whoever is asking for a certificate"
+    with scenarios {
+  with_flawless_server(() => {
+    place_customer_set()
+    _ = result_of("RUN {customer_plan}", 1)
+    lines = ["CERTIFICATE 1", "AMEND B tolerance=200ug", "CERTIFICATE 1"]
+    replies = simulate(only: [], () => tasks.map_index(3, i => ask_on("client-{i}", lines[i])))
+    expect replies[0] == replies[2]
+    expect (replies[1], replies[0].lines()[2].words().last()) is ("OK", some("pass"))
+      | ("OK not_reached 1", some("fail"))
+  })
+}
+
 // ## Canceling
 
 // Starts a run, and waits until its four steel weights are on the pan.
