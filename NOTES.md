@@ -1,12 +1,7 @@
 # Notes
 
 ## Open questions about the spec
-- **Should `AMEND` change a certificate that has already been given?** Its ticket says that a
-  correction reaches the runs that have measured the weight, but rule 11 says that a certificate never
-  changes. Rule 11 wins where they clash: once `CERTIFICATE` has succeeded for a run, with any `air`,
-  no correction reaches that run. Until then, every correction does. So a lab that finds a mistyped
-  tolerance on a certificate has to `AMEND` it and `REPEAT` one comparison, and the old run still gives
-  its old verdict, by the old tolerance.
+None.
 
 ## Rules that must always hold
 1. Two loads are compared only if their nominal masses match exactly.
@@ -24,12 +19,13 @@
    tolerance, and every comparison that it depends on is `ok`.
 10. No certificate is given for provisional masses.
 11. While a run is kept, the same request gives the same certificate, whatever has since happened to
-    the rack or the air.
+    the rack or the air. So `AMEND` never changes a certificate that has been given.
 12. `AMEND` moves nothing, and changes no run's `RESULT`.
 13. Filling a run's gaps gives it the certificate that it would have had if `PLACE` had been given
     those details.
 14. No certified mass ever changes a comparison's verdict, or what the robot asks to repeat.
 15. No certificate is given while a standard's offset is over four standard deviations.
+16. A correction reaches every kept run of that weight that its reply doesn't name.
 
 ## Other rules that a user would notice
 - Only the unknowns that a plan names must be determined, so a lab can keep other weights in the rack.

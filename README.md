@@ -154,7 +154,7 @@ The uncertainty leaves out:
 
 It's still the same weight, so its runs can be repeated. Later runs and repeats go by the corrected details, and so do the weight's earlier runs that haven't given a certificate yet.
 
-**A certificate that has been given never changes.** Once `CERTIFICATE` has succeeded for a run, that run keeps its details, whatever `air` is asked for later. So check `RACK` first. To get a corrected certificate afterward, `AMEND` the weight and repeat any one comparison, as in `REPEAT 1 1`. The new run keeps all the other differences.
+**A certificate that has been given never changes.** Once `CERTIFICATE` has succeeded for a run, that run keeps its details, whatever `air` is asked for later. So check `RACK` first. If kept runs whose plans name the weight are left with other details for it than the rack has, `AMEND` replies `OK not_reached run…`, in rising order. To get a corrected certificate afterward, `AMEND` the weight and repeat any one comparison, as in `REPEAT 1 1`. The new run keeps all the other differences.
 
 `AMEND` can't take a detail away, or change anything else about a weight. It's refused with the first that applies of `bad_argument` for a missing, malformed or repeated option, `busy`, `no_such_weight`, and `bad_argument` for a detail of the other kind of weight.
 

@@ -95,7 +95,9 @@ pub fn Lab.place(edit self, weight: Weight, actual: Mass?, details: Details = De
 
 pub fn Lab.remove(edit self, name: Str) { @robot.remove(name) }
 
-pub fn Lab.amend(edit self, name: Str, correction: Details) {
+// Returns the runs of this weight that are left with other details than the rack's, in rising
+// order.
+pub fn Lab.amend(edit self, name: Str, correction: Details) -> List<Int> {
   // **Rule 12.** It moves nothing, and changes neither a run's record nor any true mass.
   claim identical(@runs, old @runs) and identical(@robot.balance, (old @robot).balance)
   claim identical(@robot.rack.weights, (old @robot).rack.weights)
@@ -113,7 +115,13 @@ pub fn Lab.amend(edit self, name: Str, correction: Details) {
   }
 
   serial = @robot.amend(name, correction)
-  basis.correct_all(edit @bases, serial, @robot.rack.register.value[serial])
+  details = @robot.rack.register.value[serial]
+  basis.correct_all(edit @bases, serial, details)
+  @runs
+    .keys_where((id, run) => {
+      run.order.plan.has_serial(serial) and @bases.at(id).register.value[serial] != details
+    })
+    .sorted()
 }
 
 pub fn Lab.set_air(edit self, air: Air) { @robot.air = air }

@@ -142,11 +142,19 @@ test "a certificate is as if its weights had been placed as they stood when it w
     match event {
       :amend(slot, drawn) => {
         correction = suited(slot, drawn)
-        lab.amend(names[slot], correction)
+        not_reached = lab.amend(names[slot], correction)
         edit details = placed[in_rack[slot]]
         if correction.certified_uncertainty is some(new) { details.certified_uncertainty = new }
         if correction.volume_uncertainty is some(new) { details.volume_uncertainty = new }
         if correction.tolerance is some(new) { details.tolerance = new }
+
+        expect not_reached == List.filled_by(model.size, i => i + 1).filter(id => {
+          measured = model[id - 1]
+          (slot == 0 or slot == measured.slot)
+            and measured.weights[slot] == in_rack[slot]
+            and measured.certified_with is some(used)
+            and used[slot] != details
+        })
       }
       :twin(slot, drawn) => {
         lab.remove(names[slot])
@@ -176,7 +184,10 @@ test "a run's details are kept as long as the run is" {
   var lab = lab_of_grams([Details {}])
   for _ in 0..101 { lab.measure(0) }
 
-  lab.amend("S", Details { certified_uncertainty: 0, volume_uncertainty: 0 })
+  expect lab.amend("S", Details { certified_uncertainty: 0, volume_uncertainty: 0 }) == []
   expect lab.register_of(1) fails Refusal.no_such_run
   expect lab.certify(2) == "OK 0"
+
+  for id in [101, 10, 9] { _ = lab.certify(id) }
+  expect lab.amend("S", Details { volume_uncertainty: 1 }) == [2, 9, 10, 101]
 }

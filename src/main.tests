@@ -863,7 +863,8 @@ test "AMEND sets the details that it's given, and keeps the others" with scenari
       """
     expect certificate_of("RUN {customer_plan}", 1) == customer_certificate("pass", "pass", "pass")
 
-    expect ask("AMEND K u_certified=0ug") == "OK" and ask("AMEND A u_volume=0cm3") == "OK"
+    expect ask("AMEND K u_certified=0ug") == "OK not_reached 1"
+    expect ask("AMEND A u_volume=0cm3") == "OK not_reached 1"
     expect ask("RACK").lines()[1].ends_with(" u_certified=0g u_volume=0.0005cm3")
     expect ask("RACK").lines()[2].ends_with(" u_volume=0cm3 tolerance=0.00025g")
   })
@@ -993,13 +994,14 @@ test "a certificate that's been given never changes, but a repeat's has the corr
     place_customer_set()
     first = certificate_of("RUN {customer_plan}", 1)
     expect first == customer_certificate("pass", "fail", "measured")
-    expect ask("AMEND B tolerance=200ug") == "OK" and ask("AMEND C tolerance=70ug") == "OK"
+    expect ask("AMEND B tolerance=200ug") == "OK not_reached 1"
+    expect ask("AMEND C tolerance=70ug") == "OK not_reached 1"
     expect ask("CERTIFICATE 1") == first
     expect ask("CERTIFICATE 1 air=0").ends_with(" measured")
 
     second = certificate_of("REPEAT 1 1", 2)
     expect second == customer_certificate("pass", "pass", "pass")
-    expect ask("AMEND K u_certified=1g u_volume=1cm3") == "OK"
+    expect ask("AMEND K u_certified=1g u_volume=1cm3") == "OK not_reached 1 2"
     expect ask("CERTIFICATE 1") == first and ask("CERTIFICATE 2") == second
   })
 }
@@ -1022,13 +1024,15 @@ test "clients that race with a correction all get the same certificate, now and 
     place_customer_set()
     _ = result_of("RUN {customer_plan}", 1)
     replies = simulate(only: [], () => tasks.map_index(3, i => {
-      if i == 1 { expect ask_on("client-1", "AMEND B tolerance=200ug") == "OK" }
-      ask_on("client-{i}", "CERTIFICATE 1")
+      amended = if i == 1 { ask_on("client-1", "AMEND B tolerance=200ug") } else { "" }
+      (amended, ask_on("client-{i}", "CERTIFICATE 1"))
     }))
 
     later = ask("CERTIFICATE 1")
-    expect replies.all(reply => reply == later)
-    expect ["pass", "fail"].any(b => later == customer_certificate("pass", b, "measured"))
+    expect replies.all(reply => reply.1 == later)
+    expect [("OK", "pass"), ("OK not_reached 1", "fail")].any(((amended, b)) => {
+      replies[1].0 == amended and later == customer_certificate("pass", b, "measured")
+    })
   })
 }
 

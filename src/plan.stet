@@ -101,6 +101,12 @@ pub fn Plan.weights(self) -> List<Frozen<Weight>> {
   weights
 }
 
+// True if the plan names the weight that has this serial number.
+pub fn Plan.has_serial(self, serial: Int) -> Bool {
+  @unknowns.any(weight => weight.serial == serial)
+    or @standards.any(weight => weight.serial == serial)
+}
+
 fn find_load(rack: Rack, names: [Name]) -> Load {
   claim if succeeds { is_load_of(result, names, rack) }
 

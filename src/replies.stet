@@ -35,6 +35,11 @@ fn weight_line(rack: Rack, position: Position) -> Text {
   line
 }
 
+pub fn amended(not_reached: [Int]) -> Text {
+  if not_reached.is_empty() { return "OK" }
+  "OK not_reached {not_reached.map(id => "{id}").join(" ")}"
+}
+
 pub fn conditions(air: Air) -> Text {
   sensors = "temperature={air.temperature} pressure={air.pressure} humidity={air.humidity}"
   "OK {sensors} density={air.density().to_fixed(5)}"

@@ -67,10 +67,8 @@ fn carry_out(edit connection: listener.Connection, command: Command) -> Text {
       shared_state.change(Shared, (lab, _) => lab.remove(name))
       "OK"
     }
-    :amend(name, correction) => {
-      shared_state.change(Shared, (lab, _) => lab.amend(name, correction))
-      "OK"
-    }
+    :amend(name, correction) =>
+      replies.amended(shared_state.change(Shared, (lab, _) => lab.amend(name, correction)))
     :air(wanted) => shared_state.change(Shared, (lab, _) => {
       if wanted is some(air) { lab.set_air(air) }
       replies.conditions(lab.robot.air)

@@ -142,7 +142,7 @@ def check_corrections(lab):
 
     started = time.monotonic()
     for name in NAMES:
-        assert lab.ask(f"AMEND {name} u_volume=0cm3") == "OK"
+        assert lab.ask(f"AMEND {name} u_volume=0cm3") == f"OK not_reached {run}"
     print(f"{len(NAMES)} corrections took {time.monotonic() - started:.2f} s")
 
     for earlier in (run - 99, run - 1):
