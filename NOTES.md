@@ -54,7 +54,6 @@ None.
 - A `tolerance` can't be zero. `u_certified` and `u_volume` have the upper limits of any mass or volume.
 - A weight that's removed and placed again counts as a new one, so its earlier runs can't be repeated,
   and amending it doesn't reach them. They keep the details that it had when it was removed.
-- A `CERTIFICATE` that overlaps an `AMEND` may go by the details from just before it.
 - Without `actual`, a standard's true mass is as certified. An unknown's is drawn within 0.5 parts
   in a million or 3 micrograms of nominal, whichever is more, and never over 1% away.
 - The air's lift counts against the balance's 1 g range, as on a real balance. So 100 kg of iron can't

@@ -6,9 +6,6 @@ import ./rack { Rack }
 
 pub type Basis { pub readonly register: Frozen<Register>, pub readonly is_final: Bool = false }
 
-// A certificate was worked out from other details than the final ones.
-pub data Superseded {}
-
 pub fn Basis.new(register: Frozen<Register>) -> Basis { Basis { register } }
 
 // Gives a weight these details in each of the runs, unless they're final there.
@@ -39,16 +36,7 @@ fn Basis.correct(edit self, serial: Int, details: Details) {
   }
 }
 
-// Makes these details final, since a certificate that goes by them is about to be given. A
-// correction that came while it was being worked out counts as having come after it.
-pub fn Basis.finalize(edit self, used: Frozen<Register>) {
-  if not @is_final {
-    @register = used
-    @is_final = true
-  } else if used != @register {
-    fail Superseded {}
-  }
-}
+pub fn Basis.finalize(edit self) { @is_final = true }
 
 // ## For claims
 

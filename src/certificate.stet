@@ -2,7 +2,7 @@
 part proofs/certificate
 
 import big { Integer }
-import ./conventional { Budget, Ppm }
+import ./conventional { Budget, Input, Ppm }
 import ./cycles { Difference }
 import ./details { Register }
 import ./plan { Plan }
@@ -25,23 +25,49 @@ pub data Entry {
   verdict: Verdict,
 }
 
-// Returns an entry for each of the report's masses. The report has to be of this plan.
-pub fn certify(plan: Plan, register: Register, report: Report, air_ppm: Ppm) -> List<Entry> {
-  require report.findings.size == plan.comparisons.size, report.masses.size == plan.unknowns.size
+// All of a certificate that needs none of the weights' details, which is nearly all of the work.
+pub type Draft {
+  pub readonly plan: Frozen<Plan>,
+  pub readonly report: Report,
+  inputs: List<Input>,
+  is_unverified: List<Bool>,
+}
+  // **Rule 10.** Provisional masses have no draft, and so get no certificate.
+  claim every finding in @report.findings { finding.verdict is not :repeat }
 
-  // **Rules 10 and 15.** Provisional masses get no certificate. Any others do, unless an
-  // uncertainty is lacking or a standard disagrees.
+  claim conventional.are_inputs_of(@inputs, @plan.value)
+  claim @is_unverified.size == @report.masses.size
+  claim every j, is_unverified in @is_unverified {
+    is_unverified == rests_on_doubt(@plan.value, @report, j)
+  }
+
+// The report has to be of this plan.
+pub fn Draft.new(plan: Frozen<Plan>, take report: Report) -> Draft {
+  require report.findings.size == plan.comparisons.size, report.masses.size == plan.unknowns.size
   claim if (any finding in report.findings { finding.verdict is :repeat }) {
     fails Refusal.provisional
   } else {
-    succeeds
-      == (conventional.has_uncertainties(plan, register)
-        and every offset in report.offsets { not offset.disagrees(register) })
+    succeeds and identical(result.plan, plan) and identical(result.report, report)
   }
 
+  if not report.to_repeat().is_empty() { fail Refusal.provisional }
+
+  inputs = conventional.inputs_of(plan.value, report.findings.map(finding => finding.difference))
+  doubts =
+    List.filled_by(report.findings.size, i => i).filter(i => report.findings[i].verdict is not :ok)
+  Draft { plan, report, inputs, is_unverified: plan.system.moved_by(doubts) }
+}
+
+// Returns an entry for each of the report's masses.
+pub fn Draft.certify(self, register: Register, air_ppm: Ppm) -> List<Entry> {
+  // **Rule 15.** There's a certificate unless an uncertainty is lacking or a standard disagrees.
+  claim succeeds
+    == (conventional.has_uncertainties(@plan.value, register)
+      and every offset in @report.offsets { not offset.disagrees(register) })
+
   claim if succeeds {
-    result.size == report.masses.size and every j, entry in result {
-      entry.is_of(report.masses[j])
+    result.size == @report.masses.size and every j, entry in result {
+      entry.is_of(@report.masses[j])
         and entry.has_fair_verdict(register.get(entry.weight.serial)?.tolerance)
     }
   }
@@ -49,26 +75,20 @@ pub fn certify(plan: Plan, register: Register, report: Report, air_ppm: Ppm) -> 
   // **Rule 9.** A weight is unverified exactly if a comparison that isn't ok counts in its mass.
   claim if succeeds {
     every j, entry in result {
-      (entry.verdict is :unverified) == any i, finding in report.findings {
-        finding.verdict is not :ok and plan.system.moves(i, j)
-      }
+      (entry.verdict is :unverified) == rests_on_doubt(@plan.value, @report, j)
     }
   }
 
-  if not report.to_repeat().is_empty() { fail Refusal.provisional }
-
-  budgets = conventional.budgets(plan, register, report, air_ppm)
-  disagreeing = report.offsets.filter(offset => offset.disagrees(register))
+  budgets =
+    conventional.budgets(@report.masses, @inputs, @plan.system.determinant, register, air_ppm)
+  disagreeing = @report.offsets.filter(offset => offset.disagrees(register))
   if not disagreeing.is_empty() {
     fail Refusal.standards_disagree(disagreeing.map(offset => copy offset.weight.name[..]))
   }
 
-  doubts =
-    List.filled_by(report.findings.size, i => i).filter(i => report.findings[i].verdict is not :ok)
-  is_unverified = plan.system.moved_by(doubts)
-  List.filled_by(report.masses.size, j => {
-    fitted = report.masses[j]
-    Entry(fitted, budgets[j], register[fitted.weight.serial].tolerance, is_unverified[j])
+  List.filled_by(@report.masses.size, j => {
+    fitted = @report.masses[j]
+    Entry(fitted, budgets[j], register[fitted.weight.serial].tolerance, @is_unverified[j])
   })
 }
 
@@ -101,6 +121,10 @@ fn judge(error: Integer, expanded: Integer, tolerance: Mass?) -> Verdict {
 }
 
 // ## For claims
+
+spec fn rests_on_doubt(plan: Plan, report: Report, j: Int) -> Bool {
+  any i, finding in report.findings { finding.verdict is not :ok and plan.system.moves(i, j) }
+}
 
 spec fn Entry.is_of(self, fitted: Fitted) -> Bool {
   Budget { balance, standards, volumes, air } = @budget

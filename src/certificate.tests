@@ -45,6 +45,10 @@ fn full_register(plan: Plan) -> Register {
   })
 }
 
+fn certify(plan: Plan, register: Register, report: Report, air_ppm: Ppm) -> List<Entry> {
+  Draft(Frozen.of(plan), report).certify(register, air_ppm)
+}
+
 test "provisional masses get no certificate, and that's said before what the weights lack" {
   plan = plan_of(kilogram_set(), "K:K")
   register = kilogram_set().register.value

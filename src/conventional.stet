@@ -11,7 +11,7 @@ import ./details { Details, Register }
 import ./plan { Plan }
 import ./rack { Weight }
 import ./refusal { Refusal }
-import ./report { Fitted, Report }
+import ./report { Fitted }
 
 // The conventional air, in picograms per cubic meter.
 const reference_density = 1_200_000_000_000_000
@@ -34,28 +34,34 @@ pub fn mass_of(fitted: Fitted) -> Integer {
   as_steel(fitted.mass().mul_int(lift_units).sub(lift), Integer.from_int(lift_units))
 }
 
-// Returns a budget for each of the report's masses. It fails if a weight lacks an uncertainty.
-pub fn budgets(plan: Plan, register: Register, report: Report, air_ppm: Ppm) -> List<Budget> {
-  claim succeeds == has_uncertainties(plan, register)
+// Returns a budget for each of the masses. The inputs and the determinant are those of their plan.
+// It fails if a weight lacks an uncertainty.
+pub fn budgets(
+  masses: [Fitted],
+  inputs: [Input],
+  determinant: Integer,
+  register: Register,
+  air_ppm: Ppm,
+) -> List<Budget> {
+  claim succeeds == every input in inputs { is_described(input.weight, register) }
   claim if succeeds {
-    result.size == report.masses.size
-      and every j, budget in result { budget.balance == report.masses[j].uncertainty }
+    result.size == masses.size
+      and every j, budget in result { budget.balance == masses[j].uncertainty }
   }
 
-  inputs = inputs_of(plan, register, report.findings.map(finding => finding.difference))
-  determinant = plan.system.determinant
+  uncertainties = uncertainties_of(inputs, register)
   lift_scale = determinant.mul_int(lift_units)
-  List.filled_by(report.masses.size, j => {
-    fitted = report.masses[j]
+  List.filled_by(masses.size, j => {
+    fitted = masses[j]
     var standards = Integer.from_int(0), squares = Integer.from_int(0), lift = Integer.from_int(0)
-    for input in inputs {
-      standards = standards.add(input.by_certified[j].abs().mul_int(input.certified_uncertainty))
+    for at, input in inputs {
+      standards = standards.add(input.by_certified[j].abs().mul_int(uncertainties[at].certified))
 
       // Denser air adds to every weight's lift, just as if each volume had grown in proportion.
       lift = lift.add(input.by_volume[j].mul_int(input.weight.volume))
 
       own = if input.weight.position == fitted.weight.position { reference_density } else { 0 }
-      shift = input.by_volume[j].sub(determinant.mul_int(own)).mul_int(input.volume_uncertainty)
+      shift = input.by_volume[j].sub(determinant.mul_int(own)).mul_int(uncertainties[at].volume)
       squares = squares.add(shift.mul(shift))
     }
 
@@ -70,47 +76,18 @@ pub fn budgets(plan: Plan, register: Register, report: Report, air_ppm: Ppm) -> 
 
 // One of the plan's weights. The lists say how far each unknown's fitted mass moves with one unit
 // of this weight's certified mass, and of its volume. The second is in lift units.
-data Input {
-  weight: Frozen<Weight>,
-  certified_uncertainty: Int,
-  volume_uncertainty: Int,
-  by_certified: List<Integer>,
-  by_volume: List<Integer>,
+pub data Input { weight: Frozen<Weight>, by_certified: List<Integer>, by_volume: List<Integer> }
+
+pub fn inputs_of(plan: Plan, differences: [Difference]) -> List<Input> {
+  claim are_inputs_of(result, plan)
+
+  plan.weights().map(weight => input_of(weight, plan, differences))
 }
 
-fn inputs_of(plan: Plan, register: Register, differences: [Difference]) -> List<Input> {
-  claim succeeds == has_uncertainties(plan, register)
-
-  var inputs = List<Input>(), lacking = List<Text>()
-  weights = plan.weights()
-  for at, weight in weights {
-    invariant lacking.is_empty() == every each in weights[..at] {
-      register.get(each.serial) is some(details) and is_described(each, details)
-    }
-
-    if input_of(weight, register[weight.serial], plan, differences) is some(input) {
-      inputs.push(input)
-    } else {
-      lacking.push(weight.name)
-    }
-  }
-
-  if not lacking.is_empty() { fail Refusal.no_uncertainty(lacking) }
-  inputs
-}
-
-// Returns none if the weight lacks an uncertainty.
-fn input_of(
-  weight: Frozen<Weight>,
-  details: Details,
-  plan: Plan,
-  differences: [Difference],
-) -> Input? {
-  claim (result is not none) == is_described(weight, details)
+fn input_of(weight: Frozen<Weight>, plan: Plan, differences: [Difference]) -> Input {
+  claim result.weight == weight
 
   is_standard = weight.certified is not none
-  certified_uncertainty = if is_standard { try details.certified_uncertainty } else { 0 }
-  volume_uncertainty = try details.volume_uncertainty
 
   // A standard's mass is taken out of each difference before the fit, and a load's lift is added.
   var masses = List<Int>(), lifts = List<Int>()
@@ -122,11 +99,37 @@ fn input_of(
 
   Input {
     weight,
-    certified_uncertainty,
-    volume_uncertainty,
     by_certified: plan.system.scaled_solution(masses),
     by_volume: plan.system.scaled_solution(lifts),
   }
+}
+
+// An unknown has no certified mass, so that uncertainty is zero.
+data Uncertainties { certified: Int, volume: Int }
+
+fn uncertainties_of(inputs: [Input], register: Register) -> List<Uncertainties> {
+  claim succeeds == every input in inputs { is_described(input.weight, register) }
+
+  var found = List<Uncertainties>(), lacking = List<Text>()
+  for at, input in inputs {
+    invariant lacking.is_empty()
+      == every each in inputs[..at] { is_described(each.weight, register) }
+
+    if uncertainties_in(register[input.weight.serial], input.weight) is some(uncertainties) {
+      found.push(uncertainties)
+    } else {
+      lacking.push(input.weight.name)
+    }
+  }
+
+  if not lacking.is_empty() { fail Refusal.no_uncertainty(lacking) }
+  found
+}
+
+// Returns none if the weight lacks one.
+fn uncertainties_in(details: Details, weight: Frozen<Weight>) -> Uncertainties? {
+  certified = if weight.certified is none { 0 } else { try details.certified_uncertainty }
+  Uncertainties { certified, volume: try details.volume_uncertainty }
 }
 
 fn count_in(load: Load, weight: Frozen<Weight>) -> Int {
@@ -147,15 +150,26 @@ pub spec fn is_mass_of(mass: Int, fitted: Fitted) -> Bool {
   2 * (99_985 * mass - (100_000 * true_mass - 120 * fitted.weight.volume)).abs() <= 99_985
 }
 
+// True if they're of just the weights that the plan names.
+pub spec fn are_inputs_of(inputs: [Input], plan: Plan) -> Bool {
+  (every input in inputs {
+    any each in plan.comparisons { (each.a + each.b).has(input.weight) }
+  })
+    and every each in plan.comparisons {
+      every weight in each.a + each.b {
+        any input in inputs { input.weight == weight }
+      }
+    }
+}
+
 pub spec fn has_uncertainties(plan: Plan, register: Register) -> Bool {
   every comparison in plan.comparisons {
-    every weight in comparison.a + comparison.b {
-      register.get(weight.serial) is some(details) and is_described(weight, details)
-    }
+    every weight in comparison.a + comparison.b { is_described(weight, register) }
   }
 }
 
-spec fn is_described(weight: Frozen<Weight>, details: Details) -> Bool {
-  details.volume_uncertainty is not none
+pub spec fn is_described(weight: Frozen<Weight>, register: Register) -> Bool {
+  register.get(weight.serial) is some(details)
+    and details.volume_uncertainty is not none
     and (weight.certified is none or details.certified_uncertainty is not none)
 }

@@ -2,6 +2,7 @@ import random
 import ./cycles { Reading }
 import ./fixtures { difference_of, plan_of, steel }
 import ./rack { Rack }
+import ./report { Report }
 import ./units { cubic_centimeter, gram, kilogram }
 
 fn mass_with(nominal: Int, volume: Int, correction: Int) -> Text {
@@ -20,14 +21,15 @@ test "a weight that would float has a conventional mass below zero" {
   expect mass_with(1, 1_000_000 * cubic_centimeter, 0) == "-1200180027003"
 }
 
+fn budgets_for(plan: Plan, register: Register, report: Report, air_ppm: Ppm) -> List<Budget> {
+  inputs = inputs_of(plan, report.findings.map(finding => finding.difference))
+  budgets(report.masses, inputs, plan.system.determinant, register, air_ppm)
+}
+
 fn budgets_of(rack: Rack, text: Str) -> List<Budget> {
   plan = plan_of(rack, text)
-  budgets(
-    plan,
-    rack.register.value,
-    Report(plan, plan.comparisons.map(_ => difference_of(0)), 4),
-    200,
-  )
+  report = Report(plan, plan.comparisons.map(_ => difference_of(0)), 4)
+  budgets_for(plan, rack.register.value, report, 200)
 }
 
 test "the plan's weights that lack an uncertainty are named once each, in rack order" {
@@ -149,7 +151,7 @@ test "a budget is what changing each input and fitting again would give" (seed: 
   }
 
   report = Report(plan, readings.map(each => cycles.difference(each)), 10_000)
-  found = budgets(plan, register, report, ppm)
+  found = budgets_for(plan, register, report, ppm)
   expect found.size == plan.unknowns.size
   for j, before in beliefs.fit(plan, readings) {
     var standards = 0.0, squares = 0.0

@@ -6,7 +6,9 @@ import tasks
 import ./air { Air }
 import ./balance { Balance }
 import ./basis { Basis }
-import ./details { Details, Register }
+import ./certificate { Draft, Entry }
+import ./conventional { Ppm }
+import ./details { Details }
 import ./rack { Weight }
 import ./refusal { Refusal }
 import ./robot { Outcome, Robot }
@@ -128,19 +130,22 @@ pub fn Lab.set_air(edit self, air: Air) { @robot.air = air }
 
 pub fn Lab.run(self, id: Int) -> read Run { @runs.get(id) else fail Refusal.no_such_run }
 
-pub fn Lab.register_of(self, id: Int) -> Frozen<Register> {
-  basis = @bases.get(id) else fail Refusal.no_such_run
-  basis.register
-}
-
-pub fn Lab.finalize(edit self, id: Int, used: Frozen<Register>) {
-  // **Rule 11.** A certificate can only be given by the run's final details.
+// Finishes the run's draft and makes its details final, in one change, so that no correction can
+// come between the two.
+pub fn Lab.certify(edit self, id: Int, draft: Draft, air_ppm: Ppm) -> List<Entry> {
+  // **Rules 11 and 16.** A certificate goes by the run's latest details, which are then final.
   claim if succeeds {
-    @bases.get(id) is some(basis) and basis.is_final and basis.register == used
+    (old self).bases.get(id) is some(was)
+      and @bases.get(id) is some(now)
+      and now.is_final
+      and identical(now.register, was.register)
+      and identical(result, draft.certify(was.register.value, air_ppm))
   }
 
   edit basis = @bases.get_to_edit(id) else fail Refusal.no_such_run
-  basis.finalize(used)
+  entries = draft.certify(basis.register.value, air_ppm)
+  basis.finalize()
+  entries
 }
 
 pub fn Lab.is_running(self, id: Int) -> Bool {

@@ -122,12 +122,10 @@ fn Lab.measure(edit self, slot: Slot) {
   while @step(edit tx) is not none {}
 }
 
-fn Lab.certify(edit self, id: Int) -> Text {
+fn Lab.certificate_reply(edit self, id: Int) -> Text {
   {
-    register = @register_of(id)
-    entries = @run(id).certificate(register.value, 0, 200)
-    @finalize(id, register)
-    replies.certificate_listing(entries)
+    draft = @run(id).draft(0)
+    replies.certificate_listing(@certify(id, draft, 200))
   } catch Refusal(refusal) {
     "ERR {refusal.explain()}"
   }
@@ -172,8 +170,8 @@ test "a certificate is as if its weights had been placed as they stood when it w
         details = measured.certified_with else measured.weights.map(index => placed[index])
         var fresh = lab_of_grams(details)
         fresh.measure(measured.slot)
-        reply = lab.certify(id)
-        expect reply == fresh.certify(1)
+        reply = lab.certificate_reply(id)
+        expect reply == fresh.certificate_reply(1)
         if reply.starts_with("OK ") { measured.certified_with = copy details }
       }
     }
@@ -185,9 +183,22 @@ test "a run's details are kept as long as the run is" {
   for _ in 0..101 { lab.measure(0) }
 
   expect lab.amend("S", Details { certified_uncertainty: 0, volume_uncertainty: 0 }) == []
-  expect lab.register_of(1) fails Refusal.no_such_run
-  expect lab.certify(2) == "OK 0"
+  expect not lab.bases.has(1)
+  expect lab.certificate_reply(2) == "OK 0"
 
-  for id in [101, 10, 9] { _ = lab.certify(id) }
+  for id in [101, 10, 9] { _ = lab.certificate_reply(id) }
   expect lab.amend("S", Details { volume_uncertainty: 1 }) == [2, 9, 10, 101]
+}
+
+test "of two drafts that straddle a correction, either gives the corrected certificate" {
+  complete = Details { certified_uncertainty: 0, volume_uncertainty: 0 }
+  var lab = lab_of_grams([complete, suited(1, complete)])
+  lab.measure(1)
+  before = lab.run(1).draft(0)
+  expect lab.amend("A", Details { tolerance: gram }) == []
+  after = lab.run(1).draft(0)
+
+  (first, second) = each((before, after), (after, before))
+  given = lab.certify(1, first, 200)
+  expect given[0].verdict is :pass and lab.certify(1, second, 200) == given
 }

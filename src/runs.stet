@@ -1,8 +1,6 @@
 // The record of one run: what was ordered, and what came of it.
-import ./certificate { Entry }
-import ./conventional { Ppm }
+import ./certificate { Draft }
 import ./cycles { Difference }
-import ./details { Register }
 import ./plan { Plan }
 import ./refusal { Refusal }
 import ./report { Report }
@@ -102,12 +100,12 @@ pub fn Run.report(self, noise: Size) -> Report {
   Report(@order.plan.value, @differences(), variance, repeated)
 }
 
-// A certificate goes by these details and the run's record, which has its own weights and air.
-pub fn Run.certificate(self, register: Register, noise: Size, air_ppm: Ppm) -> List<Entry> {
+// A draft goes by the run's record alone, which has its own weights and air.
+pub fn Run.draft(self, noise: Size) -> Draft {
   // **Rule 10.** There's one only if the run's result has no comparison to repeat.
   claim if succeeds {
     every finding in @report(noise).findings { finding.verdict is not :repeat }
   }
 
-  certificate.certify(@order.plan.value, register, @report(noise), air_ppm)
+  Draft(@order.plan, @report(noise))
 }

@@ -4,10 +4,8 @@ import net
 import shared_state
 import tasks
 import server/listener
-import ./basis { Superseded }
 import ./certificate { Entry }
 import ./conventional { Ppm }
-import ./details { Register }
 import ./lab { Lab, Shared }
 import ./plan { Plan, Request }
 import ./protocol { Command }
@@ -136,35 +134,20 @@ fn make_report(run: Run) -> Report {
   cores.compute(() => run.report(noise)) else fail listener.EndReason.full
 }
 
-// Other clients act while this is worked out. If one of them gets the run's first certificate
-// meanwhile, by other details, this goes around once more with those.
+// Other clients act while the draft is worked out, but nothing that they do can change it.
 fn give_certificate(id: Int, air_ppm: Ppm) -> List<Entry> {
-  // **Rule 11.** What's given was worked out from the very details that were made final.
+  // **Rule 11.** What's given is what made this run's details final.
   claim if succeeds {
-    last Lab.finalize(_, number, used) returned _
+    last Lab.certify(_, number, _, ppm) returned given
       and number == id
-      and last make_certificate(_, gone_by, ppm) returned given
-      and identical(gone_by, used)
       and ppm == air_ppm
       and identical(given, result)
   }
 
   run = find_run(id)
-  loop {
-    register = shared_state.read(Shared, lab => lab.register_of(id))
-    entries = make_certificate(run, register, air_ppm)
-    shared_state.change(Shared, (lab, _) => lab.finalize(id, register)) catch Superseded(_) {
-      continue
-    }
-
-    return entries
-  }
-}
-
-fn make_certificate(run: Run, register: Frozen<Register>, air_ppm: Ppm) -> List<Entry> {
   noise = balance_noise()
-  cores.compute(() => run.certificate(register.value, noise, air_ppm))
-    else fail listener.EndReason.full
+  draft = cores.compute(() => run.draft(noise)) else fail listener.EndReason.full
+  shared_state.change(Shared, (lab, _) => lab.certify(id, draft, air_ppm))
 }
 
 fn balance_noise() -> Size {
