@@ -53,8 +53,8 @@ Here a platinum kilogram K calibrates three steel weights, and a speck of dust s
     MASS C 250.000005155g correction=5.155ug uncertainty=0.064ug
     > CERTIFICATE 2
     OK 3
-    CONVENTIONAL A 500.000229985g error=229.985ug balance=0.057ug standards=3.000ug volumes=0.300ug air=9.392ug expanded=19.729ug pass
-    CONVENTIONAL B 250.000110736g error=110.736ug balance=0.064ug standards=1.500ug volumes=0.150ug air=4.696ug expanded=9.865ug unverified
+    CONVENTIONAL A 500.000229985g error=229.985ug balance=0.057ug standards=3.000ug volumes=0.300ug air=9.392ug expanded=19.729ug tolerance=250.000ug pass
+    CONVENTIONAL B 250.000110736g error=110.736ug balance=0.064ug standards=1.500ug volumes=0.150ug air=4.696ug expanded=9.865ug tolerance=100.000ug unverified
     CONVENTIONAL C 249.999945147g error=-54.853ug balance=0.064ug standards=1.500ug volumes=0.150ug air=4.720ug expanded=9.911ug unverified
 
 B and C are `unverified` because nothing checks `B:C`. A plan that has it twice would mend that.
@@ -122,7 +122,7 @@ A weight's conventional mass is the result's mass, less 1.2 mg for each cm3 of i
 | `air` | The size of the shift if every reading's air were denser by `ppm`. |
 | `expanded` | Twice the root of the sum of the squares of those four as shown, rounded up. The others are rounded to the nearest nanogram. |
 
-The verdict is the first of these that applies, going by the figures as shown:
+The line ends in the `tolerance` that it went by, if there is one, and a verdict. That's the first of these that applies, going by the figures as shown:
 
 | Verdict | Meaning |
 |-|-|

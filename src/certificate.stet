@@ -22,6 +22,7 @@ pub data Entry {
   error: Integer,
   budget: Budget,
   expanded: Integer,
+  tolerance: Mass?,
   verdict: Verdict,
 }
 
@@ -68,7 +69,8 @@ pub fn Draft.certify(self, register: Register, air_ppm: Ppm) -> List<Entry> {
   claim if succeeds {
     result.size == @report.masses.size and every j, entry in result {
       entry.is_of(@report.masses[j])
-        and entry.has_fair_verdict(register.get(entry.weight.serial)?.tolerance)
+        and entry.tolerance == register.get(entry.weight.serial)?.tolerance
+        and entry.has_fair_verdict()
     }
   }
 
@@ -94,7 +96,8 @@ pub fn Draft.certify(self, register: Register, air_ppm: Ppm) -> List<Entry> {
 
 fn Entry.new(fitted: Fitted, budget: Budget, tolerance: Mass?, is_unverified: Bool) -> Entry {
   claim result.is_of(fitted) == (budget.balance == fitted.uncertainty)
-  claim result.has_fair_verdict(tolerance) and (result.verdict is :unverified) == is_unverified
+  claim result.tolerance == tolerance and result.has_fair_verdict()
+  claim (result.verdict is :unverified) == is_unverified
 
   weight = fitted.weight
   mass = conventional.mass_of(fitted)
@@ -102,7 +105,7 @@ fn Entry.new(fitted: Fitted, budget: Budget, tolerance: Mass?, is_unverified: Bo
   expanded = expand(budget)
   verdict = if is_unverified { Verdict.unverified } else { judge(error, expanded, tolerance) }
 
-  Entry { weight, mass, error, budget, expanded, verdict }
+  Entry { weight, mass, error, budget, expanded, tolerance, verdict }
 }
 
 // Returns twice the root of the sum of the squares, rounded up.
@@ -140,8 +143,8 @@ spec fn Entry.is_of(self, fitted: Fitted) -> Bool {
 spec fn square(number: Integer) -> Int { number.value() * number.value() }
 
 // This goes by the range of masses that the weight might have, and the range that it's allowed.
-spec fn Entry.has_fair_verdict(self, given: Mass?) -> Bool {
-  tolerance = given else return @verdict is :unverified | :measured
+spec fn Entry.has_fair_verdict(self) -> Bool {
+  tolerance = @tolerance else return @verdict is :unverified | :measured
   (low, high) = (@mass.value() - @expanded.value(), @mass.value() + @expanded.value())
   (least, most) = (@weight.nominal - tolerance, @weight.nominal + tolerance)
   is_good = least <= low and high <= most and 3 * @expanded.value() <= tolerance

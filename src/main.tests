@@ -605,12 +605,17 @@ fn certificate_of(command: Str, id: Int) -> Text {
   ask("CERTIFICATE {id}")
 }
 
-// The certificate of the customer's set in the default air, with these verdicts.
-fn customer_certificate(a: Str, b: Str, c: Str) -> Text {
+// How B's and C's lines end, with the tolerances that they're placed with or given later.
+const b_fails = "tolerance=100.000ug fail"
+const b_passes = "tolerance=200.000ug pass"
+const c_passes = "tolerance=70.000ug pass"
+
+// The certificate of the customer's set in the default air, with these endings.
+fn customer_certificate(b: Str = b_fails, c: Str = "measured") -> Text {
   [
     "OK 3",
     "CONVENTIONAL A 500.000230035g error=230.035ug balance=0.001ug standards=3.000ug "
-      + "volumes=0.300ug air=9.392ug expanded=19.729ug {a}",
+      + "volumes=0.300ug air=9.392ug expanded=19.729ug tolerance=250.000ug pass",
     "CONVENTIONAL B 250.000110017g error=110.017ug balance=0.001ug standards=1.500ug "
       + "volumes=0.150ug air=4.696ug expanded=9.865ug {b}",
     "CONVENTIONAL C 249.999944992g error=-55.008ug balance=0.001ug standards=1.500ug "
@@ -621,11 +626,12 @@ fn customer_certificate(a: Str, b: Str, c: Str) -> Text {
 test "a certificate gives each conventional mass, its uncertainty and a verdict" with scenarios {
   with_flawless_server(() => {
     place_customer_set()
-    expect certificate_of("RUN {customer_plan}", 1)
-      == customer_certificate("pass", "fail", "measured")
+    expect certificate_of("RUN {customer_plan}", 1) == customer_certificate()
     doubtful = ask("CERTIFICATE 1 air=400")
-    expect doubtful.lines()[1].ends_with(" air=18.784ug expanded=38.049ug undecided")
-    expect doubtful.lines()[2].ends_with(" air=9.392ug expanded=19.025ug undecided")
+    expect doubtful.lines()[1]
+      .ends_with(" air=18.784ug expanded=38.049ug tolerance=250.000ug undecided")
+    expect doubtful.lines()[2]
+      .ends_with(" air=9.392ug expanded=19.025ug tolerance=100.000ug undecided")
     expect ask("CERTIFICATE 1 air=0").count(" air=0.000ug ") == 3
     expect ask("CERTIFICATE 1 air=10000").contains(" air=469.594ug ")
     expect certificate_of("RUN K:K", 2) == "OK 0"
@@ -647,7 +653,7 @@ test "only the weights that an unchecked comparison moves are unverified" with s
   with_flawless_server(() => {
     place_customer_set()
     expect certificate_of("RUN K:A+B+C K:A+B+C A:B+C A:B+C B:C", 1)
-      == customer_certificate("pass", "unverified", "unverified")
+      == customer_certificate("tolerance=100.000ug unverified", "unverified")
   })
 }
 
@@ -659,8 +665,10 @@ test "provisional masses get no certificate, and a repeat's has each reading's o
     expect ask("AIR 20 900 50").starts_with("OK ")
     mended = certificate_of("REPEAT 1", 2)
     expect ask("CERTIFICATE 1") == "ERR provisional"
-    expect mended.lines()[1].ends_with(" volumes=1.208ug air=9.393ug expanded=19.869ug pass")
-    expect mended.lines()[2].ends_with(" volumes=0.606ug air=4.695ug expanded=9.932ug fail")
+    expect mended.lines()[1]
+      .ends_with(" volumes=1.208ug air=9.393ug expanded=19.869ug tolerance=250.000ug pass")
+    expect mended.lines()[2]
+      .ends_with(" volumes=0.606ug air=4.695ug expanded=9.932ug tolerance=100.000ug fail")
   })
 }
 
@@ -669,7 +677,8 @@ test "a certificate stays the same when the air and the rack change" with scenar
     place_customer_set()
     expect ask("AIR 20 900 50").starts_with("OK ")
     first = certificate_of("RUN {customer_plan}", 1)
-    expect first.lines()[1].ends_with(" volumes=1.379ug air=8.338ug expanded=17.936ug pass")
+    expect first.lines()[1]
+      .ends_with(" volumes=1.379ug air=8.338ug expanded=17.936ug tolerance=250.000ug pass")
     expect ask("AIR 20 1013.25 50").starts_with("OK ")
     expect ask("REMOVE A") == "OK"
     expect ask("PLACE 2 A 500g 62.4cm3 tolerance=1ug") == "OK"
@@ -722,7 +731,8 @@ fn expect_verdicts(actual: Str, error: Str, cases: [(Str, Str)]) {
   for i, (tolerance, verdict) in cases {
     expect ask("PLACE 2 X 1g 0.125cm3 u_volume=0cm3 actual={actual} tolerance={tolerance}") == "OK"
     reply = certificate_of("RUN S:X S:X", i + 1)
-    expect reply.contains(" error={error} ") and reply.ends_with(" expanded=2.001ug {verdict}")
+    expect reply.contains(" error={error} ")
+      and reply.ends_with(" expanded=2.001ug tolerance={tolerance} {verdict}")
     expect ask("REMOVE X") == "OK"
   }
 }
@@ -776,7 +786,7 @@ test "two standards that agree within their uncertainties give a certificate" wi
     expect result_of("RUN {pairs}", 1) == result_of_pairs
     expect ask("CERTIFICATE 1")
       == "OK 1\nCONVENTIONAL X 999.999999000g error=-1.000ug balance=0.001ug standards=6.001ug "
-        + "volumes=0.000ug air=0.000ug expanded=12.003ug pass"
+        + "volumes=0.000ug air=0.000ug expanded=12.003ug tolerance=500.000ug pass"
   })
 }
 
@@ -861,7 +871,7 @@ test "AMEND sets the details that it's given, and keeps the others" with scenari
       WEIGHT 3 B 250g 31.2cm3 u_volume=0.01cm3 tolerance=0.0002g
       WEIGHT 4 C 250g 31.3cm3 u_volume=0.01cm3 tolerance=0.00007g
       """
-    expect certificate_of("RUN {customer_plan}", 1) == customer_certificate("pass", "pass", "pass")
+    expect certificate_of("RUN {customer_plan}", 1) == customer_certificate(b_passes, c_passes)
 
     expect ask("AMEND K u_certified=0ug") == "OK not_reached 1"
     expect ask("AMEND A u_volume=0cm3") == "OK not_reached 1"
@@ -876,7 +886,7 @@ test "a run can be repeated after a correction, and the repeat goes by it" with 
     _ = result_of("RUN dust=3:20ug {customer_plan}", 1)
     fill_gaps()
     expect ask("CERTIFICATE 1") == "ERR provisional"
-    expect certificate_of("REPEAT 1", 2) == customer_certificate("pass", "fail", "pass")
+    expect certificate_of("REPEAT 1", 2) == customer_certificate(b_fails, c_passes)
   })
 }
 
@@ -933,8 +943,8 @@ test "a run that races with a correction starts, and goes by it if it was accept
     lines = ["RUN {customer_plan}", "AMEND B tolerance=200ug"]
     replies = simulate(only: [], () => tasks.map_index(2, i => ask_on("client-{i}", lines[i])))
     expect replies is ["OK 1", "OK" | "ERR busy"] and ask("WAIT 1") == "OK done"
-    verdict = if replies[1] == "OK" { "pass" } else { "fail" }
-    expect ask("CERTIFICATE 1") == customer_certificate("pass", verdict, "measured")
+    ending = if replies[1] == "OK" { b_passes } else { b_fails }
+    expect ask("CERTIFICATE 1") == customer_certificate(ending)
   })
 }
 
@@ -945,7 +955,7 @@ test "a run gets its certificate once its gaps are filled, and keeps its result"
     expect ask("CERTIFICATE 1") == "ERR no_uncertainty K C"
     expect ask(fill_k) == "OK" and ask("CERTIFICATE 1") == "ERR no_uncertainty C"
     expect ask(fill_c) == "OK" and ask("RESULT 1") == before
-    expect ask("CERTIFICATE 1") == customer_certificate("pass", "fail", "pass")
+    expect ask("CERTIFICATE 1") == customer_certificate(b_fails, c_passes)
   })
 }
 
@@ -958,7 +968,7 @@ test "a corrected tolerance reaches a run that has given no certificate, with ga
     _ = result_of("RUN {customer_plan}", 1)
     for line in lines { expect ask(line) == "OK" }
 
-    expect ask("CERTIFICATE 1") == customer_certificate("pass", "pass", "pass")
+    expect ask("CERTIFICATE 1") == customer_certificate(b_passes, c_passes)
   })
 }
 
@@ -969,9 +979,11 @@ test "a correction reaches every run of the weight, and each keeps its own air" 
     expect ask("AIR 20 900 50").starts_with("OK ")
     _ = result_of("RUN {customer_plan}", 2)
     fill_gaps()
-    expect ask("CERTIFICATE 1") == customer_certificate("pass", "fail", "pass")
+    expect ask("CERTIFICATE 1") == customer_certificate(b_fails, c_passes)
     line_of_a = copy ask("CERTIFICATE 2").lines()[1]
-    expect line_of_a.ends_with(" volumes=1.379ug air=8.338ug expanded=17.936ug pass")
+    expect line_of_a.ends_with(
+      " volumes=1.379ug air=8.338ug expanded=17.936ug tolerance=250.000ug pass"
+    )
   })
 }
 
@@ -983,7 +995,7 @@ test "a run keeps a removed weight's corrections, and gets none of its twin's" w
     expect ask("REMOVE C") == "OK" and ask(fill_c) == "ERR no_such_weight C"
     expect ask("PLACE 4 C 250g 31.3cm3 actual=250.000005g") == "OK"
     expect ask("AMEND C tolerance=1ug") == "OK"
-    expect ask("CERTIFICATE 1") == customer_certificate("pass", "fail", "pass")
+    expect ask("CERTIFICATE 1") == customer_certificate(b_fails, c_passes)
     expect certificate_of("RUN {customer_plan}", 2) == "ERR no_uncertainty C"
   })
 }
@@ -993,14 +1005,14 @@ test "a certificate that's been given never changes, but a repeat's has the corr
   with_flawless_server(() => {
     place_customer_set()
     first = certificate_of("RUN {customer_plan}", 1)
-    expect first == customer_certificate("pass", "fail", "measured")
+    expect first == customer_certificate()
     expect ask("AMEND B tolerance=200ug") == "OK not_reached 1"
     expect ask("AMEND C tolerance=70ug") == "OK not_reached 1"
     expect ask("CERTIFICATE 1") == first
     expect ask("CERTIFICATE 1 air=0").ends_with(" measured")
 
     second = certificate_of("REPEAT 1 1", 2)
-    expect second == customer_certificate("pass", "pass", "pass")
+    expect second == customer_certificate(b_passes, c_passes)
     expect ask("AMEND K u_certified=1g u_volume=1cm3") == "OK not_reached 1 2"
     expect ask("CERTIFICATE 1") == first and ask("CERTIFICATE 2") == second
   })
@@ -1010,9 +1022,10 @@ test "AMEND names the runs that are left with other details than the rack's" wit
   with_flawless_server(() => {
     place_customer_set()
     first = certificate_of("RUN {customer_plan}", 1)
+    expect first == customer_certificate()
     expect ask("AMEND A tolerance=25ug") == "OK not_reached 1"
     expect ask("CERTIFICATE 1") == first
-    expect certificate_of("REPEAT 1 1", 2).lines()[1].ends_with(" fail")
+    expect certificate_of("REPEAT 1 1", 2).lines()[1].ends_with(" tolerance=25.000ug fail")
     expect ask("AMEND A tolerance=250ug") == "OK not_reached 2"
     expect ask("AMEND A tolerance=30ug") == "OK not_reached 1 2"
   })
@@ -1030,8 +1043,8 @@ test "clients that race with a correction all get the same certificate, now and 
 
     later = ask("CERTIFICATE 1")
     expect replies.all(reply => reply.1 == later)
-    expect [("OK", "pass"), ("OK not_reached 1", "fail")].any(((amended, b)) => {
-      replies[1].0 == amended and later == customer_certificate("pass", b, "measured")
+    expect [("OK", b_passes), ("OK not_reached 1", b_fails)].any(((amended, b)) => {
+      replies[1].0 == amended and later == customer_certificate(b)
     })
   })
 }
@@ -1045,8 +1058,8 @@ test "a correction reaches a run unless its reply names it, whoever is asking fo
     lines = ["CERTIFICATE 1", "AMEND B tolerance=200ug", "CERTIFICATE 1"]
     replies = simulate(only: [], () => tasks.map_index(3, i => ask_on("client-{i}", lines[i])))
     expect replies[0] == replies[2]
-    expect (replies[1], replies[0].lines()[2].words().last()) is ("OK", some("pass"))
-      | ("OK not_reached 1", some("fail"))
+    expect replies[1] is "OK" | "OK not_reached 1"
+    expect replies[0] == customer_certificate(if replies[1] == "OK" { b_passes } else { b_fails })
   })
 }
 

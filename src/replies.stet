@@ -113,6 +113,10 @@ fn conventional_line(entry: Entry) -> Text {
   line.add(" volumes={result_in_micrograms(entry.budget.volumes)}")
   line.add(" air={result_in_micrograms(entry.budget.air)}")
   line.add(" expanded={result_in_micrograms(entry.expanded)}")
+  if entry.tolerance is some(mass) {
+    line.add(" tolerance={result_in_micrograms(Integer.from_int(mass))}")
+  }
+
   line.add(" {entry.verdict.name}")
   line
 }
