@@ -1000,6 +1000,25 @@ test "a run keeps a removed weight's corrections, and gets none of its twin's" w
   })
 }
 
+test "a removed weight's gap can be filled in its run, until that gives a certificate"
+    with scenarios {
+  with_flawless_server(() => {
+    place_set_with_gaps()
+    expect ask(fill_k) == "OK"
+    _ = result_of("RUN {customer_plan}", 1)
+    expect ask("REMOVE C") == "OK" and ask("PLACE 4 C 250g 31.3cm3 actual=250.000005g") == "OK"
+    expect ask("AMEND C u_volume=0.02cm3") == "OK"
+    expect ask("CERTIFICATE 1") == "ERR no_uncertainty C"
+
+    rack = ask("RACK")
+    expect ask("AMEND C u_volume=0.01cm3 run=1") == "OK" and ask("RACK") == rack
+    expect ask("CERTIFICATE 1") == customer_certificate()
+    expect ask("REPEAT 1 1") == "ERR weight_removed C"
+    expect ask("AMEND C run=1 tolerance=70ug") == "ERR final"
+    expect ask("CERTIFICATE 1") == customer_certificate()
+  })
+}
+
 test "a certificate that's been given never changes, but a repeat's has the correction"
     with scenarios {
   with_flawless_server(() => {
