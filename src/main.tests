@@ -1019,6 +1019,26 @@ test "a removed weight's gap can be filled in its run, until that gives a certif
   })
 }
 
+type Fate = stays | removed | replaced
+
+test "a run's gaps can be filled, whatever has become of its weights" with scenarios {
+  gaps = [("K", fill_k, each(Fate.all)), ("C", fill_c, each(Fate.all))]
+  with_flawless_server(() => {
+    place_set_with_gaps()
+    _ = result_of("RUN {customer_plan}", 1)
+    for i, (name, _, fate) in gaps {
+      if fate is not :stays { expect ask("REMOVE {name}") == "OK" }
+      if fate is :replaced { expect ask("PLACE {5 + i} {name} 1g 0.125cm3") == "OK" }
+    }
+
+    for (_, line, fate) in gaps {
+      expect ask(if fate is :stays { copy line } else { "{line} run=1" }) == "OK"
+    }
+
+    expect ask("CERTIFICATE 1") == customer_certificate(b_fails, c_passes)
+  })
+}
+
 test "a certificate that's been given never changes, but a repeat's has the correction"
     with scenarios {
   with_flawless_server(() => {
