@@ -25,7 +25,7 @@ None.
     those details.
 14. No certified mass ever changes a comparison's verdict, or what the robot asks to repeat.
 15. No certificate is given while a standard's offset is over four standard deviations.
-16. A correction reaches every kept run of that weight that its reply doesn't name.
+16. Without `run=`, a correction reaches every kept run of that weight that its reply doesn't name.
 
 ## Other rules that a user would notice
 - Only the unknowns that a plan names must be determined, so a lab can keep other weights in the rack.
@@ -53,7 +53,8 @@ None.
   Only the figures that it shows are rounded, with a half going up.
 - A `tolerance` can't be zero. `u_certified` and `u_volume` have the upper limits of any mass or volume.
 - A weight that's removed and placed again counts as a new one, so its earlier runs can't be repeated,
-  and amending it doesn't reach them. They keep the details that it had when it was removed.
+  and amending it doesn't reach them. They keep the details that it had when it was removed, until
+  `run=` corrects them.
 - Without `actual`, a standard's true mass is as certified. An unknown's is drawn within 0.5 parts
   in a million or 3 micrograms of nominal, whichever is more, and never over 1% away.
 - The air's lift counts against the balance's 1 g range, as on a real balance. So 100 kg of iron can't

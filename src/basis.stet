@@ -30,7 +30,7 @@ pub fn correct_all(edit bases: Table<Int, Basis>, serial: Int, details: Details)
 }
 
 // A weight that was placed after the run began has nothing to do with it.
-fn Basis.correct(edit self, serial: Int, details: Details) {
+pub fn Basis.correct(edit self, serial: Int, details: Details) {
   if not @is_final and @register.value.has(serial) {
     @register.edit_value(register => register[serial] = details)
   }

@@ -121,9 +121,43 @@ pub fn Lab.amend(edit self, name: Str, correction: Details) -> List<Int> {
   basis.correct_all(edit @bases, serial, details)
   @runs
     .keys_where((id, run) => {
-      run.order.plan.has_serial(serial) and @bases.at(id).register.value[serial] != details
+      run.order.plan.find(name)?.serial == serial
+        and @bases.at(id).register.value[serial] != details
     })
     .sorted()
+}
+
+// Corrects one run's details for a weight of its plan that has left the rack.
+pub fn Lab.amend_removed(edit self, id: Int, name: Str, correction: Details) {
+  // **Rule 12.** It changes nothing but that run's details.
+  claim identical(self, Lab { ..old self, bases: @bases })
+  claim every other: Int {
+    other == id or identical(@bases.get(other), (old self).bases.get(other))
+  }
+
+  claim if (old @robot).job is not none { fails Refusal.busy }
+  claim if fails { identical(self, old self) }
+
+  // **Rule 13.** It sets those of the plan's weight of that name, and no other's.
+  claim if succeeds {
+    @runs.get(id) is some(run)
+      and run.order.plan.find(name) is some(weight)
+      and weight.name == name
+      and (old self).details_in(id, weight.serial) is some(was)
+      and @details_in(id, weight.serial) == was.amended(correction)
+      and every other: Int {
+        other == weight.serial or @details_in(id, other) == (old self).details_in(id, other)
+      }
+  }
+
+  @robot.check_idle()
+  weight = @run(id).order.plan.find(name) else fail Refusal.no_such_weight(name)
+  if @robot.rack.register.value.has(weight.serial) { fail Refusal.no_such_weight(name) }
+  correction.check_kind(is_standard: weight.certified is not none)
+  if @bases.at(id).is_final { fail Refusal.final }
+
+  details = @bases.at(id).register.value[weight.serial].amended(correction)
+  @bases.at_to_edit(id).correct(weight.serial, details)
 }
 
 pub fn Lab.set_air(edit self, air: Air) { @robot.air = air }

@@ -87,10 +87,31 @@ test "runs start, stop and end as a plain list of them says" (actions: List<Acti
 type Slot = Int where 0 <= it < 3
 
 // A twin is placed with the details that are given. A run compares the standard with one weight.
-type Event = amend(Slot, Details) | twin(Slot, Details) | run(Slot) | certify(age: u8)
+type Event =
+  | amend(Slot, Details)
+  | twin(Slot, Details)
+  | run(Slot)
+  | certify(age: u8)
+  | amend_removed(age: u8, Slot, Details)
 
-// A run's weights are indexes into a list of all that were ever placed.
-data Measured { slot: Slot, weights: List<Int>, certified_with: List<Details>? = none }
+// A run's weights are indexes into a list of all that were ever placed. By slot, `corrected` has
+// the details of any that were corrected for this run alone.
+data Measured {
+  slot: Slot,
+  weights: List<Int>,
+  corrected: Map<Int, Details> = Map(),
+  certified_with: List<Details>? = none,
+}
+
+fn Measured.details(self, placed: [Details]) -> List<Details> {
+  @certified_with else List.filled_by(3, slot => @corrected.get(slot) else placed[@weights[slot]])
+}
+
+fn apply(edit details: Details, correction: Details) {
+  if correction.certified_uncertainty is some(new) { details.certified_uncertainty = new }
+  if correction.volume_uncertainty is some(new) { details.volume_uncertainty = new }
+  if correction.tolerance is some(new) { details.tolerance = new }
+}
 
 const names: List<Text> = ["S", "A", "B"]
 
@@ -141,18 +162,28 @@ test "a certificate is as if its weights had been placed as they stood when it w
       :amend(slot, drawn) => {
         correction = suited(slot, drawn)
         not_reached = lab.amend(names[slot], correction)
-        edit details = placed[in_rack[slot]]
-        if correction.certified_uncertainty is some(new) { details.certified_uncertainty = new }
-        if correction.volume_uncertainty is some(new) { details.volume_uncertainty = new }
-        if correction.tolerance is some(new) { details.tolerance = new }
-
+        apply(edit placed[in_rack[slot]], correction)
         expect not_reached == List.filled_by(model.size, i => i + 1).filter(id => {
           measured = model[id - 1]
           (slot == 0 or slot == measured.slot)
             and measured.weights[slot] == in_rack[slot]
             and measured.certified_with is some(used)
-            and used[slot] != details
+            and used[slot] != placed[in_rack[slot]]
         })
+      }
+      :amend_removed(age, slot, drawn) => {
+        (id, name, correction) = (model.size - age % model.size, names[slot], suited(slot, drawn))
+        edit measured = model[id - 1]
+        if (slot != 0 and slot != measured.slot) or measured.weights[slot] == in_rack[slot] {
+          expect lab.amend_removed(id, name, correction) fails Refusal.no_such_weight(_)
+        } else if measured.certified_with is not none {
+          expect lab.amend_removed(id, name, correction) fails Refusal.final
+        } else {
+          lab.amend_removed(id, name, correction)
+          var details = copy measured.details(placed)[slot]
+          apply(edit details, correction)
+          measured.corrected[slot] = details
+        }
       }
       :twin(slot, drawn) => {
         lab.remove(names[slot])
@@ -167,7 +198,7 @@ test "a certificate is as if its weights had been placed as they stood when it w
       :certify(age) => {
         id = model.size - age % model.size
         edit measured = model[id - 1]
-        details = measured.certified_with else measured.weights.map(index => placed[index])
+        details = measured.details(placed)
         var fresh = lab_of_grams(details)
         fresh.measure(measured.slot)
         reply = lab.certificate_reply(id)

@@ -915,6 +915,10 @@ test "AMEND is refused for the first reason that applies, and then changes nothi
     "AMEND K u_certified=-1ug",
     "AMEND A tolerance=1ug tolerance=1ug",
     "AMEND A tolerance=0g",
+    "AMEND C run=1",
+    "AMEND C run=x u_volume=0cm3",
+    "AMEND C run= u_volume=0cm3",
+    "AMEND C run=1 u_volume=0cm3 run=1",
   ]
   of_the_wrong_kind = ["AMEND K tolerance=1ug", "AMEND A u_volume=0cm3 u_certified=1ug"]
   of_no_weight = ["AMEND Z u_volume=0cm3", "AMEND Z u_certified=1ug tolerance=1ug"]
@@ -1016,6 +1020,45 @@ test "a removed weight's gap can be filled in its run, until that gives a certif
     expect ask("REPEAT 1 1") == "ERR weight_removed C"
     expect ask("AMEND C run=1 tolerance=70ug") == "ERR final"
     expect ask("CERTIFICATE 1") == customer_certificate()
+  })
+}
+
+test "AMEND with a run is refused for the first reason that applies" with scenarios {
+  with_flawless_server(() => {
+    place_customer_set()
+    expect ask("PLACE 5 Unused 1g 0.125cm3") == "OK"
+    _ = result_of("RUN {customer_plan}", 1)
+    for name in ["K", "C", "Unused"] { expect ask("REMOVE {name}") == "OK" }
+
+    // The refusals are the same before and after the run's certificate, and none changes it.
+    for _ in 0..2 {
+      expect ask("AMEND C run=2 u_certified=1ug") == "ERR no_such_run"
+      for name in ["A", "Unused", "Z"] {
+        expect ask("AMEND {name} run=1 u_certified=1ug") == "ERR no_such_weight {name}"
+      }
+
+      for line in ["AMEND C run=1 u_volume=0cm3 u_certified=1ug", "AMEND K tolerance=1ug run=1"] {
+        expect ask(line).starts_with("ERR bad_argument expected ")
+      }
+
+      expect ask("CERTIFICATE 1") == customer_certificate()
+    }
+
+    expect ask("PLACE 1 S 1g 0.125cm3 certified=1g") == "OK" and ask("RUN cycles=100 S:S") == "OK 2"
+    for id in 1..=3 { expect ask("AMEND C run={id} u_volume=0cm3") == "ERR busy" }
+  })
+}
+
+test "a correction for one run that races with its certificate is in it, or is refused"
+    with scenarios {
+  with_flawless_server(() => {
+    place_customer_set()
+    _ = result_of("RUN {customer_plan}", 1)
+    expect ask("REMOVE B") == "OK"
+    lines = ["CERTIFICATE 1", "AMEND B run=1 tolerance=200ug"]
+    replies = simulate(only: [], () => tasks.map_index(2, i => ask_on("client-{i}", lines[i])))
+    expect replies[1] is "OK" | "ERR final"
+    expect replies[0] == customer_certificate(if replies[1] == "OK" { b_passes } else { b_fails })
   })
 }
 

@@ -101,10 +101,8 @@ pub fn Plan.weights(self) -> List<Frozen<Weight>> {
   weights
 }
 
-// True if the plan names the weight that has this serial number.
-pub fn Plan.has_serial(self, serial: Int) -> Bool {
-  @unknowns.any(weight => weight.serial == serial)
-    or @standards.any(weight => weight.serial == serial)
+pub fn Plan.find(self, name: Str) -> Frozen<Weight>? {
+  (@unknowns + @standards).first_where(weight => weight.name == name)
 }
 
 fn find_load(rack: Rack, names: [Name]) -> Load {

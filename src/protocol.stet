@@ -20,6 +20,7 @@ pub type Command =
   | place(weight: Weight, actual: Mass?, details: Details)
   | remove(Name)
   | amend(name: Name, correction: Details)
+  | amend_removed(id: Int, name: Name, correction: Details)
   | rack
   | air(Air?)
   | check(RunRequest)
@@ -97,14 +98,20 @@ fn parse_place(arguments: [Str]) -> Command {
 fn parse_amend(arguments: [Str]) -> Command {
   [word, _, ..] = arguments else fail expected("a name and at least one option")
   name = parse_name(word)
-  var correction = Details {}
+  var correction = Details {}, run: Int? = none
   for option in arguments[1..] {
-    if not add_detail(edit correction, option) {
-      fail expected("at most one each of u_certified=MASS, u_volume=VOLUME and tolerance=MASS")
+    match option.cut('=') {
+      ("run", some(id)) if run is none => run = parse_only_id([id])
+      else => if not add_detail(edit correction, option) {
+        fail expected(
+          "at most one each of u_certified=MASS, u_volume=VOLUME, tolerance=MASS and run=N"
+        )
+      }
     }
   }
 
-  :amend(name, correction)
+  if correction == Details {} { fail expected("at least one detail") }
+  if run is some(id) { :amend_removed(id, name, correction) } else { :amend(name, correction) }
 }
 
 // Returns false if the option isn't a detail, or is one that's been given already.

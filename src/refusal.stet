@@ -19,6 +19,7 @@ pub type Refusal =
   | provisional
   | no_uncertainty(names: List<Text>)
   | standards_disagree(names: List<Text>)
+  | final
 
 // Returns what follows ERR in the reply: one word for a program to match, and then any details.
 pub fn Refusal.explain(self) -> Text {
@@ -40,5 +41,6 @@ pub fn Refusal.explain(self) -> Text {
     :provisional => "provisional"
     :no_uncertainty(names) => "no_uncertainty {names.join(" ")}"
     :standards_disagree(names) => "standards_disagree {names.join(" ")}"
+    :final => "final"
   }
 }

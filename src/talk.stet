@@ -67,6 +67,10 @@ fn carry_out(edit connection: listener.Connection, command: Command) -> Text {
     }
     :amend(name, correction) =>
       replies.amended(shared_state.change(Shared, (lab, _) => lab.amend(name, correction)))
+    :amend_removed(id, name, correction) => {
+      shared_state.change(Shared, (lab, _) => lab.amend_removed(id, name, correction))
+      "OK"
+    }
     :air(wanted) => shared_state.change(Shared, (lab, _) => {
       if wanted is some(air) { lab.set_air(air) }
       replies.conditions(lab.robot.air)
