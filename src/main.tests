@@ -3,7 +3,7 @@
 import sim
 import tasks
 import server/fakes
-import server/scenarios { becomes_true, checkpoint, close, send_sigterm, wait, write_bytes }
+import server/scenarios { becomes_true, checkpoint, close, send_sigterm, start, wait, write_bytes }
 import ./fixtures { subdivision }
 import ./units
 
@@ -1239,6 +1239,23 @@ test "a step that panics ends its run, with the weights back and the robot ready
     expect ask("RUN {subdivision}") == "OK 2"
     expect ask("WAIT 2") == "OK fault"
     expect ask("RACK") == rack
+  })
+}
+
+// ## Restarts
+
+test "STARTED gives one word until the server stops, and another after a restart" with scenarios {
+  with_flawless_server(() => {
+    started = ask("STARTED")
+    expect started.words().list() is ["OK", _] and ask_on("other", "STARTED") == started
+    place_customer_set()
+    expect ask("RUN {customer_plan}") == "OK 1" and ask("STARTED") == started
+    expect ask("WAIT 1") == "OK done" and ask("STARTED") == started
+
+    send_sigterm()
+    start([])
+    again = ask_on("later", "STARTED")
+    expect again.words().list() is ["OK", _] and again != started
   })
 }
 
