@@ -3,7 +3,10 @@
 import sim
 import tasks
 import server/fakes
-import server/scenarios { becomes_true, checkpoint, close, send_sigterm, start, wait, write_bytes }
+import server/scenarios {
+  becomes_true, checkpoint, close, kill, move_clock, power_loss, send_sigterm, start, wait,
+  write_bytes,
+}
 import ./fixtures { subdivision }
 import ./units
 
@@ -1256,6 +1259,25 @@ test "STARTED gives one word until the server stops, and another after a restart
     start([])
     again = ask_on("later", "STARTED")
     expect again.words().list() is ["OK", _] and again != started
+  })
+}
+
+test "no two starts give the same word, however the server stopped and whatever the date"
+    with scenarios {
+  with_flawless_server(() => {
+    var replies = Set<Text>()
+    for i in 0..12 {
+      started_at = Clock.now()
+      expect replies.add(ask_on("client-{i}", "STARTED"))
+      match i % 3 {
+        0 => send_sigterm()
+        1 => kill()
+        else => power_loss()
+      }
+
+      if i % 2 == 0 { move_clock(started_at - Clock.now()) }
+      start([])
+    }
   })
 }
 
