@@ -72,11 +72,14 @@ A request is one line of words, of up to 64 KiB. The reply is `OK …` or `ERR w
 | `RUN [cycles=n] [dust=number:mass]… A:B+C…` | Starts a plan of up to 256 comparisons, and returns the run's number. Each gets 1 to 100 ABBA cycles (3). `dust` simulates a speck on a comparison's first load. |
 | `CHECK …` | Checks a plan as `RUN` would, and moves nothing. |
 | `STATUS` | Returns `idle`, or `loading`, `settling`, `unloading` or `ending` with the run's progress. |
+| `STARTED` | Returns one word, which is the same until the server stops, and differs at each start. |
 | `WAIT run` | Waits for the run to end, and returns `done`, `canceled`, `out_of_range number` if a reading was over 1 g from that comparison's first, or `fault` after a bug in the server. |
 | `CANCEL run` | Stops a run. It ends once the weights are back. |
 | `RESULT run` | Lists the comparisons, masses and standards' offsets of a run that's done. The latest 100 runs are kept. |
 | `CERTIFICATE run [air=ppm]` | Lists the conventional mass, uncertainty and verdict for each of a result's masses. `air` is the standard uncertainty of the air's density, from 0 to 10000 parts in a million (200). It works during another run. A run's first certificate makes its weights' details final for that run. |
 | `REPEAT run [number…]` | Starts a new run that measures these comparisons again, or else those that the robot asked for, and keeps the other differences. |
+
+**Run numbers begin at 1 again after a restart.** So ask for `STARTED` on the connection that starts a run, and compare it whenever you reconnect. If the word differs, your runs are gone, and their numbers may now be someone else's.
 
 In a result, `difference` is the first load's mass less the second's, and `air` is the part of it that corrects for the air. Comparisons are checked only against each other, as if no certified mass were known, and `residual` is a difference less the best such fit. `detectable` is the error, in that comparison alone, that would put it exactly four standard deviations from what all the rest predict, which is the limit for a repeat. It's rounded up to a nanogram, and depends only on the plan, the noise and the cycles. The line ends in a verdict:
 

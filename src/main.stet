@@ -2,6 +2,7 @@
 //
 // A simulated robot that compares weights on a precision balance. README.md lists the commands.
 import cli
+import codec
 import net
 import tasks
 import server/listener
@@ -31,13 +32,14 @@ fn main() {
 }
 
 fn serve(address: net.Address, speed: Speed, balance: Balance) {
+  start_word = codec.hex(Random.bytes(16))  // The seed can't be used, since it may be the same.
   with Shared = lab.new(balance) {
     has_listened = listener.serve(
       address.host,
       address.port,
       talk.options,
       port => Console.line("listening on {address.line_with_port(port)}"),
-      connection => talk.handle_connection(edit connection),
+      connection => talk.handle_connection(edit connection, start_word),
       talk.send_goodbye,
       background: () => driver.drive(speed),
     )

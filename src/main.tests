@@ -1287,6 +1287,7 @@ test "a bad argument is refused, and the connection stays open" with scenarios {
   with_server(() => {
     lines = [
       "RACK 1",
+      "STARTED 1",
       "PLACE 1 A 1g",
       "PLACE 0 A 1g 1cm3",
       "PLACE 65 A 1g 1cm3",

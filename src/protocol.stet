@@ -26,6 +26,7 @@ pub type Command =
   | check(RunRequest)
   | run(RunRequest)
   | status
+  | started
   | wait(id: Int)
   | cancel(id: Int)
   | result(id: Int)
@@ -50,6 +51,7 @@ pub fn parse(line: Str) -> Command? fails Refusal {
     "CHECK" => :check(parse_run(arguments))
     "RUN" => :run(parse_run(arguments))
     "STATUS" => without_arguments(:status, arguments)
+    "STARTED" => without_arguments(:started, arguments)
     "CANCEL" => :cancel(parse_only_id(arguments))
     "RESULT" => :result(parse_only_id(arguments))
     "CERTIFICATE" =>

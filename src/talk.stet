@@ -24,7 +24,8 @@ pub const options: listener.Options = listener.Options {
   limits: tasks.Limits { cpu: :per_slice(10s), memory: 32 << 20 },
 }
 
-pub fn handle_connection(edit connection: listener.Connection) {
+// `start_word` tells this start of the server from any other.
+pub fn handle_connection(edit connection: listener.Connection, start_word: Str) {
   loop {
     connection.mark_idle()  // A shutdown doesn't wait for a connection that is between requests.
     line = connection.read_line(max_line_size).utf8_lossy()
@@ -33,7 +34,7 @@ pub fn handle_connection(edit connection: listener.Connection) {
     reply = {
       // Anything else closes the connection, since the client may be speaking some other protocol.
       command = protocol.parse(line) else return connection.send("ERR bad_command\n")
-      carry_out(edit connection, command)
+      carry_out(edit connection, command, start_word)
     } catch Refusal(refusal) {
       "ERR {refusal.explain()}"
     }
@@ -42,7 +43,7 @@ pub fn handle_connection(edit connection: listener.Connection) {
   }
 }
 
-fn carry_out(edit connection: listener.Connection, command: Command) -> Text {
+fn carry_out(edit connection: listener.Connection, command: Command, start_word: Str) -> Text {
   // **Rule 2.** A refused command commits no change, and only RUN and REPEAT can start a run.
   claim if fails { shared_state.change never returned _ }
   claim if Lab.start called { command is :run(_) | :repeat(_, _) }
@@ -82,6 +83,7 @@ fn carry_out(edit connection: listener.Connection, command: Command) -> Text {
     }
     :run(request) => start(Run(make_plan(request.comparisons), request.cycle_count, request.dust))
     :status => shared_state.read(Shared, lab => replies.status(lab))
+    :started => "OK {start_word}"
     :cancel(id) => {
       shared_state.change(Shared, (lab, _) => lab.cancel(id))
       "OK"
