@@ -1363,11 +1363,12 @@ test "a shutdown doesn't wait for an idle client" with scenarios {
   })
 }
 
-// Waits for run 1 on a new connection whose sending side is closed. Returns all that the server
+// Sends these lines on a new connection, and closes its sending side. Returns all that the server
 // sent, and how long it kept the connection.
-fn wait_half_closed() -> (Text, Duration) {
+fn send_script(lines: [Str]) -> (Text, Duration) {
   started = Clock.monotonic()
-  (reply, ended) = fakes.send_request(8090, "WAIT 1\n", half_close: true, read_delay_ms: 0)
+  (reply, ended) =
+    fakes.send_request(8090, "{lines.join("\n")}\n", half_close: true, read_delay_ms: 0)
   (reply, ended - started)
 }
 
@@ -1375,7 +1376,7 @@ test "a half-closed WAIT is dropped after a minute, and an open one isn't" with 
   with_server(speed: 2, () => {
     place_kilogram_set()
     expect ask("RUN cycles=1 K:K") == "OK 1"  // This takes about 85 seconds.
-    ((reply, kept), open_reply) = tasks.all(wait_half_closed, () => ask("WAIT 1"))
+    ((reply, kept), open_reply) = tasks.all(() => send_script(["WAIT 1"]), () => ask("WAIT 1"))
     expect reply == "" and 60s < kept < 61s
     expect open_reply == "OK done"
   })
@@ -1385,7 +1386,16 @@ test "a half-closed WAIT is answered if the run ends within a minute" with scena
   with_server(speed: 3, () => {
     place_kilogram_set()
     expect ask("RUN cycles=1 K:K") == "OK 1"
-    (reply, kept) = wait_half_closed()
+    (reply, kept) = send_script(["WAIT 1"])
     expect reply == "OK done\n" and 50s < kept < 60s
+  })
+}
+
+test "a script whose run takes over a minute is told so, and the run goes on" with scenarios {
+  with_flawless_server(() => {
+    place_set_with_gaps()
+    (reply, kept) = send_script(["RUN cycles=70 {customer_plan}", "WAIT 1", "RESULT 1"])
+    expect reply == "OK 1\nERR still_running\n" and 60s < kept < 61s
+    expect ask_on("other", "WAIT 1") == "OK done"
   })
 }
