@@ -1399,3 +1399,20 @@ test "a script whose run takes over a minute is told so, and the run goes on" wi
     expect ask_on("other", "WAIT 1") == "OK done"
   })
 }
+
+// At this speed, a cycle takes about 40 seconds. Each of these requests has a reply of one line.
+test "a script gets a reply to every request, or else its last reply says why not" with scenarios {
+  (first, second) = (each(1, 2), each(1, 2))
+  padding = each(0, 12_000)  // That many are more than the server reads during a wait.
+  var lines: List<Text> = ["RUN cycles={first} K:K", "WAIT 1", "RUN cycles={second} K:K", "WAIT 2"]
+  lines.grow_by(padding, "STATUS")
+  with_server(speed: 4, () => {
+    place_kilogram_set()
+    (reply, _) = send_script(lines.map(line => line[..]))
+    replies = reply.lines()
+    expect replies[..replies.size - 1].all(each => each.starts_with("OK "))
+    if replies.last() != "ERR still_running" {
+      expect replies.size == lines.size and replies[replies.size - 1].starts_with("OK ")
+    }
+  })
+}
