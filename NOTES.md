@@ -65,6 +65,7 @@ None.
 - A run goes on if its client disconnects. A shutdown cancels it, and returns the weights at once.
 - A run that doesn't finish gives no differences. A cancel that comes once a run is already
   `ending` doesn't change how it ends.
-- A client that closes its sending side during a `WAIT` is kept for one more minute.
+- The minute's limit on a half-closed `WAIT` applies only to the one that first sees the close. If that
+  run ends in time, any later `WAIT` on the connection lasts as long as its run.
 - If a plan gives `cycles=` more than once, the last one counts.
 - A blank line gets no reply.

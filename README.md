@@ -73,7 +73,7 @@ A request is one line of words, of up to 64 KiB. The reply is `OK …` or `ERR w
 | `CHECK …` | Checks a plan as `RUN` would, and moves nothing. |
 | `STATUS` | Returns `idle`, or `loading`, `settling`, `unloading` or `ending` with the run's progress. |
 | `STARTED` | Returns one word, which is the same until the server stops, and differs at each start. |
-| `WAIT run` | Waits for the run to end, and returns `done`, `canceled`, `out_of_range number` if a reading was over 1 g from that comparison's first, or `fault` after a bug in the server. |
+| `WAIT run` | Waits for the run to end, and returns `done`, `canceled`, `out_of_range number` if a reading was over 1 g from that comparison's first, or `fault` after a bug in the server. A client that has closed its sending side can wait for one minute. See `still_running`. |
 | `CANCEL run` | Stops a run. It ends once the weights are back. |
 | `RESULT run` | Lists the comparisons, masses and standards' offsets of a run that's done. The latest 100 runs are kept. |
 | `CERTIFICATE run [air=ppm]` | Lists the conventional mass, uncertainty and verdict for each of a result's masses. `air` is the standard uncertainty of the air's density, from 0 to 10000 parts in a million (200). It works during another run. A run's first certificate makes its weights' details final for that run. |
@@ -111,6 +111,7 @@ The balance's 1 g range applies before any correction. So drift counts against i
 | `no_uncertainty name…` | These of the plan's weights lack `u_volume`, or are standards and lack `u_certified`. `AMEND` can fill the gaps. |
 | `standards_disagree name…` | These standards' offsets are over four of their standard deviations. See [Certificates](#certificates). |
 | `final` | The run has given a certificate, so its details can't be corrected. |
+| `still_running` | The client closed its sending side, as `nc -N` does, and a minute later its `WAIT` wasn't over. The server closes the connection, and carries out no request behind that `WAIT`. The run goes on, so reconnect and ask again. To wait without a limit, keep the connection open. |
 | `bad_command`, `too_long`, `full`, `shutting_down` | The server closes the connection after these, and silently after a minute without a request. |
 
 ## Certificates

@@ -1377,7 +1377,7 @@ test "a half-closed WAIT is dropped after a minute, and an open one isn't" with 
     place_kilogram_set()
     expect ask("RUN cycles=1 K:K") == "OK 1"  // This takes about 85 seconds.
     ((reply, kept), open_reply) = tasks.all(() => send_script(["WAIT 1"]), () => ask("WAIT 1"))
-    expect reply == "" and 60s < kept < 61s
+    expect reply == "ERR still_running\n" and 60s < kept < 61s
     expect open_reply == "OK done"
   })
 }

@@ -24,6 +24,9 @@ pub const options: listener.Options = listener.Options {
   limits: tasks.Limits { cpu: :per_slice(10s), memory: 32 << 20 },
 }
 
+// A WAIT has given up on a client that closed its sending side.
+data StillRunning {}
+
 // `start_word` tells this start of the server from any other.
 pub fn handle_connection(edit connection: listener.Connection, start_word: Str) {
   loop {
@@ -35,8 +38,12 @@ pub fn handle_connection(edit connection: listener.Connection, start_word: Str) 
       // Anything else closes the connection, since the client may be speaking some other protocol.
       command = protocol.parse(line) else return connection.send("ERR bad_command\n")
       carry_out(edit connection, command, start_word)
-    } catch Refusal(refusal) {
-      "ERR {refusal.explain()}"
+    } catch e {
+      match e {
+        Refusal(refusal) => "ERR {refusal.explain()}"
+        StillRunning(_) => return connection.send("ERR still_running\n")
+        listener.EndReason(reason) => fail reason
+      }
     }
 
     connection.send("{reply}\n")
@@ -120,7 +127,7 @@ fn wait_for_run(edit connection: listener.Connection, id: Int) {
       :timed_out => {
         if listener.is_draining() { fail listener.EndReason.draining }
         if closed_at is some(time) and Clock.monotonic() - time > options.idle_timeout {
-          fail listener.EndReason.closed
+          fail StillRunning {}
         }
       }
     }
