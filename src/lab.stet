@@ -29,6 +29,8 @@ pub type Lab {
   bases: Table<Int, Basis> = Table(),  // one for each run, by its number
   pub readonly latest_run: Int = 0,
 }
+  claim every id: Int { not @runs.has(id) or id > @latest_run - runs_kept }
+
   // If the robot is busy, it's with the latest run's order.
   claim if @robot.job is some(job) {
     @runs.get(@latest_run) is some(run) and identical(run.order, job.order)
@@ -66,6 +68,13 @@ pub type Lab {
       if (old self).bases.get(id) is some(was) and was.is_final and @runs.has(id) {
         identical(@bases.get(id), some(was))
       }
+    }
+  }
+
+  // Only a certificate makes them final.
+  claim every method except [certify] {
+    every id: Int {
+      if @bases.get(id)?.is_final == true { (old self).bases.get(id)?.is_final == true }
     }
   }
 
@@ -116,15 +125,36 @@ pub fn Lab.amend(edit self, name: Str, correction: Details) -> List<Int> {
         and every id: Int { @details_in(id, serial) == (old self).details_in(id, serial) })
   }
 
+  // **Rule 16.** Each of that weight's runs now has the rack's details for it, unless it's named.
+  claim if succeeds {
+    any _, weight in @robot.rack.weights {
+      weight.name == name and every id: Int { result.has(id) == @is_behind(id, weight.serial) }
+    }
+  }
+
   serial = @robot.amend(name, correction)
+  basis.correct_all(edit @bases, serial, @robot.rack.register.value[serial])
+  @runs_behind(serial)
+}
+
+fn Lab.runs_behind(self, serial: Int) -> List<Int> {
+  claim result.is_sorted() and every id: Int { result.has(id) == @is_behind(id, serial) }
+
   details = @robot.rack.register.value[serial]
-  basis.correct_all(edit @bases, serial, details)
-  @runs
-    .keys_where((id, run) => {
-      run.order.plan.find(name)?.serial == serial
-        and @bases.at(id).register.value[serial] != details
-    })
-    .sorted()
+  var behind = List<Int>()
+  for id in @latest_run - runs_kept + 1..@latest_run + 1 {
+    invariant behind.is_sorted() and every each in behind { each < id }
+    invariant every other: Int {
+      behind.has(other) == (other < id and @is_behind(other, serial))
+    }
+
+    run = @runs.get(id) else continue
+    if run.order.plan.has_serial(serial) and @bases.at(id).register.value[serial] != details {
+      behind.push(id)
+    }
+  }
+
+  behind
 }
 
 // Corrects one run's details for a weight of its plan that has left the rack.
@@ -279,4 +309,10 @@ pub fn Lab.step(edit self, edit tx: Tx) -> Size? {
 spec fn Lab.details_in(self, id: Int, serial: Int) -> Details? {
   basis = try @bases.get(id)
   basis.register.value.get(serial)
+}
+
+spec fn Lab.is_behind(self, id: Int, serial: Int) -> Bool {
+  @runs.get(id) is some(run)
+    and run.order.plan.has_serial(serial)
+    and @details_in(id, serial) != @robot.rack.register.value.get(serial)
 }

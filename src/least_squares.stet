@@ -2,7 +2,7 @@
 //
 // All the arithmetic is exact, in integers of any size. So whether an unknown is determined never
 // depends on a tolerance, and a chain from milligrams to kilograms loses nothing to rounding.
-part outliers, proofs/least_squares, proofs/outliers, proofs/one_error
+part outliers, proofs/least_squares, proofs/outliers, proofs/one_error, proofs/sound
 
 import big { Integer }
 
@@ -96,20 +96,28 @@ pub fn System.new(take rows: List<Row>, unknown_count: Size) -> System fails Und
 // others can stand in for, since that changes no residual.
 pub fn System.widened(self, columns: [Column]) -> System {
   require columns.all(column => column.size == @rows.size)
+  claim result.begins_with(self) and every column in columns { result.is_sound(column) }
 
-  @with_columns(columns) catch e {
+  wider = @with_columns(columns) catch e {
     needed = List.filled_by(columns.size, i => i).filter(i => not e.free.has(@adjugate.size + i))
     @with_columns(needed.map(i => columns[i])) catch _ { panic("no free unknown is left") }
   }
+
+  if not columns.all(column => wider.fits_exactly(column)) { panic("a free unknown adds nothing") }
+  wider
 }
 
 fn System.with_columns(self, columns: [Column]) -> System {
+  claim if succeeds { result.begins_with(self) }
+
   rows = List.filled_by(@rows.size, i => @rows[i] + columns.map(column => column[i]))
   System(rows, @adjugate.size + columns.size)
 }
 
 // True if the best fit to these values leaves no residual at all.
 pub fn System.fits_exactly(self, values: [Int]) -> Bool {
+  claim result == @is_sound(values)
+
   @scaled_residuals(values).all(residual => residual.is_zero())
 }
 
@@ -266,17 +274,25 @@ pub spec fn System.is_solved_by(self, solution: Solution, values: [Int]) -> Bool
   every i, row in @rows { item(values, i) == value_of(row, solution.unknowns) }
 }
 
-// True if the values are those of the solution, except that value i is off by `error`.
-pub spec fn System.has_one_error(
-  self,
-  solution: Solution,
-  values: [Int],
-  i: Int,
-  error: Int,
-) -> Bool {
-  0 <= i < @rows.size and every k, row in @rows {
-    item(values, k) == value_of(row, solution.unknowns) + if k == i { error } else { 0 }
+// True if the values agree with each other exactly.
+pub spec fn System.is_sound(self, values: [Int]) -> Bool {
+  every i in 0..@rows.size { @scaled_residual(values, i) == 0 }
+}
+
+// True if the values are the sound ones, except that value i is off by `error`.
+pub spec fn System.has_one_error(self, sound: [Int], values: [Int], i: Int, error: Int) -> Bool {
+  @is_sound(sound) and 0 <= i < @rows.size and every k in 0..@rows.size {
+    item(values, k) == item(sound, k) + if k == i { error } else { 0 }
   }
+}
+
+// True if it has the other's equations, perhaps with more unknowns at the end.
+pub spec fn System.begins_with(self, other: System) -> Bool {
+  @rows.size == other.rows.size
+    and @unknown_count() >= other.unknown_count()
+    and every k in 0..@rows.size {
+      every j in 0..other.unknown_count() { @coefficient(k, j) == other.coefficient(k, j) }
+    }
 }
 
 // True if this is what the fit gives for unknown j, once it's rounded.

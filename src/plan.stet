@@ -24,10 +24,17 @@ pub type Plan {
   claim every comparison in @comparisons {
     every weight in comparison.a + comparison.b { is_listed_if_unknown(weight, @unknowns) }
   }
+  claim every comparison in @comparisons {
+    every weight in comparison.a + comparison.b { is_listed_if_standard(weight, @standards) }
+  }
 
   // The system has an equation for each comparison, and a column for each unknown.
   claim @system.rows.size == @comparisons.size and @system.unknown_count() == @unknowns.size
   claim every i, comparison in @comparisons { is_equation(@system.rows[i], comparison, @unknowns) }
+
+  // The checks have those columns too, and can account for any mass that a standard may have.
+  claim @checks.begins_with(@system.value)
+  claim every standard in @standards { @checks.is_sound(counts_of(standard, @comparisons)) }
 
 pub fn Plan.new(rack: Rack, requests: [Request]) -> Plan fails Refusal {
   // It has the comparisons that were asked for, in order.
@@ -68,6 +75,12 @@ pub fn Plan.new(rack: Rack, requests: [Request]) -> Plan fails Refusal {
   }
 
   standards = weights_in(comparisons, are_standards: true)
+  prove every comparison in comparisons {
+    every weight in comparison.a + comparison.b { is_listed_if_standard(weight, standards) }
+  } by {
+    counted_once(standards, weight.position)
+  }
+
   shared = Frozen.of(system)
   checks = checks_for(shared, standards.map(standard => column_of(standard, comparisons)))
   Plan { comparisons, unknowns, standards, system: shared, checks }
@@ -76,12 +89,16 @@ pub fn Plan.new(rack: Rack, requests: [Request]) -> Plan fails Refusal {
 // Makes unknowns of the standards too. A lone standard only sets the scale, and then the system
 // itself will do.
 fn checks_for(system: Frozen<System>, columns: [Column]) -> Frozen<System> {
+  claim result.begins_with(system.value) and every column in columns { result.is_sound(column) }
+
   if columns.all(column => system.fits_exactly(column)) { return system }
   Frozen.of(system.widened(columns))
 }
 
 // Returns how many times the weight counts in each comparison's difference.
 pub fn column_of(weight: Frozen<Weight>, comparisons: [Comparison]) -> Column {
+  claim result == counts_of(weight, comparisons)
+
   comparisons.map(each => each.net(other => if other.position == weight.position { 1 } else { 0 }))
 }
 
@@ -99,6 +116,15 @@ pub fn Plan.weights(self) -> List<Frozen<Weight>> {
   weights.sort_by(weight => weight.position)
   weights.dedup()
   weights
+}
+
+// True if the plan names the weight that has this serial number.
+pub fn Plan.has_serial(self, serial: Int) -> Bool {
+  claim every comparison in @comparisons {
+    every weight in comparison.a + comparison.b { result or weight.serial != serial }
+  }
+
+  (@unknowns + @standards).any(weight => weight.serial == serial)
 }
 
 pub fn Plan.find(self, name: Str) -> Frozen<Weight>? {
@@ -217,6 +243,19 @@ spec fn count_at(weights: [Frozen<Weight>], position: Int) -> Int {
 spec fn is_listed_if_unknown(weight: Frozen<Weight>, unknowns: [Frozen<Weight>]) -> Bool {
   count = count_at(unknowns, weight.position)
   if weight.certified is none { count == 1 and unknowns.has(weight) } else { count == 0 }
+}
+
+spec fn is_listed_if_standard(weight: Frozen<Weight>, standards: [Frozen<Weight>]) -> Bool {
+  count = count_at(standards, weight.position)
+  if weight.certified is none { count == 0 } else { count == 1 and standards.has(weight) }
+}
+
+spec fn net_count(comparison: Comparison, weight: Frozen<Weight>) -> Int {
+  count_at(comparison.a, weight.position) - count_at(comparison.b, weight.position)
+}
+
+spec fn counts_of(weight: Frozen<Weight>, comparisons: [Comparison]) -> [Int] {
+  comparisons.map(comparison => net_count(comparison, weight))
 }
 
 spec fn is_equation(row: [Int], comparison: Comparison, unknowns: [Frozen<Weight>]) -> Bool {

@@ -136,6 +136,16 @@ pub fn Report.new(
   uncertainties = plan.system.standard_deviations(variance)
 
   measured = measured_in(differences)
+  prove every masses: Masses {
+    if are_true(differences, plan, masses) {
+      every misfit in misfits { not is_above(misfit, 0) }
+    }
+  } by {
+    plan.truth_is_sound(masses)
+    prove measured == plan.differences_in(masses)
+    plan.checks.sound_values_fit(measured, misfits)
+  }
+
   residuals = plan.checks.residuals(measured)
   squared_detectable = plan.checks.squared_detectable_errors(misfit_limit(variance))
   verdicts = judge(plan.checks.value, measured, variance, repeated)

@@ -72,7 +72,7 @@ proof fn shares_predict(system: System, i: Int, unknown: fn(Int) -> Int, value: 
 
 proof fn residual_is_an_echo(
   system: System,
-  truth: Solution,
+  truth: [Int],
   values: [Int],
   bad: Int,
   error: Int,
@@ -82,22 +82,12 @@ proof fn residual_is_an_echo(
   claim system.scaled_residual(values, i) == error * system.echo(i, bad)
 
   prediction_is_shared(system, values, i)
-  prove every k in 0..system.rows.size {
-    item(values, k) - (if k == bad { error } else { 0 }) == range_list(0, system.adjugate.size)
-      .sum(c => system.coefficient(k, c) * item(truth.unknowns, c))
-  }
-
-  shares_predict(
-    system,
-    i,
-    c => item(truth.unknowns, c),
-    k => item(values, k) - (if k == bad { error } else { 0 }),
-  )
+  prediction_is_shared(system, truth, i)
   sum_differs_at(
     range_list(0, system.rows.size),
     bad,
     k => item(values, k) * system.share(i, k),
-    k => system.share(i, k) * (item(values, k) - (if k == bad { error } else { 0 })),
+    k => item(truth, k) * system.share(i, k),
   )
 }
 
@@ -174,7 +164,7 @@ proof fn discriminant(scale: Int, a: Int, b: Int, cross: Int) {
 
 pub proof fn System.one_error_shows(
   self,
-  truth: Solution,
+  truth: [Int],
   values: [Int],
   misfits: [Integer?],
   i: Int,
@@ -209,7 +199,7 @@ proof fn own_misfit_reaches(
 // Twice the error that reaches the limit makes four times the misfit, and no other is larger.
 pub proof fn System.twice_is_the_worst(
   self,
-  truth: Solution,
+  truth: [Int],
   values: [Int],
   misfits: [Integer?],
   i: Int,
@@ -234,7 +224,7 @@ pub proof fn System.twice_is_the_worst(
 // Rounding can add 1 to another misfit.
 proof fn System.one_error_is_worst(
   self,
-  truth: Solution,
+  truth: [Int],
   values: [Int],
   misfits: [Integer?],
   i: Int,

@@ -88,3 +88,41 @@ proof fn one_more_weight(
     one_more_weight(load, last, unknowns[..unknowns.size - 1], masses)
   }
 }
+
+pub spec fn Plan.differences_in(self, masses: Masses) -> [Int] {
+  @comparisons.map(comparison => masses.difference(comparison))
+}
+
+// True differences pass the checks exactly, whether or not the standards are as certified.
+pub proof fn Plan.truth_is_sound(self, masses: Masses) {
+  claim @checks.is_sound(@differences_in(masses))
+
+  weights = @unknowns + @standards
+  rows = @comparisons.map(comparison => weights.map(weight => net_count(comparison, weight)))
+  columns = weights.map(weight => counts_of(weight, @comparisons))
+  corrections = weights.map(weight => masses.correction(weight))
+  prove every j, unknown in @unknowns { @checks.is_sound(counts_of(unknown, @comparisons)) } by {
+    @checks.column_is_sound(@system.value, j, counts_of(unknown, @comparisons))
+  }
+
+  prove every i, comparison in @comparisons {
+    masses.difference(comparison) == value_of(rows[i], corrections)
+  } by {
+    weights_add_up(comparison.a, weights, masses)
+    weights_add_up(comparison.b, weights, masses)
+    row_adds_up(rows[i], comparison.a, comparison.b, weights, masses)
+  }
+
+  @checks.sum_is_sound(rows, columns, corrections, @differences_in(masses))
+}
+
+proof fn weights_add_up(load: [Frozen<Weight>], weights: [Frozen<Weight>], masses: Masses) {
+  require every weight in load { count_at(weights, weight.position) == 1 }
+  claim load.sum(weight => masses.of(weight))
+    == load.sum(weight => weight.nominal) + unknown_correction(load, weights, masses)
+
+  if load.last() is some(last) {
+    weights_add_up(load[..load.size - 1], weights, masses)
+    one_more_weight(load, last, weights, masses)
+  }
+}

@@ -1,16 +1,15 @@
 // What a report makes of an error in just one comparison.
 part of report
 
-// One comparison's difference is off by `error`. The others are true, and so are the certificates.
+// One comparison's difference is off by `error`. The others are true, but the certificates needn't
+// be.
 pub spec data Fault { masses: Masses, index: Int, error: Int }
 
 spec fn Fault.explains(self, plan: Plan, differences: [Difference]) -> Bool {
   differences.size == plan.comparisons.size
     and 0 <= @index < differences.size
     and every i, comparison in plan.comparisons {
-      @masses.are_as_certified(comparison)
-        and differences[i].mass
-          == @masses.difference(comparison) + if i == @index { @error } else { 0 }
+      differences[i].mass == @masses.difference(comparison) + if i == @index { @error } else { 0 }
     }
 }
 
@@ -28,19 +27,19 @@ pub proof fn ok_is_well_checked(
   require fault.error * fault.error >= 40 * 40 * variance
   claim if Report(plan, differences, variance, repeated) returns report
       and report.findings[fault.index].verdict is :ok
-      and values_of(plan, spoiled) returns values
-      and plan.system.misfits(values) returns misfits {
+      and measured_in(spoiled) returns values
+      and plan.checks.misfits(values) returns misfits {
     misfits[fault.index] is some(misfit) and misfit.value() >= 16 * variance
   }
 
   (i, error, limit) = (fault.index, fault.error, 16 * variance)
   if Report(plan, differences, variance, repeated) returns report
       and report.findings[i].verdict is :ok
-      and values_of(plan, spoiled) returns values
-      and plan.system.misfits(values) returns misfits {
+      and measured_in(spoiled) returns values
+      and plan.checks.misfits(values) returns misfits {
     fault_is_one_error(plan, spoiled, fault)
-    plan.system.reaches_further(i, 40 * 40 * variance, error * error, limit, 1)
-    plan.system.one_error_shows(fault.truth(plan), values, misfits, i, error, limit)
+    plan.checks.reaches_further(i, 40 * 40 * variance, error * error, limit, 1)
+    plan.checks.one_error_shows(plan.differences_in(fault.masses), values, misfits, i, error, limit)
   }
 }
 
@@ -64,11 +63,11 @@ pub proof fn large_error_is_asked_for(
   if Report(plan, differences, variance, repeated) returns report
       and report.findings[i].detectable is some(detectable)
       and error.abs() >= 2 * detectable.value() {
-    values = values_of(plan, differences)
-    misfits = plan.system.misfits(values)
+    values = measured_in(differences)
+    misfits = plan.checks.misfits(values)
     fault_is_one_error(plan, differences, fault)
-    plan.system.twice_is_the_worst(
-      fault.truth(plan),
+    plan.checks.twice_is_the_worst(
+      plan.differences_in(fault.masses),
       values,
       misfits,
       i,
@@ -79,23 +78,30 @@ pub proof fn large_error_is_asked_for(
   }
 }
 
-spec fn Fault.truth(self, plan: Plan) -> Solution {
-  Solution { unknowns: plan.corrections_in(@masses) }
-}
-
 proof fn fault_is_one_error(plan: Plan, differences: [Difference], fault: Fault) {
   require fault.explains(plan, differences)
-  claim if values_of(plan, differences) returns values {
-    plan.system.has_one_error(fault.truth(plan), values, fault.index, fault.error)
+  claim if measured_in(differences) returns values {
+    plan.checks.has_one_error(plan.differences_in(fault.masses), values, fault.index, fault.error)
   }
 
-  if values_of(plan, differences) returns values {
-    prove every i, row in plan.system.rows {
-      values[i]
-        == least_squares.value_of(row, plan.corrections_in(fault.masses))
-          + if i == fault.index { fault.error } else { 0 }
-    } by {
-      plan.equation_holds(fault.masses, i)
+  plan.truth_is_sound(fault.masses)
+}
+
+// **Rule 14.** Of all that a plan holds, what's said of its comparisons depends only on its checks.
+pub proof fn findings_go_by_the_checks(
+  one: Plan,
+  other: Plan,
+  differences: [Difference],
+  variance: Size,
+  repeated: [Size],
+) {
+  require identical(one.checks, other.checks), differences.size == one.comparisons.size
+  claim if Report(one, differences, variance, repeated) returns first
+      and Report(other, differences, variance, repeated) returns second {
+    every i in 0..differences.size {
+      first.findings[i].verdict == second.findings[i].verdict
+        and first.findings[i].residual == second.findings[i].residual
+        and first.findings[i].detectable == second.findings[i].detectable
     }
   }
 }
