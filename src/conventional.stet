@@ -111,10 +111,7 @@ fn uncertainties_of(inputs: [Input], register: Register) -> List<Uncertainties> 
   claim succeeds == every input in inputs { is_described(input.weight, register) }
 
   var found = List<Uncertainties>(), lacking = List<Text>()
-  for at, input in inputs {
-    invariant lacking.is_empty()
-      == every each in inputs[..at] { is_described(each.weight, register) }
-
+  for input in inputs {
     if uncertainties_in(register[input.weight.serial], input.weight) is some(uncertainties) {
       found.push(uncertainties)
     } else {
