@@ -60,14 +60,18 @@ def micrograms(word):
     return float(word.split("=")[1].removesuffix("ug"))
 
 
-def reference_fit(values):
-    return reference_fits([values])[0]
+def reference_fit(values, columns=range(1, 64)):
+    return reference_fits([values], columns)[0]
 
 
-def reference_fits(lists):
-    """Solves the normal equations for each list, in floats, by Gauss-Jordan elimination."""
-    rows = [signs[1:] + values for signs, *values in zip(SIGNS, *lists, strict=True)]
-    size, width = len(UNKNOWNS), len(rows[0])
+def reference_fits(lists, columns=range(1, 64)):
+    """Solves the normal equations for each list, in floats, by Gauss-Jordan elimination.
+
+    `columns` has the indexes of the weights that are unknowns."""
+    rows = [
+        [signs[at] for at in columns] + values for signs, *values in zip(SIGNS, *lists, strict=True)
+    ]
+    size, width = len(columns), len(rows[0])
     matrix = [[sum(row[i] * row[j] for row in rows) for j in range(width)] for i in range(size)]
     for k in range(size):
         pivot = [cell / matrix[k][k] for cell in matrix[k]]
@@ -152,6 +156,44 @@ def check_corrections(lab):
     assert lab.read_listing() == given
 
 
+def check_standards(lab):
+    """Makes standards of half the rack. The second is certified 1 mg too light."""
+    standards = NAMES[:32]
+    certified = {name: TRUTH[name] - 1000 * (name == NAMES[1]) for name in standards}
+    for at, name in enumerate(standards):
+        assert lab.ask(f"REMOVE {name}") == "OK"
+        options = f"certified={10**12 + certified[name]}ug actual={10**12 + TRUTH[name]}ug"
+        options += " u_certified=100ug u_volume=0cm3"
+        assert lab.ask(f"PLACE {at + 1} {name} 1000kg {VOLUMES[at]}cm3 {options}") == "OK"
+
+    run, result = lab.result_of(f"RUN cycles={CYCLES} {dust_on([7])} {PLAN_TEXT}")
+    assert result[-1] == ["REPEAT", "7"], result[-1]
+    check_detectable(result)
+    run, result = lab.result_of(f"REPEAT {run}")
+    offsets = result[-32:]
+    assert [words[:2] for words in offsets] == [["STANDARD", name] for name in standards]
+    values = [
+        micrograms(words[3]) - sum(sign * certified[name] for sign, name in zip(signs, standards))
+        for signs, words in zip(SIGNS, result)
+    ]
+    for at in (0, 1, 31):
+        reference = reference_fit(values, [at, *range(32, 64)])[0]
+        assert abs(micrograms(offsets[at][2]) - reference) < 0.00051, (offsets[at], reference)
+
+    assert lab.ask(f"CERTIFICATE {run}") == f"ERR standards_disagree {NAMES[1]}"
+    assert lab.ask(f"REMOVE {NAMES[1]}") == "OK"
+    assert lab.ask(f"AMEND {NAMES[1]} run={run} u_certified=1000kg") == "OK"
+
+    # Corrections that keep coming don't hold the certificate off, and each is in it or says not.
+    lab.send(f"CERTIFICATE {run}")
+    other, tolerance = Client(), 1
+    while str(run) not in other.ask(f"AMEND {NAMES[-1]} tolerance={tolerance}ug").split():
+        tolerance += 1
+        assert tolerance < 1_000_000
+    shown = f"tolerance={tolerance - 1 or 10**12}.000ug"
+    assert lab.read_listing()[-1][9] == shown
+
+
 def check_server():
     lab = Client()
     for at, name in enumerate(NAMES):
@@ -191,6 +233,7 @@ def check_server():
     assert lab.read_listing() == rack
 
     check_corrections(Client())
+    check_standards(Client())
 
 
 command = [os.environ["PROGRAM"], "--listen", f"127.0.0.1:{PORT}", "--speed", "1000000"]
