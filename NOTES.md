@@ -1,7 +1,10 @@
 # Notes
 
 ## Open questions about the spec
-None.
+- **Should an offset's deviation also count `u_volume` and the air?** As asked, it has only the
+  balance's noise and each `u_certified`. On a real balance, 0.01 cm3 of error in a volume moves an
+  offset by 12 ug, so two good standards with uncertain volumes could get `standards_disagree`. The
+  simulated volumes and air are exact, so it can't happen here.
 
 ## Rules that must always hold
 1. Two loads are compared only if their nominal masses match exactly.

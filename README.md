@@ -111,7 +111,7 @@ The balance's 1 g range applies before any correction. So drift counts against i
 | `no_uncertainty name…` | These of the plan's weights lack `u_volume`, or are standards and lack `u_certified`. `AMEND` can fill the gaps. |
 | `standards_disagree name…` | These standards' offsets are over four of their standard deviations. See [Certificates](#certificates). |
 | `final` | The run has given a certificate, so its details can't be corrected. |
-| `still_running` | The client closed its sending side, as `nc -N` does, and a minute later its `WAIT` wasn't over. The server closes the connection, and carries out no request behind that `WAIT`. The run goes on, so reconnect and ask again. To wait without a limit, keep the connection open. |
+| `still_running` | The client closed its sending side, as `nc -N` does, and a minute later its `WAIT` wasn't over. The server closes the connection, and carries out no request behind that `WAIT`. The run goes on, so reconnect and ask again. To wait without a limit, keep the sending side open. |
 | `bad_command`, `too_long`, `full`, `shutting_down` | The server closes the connection after these, and silently after a minute without a request. |
 
 ## Certificates
@@ -176,7 +176,7 @@ The numbers are those of the rules in NOTES.md. The proofs are about calls that 
    - Once a run is ending, each of the robot's steps takes one weight back. Its outcome is recorded only when none is left, and never changes afterward.
    - That the server keeps taking steps, also after a panic or at a shutdown, is only tested.
 4. **Drift and air.** With `--noise 0`, each difference that's recorded is within 2 ng of what its loads truly differ by, counting any dust, whatever the drift and however the air changes. A result lists each comparison with its own difference. If the differences and the certificates are exactly true, so is every fitted mass. The robot and the simulated balance share one formula for the air's lift, so that formula is only tested. So are the effect of noise and rounding on the masses, and that a run within the balance's range ends as `done`.
-5. **Disagreements.** The robot asks for a repeat exactly when some comparison's misfit is over four standard deviations. It always asks for the worst, and for any that's about as bad, and in the result of a repeat for all that are over. Unless it asks, every `ok` or `weak` comparison is within four standard deviations of the fit, give or take 1 ng. These are only tested:
+5. **Disagreements.** The robot asks for a repeat exactly when some comparison's misfit is over four standard deviations. It always asks for the worst, and for any that's about as bad, and in the result of a repeat for all that are over. Unless it asks, every `ok` or `weak` comparison is within four standard deviations of the comparisons' own fit, give or take 1 ng. These are only tested:
    - that the formula for a misfit measures the gap from what the rest predict
    - that the standard deviation follows from the noise and the cycles, and that a repeat is judged as one
    - which other comparisons it asks for, so that those that are left agree among themselves, and one that's off is `ok` or `weak` only if they can check it
@@ -184,21 +184,23 @@ The numbers are those of the rules in NOTES.md. The proofs are about calls that 
    - that doing as it asks brings the requests to an end, if the faults don't recur
 6. **Mixing weights.** A weight that has left the rack never comes back, even if a twin takes its place, and one that stays keeps its true mass. An idle robot starts a run exactly when the rack still has each of its plan's weights. A repeat has the same plan and measures just the chosen comparisons. Each new difference lands on its own comparison, and the others are kept.
 7. **Barely checked comparisons.** If a comparison is `ok`, an error of 40 standard deviations or more in it alone would bring its misfit at least to the limit for a repeat. It's `weak` only if 40 would fall short. The formulas for a misfit and for the standard deviation are only tested, as in 5.
-8. **Detectable errors.** A comparison has a `detectable` exactly when the rest can predict it, and an error of that size reaches the limit. If one comparison is wrong by twice that or more, and the other differences and the certificates are exactly true, the robot asks to repeat it. That `detectable` is no larger than it has to be, and so is the same whatever was measured, is only tested.
-9. **Passing.** A weight that passes has its conventional mass, give or take `expanded`, within the tolerance that its run has for it. After a late [correction](#corrections), `RACK` may show another. Its fitted mass would be the same to the nanogram, however wrong the comparisons that aren't `ok` were. Each verdict is the one that the table gives, the conventional mass follows its formula, and `expanded` is at least twice the root of the sum of the four squares. That `expanded` is no larger than it has to be is only tested. So are `standards`, `volumes` and `air` themselves, against a model that changes each input and fits the readings again.
-10. **Provisional masses.** A result that asks for a repeat gets no certificate. Any other gets one exactly when all of its plan's weights have their uncertainties. Which weights a refusal names is only tested.
-11. **The same certificate.** Besides `air=ppm`, a certificate depends only on the run's record, the balance's noise, and the run's copy of its weights' details (their uncertainties and tolerances). The noise never changes, and nor does the record of a run that has ended. Giving a certificate makes the run's details final, and final details never change.
+8. **Detectable errors.** A comparison has a `detectable` exactly when the rest can predict it, and an error of that size reaches the limit. If one comparison is wrong by twice that or more, and the other differences are exactly true, the robot asks to repeat it. That `detectable` is no larger than it has to be, and so is the same whatever was measured, is only tested.
+9. **Passing.** A weight that passes has its conventional mass, give or take `expanded`, within the tolerance that its run has for it, which is the one that its entry gives. After a late [correction](#corrections), `RACK` may show another. Its fitted mass would be the same to the nanogram, however wrong the comparisons that aren't `ok` were. Each verdict is the one that the table gives, the conventional mass follows its formula, and `expanded` is at least twice the root of the sum of the four squares. That `expanded` is no larger than it has to be is only tested. So are `standards`, `volumes` and `air` themselves, against a model that changes each input and fits the readings again.
+10. **Provisional masses.** A result that asks for a repeat gets no certificate. Any other gets one exactly when all of its plan's weights have their uncertainties, and no standard is found to disagree. Which weights a refusal names is only tested.
+11. **The same certificate.** Besides `air=ppm`, a certificate depends only on the run's record, the balance's noise, and the run's copy of its weights' details (their uncertainties and tolerances). The noise never changes, and nor does the record of a run that has ended. A certificate goes by the run's latest details and makes them final. Nothing else does, and final details never change.
 12. **Correcting moves nothing.** `AMEND` changes no weight's place or true mass, and nothing that a result is worked out from. During a run, a well-formed one is refused as `busy`. A refused one changes nothing. Its other refusals, and that a sound one is accepted, are only tested.
-13. **Filling gaps.** A correction sets the details that it gives and keeps the others. It changes no other weight's details, even those of a removed one with the same name. A run starts with a copy of the rack's details. Until that copy is final, it matches the rack for each weight that's still there. These are only tested:
+13. **Filling gaps.** A correction sets the details that it gives and keeps the others. It changes no other weight's details, even those of a removed one with the same name. A run starts with a copy of the rack's details. Until that copy is final, it matches the rack for each weight that's still there. With `run=`, a correction changes only that run's copy. These are only tested:
     - the rule as a whole: that the certificate is the one that `PLACE` would have led to
-    - that nothing but a certificate makes a run's details final, and so stops corrections from reaching it
-    - that a run keeps a removed weight's details
+    - that a run keeps a removed weight's details, and that `run=` is accepted for just such a weight
+14. **Certified masses and verdicts.** If the differences are exactly true, the robot asks for no repeat, however wrong the certificates are. Whatever the differences, each comparison's residual, `detectable` and verdict depend on nothing in the plan but the equations that it's checked by. That no certified mass changes those equations, and that they're as if none were known, are only tested.
+15. **Standards that disagree.** No certificate is given if any of the result's offsets is judged to be over its limit. The rest is only tested, against a model that makes each standard an unknown and fits again: which standards have an offset, its size, its standard deviation, and the judgment itself.
+16. **What a correction reaches.** After `AMEND` without `run=`, each kept run whose plan names the weight has the rack's details for it, unless it's among those that `AMEND` returns. Each of those has other details. That they're only runs of that weight is only tested.
 
 ## What's only tested or checked at run time
-- The solver checks on every call that its divisions leave no remainder, and the proofs of 2, 4, 5, 7, 8 and 9 rely on that. Indexes and overflow are checked at run time too. A failed check ends that connection, or ends the run as `fault`.
-- That the fit is the one of least squares, and its uncertainties, are tested. So are the masses from a noisy balance, against the simulation's true ones. The largest plan's masses, its certificate and some of its `detectable` errors are also checked against a separate fit, through the built server.
+- The solver checks on every call that its divisions leave no remainder, and the proofs of 2, 4, 5, 7, 8, 9 and 14 rely on that. Those of 7, 8 and 14 also rely on its check, for every plan, that the equations for checking comparisons leave each standard's mass free. Indexes and overflow are checked at run time too. A failed check ends that connection, or ends the run as `fault`.
+- That the fit is the one of least squares, and its uncertainties, are tested. So are the masses from a noisy balance, against the simulation's true ones. The largest plan's masses, its certificate and some of its `detectable` errors and offsets are also checked against a separate fit, through the built server.
 - Disagreements are tested on generated plans and with simulated dust. Errors that agree with each other can't be found, and noise alone makes the robot ask for about one comparison in 16,000.
-- Parsing, the text of replies, clients that act at once, the `fault` ending, the limit on a half-closed `WAIT` and shutting down are tested.
+- Parsing, the text of replies, clients that act at once, the `fault` ending, the limit on a half-closed `WAIT`, `STARTED` and shutting down are tested.
 
 ## The code
-In src/, talk, protocol and replies handle a connection. lab is the shared state, and driver keeps its robot moving. plan and comparison check a plan, robot carries it out with rack and balance, and cycles and air reduce the readings. runs and report make a result, with least_squares and outliers, and conventional and certificate make its certificate. details has the uncertainties and tolerances, and basis has the copy that a run goes by. The lemmas are in src/proofs/, and proofs/found/ holds the results of the prover's longer searches.
+In src/, talk, protocol and replies handle a connection. lab is the shared state, and driver keeps its robot moving. plan and comparison check a plan, robot carries it out with rack and balance, and cycles and air reduce the readings. runs and report make a result, with least_squares, outliers and offsets, and conventional and certificate make its certificate. details has the uncertainties and tolerances, and basis has the copy that a run goes by. The lemmas are in src/proofs/, and proofs/found/ holds the results of the prover's longer searches.
