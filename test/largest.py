@@ -122,7 +122,8 @@ def check_certificate(lab, run, result, lifts):
         shifts = [fit[j] * uncertainty for fit, uncertainty in zip(by_cm3, U_VOLUMES)]
         shifts[j + 1] -= 1200 * U_VOLUMES[j + 1]
         error = micrograms(fitted[3]) - 1200 * VOLUMES[j + 1] + 150_000_000
-        assert words[1] == fitted[1] and words[9:] == [f"tolerance={10**12}.000ug", "undecided"], words
+        assert words[1] == fitted[1], words
+        assert words[9:] == [f"tolerance={10**12}.000ug", "undecided"], words
         assert micrograms(words[4]) == micrograms(fitted[4]), words
         figures = {3: error, 5: abs(by_standard[j]), 6: math.hypot(*shifts), 7: abs(by_air[j])}
         for at, figure in figures.items():
