@@ -6,7 +6,7 @@ A simulated robot and precision balance for calibrating weights, served over TCP
     stet build
     tmp/main --listen 127.0.0.1:7000
 
-`--speed` is how many simulated seconds pass in a real one (1000). `--drift` is in micrograms a minute (2), `--noise` is a reading's standard deviation in micrograms (0.2), and `--seed` seeds the simulation. There's no sign-in, so listen only where you trust every client. Nothing is saved when the server stops.
+`--speed` is how many simulated seconds pass in a real one (1000). `--drift` is in micrograms a minute (2), `--noise` is a reading's standard deviation in micrograms (0.2), and `--seed` seeds the simulation. There's no sign-in, and any client may do anything, even cancel another's run. So listen only where you trust every client. Nothing is saved when the server stops.
 
 Here a platinum kilogram K calibrates three steel weights, and a speck of dust spoils the third comparison. The client sends the lines after `>`. It takes about five seconds.
 
@@ -90,7 +90,7 @@ In a result, `difference` is the first load's mass less the second's, and `air` 
 | `unchecked` | No other comparisons could show it to be wrong, so it has no `detectable`. A second standard doesn't count as a check. This is only a warning too. |
 | `repeat` | The robot asks to repeat it. |
 
-While any is `repeat`, the masses are `provisional`. `correction` is a mass less its nominal mass. `uncertainty` is one standard deviation from the balance's noise, with the standards and the volumes taken as exact.
+While any is `repeat`, the masses are `provisional`. `correction` is a mass less its nominal mass. `uncertainty` is one standard deviation from the balance's noise, with the standards and the volumes taken as exact, and is rounded down to a nanogram.
 
 A standard's *offset* is the mass that it would get if it alone were made an unknown, less its certified mass. After the masses comes `STANDARD name offset=…ug`, in rack order, for each standard that the plan could determine that way. That takes at least two standards.
 
@@ -117,15 +117,19 @@ The balance's 1 g range applies before any correction. So drift counts against i
 ## Certificates
 There's no certificate while a standard's offset is over four of its standard deviations. That deviation combines the balance's noise and each standard's `u_certified`, including its own, as independent errors. So two standards of 6 ug each may be 33.94 ug apart. This is checked after `provisional` and `no_uncertainty`. Weighing again can't mend a standard, but dust on an `unchecked` comparison also moves the offsets, and repeating that one does help.
 
+An offset's deviation takes the volumes and the air as exact, so neither `u_volume` nor `air=ppm` widens the limit. On a real balance, an error of 0.01 cm3 in a volume moves an offset by 12 ug, so two good standards with uncertain volumes could be refused.
+
 A weight's conventional mass is the result's mass, less 1.2 mg for each cm3 of its volume, all divided by 0.99985. `error` is that less the nominal mass. An input's *shift* is how far the conventional mass would move if that input alone were higher by its standard uncertainty, and the same readings were corrected and fitted again, each with the air in which it was taken.
 
 | Figure | What it is |
 |-|-|
-| `balance` | The result's `uncertainty`. |
+| `balance` | The result's `uncertainty`, which is rounded down. |
 | `standards` | The sum of the sizes of the certified masses' shifts, since standards usually share an ancestor. |
 | `volumes` | The root of the sum of the squares of the volumes' shifts, over all the plan's weights. |
 | `air` | The size of the shift if every reading's air were denser by `ppm`. |
-| `expanded` | Twice the root of the sum of the squares of those four as shown, rounded up. The others are rounded to the nearest nanogram. |
+| `expanded` | Twice the root of the sum of the squares of those four as shown, rounded up. |
+
+The conventional mass, `standards`, `volumes` and `air` are rounded to the nearest nanogram.
 
 The line ends in the `tolerance` that it went by, if there is one, and a verdict. That's the first of these that applies, going by the figures as shown:
 
@@ -163,7 +167,7 @@ It's still the same weight, so its runs can be repeated. Later runs and repeats 
 
 `AMEND` can't take a detail away, or change anything else about a weight. It's refused with the first that applies of `bad_argument` for a missing, malformed or repeated option, `busy`, `no_such_weight`, and `bad_argument` for a detail of the other kind of weight.
 
-**Once a weight has been removed,** name the run, as in `AMEND C u_volume=0.01cm3 run=1`. That corrects the removed weight of that name in the run's plan, for that run alone, and leaves any C in the rack as it is. After `busy`, it's refused with the first that applies of `no_such_run`, `no_such_weight` if the plan has no such weight or it's still in the rack, `bad_argument` for a detail of the other kind of weight, and `final`.
+**Once a weight has been removed,** its runs keep the details that it had then, and can't be repeated. If it's placed again, it counts as a new weight. To correct the old one, name the run, as in `AMEND C u_volume=0.01cm3 run=1`. That corrects the removed weight of that name in the run's plan, for that run alone, and leaves any C in the rack as it is. After `busy`, it's refused with the first that applies of `no_such_run`, `no_such_weight` if the plan has no such weight or it's still in the rack, `bad_argument` for a detail of the other kind of weight, and `final`.
 
 ## What's proved
 The numbers are those of the rules in NOTES.md. The proofs are about calls that don't panic. They cover the robot and the calculations, but little of the code between those and a client. So these are only tested: parsing a command, passing on its arguments (except `CANCEL`'s), working out a result or a certificate from the right run, noise and details, and writing the reply.
