@@ -169,42 +169,95 @@ It's still the same weight, so its runs can be repeated. Later runs and repeats 
 
 **Once a weight has been removed,** its runs keep the details that it had then, and can't be repeated. If it's placed again, it counts as a new weight. To correct the old one, name the run, as in `AMEND C u_volume=0.01cm3 run=1`. That corrects the removed weight of that name in the run's plan, for that run alone, and leaves any C in the rack as it is. After `busy`, it's refused with the first that applies of `no_such_run`, `no_such_weight` if the plan has no such weight or it's still in the rack, `bad_argument` for a detail of the other kind of weight, and `final`.
 
-## What's proved
-The numbers are those of the rules in NOTES.md. The proofs are about calls that don't panic. They cover the robot and the calculations, but little of the code between those and a client. So these are only tested: parsing a command, passing on its arguments (except `CANCEL`'s), working out a result or a certificate from the right run, noise and details, and writing the reply.
+## What's proved, and what's only tested
+What's *proved* here holds for every input, and `stet prove` checks it. What's *only tested* has been tried on examples and on generated cases.
 
-1. **Nominal masses.** A comparison can be made exactly when its loads' nominal masses match. A plan has the comparisons that were asked for, with the rack's weights of those names. While the robot waits for a reading, the pan holds one whole load and nothing else, in the order ABBA.
-2. **Undetermined plans.** An accepted plan determines every weight that it names: no two sets of masses agree with its standards and give the same differences. A refused command commits no change, and only `RUN` and `REPEAT` can start a run. That a sound plan is accepted, and which weights a refusal names, are only tested, against a search.
-3. **Returning the weights.**
-   - When the robot is idle, the pan is empty. A new weight never displaces another, no step changes which weight a position belongs to, and no weight is placed or removed during a run.
-   - `CANCEL` of the run that's under way is accepted, and that run ends as `canceled` unless it was already ending. `CANCEL` of any other run is refused and changes nothing. No other command stops a run.
-   - Once a run is ending, each of the robot's steps takes one weight back. Its outcome is recorded only when none is left, and never changes afterward.
-   - That the server keeps taking steps, also after a panic or at a shutdown, is only tested.
-4. **Drift and air.** With `--noise 0`, each difference that's recorded is within 2 ng of what its loads truly differ by, counting any dust, whatever the drift and however the air changes. A result lists each comparison with its own difference. If the differences and the certificates are exactly true, so is every fitted mass. The robot and the simulated balance share one formula for the air's lift, so that formula is only tested. So are the effect of noise and rounding on the masses, and that a run within the balance's range ends as `done`.
-5. **Disagreements.** The robot asks for a repeat exactly when some comparison's misfit is over four standard deviations. It always asks for the worst, and for any that's about as bad, and in the result of a repeat for all that are over. Unless it asks, every `ok` or `weak` comparison is within four standard deviations of the comparisons' own fit, give or take 1 ng. These are only tested:
-   - that the formula for a misfit measures the gap from what the rest predict
-   - that the standard deviation follows from the noise and the cycles, and that a repeat is judged as one
-   - which other comparisons it asks for, so that those that are left agree among themselves, and one that's off is `ok` or `weak` only if they can check it
-   - when it also asks for the older comparisons that check those that are off, and for which
-   - that doing as it asks brings the requests to an end, if the faults don't recur
-6. **Mixing weights.** A weight that has left the rack never comes back, even if a twin takes its place, and one that stays keeps its true mass. An idle robot starts a run exactly when the rack still has each of its plan's weights. A repeat has the same plan and measures just the chosen comparisons. Each new difference lands on its own comparison, and the others are kept.
-7. **Barely checked comparisons.** If a comparison is `ok`, an error of 40 standard deviations or more in it alone would bring its misfit at least to the limit for a repeat. It's `weak` only if 40 would fall short. The formulas for a misfit and for the standard deviation are only tested, as in 5.
-8. **Detectable errors.** A comparison has a `detectable` exactly when the rest can predict it, and an error of that size reaches the limit. If one comparison is wrong by twice that or more, and the other differences are exactly true, the robot asks to repeat it. That `detectable` is no larger than it has to be, and so is the same whatever was measured, is only tested.
-9. **Passing.** A weight that passes has its conventional mass, give or take `expanded`, within the tolerance that its run has for it, which is the one that its entry gives. After a late [correction](#corrections), `RACK` may show another. Its fitted mass would be the same to the nanogram, however wrong the comparisons that aren't `ok` were. Each verdict is the one that the table gives, the conventional mass follows its formula, and `expanded` is at least twice the root of the sum of the four squares. That `expanded` is no larger than it has to be is only tested. So are `standards`, `volumes` and `air` themselves, against a model that changes each input and fits the readings again.
-10. **Provisional masses.** A result that asks for a repeat gets no certificate. Any other gets one exactly when all of its plan's weights have their uncertainties, and no standard is found to disagree. Which weights a refusal names is only tested.
-11. **The same certificate.** Besides `air=ppm`, a certificate depends only on the run's record, the balance's noise, and the run's copy of its weights' details (their uncertainties and tolerances). The noise never changes, and nor does the record of a run that has ended. A certificate goes by the run's latest details and makes them final. Nothing else does, and final details never change.
-12. **Correcting moves nothing.** `AMEND` changes no weight's place or true mass, and nothing that a result is worked out from. During a run, a well-formed one is refused as `busy`. A refused one changes nothing. Its other refusals, and that a sound one is accepted, are only tested.
-13. **Filling gaps.** A correction sets the details that it gives and keeps the others. It changes no other weight's details, even those of a removed one with the same name. A run starts with a copy of the rack's details. Until that copy is final, it matches the rack for each weight that's still there. With `run=`, a correction changes only that run's copy. These are only tested:
-    - the rule as a whole: that the certificate is the one that `PLACE` would have led to
-    - that a run keeps a removed weight's details, and that `run=` is accepted for just such a weight
-14. **Certified masses and verdicts.** If the differences are exactly true, the robot asks for no repeat, however wrong the certificates are. Whatever the differences, each comparison's residual, `detectable` and verdict depend on nothing in the plan but the equations that it's checked by. That no certified mass changes those equations, and that they're as if none were known, are only tested.
-15. **Standards that disagree.** No certificate is given if any of the result's offsets is judged to be over its limit. The rest is only tested, against a model that makes each standard an unknown and fits again: which standards have an offset, its size, its standard deviation, and the judgment itself.
-16. **What a correction reaches.** After `AMEND` without `run=`, each kept run whose plan names the weight has the rack's details for it, unless it's among those that `AMEND` returns. Each of those has other details. That they're only runs of that weight is only tested.
+The proofs cover the robot and the calculations, but little of the code between those and a client. So it's only tested that the server reads a command correctly, passes on its arguments (apart from `CANCEL`'s), picks the right run, noise and details to work from, and writes the right reply. The same goes for clients that act at once, `STARTED`, the limit on a half-closed `WAIT`, and shutting down.
 
-## What's only tested or checked at run time
-- The solver checks on every call that its divisions leave no remainder, and the proofs of 2, 4, 5, 7, 8, 9 and 14 rely on that. Those of 7, 8 and 14 also rely on its check, for every plan, that the equations for checking comparisons leave each standard's mass free. Indexes and overflow are checked at run time too. A failed check ends that connection, or ends the run as `fault`.
-- That the fit is the one of least squares, and its uncertainties, are tested. So are the masses from a noisy balance, against the simulation's true ones. The largest plan's masses, its certificate and some of its `detectable` errors and offsets are also checked against a separate fit, through the built server.
-- Disagreements are tested on generated plans and with simulated dust. Errors that agree with each other can't be found, and noise alone makes the robot ask for about one comparison in 16,000.
-- Parsing, the text of replies, clients that act at once, the `fault` ending, the limit on a half-closed `WAIT`, `STARTED` and shutting down are tested.
+The proofs say nothing about a calculation that stops at a failed run-time check, which ends that connection, or ends the run as `fault`. Indexes and overflow are checked in that way. The solver also checks on every call that its divisions leave no remainder, and for every plan that the fit which checks comparisons leaves each standard's mass free. The proofs about determined plans, fitted masses and verdicts rely on those checks.
+
+### Plans
+Proved:
+- Two loads can be compared exactly when their nominal masses match.
+- A plan has the comparisons that were asked for, with the rack's weights of those names.
+- An accepted plan determines every weight that it names. No two sets of masses agree with its standards and give the same differences.
+- A refused command changes nothing, and only `RUN` and `REPEAT` can start a run.
+
+It's only tested that a sound plan is accepted, and that a refusal names the right weights.
+
+### Moving the weights
+Proved:
+- While the robot waits for a reading, the pan holds one whole load and nothing else, in the order ABBA. When the robot is idle, the pan is empty.
+- Each weight keeps its own position. A new weight never displaces another, and none is placed or removed during a run.
+- `CANCEL` of the run that's under way is accepted, and that run ends as `canceled` unless it was already ending. `CANCEL` of any other run is refused, and no other command stops a run.
+- Once a run is ending, each of the robot's steps takes one weight back. The run's outcome is recorded only when all are back, and never changes afterward.
+
+It's only tested that the server keeps the robot moving, even after a bug or during a shutdown, and that a run within the balance's range ends as `done`.
+
+### Differences and masses
+Proved:
+- With `--noise 0`, each difference is within 2 ng of what its loads truly differ by, counting any dust, whatever the drift and however the air changes.
+- A result lists each comparison with its own difference.
+- If the differences and the certified masses are exactly true, so is every fitted mass.
+
+The formula for the air's lift is only tested, since the robot and the simulated balance share it. So are the effect of noise and rounding on the masses, that the fit is the one of least squares, and each mass's `uncertainty`.
+
+### Checking the comparisons
+A comparison is *off* if it's over four standard deviations from what the rest predict. The formulas for that distance and for the standard deviation are only tested, and the proofs take them as given.
+
+Proved:
+- The robot asks for a repeat exactly when some comparison is off. It always asks for the worst, and for any that's about as bad. In the result of a repeat, it asks for all that are off.
+- Unless it asks for a repeat, every `ok` or `weak` comparison has a `residual` within four standard deviations, give or take 1 ng.
+- If a comparison is `ok`, an error of 40 standard deviations or more in it alone would reach the limit for a repeat. It's `weak` only if 40 would fall short.
+- A comparison has a `detectable` exactly when the rest can predict it, and an error of that size reaches the limit. If it's wrong by twice that or more, and the other differences are exactly true, the robot asks to repeat it.
+- If all the differences are exactly true, the robot asks for no repeat, however wrong the certified masses are.
+- A comparison's `residual`, `detectable` and verdict depend on nothing in the plan but the equations that it's checked by.
+
+Only tested:
+- Those equations are as if no certified mass were known, so no certified mass changes them.
+- The comparisons that the robot doesn't ask for agree among themselves, and one that's off is passed only if they can check it.
+- The result of a repeat is judged as a repeat, and asks for the right older comparisons if it still disagrees.
+- Doing as the robot asks brings its requests to an end, if the faults don't recur.
+- `detectable` is no larger than it has to be, and so is the same whatever was measured.
+
+Errors that agree with each other can't be found at all. Noise alone makes the robot ask for about one comparison in 16,000.
+
+### Repeats
+Proved:
+- A weight that has left the rack never comes back, even if one just like it takes its place. A weight that stays keeps its true mass.
+- An idle robot starts a run exactly when the rack still has each of its plan's weights.
+- A repeat has the same plan, and measures just the chosen comparisons. Each new difference lands on its own comparison, and the others are kept.
+
+### Certificates
+Proved:
+- A weight that passes has its conventional mass, give or take `expanded`, within the tolerance that its run has for it. After a late amendment, `RACK` may show another tolerance.
+- The fitted mass of a weight that passes would be the same to the nanogram, however wrong the comparisons that aren't `ok` were.
+- Each verdict is the one that the table gives, the conventional mass follows its formula, and `expanded` is at least twice the root of the sum of the four squares.
+- A result that asks for a repeat gets no certificate. Any other gets one exactly when all of its plan's weights have their uncertainties, and no standard's offset is judged to be over its limit.
+- Besides `air=ppm`, a certificate depends only on the run's record, the balance's noise and the run's copy of its weights' details. The noise never changes, and nor does the record of a run that has ended.
+- A certificate goes by the run's latest details, and makes them final. Nothing else makes them final, and final details never change.
+
+Only tested:
+- `standards`, `volumes` and `air` match a model that changes each input and fits the readings again, and `expanded` is no larger than it has to be.
+- The right standards have offsets, and each offset has the right size and is judged correctly. The model for that makes each standard an unknown and fits again.
+- A refusal names the right weights.
+
+### Amendments
+Proved:
+- `AMEND` changes no weight's place or true mass, and nothing that a result is worked out from. During a run, a well-formed one is refused as `busy`.
+- It sets the details that it gives and keeps the others. It changes no other weight's details, even those of a removed one with the same name.
+- A run starts with a copy of the rack's details. Until that copy is final, it matches the rack for each weight that's still there.
+- After `AMEND` without `run=`, each kept run whose plan names the weight has the rack's details for it, unless it's listed as `not_reached`. Each run that's listed has other details.
+- With `run=`, it changes only that run's copy.
+
+Only tested:
+- Filling a run's gaps gives the certificate that `PLACE` with those details would have led to.
+- `not_reached` lists only runs of that weight.
+- A run keeps a removed weight's details, and `run=` is accepted for just such a weight.
+- A sound `AMEND` is accepted, and any other is refused for the right reason.
+
+### The largest plan
+One test runs 256 comparisons of 64 weights through the built server. It checks the masses against the simulation's true ones. It also checks them, their certificate, and some `detectable` errors and offsets against a separate fit.
 
 ## The code
 In src/, talk, protocol and replies handle a connection. lab is the shared state, and driver keeps its robot moving. plan and comparison check a plan, robot carries it out with rack and balance, and cycles and air reduce the readings. runs and report make a result, with least_squares, outliers and offsets, and conventional and certificate make its certificate. details has the uncertainties and tolerances, and basis has the copy that a run goes by. The lemmas are in src/proofs/, and proofs/found/ holds the results of the prover's longer searches.
