@@ -1,28 +1,29 @@
 # Notes
 
 ## Rules that must always hold
+Comments in the code refer to these by number.
+
 1. Two loads are compared only if their nominal masses match exactly.
 2. A plan that can't determine each of its unknown masses is refused before anything moves.
 3. Every weight goes back to its own rack position, however the run ends, and nothing else can take
    that position meanwhile.
 4. Neither steady drift nor the lift of the air shows up in a difference or in a mass.
-5. A comparison that disagrees with the rest is never passed as good: the robot asks to repeat it.
+5. A comparison that disagrees with the rest is never passed as good: the robot asks to repeat it. That
+   includes any that's wrong by twice its `detectable` or more while the other differences are true.
 6. A result never mixes measurements of different weights, even if they had the same name.
 7. A comparison is never called `ok` if an error of 40 standard deviations in it would fall short of
    the limit for a repeat.
-8. If one comparison is wrong by twice its `detectable` or more, and the other differences are
-   true, the robot asks to repeat it.
+8. No certified mass ever changes a comparison's verdict, or what the robot asks to repeat.
 9. A weight never passes unless its conventional mass, give or take `expanded`, is within its
    tolerance, and every comparison that it depends on is `ok`.
-10. No certificate is given for provisional masses.
+10. No certificate is given for provisional masses, or while a standard's offset is over four standard
+    deviations.
 11. While a run is kept, the same request gives the same certificate, whatever has since happened to
     the rack or the air. So `AMEND` never changes a certificate that has been given.
 12. `AMEND` moves nothing, and changes no run's `RESULT`.
-13. Filling a run's gaps gives it the certificate that it would have had if `PLACE` had been given
-    those details.
-14. No certified mass ever changes a comparison's verdict, or what the robot asks to repeat.
-15. No certificate is given while a standard's offset is over four standard deviations.
-16. Without `run=`, a correction reaches every kept run of that weight that its reply doesn't name.
+13. Without `run=`, an amendment reaches every kept run of that weight that its reply doesn't name. With
+    or without it, a run that's reached gets the certificate that it would have had if `PLACE` had been
+    given those details.
 
 ## Other rules that a user would notice
 - A comparison is judged by the balance's known noise, and never by the run's own scatter.

@@ -61,7 +61,7 @@ pub fn Draft.new(plan: Frozen<Plan>, take report: Report) -> Draft {
 
 // Returns an entry for each of the report's masses.
 pub fn Draft.certify(self, register: Register, air_ppm: Ppm) -> List<Entry> {
-  // **Rule 15.** There's a certificate unless an uncertainty is lacking or a standard disagrees.
+  // **Rule 10.** There's a certificate unless an uncertainty is lacking or a standard disagrees.
   claim succeeds
     == (conventional.has_uncertainties(@plan.value, register)
       and every offset in @report.offsets { not offset.disagrees(register) })

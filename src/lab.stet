@@ -125,7 +125,7 @@ pub fn Lab.amend(edit self, name: Str, correction: Details) -> List<Int> {
         and every id: Int { @details_in(id, serial) == (old self).details_in(id, serial) })
   }
 
-  // **Rule 16.** Each of that weight's runs now has the rack's details for it, unless it's named.
+  // **Rule 13.** Each of that weight's runs now has the rack's details for it, unless it's named.
   claim if succeeds {
     any _, weight in @robot.rack.weights {
       weight.name == name and every id: Int { result.has(id) == @is_behind(id, weight.serial) }
@@ -197,7 +197,7 @@ pub fn Lab.run(self, id: Int) -> read Run { @runs.get(id) else fail Refusal.no_s
 // Finishes the run's draft and makes its details final, in one change, so that no correction can
 // come between the two.
 pub fn Lab.certify(edit self, id: Int, draft: Draft, air_ppm: Ppm) -> List<Entry> {
-  // **Rules 11 and 16.** A certificate goes by the run's latest details, which are then final.
+  // **Rules 11 and 13.** A certificate goes by the run's latest details, which are then final.
   claim if succeeds {
     (old self).bases.get(id) is some(was)
       and @bases.get(id) is some(now)

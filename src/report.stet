@@ -86,7 +86,7 @@ pub fn Report.new(
     }
   }
 
-  // **Rule 14.** If the differences are true, the robot asks for no repeat, however wrong the
+  // **Rule 8.** If the differences are true, the robot asks for no repeat, however wrong the
   // certificates are.
   claim every masses: Masses {
     if are_true(differences, plan, masses) {

@@ -43,7 +43,7 @@ pub proof fn ok_is_well_checked(
   }
 }
 
-// **Rule 8.** If one comparison alone is wrong, by twice what's detectable or more, the robot asks
+// **Rule 5.** If one comparison alone is wrong, by twice what's detectable or more, the robot asks
 // to repeat it. A run's variance is always positive.
 pub proof fn large_error_is_asked_for(
   plan: Plan,
@@ -87,7 +87,7 @@ proof fn fault_is_one_error(plan: Plan, differences: [Difference], fault: Fault)
   plan.truth_is_sound(fault.masses)
 }
 
-// **Rule 14.** Of all that a plan holds, what's said of its comparisons depends only on its checks.
+// **Rule 8.** Of all that a plan holds, what's said of its comparisons depends only on its checks.
 pub proof fn findings_go_by_the_checks(
   one: Plan,
   other: Plan,
