@@ -10,13 +10,21 @@ import server/scenarios {
 import ./fixtures { subdivision }
 import ./units
 
-fn with_server(speed: Int = 100_000, scenario: fn()) {
-  scenarios.run(main, settings: ["--listen", "127.0.0.1:8090", "--speed", "{speed}"], scenario)
+// An option that's none is left to its default.
+fn arguments(speed: Int?, drift: Str? = none, noise: Str? = none) -> List<Text> {
+  var words: List<Text> = ["--listen", "127.0.0.1:8090"]
+  if speed is some(value) { words += ["--speed", "{value}"] }
+  if drift is some(value) { words += ["--drift", value] }
+  if noise is some(value) { words += ["--noise", value] }
+  words
+}
+
+fn with_server(speed: Int? = 100_000, drift: Str? = none, noise: Str? = none, scenario: fn()) {
+  scenarios.run(main, settings: arguments(speed, drift, noise).map(word => word[..]), scenario)
 }
 
 fn with_flawless_server(scenario: fn()) {
-  flawless = ["--listen", "127.0.0.1:8090", "--drift", "0", "--noise", "0"]
-  scenarios.run(main, settings: flawless, scenario)
+  with_server(speed: none, drift: "0", noise: "0", scenario)
 }
 
 // Sends a line on the named connection, which stays open, and returns the reply.
@@ -25,6 +33,19 @@ fn ask_on(connection: Str, line: Str) -> Text {
 }
 
 fn ask(line: Str) -> Text { ask_on("lab", line) }
+
+// Has a client for each script send its lines, all at once, and returns each client's replies. The
+// test runs many times, with the server's tasks in different orders.
+fn race_scripts(scripts: [List<Text>]) -> List<List<Text>> {
+  simulate(only: [], () => tasks.map_index(scripts.size, i => {
+    scripts[i].map(line => ask_on("client-{i}", line))
+  }))
+}
+
+// The same, with one line for each client.
+fn race(lines: [Text]) -> List<Text> {
+  race_scripts(lines.map(line => [line])).map(replies => replies[0])
+}
 
 // ## The rack
 
@@ -91,10 +112,7 @@ test "removing a weight frees its position and its name" with scenarios {
 
 test "of clients that want one position at once, one gets it" with scenarios {
   with_server(() => {
-    replies = simulate(
-      only: [],
-      () => tasks.map_index(3, i => ask_on("client-{i}", "PLACE 1 W{i} 1g 0.125cm3")),
-    )
+    replies = race(List.filled_by(3, i => "PLACE 1 W{i} 1g 0.125cm3"))
     expect replies.sorted() == ["ERR position_taken", "ERR position_taken", "OK"]
   })
 }
@@ -177,8 +195,7 @@ test "a weight that's far from its nominal mass ends the run" with scenarios {
 }
 
 test "drift uses up some of the balance's range" with scenarios {
-  settings = ["--listen", "127.0.0.1:8090", "--drift", "100", "--noise", "0"]
-  scenarios.run(main, settings: settings, () => {
+  with_server(drift: "100", noise: "0", () => {
     expect ask("PLACE 1 S 10g 1cm3 certified=10g") == "OK"
     expect ask("PLACE 2 X 10g 1cm3 actual=10.9998g") == "OK"
     expect ask("PLACE 3 Y 10g 1cm3 actual=10.9999g") == "OK"
@@ -207,7 +224,7 @@ test "so does the air's lift, even if the loads' true masses are equal" with sce
 test "of clients that start a run at once, one gets the robot" with scenarios {
   with_server(speed: 1, () => {
     place_kilogram_set()
-    replies = simulate(only: [], () => tasks.map_index(3, i => ask_on("client-{i}", "RUN K:K")))
+    replies = race(["RUN K:K", "RUN K:K", "RUN K:K"])
     expect replies.sorted() == ["ERR busy", "ERR busy", "OK 1"]
   })
 }
@@ -215,8 +232,7 @@ test "of clients that start a run at once, one gets the robot" with scenarios {
 test "a run and a removal at once never both succeed" with scenarios {
   with_server(speed: 1, () => {
     place_kilogram_set()
-    lines = ["RUN {subdivision}", "REMOVE E"]
-    replies = simulate(only: [], () => tasks.map_index(2, i => ask_on("client-{i}", lines[i])))
+    replies = race(["RUN {subdivision}", "REMOVE E"])
     expect replies is ["OK 1", "ERR busy"] | ["ERR no_such_weight E" | "ERR weight_removed E", "OK"]
   })
 }
@@ -225,8 +241,7 @@ test "a wait that races with a run's start hears that there's none, or how it en
     with scenarios {
   with_server(speed: 100, () => {
     place_kilogram_set()
-    lines = ["RUN cycles=1 K:K", "WAIT 1"]
-    replies = simulate(only: [], () => tasks.map_index(2, i => ask_on("client-{i}", lines[i])))
+    replies = race(["RUN cycles=1 K:K", "WAIT 1"])
     expect replies is ["OK 1", "ERR no_such_run" | "OK done"]
   })
 }
@@ -305,29 +320,24 @@ test "a result shows each difference, and what the air added to it" with scenari
   })
 }
 
-test "a residual is a difference less what the fitted masses give" with scenarios {
-  scenarios.run(
-    main,
-    settings: ["--listen", "127.0.0.1:8090", "--drift", "0", "--noise", "0"],
-    () => {
-      expect ask("PLACE 1 S 1g 0.125cm3 certified=1g") == "OK"
-      expect ask("PLACE 2 X 1g 0.125cm3 actual=1g") == "OK"
-      expect result_of("RUN dust=2:8ug X:S X:S X:S X:S", 1) == """
-        OK 6
-        COMPARISON 1 X:S difference=0.000ug air=0.000ug residual=-2.000ug detectable=0.010ug ok
-        COMPARISON 2 X:S difference=8.000ug air=0.000ug residual=6.000ug detectable=0.010ug repeat
-        COMPARISON 3 X:S difference=0.000ug air=0.000ug residual=-2.000ug detectable=0.010ug ok
-        COMPARISON 4 X:S difference=0.000ug air=0.000ug residual=-2.000ug detectable=0.010ug ok
-        MASS X 1.000002000g correction=2.000ug uncertainty=0.001ug provisional
-        REPEAT 2
-        """
-    },
-  )
+test "a residual is a difference less the best fit to the comparisons alone" with scenarios {
+  with_flawless_server(() => {
+    expect ask("PLACE 1 S 1g 0.125cm3 certified=1g") == "OK"
+    expect ask("PLACE 2 X 1g 0.125cm3 actual=1g") == "OK"
+    expect result_of("RUN dust=2:8ug X:S X:S X:S X:S", 1) == """
+      OK 6
+      COMPARISON 1 X:S difference=0.000ug air=0.000ug residual=-2.000ug detectable=0.010ug ok
+      COMPARISON 2 X:S difference=8.000ug air=0.000ug residual=6.000ug detectable=0.010ug repeat
+      COMPARISON 3 X:S difference=0.000ug air=0.000ug residual=-2.000ug detectable=0.010ug ok
+      COMPARISON 4 X:S difference=0.000ug air=0.000ug residual=-2.000ug detectable=0.010ug ok
+      MASS X 1.000002000g correction=2.000ug uncertainty=0.001ug provisional
+      REPEAT 2
+      """
+  })
 }
 
 test "a run is judged by the balance's noise and its own number of cycles" with scenarios {
-  settings = ["--listen", "127.0.0.1:8090", "--speed", "100000", "--noise", "8"]
-  scenarios.run(main, settings: settings, () => {
+  with_server(noise: "8", () => {
     expect ask("PLACE 1 S 1g 0.125cm3 certified=1g") == "OK"
     expect ask("PLACE 2 X 1g 0.125cm3") == "OK"
 
@@ -585,7 +595,7 @@ test "neither dust nor a repeat changes what's detectable" with scenarios {
 
 test "what's detectable depends on the balance's noise" with scenarios {
   (noise, ending) = each(("0.2", "detectable=0.654ug ok"), ("0", "detectable=0.012ug ok"))
-  scenarios.run(main, settings: ["--listen", "127.0.0.1:8090", "--noise", noise], () => {
+  with_server(noise: noise, () => {
     place_descent_set()
     expect endings(result_of("RUN O:S O:S", 1)) == [ending, ending]
   })
@@ -694,8 +704,7 @@ test "clients get the same certificate while others change the air and start a r
     place_customer_set()
     first = certificate_of("RUN cycles=1 {customer_plan}", 1)
     expect first.starts_with("OK 3\n")
-    lines = ["CERTIFICATE 1", "AIR 30 900 80", "REPEAT 1 1", "CERTIFICATE 1"]
-    replies = simulate(only: [], () => tasks.map_index(4, i => ask_on("client-{i}", lines[i])))
+    replies = race(["CERTIFICATE 1", "AIR 30 900 80", "REPEAT 1 1", "CERTIFICATE 1"])
     expect replies[0] == first and replies[3] == first
 
     expect ask("CERTIFICATE 1") == first
@@ -947,8 +956,7 @@ test "AMEND is refused for the first reason that applies, and then changes nothi
 test "a run that races with a correction starts, and goes by it if it was accepted" with scenarios {
   with_flawless_server(() => {
     place_customer_set()
-    lines = ["RUN {customer_plan}", "AMEND B tolerance=200ug"]
-    replies = simulate(only: [], () => tasks.map_index(2, i => ask_on("client-{i}", lines[i])))
+    replies = race(["RUN {customer_plan}", "AMEND B tolerance=200ug"])
     expect replies is ["OK 1", "OK" | "ERR busy"] and ask("WAIT 1") == "OK done"
     ending = if replies[1] == "OK" { b_passes } else { b_fails }
     expect ask("CERTIFICATE 1") == customer_certificate(ending)
@@ -1058,8 +1066,7 @@ test "a correction for one run that races with its certificate is in it, or is r
     place_customer_set()
     _ = result_of("RUN {customer_plan}", 1)
     expect ask("REMOVE B") == "OK"
-    lines = ["CERTIFICATE 1", "AMEND B run=1 tolerance=200ug"]
-    replies = simulate(only: [], () => tasks.map_index(2, i => ask_on("client-{i}", lines[i])))
+    replies = race(["CERTIFICATE 1", "AMEND B run=1 tolerance=200ug"])
     expect replies[1] is "OK" | "ERR final"
     expect replies[0] == customer_certificate(if replies[1] == "OK" { b_passes } else { b_fails })
   })
@@ -1121,15 +1128,16 @@ test "clients that race with a correction all get the same certificate, now and 
   with_flawless_server(() => {
     place_customer_set()
     _ = result_of("RUN {customer_plan}", 1)
-    replies = simulate(only: [], () => tasks.map_index(3, i => {
-      amended = if i == 1 { ask_on("client-1", "AMEND B tolerance=200ug") } else { "" }
-      (amended, ask_on("client-{i}", "CERTIFICATE 1"))
-    }))
+    replies = race_scripts([
+      ["CERTIFICATE 1"],
+      ["AMEND B tolerance=200ug", "CERTIFICATE 1"],
+      ["CERTIFICATE 1"],
+    ])
 
     later = ask("CERTIFICATE 1")
-    expect replies.all(reply => reply.1 == later)
+    expect replies.all(each => each.last() == later)
     expect [("OK", b_passes), ("OK not_reached 1", b_fails)].any(((amended, b)) => {
-      replies[1].0 == amended and later == customer_certificate(b)
+      replies[1][0] == amended and later == customer_certificate(b)
     })
   })
 }
@@ -1140,8 +1148,7 @@ test "a correction reaches a run unless its reply names it, whoever is asking fo
   with_flawless_server(() => {
     place_customer_set()
     _ = result_of("RUN {customer_plan}", 1)
-    lines = ["CERTIFICATE 1", "AMEND B tolerance=200ug", "CERTIFICATE 1"]
-    replies = simulate(only: [], () => tasks.map_index(3, i => ask_on("client-{i}", lines[i])))
+    replies = race(["CERTIFICATE 1", "AMEND B tolerance=200ug", "CERTIFICATE 1"])
     expect replies[0] == replies[2]
     expect replies[1] is "OK" | "OK not_reached 1"
     expect replies[0] == customer_certificate(if replies[1] == "OK" { b_passes } else { b_fails })
@@ -1187,12 +1194,8 @@ test "clients that wait and cancel at once all see the run canceled" with scenar
     place_kilogram_set()
     rack = ask("RACK")
     expect ask("RUN {subdivision}") == "OK 1"
-    replies = simulate(only: [], () => tasks.map_index(4, i => {
-      if i % 2 == 1 { _ = ask_on("client-{i}", "CANCEL 1") }
-      ask_on("client-{i}", "WAIT 1")
-    }))
-
-    expect replies.all(reply => reply == "OK canceled")
+    replies = race_scripts([["WAIT 1"], ["CANCEL 1", "WAIT 1"], ["WAIT 1"], ["CANCEL 1", "WAIT 1"]])
+    expect replies.all(each => each.last() == "OK canceled")
     expect ask("RACK") == rack
   })
 }
@@ -1222,27 +1225,30 @@ fn serve_with_broken_balance() -> u8 {
 
 test "a step that panics ends its run, with the weights back and the robot ready" with scenarios {
   sim.allow_panics(2)
-  settings = ["--listen", "127.0.0.1:8090", "--speed", "2"]
-  scenarios.run(serve_with_broken_balance, settings: settings, () => {
-    place_kilogram_set()
-    rack = ask("RACK")
-    since = checkpoint()
-    load_the_pan()
-    expect becomes_true(1m, () => since.was_logged("the robot stopped"))
+  scenarios.run(
+    serve_with_broken_balance,
+    settings: arguments(speed: 2).map(word => word[..]),
+    () => {
+      place_kilogram_set()
+      rack = ask("RACK")
+      since = checkpoint()
+      load_the_pan()
+      expect becomes_true(1m, () => since.was_logged("the robot stopped"))
 
-    // The run has no outcome yet, and a cancel doesn't hide the fault.
-    expect ask("STATUS") == "OK ending run=1"
-    expect ask("RACK").count("on_pan") == 3
-    expect ask("CANCEL 1") == "OK"
-    expect ask("WAIT 1") == "OK fault"
-    expect ask("RACK") == rack
-    expect ask("RESULT 1") == "ERR no_result"
+      // The run has no outcome yet, and a cancel doesn't hide the fault.
+      expect ask("STATUS") == "OK ending run=1"
+      expect ask("RACK").count("on_pan") == 3
+      expect ask("CANCEL 1") == "OK"
+      expect ask("WAIT 1") == "OK fault"
+      expect ask("RACK") == rack
+      expect ask("RESULT 1") == "ERR no_result"
 
-    // The robot takes the next run, and gets over a second panic too.
-    expect ask("RUN {subdivision}") == "OK 2"
-    expect ask("WAIT 2") == "OK fault"
-    expect ask("RACK") == rack
-  })
+      // The robot takes the next run, and gets over a second panic too.
+      expect ask("RUN {subdivision}") == "OK 2"
+      expect ask("WAIT 2") == "OK fault"
+      expect ask("RACK") == rack
+    },
+  )
 }
 
 // ## Restarts
