@@ -47,6 +47,46 @@ fn race(lines: [Text]) -> List<Text> {
   race_scripts(lines.map(line => [line])).map(replies => replies[0])
 }
 
+// ## Racks
+
+fn place(weight: Str) { expect ask("PLACE {weight}") == "OK" }
+
+// Places steel weights that have exactly their nominal masses, from position 1 on. Each is given as
+// a name and a number of grams, as in "A=500 B=200".
+fn place_exact(standards: Str, unknowns: Str) {
+  var position = 0
+  for (kind, weights) in [("certified", standards), ("actual", unknowns)] {
+    for weight in weights.words() {
+      (name, number) = weight.cut('=')
+      grams = number?.to_int() else panic("a weight has a number of grams")
+      volume = units.volume_text(grams * units.cubic_centimeter / 8)
+      position += 1
+      place("{position} {name} {grams}g {volume} {kind}={grams}g")
+    }
+  }
+}
+
+// A platinum standard and five steel unknowns, for the plan `subdivision`.
+fn place_kilogram_set() {
+  place("1 K 1kg 46cm3 certified=1000.000042g")
+  place("2 A 500g 62.5cm3 actual=500.000110g")
+  place("3 B 200g 25cm3 actual=199.999930g")
+  place("4 C 200g 25cm3 actual=200.000050g")
+  place("5 D 100g 12.5cm3 actual=100.000030g")
+  place("6 E 100g 12.5cm3 actual=99.999980g")
+}
+
+// A platinum standard and three steel unknowns, ready for a certificate. With gaps, K and C have no
+// details.
+fn place_customer_set(has_gaps: Bool = false) {
+  details_of_k = if has_gaps { "" } else { " u_certified=6ug u_volume=0.0005cm3" }
+  details_of_c = if has_gaps { "" } else { " u_volume=0.01cm3" }
+  place("1 K 1kg 46.5cm3 certified=1000.000042g{details_of_k}")
+  place("2 A 500g 62.4cm3 tolerance=250ug actual=500.000110g u_volume=0.01cm3")
+  place("3 B 250g 31.2cm3 actual=250.000050g u_volume=0.01cm3 tolerance=100ug")
+  place("4 C 250g 31.3cm3 actual=250.000005g{details_of_c}")
+}
+
 // ## The rack
 
 test "the rack lists its weights by position, to any client" with scenarios {
@@ -60,17 +100,6 @@ test "the rack lists its weights by position, to any client" with scenarios {
       WEIGHT 64 A 0.5g 0.0625cm3
       """
   })
-}
-
-// Fills the rack with a platinum standard and three steel unknowns, ready for a certificate.
-fn place_customer_set() {
-  lines = [
-    "PLACE 1 K 1kg 46.5cm3 certified=1000.000042g u_certified=6ug u_volume=0.0005cm3",
-    "PLACE 2 A 500g 62.4cm3 tolerance=250ug actual=500.000110g u_volume=0.01cm3",
-    "PLACE 3 B 250g 31.2cm3 actual=250.000050g u_volume=0.01cm3 tolerance=100ug",
-    "PLACE 4 C 250g 31.3cm3 actual=250.000005g u_volume=0.01cm3",
-  ]
-  for line in lines { expect ask(line) == "OK" }
 }
 
 test "the rack shows uncertainties and tolerances in one order, however they were given"
@@ -118,16 +147,6 @@ test "of clients that want one position at once, one gets it" with scenarios {
 }
 
 // ## Plans
-
-// Fills the rack with a platinum standard and five steel unknowns.
-fn place_kilogram_set() {
-  expect ask("PLACE 1 K 1kg 46cm3 certified=1000.000042g") == "OK"
-  expect ask("PLACE 2 A 500g 62.5cm3 actual=500.000110g") == "OK"
-  expect ask("PLACE 3 B 200g 25cm3 actual=199.999930g") == "OK"
-  expect ask("PLACE 4 C 200g 25cm3 actual=200.000050g") == "OK"
-  expect ask("PLACE 5 D 100g 12.5cm3 actual=100.000030g") == "OK"
-  expect ask("PLACE 6 E 100g 12.5cm3 actual=99.999980g") == "OK"
-}
 
 test "CHECK says whether a plan would be accepted, and why not" with scenarios {
   with_server(() => {
@@ -186,7 +205,7 @@ test "a run can be watched, keeps the rack to itself, and outlasts its client" w
 test "a weight that's far from its nominal mass ends the run" with scenarios {
   with_server(() => {
     place_kilogram_set()
-    expect ask("PLACE 7 F 100g 12.5cm3 actual=98g") == "OK"
+    place("7 F 100g 12.5cm3 actual=98g")
     rack = ask("RACK")
     expect ask("RUN {subdivision} E:F") == "OK 1"
     expect ask("WAIT 1") == "OK out_of_range 11"
@@ -196,9 +215,9 @@ test "a weight that's far from its nominal mass ends the run" with scenarios {
 
 test "drift uses up some of the balance's range" with scenarios {
   with_server(drift: "100", noise: "0", () => {
-    expect ask("PLACE 1 S 10g 1cm3 certified=10g") == "OK"
-    expect ask("PLACE 2 X 10g 1cm3 actual=10.9998g") == "OK"
-    expect ask("PLACE 3 Y 10g 1cm3 actual=10.9999g") == "OK"
+    place("1 S 10g 1cm3 certified=10g")
+    place("2 X 10g 1cm3 actual=10.9998g")
+    place("3 Y 10g 1cm3 actual=10.9999g")
 
     // By its last reading of the second load, the balance has drifted about 140 micrograms.
     expect ask("RUN cycles=1 S:X S:Y") == "OK 1"
@@ -208,9 +227,9 @@ test "drift uses up some of the balance's range" with scenarios {
 
 test "so does the air's lift, even if the loads' true masses are equal" with scenarios {
   with_server(speed: 10, () => {
-    expect ask("PLACE 1 S 500kg 62500cm3 certified=500kg") == "OK"
-    expect ask("PLACE 2 X 500kg 62500cm3 actual=500kg") == "OK"
-    expect ask("PLACE 3 Iron 500kg 69400cm3 actual=500kg") == "OK"
+    place("1 S 500kg 62500cm3 certified=500kg")
+    place("2 X 500kg 62500cm3 actual=500kg")
+    place("3 Iron 500kg 69400cm3 actual=500kg")
     expect ask("RUN cycles=1 S:X S:Iron") == "OK 1"
     expect ask("WAIT 1") == "OK out_of_range 2"
 
@@ -307,8 +326,8 @@ test "the robot asks to repeat a comparison that dust has spoiled" with scenario
 
 test "a result shows each difference, and what the air added to it" with scenarios {
   with_flawless_server(() => {
-    expect ask("PLACE 1 S 1g 0.125cm3 certified=1.000002g") == "OK"
-    expect ask("PLACE 2 X 1g 0.375cm3 actual=0.999990g") == "OK"
+    place("1 S 1g 0.125cm3 certified=1.000002g")
+    place("2 X 1g 0.375cm3 actual=0.999990g")
     expect ask("RUN S:X X:S") == "OK 1"
     expect ask("WAIT 1") == "OK done"
     expect ask("RESULT 1") == """
@@ -322,8 +341,8 @@ test "a result shows each difference, and what the air added to it" with scenari
 
 test "a residual is a difference less the best fit to the comparisons alone" with scenarios {
   with_flawless_server(() => {
-    expect ask("PLACE 1 S 1g 0.125cm3 certified=1g") == "OK"
-    expect ask("PLACE 2 X 1g 0.125cm3 actual=1g") == "OK"
+    place("1 S 1g 0.125cm3 certified=1g")
+    place("2 X 1g 0.125cm3 actual=1g")
     expect result_of("RUN dust=2:8ug X:S X:S X:S X:S", 1) == """
       OK 6
       COMPARISON 1 X:S difference=0.000ug air=0.000ug residual=-2.000ug detectable=0.010ug ok
@@ -338,8 +357,8 @@ test "a residual is a difference less the best fit to the comparisons alone" wit
 
 test "a run is judged by the balance's noise and its own number of cycles" with scenarios {
   with_server(noise: "8", () => {
-    expect ask("PLACE 1 S 1g 0.125cm3 certified=1g") == "OK"
-    expect ask("PLACE 2 X 1g 0.125cm3") == "OK"
+    place("1 S 1g 0.125cm3 certified=1g")
+    place("2 X 1g 0.125cm3")
 
     // The speck is one standard deviation of a single cycle, and eight of the mean of 64.
     rough = result_of("RUN cycles=1 dust=1:8ug S:S S:X", 1)
@@ -418,25 +437,19 @@ test "a client can choose what to repeat" with scenarios {
 test "two specks that put the blame on a sound comparison are still got rid of" with scenarios {
   with_server(() => {
     place_kilogram_set()
-    expect ask("PLACE 7 F 1kg 125cm3") == "OK"
+    place("7 F 1kg 125cm3")
     expect result_of("RUN dust=1:9ug dust=2:9ug K:F K:F K:F", 1).ends_with("\nREPEAT 3")
     expect result_of("REPEAT 1", 2).ends_with("\nREPEAT 1 2 3")
     expect not result_of("REPEAT 2", 3).contains("REPEAT")
   })
 }
 
-// Starts a flawless balance, with a standard S and unknowns A and B that each weigh exactly 1 g.
-fn with_three_grams(scenario: fn()) {
-  with_flawless_server(() => {
-    expect ask("PLACE 1 S 1g 0.125cm3 certified=1g") == "OK"
-    expect ask("PLACE 2 A 1g 0.125cm3 actual=1g") == "OK"
-    expect ask("PLACE 3 B 1g 0.125cm3 actual=1g") == "OK"
-    scenario()
-  })
-}
+fn place_three_grams() { place_exact(standards: "S=1", unknowns: "A=1 B=1") }
 
 test "a comparison that's off isn't passed on the word of suspects alone" with scenarios {
-  with_three_grams(() => {
+  with_flawless_server(() => {
+    place_three_grams()
+
     // 3, 4 and 5 contradict each other, and nothing else checks 1 or 2.
     report = result_of("RUN dust=2:30ug dust=3:10ug dust=4:30ug A:S B:A S:B B:S S:B", 1)
     expect report.ends_with("\nREPEAT 1 2 3 4 5")
@@ -444,7 +457,8 @@ test "a comparison that's off isn't passed on the word of suspects alone" with s
 }
 
 test "after a repeat too, the comparisons that are passed agree with each other" with scenarios {
-  with_three_grams(() => {
+  with_flawless_server(() => {
+    place_three_grams()
     dust =
       "dust=1:0.003ug dust=2:0.021ug dust=3:0.02ug dust=5:0.012ug dust=6:0.003ug dust=7:0.011ug"
     _ = result_of("RUN {dust} S:A A:S A:B B:S S:B S:A A:B S:B", 1)
@@ -457,7 +471,7 @@ test "after a repeat too, the comparisons that are passed agree with each other"
 test "small specks that outvote a sound comparison are got rid of too" with scenarios {
   with_server(() => {
     place_kilogram_set()
-    expect ask("PLACE 7 F 1kg 125cm3") == "OK"
+    place("7 F 1kg 125cm3")
 
     // Each of the seven is close to what the rest predict, so only the eighth is ever off.
     dust = List.filled_by(7, i => "dust={i + 1}:1.5ug").join(" ")
@@ -468,7 +482,9 @@ test "small specks that outvote a sound comparison are got rid of too" with scen
 }
 
 test "the older checks on each of the comparisons that are still off are asked for" with scenarios {
-  with_three_grams(() => {
+  with_flawless_server(() => {
+    place_three_grams()
+
     // The specks outvote 4 and 8, and no comparison checks both of those.
     dust = [1, 2, 3, 5, 6, 7].map(number => "dust={number}:0.02ug").join(" ")
     expect result_of("RUN {dust} A:S A:S A:S A:S B:S B:S B:S B:S", 1).ends_with("\nREPEAT 4 8")
@@ -481,7 +497,8 @@ test "the older checks on each of the comparisons that are still off are asked f
 }
 
 test "older checks aren't asked for until all that's off has been measured again" with scenarios {
-  with_three_grams(() => {
+  with_flawless_server(() => {
+    place_three_grams()
     dust = "dust=1:0.02ug dust=2:0.02ug dust=3:0.02ug dust=5:1ug"
     expect result_of("RUN {dust} A:S A:S A:S A:S B:S B:S", 1).ends_with("\nREPEAT 4 5 6")
     expect result_of("REPEAT 1 4", 2).ends_with("\nREPEAT 4 5 6")
@@ -493,7 +510,7 @@ test "a repeat is refused once any of the plan's weights has left the rack" with
     place_kilogram_set()
     spoiled = result_of("RUN dust=6:20ug {subdivision}", 1)
     expect ask("REMOVE A") == "OK"
-    expect ask("PLACE 2 A 500g 62.5cm3") == "OK"
+    place("2 A 500g 62.5cm3")
     expect ask("REPEAT 1") == "ERR weight_removed A"
     expect ask("RESULT 1") == spoiled
   })
@@ -505,14 +522,11 @@ test "a repeat is refused once any of the plan's weights has left the rack" with
 const descent = "K:A+B+C+D A:B+C+D B:C B:D+E D:E D:F+G+H+I F:G+H+I G:H G:I+J I:J "
   + "I:L+M+N+O L:M+N+O M:N M:O+S O:S"
 
-// Fills the rack with the weights of that plan, which all have exactly their nominal masses.
 fn place_descent_set() {
-  grams = [1000, 1, 500, 200, 200, 100, 100, 50, 20, 20, 10, 10, 5, 2, 2, 1]
-  for i, name in "K S A B C D E F G H I J L M N O".words().list() {
-    weight = "{name} {grams[i]}g {units.volume_text(grams[i] * units.cubic_centimeter / 8)}"
-    certificate = if i < 2 { " certified={grams[i]}g" } else { "" }
-    expect ask("PLACE {i + 1} {weight} actual={grams[i]}g{certificate}") == "OK"
-  }
+  place_exact(
+    standards: "K=1000 S=1",
+    unknowns: "A=500 B=200 C=200 D=100 E=100 F=50 G=20 H=20 I=10 J=10 L=5 M=2 N=2 O=1",
+  )
 }
 
 // Returns what follows the residual on each of a result's comparisons.
@@ -543,18 +557,8 @@ test "measuring an unchecked comparison twice finds the dust on it" with scenari
 // Builds up from the 1 g standard S to 8 g in two ways, and compares the two results.
 const ascents = "E:Z S:T A:S B:S+A C:A+B D:B+C E:C+D U:T V:T+U W:U+V Y:V+W Z:W+Y"
 
-// Starts a flawless balance with that plan's weights, which all have exactly their nominal masses.
-fn with_ascent_set(scenario: fn()) {
-  with_flawless_server(() => {
-    for i, name in "S A B C D E T U V W Y Z".words().list() {
-      grams = [1, 1, 2, 3, 5, 8][i % 6]
-      weight = "{name} {grams}g {units.volume_text(grams * units.cubic_centimeter / 8)}"
-      kind = if name == "S" { "certified" } else { "actual" }
-      expect ask("PLACE {i + 1} {weight} {kind}={grams}g") == "OK"
-    }
-
-    scenario()
-  })
+fn place_ascent_set() {
+  place_exact(standards: "S=1", unknowns: "A=1 B=2 C=3 D=5 E=8 T=1 U=1 V=2 W=3 Y=5 Z=8")
 }
 
 // How the lines of the ascents end, if they have these verdicts.
@@ -569,7 +573,8 @@ fn weak_at_the_top(number: Int) -> Text {
 }
 
 test "a comparison that's barely checked is weak, which is only a warning" with scenarios {
-  with_ascent_set(() => {
+  with_flawless_server(() => {
+    place_ascent_set()
     report = result_of("RUN dust=1:0.05ug {ascents}", 1)
     expect endings(report) == ascent_endings(weak_at_the_top)
     expect not report.contains("provisional") and not report.contains("REPEAT")
@@ -578,7 +583,8 @@ test "a comparison that's barely checked is weak, which is only a warning" with 
 }
 
 test "measuring a weak comparison twice finds the dust on it" with scenarios {
-  with_ascent_set(() => {
+  with_flawless_server(() => {
+    place_ascent_set()
     report = result_of("RUN dust=1:0.05ug E:Z {ascents}", 1)
     expect endings(report)[..2] == ["detectable=0.012ug repeat", "detectable=0.012ug repeat"]
     expect endings(report)[6] == "detectable=0.097ug weak"
@@ -587,7 +593,8 @@ test "measuring a weak comparison twice finds the dust on it" with scenarios {
 }
 
 test "neither dust nor a repeat changes what's detectable" with scenarios {
-  with_ascent_set(() => {
+  with_flawless_server(() => {
+    place_ascent_set()
     expect endings(result_of("RUN dust=1:1mg {ascents}", 1)) == ascent_endings(_ => "repeat")
     expect endings(result_of("REPEAT 1", 2)) == ascent_endings(weak_at_the_top)
   })
@@ -596,14 +603,14 @@ test "neither dust nor a repeat changes what's detectable" with scenarios {
 test "what's detectable depends on the balance's noise" with scenarios {
   (noise, ending) = each(("0.2", "detectable=0.654ug ok"), ("0", "detectable=0.012ug ok"))
   with_server(noise: noise, () => {
-    place_descent_set()
+    place_exact(standards: "S=1", unknowns: "O=1")
     expect endings(result_of("RUN O:S O:S", 1)) == [ending, ending]
   })
 }
 
 test "a comparison that nothing checks has no detectable error" with scenarios {
   with_server(() => {
-    place_descent_set()
+    place_exact(standards: "S=1", unknowns: "O=1")
     expect result_of("RUN O:S", 1).lines()[1].ends_with(" residual=0.000ug unchecked")
   })
 }
@@ -656,8 +663,8 @@ test "uncertainties and tolerances change nothing in a result" with scenarios {
     place_customer_set()
     before = result_of("RUN {customer_plan}", 1)
     expect ask("REMOVE K") == "OK" and ask("REMOVE A") == "OK"
-    expect ask("PLACE 1 K 1kg 46.5cm3 certified=1000.000042g") == "OK"
-    expect ask("PLACE 2 A 500g 62.4cm3 actual=500.000110g") == "OK"
+    place("1 K 1kg 46.5cm3 certified=1000.000042g")
+    place("2 A 500g 62.4cm3 actual=500.000110g")
     expect result_of("RUN {customer_plan}", 2) == before
   })
 }
@@ -694,7 +701,7 @@ test "a certificate stays the same when the air and the rack change" with scenar
       .ends_with(" volumes=1.379ug air=8.338ug expanded=17.936ug tolerance=250.000ug pass")
     expect ask("AIR 20 1013.25 50").starts_with("OK ")
     expect ask("REMOVE A") == "OK"
-    expect ask("PLACE 2 A 500g 62.4cm3 tolerance=1ug") == "OK"
+    place("2 A 500g 62.4cm3 tolerance=1ug")
     expect ask("CERTIFICATE 1") == first
   })
 }
@@ -718,8 +725,8 @@ test "a certificate is refused if a weight lacks an uncertainty" with scenarios 
   with_flawless_server(() => {
     place_customer_set()
     expect ask("REMOVE K") == "OK" and ask("REMOVE C") == "OK"
-    expect ask("PLACE 4 C 250g 31.3cm3 actual=250.000005g") == "OK"
-    expect ask("PLACE 1 K 1kg 46.5cm3 certified=1000.000042g u_volume=0.0005cm3") == "OK"
+    place("4 C 250g 31.3cm3 actual=250.000005g")
+    place("1 K 1kg 46.5cm3 certified=1000.000042g u_volume=0.0005cm3")
     expect certificate_of("RUN {customer_plan}", 1) == "ERR no_uncertainty K C"
     expect ask("CERTIFICATE 1 air=10001").starts_with("ERR bad_argument ")
     expect ask("CERTIFICATE 2") == "ERR no_such_run"
@@ -728,9 +735,9 @@ test "a certificate is refused if a weight lacks an uncertainty" with scenarios 
 
 test "the standards' shifts add up, even if they pull opposite ways" with scenarios {
   with_server(() => {
-    expect ask("PLACE 1 T 1kg 125cm3 certified=1kg u_certified=15ug u_volume=0cm3") == "OK"
-    expect ask("PLACE 2 S 500g 62.5cm3 certified=500g u_certified=8ug u_volume=0cm3") == "OK"
-    expect ask("PLACE 3 X 500g 62.5cm3 u_volume=0cm3") == "OK"
+    place("1 T 1kg 125cm3 certified=1kg u_certified=15ug u_volume=0cm3")
+    place("2 S 500g 62.5cm3 certified=500g u_certified=8ug u_volume=0cm3")
+    place("3 X 500g 62.5cm3 u_volume=0cm3")
     expect certificate_of("RUN T:S+X T:S+X", 1).ends_with(
       " balance=0.081ug standards=23.003ug volumes=0.000ug air=0.000ug expanded=46.007ug measured"
     )
@@ -739,9 +746,9 @@ test "the standards' shifts add up, even if they pull opposite ways" with scenar
 
 // Calibrates a gram with this true mass at each tolerance, and checks its error and verdict.
 fn expect_verdicts(actual: Str, error: Str, cases: [(Str, Str)]) {
-  expect ask("PLACE 1 S 1g 0.125cm3 certified=1g u_certified=1ug u_volume=0cm3") == "OK"
+  place("1 S 1g 0.125cm3 certified=1g u_certified=1ug u_volume=0cm3")
   for i, (tolerance, verdict) in cases {
-    expect ask("PLACE 2 X 1g 0.125cm3 u_volume=0cm3 actual={actual} tolerance={tolerance}") == "OK"
+    place("2 X 1g 0.125cm3 u_volume=0cm3 actual={actual} tolerance={tolerance}")
     reply = certificate_of("RUN S:X S:X", i + 1)
     expect reply.contains(" error={error} ")
       and reply.ends_with(" expanded=2.001ug tolerance={tolerance} {verdict}")
@@ -771,15 +778,12 @@ test "a perfect weight passes only if its tolerance is three times its uncertain
 
 const pairs = "K:X K:X L:X L:X"
 
-// Starts a flawless balance with two standards and an unknown. Only L isn't exactly 1 kg.
-fn with_two_standards(mass_of_l: Str = "1000.000002g", scenario: fn()) {
-  with_flawless_server(() => {
-    standard = "1kg 125cm3 certified=1kg u_certified=6ug u_volume=0cm3"
-    expect ask("PLACE 1 K {standard}") == "OK"
-    expect ask("PLACE 2 L {standard} actual={mass_of_l}") == "OK"
-    expect ask("PLACE 3 X 1kg 125cm3 actual=1kg u_volume=0cm3 tolerance=500ug") == "OK"
-    scenario()
-  })
+// Two standards and an unknown. Only L isn't exactly 1 kg.
+fn place_two_standards(mass_of_l: Str = "1000.000002g") {
+  standard = "1kg 125cm3 certified=1kg u_certified=6ug u_volume=0cm3"
+  place("1 K {standard}")
+  place("2 L {standard} actual={mass_of_l}")
+  place("3 X 1kg 125cm3 actual=1kg u_volume=0cm3 tolerance=500ug")
 }
 
 const result_of_pairs = """
@@ -794,7 +798,8 @@ const result_of_pairs = """
   """
 
 test "two standards that agree within their uncertainties give a certificate" with scenarios {
-  with_two_standards(() => {
+  with_flawless_server(() => {
+    place_two_standards()
     expect result_of("RUN {pairs}", 1) == result_of_pairs
     expect ask("CERTIFICATE 1")
       == "OK 1\nCONVENTIONAL X 999.999999000g error=-1.000ug balance=0.001ug standards=6.001ug "
@@ -803,7 +808,8 @@ test "two standards that agree within their uncertainties give a certificate" wi
 }
 
 test "dust moves the offsets, which are listed before the request to repeat" with scenarios {
-  with_two_standards(() => {
+  with_flawless_server(() => {
+    place_two_standards()
     expect result_of("RUN dust=3:20ug {pairs}", 1).ends_with(
       " provisional\nSTANDARD K offset=-12.000ug\nSTANDARD L offset=12.000ug\nREPEAT 3 4"
     )
@@ -812,7 +818,8 @@ test "dust moves the offsets, which are listed before the request to repeat" wit
 }
 
 test "a second standard gives offsets, but doesn't vouch for a comparison" with scenarios {
-  with_two_standards(() => {
+  with_flawless_server(() => {
+    place_two_standards()
     report = result_of("RUN K:X L:X", 1)
     expect endings(report) == ["unchecked", "unchecked"]
     expect report.ends_with("\nSTANDARD K offset=-2.000ug\nSTANDARD L offset=2.000ug")
@@ -822,7 +829,8 @@ test "a second standard gives offsets, but doesn't vouch for a comparison" with 
 }
 
 test "two standards may be four deviations apart, and no more" with scenarios {
-  with_two_standards("1000.0000339g", () => {
+  with_flawless_server(() => {
+    place_two_standards("1000.0000339g")
     certificate = certificate_of("RUN {pairs}", 1)
     expect certificate.contains(" error=-16.953ug ") and certificate.ends_with(" pass")
   })
@@ -830,7 +838,8 @@ test "two standards may be four deviations apart, and no more" with scenarios {
 
 test "standards that disagree ask for no repeat, and get no certificate while they do"
     with scenarios {
-  with_two_standards("1000.000034g", () => {
+  with_flawless_server(() => {
+    place_two_standards("1000.000034g")
     expect not result_of("RUN {pairs}", 1).contains("REPEAT")
     expect ask("CERTIFICATE 1") == "ERR standards_disagree K L"
     expect ask("AMEND L u_certified=7ug") == "OK"
@@ -841,8 +850,9 @@ test "standards that disagree ask for no repeat, and get no certificate while th
 }
 
 test "of three standards, the odd one is named, after any other refusal" with scenarios {
-  with_two_standards("1kg", () => {
-    expect ask("PLACE 4 M 1kg 125cm3 certified=1kg actual=1000.000040g u_volume=0cm3") == "OK"
+  with_flawless_server(() => {
+    place_two_standards("1kg")
+    place("4 M 1kg 125cm3 certified=1kg actual=1000.000040g u_volume=0cm3")
     expect certificate_of("RUN dust=1:1ug {pairs} M:X M:X", 1) == "ERR provisional"
     expect lines_of(result_of("RUN {pairs} M:X M:X", 2), "STANDARD")
         .map(words => words[1..].join(" "))
@@ -855,17 +865,6 @@ test "of three standards, the odd one is named, after any other refusal" with sc
 
 // ## Corrections
 
-// The customer's set again, but K has no uncertainties, and C has no details at all.
-fn place_set_with_gaps() {
-  lines = [
-    "PLACE 1 K 1kg 46.5cm3 certified=1000.000042g",
-    "PLACE 2 A 500g 62.4cm3 actual=500.000110g u_volume=0.01cm3 tolerance=250ug",
-    "PLACE 3 B 250g 31.2cm3 actual=250.000050g u_volume=0.01cm3 tolerance=100ug",
-    "PLACE 4 C 250g 31.3cm3 actual=250.000005g",
-  ]
-  for line in lines { expect ask(line) == "OK" }
-}
-
 const fill_k = "AMEND K u_volume=0.0005cm3 u_certified=6ug"
 const fill_c = "AMEND C tolerance=70ug u_volume=0.01cm3"
 
@@ -873,7 +872,7 @@ fn fill_gaps() { expect ask(fill_k) == "OK" and ask(fill_c) == "OK" }
 
 test "AMEND sets the details that it's given, and keeps the others" with scenarios {
   with_flawless_server(() => {
-    place_set_with_gaps()
+    place_customer_set(has_gaps: true)
     fill_gaps()
     expect ask("AMEND B tolerance=200ug") == "OK"
     expect ask("RACK") == """
@@ -894,7 +893,7 @@ test "AMEND sets the details that it's given, and keeps the others" with scenari
 
 test "a run can be repeated after a correction, and the repeat goes by it" with scenarios {
   with_flawless_server(() => {
-    place_set_with_gaps()
+    place_customer_set(has_gaps: true)
     _ = result_of("RUN dust=3:20ug {customer_plan}", 1)
     fill_gaps()
     expect ask("CERTIFICATE 1") == "ERR provisional"
@@ -904,8 +903,8 @@ test "a run can be repeated after a correction, and the repeat goes by it" with 
 
 test "a corrected weight keeps the true mass that was drawn for it" with scenarios {
   with_flawless_server(() => {
-    place_set_with_gaps()
-    expect ask("PLACE 5 D 500g 62.4cm3") == "OK"
+    place_customer_set(has_gaps: true)
+    place("5 D 500g 62.4cm3")
     before = result_of("RUN K:A+D K:A+D A:D A:D", 1)
     expect before.contains("\nMASS D ") and ask("AMEND D u_volume=0cm3") == "OK"
     expect result_of("RUN K:A+D K:A+D A:D A:D", 2) == before
@@ -935,7 +934,7 @@ test "AMEND is refused for the first reason that applies, and then changes nothi
   of_the_wrong_kind = ["AMEND K tolerance=1ug", "AMEND A u_volume=0cm3 u_certified=1ug"]
   of_no_weight = ["AMEND Z u_volume=0cm3", "AMEND Z u_certified=1ug tolerance=1ug"]
   with_flawless_server(() => {
-    place_set_with_gaps()
+    place_customer_set(has_gaps: true)
     rack = ask("RACK")
     for line in malformed { expect ask(line).starts_with("ERR bad_argument expected ") }
     for line in of_the_wrong_kind { expect ask(line).starts_with("ERR bad_argument expected ") }
@@ -965,7 +964,7 @@ test "a run that races with a correction starts, and goes by it if it was accept
 
 test "a run gets its certificate once its gaps are filled, and keeps its result" with scenarios {
   with_flawless_server(() => {
-    place_set_with_gaps()
+    place_customer_set(has_gaps: true)
     before = result_of("RUN {customer_plan}", 1)
     expect ask("CERTIFICATE 1") == "ERR no_uncertainty K C"
     expect ask(fill_k) == "OK" and ask("CERTIFICATE 1") == "ERR no_uncertainty C"
@@ -979,7 +978,7 @@ test "a corrected tolerance reaches a run that has given no certificate, with ga
   mend_b = "AMEND B tolerance=200ug"
   lines = each([mend_b, fill_k, fill_c], [fill_k, fill_c, mend_b])
   with_flawless_server(() => {
-    place_set_with_gaps()
+    place_customer_set(has_gaps: true)
     _ = result_of("RUN {customer_plan}", 1)
     for line in lines { expect ask(line) == "OK" }
 
@@ -989,7 +988,7 @@ test "a corrected tolerance reaches a run that has given no certificate, with ga
 
 test "a correction reaches every run of the weight, and each keeps its own air" with scenarios {
   with_flawless_server(() => {
-    place_set_with_gaps()
+    place_customer_set(has_gaps: true)
     _ = result_of("RUN {customer_plan}", 1)
     expect ask("AIR 20 900 50").starts_with("OK ")
     _ = result_of("RUN {customer_plan}", 2)
@@ -1004,11 +1003,11 @@ test "a correction reaches every run of the weight, and each keeps its own air" 
 
 test "a run keeps a removed weight's corrections, and gets none of its twin's" with scenarios {
   with_flawless_server(() => {
-    place_set_with_gaps()
+    place_customer_set(has_gaps: true)
     _ = result_of("RUN {customer_plan}", 1)
     fill_gaps()
     expect ask("REMOVE C") == "OK" and ask(fill_c) == "ERR no_such_weight C"
-    expect ask("PLACE 4 C 250g 31.3cm3 actual=250.000005g") == "OK"
+    place("4 C 250g 31.3cm3 actual=250.000005g")
     expect ask("AMEND C tolerance=1ug") == "OK"
     expect ask("CERTIFICATE 1") == customer_certificate(b_fails, c_passes)
     expect certificate_of("RUN {customer_plan}", 2) == "ERR no_uncertainty C"
@@ -1018,7 +1017,7 @@ test "a run keeps a removed weight's corrections, and gets none of its twin's" w
 test "a removed weight's gap can be filled in its run, until that gives a certificate"
     with scenarios {
   with_flawless_server(() => {
-    place_set_with_gaps()
+    place_customer_set(has_gaps: true)
     expect ask(fill_k) == "OK"
     _ = result_of("RUN {customer_plan}", 1)
     expect ask("REMOVE C") == "OK" and ask("PLACE 4 C 250g 31.3cm3 actual=250.000005g") == "OK"
@@ -1037,7 +1036,7 @@ test "a removed weight's gap can be filled in its run, until that gives a certif
 test "AMEND with a run is refused for the first reason that applies" with scenarios {
   with_flawless_server(() => {
     place_customer_set()
-    expect ask("PLACE 5 Unused 1g 0.125cm3") == "OK"
+    place("5 Unused 1g 0.125cm3")
     _ = result_of("RUN {customer_plan}", 1)
     for name in ["K", "C", "Unused"] { expect ask("REMOVE {name}") == "OK" }
 
@@ -1077,7 +1076,7 @@ type Fate = stays | removed | replaced
 test "a run's gaps can be filled, whatever has become of its weights" with scenarios {
   gaps = [("K", fill_k, each(Fate.all)), ("C", fill_c, each(Fate.all))]
   with_flawless_server(() => {
-    place_set_with_gaps()
+    place_customer_set(has_gaps: true)
     _ = result_of("RUN {customer_plan}", 1)
     for i, (name, _, fate) in gaps {
       if fate is not :stays { expect ask("REMOVE {name}") == "OK" }
@@ -1399,7 +1398,7 @@ test "a half-closed WAIT is answered if the run ends within a minute" with scena
 
 test "a script whose run takes over a minute is told so, and the run goes on" with scenarios {
   with_flawless_server(() => {
-    place_set_with_gaps()
+    place_customer_set(has_gaps: true)
     (reply, kept) = send_script(["RUN cycles=70 {customer_plan}", "WAIT 1", "RESULT 1"])
     expect reply == "OK 1\nERR still_running\n" and 60s < kept < 61s
     expect ask_on("other", "WAIT 1") == "OK done"
