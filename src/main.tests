@@ -952,16 +952,6 @@ test "AMEND is refused for the first reason that applies, and then changes nothi
   })
 }
 
-test "a run that races with a correction starts, and goes by it if it was accepted" with scenarios {
-  with_flawless_server(() => {
-    place_customer_set()
-    replies = race(["RUN {customer_plan}", "AMEND B tolerance=200ug"])
-    expect replies is ["OK 1", "OK" | "ERR busy"] and ask("WAIT 1") == "OK done"
-    ending = if replies[1] == "OK" { b_passes } else { b_fails }
-    expect ask("CERTIFICATE 1") == customer_certificate(ending)
-  })
-}
-
 test "a run gets its certificate once its gaps are filled, and keeps its result" with scenarios {
   with_flawless_server(() => {
     place_customer_set(has_gaps: true)
@@ -1059,18 +1049,6 @@ test "AMEND with a run is refused for the first reason that applies" with scenar
   })
 }
 
-test "a correction for one run that races with its certificate is in it, or is refused"
-    with scenarios {
-  with_flawless_server(() => {
-    place_customer_set()
-    _ = result_of("RUN {customer_plan}", 1)
-    expect ask("REMOVE B") == "OK"
-    replies = race(["CERTIFICATE 1", "AMEND B run=1 tolerance=200ug"])
-    expect replies[1] is "OK" | "ERR final"
-    expect replies[0] == customer_certificate(if replies[1] == "OK" { b_passes } else { b_fails })
-  })
-}
-
 type Fate = stays | removed | replaced
 
 test "a run's gaps can be filled, whatever has become of its weights" with scenarios {
@@ -1091,38 +1069,58 @@ test "a run's gaps can be filled, whatever has become of its weights" with scena
   })
 }
 
-test "a certificate that's been given never changes, but a repeat's has the correction"
-    with scenarios {
+// ## Amendments that come after a certificate
+
+test "a certificate that's been given never changes, whatever air is asked for" with scenarios {
   with_flawless_server(() => {
     place_customer_set()
-    first = certificate_of("RUN {customer_plan}", 1)
-    expect first == customer_certificate()
+    expect certificate_of("RUN {customer_plan}", 1) == customer_certificate()
     expect ask("AMEND B tolerance=200ug") == "OK not_reached 1"
     expect ask("AMEND C tolerance=70ug") == "OK not_reached 1"
-    expect ask("CERTIFICATE 1") == first
+    expect ask("CERTIFICATE 1") == customer_certificate()
     expect ask("CERTIFICATE 1 air=0").ends_with(" measured")
 
-    second = certificate_of("REPEAT 1 1", 2)
-    expect second == customer_certificate(b_passes, c_passes)
+    // A repeat goes by those amendments, and then its own certificate is as final.
+    expect certificate_of("REPEAT 1 1", 2) == customer_certificate(b_passes, c_passes)
     expect ask("AMEND K u_certified=1g u_volume=1cm3") == "OK not_reached 1 2"
-    expect ask("CERTIFICATE 1") == first and ask("CERTIFICATE 2") == second
+    expect ask("CERTIFICATE 1") == customer_certificate()
+    expect ask("CERTIFICATE 2") == customer_certificate(b_passes, c_passes)
   })
 }
 
-test "AMEND names the runs that are left with other details than the rack's" with scenarios {
+test "not_reached leaves out a final run that already has the amended details" with scenarios {
   with_flawless_server(() => {
     place_customer_set()
-    first = certificate_of("RUN {customer_plan}", 1)
-    expect first == customer_certificate()
+    expect certificate_of("RUN {customer_plan}", 1) == customer_certificate()
     expect ask("AMEND A tolerance=25ug") == "OK not_reached 1"
-    expect ask("CERTIFICATE 1") == first
+    expect ask("CERTIFICATE 1") == customer_certificate()
     expect certificate_of("REPEAT 1 1", 2).lines()[1].ends_with(" tolerance=25.000ug fail")
+
+    // Run 1 went by 250 ug, and run 2 by 25 ug.
     expect ask("AMEND A tolerance=250ug") == "OK not_reached 2"
     expect ask("AMEND A tolerance=30ug") == "OK not_reached 1 2"
   })
 }
 
-test "clients that race with a correction all get the same certificate, now and later"
+// ## Amendments that race with other clients
+
+// B's line shows whether the amendment reached the run, which it has to if its reply was just OK.
+fn certificate_after(amend_reply: Str) -> Text {
+  customer_certificate(if amend_reply == "OK" { b_passes } else { b_fails })
+}
+
+test "an amendment that races with a run's start is in its certificate, or is refused as busy"
+    with scenarios {
+  with_flawless_server(() => {
+    place_customer_set()
+    replies = race(["RUN {customer_plan}", "AMEND B tolerance=200ug"])
+    expect replies is ["OK 1", "OK" | "ERR busy"] and ask("WAIT 1") == "OK done"
+    expect ask("CERTIFICATE 1") == certificate_after(replies[1])
+  })
+}
+
+// A certificate takes a while to work out, so the amendment can come in the middle of that.
+test "an amendment that races with certificates is in all of them, or says not_reached"
     with scenarios {
   with_flawless_server(() => {
     place_customer_set()
@@ -1133,24 +1131,22 @@ test "clients that race with a correction all get the same certificate, now and 
       ["CERTIFICATE 1"],
     ])
 
-    later = ask("CERTIFICATE 1")
-    expect replies.all(each => each.last() == later)
-    expect [("OK", b_passes), ("OK not_reached 1", b_fails)].any(((amended, b)) => {
-      replies[1][0] == amended and later == customer_certificate(b)
-    })
+    amend_reply = replies[1][0]
+    expect amend_reply is "OK" | "OK not_reached 1"
+    expect replies.all(each => each.last() == certificate_after(amend_reply))
+    expect ask("CERTIFICATE 1") == certificate_after(amend_reply)
   })
 }
 
-// A certificate for run 1 is asked for first, but it takes a while to work out.
-test "a correction reaches a run unless its reply names it, whoever is asking for a certificate"
+test "an amendment with run= that races with a certificate is in it, or is refused as final"
     with scenarios {
   with_flawless_server(() => {
     place_customer_set()
     _ = result_of("RUN {customer_plan}", 1)
-    replies = race(["CERTIFICATE 1", "AMEND B tolerance=200ug", "CERTIFICATE 1"])
-    expect replies[0] == replies[2]
-    expect replies[1] is "OK" | "OK not_reached 1"
-    expect replies[0] == customer_certificate(if replies[1] == "OK" { b_passes } else { b_fails })
+    expect ask("REMOVE B") == "OK"
+    replies = race(["CERTIFICATE 1", "AMEND B run=1 tolerance=200ug"])
+    expect replies[1] is "OK" | "ERR final"
+    expect replies[0] == certificate_after(replies[1])
   })
 }
 
