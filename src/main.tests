@@ -8,7 +8,13 @@ import server/scenarios {
   write_bytes,
 }
 import ./fixtures { subdivision }
-import ./units
+import ./scenes/client {
+  ask, ask_on, certificate_of, endings, lines_of, race, race_scripts, result_of,
+}
+import ./scenes/sets {
+  b_fails, b_passes, c_passes, customer_certificate, customer_plan, expect_true_masses,
+  load_the_pan, place, place_customer_set, place_exact, place_kilogram_set,
+}
 
 // An option that's none is left to its default.
 fn arguments(speed: Int?, drift: Str? = none, noise: Str? = none) -> List<Text> {
@@ -19,72 +25,12 @@ fn arguments(speed: Int?, drift: Str? = none, noise: Str? = none) -> List<Text> 
   words
 }
 
-fn with_server(speed: Int? = 100_000, drift: Str? = none, noise: Str? = none, scenario: fn()) {
+pub fn with_server(speed: Int? = 100_000, drift: Str? = none, noise: Str? = none, scenario: fn()) {
   scenarios.run(main, settings: arguments(speed, drift, noise).map(word => word[..]), scenario)
 }
 
-fn with_flawless_server(scenario: fn()) {
+pub fn with_flawless_server(scenario: fn()) {
   with_server(speed: none, drift: "0", noise: "0", scenario)
-}
-
-// Sends a line on the named connection, which stays open, and returns the reply.
-fn ask_on(connection: Str, line: Str) -> Text {
-  write_bytes(connection, "{line}\n", 1h).bytes().utf8_lossy().trim_suffix("\n")
-}
-
-fn ask(line: Str) -> Text { ask_on("lab", line) }
-
-// Has a client for each script send its lines, all at once, and returns each client's replies. The
-// test runs many times, with the server's tasks in different orders.
-fn race_scripts(scripts: [List<Text>]) -> List<List<Text>> {
-  simulate(only: [], () => tasks.map_index(scripts.size, i => {
-    scripts[i].map(line => ask_on("client-{i}", line))
-  }))
-}
-
-// The same, with one line for each client.
-fn race(lines: [Text]) -> List<Text> {
-  race_scripts(lines.map(line => [line])).map(replies => replies[0])
-}
-
-// ## Racks
-
-fn place(weight: Str) { expect ask("PLACE {weight}") == "OK" }
-
-// Places steel weights that have exactly their nominal masses, from position 1 on. Each is given as
-// a name and a number of grams, as in "A=500 B=200".
-fn place_exact(standards: Str, unknowns: Str) {
-  var position = 0
-  for (kind, weights) in [("certified", standards), ("actual", unknowns)] {
-    for weight in weights.words() {
-      (name, number) = weight.cut('=')
-      grams = number?.to_int() else panic("a weight has a number of grams")
-      volume = units.volume_text(grams * units.cubic_centimeter / 8)
-      position += 1
-      place("{position} {name} {grams}g {volume} {kind}={grams}g")
-    }
-  }
-}
-
-// A platinum standard and five steel unknowns, for the plan `subdivision`.
-fn place_kilogram_set() {
-  place("1 K 1kg 46cm3 certified=1000.000042g")
-  place("2 A 500g 62.5cm3 actual=500.000110g")
-  place("3 B 200g 25cm3 actual=199.999930g")
-  place("4 C 200g 25cm3 actual=200.000050g")
-  place("5 D 100g 12.5cm3 actual=100.000030g")
-  place("6 E 100g 12.5cm3 actual=99.999980g")
-}
-
-// A platinum standard and three steel unknowns, ready for a certificate. With gaps, K and C have no
-// details.
-fn place_customer_set(has_gaps: Bool = false) {
-  details_of_k = if has_gaps { "" } else { " u_certified=6ug u_volume=0.0005cm3" }
-  details_of_c = if has_gaps { "" } else { " u_volume=0.01cm3" }
-  place("1 K 1kg 46.5cm3 certified=1000.000042g{details_of_k}")
-  place("2 A 500g 62.4cm3 tolerance=250ug actual=500.000110g u_volume=0.01cm3")
-  place("3 B 250g 31.2cm3 actual=250.000050g u_volume=0.01cm3 tolerance=100ug")
-  place("4 C 250g 31.3cm3 actual=250.000005g{details_of_c}")
 }
 
 // ## The rack
@@ -277,28 +223,6 @@ test "the latest 100 runs are kept" with scenarios {
 
 // ## Results
 
-// Returns the words of the result's lines that begin with `kind`.
-fn lines_of(report: Str, kind: Str) -> List<List<Str>> {
-  report.lines().map(line => line.words().list()).filter(words => words[0] == kind)
-}
-
-// Checks the masses of the kilogram set against the `actual` ones, to half a microgram.
-fn expect_true_masses(report: Str) {
-  truth = [
-    ("A", 500_000_110),
-    ("B", 199_999_930),
-    ("C", 200_000_050),
-    ("D", 100_000_030),
-    ("E", 99_999_980),
-  ]
-  masses = lines_of(report, "MASS")
-  expect masses.size == truth.size
-  for i, (name, micrograms) in truth {
-    expect masses[i][1] == name
-    expect units.parse_mass(masses[i][2]) is some(mass) and (mass - micrograms * 1000).abs() < 500
-  }
-}
-
 test "a run finds the weights' true masses" with scenarios {
   with_server(() => {
     place_kilogram_set()
@@ -397,13 +321,6 @@ test "only a run that's done has a result" with scenarios {
 }
 
 // ## Repeats
-
-// Starts a run, which has to get this number, and returns its result.
-fn result_of(command: Str, id: Int) -> Text {
-  expect ask(command) == "OK {id}"
-  expect ask("WAIT {id}") == "OK done"
-  ask("RESULT {id}")
-}
 
 // Returns the numbers of the comparisons whose differences aren't the same in two results.
 fn changed(before: Str, after: Str) -> List<Text> {
@@ -529,11 +446,6 @@ fn place_descent_set() {
   )
 }
 
-// Returns what follows the residual on each of a result's comparisons.
-fn endings(report: Str) -> List<Text> {
-  lines_of(report, "COMPARISON").map(words => words[6..].join(" "))
-}
-
 test "a comparison that only a second standard could check is unchecked" with scenarios {
   dust = each("100ug", "1mg")
   with_server(() => {
@@ -616,32 +528,6 @@ test "a comparison that nothing checks has no detectable error" with scenarios {
 }
 
 // ## Certificates
-
-const customer_plan = "K:A+B+C K:A+B+C A:B+C A:B+C B:C B:C"
-
-// Starts a run, which has to get this number, and returns its certificate.
-fn certificate_of(command: Str, id: Int) -> Text {
-  _ = result_of(command, id)
-  ask("CERTIFICATE {id}")
-}
-
-// How B's and C's lines end, with the tolerances that they're placed with or given later.
-const b_fails = "tolerance=100.000ug fail"
-const b_passes = "tolerance=200.000ug pass"
-const c_passes = "tolerance=70.000ug pass"
-
-// The certificate of the customer's set in the default air, with these endings.
-fn customer_certificate(b: Str = b_fails, c: Str = "measured") -> Text {
-  [
-    "OK 3",
-    "CONVENTIONAL A 500.000230035g error=230.035ug balance=0.001ug standards=3.000ug "
-      + "volumes=0.300ug air=9.392ug expanded=19.729ug tolerance=250.000ug pass",
-    "CONVENTIONAL B 250.000110017g error=110.017ug balance=0.001ug standards=1.500ug "
-      + "volumes=0.150ug air=4.696ug expanded=9.865ug {b}",
-    "CONVENTIONAL C 249.999944992g error=-55.008ug balance=0.001ug standards=1.500ug "
-      + "volumes=0.150ug air=4.720ug expanded=9.910ug {c}",
-  ].join("\n")
-}
 
 test "a certificate gives each conventional mass, its uncertainty and a verdict" with scenarios {
   with_flawless_server(() => {
@@ -1151,12 +1037,6 @@ test "an amendment with run= that races with a certificate is in it, or is refus
 }
 
 // ## Canceling
-
-// Starts a run, and waits until its four steel weights are on the pan.
-fn load_the_pan() {
-  expect ask("RUN {subdivision}") == "OK 1"
-  expect becomes_true(2m, () => ask("RACK").count("on_pan") == 4)
-}
 
 test "a canceled run isn't over until its weights are back" with scenarios {
   with_server(speed: 2, () => {
