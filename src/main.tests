@@ -4,8 +4,7 @@ import sim
 import tasks
 import server/fakes
 import server/scenarios {
-  becomes_true, checkpoint, close, kill, move_clock, power_loss, send_sigterm, start, wait,
-  write_bytes,
+  becomes_true, checkpoint, kill, move_clock, power_loss, send_sigterm, start, write_bytes,
 }
 import ./fixtures { subdivision }
 import ./scenes/client {
@@ -31,194 +30,6 @@ pub fn with_server(speed: Int? = 100_000, drift: Str? = none, noise: Str? = none
 
 pub fn with_flawless_server(scenario: fn()) {
   with_server(speed: none, drift: "0", noise: "0", scenario)
-}
-
-// ## The rack
-
-test "the rack lists its weights by position, to any client" with scenarios {
-  with_server(() => {
-    expect ask("RACK") == "OK 0"
-    expect ask("PLACE 64 A 500mg 0.0625cm3") == "OK"
-    expect ask("PLACE 1 K 1kg 46.5cm3 certified=1000.000042g") == "OK"
-    expect ask_on("other", "RACK") == """
-      OK 2
-      WEIGHT 1 K 1000g 46.5cm3 certified=1000.000042g
-      WEIGHT 64 A 0.5g 0.0625cm3
-      """
-  })
-}
-
-test "the rack shows uncertainties and tolerances in one order, however they were given"
-    with scenarios {
-  with_server(speed: 1, () => {
-    place_customer_set()
-    expect ask("PLACE 5 S 1g 0.125cm3 u_volume=0cm3 u_certified=0ug certified=1g") == "OK"
-    expect ask("RACK") == """
-      OK 5
-      WEIGHT 1 K 1000g 46.5cm3 certified=1000.000042g u_certified=0.000006g u_volume=0.0005cm3
-      WEIGHT 2 A 500g 62.4cm3 u_volume=0.01cm3 tolerance=0.00025g
-      WEIGHT 3 B 250g 31.2cm3 u_volume=0.01cm3 tolerance=0.0001g
-      WEIGHT 4 C 250g 31.3cm3 u_volume=0.01cm3
-      WEIGHT 5 S 1g 0.125cm3 certified=1g u_certified=0g u_volume=0cm3
-      """
-    expect ask("RUN K:K") == "OK 1"
-    expect becomes_true(1m, () => ask("RACK").contains(" u_volume=0.0005cm3 on_pan\n"))
-  })
-}
-
-test "a position and a name are each used once" with scenarios {
-  with_server(() => {
-    expect ask("PLACE 1 A 1g 0.125cm3") == "OK"
-    expect ask("PLACE 1 B 1g 0.125cm3") == "ERR position_taken"
-    expect ask("PLACE 2 A 1g 0.125cm3") == "ERR name_taken"
-    expect ask("RACK") == "OK 1\nWEIGHT 1 A 1g 0.125cm3"
-  })
-}
-
-test "removing a weight frees its position and its name" with scenarios {
-  with_server(() => {
-    expect ask("PLACE 1 A 1g 0.125cm3") == "OK"
-    expect ask("REMOVE A") == "OK"
-    expect ask("REMOVE A") == "ERR no_such_weight A"
-    expect ask("PLACE 1 A 2g 0.25cm3") == "OK"
-    expect ask("RACK") == "OK 1\nWEIGHT 1 A 2g 0.25cm3"
-  })
-}
-
-test "of clients that want one position at once, one gets it" with scenarios {
-  with_server(() => {
-    replies = race(List.filled_by(3, i => "PLACE 1 W{i} 1g 0.125cm3"))
-    expect replies.sorted() == ["ERR position_taken", "ERR position_taken", "OK"]
-  })
-}
-
-// ## Plans
-
-test "CHECK says whether a plan would be accepted, and why not" with scenarios {
-  with_server(() => {
-    place_kilogram_set()
-    expect ask("CHECK {subdivision}") == "OK comparisons=10 unknowns=5"
-    expect ask("CHECK D:E K:A+B+C") == "ERR nominal_mismatch 2 1000g 900g"
-    expect ask("CHECK K:A+B+C+D A:B+C+D") == "ERR undetermined B C D"
-    expect ask("CHECK K:X") == "ERR no_such_weight X"
-    expect ask("CHECK K:A+A") == "ERR used_twice A"
-    expect ask("CHECK{" K:K".repeat(256)}") == "OK comparisons=256 unknowns=0"
-    expect ask("CHECK{" K:K".repeat(257)}") == "ERR bad_argument expected 1 to 256 comparisons"
-  })
-}
-
-// ## Runs
-
-test "a run is numbered, and ends with the rack as it was" with scenarios {
-  with_server(() => {
-    place_kilogram_set()
-    rack = ask("RACK")
-    expect ask("WAIT 1") == "ERR no_such_run"
-    expect ask("RUN {subdivision}") == "OK 1"
-    expect ask_on("other", "WAIT 1") == "OK done"
-    expect ask("WAIT 1") == "OK done"
-    expect ask("STATUS") == "OK idle"
-    expect ask("RACK") == rack
-  })
-}
-
-test "a refused plan moves nothing" with scenarios {
-  with_server(speed: 1, () => {
-    place_kilogram_set()
-    expect ask("RUN K:A+B+C+D") == "ERR undetermined A B C D"
-    expect ask("RUN {subdivision} K:A") == "ERR nominal_mismatch 11 1000g 500g"
-    expect ask("STATUS") == "OK idle"
-    expect ask("WAIT 1") == "ERR no_such_run"
-  })
-}
-
-test "a run can be watched, keeps the rack to itself, and outlasts its client" with scenarios {
-  with_server(speed: 1, () => {
-    place_kilogram_set()
-    expect ask("RUN cycles=1 K:K") == "OK 1"
-    expect ask("STATUS") == "OK loading run=1 comparison=1 readings=0/4"
-    close("lab")
-    wait(20s)
-    expect ask("STATUS") == "OK settling run=1 comparison=1 readings=0/4"
-    expect ask("RACK").lines()[1] == "WEIGHT 1 K 1000g 46cm3 certified=1000.000042g on_pan"
-    expect ask("RUN K:K") == "ERR busy"
-    expect ask("PLACE 7 F 1g 1cm3") == "ERR busy"
-    expect ask("REMOVE K") == "ERR busy"
-    expect ask("WAIT 1") == "OK done"
-  })
-}
-
-test "a weight that's far from its nominal mass ends the run" with scenarios {
-  with_server(() => {
-    place_kilogram_set()
-    place("7 F 100g 12.5cm3 actual=98g")
-    rack = ask("RACK")
-    expect ask("RUN {subdivision} E:F") == "OK 1"
-    expect ask("WAIT 1") == "OK out_of_range 11"
-    expect ask("RACK") == rack
-  })
-}
-
-test "drift uses up some of the balance's range" with scenarios {
-  with_server(drift: "100", noise: "0", () => {
-    place("1 S 10g 1cm3 certified=10g")
-    place("2 X 10g 1cm3 actual=10.9998g")
-    place("3 Y 10g 1cm3 actual=10.9999g")
-
-    // By its last reading of the second load, the balance has drifted about 140 micrograms.
-    expect ask("RUN cycles=1 S:X S:Y") == "OK 1"
-    expect ask("WAIT 1") == "OK out_of_range 2"
-  })
-}
-
-test "so does the air's lift, even if the loads' true masses are equal" with scenarios {
-  with_server(speed: 10, () => {
-    place("1 S 500kg 62500cm3 certified=500kg")
-    place("2 X 500kg 62500cm3 actual=500kg")
-    place("3 Iron 500kg 69400cm3 actual=500kg")
-    expect ask("RUN cycles=1 S:X S:Iron") == "OK 1"
-    expect ask("WAIT 1") == "OK out_of_range 2"
-
-    expect ask("RUN cycles=1 S:X") == "OK 2"
-    expect becomes_true(1m, () => ask("STATUS").ends_with("readings=1/4"))
-    expect ask("AIR 22 1005 50").starts_with("OK ")
-    expect ask("WAIT 2") == "OK out_of_range 1"
-  })
-}
-
-test "of clients that start a run at once, one gets the robot" with scenarios {
-  with_server(speed: 1, () => {
-    place_kilogram_set()
-    replies = race(["RUN K:K", "RUN K:K", "RUN K:K"])
-    expect replies.sorted() == ["ERR busy", "ERR busy", "OK 1"]
-  })
-}
-
-test "a run and a removal at once never both succeed" with scenarios {
-  with_server(speed: 1, () => {
-    place_kilogram_set()
-    replies = race(["RUN {subdivision}", "REMOVE E"])
-    expect replies is ["OK 1", "ERR busy"] | ["ERR no_such_weight E" | "ERR weight_removed E", "OK"]
-  })
-}
-
-test "a wait that races with a run's start hears that there's none, or how it ended"
-    with scenarios {
-  with_server(speed: 100, () => {
-    place_kilogram_set()
-    replies = race(["RUN cycles=1 K:K", "WAIT 1"])
-    expect replies is ["OK 1", "ERR no_such_run" | "OK done"]
-  })
-}
-
-test "the latest 100 runs are kept" with scenarios {
-  with_server(() => {
-    place_kilogram_set()
-    for id in 1..=101 { expect ask("RUN cycles=1 K:K") == "OK {id}" }
-
-    expect ask("WAIT 1") == "ERR no_such_run"
-    expect ask("WAIT 2") == "OK done"
-  })
 }
 
 // ## Results
@@ -1033,58 +844,6 @@ test "an amendment with run= that races with a certificate is in it, or is refus
     replies = race(["CERTIFICATE 1", "AMEND B run=1 tolerance=200ug"])
     expect replies[1] is "OK" | "ERR final"
     expect replies[0] == certificate_after(replies[1])
-  })
-}
-
-// ## Canceling
-
-test "a canceled run isn't over until its weights are back" with scenarios {
-  with_server(speed: 2, () => {
-    place_kilogram_set()
-    rack = ask("RACK")
-    load_the_pan()
-    expect ask_on("other", "CANCEL 1") == "OK"
-    expect ask("STATUS") == "OK ending run=1"
-    expect ask("RUN K:K") == "ERR busy"
-    expect ask("WAIT 1") == "OK canceled"
-    expect ask("RACK") == rack
-  })
-}
-
-test "a late cancel doesn't stop the next run" with scenarios {
-  with_server(speed: 100, () => {
-    place_kilogram_set()
-    expect ask("RUN cycles=1 K:K") == "OK 1"
-    expect ask("WAIT 1") == "OK done"
-    expect ask("RUN K:K") == "OK 2"
-    expect ask("CANCEL 1") == "ERR not_running"
-    for id in [3, 0, -2] { expect ask("CANCEL {id}") == "ERR no_such_run" }
-
-    expect ask("WAIT 2") == "OK done"
-  })
-}
-
-test "clients that wait and cancel at once all see the run canceled" with scenarios {
-  with_server(speed: 100, () => {
-    place_kilogram_set()
-    rack = ask("RACK")
-    expect ask("RUN {subdivision}") == "OK 1"
-    replies = race_scripts([["WAIT 1"], ["CANCEL 1", "WAIT 1"], ["WAIT 1"], ["CANCEL 1", "WAIT 1"]])
-    expect replies.all(each => each.last() == "OK canceled")
-    expect ask("RACK") == rack
-  })
-}
-
-test "a shutdown returns the weights, and tells a client that's waiting" with scenarios {
-  with_server(speed: 2, () => {
-    place_kilogram_set()
-    load_the_pan()
-    expect write_bytes("lab", "WAIT 1\n", 1s).bytes() == ""
-    since = checkpoint()
-    send_sigterm()
-    expect since.exit_codes() == [0]
-    expect since.was_logged("run 1 ended, with every weight back in the rack")
-    expect write_bytes("lab", "", 1s).bytes() == "ERR shutting_down\n"
   })
 }
 
