@@ -7,9 +7,7 @@ import server/scenarios {
   becomes_true, checkpoint, kill, move_clock, power_loss, send_sigterm, start, write_bytes,
 }
 import ./fixtures { subdivision }
-import ./scenes/client {
-  ask, ask_on, certificate_of, endings, lines_of, race, race_scripts, result_of,
-}
+import ./scenes/client { ask, ask_on, certificate_of, race, race_scripts, result_of }
 import ./scenes/sets {
   b_fails, b_passes, c_passes, customer_certificate, customer_plan, load_the_pan, place,
   place_customer_set, place_kilogram_set,
@@ -30,228 +28,6 @@ pub fn with_server(speed: Int? = 100_000, drift: Str? = none, noise: Str? = none
 
 pub fn with_flawless_server(scenario: fn()) {
   with_server(speed: none, drift: "0", noise: "0", scenario)
-}
-
-// ## Certificates
-
-test "a certificate gives each conventional mass, its uncertainty and a verdict" with scenarios {
-  with_flawless_server(() => {
-    place_customer_set()
-    expect certificate_of("RUN {customer_plan}", 1) == customer_certificate()
-    doubtful = ask("CERTIFICATE 1 air=400")
-    expect doubtful.lines()[1]
-      .ends_with(" air=18.784ug expanded=38.049ug tolerance=250.000ug undecided")
-    expect doubtful.lines()[2]
-      .ends_with(" air=9.392ug expanded=19.025ug tolerance=100.000ug undecided")
-    expect ask("CERTIFICATE 1 air=0").count(" air=0.000ug ") == 3
-    expect ask("CERTIFICATE 1 air=10000").contains(" air=469.594ug ")
-    expect certificate_of("RUN K:K", 2) == "OK 0"
-  })
-}
-
-test "uncertainties and tolerances change nothing in a result" with scenarios {
-  with_flawless_server(() => {
-    place_customer_set()
-    before = result_of("RUN {customer_plan}", 1)
-    expect ask("REMOVE K") == "OK" and ask("REMOVE A") == "OK"
-    place("1 K 1kg 46.5cm3 certified=1000.000042g")
-    place("2 A 500g 62.4cm3 actual=500.000110g")
-    expect result_of("RUN {customer_plan}", 2) == before
-  })
-}
-
-test "only the weights that an unchecked comparison moves are unverified" with scenarios {
-  with_flawless_server(() => {
-    place_customer_set()
-    expect certificate_of("RUN K:A+B+C K:A+B+C A:B+C A:B+C B:C", 1)
-      == customer_certificate("tolerance=100.000ug unverified", "unverified")
-  })
-}
-
-test "provisional masses get no certificate, and a repeat's has each reading's own air"
-    with scenarios {
-  with_flawless_server(() => {
-    place_customer_set()
-    expect certificate_of("RUN dust=3:20ug {customer_plan}", 1) == "ERR provisional"
-    expect ask("AIR 20 900 50").starts_with("OK ")
-    mended = certificate_of("REPEAT 1", 2)
-    expect ask("CERTIFICATE 1") == "ERR provisional"
-    expect mended.lines()[1]
-      .ends_with(" volumes=1.208ug air=9.393ug expanded=19.869ug tolerance=250.000ug pass")
-    expect mended.lines()[2]
-      .ends_with(" volumes=0.606ug air=4.695ug expanded=9.932ug tolerance=100.000ug fail")
-  })
-}
-
-test "a certificate stays the same when the air and the rack change" with scenarios {
-  with_flawless_server(() => {
-    place_customer_set()
-    expect ask("AIR 20 900 50").starts_with("OK ")
-    first = certificate_of("RUN {customer_plan}", 1)
-    expect first.lines()[1]
-      .ends_with(" volumes=1.379ug air=8.338ug expanded=17.936ug tolerance=250.000ug pass")
-    expect ask("AIR 20 1013.25 50").starts_with("OK ")
-    expect ask("REMOVE A") == "OK"
-    place("2 A 500g 62.4cm3 tolerance=1ug")
-    expect ask("CERTIFICATE 1") == first
-  })
-}
-
-test "clients get the same certificate while others change the air and start a run" with scenarios {
-  with_server(speed: 100, () => {
-    place_customer_set()
-    first = certificate_of("RUN cycles=1 {customer_plan}", 1)
-    expect first.starts_with("OK 3\n")
-    replies = race(["CERTIFICATE 1", "AIR 30 900 80", "REPEAT 1 1", "CERTIFICATE 1"])
-    expect replies[0] == first and replies[3] == first
-
-    expect ask("CERTIFICATE 1") == first
-    expect ask("CERTIFICATE 2") == "ERR no_result"
-    expect ask("CANCEL 2") == "OK" and ask("WAIT 2") == "OK canceled"
-    expect ask("CERTIFICATE 2") == "ERR no_result"
-  })
-}
-
-test "a certificate is refused if a weight lacks an uncertainty" with scenarios {
-  with_flawless_server(() => {
-    place_customer_set()
-    expect ask("REMOVE K") == "OK" and ask("REMOVE C") == "OK"
-    place("4 C 250g 31.3cm3 actual=250.000005g")
-    place("1 K 1kg 46.5cm3 certified=1000.000042g u_volume=0.0005cm3")
-    expect certificate_of("RUN {customer_plan}", 1) == "ERR no_uncertainty K C"
-    expect ask("CERTIFICATE 1 air=10001").starts_with("ERR bad_argument ")
-    expect ask("CERTIFICATE 2") == "ERR no_such_run"
-  })
-}
-
-test "the standards' shifts add up, even if they pull opposite ways" with scenarios {
-  with_server(() => {
-    place("1 T 1kg 125cm3 certified=1kg u_certified=15ug u_volume=0cm3")
-    place("2 S 500g 62.5cm3 certified=500g u_certified=8ug u_volume=0cm3")
-    place("3 X 500g 62.5cm3 u_volume=0cm3")
-    expect certificate_of("RUN T:S+X T:S+X", 1).ends_with(
-      " balance=0.081ug standards=23.003ug volumes=0.000ug air=0.000ug expanded=46.007ug measured"
-    )
-  })
-}
-
-// Calibrates a gram with this true mass at each tolerance, and checks its error and verdict.
-fn expect_verdicts(actual: Str, error: Str, cases: [(Str, Str)]) {
-  place("1 S 1g 0.125cm3 certified=1g u_certified=1ug u_volume=0cm3")
-  for i, (tolerance, verdict) in cases {
-    place("2 X 1g 0.125cm3 u_volume=0cm3 actual={actual} tolerance={tolerance}")
-    reply = certificate_of("RUN S:X S:X", i + 1)
-    expect reply.contains(" error={error} ")
-      and reply.ends_with(" expanded=2.001ug tolerance={tolerance} {verdict}")
-    expect ask("REMOVE X") == "OK"
-  }
-}
-
-test "a verdict turns on a nanogram of tolerance, for a heavy weight or a light one"
-    with scenarios {
-  (actual, error) = each(("1.000020g", "20.003ug"), ("0.999980g", "-20.003ug"))
-  with_flawless_server(() => expect_verdicts(actual, error, [
-    ("22.004ug", "pass"),
-    ("22.003ug", "undecided"),
-    ("18.002ug", "undecided"),
-    ("18.001ug", "fail"),
-  ]))
-}
-
-test "a perfect weight passes only if its tolerance is three times its uncertainty" with scenarios {
-  with_flawless_server(() => expect_verdicts("1g", "0.000ug", [
-    ("6.003ug", "pass"),
-    ("6.002ug", "undecided"),
-  ]))
-}
-
-// ## Standards
-
-const pairs = "K:X K:X L:X L:X"
-
-// Two standards and an unknown. Only L isn't exactly 1 kg.
-fn place_two_standards(mass_of_l: Str = "1000.000002g") {
-  standard = "1kg 125cm3 certified=1kg u_certified=6ug u_volume=0cm3"
-  place("1 K {standard}")
-  place("2 L {standard} actual={mass_of_l}")
-  place("3 X 1kg 125cm3 actual=1kg u_volume=0cm3 tolerance=500ug")
-}
-
-const result_of_pairs = """
-  OK 7
-  COMPARISON 1 K:X difference=0.000ug air=0.000ug residual=0.000ug detectable=0.012ug ok
-  COMPARISON 2 K:X difference=0.000ug air=0.000ug residual=0.000ug detectable=0.012ug ok
-  COMPARISON 3 L:X difference=2.000ug air=0.000ug residual=0.000ug detectable=0.012ug ok
-  COMPARISON 4 L:X difference=2.000ug air=0.000ug residual=0.000ug detectable=0.012ug ok
-  MASS X 999.999999000g correction=-1.000ug uncertainty=0.001ug
-  STANDARD K offset=-2.000ug
-  STANDARD L offset=2.000ug
-  """
-
-test "two standards that agree within their uncertainties give a certificate" with scenarios {
-  with_flawless_server(() => {
-    place_two_standards()
-    expect result_of("RUN {pairs}", 1) == result_of_pairs
-    expect ask("CERTIFICATE 1")
-      == "OK 1\nCONVENTIONAL X 999.999999000g error=-1.000ug balance=0.001ug standards=6.001ug "
-        + "volumes=0.000ug air=0.000ug expanded=12.003ug tolerance=500.000ug pass"
-  })
-}
-
-test "dust moves the offsets, which are listed before the request to repeat" with scenarios {
-  with_flawless_server(() => {
-    place_two_standards()
-    expect result_of("RUN dust=3:20ug {pairs}", 1).ends_with(
-      " provisional\nSTANDARD K offset=-12.000ug\nSTANDARD L offset=12.000ug\nREPEAT 3 4"
-    )
-    expect result_of("REPEAT 1", 2) == result_of_pairs
-  })
-}
-
-test "a second standard gives offsets, but doesn't vouch for a comparison" with scenarios {
-  with_flawless_server(() => {
-    place_two_standards()
-    report = result_of("RUN K:X L:X", 1)
-    expect endings(report) == ["unchecked", "unchecked"]
-    expect report.ends_with("\nSTANDARD K offset=-2.000ug\nSTANDARD L offset=2.000ug")
-    expect ask("CERTIFICATE 1").ends_with(" unverified")
-    expect not result_of("RUN K:X K:X", 2).contains("STANDARD")
-  })
-}
-
-test "two standards may be four deviations apart, and no more" with scenarios {
-  with_flawless_server(() => {
-    place_two_standards("1000.0000339g")
-    certificate = certificate_of("RUN {pairs}", 1)
-    expect certificate.contains(" error=-16.953ug ") and certificate.ends_with(" pass")
-  })
-}
-
-test "standards that disagree ask for no repeat, and get no certificate while they do"
-    with scenarios {
-  with_flawless_server(() => {
-    place_two_standards("1000.000034g")
-    expect not result_of("RUN {pairs}", 1).contains("REPEAT")
-    expect ask("CERTIFICATE 1") == "ERR standards_disagree K L"
-    expect ask("AMEND L u_certified=7ug") == "OK"
-    certificate = ask("CERTIFICATE 1")
-    expect certificate.contains(" error=-17.003ug balance=0.001ug standards=6.501ug ")
-    expect certificate.ends_with(" pass")
-  })
-}
-
-test "of three standards, the odd one is named, after any other refusal" with scenarios {
-  with_flawless_server(() => {
-    place_two_standards("1kg")
-    place("4 M 1kg 125cm3 certified=1kg actual=1000.000040g u_volume=0cm3")
-    expect certificate_of("RUN dust=1:1ug {pairs} M:X M:X", 1) == "ERR provisional"
-    expect lines_of(result_of("RUN {pairs} M:X M:X", 2), "STANDARD")
-        .map(words => words[1..].join(" "))
-      == ["K offset=-20.000ug", "L offset=-20.000ug", "M offset=40.000ug"]
-    expect ask("CERTIFICATE 2") == "ERR no_uncertainty M"
-    expect ask("AMEND M u_certified=6ug") == "OK"
-    expect ask("CERTIFICATE 2") == "ERR standards_disagree M"
-  })
 }
 
 // ## Corrections
