@@ -3,7 +3,7 @@
 // commands.
 import sim
 import server/scenarios {
-  becomes_true, checkpoint, kill, move_clock, power_loss, send_sigterm, start,
+  becomes_true, checkpoint, kill, move_clock, power_loss, run_command, send_sigterm, start,
 }
 import ./fixtures { subdivision }
 import ./scenes/client { ask, ask_on }
@@ -67,6 +67,22 @@ test "a step that panics ends its run, with the weights back and the robot ready
 }
 
 // ## Starting and stopping
+
+test "an option that's out of range is named, and the server doesn't start" {
+  (option, value) = each(
+    ("--speed", "0"),
+    ("--speed", "1000001"),
+    ("--drift", "100.001"),
+    ("--drift", "-100.001"),
+    ("--noise", "10000.001"),
+    ("--noise", "-1"),
+  )
+  scenarios.run(main, autostart: false, () => {
+    ended = run_command("--listen 127.0.0.1:8090 {option} {value}")
+    expect ended.exit_code == 2 and ended.stdout == ""
+    expect ended.stderr.lines()[0].contains(option)
+  })
+}
 
 test "a shutdown doesn't wait for an idle client" {
   with_server(() => {

@@ -173,6 +173,24 @@ test "a removed weight's gap can be filled in its run, until that gives a certif
   })
 }
 
+test "run= amends a repeat without the run that it came from" {
+  with_flawless_server(() => {
+    place("1 S 1g 0.125cm3 certified=1g u_certified=1ug u_volume=0cm3")
+    place("2 X 1g 0.125cm3 actual=1g")
+    _ = result_of("RUN S:X S:X", 1)
+    _ = result_of("REPEAT 1 1", 2)
+    expect ask("REMOVE X") == "OK"
+    expect ask("AMEND X run=2 u_volume=0cm3 tolerance=10ug") == "OK"
+    expect ask("CERTIFICATE 2").ends_with(" expanded=2.001ug tolerance=10.000ug pass")
+    expect ask("CERTIFICATE 1") == "ERR no_uncertainty X"
+
+    expect ask("AMEND S u_certified=1ug") == "OK"
+    expect ask("AMEND S u_certified=2ug") == "OK not_reached 2"
+    expect ask("AMEND X run=1 u_volume=0cm3") == "OK"
+    expect ask("CERTIFICATE 1").ends_with(" expanded=4.001ug measured")
+  })
+}
+
 test "AMEND with a run is refused for the first reason that applies" {
   with_flawless_server(() => {
     place_customer_set()

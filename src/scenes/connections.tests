@@ -87,6 +87,16 @@ test "a line that isn't a command, or is too long, closes the connection" {
   })
 }
 
+test "a connection is closed without a word after a minute with no request" {
+  with_server(() => {
+    expect ask("STATUS") == "OK idle"
+    early = write_bytes("lab", "", 59s)
+    expect early.bytes() == "" and not early.is_closed()
+    late = write_bytes("lab", "", 2s)
+    expect late.bytes() == "" and late.is_closed()
+  })
+}
+
 test "a half-closed WAIT is dropped after a minute, and an open one isn't" {
   with_server(speed: 2, () => {
     place_kilogram_set()

@@ -45,6 +45,16 @@ test "a position and a name are each used once" {
   })
 }
 
+test "a name has up to 32 characters, and its case counts" {
+  with_server(() => {
+    expect ask("PLACE 1 {"n".repeat(33)} 1g 0.125cm3").starts_with("ERR bad_argument expected ")
+    expect ask("PLACE 1 {"n".repeat(32)} 1g 0.125cm3") == "OK"
+    expect ask("PLACE 2 a_1-B.2 1g 0.125cm3") == "OK"
+    expect ask("PLACE 3 A_1-B.2 1g 0.125cm3") == "OK"
+    expect ask("RACK").ends_with("\nWEIGHT 2 a_1-B.2 1g 0.125cm3\nWEIGHT 3 A_1-B.2 1g 0.125cm3")
+  })
+}
+
 test "removing a weight frees its position and its name" {
   with_server(() => {
     expect ask("PLACE 1 A 1g 0.125cm3") == "OK"

@@ -108,6 +108,16 @@ test "a run is judged by the balance's noise and its own number of cycles" {
   })
 }
 
+test "of several cycles= options, the last counts" {
+  (first, last, detectable, uncertainty) = each((1, 4, "0.566", "0.070"), (4, 1, "1.132", "0.141"))
+  with_server(() => {
+    place_exact(standards: "S=1", unknowns: "X=1")
+    report = result_of("RUN cycles={first} S:X S:X cycles={last}", 1)
+    expect endings(report) == List<Text>.filled(2, "detectable={detectable}ug ok")
+    expect report.ends_with(" uncertainty={uncertainty}ug")
+  })
+}
+
 test "the masses are the same if the weather changes throughout the run" {
   with_server(speed: 1000, () => {
     place_kilogram_set()
