@@ -56,7 +56,7 @@ pub fn Draft.new(plan: Frozen<Plan>, take report: Report) -> Draft {
   inputs = conventional.inputs_of(plan.value, report.findings.map(finding => finding.difference))
   doubts =
     List.filled_by(report.findings.size, i => i).filter(i => report.findings[i].verdict is not :ok)
-  Draft { plan, report, inputs, is_unverified: plan.system.moved_by(doubts) }
+  Draft { plan, report, inputs, is_unverified: plan.anchored_fit.moved_by(doubts) }
 }
 
 // Returns an entry for each of the report's masses.
@@ -82,7 +82,7 @@ pub fn Draft.certify(self, register: Register, air_ppm: Ppm) -> List<Entry> {
   }
 
   budgets =
-    conventional.budgets(@report.masses, @inputs, @plan.system.determinant, register, air_ppm)
+    conventional.budgets(@report.masses, @inputs, @plan.anchored_fit.determinant, register, air_ppm)
   disagreeing = @report.offsets.filter(offset => offset.disagrees(register))
   if not disagreeing.is_empty() {
     fail Refusal.standards_disagree(disagreeing.map(offset => copy offset.weight.name[..]))
@@ -126,7 +126,7 @@ fn judge(error: Integer, expanded: Integer, tolerance: Mass?) -> Verdict {
 // ## For claims
 
 spec fn rests_on_doubt(plan: Plan, report: Report, j: Int) -> Bool {
-  any i, finding in report.findings { finding.verdict is not :ok and plan.system.moves(i, j) }
+  any i, finding in report.findings { finding.verdict is not :ok and plan.anchored_fit.moves(i, j) }
 }
 
 spec fn Entry.is_of(self, fitted: Fitted) -> Bool {

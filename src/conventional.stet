@@ -3,7 +3,7 @@
 // That's the mass of steel at 8000 kg/m3 that would balance it in air of 1.2 kg/m3. An input's
 // shift is how far it would move if that input were higher by its standard uncertainty. The fit is
 // linear, so a shift is found by fitting just the change in each difference. Shifts are multiplied
-// by the system's determinant to keep them whole, and only their totals are rounded.
+// by the anchored fit's determinant to keep them whole, and only their totals are rounded.
 import big { Integer }
 import ./comparison { Load }
 import ./cycles { Difference }
@@ -99,8 +99,8 @@ fn input_of(weight: Frozen<Weight>, plan: Plan, differences: [Difference]) -> In
 
   Input {
     weight,
-    by_certified: plan.system.scaled_solution(masses),
-    by_volume: plan.system.scaled_solution(lifts),
+    by_certified: plan.anchored_fit.scaled_solution(masses),
+    by_volume: plan.anchored_fit.scaled_solution(lifts),
   }
 }
 

@@ -23,7 +23,7 @@ test "a weight that would float has a conventional mass below zero" {
 
 fn budgets_for(plan: Plan, register: Register, report: Report, air_ppm: Ppm) -> List<Budget> {
   inputs = inputs_of(plan, report.findings.map(finding => finding.difference))
-  budgets(report.masses, inputs, plan.system.determinant, register, air_ppm)
+  budgets(report.masses, inputs, plan.anchored_fit.determinant, register, air_ppm)
 }
 
 fn budgets_of(rack: Rack, text: Str) -> List<Budget> {
@@ -72,7 +72,8 @@ fn Beliefs.difference(self, comparison: comparison.Comparison, readings: [Readin
 fn Beliefs.fit(self, plan: Plan, readings: [List<Reading>]) -> List<F64> {
   size = plan.unknowns.size
   rows = List.filled_by(readings.size, i => {
-    plan.system.rows[i].map(cell => F64(cell)) + [@difference(plan.comparisons[i], readings[i])]
+    plan.anchored_fit.rows[i].map(cell => F64(cell))
+      + [@difference(plan.comparisons[i], readings[i])]
   })
 
   var matrix =

@@ -1,6 +1,6 @@
 // How far each standard is from what the others make it. All amounts are in nanograms.
 //
-// Making one standard an unknown adds one column to the plan's system. The fit of that column
+// Making one standard an unknown adds one column to the plan's anchored fit. The fit of that column
 // depends only on the part of it that the unknowns can't stand in for, which is its residuals. So
 // nothing has to be solved again.
 import big { Integer }
@@ -33,7 +33,7 @@ pub fn offsets_of(plan: Plan, values: [Int], variance: Size) -> List<Offset> {
   columns = plan.standards.map(standard => column_of(standard, plan.comparisons))
   var offsets = List<Offset>()
   for at, weight in plan.standards {
-    own_part = plan.system.scaled_residuals(columns[at])
+    own_part = plan.anchored_fit.scaled_residuals(columns[at])
     scale = dot(columns[at], own_part)
     if scale.is_zero() { continue }
 
@@ -41,7 +41,7 @@ pub fn offsets_of(plan: Plan, values: [Int], variance: Size) -> List<Offset> {
       weight,
       scaled: dot(values, own_part),
       scale,
-      noise: scale.mul(plan.system.determinant).mul_int(variance),
+      noise: scale.mul(plan.anchored_fit.determinant).mul_int(variance),
       pulls: List.filled_by(columns.size, other => Pull {
         serial: plan.standards[other].serial,
         amount: dot(columns[other], own_part),

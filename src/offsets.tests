@@ -22,8 +22,8 @@ fn offset_by_refit(job: Job, at: Int, masses: [Int]) -> Integer? {
     masses[i] - plan.comparisons[i].net(weight => Int(weight.certified else weight.nominal))
   })
 
-  scale = plan.system.determinant
-  scaled = plan.system.scaled_solution(values)[j].add(scale.mul_int(gram - certified))
+  scale = plan.anchored_fit.determinant
+  scaled = plan.anchored_fit.scaled_solution(values)[j].add(scale.mul_int(gram - certified))
   scaled.div_rounded(scale, :half_even)
 }
 

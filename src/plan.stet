@@ -11,14 +11,15 @@ pub const max_comparisons = 256
 // A comparison as a client asks for it, by the names of the weights in each load.
 pub data Request { a: List<Name>, b: List<Name> }
 
-// `system` fits the unknowns' masses, given the standards'. `checks` takes no mass as known, so it
-// only says how well the comparisons agree with each other.
+// A plan has two fits. The anchored one holds each standard at its certified mass, and gives the
+// unknowns' masses. The free one takes no mass as known, so it only says how well the comparisons
+// agree with each other.
 pub type Plan {
   pub readonly comparisons: List<Comparison>,
   pub readonly unknowns: List<Frozen<Weight>>,
   pub readonly standards: List<Frozen<Weight>>,
-  pub readonly system: Frozen<System>,
-  pub readonly checks: Frozen<System>,
+  pub readonly anchored_fit: Frozen<System>,
+  pub readonly free_fit: Frozen<System>,
 }
   // Each weight that's compared is a standard, or else is one of the unknowns.
   claim every comparison in @comparisons {
@@ -28,13 +29,16 @@ pub type Plan {
     every weight in comparison.a + comparison.b { is_listed_if_standard(weight, @standards) }
   }
 
-  // The system has an equation for each comparison, and a column for each unknown.
-  claim @system.rows.size == @comparisons.size and @system.unknown_count() == @unknowns.size
-  claim every i, comparison in @comparisons { is_equation(@system.rows[i], comparison, @unknowns) }
+  // The anchored fit has an equation for each comparison, and a column for each unknown.
+  claim @anchored_fit.rows.size == @comparisons.size
+    and @anchored_fit.unknown_count() == @unknowns.size
+  claim every i, comparison in @comparisons {
+    is_equation(@anchored_fit.rows[i], comparison, @unknowns)
+  }
 
-  // The checks have those columns too, and can account for any mass that a standard may have.
-  claim @checks.begins_with(@system.value)
-  claim every standard in @standards { @checks.is_sound(counts_of(standard, @comparisons)) }
+  // The free fit has those columns too, and can account for any mass that a standard may have.
+  claim @free_fit.begins_with(@anchored_fit.value)
+  claim every standard in @standards { @free_fit.is_sound(counts_of(standard, @comparisons)) }
 
 pub fn Plan.new(rack: Rack, requests: [Request]) -> Plan fails Refusal {
   // It has the comparisons that were asked for, in order.
@@ -70,7 +74,8 @@ pub fn Plan.new(rack: Rack, requests: [Request]) -> Plan fails Refusal {
     counted_once(unknowns, weight.position)
   }
 
-  system = System(comparisons.map(each => equation(each, unknowns)), unknowns.size) catch e {
+  rows = comparisons.map(each => equation(each, unknowns))
+  anchored_fit = Frozen.of(System(rows, unknowns.size)) catch e {
     fail Refusal.undetermined(e.unknowns.map(index => copy unknowns[index].name[..]))
   }
 
@@ -81,18 +86,17 @@ pub fn Plan.new(rack: Rack, requests: [Request]) -> Plan fails Refusal {
     counted_once(standards, weight.position)
   }
 
-  shared = Frozen.of(system)
-  checks = checks_for(shared, standards.map(standard => column_of(standard, comparisons)))
-  Plan { comparisons, unknowns, standards, system: shared, checks }
+  free_fit = free_fit_of(anchored_fit, standards.map(standard => column_of(standard, comparisons)))
+  Plan { comparisons, unknowns, standards, anchored_fit, free_fit }
 }
 
-// Makes unknowns of the standards too. A lone standard only sets the scale, and then the system
-// itself will do.
-fn checks_for(system: Frozen<System>, columns: [Column]) -> Frozen<System> {
-  claim result.begins_with(system.value) and every column in columns { result.is_sound(column) }
+// Makes unknowns of the standards too. A lone standard only sets the scale, and then the anchored
+// fit itself will do.
+fn free_fit_of(anchored: Frozen<System>, columns: [Column]) -> Frozen<System> {
+  claim result.begins_with(anchored.value) and every column in columns { result.is_sound(column) }
 
-  if columns.all(column => system.fits_exactly(column)) { return system }
-  Frozen.of(system.widened(columns))
+  if columns.all(column => anchored.fits_exactly(column)) { return anchored }
+  Frozen.of(anchored.widened(columns))
 }
 
 // Returns how many times the weight counts in each comparison's difference.
@@ -217,14 +221,14 @@ pub proof fn Plan.determines(self, one: Masses, other: Masses) {
     every weight in comparison.a + comparison.b { one.of(weight) == other.of(weight) }
   }
 
-  prove every i, row in @system.rows {
+  prove every i, row in @anchored_fit.rows {
     value_of(row, @corrections_in(one)) == value_of(row, @corrections_in(other))
   } by {
     @equation_holds(one, i)
     @equation_holds(other, i)
   }
 
-  @system.determines(@corrections_in(one), @corrections_in(other))
+  @anchored_fit.determines(@corrections_in(one), @corrections_in(other))
 }
 
 // True if these are the rack's weights of these names, with none twice.

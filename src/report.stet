@@ -74,7 +74,7 @@ pub fn Report.new(
   claim result.masses.size == plan.unknowns.size
   claim every j, fitted in result.masses { fitted.weight == plan.unknowns[j] }
   claim every j, fitted in result.masses {
-    plan.system.is_fit(values_of(plan, differences), j, fitted.correction.value())
+    plan.anchored_fit.is_fit(anchored_values(plan, differences), j, fitted.correction.value())
   }
 
   // **Rule 4.** If the differences and the certificates are true, then so is every mass.
@@ -96,7 +96,7 @@ pub fn Report.new(
 
   // **Rule 5.** The robot asks for a repeat exactly when some comparison is over four standard
   // deviations from what the rest predict.
-  spec misfits = plan.checks.misfits(measured_in(differences))
+  spec misfits = plan.free_fit.misfits(free_values(differences))
   claim result.findings.size == misfits.size
   claim result.findings.any(finding => finding.verdict is :repeat)
     == (any misfit in misfits { is_above(misfit, 16 * variance) })
@@ -117,25 +117,25 @@ pub fn Report.new(
   // It's ok only if 40 standard deviations are enough too, and weak only if they aren't.
   claim every i, finding in result.findings { (finding.detectable is none) == (misfits[i] is none) }
 
-  claim every i, finding in result.findings { is_rated(finding, plan.checks.value, i, variance) }
+  claim every i, finding in result.findings { is_rated(finding, plan.free_fit.value, i, variance) }
 
-  values = values_of(plan, differences)
+  values = anchored_values(plan, differences)
   prove every masses: Masses {
     if explain(masses, plan, differences) {
-      plan.system.is_solved_by(Solution { unknowns: plan.corrections_in(masses) }, values)
+      plan.anchored_fit.is_solved_by(Solution { unknowns: plan.corrections_in(masses) }, values)
     }
   } by {
-    prove every i, row in plan.system.rows {
+    prove every i, row in plan.anchored_fit.rows {
       values[i] == least_squares.value_of(row, plan.corrections_in(masses))
     } by {
       plan.equation_holds(masses, i)
     }
   }
 
-  corrections = plan.system.solve(values)
-  uncertainties = plan.system.standard_deviations(variance)
+  corrections = plan.anchored_fit.solve(values)
+  uncertainties = plan.anchored_fit.standard_deviations(variance)
 
-  measured = measured_in(differences)
+  measured = free_values(differences)
   prove every masses: Masses {
     if are_true(differences, plan, masses) {
       every misfit in misfits { not is_above(misfit, 0) }
@@ -143,19 +143,19 @@ pub fn Report.new(
   } by {
     plan.truth_is_sound(masses)
     prove measured == plan.differences_in(masses)
-    plan.checks.sound_values_fit(measured, misfits)
+    plan.free_fit.sound_values_fit(measured, misfits)
   }
 
-  residuals = plan.checks.residuals(measured)
-  squared_detectable = plan.checks.squared_detectable_errors(misfit_limit(variance))
-  verdicts = judge(plan.checks.value, measured, variance, repeated)
+  residuals = plan.free_fit.residuals(measured)
+  squared_detectable = plan.free_fit.squared_detectable_errors(misfit_limit(variance))
+  verdicts = judge(plan.free_fit.value, measured, variance, repeated)
   prove every i, each in misfits {
     if each is some(misfit) {
       residuals[i].value().abs() * (residuals[i].value().abs() - 1) <= misfit.value()
     }
   } by {
     if each is some(misfit) {
-      plan.checks.misfit_bounds_residual(measured, i, misfit, residuals[i])
+      plan.free_fit.misfit_bounds_residual(measured, i, misfit, residuals[i])
     }
   }
 
@@ -167,10 +167,10 @@ pub fn Report.new(
     verdict: qualify(verdicts[i], squared_detectable[i], variance),
   })
 
-  prove every i, finding in findings { is_rated(finding, plan.checks.value, i, variance) } by {
+  prove every i, finding in findings { is_rated(finding, plan.free_fit.value, i, variance) } by {
     if squared_detectable[i] is some(least) and finding.detectable is some(error) {
-      plan.checks.reaches_from_least(i, least, 40 * 40 * variance, 16 * variance)
-      plan.checks.reaches_from_least(i, least, error.value() * error.value(), 16 * variance)
+      plan.free_fit.reaches_from_least(i, least, 40 * 40 * variance, 16 * variance)
+      plan.free_fit.reaches_from_least(i, least, error.value() * error.value(), 16 * variance)
     }
   }
 
@@ -185,10 +185,12 @@ pub fn Report.new(
   }
 }
 
-fn measured_in(differences: [Difference]) -> List<Int> { differences.map(each => each.mass) }
+// The free fit takes the differences as they are.
+fn free_values(differences: [Difference]) -> List<Int> { differences.map(each => each.mass) }
 
-// The nominal masses cancel. Taking out the standards leaves just the unknowns' corrections.
-fn values_of(plan: Plan, differences: [Difference]) -> List<Int> {
+// The anchored fit takes the standards out of them first. The nominal masses cancel, so that leaves
+// just the unknowns' corrections.
+fn anchored_values(plan: Plan, differences: [Difference]) -> List<Int> {
   List.filled_by(
     differences.size,
     i => differences[i].mass - plan.comparisons[i].net(known_correction),

@@ -143,8 +143,9 @@ test "a comparison is ok or weak only if the other such bear it out, or else it 
     verdicts = Report(plan, differences, 100, repeated).verdicts()
 
     passed = List.filled_by(values.size, i => i).filter(i => verdicts[i] is :ok | :weak)
-    among_all = plan.system.misfits(values)
-    among_passed = misfits_among(passed.map(i => plan.system.rows[i]), passed.map(i => values[i]))
+    among_all = plan.anchored_fit.misfits(values)
+    among_passed =
+      misfits_among(passed.map(i => plan.anchored_fit.rows[i]), passed.map(i => values[i]))
     for at, i in passed {
       expect (among_passed[at] else among_all[i]) is some(misfit)
         and not least_squares.exceeds(misfit, limit)
@@ -158,7 +159,7 @@ test "an error is asked for if it's twice the detectable, or 41 deviations in an
   var rng = random.new(seed)
   plan = if each(false, true) { draw_ladder(edit rng) } else { draw_plan(edit rng) }
   truth = plan.unknowns.map(_ => rng.below(20_001) - 10_000)
-  sound = plan.system.rows.map(row => List.filled_by(row.size, j => row[j] * truth[j]).sum())
+  sound = plan.anchored_fit.rows.map(row => List.filled_by(row.size, j => row[j] * truth[j]).sum())
   deviation = 2 + rng.below(100)
   for i, finding in Report(plan, differences_of(sound), deviation * deviation).findings {
     detectable = finding.detectable?.to_int() else continue
@@ -216,5 +217,5 @@ test "comparisons are checked by a fit in which every weight is an unknown" (see
   }))
 
   values = rows.map(_ => rng.below(141) - 70)
-  expect plan.checks.misfits(values) == misfits_among(rows, values)
+  expect plan.free_fit.misfits(values) == misfits_among(rows, values)
 }

@@ -21,12 +21,12 @@ pub spec fn certified_correction(load: [Frozen<Weight>]) -> Int {
 pub proof fn Plan.equation_holds(self, masses: Masses, i: Int) {
   require 0 <= i < @comparisons.size, masses.are_as_certified(@comparisons[i])
   claim masses.difference(@comparisons[i])
-    == value_of(@system.rows[i], @corrections_in(masses))
+    == value_of(@anchored_fit.rows[i], @corrections_in(masses))
       + certified_correction(@comparisons[i].a)
       - certified_correction(@comparisons[i].b)
 
   (a, b) = (@comparisons[i].a, @comparisons[i].b)
-  row = @system.rows[i]
+  row = @anchored_fit.rows[i]
   load_adds_up(a, @unknowns, masses)
   load_adds_up(b, @unknowns, masses)
   row_adds_up(row, a, b, @unknowns, masses)
@@ -93,16 +93,16 @@ pub spec fn Plan.differences_in(self, masses: Masses) -> [Int] {
   @comparisons.map(comparison => masses.difference(comparison))
 }
 
-// True differences pass the checks exactly, whether or not the standards are as certified.
+// True differences meet the free fit exactly, whether or not the standards are as certified.
 pub proof fn Plan.truth_is_sound(self, masses: Masses) {
-  claim @checks.is_sound(@differences_in(masses))
+  claim @free_fit.is_sound(@differences_in(masses))
 
   weights = @unknowns + @standards
   rows = @comparisons.map(comparison => weights.map(weight => net_count(comparison, weight)))
   columns = weights.map(weight => counts_of(weight, @comparisons))
   corrections = weights.map(weight => masses.correction(weight))
-  prove every j, unknown in @unknowns { @checks.is_sound(counts_of(unknown, @comparisons)) } by {
-    @checks.column_is_sound(@system.value, j, counts_of(unknown, @comparisons))
+  prove every j, unknown in @unknowns { @free_fit.is_sound(counts_of(unknown, @comparisons)) } by {
+    @free_fit.column_is_sound(@anchored_fit.value, j, counts_of(unknown, @comparisons))
   }
 
   prove every i, comparison in @comparisons {
@@ -113,7 +113,7 @@ pub proof fn Plan.truth_is_sound(self, masses: Masses) {
     row_adds_up(rows[i], comparison.a, comparison.b, weights, masses)
   }
 
-  @checks.sum_is_sound(rows, columns, corrections, @differences_in(masses))
+  @free_fit.sum_is_sound(rows, columns, corrections, @differences_in(masses))
 }
 
 proof fn weights_add_up(load: [Frozen<Weight>], weights: [Frozen<Weight>], masses: Masses) {

@@ -27,19 +27,26 @@ pub proof fn ok_is_well_checked(
   require fault.error * fault.error >= 40 * 40 * variance
   claim if Report(plan, differences, variance, repeated) returns report
       and report.findings[fault.index].verdict is :ok
-      and measured_in(spoiled) returns values
-      and plan.checks.misfits(values) returns misfits {
+      and free_values(spoiled) returns values
+      and plan.free_fit.misfits(values) returns misfits {
     misfits[fault.index] is some(misfit) and misfit.value() >= 16 * variance
   }
 
   (i, error, limit) = (fault.index, fault.error, 16 * variance)
   if Report(plan, differences, variance, repeated) returns report
       and report.findings[i].verdict is :ok
-      and measured_in(spoiled) returns values
-      and plan.checks.misfits(values) returns misfits {
+      and free_values(spoiled) returns values
+      and plan.free_fit.misfits(values) returns misfits {
     fault_is_one_error(plan, spoiled, fault)
-    plan.checks.reaches_further(i, 40 * 40 * variance, error * error, limit, 1)
-    plan.checks.one_error_shows(plan.differences_in(fault.masses), values, misfits, i, error, limit)
+    plan.free_fit.reaches_further(i, 40 * 40 * variance, error * error, limit, 1)
+    plan.free_fit.one_error_shows(
+      plan.differences_in(fault.masses),
+      values,
+      misfits,
+      i,
+      error,
+      limit,
+    )
   }
 }
 
@@ -63,10 +70,10 @@ pub proof fn large_error_is_asked_for(
   if Report(plan, differences, variance, repeated) returns report
       and report.findings[i].detectable is some(detectable)
       and error.abs() >= 2 * detectable.value() {
-    values = measured_in(differences)
-    misfits = plan.checks.misfits(values)
+    values = free_values(differences)
+    misfits = plan.free_fit.misfits(values)
     fault_is_one_error(plan, differences, fault)
-    plan.checks.twice_is_the_worst(
+    plan.free_fit.twice_is_the_worst(
       plan.differences_in(fault.masses),
       values,
       misfits,
@@ -80,22 +87,23 @@ pub proof fn large_error_is_asked_for(
 
 proof fn fault_is_one_error(plan: Plan, differences: [Difference], fault: Fault) {
   require fault.explains(plan, differences)
-  claim if measured_in(differences) returns values {
-    plan.checks.has_one_error(plan.differences_in(fault.masses), values, fault.index, fault.error)
+  claim if free_values(differences) returns values {
+    plan.free_fit.has_one_error(plan.differences_in(fault.masses), values, fault.index, fault.error)
   }
 
   plan.truth_is_sound(fault.masses)
 }
 
-// **Rule 8.** Of all that a plan holds, what's said of its comparisons depends only on its checks.
-pub proof fn findings_go_by_the_checks(
+// **Rule 8.** Of all that a plan holds, what's said of its comparisons depends only on its free
+// fit.
+pub proof fn findings_go_by_the_free_fit(
   one: Plan,
   other: Plan,
   differences: [Difference],
   variance: Size,
   repeated: [Size],
 ) {
-  require identical(one.checks, other.checks), differences.size == one.comparisons.size
+  require identical(one.free_fit, other.free_fit), differences.size == one.comparisons.size
   claim if Report(one, differences, variance, repeated) returns first
       and Report(other, differences, variance, repeated) returns second {
     every i in 0..differences.size {
@@ -119,16 +127,16 @@ pub proof fn mass_ignores_the_rest(
   require 0 <= j < plan.unknowns.size
   claim if Report(plan, one, variance, repeated) returns first
       and Report(plan, other, variance, repeated) returns second
-      and (every i in 0..one.size { one[i] == other[i] or not plan.system.moves(i, j) }) {
+      and (every i in 0..one.size { one[i] == other[i] or not plan.anchored_fit.moves(i, j) }) {
     first.masses[j].correction.value() == second.masses[j].correction.value()
   }
 
   if Report(plan, one, variance, repeated) returns first
       and Report(plan, other, variance, repeated) returns second
-      and (every i in 0..one.size { one[i] == other[i] or not plan.system.moves(i, j) }) {
-    plan.system.fit_ignores_the_rest(
-      values_of(plan, one),
-      values_of(plan, other),
+      and (every i in 0..one.size { one[i] == other[i] or not plan.anchored_fit.moves(i, j) }) {
+    plan.anchored_fit.fit_ignores_the_rest(
+      anchored_values(plan, one),
+      anchored_values(plan, other),
       j,
       first.masses[j].correction.value(),
       second.masses[j].correction.value(),
