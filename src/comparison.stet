@@ -22,3 +22,17 @@ pub fn nominal_mass(load: Load) -> Int { load.sum(weight => Int(weight.nominal))
 pub fn Comparison.net(self, amount: fn(Weight) -> Int) -> Int {
   @a.sum(weight => amount(weight.value)) - @b.sum(weight => amount(weight.value))
 }
+
+// How many times a weight is in each of a comparison's loads.
+pub data Count { a: Int, b: Int }
+
+pub fn Comparison.count_of(self, weight: Frozen<Weight>) -> Count {
+  Count { a: count_in(@a, weight), b: count_in(@b, weight) }
+}
+
+// How many times the weight counts in the comparison's difference.
+pub fn Count.net(self) -> Int { @a - @b }
+
+fn count_in(load: Load, weight: Frozen<Weight>) -> Int {
+  load.sum(other => if other.position == weight.position { 1 } else { 0 })
+}

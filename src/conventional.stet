@@ -5,7 +5,6 @@
 // linear, so a shift is found by fitting just the change in each difference. Shifts are multiplied
 // by the anchored fit's determinant to keep them whole, and only their totals are rounded.
 import big { Integer }
-import ./comparison { Load }
 import ./cycles { Difference }
 import ./details { Details, Register }
 import ./plan { Plan }
@@ -92,9 +91,9 @@ fn input_of(weight: Frozen<Weight>, plan: Plan, differences: [Difference]) -> In
   // A standard's mass is taken out of each difference before the fit, and a load's lift is added.
   var masses = List<Int>(), lifts = List<Int>()
   for i, comparison in plan.comparisons {
-    (in_a, in_b) = (count_in(comparison.a, weight), count_in(comparison.b, weight))
-    masses.push(if is_standard { in_b - in_a } else { 0 })
-    lifts.push(in_a * differences[i].densities.a - in_b * differences[i].densities.b)
+    count = comparison.count_of(weight)
+    masses.push(if is_standard { -count.net() } else { 0 })
+    lifts.push(count.a * differences[i].densities.a - count.b * differences[i].densities.b)
   }
 
   Input {
@@ -127,10 +126,6 @@ fn uncertainties_of(inputs: [Input], register: Register) -> List<Uncertainties> 
 fn uncertainties_in(details: Details, weight: Frozen<Weight>) -> Uncertainties? {
   certified = if weight.certified is none { 0 } else { try details.certified_uncertainty }
   Uncertainties { certified, volume: try details.volume_uncertainty }
-}
-
-fn count_in(load: Load, weight: Frozen<Weight>) -> Int {
-  load.count(each => each.position == weight.position)
 }
 
 // Returns `scaled / scale`, over the 0.99985 of steel's mass that the conventional air leaves it.

@@ -1,4 +1,5 @@
 import random
+import ./comparison { Comparison }
 import ./cycles { Reading }
 import ./fixtures { difference_of, plan_of, steel }
 import ./rack { Rack }
@@ -49,7 +50,7 @@ test "the plan's weights that lack an uncertainty are named once each, in rack o
 // What the laboratory believes. The lists are by position, and `air` multiplies every density.
 data Beliefs { corrections: List<F64>, cubic_centimeters: List<F64>, air: F64 }
 
-fn Beliefs.difference(self, comparison: comparison.Comparison, readings: [Reading]) -> F64 {
+fn Beliefs.difference(self, comparison: Comparison, readings: [Reading]) -> F64 {
   var total = 0.0
   for cycle in readings.chunks(4) {
     values = List.filled_by(4, i => {

@@ -103,7 +103,7 @@ fn free_fit_of(anchored: Frozen<System>, columns: [Column]) -> Frozen<System> {
 pub fn column_of(weight: Frozen<Weight>, comparisons: [Comparison]) -> Column {
   claim result == counts_of(weight, comparisons)
 
-  comparisons.map(each => each.net(other => if other.position == weight.position { 1 } else { 0 }))
+  comparisons.map(each => each.count_of(weight).net())
 }
 
 // Returns every weight that the plan names, in the order of their positions.
@@ -184,7 +184,7 @@ fn weights_in(comparisons: [Comparison], are_standards: Bool) -> List<Frozen<Wei
 fn equation(of: Comparison, unknowns: [Frozen<Weight>]) -> Row {
   claim is_equation(result, of, unknowns)
 
-  unknowns.map(unknown => of.net(weight => if weight.position == unknown.position { 1 } else { 0 }))
+  unknowns.map(unknown => of.count_of(unknown).net())
 }
 
 // ## For claims

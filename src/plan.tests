@@ -34,3 +34,9 @@ test "a refusal leaves out the weights that are determined" {
 test "a weight that's in both loads cancels out, so that doesn't determine it" {
   expect plan_of(kilogram_set(), "K+D:K+D") fails Refusal.undetermined(["D"])
 }
+
+test "a weight counts for load A and against load B" {
+  rack = kilogram_set()
+  plan = plan_of(rack, "{subdivision} D:D")
+  expect column_of(rack.weights[5], plan.comparisons) == [-1, 0, -1, 0, 0, 1, -1, -1, -1, 1, 0]
+}
