@@ -44,7 +44,7 @@ pub type Draft {
 
 // The report has to be of this plan.
 pub fn Draft.new(plan: Frozen<Plan>, take report: Report) -> Draft {
-  require report.findings.size == plan.comparisons.size, report.masses.size == plan.unknowns.size
+  require report.findings.size == plan.comparisons.size, report.masses.size == plan.unknowns().size
   claim if (any finding in report.findings { finding.verdict is :repeat }) {
     fails Refusal.provisional
   } else {

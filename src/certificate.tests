@@ -33,7 +33,7 @@ test "the expanded uncertainty is doubled before it's rounded up" {
 
 // Gives each of the plan's weights its uncertainties, and each unknown a tolerance.
 fn full_register(plan: Plan) -> Register {
-  Map.of(plan.weights(), weight => {
+  Map.of(plan.weights, weight => {
     is_standard = weight.certified is not none
     details = Details {
       certified_uncertainty: if is_standard { 10 * units.microgram } else { none },
@@ -77,7 +77,7 @@ test "a weight is unverified exactly if a huge error in a weak or unchecked comp
   }
 
   report = Report(plan, plan.comparisons.map(_ => difference_of(0)), 100)
-  var expected = plan.unknowns.map(_ => Verdict.pass)
+  var expected = plan.unknowns().map(_ => Verdict.pass)
   for i, finding in report.findings {
     if finding.verdict is :ok { continue }
     spoiled =

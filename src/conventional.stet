@@ -80,19 +80,17 @@ pub data Input { weight: Frozen<Weight>, by_certified: List<Integer>, by_volume:
 pub fn inputs_of(plan: Plan, differences: [Difference]) -> List<Input> {
   claim are_inputs_of(result, plan)
 
-  plan.weights().map(weight => input_of(weight, plan, differences))
+  plan.weights.map(weight => input_of(weight, plan, differences))
 }
 
 fn input_of(weight: Frozen<Weight>, plan: Plan, differences: [Difference]) -> Input {
   claim result.weight == weight
 
-  is_standard = weight.certified is not none
-
   // A standard's mass is taken out of each difference before the fit, and a load's lift is added.
   var masses = List<Int>(), lifts = List<Int>()
   for i, comparison in plan.comparisons {
     count = comparison.count_of(weight)
-    masses.push(if is_standard { -count.net() } else { 0 })
+    masses.push(if weight.is_standard() { -count.net() } else { 0 })
     lifts.push(count.a * differences[i].densities.a - count.b * differences[i].densities.b)
   }
 

@@ -71,7 +71,7 @@ fn Beliefs.difference(self, comparison: Comparison, readings: [Reading]) -> F64 
 
 // Returns each unknown's conventional mass, less a constant.
 fn Beliefs.fit(self, plan: Plan, readings: [List<Reading>]) -> List<F64> {
-  size = plan.unknowns.size
+  size = plan.unknowns().size
   rows = List.filled_by(readings.size, i => {
     plan.anchored_fit.rows[i].map(cell => F64(cell))
       + [@difference(plan.comparisons[i], readings[i])]
@@ -86,7 +86,7 @@ fn Beliefs.fit(self, plan: Plan, readings: [List<Reading>]) -> List<F64> {
   }
 
   List.filled_by(size, j => {
-    (matrix[j][size] - 1.2e6 * @cubic_centimeters[plan.unknowns[j].position]) / 0.99985
+    (matrix[j][size] - 1.2e6 * @cubic_centimeters[plan.unknowns()[j].position]) / 0.99985
   })
 }
 
@@ -154,7 +154,7 @@ test "a budget is what changing each input and fitting again would give" (seed: 
 
   report = Report(plan, readings.map(each => cycles.difference(each)), 10_000)
   found = budgets_for(plan, register, report, ppm)
-  expect found.size == plan.unknowns.size
+  expect found.size == plan.unknowns().size
   for j, before in beliefs.fit(plan, readings) {
     var standards = 0.0, squares = 0.0
     for position in 1..=6 {

@@ -183,7 +183,7 @@ pub fn Lab.amend_removed(edit self, id: Int, name: Str, correction: Details) {
   @robot.check_idle()
   weight = @run(id).order.plan.find(name) else fail Refusal.no_such_weight(name)
   if @robot.rack.register.value.has(weight.serial) { fail Refusal.no_such_weight(name) }
-  correction.check_kind(is_standard: weight.certified is not none)
+  correction.check_kind(is_standard: weight.is_standard())
   if @bases.at(id).is_final { fail Refusal.final }
 
   details = @bases.at(id).register.value[weight.serial].amended(correction)

@@ -30,9 +30,10 @@ pub fn Offset.rounded(self) -> Integer { divide_rounded(@scaled, @scale) }
 // Returns an offset for each standard that the plan could determine, in rack order. The values are
 // those that the plan's unknowns are fitted to, and each has this variance.
 pub fn offsets_of(plan: Plan, values: [Int], variance: Size) -> List<Offset> {
-  columns = plan.standards.map(standard => column_of(standard, plan.comparisons))
+  standards = plan.standards()
+  columns = standards.map(standard => column_of(standard, plan.comparisons))
   var offsets = List<Offset>()
-  for at, weight in plan.standards {
+  for at, weight in standards {
     own_part = plan.anchored_fit.scaled_residuals(columns[at])
     scale = dot(columns[at], own_part)
     if scale.is_zero() { continue }
@@ -43,7 +44,7 @@ pub fn offsets_of(plan: Plan, values: [Int], variance: Size) -> List<Offset> {
       scale,
       noise: scale.mul(plan.anchored_fit.determinant).mul_int(variance),
       pulls: List.filled_by(columns.size, other => Pull {
-        serial: plan.standards[other].serial,
+        serial: standards[other].serial,
         amount: dot(columns[other], own_part),
       }),
     })

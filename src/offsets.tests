@@ -16,7 +16,7 @@ fn offset_by_refit(job: Job, at: Int, masses: [Int]) -> Integer? {
   var changed = copy job
   changed.weights[at].certified = none
   plan = changed.plan() catch _ { return none }
-  j = try plan.unknowns.find_where(unknown => unknown.name == job.weights[at].name)
+  j = try plan.unknowns().find_where(unknown => unknown.name == job.weights[at].name)
 
   values = List.filled_by(masses.size, i => {
     masses[i] - plan.comparisons[i].net(weight => Int(weight.certified else weight.nominal))

@@ -16,29 +16,23 @@ pub data Request { a: List<Name>, b: List<Name> }
 // agree with each other.
 pub type Plan {
   pub readonly comparisons: List<Comparison>,
-  pub readonly unknowns: List<Frozen<Weight>>,
-  pub readonly standards: List<Frozen<Weight>>,
+  pub readonly weights: List<Frozen<Weight>>,  // in rack order
   pub readonly anchored_fit: Frozen<System>,
   pub readonly free_fit: Frozen<System>,
 }
-  // Each weight that's compared is a standard, or else is one of the unknowns.
-  claim every comparison in @comparisons {
-    every weight in comparison.a + comparison.b { is_listed_if_unknown(weight, @unknowns) }
-  }
-  claim every comparison in @comparisons {
-    every weight in comparison.a + comparison.b { is_listed_if_standard(weight, @standards) }
-  }
+  // It lists just the weights that are compared, once each.
+  claim are_weights_of(@weights, @comparisons)
 
   // The anchored fit has an equation for each comparison, and a column for each unknown.
   claim @anchored_fit.rows.size == @comparisons.size
-    and @anchored_fit.unknown_count() == @unknowns.size
+    and @anchored_fit.unknown_count() == @unknowns().size
   claim every i, comparison in @comparisons {
-    is_equation(@anchored_fit.rows[i], comparison, @unknowns)
+    is_equation(@anchored_fit.rows[i], comparison, @unknowns())
   }
 
   // The free fit has those columns too, and can account for any mass that a standard may have.
   claim @free_fit.begins_with(@anchored_fit.value)
-  claim every standard in @standards { @free_fit.is_sound(counts_of(standard, @comparisons)) }
+  claim every standard in @standards() { @free_fit.is_sound(counts_of(standard, @comparisons)) }
 
 pub fn Plan.new(rack: Rack, requests: [Request]) -> Plan fails Refusal {
   // It has the comparisons that were asked for, in order.
@@ -67,27 +61,16 @@ pub fn Plan.new(rack: Rack, requests: [Request]) -> Plan fails Refusal {
     )
   }
 
-  unknowns = weights_in(comparisons, are_standards: false)
-  prove every comparison in comparisons {
-    every weight in comparison.a + comparison.b { is_listed_if_unknown(weight, unknowns) }
-  } by {
-    counted_once(unknowns, weight.position)
-  }
-
+  weights = weights_in(comparisons)
+  unknowns = unknowns_among(weights)
   rows = comparisons.map(each => equation(each, unknowns))
   anchored_fit = Frozen.of(System(rows, unknowns.size)) catch e {
     fail Refusal.undetermined(e.unknowns.map(index => copy unknowns[index].name[..]))
   }
 
-  standards = weights_in(comparisons, are_standards: true)
-  prove every comparison in comparisons {
-    every weight in comparison.a + comparison.b { is_listed_if_standard(weight, standards) }
-  } by {
-    counted_once(standards, weight.position)
-  }
-
+  standards = standards_among(weights)
   free_fit = free_fit_of(anchored_fit, standards.map(standard => column_of(standard, comparisons)))
-  Plan { comparisons, unknowns, standards, anchored_fit, free_fit }
+  Plan { comparisons, weights, anchored_fit, free_fit }
 }
 
 // Makes unknowns of the standards too. A lone standard only sets the scale, and then the anchored
@@ -106,20 +89,17 @@ pub fn column_of(weight: Frozen<Weight>, comparisons: [Comparison]) -> Column {
   comparisons.map(each => each.count_of(weight).net())
 }
 
-// Returns every weight that the plan names, in the order of their positions.
-pub fn Plan.weights(self) -> List<Frozen<Weight>> {
-  claim every weight in result {
-    any each in @comparisons { (each.a + each.b).has(weight) }
-  }
+// The anchored fit has a column for each of these, in this order.
+pub fn Plan.unknowns(self) -> List<Frozen<Weight>> { unknowns_among(@weights) }
 
-  claim every each in @comparisons {
-    every weight in each.a + each.b { result.has(weight) }
-  }
+pub fn Plan.standards(self) -> List<Frozen<Weight>> { standards_among(@weights) }
 
-  var weights = @comparisons.flat_map(each => each.a + each.b)
-  weights.sort_by(weight => weight.position)
-  weights.dedup()
-  weights
+fn unknowns_among(weights: [Frozen<Weight>]) -> List<Frozen<Weight>> {
+  weights.filter(weight => not weight.is_standard())
+}
+
+fn standards_among(weights: [Frozen<Weight>]) -> List<Frozen<Weight>> {
+  weights.filter(weight => weight.is_standard())
 }
 
 // True if the plan names the weight that has this serial number.
@@ -128,11 +108,11 @@ pub fn Plan.has_serial(self, serial: Int) -> Bool {
     every weight in comparison.a + comparison.b { result or weight.serial != serial }
   }
 
-  (@unknowns + @standards).any(weight => weight.serial == serial)
+  @weights.any(weight => weight.serial == serial)
 }
 
 pub fn Plan.find(self, name: Str) -> Frozen<Weight>? {
-  (@unknowns + @standards).first_where(weight => weight.name == name)
+  @weights.first_where(weight => weight.name == name)
 }
 
 fn find_load(rack: Rack, names: [Name]) -> Load {
@@ -148,36 +128,11 @@ fn find_load(rack: Rack, names: [Name]) -> Load {
   load
 }
 
-// Returns the standards or else the unknowns, in the order of their positions.
-fn weights_in(comparisons: [Comparison], are_standards: Bool) -> List<Frozen<Weight>> {
-  claim result.all_distinct(weight => weight.position)
-  claim every listed in result {
-    (listed.certified is not none) == are_standards
-      and any each in comparisons { (each.a + each.b).has(listed) }
-  }
-
-  claim every each in comparisons {
-    every weight in each.a + each.b {
-      (weight.certified is not none) != are_standards
-        or any listed in result { listed.position == weight.position }
-    }
-  }
-
+// Returns every weight that's compared, in rack order.
+fn weights_in(comparisons: [Comparison]) -> List<Frozen<Weight>> {
   var weights = comparisons.flat_map(each => each.a + each.b)
-  weights.retain(weight => (weight.certified is not none) == are_standards)
   weights.sort_by(weight => weight.position)
-  spec sorted = weights
-  prove every each in comparisons {
-    every weight in each.a + each.b {
-      (weight.certified is not none) != are_standards or sorted.has(weight)
-    }
-  }
-
   weights.dedup_by(weight => weight.position)
-  prove every weight in sorted {
-    any listed in weights { listed.position == weight.position }
-  }
-
   weights
 }
 
@@ -240,6 +195,16 @@ spec fn is_load_of(load: [Frozen<Weight>], names: [Name], rack: Rack) -> Bool {
     }
 }
 
+spec fn are_weights_of(weights: [Frozen<Weight>], comparisons: [Comparison]) -> Bool {
+  weights.all_distinct(weight => weight.position)
+    and (every weight in weights {
+      any each in comparisons { (each.a + each.b).has(weight) }
+    })
+    and every each in comparisons {
+      every weight in each.a + each.b { weights.has(weight) }
+    }
+}
+
 spec fn count_at(weights: [Frozen<Weight>], position: Int) -> Int {
   weights.sum(weight => if weight.position == position { 1 } else { 0 })
 }
@@ -247,11 +212,6 @@ spec fn count_at(weights: [Frozen<Weight>], position: Int) -> Int {
 spec fn is_listed_if_unknown(weight: Frozen<Weight>, unknowns: [Frozen<Weight>]) -> Bool {
   count = count_at(unknowns, weight.position)
   if weight.certified is none { count == 1 and unknowns.has(weight) } else { count == 0 }
-}
-
-spec fn is_listed_if_standard(weight: Frozen<Weight>, standards: [Frozen<Weight>]) -> Bool {
-  count = count_at(standards, weight.position)
-  if weight.certified is none { count == 0 } else { count == 1 and standards.has(weight) }
 }
 
 spec fn net_count(comparison: Comparison, weight: Frozen<Weight>) -> Int {

@@ -2,9 +2,15 @@ import ./fixtures { kilogram_set, plan_of, subdivision }
 
 test "a plan's unknowns are the weights that it names, apart from standards" {
   rack = kilogram_set()
-  expect plan_of(rack, subdivision).unknowns.map(weight => weight.name[..])
+  expect plan_of(rack, subdivision).unknowns().map(weight => weight.name[..])
     == ["A", "B", "C", "D", "E"]
-  expect plan_of(rack, "K:K").unknowns.is_empty()
+  expect plan_of(rack, "K:K").unknowns().is_empty()
+}
+
+test "a plan lists each of its weights once, in rack order" {
+  plan = plan_of(kilogram_set(), "D:E B:C B:D+E A:B+C+D K:A+B+C+E")
+  expect plan.weights.map(weight => weight.name[..]) == ["K", "A", "B", "C", "D", "E"]
+  expect plan_of(kilogram_set(), "K:K").weights.map(weight => weight.name[..]) == ["K"]
 }
 
 test "loads that differ by a nanogram aren't compared" {

@@ -93,7 +93,7 @@ fn parse_place(arguments: [Str]) -> Command {
     }
   }
 
-  details.check_kind(is_standard: weight.certified is not none)
+  details.check_kind(is_standard: weight.is_standard())
   :place(weight, actual, details)
 }
 

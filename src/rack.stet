@@ -22,6 +22,8 @@ pub data Weight {
   serial: Int = 0,  // The rack sets this, to tell a weight from a later one that's just like it.
 }
 
+pub fn Weight.is_standard(self) -> Bool { @certified is not none }
+
 // A weight that's on the pan is still in `weights`, so its position stays its own.
 pub type Rack {
   pub readonly weights: Map<Position, Frozen<Weight>> = Map(),
@@ -112,7 +114,7 @@ pub fn Rack.amend(edit self, name: Str, correction: Details) -> Int {
   }
 
   weight = @find(name) else fail Refusal.no_such_weight(name)
-  correction.check_kind(is_standard: weight.certified is not none)
+  correction.check_kind(is_standard: weight.is_standard())
   amended = @register.value[weight.serial].amended(correction)
   @register.edit_value(register => register[weight.serial] = amended)
   weight.serial

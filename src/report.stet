@@ -71,8 +71,8 @@ pub fn Report.new(
   require differences.size == plan.comparisons.size
 
   // It has a mass for each of the plan's unknowns.
-  claim result.masses.size == plan.unknowns.size
-  claim every j, fitted in result.masses { fitted.weight == plan.unknowns[j] }
+  claim result.masses.size == plan.unknowns().size
+  claim every j, fitted in result.masses { fitted.weight == plan.unknowns()[j] }
   claim every j, fitted in result.masses {
     plan.anchored_fit.is_fit(anchored_values(plan, differences), j, fitted.correction.value())
   }
@@ -132,6 +132,7 @@ pub fn Report.new(
     }
   }
 
+  unknowns = plan.unknowns()
   corrections = plan.anchored_fit.solve(values)
   uncertainties = plan.anchored_fit.standard_deviations(variance)
 
@@ -176,8 +177,8 @@ pub fn Report.new(
 
   Report {
     findings,
-    masses: List.filled_by(plan.unknowns.size, j => Fitted {
-      weight: plan.unknowns[j],
+    masses: List.filled_by(unknowns.size, j => Fitted {
+      weight: unknowns[j],
       correction: corrections[j],
       uncertainty: uncertainties[j],
     }),

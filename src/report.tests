@@ -158,7 +158,7 @@ test "an error is asked for if it's twice the detectable, or 41 deviations in an
 ) {
   var rng = random.new(seed)
   plan = if each(false, true) { draw_ladder(edit rng) } else { draw_plan(edit rng) }
-  truth = plan.unknowns.map(_ => rng.below(20_001) - 10_000)
+  truth = plan.unknowns().map(_ => rng.below(20_001) - 10_000)
   sound = plan.anchored_fit.rows.map(row => List.filled_by(row.size, j => row[j] * truth[j]).sum())
   deviation = 2 + rng.below(100)
   for i, finding in Report(plan, differences_of(sound), deviation * deviation).findings {

@@ -86,7 +86,7 @@ fn carry_out(edit connection: listener.Connection, command: Command, start_word:
     :rack => shared_state.read(Shared, lab => replies.rack_listing(lab.robot.rack))
     :check(request) => {
       plan = make_plan(request.comparisons)
-      "OK comparisons={plan.comparisons.size} unknowns={plan.unknowns.size}"
+      "OK comparisons={plan.comparisons.size} unknowns={plan.unknowns().size}"
     }
     :run(request) => start(Run(make_plan(request.comparisons), request.cycle_count, request.dust))
     :status => shared_state.read(Shared, lab => replies.status(lab))

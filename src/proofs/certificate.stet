@@ -31,7 +31,7 @@ pub proof fn pass_rests_on_ok_comparisons(
   j: Int,
 ) {
   require differences.size == plan.comparisons.size, spoiled.size == plan.comparisons.size
-  require 0 <= j < plan.unknowns.size
+  require 0 <= j < plan.unknowns().size
   claim if Report(plan.value, differences, variance, repeated) returns sound
       and Report(plan.value, spoiled, variance, repeated) returns other
       and Draft(plan, sound) returns draft

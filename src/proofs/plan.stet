@@ -10,7 +10,7 @@ proof fn counted_once(weights: [Frozen<Weight>], position: Int) {
 }
 
 pub spec fn Plan.corrections_in(self, masses: Masses) -> [Int] {
-  @unknowns.map(unknown => masses.correction(unknown))
+  @unknowns().map(unknown => masses.correction(unknown))
 }
 
 pub spec fn certified_correction(load: [Frozen<Weight>]) -> Int {
@@ -27,9 +27,9 @@ pub proof fn Plan.equation_holds(self, masses: Masses, i: Int) {
 
   (a, b) = (@comparisons[i].a, @comparisons[i].b)
   row = @anchored_fit.rows[i]
-  load_adds_up(a, @unknowns, masses)
-  load_adds_up(b, @unknowns, masses)
-  row_adds_up(row, a, b, @unknowns, masses)
+  load_adds_up(a, @unknowns(), masses)
+  load_adds_up(b, @unknowns(), masses)
+  row_adds_up(row, a, b, @unknowns(), masses)
 }
 
 spec fn unknown_correction(
@@ -97,11 +97,13 @@ pub spec fn Plan.differences_in(self, masses: Masses) -> [Int] {
 pub proof fn Plan.truth_is_sound(self, masses: Masses) {
   claim @free_fit.is_sound(@differences_in(masses))
 
-  weights = @unknowns + @standards
+  weights = @weights
   rows = @comparisons.map(comparison => weights.map(weight => net_count(comparison, weight)))
   columns = weights.map(weight => counts_of(weight, @comparisons))
   corrections = weights.map(weight => masses.correction(weight))
-  prove every j, unknown in @unknowns { @free_fit.is_sound(counts_of(unknown, @comparisons)) } by {
+  prove every j, unknown in @unknowns() {
+    @free_fit.is_sound(counts_of(unknown, @comparisons))
+  } by {
     @free_fit.column_is_sound(@anchored_fit.value, j, counts_of(unknown, @comparisons))
   }
 

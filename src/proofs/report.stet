@@ -124,7 +124,7 @@ pub proof fn mass_ignores_the_rest(
   j: Int,
 ) {
   require one.size == plan.comparisons.size, other.size == plan.comparisons.size
-  require 0 <= j < plan.unknowns.size
+  require 0 <= j < plan.unknowns().size
   claim if Report(plan, one, variance, repeated) returns first
       and Report(plan, other, variance, repeated) returns second
       and (every i in 0..one.size { one[i] == other[i] or not plan.anchored_fit.moves(i, j) }) {
