@@ -72,7 +72,7 @@ fn mean_difference(points: [Point]) -> Int {
     total += without_drift(points[at], points[at + 1], points[at + 2], points[at + 3])
   }
 
-  divide_rounded(total, count)
+  divide_half_up(total, count)
 }
 
 data Point { second: Int, value: Int }
@@ -109,11 +109,11 @@ fn without_drift(a1: Point, b1: Point, b2: Point, a2: Point) -> Int {
     errors_add_up(trend, a1, b1, b2, a2, weighted)
   }
 
-  divide_rounded(weighted, 2 * span)
+  divide_half_up(weighted, 2 * span)
 }
 
-// A half is rounded up.
-fn divide_rounded(dividend: i128, divisor: i128) -> Int {
+// Rounds to the nearest integer. A half goes up.
+fn divide_half_up(dividend: i128, divisor: i128) -> Int {
   require divisor > 0
   claim every whole: Int {
     if dividend == whole * divisor { result == whole }

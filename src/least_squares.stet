@@ -5,6 +5,7 @@
 part outliers, proofs/least_squares, proofs/outliers, proofs/one_error, proofs/sound
 
 import big { Integer }
+import ./rounding { divide_half_even, is_even_if_tied, is_rounded }
 
 // One equation's coefficient for each unknown.
 pub type Row = List<Int>
@@ -163,7 +164,7 @@ pub fn System.solve(self, values: [Int]) -> List<Integer> {
     fit_is_exact(self, values, truth.unknowns, i)
   }
 
-  @scaled_solution(values).map(scaled => divide_rounded(scaled, @determinant))
+  @scaled_solution(values).map(scaled => divide_half_even(scaled, @determinant))
 }
 
 // Returns how far each value is above what the best fit gives for it, to the nearest integer.
@@ -173,13 +174,13 @@ pub fn System.residuals(self, values: [Int]) -> List<Integer> {
     is_rounded(residual.value(), @scaled_residual(values, i), @determinant.value())
   }
 
-  @scaled_residuals(values).map(scaled => divide_rounded(scaled, @determinant))
+  @scaled_residuals(values).map(scaled => divide_half_even(scaled, @determinant))
 }
 
 // Returns each unknown's standard deviation, rounded down, if each value has the given variance.
 pub fn System.standard_deviations(self, variance: Size) -> List<Integer> {
   List.filled_by(@adjugate.size, i => {
-    divide_rounded(@adjugate[i][i].mul_int(variance), @determinant).magnitude.sqrt().to_integer()
+    divide_half_even(@adjugate[i][i].mul_int(variance), @determinant).magnitude.sqrt().to_integer()
   })
 }
 
@@ -250,13 +251,6 @@ fn divide_exactly(dividend: Integer, determinant: Integer) -> Integer {
   division = dividend.div_rem_truncated(determinant) else panic("a determinant is positive")
   if not division.remainder.is_zero() { panic("Bareiss's divisions leave no remainder") }
   division.quotient
-}
-
-pub fn divide_rounded(dividend: Integer, determinant: Integer) -> Integer {
-  claim is_rounded(result.value(), dividend.value(), determinant.value())
-  claim is_even_if_tied(result.value(), dividend.value(), determinant.value())
-
-  dividend.div_rounded(determinant, :half_even) else panic("a determinant is positive")
 }
 
 // ## For claims
@@ -335,12 +329,4 @@ spec fn times_normal(numbers: [Integer], rows: [Row], column: Int) -> Int {
 
 spec fn product_with(coefficients: [Int], numbers: [Integer]) -> Int {
   range_list(0, coefficients.size).sum(at => item(coefficients, at) * big_item(numbers, at))
-}
-
-spec fn is_rounded(quotient: Int, dividend: Int, divisor: Int) -> Bool {
-  2 * (quotient * divisor - dividend).abs() <= divisor.abs()
-}
-
-spec fn is_even_if_tied(quotient: Int, dividend: Int, divisor: Int) -> Bool {
-  2 * (quotient * divisor - dividend).abs() != divisor.abs() or quotient % 2 == 0
 }

@@ -5,9 +5,10 @@
 // nothing has to be solved again.
 import big { Integer }
 import ./details { Register }
-import ./least_squares { divide_rounded, dot }
+import ./least_squares { dot }
 import ./plan { Plan, column_of }
 import ./rack { Weight }
+import ./rounding { divide_half_even }
 
 // A standard disagrees with the others if its offset is more standard deviations than this.
 const allowed_deviations = 4
@@ -25,7 +26,7 @@ pub type Offset {
 // How far `scaled` falls if the certified mass of the weight with this serial number rises by 1.
 data Pull { serial: Int, amount: Integer }
 
-pub fn Offset.rounded(self) -> Integer { divide_rounded(@scaled, @scale) }
+pub fn Offset.rounded(self) -> Integer { divide_half_even(@scaled, @scale) }
 
 // Returns an offset for each standard that the plan could determine, in rack order. The values are
 // those that the plan's unknowns are fitted to, and each has this variance.

@@ -9,6 +9,7 @@ import ./offsets { Offset, offsets_of }
 import ./plan { Masses, Plan }
 import ./rack { Weight }
 import ./robot { CycleCount }
+import ./rounding { root_rounded_up }
 
 // Rounding to nanograms can move a difference by up to 2, even on a balance with no noise.
 const rounding_variance = 2 * 2
@@ -238,15 +239,6 @@ fn qualify(verdict: Verdict, squared_detectable: Integer?, variance: Size) -> Ve
 }
 
 fn misfit_limit(variance: Size) -> Int { allowed_deviations * allowed_deviations * variance }
-
-pub fn root_rounded_up(square: Integer) -> Integer {
-  claim result.value() >= 0 and result.value() * result.value() >= square.value()
-
-  var root = square.magnitude.sqrt().to_integer()
-  while root.mul(root).compare(square) < 0 { root = root.add_int(1) }
-
-  root
-}
 
 fn known_correction(weight: Weight) -> Int {
   if weight.certified is some(mass) { mass - weight.nominal } else { 0 }

@@ -47,13 +47,6 @@ test "a detectable error is rounded up, unless it's already whole" {
   expect report.findings[5].detectable == Integer.from_int(566)
 }
 
-test "a root is rounded up, however large it is" (low: u32, power: u8) {
-  root = Integer.from_int(low).add_int(2).shl(power)
-  expect root_rounded_up(root.mul(root).sub_int(1)) == root
-  expect root_rounded_up(root.mul(root)) == root
-  expect root_rounded_up(root.mul(root).add_int(1)) == root.add_int(1)
-}
-
 test "a plan with nothing to spare is unchecked, and never called ok" {
   report = report_of("K:A+B+C+D A:B+C+D B:C B:D+E D:E D:E", [1, 99_999, 3, 4, 5, 6])
   expect report.verdicts() == [:unchecked, :unchecked, :unchecked, :unchecked, :ok, :ok]
