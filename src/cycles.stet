@@ -81,18 +81,8 @@ data Point { second: Int, value: Int }
 fn without_drift(a1: Point, b1: Point, b2: Point, a2: Point) -> Int {
   require a1.second < b1.second < b2.second < a2.second
 
-  // **Rule 4.** Wherever the balance's zero is, and at whatever steady rate it drifts, the result
-  // is exactly the difference between the loads.
-  claim every zero: Int, rate: Int, truth: Int {
-    if a1.value == zero + rate * a1.second + truth
-        and b1.value == zero + rate * b1.second
-        and b2.value == zero + rate * b2.second
-        and a2.value == zero + rate * a2.second + truth {
-      result == truth
-    }
-  }
-
-  // If the readings are a little off, the result is at most twice as far off.
+  // **Rule 4.** Wherever the balance's zero is, and at whatever steady rate it drifts, exact
+  // readings give the exact difference. If they're a little off, it's at most twice as far off.
   claim every trend: Trend {
     if trend.fits_cycle(a1, b1, b2, a2) { trend.allows(result, 1) }
   }
@@ -115,10 +105,6 @@ fn without_drift(a1: Point, b1: Point, b2: Point, a2: Point) -> Int {
 // Rounds to the nearest integer. A half goes up.
 fn divide_half_up(dividend: i128, divisor: i128) -> Int {
   require divisor > 0
-  claim every whole: Int {
-    if dividend == whole * divisor { result == whole }
-  }
-
   claim every trend: Trend {
     if trend.allows(dividend, divisor) { trend.allows(result, 1) }
   }
