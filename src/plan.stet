@@ -2,6 +2,7 @@
 part proofs/plan
 
 import ./comparison { Comparison, Load }
+import ./cycles { Difference }
 import ./least_squares { Column, Row, System, value_of }
 import ./rack { Name, Rack, Weight }
 import ./refusal { Refusal }
@@ -161,6 +162,17 @@ pub spec fn Masses.are_as_certified(self, comparison: Comparison) -> Bool {
   every weight in comparison.a + comparison.b {
     if weight.certified is some(mass) { @of(weight) == mass }
   }
+}
+
+// True if every standard in the plan has its certified mass.
+pub spec fn Masses.match_certificates(self, plan: Plan) -> Bool {
+  every comparison in plan.comparisons { @are_as_certified(comparison) }
+}
+
+// True if these are just what the plan's comparisons would give, whatever the certificates say.
+pub spec fn Masses.match_differences(self, plan: Plan, differences: [Difference]) -> Bool {
+  differences.size == plan.comparisons.size
+    and every i, comparison in plan.comparisons { differences[i].mass == @difference(comparison) }
 }
 
 // **Rule 2.** A plan determines the mass of every weight that it names. If two sets of masses both

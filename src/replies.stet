@@ -3,10 +3,11 @@ import big { Integer }
 import ./air { Air }
 import ./certificate { Entry }
 import ./comparison { Load }
+import ./findings { Finding }
 import ./lab { Lab }
 import ./offsets { Offset }
 import ./rack { Position, Rack }
-import ./report { Finding, Fitted, Report }
+import ./report { Fitted, Report }
 import ./runs { Run }
 import ./units { mass_text, result_in_grams, result_in_micrograms, volume_text }
 

@@ -1,8 +1,10 @@
 import random
+import ./findings { Verdict }
 import ./fixtures {
   difference_of, draw_job, draw_ladder, draw_near_gram, draw_plan, kilogram_set, plan_of, steel,
   subdivision,
 }
+import ./least_squares { System }
 import ./rack { Rack }
 import ./units { gram }
 
