@@ -9,6 +9,7 @@ import ./plan { Plan }
 import ./rack { Weight }
 import ./refusal { Refusal }
 import ./report { Fitted, Report }
+import ./uncertainties { has_uncertainties }
 import ./units { Mass }
 import ./rounding { root_rounded_up }
 
@@ -37,6 +38,7 @@ pub type Draft {
   // **Rule 10.** Provisional masses have no draft, and so get no certificate.
   claim every finding in @report.findings { finding.verdict is not :repeat }
 
+  claim every offset in @report.offsets { offset.is_of(@plan.value) }
   claim conventional.are_inputs_of(@inputs, @plan.value)
   claim @is_unverified.size == @report.masses.size
   claim every j, is_unverified in @is_unverified {
@@ -46,6 +48,7 @@ pub type Draft {
 // The report has to be of this plan.
 pub fn Draft.new(plan: Frozen<Plan>, take report: Report) -> Draft {
   require report.findings.size == plan.comparisons.size, report.masses.size == plan.unknowns().size
+  proved require every offset in report.offsets { offset.is_of(plan.value) }
   claim if (any finding in report.findings { finding.verdict is :repeat }) {
     fails Refusal.provisional
   } else {
@@ -64,7 +67,7 @@ pub fn Draft.new(plan: Frozen<Plan>, take report: Report) -> Draft {
 pub fn Draft.certify(self, register: Register, air_ppm: Ppm) -> List<Entry> {
   // **Rule 10.** There's a certificate unless an uncertainty is lacking or a standard disagrees.
   claim succeeds
-    == (conventional.has_uncertainties(@plan.value, register)
+    == (has_uncertainties(@plan.value, register)
       and every offset in @report.offsets { not offset.disagrees(register) })
 
   claim if succeeds {
@@ -82,13 +85,15 @@ pub fn Draft.certify(self, register: Register, air_ppm: Ppm) -> List<Entry> {
     }
   }
 
-  budgets =
-    conventional.budgets(@report.masses, @inputs, @plan.anchored_fit.determinant, register, air_ppm)
+  // A lacking uncertainty is refused first, since the offsets are judged by the uncertainties.
+  uncertainties.check(@plan.value, register)
   disagreeing = @report.offsets.filter(offset => offset.disagrees(register))
   if not disagreeing.is_empty() {
     fail Refusal.standards_disagree(disagreeing.map(offset => copy offset.weight.name[..]))
   }
 
+  budgets =
+    conventional.budgets(@report.masses, @inputs, @plan.anchored_fit.determinant, register, air_ppm)
   List.filled_by(@report.masses.size, j => {
     fitted = @report.masses[j]
     Entry(fitted, budgets[j], register[fitted.weight.serial].tolerance, @is_unverified[j])

@@ -6,11 +6,11 @@
 // by the anchored fit's determinant to keep them whole, and only their totals are rounded.
 import big { Integer }
 import ./cycles { Difference }
-import ./details { Details, Register }
+import ./details { Register }
 import ./plan { Plan }
 import ./rack { Weight }
-import ./refusal { Refusal }
 import ./report { Fitted }
+import ./uncertainties { is_described }
 
 // The conventional air, in picograms per cubic meter.
 const reference_density = 1_200_000_000_000_000
@@ -34,7 +34,6 @@ pub fn mass_of(fitted: Fitted) -> Integer {
 }
 
 // Returns a budget for each of the masses. The inputs and the determinant are those of their plan.
-// It fails if a weight lacks an uncertainty.
 pub fn budgets(
   masses: [Fitted],
   inputs: [Input],
@@ -42,25 +41,26 @@ pub fn budgets(
   register: Register,
   air_ppm: Ppm,
 ) -> List<Budget> {
-  claim succeeds == every input in inputs { is_described(input.weight, register) }
-  claim if succeeds {
-    result.size == masses.size
-      and every j, budget in result { budget.balance == masses[j].uncertainty }
-  }
+  proved require every input in inputs { is_described(input.weight, register) }
+  claim result.size == masses.size
+  claim every j, budget in result { budget.balance == masses[j].uncertainty }
 
-  uncertainties = uncertainties_of(inputs, register)
   lift_scale = determinant.mul_int(lift_units)
   List.filled_by(masses.size, j => {
     fitted = masses[j]
     var standards = Integer.from_int(0), squares = Integer.from_int(0), lift = Integer.from_int(0)
-    for at, input in inputs {
-      standards = standards.add(input.by_certified[j].abs().mul_int(uncertainties[at].certified))
+    for input in inputs {
+      if input.weight.is_standard() {
+        uncertainty = uncertainties.of_certified_mass(input.weight, register)
+        standards = standards.add(input.by_certified[j].abs().mul_int(uncertainty))
+      }
 
       // Denser air adds to every weight's lift, just as if each volume had grown in proportion.
       lift = lift.add(input.by_volume[j].mul_int(input.weight.volume))
 
       own = if input.weight.position == fitted.weight.position { reference_density } else { 0 }
-      shift = input.by_volume[j].sub(determinant.mul_int(own)).mul_int(uncertainties[at].volume)
+      by_volume = input.by_volume[j].sub(determinant.mul_int(own))
+      shift = by_volume.mul_int(uncertainties.of_volume(input.weight, register))
       squares = squares.add(shift.mul(shift))
     }
 
@@ -101,31 +101,6 @@ fn input_of(weight: Frozen<Weight>, plan: Plan, differences: [Difference]) -> In
   }
 }
 
-// An unknown has no certified mass, so that uncertainty is zero.
-data Uncertainties { certified: Int, volume: Int }
-
-fn uncertainties_of(inputs: [Input], register: Register) -> List<Uncertainties> {
-  claim succeeds == every input in inputs { is_described(input.weight, register) }
-
-  var found = List<Uncertainties>(), lacking = List<Text>()
-  for input in inputs {
-    if uncertainties_in(register[input.weight.serial], input.weight) is some(uncertainties) {
-      found.push(uncertainties)
-    } else {
-      lacking.push(input.weight.name)
-    }
-  }
-
-  if not lacking.is_empty() { fail Refusal.no_uncertainty(lacking) }
-  found
-}
-
-// Returns none if the weight lacks one.
-fn uncertainties_in(details: Details, weight: Frozen<Weight>) -> Uncertainties? {
-  certified = if weight.certified is none { 0 } else { try details.certified_uncertainty }
-  Uncertainties { certified, volume: try details.volume_uncertainty }
-}
-
 // Returns `scaled / scale`, over the 0.99985 of steel's mass that the conventional air leaves it.
 fn as_steel(scaled: Integer, scale: Integer) -> Integer {
   scaled.mul_int(100_000).div_rounded(scale.mul_int(99_985), :half_up)
@@ -150,16 +125,4 @@ pub spec fn are_inputs_of(inputs: [Input], plan: Plan) -> Bool {
         any input in inputs { input.weight == weight }
       }
     }
-}
-
-pub spec fn has_uncertainties(plan: Plan, register: Register) -> Bool {
-  every comparison in plan.comparisons {
-    every weight in comparison.a + comparison.b { is_described(weight, register) }
-  }
-}
-
-pub spec fn is_described(weight: Frozen<Weight>, register: Register) -> Bool {
-  register.get(weight.serial) is some(details)
-    and details.volume_uncertainty is not none
-    and (weight.certified is none or details.certified_uncertainty is not none)
 }

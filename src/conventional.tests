@@ -1,7 +1,8 @@
 import random
 import ./comparison { Comparison }
 import ./cycles { Reading }
-import ./fixtures { difference_of, plan_of, steel }
+import ./details { Details }
+import ./fixtures { plan_of, steel }
 import ./rack { Rack }
 import ./report { Report }
 import ./units { cubic_centimeter, gram, kilogram }
@@ -25,24 +26,6 @@ test "a weight that would float has a conventional mass below zero" {
 fn budgets_for(plan: Plan, register: Register, report: Report, air_ppm: Ppm) -> List<Budget> {
   inputs = inputs_of(plan, report.findings.map(finding => finding.difference))
   budgets(report.masses, inputs, plan.anchored_fit.determinant, register, air_ppm)
-}
-
-fn budgets_of(rack: Rack, text: Str) -> List<Budget> {
-  plan = plan_of(rack, text)
-  report = Report(plan, plan.comparisons.map(_ => difference_of(0)), 4)
-  budgets_for(plan, rack.register.value, report, 200)
-}
-
-test "the plan's weights that lack an uncertainty are named once each, in rack order" {
-  var rack = Rack()
-  rack.place(Weight { ..steel(9, "A", 1), certified: gram }, Details { certified_uncertainty: 0 })
-  rack.place(Weight { ..steel(7, "B", 1), certified: gram }, Details { volume_uncertainty: 0 })
-  rack.place(steel(5, "C", 1), Details { volume_uncertainty: 0 })
-  rack.place(Weight { ..steel(3, "D", 1), certified: gram })
-  rack.place(steel(2, "E", 1))
-  rack.place(steel(1, "Unused", 1))
-  expect budgets_of(rack, "A:B B:C C:E A+D:B+D") fails Refusal.no_uncertainty(["E", "D", "B", "A"])
-  expect budgets_of(rack, "B:B") fails Refusal.no_uncertainty(["B"])
 }
 
 // ## A slow model, which changes one input, and then corrects and fits every reading again

@@ -9,6 +9,7 @@ import ./least_squares { dot }
 import ./plan { Plan, column_of }
 import ./rack { Weight }
 import ./rounding { divide_half_even }
+import ./uncertainties { is_described }
 
 // A standard disagrees with the others if its offset is more standard deviations than this.
 const allowed_deviations = 4
@@ -23,14 +24,16 @@ pub type Offset {
   pulls: List<Pull>,  // one for each of the plan's standards, including this one
 }
 
-// How far `scaled` falls if the certified mass of the weight with this serial number rises by 1.
-data Pull { serial: Int, amount: Integer }
+// How far `scaled` falls if this standard's certified mass rises by 1.
+data Pull { standard: Frozen<Weight>, amount: Integer }
 
 pub fn Offset.rounded(self) -> Integer { divide_half_even(@scaled, @scale) }
 
 // Returns an offset for each standard that the plan could determine, in rack order. The values are
 // those that the plan's unknowns are fitted to, and each has this variance.
 pub fn offsets_of(plan: Plan, values: [Int], variance: Size) -> List<Offset> {
+  claim every offset in result { offset.is_of(plan) }
+
   standards = plan.standards()
   columns = standards.map(standard => column_of(standard, plan.comparisons))
   var offsets = List<Offset>()
@@ -45,7 +48,7 @@ pub fn offsets_of(plan: Plan, values: [Int], variance: Size) -> List<Offset> {
       scale,
       noise: scale.mul(plan.anchored_fit.determinant).mul_int(variance),
       pulls: List.filled_by(columns.size, other => Pull {
-        serial: standards[other].serial,
+        standard: standards[other],
         amount: dot(columns[other], own_part),
       }),
     })
@@ -54,15 +57,30 @@ pub fn offsets_of(plan: Plan, values: [Int], variance: Size) -> List<Offset> {
   offsets
 }
 
-// True if the offset, before it's rounded, is over four of its standard deviations. The register
-// has to have every standard's uncertainty.
+// True if the offset, before it's rounded, is over four of its standard deviations.
 pub fn Offset.disagrees(self, register: Register) -> Bool {
+  proved require @can_be_judged_by(register)
+
   var variance = @noise
   for pull in @pulls {
-    uncertainty = register[pull.serial].certified_uncertainty else panic("no standard lacks one")
-    shift = pull.amount.mul_int(uncertainty)
+    shift = pull.amount.mul_int(uncertainties.of_certified_mass(pull.standard, register))
     variance = variance.add(shift.mul(shift))
   }
 
   @scaled.mul(@scaled).compare(variance.mul_int(allowed_deviations * allowed_deviations)) > 0
+}
+
+// ## For claims
+
+// True if it rests only on this plan's standards.
+pub spec fn Offset.is_of(self, plan: Plan) -> Bool {
+  every pull in @pulls {
+    pull.standard.certified is not none and plan.weights.has(pull.standard)
+  }
+}
+
+pub spec fn Offset.can_be_judged_by(self, register: Register) -> Bool {
+  every pull in @pulls {
+    pull.standard.certified is not none and is_described(pull.standard, register)
+  }
 }

@@ -47,7 +47,7 @@ test "half a nanogram goes to the even offset, whatever the certified masses are
 }
 
 // The standard deviation of an offset, found by moving each input in turn and fitting again.
-fn deviation_by_refit(job: Job, at: Int, masses: [Int], noise: Int, uncertainties: [Int]) -> F64 {
+fn deviation_by_refit(job: Job, at: Int, masses: [Int], noise: Int, u_certified: [Int]) -> F64 {
   step = 1_000_000_000
   before = offset_by_refit(job, at, masses) else panic("it has an offset")
   var variance = 0.0
@@ -60,7 +60,7 @@ fn deviation_by_refit(job: Job, at: Int, masses: [Int], noise: Int, uncertaintie
   for i, weight in job.weights {
     var moved = copy job
     moved.weights[i].certified = (weight.certified else continue) + step
-    shift = F64(uncertainties[i]) * slope(before, offset_by_refit(moved, at, masses), step)
+    shift = F64(u_certified[i]) * slope(before, offset_by_refit(moved, at, masses), step)
     variance += shift.powi(2)
   }
 
@@ -72,11 +72,11 @@ fn slope(before: Integer, after: Integer?, step: Int) -> F64 {
 }
 
 // The weights are placed in rack order, so each one's serial number is its position.
-fn register_of(uncertainties: [Int]) -> Register {
+fn register_of(u_certified: [Int]) -> Register {
   Map.of_pairs(
     List.filled_by(
-      uncertainties.size,
-      i => (i + 1, Details { certified_uncertainty: uncertainties[i] }),
+      u_certified.size,
+      i => (i + 1, Details { certified_uncertainty: u_certified[i], volume_uncertainty: 0 }),
     )
   )
 }
@@ -88,14 +88,14 @@ test "a standard disagrees if its offset is over four deviations, by all that co
   job = draw_job(edit rng)
   masses = job.plan().comparisons.map(_ => rng.below(2_001) - 1_000)
   noise = rng.below(500)
-  uncertainties = job.weights.map(_ => rng.below(2) * rng.below(500))
+  u_certified = job.weights.map(_ => rng.below(2) * rng.below(500))
   for offset in Report(job.plan(), masses.map(difference_of), noise * noise).offsets {
-    limit = 4.0 * deviation_by_refit(job, offset.weight.position - 1, masses, noise, uncertainties)
+    limit = 4.0 * deviation_by_refit(job, offset.weight.position - 1, masses, noise, u_certified)
     size = offset.rounded().abs().to_float() else panic("it's small")
 
     // Within rounding of the limit, this model can't tell. The next test is exact there.
     if (size - limit).abs() > 0.51 {
-      expect offset.disagrees(register_of(uncertainties)) == (size > limit)
+      expect offset.disagrees(register_of(u_certified)) == (size > limit)
     }
   }
 }

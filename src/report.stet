@@ -48,9 +48,10 @@ pub fn Report.new(
 ) -> Report {
   require differences.size == plan.comparisons.size
 
-  // It says what the checks found, and has a mass for each of the plan's unknowns.
+  // It has what the checks found, a mass for each of the plan's unknowns, and that plan's offsets.
   claim identical(result.findings, findings_of(plan, differences, variance, repeated))
   claim are_fitted(result.masses, plan, anchored_values(plan, differences))
+  claim every offset in result.offsets { offset.is_of(plan) }
 
   // **Rule 4.** If the differences and the certificates are true, then so is every mass.
   claim every masses: Masses {
