@@ -2,7 +2,7 @@
 part proofs/certificate
 
 import big { Integer }
-import ./conventional { Budget, Input, Ppm }
+import ./conventional { Budget, Ppm, Sensitivities }
 import ./cycles { Difference }
 import ./details { Register }
 import ./plan { Plan }
@@ -32,14 +32,14 @@ pub data Entry {
 pub type Draft {
   pub readonly plan: Frozen<Plan>,
   pub readonly report: Report,
-  inputs: List<Input>,
+  sensitivities: Sensitivities,
   is_unverified: List<Bool>,
 }
   // **Rule 10.** Provisional masses have no draft, and so get no certificate.
   claim every finding in @report.findings { finding.verdict is not :repeat }
 
   claim every offset in @report.offsets { offset.is_of(@plan.value) }
-  claim conventional.are_inputs_of(@inputs, @plan.value)
+  claim @sensitivities.are_of(@plan.value) and identical(@sensitivities.masses, @report.masses)
   claim @is_unverified.size == @report.masses.size
   claim every j, is_unverified in @is_unverified {
     is_unverified == rests_on_doubt(@plan.value, @report, j)
@@ -57,10 +57,10 @@ pub fn Draft.new(plan: Frozen<Plan>, take report: Report) -> Draft {
 
   if not report.to_repeat().is_empty() { fail Refusal.provisional }
 
-  inputs = conventional.inputs_of(plan.value, report.findings.map(finding => finding.difference))
+  sensitivities = Sensitivities(plan.value, report)
   doubts =
     List.filled_by(report.findings.size, i => i).filter(i => report.findings[i].verdict is not :ok)
-  Draft { plan, report, inputs, is_unverified: plan.anchored_fit.moved_by(doubts) }
+  Draft { plan, report, sensitivities, is_unverified: plan.anchored_fit.moved_by(doubts) }
 }
 
 // Returns an entry for each of the report's masses.
@@ -92,8 +92,7 @@ pub fn Draft.certify(self, register: Register, air_ppm: Ppm) -> List<Entry> {
     fail Refusal.standards_disagree(disagreeing.map(offset => copy offset.weight.name[..]))
   }
 
-  budgets =
-    conventional.budgets(@report.masses, @inputs, @plan.anchored_fit.determinant, register, air_ppm)
+  budgets = @sensitivities.budgets(register, air_ppm)
   List.filled_by(@report.masses.size, j => {
     fitted = @report.masses[j]
     Entry(fitted, budgets[j], register[fitted.weight.serial].tolerance, @is_unverified[j])

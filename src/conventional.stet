@@ -9,7 +9,7 @@ import ./cycles { Difference }
 import ./details { Register }
 import ./plan { Plan }
 import ./rack { Weight }
-import ./report { Fitted }
+import ./report { Fitted, Report }
 import ./uncertainties { is_described }
 
 // The conventional air, in picograms per cubic meter.
@@ -33,54 +33,27 @@ pub fn mass_of(fitted: Fitted) -> Integer {
   as_steel(fitted.mass().mul_int(lift_units).sub(lift), Integer.from_int(lift_units))
 }
 
-// Returns a budget for each of the masses. The inputs and the determinant are those of their plan.
-pub fn budgets(
-  masses: [Fitted],
-  inputs: [Input],
+// A report's masses, and how far each of them moves with each of its plan's weights.
+pub type Sensitivities {
+  pub readonly masses: List<Fitted>,
+  inputs: List<Input>,
   determinant: Integer,
-  register: Register,
-  air_ppm: Ppm,
-) -> List<Budget> {
-  proved require every input in inputs { is_described(input.weight, register) }
-  claim result.size == masses.size
-  claim every j, budget in result { budget.balance == masses[j].uncertainty }
-
-  lift_scale = determinant.mul_int(lift_units)
-  List.filled_by(masses.size, j => {
-    fitted = masses[j]
-    var standards = Integer.from_int(0), squares = Integer.from_int(0), lift = Integer.from_int(0)
-    for input in inputs {
-      if input.weight.is_standard() {
-        uncertainty = uncertainties.of_certified_mass(input.weight, register)
-        standards = standards.add(input.by_certified[j].abs().mul_int(uncertainty))
-      }
-
-      // Denser air adds to every weight's lift, just as if each volume had grown in proportion.
-      lift = lift.add(input.by_volume[j].mul_int(input.weight.volume))
-
-      own = if input.weight.position == fitted.weight.position { reference_density } else { 0 }
-      by_volume = input.by_volume[j].sub(determinant.mul_int(own))
-      shift = by_volume.mul_int(uncertainties.of_volume(input.weight, register))
-      squares = squares.add(shift.mul(shift))
-    }
-
-    Budget {
-      balance: fitted.uncertainty,
-      standards: as_steel(standards, determinant),
-      volumes: as_steel(squares.magnitude.sqrt().to_integer(), lift_scale),
-      air: as_steel(lift.abs().mul_int(air_ppm), lift_scale.mul_int(1_000_000)),
-    }
-  })
 }
 
 // One of the plan's weights. The lists say how far each unknown's fitted mass moves with one unit
 // of this weight's certified mass, and of its volume. The second is in lift units.
-pub data Input { weight: Frozen<Weight>, by_certified: List<Integer>, by_volume: List<Integer> }
+data Input { weight: Frozen<Weight>, by_certified: List<Integer>, by_volume: List<Integer> }
 
-pub fn inputs_of(plan: Plan, differences: [Difference]) -> List<Input> {
-  claim are_inputs_of(result, plan)
+// The report has to be of this plan.
+pub fn Sensitivities.new(plan: Plan, report: Report) -> Sensitivities {
+  claim identical(result.masses, report.masses) and result.are_of(plan)
 
-  plan.weights.map(weight => input_of(weight, plan, differences))
+  differences = report.findings.map(finding => finding.difference)
+  Sensitivities {
+    masses: report.masses,
+    inputs: plan.weights.map(weight => input_of(weight, plan, differences)),
+    determinant: plan.anchored_fit.determinant,
+  }
 }
 
 fn input_of(weight: Frozen<Weight>, plan: Plan, differences: [Difference]) -> Input {
@@ -101,6 +74,40 @@ fn input_of(weight: Frozen<Weight>, plan: Plan, differences: [Difference]) -> In
   }
 }
 
+// Returns a budget for each of the masses.
+pub fn Sensitivities.budgets(self, register: Register, air_ppm: Ppm) -> List<Budget> {
+  proved require @are_described_by(register)
+  claim result.size == @masses.size
+  claim every j, budget in result { budget.balance == @masses[j].uncertainty }
+
+  lift_scale = @determinant.mul_int(lift_units)
+  List.filled_by(@masses.size, j => {
+    fitted = @masses[j]
+    var standards = Integer.from_int(0), squares = Integer.from_int(0), lift = Integer.from_int(0)
+    for input in @inputs {
+      if input.weight.is_standard() {
+        uncertainty = uncertainties.of_certified_mass(input.weight, register)
+        standards = standards.add(input.by_certified[j].abs().mul_int(uncertainty))
+      }
+
+      // Denser air adds to every weight's lift, just as if each volume had grown in proportion.
+      lift = lift.add(input.by_volume[j].mul_int(input.weight.volume))
+
+      own = if input.weight.position == fitted.weight.position { reference_density } else { 0 }
+      by_volume = input.by_volume[j].sub(@determinant.mul_int(own))
+      shift = by_volume.mul_int(uncertainties.of_volume(input.weight, register))
+      squares = squares.add(shift.mul(shift))
+    }
+
+    Budget {
+      balance: fitted.uncertainty,
+      standards: as_steel(standards, @determinant),
+      volumes: as_steel(squares.magnitude.sqrt().to_integer(), lift_scale),
+      air: as_steel(lift.abs().mul_int(air_ppm), lift_scale.mul_int(1_000_000)),
+    }
+  })
+}
+
 // Returns `scaled / scale`, over the 0.99985 of steel's mass that the conventional air leaves it.
 fn as_steel(scaled: Integer, scale: Integer) -> Integer {
   scaled.mul_int(100_000).div_rounded(scale.mul_int(99_985), :half_up)
@@ -115,14 +122,12 @@ pub spec fn is_mass_of(mass: Int, fitted: Fitted) -> Bool {
   2 * (99_985 * mass - (100_000 * true_mass - 120 * fitted.weight.volume)).abs() <= 99_985
 }
 
-// True if they're of just the weights that the plan names.
-pub spec fn are_inputs_of(inputs: [Input], plan: Plan) -> Bool {
-  (every input in inputs {
-    any each in plan.comparisons { (each.a + each.b).has(input.weight) }
-  })
-    and every each in plan.comparisons {
-      every weight in each.a + each.b {
-        any input in inputs { input.weight == weight }
-      }
-    }
+// True if their inputs are just the weights that the plan names.
+pub spec fn Sensitivities.are_of(self, plan: Plan) -> Bool {
+  @inputs.size == plan.weights.size
+    and every at, input in @inputs { input.weight == plan.weights[at] }
+}
+
+pub spec fn Sensitivities.are_described_by(self, register: Register) -> Bool {
+  every input in @inputs { is_described(input.weight, register) }
 }

@@ -4,7 +4,6 @@ import ./cycles { Reading }
 import ./details { Details }
 import ./fixtures { plan_of, steel }
 import ./rack { Rack }
-import ./report { Report }
 import ./units { cubic_centimeter, gram, kilogram }
 
 fn mass_with(nominal: Int, volume: Int, correction: Int) -> Text {
@@ -21,11 +20,6 @@ test "a conventional mass is the true one for steel, and more for anything dense
 
 test "a weight that would float has a conventional mass below zero" {
   expect mass_with(1, 1_000_000 * cubic_centimeter, 0) == "-1200180027003"
-}
-
-fn budgets_for(plan: Plan, register: Register, report: Report, air_ppm: Ppm) -> List<Budget> {
-  inputs = inputs_of(plan, report.findings.map(finding => finding.difference))
-  budgets(report.masses, inputs, plan.anchored_fit.determinant, register, air_ppm)
 }
 
 // ## A slow model, which changes one input, and then corrects and fits every reading again
@@ -136,7 +130,7 @@ test "a budget is what changing each input and fitting again would give" (seed: 
   }
 
   report = Report(plan, readings.map(each => cycles.difference(each)), 10_000)
-  found = budgets_for(plan, register, report, ppm)
+  found = Sensitivities(plan, report).budgets(register, ppm)
   expect found.size == plan.unknowns().size
   for j, before in beliefs.fit(plan, readings) {
     var standards = 0.0, squares = 0.0
