@@ -65,7 +65,7 @@ A request is one line of words, of up to 64 KiB. The reply is `OK …` or `ERR w
 | Request | What it does |
 |-|-|
 | `PLACE position name nominal volume [certified=mass] [actual=mass] [u_certified=mass] [u_volume=volume] [tolerance=mass]` | Puts a weight in one of 64 positions. A `certified` one is a standard, and any other is an unknown. `actual` is its true mass, which only the simulated balance knows. `u_certified` is the standard uncertainty of a standard's certified mass, and `u_volume` is that of any weight's volume. Both may be zero. `tolerance` is the most that an unknown's conventional mass may differ from nominal. Each option may be given once, in any order. |
-| `AMEND name [u_certified=mass] [u_volume=volume] [tolerance=mass] [run=n]` | Sets one or more of a weight's details, with the values that `PLACE` allows, and keeps the others. `run` is for a weight that has been removed. See [Corrections](#corrections). |
+| `AMEND name [u_certified=mass] [u_volume=volume] [tolerance=mass] [run=n]` | Sets one or more of a weight's details, with the values that `PLACE` allows, and keeps the others. `run` is for a weight that has been removed. See [Amendments](#amendments). |
 | `REMOVE name` | Takes a weight out of the rack. |
 | `RACK` | Lists `WEIGHT position name nominal volume`, then whichever it has of `certified`, `u_certified`, `u_volume` and `tolerance`, and `on_pan` if the robot has it. |
 | `AIR [celsius hPa percent]` | Shows or sets the air, from 10 to 30 °C, 900 to 1100 hPa and 0 to 80% humidity. It may change during a run. |
@@ -110,7 +110,7 @@ The balance's 1 g range applies before any correction. So drift counts against i
 | `provisional` | The run's result asks for a repeat, so it has no certificate. |
 | `no_uncertainty name…` | These of the plan's weights lack `u_volume`, or are standards and lack `u_certified`. `AMEND` can fill the gaps. |
 | `standards_disagree name…` | These standards' offsets are over four of their standard deviations. See [Certificates](#certificates). |
-| `final` | The run has given a certificate, so its details can't be corrected. |
+| `final` | The run has given a certificate, so its details can't be amended. |
 | `still_running` | The client closed its sending side, as `nc -N` does, and a minute later its `WAIT` wasn't over. The server closes the connection, and carries out no request behind that `WAIT`. The run goes on, so reconnect and ask again. To wait without a limit, keep the sending side open. |
 | `bad_command`, `too_long`, `full`, `shutting_down` | The server closes the connection after these, and silently after a minute without a request. |
 
@@ -148,7 +148,7 @@ The uncertainty leaves out:
 - errors in the air's density that differ from one reading to the next
 - every flaw of a real balance but its stated noise, such as unsteady drift, a wrong sensitivity, off-center loads, magnetism and convection. The run's own scatter isn't used.
 
-## Corrections
+## Amendments
 `AMEND` fills in a forgotten uncertainty or mends a mistyped tolerance, with nothing weighed again. Here a sound run has measured K and C, which were placed without their details:
 
     > CERTIFICATE 1
@@ -161,13 +161,13 @@ The uncertainty leaves out:
     OK 3
     …
 
-It's still the same weight, so its runs can be repeated. Later runs and repeats go by the corrected details, and so do the weight's earlier runs that haven't given a certificate yet.
+It's still the same weight, so its runs can be repeated. Later runs and repeats go by the amended details, and so do the weight's earlier runs that haven't given a certificate yet.
 
-**A certificate that has been given never changes.** Once `CERTIFICATE` has succeeded for a run, that run keeps its details, whatever `air` is asked for later. So check `RACK` first. If kept runs whose plans name the weight are left with other details for it than the rack has, `AMEND` replies `OK not_reached run…`, in rising order. To get a corrected certificate afterward, `AMEND` the weight and repeat any one comparison, as in `REPEAT 1 1`. The new run keeps all the other differences.
+**A certificate that has been given never changes.** Once `CERTIFICATE` has succeeded for a run, that run keeps its details, whatever `air` is asked for later. So check `RACK` first. If kept runs whose plans name the weight are left with other details for it than the rack has, `AMEND` replies `OK not_reached run…`, in rising order. To get a certificate with other details afterward, `AMEND` the weight and repeat any one comparison, as in `REPEAT 1 1`. The new run keeps all the other differences.
 
 `AMEND` can't take a detail away, or change anything else about a weight. It's refused with the first that applies of `bad_argument` for a missing, malformed or repeated option, `busy`, `no_such_weight`, and `bad_argument` for a detail of the other kind of weight.
 
-**Once a weight has been removed,** its runs keep the details that it had then, and can't be repeated. If it's placed again, it counts as a new weight. To correct the old one, name the run, as in `AMEND C u_volume=0.01cm3 run=1`. That corrects the removed weight of that name in the run's plan, for that run alone, and leaves any C in the rack as it is. After `busy`, it's refused with the first that applies of `no_such_run`, `no_such_weight` if the plan has no such weight or it's still in the rack, `bad_argument` for a detail of the other kind of weight, and `final`.
+**Once a weight has been removed,** its runs keep the details that it had then, and can't be repeated. If it's placed again, it counts as a new weight. To amend the old one, name the run, as in `AMEND C u_volume=0.01cm3 run=1`. That amends the removed weight of that name in the run's plan, for that run alone, and leaves any C in the rack as it is. After `busy`, it's refused with the first that applies of `no_such_run`, `no_such_weight` if the plan has no such weight or it's still in the rack, `bad_argument` for a detail of the other kind of weight, and `final`.
 
 ## What's proved, and what's only tested
 What's *proved* here holds for every input, and `stet prove` checks it. What's *only tested* has been tried on examples and on generated cases.

@@ -1,4 +1,4 @@
-// The details that one run's certificate goes by. They follow the rack's corrections until the run
+// The details that one run's certificate goes by. They follow the rack's amendments until the run
 // has given a certificate, and from then on they're final.
 import shared_state { Table }
 import ./details { Details, Register }
@@ -9,9 +9,9 @@ pub type Basis { pub readonly register: Frozen<Register>, pub readonly is_final:
 pub fn Basis.new(register: Frozen<Register>) -> Basis { Basis { register } }
 
 // Gives a weight these details in each of the runs, unless they're final there.
-pub fn correct_all(edit bases: Table<Int, Basis>, serial: Int, details: Details) {
+pub fn update_all(edit bases: Table<Int, Basis>, serial: Int, details: Details) {
   claim every id: Int {
-    is_corrected(bases.get(id), (old bases).get(id), serial, details)
+    is_updated(bases.get(id), (old bases).get(id), serial, details)
   }
 
   ids = bases.keys()
@@ -19,18 +19,18 @@ pub fn correct_all(edit bases: Table<Int, Basis>, serial: Int, details: Details)
   for at, id in ids {
     invariant every other: Int {
       if ids[..at].has(other) {
-        is_corrected(bases.get(other), (old bases).get(other), serial, details)
+        is_updated(bases.get(other), (old bases).get(other), serial, details)
       } else {
         identical(bases.get(other), (old bases).get(other))
       }
     }
 
-    bases.at_to_edit(id).correct(serial, details)
+    bases.at_to_edit(id).update(serial, details)
   }
 }
 
 // A weight that was placed after the run began has nothing to do with it.
-pub fn Basis.correct(edit self, serial: Int, details: Details) {
+pub fn Basis.update(edit self, serial: Int, details: Details) {
   if not @is_final and @register.value.has(serial) {
     @register.edit_value(register => register[serial] = details)
   }
@@ -40,7 +40,7 @@ pub fn Basis.finalize(edit self) { @is_final = true }
 
 // ## For claims
 
-spec fn is_corrected(after: Basis?, before: Basis?, serial: Int, details: Details) -> Bool {
+spec fn is_updated(after: Basis?, before: Basis?, serial: Int, details: Details) -> Bool {
   was = before else return after is none
   now = after else return false
   if was.is_final or not was.register.value.has(serial) { return identical(now, was) }

@@ -19,11 +19,12 @@ pub fn side_of(reading: Size) -> Side { pattern[reading % readings_per_cycle] }
 pub data Reading { second: Int, shown: Int, lift: Int, density: Int }
 
 // The mean density of the air around each load, with each reading counting as much as it does in
-// the difference. So the correction for the air is A's volume times `a`, less B's times `b`.
+// the difference. So the net lift is A's volume times `a`, less B's times `b`.
 pub data Densities { a: Int, b: Int }
 
-// How much heavier load A is than load B, and how much of that is the correction for the air.
-pub data Difference { mass: Int, air_correction: Int, densities: Densities }
+// How much heavier load A is than load B. That includes `net_lift`, which is how much more the air
+// lifted A than B.
+pub data Difference { mass: Int, net_lift: Int, densities: Densities }
 
 // Returns the mean of the cycles' differences.
 pub fn difference(readings: [Reading]) -> Difference {
@@ -39,7 +40,7 @@ pub fn difference(readings: [Reading]) -> Difference {
   lifts = readings.map(each => Point { second: each.second, value: each.lift })
   Difference {
     mass: mean_difference(masses),
-    air_correction: mean_difference(lifts),
+    net_lift: mean_difference(lifts),
     densities: Densities {
       a: mean_difference(densities_around(:a, readings)),
       b: -mean_difference(densities_around(:b, readings)),

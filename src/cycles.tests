@@ -7,7 +7,7 @@ test "the cycles are averaged" {
   shown = [10, 0, 0, 10, 25, 4, 6, 25]
   readings = List.filled_by(8, i => Reading { second: i, shown: shown[i], lift: 0, density: 0 })
   expect difference(readings)
-    == Difference { mass: 15, air_correction: 0, densities: Densities { a: 0, b: 0 } }
+    == Difference { mass: 15, net_lift: 0, densities: Densities { a: 0, b: 0 } }
 }
 
 test "a bulky load that the air lifts more is heavier than it seems" {
@@ -16,7 +16,7 @@ test "a bulky load that the air lifts more is heavier than it seems" {
   readings =
     List.filled_by(4, i => Reading { second: i, shown: shown[i], lift: lift[i], density: 5 })
   expect difference(readings)
-    == Difference { mass: 70, air_correction: 100, densities: Densities { a: 5, b: 5 } }
+    == Difference { mass: 70, net_lift: 100, densities: Densities { a: 5, b: 5 } }
 }
 
 test "each reading's air counts as much as the reading does" {

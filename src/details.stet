@@ -11,18 +11,18 @@ pub data Details {
 // Each weight's details, by its serial number.
 pub type Register = Map<Int, Details>
 
-// Returns these details, with any that the correction has in their place.
-pub fn Details.amended(self, correction: Details) -> Details {
+// Returns these details, with any that the amendment has in their place.
+pub fn Details.amended(self, amendment: Details) -> Details {
   claim is_amended(
-    result.certified_uncertainty, @certified_uncertainty, correction.certified_uncertainty,
+    result.certified_uncertainty, @certified_uncertainty, amendment.certified_uncertainty,
   )
-  claim is_amended(result.volume_uncertainty, @volume_uncertainty, correction.volume_uncertainty)
-  claim is_amended(result.tolerance, @tolerance, correction.tolerance)
+  claim is_amended(result.volume_uncertainty, @volume_uncertainty, amendment.volume_uncertainty)
+  claim is_amended(result.tolerance, @tolerance, amendment.tolerance)
 
   Details {
-    certified_uncertainty: correction.certified_uncertainty else @certified_uncertainty,
-    volume_uncertainty: correction.volume_uncertainty else @volume_uncertainty,
-    tolerance: correction.tolerance else @tolerance,
+    certified_uncertainty: amendment.certified_uncertainty else @certified_uncertainty,
+    volume_uncertainty: amendment.volume_uncertainty else @volume_uncertainty,
+    tolerance: amendment.tolerance else @tolerance,
   }
 }
 

@@ -41,7 +41,7 @@ fn names(load: Str) -> List<Name> { load.split('+').map(name => Name(name)) }
 
 // A difference that was measured in a vacuum.
 pub fn difference_of(mass: Int) -> Difference {
-  Difference { mass, air_correction: 0, densities: Densities { a: 0, b: 0 } }
+  Difference { mass, net_lift: 0, densities: Densities { a: 0, b: 0 } }
 }
 
 // Draws a short plan for a standard and up to three unknowns, which all have one nominal mass.

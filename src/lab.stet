@@ -1,6 +1,6 @@
 // The state that all connections share: one robot, and a record of its runs. A change is made on a
-// draft, so if it's refused or panics, the state stays as it was and the other connections carry
-// on.
+// working copy, so if it's refused or panics, the state stays as it was and the other connections
+// carry on.
 import shared_state { SharedState, Table, Tx, Visitor }
 import tasks
 import ./air { Air }
@@ -108,7 +108,7 @@ pub fn Lab.remove(edit self, name: Str) { @robot.remove(name) }
 
 // Returns the runs of this weight that are left with other details than the rack's, in rising
 // order.
-pub fn Lab.amend(edit self, name: Str, correction: Details) -> List<Int> {
+pub fn Lab.amend(edit self, name: Str, amendment: Details) -> List<Int> {
   // **Rule 12.** It moves nothing, and changes neither a run's record nor any true mass.
   claim identical(@runs, old @runs) and identical(@robot.balance, (old @robot).balance)
   claim identical(@robot.rack.weights, (old @robot).rack.weights)
@@ -128,37 +128,37 @@ pub fn Lab.amend(edit self, name: Str, correction: Details) -> List<Int> {
   // **Rule 13.** Each of that weight's runs now has the rack's details for it, unless it's named.
   claim if succeeds {
     any _, weight in @robot.rack.weights {
-      weight.name == name and every id: Int { result.has(id) == @is_behind(id, weight.serial) }
+      weight.name == name and every id: Int { result.has(id) == @is_not_reached(id, weight.serial) }
     }
   }
 
-  serial = @robot.amend(name, correction)
-  basis.correct_all(edit @bases, serial, @robot.rack.register.value[serial])
-  @runs_behind(serial)
+  serial = @robot.amend(name, amendment)
+  basis.update_all(edit @bases, serial, @robot.rack.register.value[serial])
+  @runs_not_reached(serial)
 }
 
-fn Lab.runs_behind(self, serial: Int) -> List<Int> {
-  claim result.is_sorted() and every id: Int { result.has(id) == @is_behind(id, serial) }
+fn Lab.runs_not_reached(self, serial: Int) -> List<Int> {
+  claim result.is_sorted() and every id: Int { result.has(id) == @is_not_reached(id, serial) }
 
   details = @robot.rack.register.value[serial]
-  var behind = List<Int>()
+  var not_reached = List<Int>()
   for id in @latest_run - runs_kept + 1..@latest_run + 1 {
-    invariant behind.is_sorted() and every each in behind { each < id }
+    invariant not_reached.is_sorted() and every each in not_reached { each < id }
     invariant every other: Int {
-      behind.has(other) == (other < id and @is_behind(other, serial))
+      not_reached.has(other) == (other < id and @is_not_reached(other, serial))
     }
 
     run = @runs.get(id) else continue
     if run.order.plan.has_serial(serial) and @bases.at(id).register.value[serial] != details {
-      behind.push(id)
+      not_reached.push(id)
     }
   }
 
-  behind
+  not_reached
 }
 
-// Corrects one run's details for a weight of its plan that has left the rack.
-pub fn Lab.amend_removed(edit self, id: Int, name: Str, correction: Details) {
+// Amends one run's details for a weight of its plan that has left the rack.
+pub fn Lab.amend_removed(edit self, id: Int, name: Str, amendment: Details) {
   // **Rule 12.** It changes nothing but that run's details.
   claim identical(self, Lab { ..old self, bases: @bases })
   claim every other: Int {
@@ -174,7 +174,7 @@ pub fn Lab.amend_removed(edit self, id: Int, name: Str, correction: Details) {
       and run.order.plan.find(name) is some(weight)
       and weight.name == name
       and (old self).details_in(id, weight.serial) is some(was)
-      and @details_in(id, weight.serial) == was.amended(correction)
+      and @details_in(id, weight.serial) == was.amended(amendment)
       and every other: Int {
         other == weight.serial or @details_in(id, other) == (old self).details_in(id, other)
       }
@@ -183,18 +183,18 @@ pub fn Lab.amend_removed(edit self, id: Int, name: Str, correction: Details) {
   @robot.check_idle()
   weight = @run(id).order.plan.find(name) else fail Refusal.no_such_weight(name)
   if @robot.rack.register.value.has(weight.serial) { fail Refusal.no_such_weight(name) }
-  correction.check_kind(is_standard: weight.is_standard())
+  amendment.check_kind(is_standard: weight.is_standard())
   if @bases.at(id).is_final { fail Refusal.final }
 
-  details = @bases.at(id).register.value[weight.serial].amended(correction)
-  @bases.at_to_edit(id).correct(weight.serial, details)
+  details = @bases.at(id).register.value[weight.serial].amended(amendment)
+  @bases.at_to_edit(id).update(weight.serial, details)
 }
 
 pub fn Lab.set_air(edit self, air: Air) { @robot.air = air }
 
 pub fn Lab.run(self, id: Int) -> read Run { @runs.get(id) else fail Refusal.no_such_run }
 
-// Finishes the run's draft and makes its details final, in one change, so that no correction can
+// Finishes the run's draft and makes its details final, in one change, so that no amendment can
 // come between the two.
 pub fn Lab.certify(edit self, id: Int, draft: Draft, air_ppm: Ppm) -> List<Entry> {
   // **Rules 11 and 13.** A certificate goes by the run's latest details, which are then final.
@@ -311,7 +311,7 @@ spec fn Lab.details_in(self, id: Int, serial: Int) -> Details? {
   basis.register.value.get(serial)
 }
 
-spec fn Lab.is_behind(self, id: Int, serial: Int) -> Bool {
+spec fn Lab.is_not_reached(self, id: Int, serial: Int) -> Bool {
   @runs.get(id) is some(run)
     and run.order.plan.has_serial(serial)
     and @details_in(id, serial) != @robot.rack.register.value.get(serial)

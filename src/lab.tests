@@ -82,7 +82,7 @@ test "runs start, stop and end as a plain list of them says" (actions: List<Acti
   }
 }
 
-// ## Corrections, against a lab that was given the right details from the start
+// ## Amendments, against a lab that was given the right details from the start
 
 type Slot = Int where 0 <= it < 3
 
@@ -94,23 +94,23 @@ type Event =
   | certify(age: u8)
   | amend_removed(age: u8, Slot, Details)
 
-// A run's weights are indexes into a list of all that were ever placed. By slot, `corrected` has
-// the details of any that were corrected for this run alone.
+// A run's weights are indexes into a list of all that were ever placed. By slot, `amended` has
+// the details of any that were amended for this run alone.
 data Measured {
   slot: Slot,
   weights: List<Int>,
-  corrected: Map<Int, Details> = Map(),
+  amended: Map<Int, Details> = Map(),
   certified_with: List<Details>? = none,
 }
 
 fn Measured.details(self, placed: [Details]) -> List<Details> {
-  @certified_with else List.filled_by(3, slot => @corrected.get(slot) else placed[@weights[slot]])
+  @certified_with else List.filled_by(3, slot => @amended.get(slot) else placed[@weights[slot]])
 }
 
-fn apply(edit details: Details, correction: Details) {
-  if correction.certified_uncertainty is some(new) { details.certified_uncertainty = new }
-  if correction.volume_uncertainty is some(new) { details.volume_uncertainty = new }
-  if correction.tolerance is some(new) { details.tolerance = new }
+fn apply(edit details: Details, amendment: Details) {
+  if amendment.certified_uncertainty is some(new) { details.certified_uncertainty = new }
+  if amendment.volume_uncertainty is some(new) { details.volume_uncertainty = new }
+  if amendment.tolerance is some(new) { details.tolerance = new }
 }
 
 const names: List<Text> = ["S", "A", "B"]
@@ -160,9 +160,9 @@ test "a certificate is as if its weights had been placed as they stood when it w
   for event in [Event.run(1)] + events.first_items(30) {
     match event {
       :amend(slot, drawn) => {
-        correction = suited(slot, drawn)
-        not_reached = lab.amend(names[slot], correction)
-        apply(edit placed[in_rack[slot]], correction)
+        amendment = suited(slot, drawn)
+        not_reached = lab.amend(names[slot], amendment)
+        apply(edit placed[in_rack[slot]], amendment)
         expect not_reached == List.filled_by(model.size, i => i + 1).filter(id => {
           measured = model[id - 1]
           (slot == 0 or slot == measured.slot)
@@ -172,17 +172,17 @@ test "a certificate is as if its weights had been placed as they stood when it w
         })
       }
       :amend_removed(age, slot, drawn) => {
-        (id, name, correction) = (model.size - age % model.size, names[slot], suited(slot, drawn))
+        (id, name, amendment) = (model.size - age % model.size, names[slot], suited(slot, drawn))
         edit measured = model[id - 1]
         if (slot != 0 and slot != measured.slot) or measured.weights[slot] == in_rack[slot] {
-          expect lab.amend_removed(id, name, correction) fails Refusal.no_such_weight(_)
+          expect lab.amend_removed(id, name, amendment) fails Refusal.no_such_weight(_)
         } else if measured.certified_with is not none {
-          expect lab.amend_removed(id, name, correction) fails Refusal.final
+          expect lab.amend_removed(id, name, amendment) fails Refusal.final
         } else {
-          lab.amend_removed(id, name, correction)
+          lab.amend_removed(id, name, amendment)
           var details = copy measured.details(placed)[slot]
-          apply(edit details, correction)
-          measured.corrected[slot] = details
+          apply(edit details, amendment)
+          measured.amended[slot] = details
         }
       }
       :twin(slot, drawn) => {
@@ -221,7 +221,7 @@ test "a run's details are kept as long as the run is" {
   expect lab.amend("S", Details { volume_uncertainty: 1 }) == [2, 9, 10, 101]
 }
 
-test "of two drafts that straddle a correction, either gives the corrected certificate" {
+test "of two drafts that straddle an amendment, either gives the amended certificate" {
   complete = Details { certified_uncertainty: 0, volume_uncertainty: 0 }
   var lab = lab_of_grams([complete, suited(1, complete)])
   lab.measure(1)

@@ -19,8 +19,8 @@ pub data RunRequest {
 pub type Command =
   | place(weight: Weight, actual: Mass?, details: Details)
   | remove(Name)
-  | amend(name: Name, correction: Details)
-  | amend_removed(id: Int, name: Name, correction: Details)
+  | amend(name: Name, amendment: Details)
+  | amend_removed(id: Int, name: Name, amendment: Details)
   | rack
   | air(Air?)
   | check(RunRequest)
@@ -100,11 +100,11 @@ fn parse_place(arguments: [Str]) -> Command {
 fn parse_amend(arguments: [Str]) -> Command {
   [word, _, ..] = arguments else fail expected("a name and at least one option")
   name = parse_name(word)
-  var correction = Details {}, run: Int? = none
+  var amendment = Details {}, run: Int? = none
   for option in arguments[1..] {
     match option.cut('=') {
       ("run", some(id)) if run is none => run = parse_only_id([id])
-      else => if not add_detail(edit correction, option) {
+      else => if not add_detail(edit amendment, option) {
         fail expected(
           "at most one each of u_certified=MASS, u_volume=VOLUME, tolerance=MASS and run=N"
         )
@@ -112,8 +112,8 @@ fn parse_amend(arguments: [Str]) -> Command {
     }
   }
 
-  if correction == Details {} { fail expected("at least one detail") }
-  if run is some(id) { :amend_removed(id, name, correction) } else { :amend(name, correction) }
+  if amendment == Details {} { fail expected("at least one detail") }
+  if run is some(id) { :amend_removed(id, name, amendment) } else { :amend(name, amendment) }
 }
 
 // Returns false if the option isn't a detail, or is one that's been given already.

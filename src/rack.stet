@@ -105,17 +105,17 @@ pub fn Rack.remove(edit self, name: Str) {
   @weights.swap_remove(weight.position)
 }
 
-// Corrects a weight's details, and returns its serial number.
-pub fn Rack.amend(edit self, name: Str, correction: Details) -> Int {
+// Amends a weight's details, and returns its serial number.
+pub fn Rack.amend(edit self, name: Str, amendment: Details) -> Int {
   claim if succeeds {
     (any _, weight in @weights { weight.name == name and weight.serial == result })
       and (old @register).value.get(result) is some(was)
-      and @register.value.get(result) == was.amended(correction)
+      and @register.value.get(result) == was.amended(amendment)
   }
 
   weight = @find(name) else fail Refusal.no_such_weight(name)
-  correction.check_kind(is_standard: weight.is_standard())
-  amended = @register.value[weight.serial].amended(correction)
+  amendment.check_kind(is_standard: weight.is_standard())
+  amended = @register.value[weight.serial].amended(amendment)
   @register.edit_value(register => register[weight.serial] = amended)
   weight.serial
 }

@@ -83,7 +83,7 @@ pub fn report_listing(report: Report) -> Text {
 fn finding_line(number: Int, finding: Finding) -> Text {
   var line = "COMPARISON {number} {names(finding.comparison.a)}:{names(finding.comparison.b)}"
   line.add(" difference={result_in_micrograms(Integer.from_int(finding.difference.mass))}")
-  line.add(" air={result_in_micrograms(Integer.from_int(finding.difference.air_correction))}")
+  line.add(" air={result_in_micrograms(Integer.from_int(finding.difference.net_lift))}")
   line.add(" residual={result_in_micrograms(finding.residual)}")
   if finding.detectable is some(error) { line.add(" detectable={result_in_micrograms(error)}") }
   line.add(" {finding.verdict.name}")

@@ -121,9 +121,9 @@ pub fn Robot.remove(edit self, name: Str) {
 }
 
 // Returns the weight's serial number.
-pub fn Robot.amend(edit self, name: Str, correction: Details) -> Int {
+pub fn Robot.amend(edit self, name: Str, amendment: Details) -> Int {
   @check_idle()
-  @rack.amend(name, correction)
+  @rack.amend(name, amendment)
 }
 
 pub fn Robot.start(edit self, take order: Order) {

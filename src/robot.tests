@@ -79,8 +79,8 @@ test "the differences are true to 2 ng, despite drift and air" (
   for i, difference in differences { expect (difference.mass - truth[i]).abs() <= 2 }
 
   // The steel displaces 79 cm3 more air than the platinum does.
-  expect differences[0].air_correction / microgram == -94_744
-  expect differences[4].air_correction == 0
+  expect differences[0].net_lift / microgram == -94_744
+  expect differences[4].net_lift == 0
 }
 
 test "a difference keeps the air that each of its loads was read in" {
@@ -124,7 +124,7 @@ test "a cancel after any step returns every weight, and the next job is sound" {
     expect canceled.rack == kilogram_set()
 
     canceled.begin("K:K")
-    expect canceled.finish() == :measured([Difference { mass: 0, air_correction: 0, densities }])
+    expect canceled.finish() == :measured([Difference { mass: 0, net_lift: 0, densities }])
     _ = robot.step()
     step_count += 1
   }

@@ -6,7 +6,7 @@ type Index = Int where 0 <= it < 10
 
 // A difference that says which run and comparison it's from.
 fn marked(number: Int, index: Int) -> Difference {
-  Difference { mass: number, air_correction: index, densities: Densities { a: number, b: index } }
+  Difference { mass: number, net_lift: index, densities: Densities { a: number, b: index } }
 }
 
 fn Run.measure(edit self, number: Int) {

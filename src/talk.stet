@@ -73,10 +73,10 @@ fn carry_out(edit connection: listener.Connection, command: Command, start_word:
       shared_state.change(Shared, (lab, _) => lab.remove(name))
       "OK"
     }
-    :amend(name, correction) =>
-      replies.amended(shared_state.change(Shared, (lab, _) => lab.amend(name, correction)))
-    :amend_removed(id, name, correction) => {
-      shared_state.change(Shared, (lab, _) => lab.amend_removed(id, name, correction))
+    :amend(name, amendment) =>
+      replies.amended(shared_state.change(Shared, (lab, _) => lab.amend(name, amendment)))
+    :amend_removed(id, name, amendment) => {
+      shared_state.change(Shared, (lab, _) => lab.amend_removed(id, name, amendment))
       "OK"
     }
     :air(wanted) => shared_state.change(Shared, (lab, _) => {

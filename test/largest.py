@@ -135,7 +135,7 @@ def dust_on(numbers):
     return " ".join(f"dust={number}:{rng.randint(20, 500_000)}ug" for number in numbers)
 
 
-def check_corrections(lab):
+def check_amendments(lab):
     """Amends every weight, with as many runs as are kept. Each run names the whole rack."""
     small_plan = " ".join(f"{STANDARD}:{name}" for name in UNKNOWNS)
     for _ in range(100):
@@ -148,7 +148,7 @@ def check_corrections(lab):
     started = time.monotonic()
     for name in NAMES:
         assert lab.ask(f"AMEND {name} u_volume=0cm3") == f"OK not_reached {run}"
-    print(f"{len(NAMES)} corrections took {time.monotonic() - started:.2f} s")
+    print(f"{len(NAMES)} amendments took {time.monotonic() - started:.2f} s")
 
     for earlier in (run - 99, run - 1):
         lab.send(f"CERTIFICATE {earlier}")
@@ -185,7 +185,7 @@ def check_standards(lab):
     assert lab.ask(f"REMOVE {NAMES[1]}") == "OK"
     assert lab.ask(f"AMEND {NAMES[1]} run={run} u_certified=1000kg") == "OK"
 
-    # Corrections that keep coming don't hold the certificate off, and each is in it or says not.
+    # Amendments that keep coming don't hold the certificate off, and each is in it or says not.
     lab.send(f"CERTIFICATE {run}")
     other, tolerance = Client(), 1
     while str(run) not in other.ask(f"AMEND {NAMES[-1]} tolerance={tolerance}ug").split():
@@ -233,7 +233,7 @@ def check_server():
     assert lab.read() == "OK canceled"
     assert lab.read_listing() == rack
 
-    check_corrections(Client())
+    check_amendments(Client())
     check_standards(Client())
 
 

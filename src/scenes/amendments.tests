@@ -43,7 +43,7 @@ test "AMEND sets the details that it's given, and keeps the others" {
   })
 }
 
-test "a run can be repeated after a correction, and the repeat goes by it" {
+test "a run can be repeated after an amendment, and the repeat goes by it" {
   with_flawless_server(() => {
     place_customer_set(has_gaps: true)
     _ = result_of("RUN dust=3:20ug {customer_plan}", 1)
@@ -53,7 +53,7 @@ test "a run can be repeated after a correction, and the repeat goes by it" {
   })
 }
 
-test "a corrected weight keeps the true mass that was drawn for it" {
+test "an amended weight keeps the true mass that was drawn for it" {
   with_flawless_server(() => {
     place_customer_set(has_gaps: true)
     place("5 D 500g 62.4cm3")
@@ -115,7 +115,7 @@ test "a run gets its certificate once its gaps are filled, and keeps its result"
   })
 }
 
-test "a corrected tolerance reaches a run that has given no certificate, with gaps or without" {
+test "an amended tolerance reaches a run that has given no certificate, with gaps or without" {
   mend_b = "AMEND B tolerance=200ug"
   lines = each([mend_b, fill_k, fill_c], [fill_k, fill_c, mend_b])
   with_flawless_server(() => {
@@ -127,7 +127,7 @@ test "a corrected tolerance reaches a run that has given no certificate, with ga
   })
 }
 
-test "a correction reaches every run of the weight, and each keeps its own air" {
+test "an amendment reaches every run of the weight, and each keeps its own air" {
   with_flawless_server(() => {
     place_customer_set(has_gaps: true)
     _ = result_of("RUN {customer_plan}", 1)
@@ -142,7 +142,7 @@ test "a correction reaches every run of the weight, and each keeps its own air" 
   })
 }
 
-test "a run keeps a removed weight's corrections, and gets none of its twin's" {
+test "a run keeps a removed weight's amendments, and gets none of its twin's" {
   with_flawless_server(() => {
     place_customer_set(has_gaps: true)
     _ = result_of("RUN {customer_plan}", 1)
