@@ -22,24 +22,27 @@ pub const run_ended = tasks.Notify.new()
 
 pub shared port Shared = SharedState<Lab>
 
+// A change copies each row that it edits, and an amendment may edit them all. So the run is frozen,
+// which makes its copy cheap.
+data KeptRun { run: Frozen<Run>, basis: Basis }
+
 // Runs are numbered from 1.
 pub type Lab {
   pub readonly robot: Robot,
-  runs: Table<Int, Run> = Table(),
-  bases: Table<Int, Basis> = Table(),  // one for each run, by its number
+  kept: Table<Int, KeptRun> = Table(),
   pub readonly latest_run: Int = 0,
 }
-  claim every id: Int { not @runs.has(id) or id > @latest_run - runs_kept }
+  claim every id: Int { not @kept.has(id) or id > @latest_run - runs_kept }
 
   // If the robot is busy, it's with the latest run's order.
   claim if @robot.job is some(job) {
-    @runs.get(@latest_run) is some(run) and identical(run.order, job.order)
+    @run_of(@latest_run) is some(run) and identical(run.order, job.order)
   }
 
   // **Rule 3.** A run has an outcome exactly when the robot is done with it. So the latest has none
   // while any weight is on the pan.
   claim every id: Int {
-    if @runs.get(id) is some(run) {
+    if @run_of(id) is some(run) {
       id <= @latest_run and (run.outcome is none) == (id == @latest_run and @robot.job is not none)
     }
   }
@@ -54,8 +57,8 @@ pub type Lab {
   // Once a run has ended, its record never changes, though it's dropped in the end.
   claim every method {
     every id: Int {
-      if (old self).runs.get(id) is some(was) and was.outcome is not none {
-        identical(@runs.get(id), some(was)) or (not @runs.has(id) and id <= @latest_run - runs_kept)
+      if (old self).run_of(id) is some(was) and was.outcome is not none {
+        identical(@run_of(id), some(was)) or (not @kept.has(id) and id <= @latest_run - runs_kept)
       }
     }
   }
@@ -65,8 +68,8 @@ pub type Lab {
   claim every method { @robot.balance.flaws == (old @robot).balance.flaws }
   claim every method {
     every id: Int {
-      if (old self).bases.get(id) is some(was) and was.is_final and @runs.has(id) {
-        identical(@bases.get(id), some(was))
+      if (old self).basis_of(id) is some(was) and was.is_final and @kept.has(id) {
+        identical(@basis_of(id), some(was))
       }
     }
   }
@@ -74,14 +77,13 @@ pub type Lab {
   // Only a certificate makes them final.
   claim every method except [certify] {
     every id: Int {
-      if @bases.get(id)?.is_final == true { (old self).bases.get(id)?.is_final == true }
+      if @basis_of(id)?.is_final == true { (old self).basis_of(id)?.is_final == true }
     }
   }
 
   // **Rule 13.** Until then they're the rack's, however and whenever the rack was given them.
-  claim every id: Int { @bases.has(id) == @runs.has(id) }
   claim every id: Int {
-    if @bases.get(id) is some(basis) and not basis.is_final { basis.agrees_with(@robot.rack) }
+    if @basis_of(id) is some(basis) and not basis.is_final { basis.agrees_with(@robot.rack) }
   }
 
   // **Rule 6.** Old runs are kept, so the rack must never forget which weights have left it.
@@ -91,10 +93,7 @@ pub type Lab {
     }
   }
 
-fn Lab.visit_tables(edit self, edit visitor: Visitor) {
-  @runs.visit(edit visitor)
-  @bases.visit(edit visitor)
-}
+fn Lab.visit_tables(edit self, edit visitor: Visitor) { @kept.visit(edit visitor) }
 
 pub fn new(take balance: Balance) -> SharedState<Lab> {
   shared_state.new(Lab { robot: Robot(balance) }, Lab.visit_tables)
@@ -110,7 +109,8 @@ pub fn Lab.remove(edit self, name: Str) { @robot.remove(name) }
 // order.
 pub fn Lab.amend(edit self, name: Str, amendment: Details) -> List<Int> {
   // **Rule 12.** It moves nothing, and changes neither a run's record nor any true mass.
-  claim identical(@runs, old @runs) and identical(@robot.balance, (old @robot).balance)
+  claim every id: Int { identical(@run_of(id), (old self).run_of(id)) }
+  claim identical(@robot.balance, (old @robot).balance)
   claim identical(@robot.rack.weights, (old @robot).rack.weights)
   claim identical(@robot.rack.pan, (old @robot).rack.pan)
   claim identical(@robot.job, (old @robot).job)
@@ -133,8 +133,29 @@ pub fn Lab.amend(edit self, name: Str, amendment: Details) -> List<Int> {
   }
 
   serial = @robot.amend(name, amendment)
-  basis.update_all(edit @bases, serial, @robot.rack.register.value[serial])
+  update_bases(edit @kept, serial, @robot.rack.register.value[serial])
   @runs_not_reached(serial)
+}
+
+// Gives a weight these details in each of the runs, unless they're final there.
+fn update_bases(edit kept: Table<Int, KeptRun>, serial: Int, details: Details) {
+  claim every id: Int {
+    is_updated(kept.get(id), (old kept).get(id), serial, details)
+  }
+
+  ids = kept.keys()
+  prove every id: Int { ids.has(id) == kept.has(id) }
+  for at, id in ids {
+    invariant every other: Int {
+      if ids[..at].has(other) {
+        is_updated(kept.get(other), (old kept).get(other), serial, details)
+      } else {
+        identical(kept.get(other), (old kept).get(other))
+      }
+    }
+
+    kept.at_to_edit(id).basis.update(serial, details)
+  }
 }
 
 fn Lab.runs_not_reached(self, serial: Int) -> List<Int> {
@@ -148,8 +169,8 @@ fn Lab.runs_not_reached(self, serial: Int) -> List<Int> {
       not_reached.has(other) == (other < id and @is_not_reached(other, serial))
     }
 
-    run = @runs.get(id) else continue
-    if run.order.plan.has_serial(serial) and @bases.at(id).register.value[serial] != details {
+    KeptRun { run, basis } = @kept.get(id) else continue
+    if run.order.plan.has_serial(serial) and basis.register.value[serial] != details {
       not_reached.push(id)
     }
   }
@@ -160,9 +181,10 @@ fn Lab.runs_not_reached(self, serial: Int) -> List<Int> {
 // Amends one run's details for a weight of its plan that has left the rack.
 pub fn Lab.amend_removed(edit self, id: Int, name: Str, amendment: Details) {
   // **Rule 12.** It changes nothing but that run's details.
-  claim identical(self, Lab { ..old self, bases: @bases })
+  claim identical(self, Lab { ..old self, kept: @kept })
+  claim identical(@run_of(id), (old self).run_of(id))
   claim every other: Int {
-    other == id or identical(@bases.get(other), (old self).bases.get(other))
+    other == id or identical(@kept.get(other), (old self).kept.get(other))
   }
 
   claim if (old @robot).job is not none { fails Refusal.busy }
@@ -170,7 +192,7 @@ pub fn Lab.amend_removed(edit self, id: Int, name: Str, amendment: Details) {
 
   // **Rule 13.** It sets those of the plan's weight of that name, and no other's.
   claim if succeeds {
-    @runs.get(id) is some(run)
+    @run_of(id) is some(run)
       and run.order.plan.find(name) is some(weight)
       and weight.name == name
       and (old self).details_in(id, weight.serial) is some(was)
@@ -184,36 +206,39 @@ pub fn Lab.amend_removed(edit self, id: Int, name: Str, amendment: Details) {
   weight = @run(id).order.plan.find(name) else fail Refusal.no_such_weight(name)
   if @robot.rack.register.value.has(weight.serial) { fail Refusal.no_such_weight(name) }
   amendment.check_kind(is_standard: weight.is_standard())
-  if @bases.at(id).is_final { fail Refusal.final }
+  if @kept.at(id).basis.is_final { fail Refusal.final }
 
-  details = @bases.at(id).register.value[weight.serial].amended(amendment)
-  @bases.at_to_edit(id).update(weight.serial, details)
+  details = @kept.at(id).basis.register.value[weight.serial].amended(amendment)
+  @kept.at_to_edit(id).basis.update(weight.serial, details)
 }
 
 pub fn Lab.set_air(edit self, air: Air) { @robot.air = air }
 
-pub fn Lab.run(self, id: Int) -> read Run { @runs.get(id) else fail Refusal.no_such_run }
+pub fn Lab.run(self, id: Int) -> read Run {
+  kept = @kept.get(id) else fail Refusal.no_such_run
+  kept.run.value
+}
 
 // Finishes the run's draft and makes its details final, in one change, so that no amendment can
 // come between the two.
 pub fn Lab.certify(edit self, id: Int, draft: Draft, air_ppm: Ppm) -> List<Entry> {
   // **Rules 11 and 13.** A certificate goes by the run's latest details, which are then final.
   claim if succeeds {
-    (old self).bases.get(id) is some(was)
-      and @bases.get(id) is some(now)
+    (old self).basis_of(id) is some(was)
+      and @basis_of(id) is some(now)
       and now.is_final
       and identical(now.register, was.register)
       and identical(result, draft.certify(was.register.value, air_ppm))
   }
 
-  edit basis = @bases.get_to_edit(id) else fail Refusal.no_such_run
-  entries = draft.certify(basis.register.value, air_ppm)
-  basis.finalize()
+  edit kept = @kept.get_to_edit(id) else fail Refusal.no_such_run
+  entries = draft.certify(kept.basis.register.value, air_ppm)
+  kept.basis.finalize()
   entries
 }
 
 pub fn Lab.is_running(self, id: Int) -> Bool {
-  claim result == (@runs.get(id) is some(run) and run.outcome is none)
+  claim result == (@run_of(id) is some(run) and run.outcome is none)
 
   id == @latest_run and @robot.job is not none
 }
@@ -227,24 +252,20 @@ pub fn Lab.start(edit self, edit tx: Tx, take run: Run) -> Int {
 
   // One that's accepted gets a new number, and goes to the robot.
   claim if succeeds {
-    result == old @latest_run + 1
-      and @is_running(result)
-      and identical(@runs.get(result), some(run))
+    result == old @latest_run + 1 and @is_running(result) and identical(@run_of(result), some(run))
   }
 
   // **Rule 13.** It begins with the rack's details as they are now, whenever its plan was made.
   claim if succeeds {
-    @bases.get(result) is some(basis)
+    @basis_of(result) is some(basis)
       and not basis.is_final
       and identical(basis.register, @robot.rack.register)
   }
 
   @robot.start(run.order)
   @latest_run += 1
-  @runs.put(@latest_run, run)
-  @runs.remove(@latest_run - runs_kept)
-  @bases.put(@latest_run, Basis(@robot.rack.register))
-  @bases.remove(@latest_run - runs_kept)
+  @kept.put(@latest_run, KeptRun { run: Frozen.of(run), basis: Basis(@robot.rack.register) })
+  @kept.remove(@latest_run - runs_kept)
   tx.wake_all(run_started)
   @latest_run
 }
@@ -282,13 +303,13 @@ pub fn Lab.step(edit self, edit tx: Tx) -> Size? {
   // **Rule 3.** The outcome that's recorded is the robot's, and every weight is back by then.
   claim if result is none {
     @robot.rack.pan.is_empty()
-      and @runs.get(@latest_run) is some(run)
+      and @run_of(@latest_run) is some(run)
       and run.outcome == (old @robot).ending()
   }
 
   // **Rule 4.** Without noise, the differences that are recorded are true.
   claim if result is none and @robot.balance.flaws.noise == 0 {
-    if @runs.get(@latest_run) is some(run) and run.outcome is some(:measured(measured)) {
+    if @run_of(@latest_run) is some(run) and run.outcome is some(:measured(measured)) {
       run.order.is_met_by(measured, @robot.balance)
     }
   }
@@ -297,7 +318,7 @@ pub fn Lab.step(edit self, edit tx: Tx) -> Size? {
     :took(seconds) => seconds
     :ended(outcome) => {
       tx.log_after_commit("run {@latest_run} ended, with every weight back in the rack")
-      @runs.at_to_edit(@latest_run).end(outcome)
+      @kept.at_to_edit(@latest_run).run.edit_value(run => run.end(outcome))
       tx.wake_all(run_ended)
       none
     }
@@ -306,13 +327,23 @@ pub fn Lab.step(edit self, edit tx: Tx) -> Size? {
 
 // ## For claims
 
+spec fn Lab.run_of(self, id: Int) -> Run? { @kept.get(id)?.run.value }
+
+spec fn Lab.basis_of(self, id: Int) -> Basis? { @kept.get(id)?.basis }
+
+spec fn is_updated(after: KeptRun?, before: KeptRun?, serial: Int, details: Details) -> Bool {
+  was = before else return after is none
+  now = after else return false
+  identical(now.run, was.run) and now.basis.is_updated(was.basis, serial, details)
+}
+
 spec fn Lab.details_in(self, id: Int, serial: Int) -> Details? {
-  basis = try @bases.get(id)
+  basis = try @basis_of(id)
   basis.register.value.get(serial)
 }
 
 spec fn Lab.is_not_reached(self, id: Int, serial: Int) -> Bool {
-  @runs.get(id) is some(run)
+  @run_of(id) is some(run)
     and run.order.plan.has_serial(serial)
     and @details_in(id, serial) != @robot.rack.register.value.get(serial)
 }

@@ -214,7 +214,7 @@ test "a run's details are kept as long as the run is" {
   for _ in 0..101 { lab.measure(0) }
 
   expect lab.amend("S", Details { certified_uncertainty: 0, volume_uncertainty: 0 }) == []
-  expect not lab.bases.has(1)
+  expect not lab.kept.has(1)
   expect lab.certificate_reply(2) == "OK 0"
 
   for id in [101, 10, 9] { _ = lab.certificate_reply(id) }
