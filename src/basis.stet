@@ -1,13 +1,22 @@
 // The details that one run's certificate goes by. They follow the rack's amendments until the run
 // has given a certificate, and from then on they're final.
 import ./details { Details, Register }
-import ./rack { Rack }
+import ./rack { Rack, Weight }
+import ./refusal { Refusal }
 
 pub type Basis { pub readonly register: Frozen<Register>, pub readonly is_final: Bool = false }
 
 pub fn Basis.new(register: Frozen<Register>) -> Basis { Basis { register } }
 
-// A weight that was placed after the run began has nothing to do with it.
+// Amends one of the run's weights here alone, as Rack.amend does in the rack.
+pub fn Basis.amend(edit self, weight: Weight, amendment: Details) {
+  amended = weight.amended_details(@register.value, amendment)
+  if @is_final { fail Refusal.final }
+  @update(weight.serial, amended)
+}
+
+// Gives a weight these details, unless the run's are final. A weight that was placed after the run
+// began has nothing to do with it.
 pub fn Basis.update(edit self, serial: Int, details: Details) {
   if not @is_final and @register.value.has(serial) {
     @register.edit_value(register => register[serial] = details)

@@ -86,6 +86,13 @@ pub type Lab {
     if @basis_of(id) is some(basis) and not basis.is_final { basis.agrees_with(@robot.rack) }
   }
 
+  // The rack has no details for a run's weight that has left, so the run can amend those freely.
+  claim every id: Int {
+    if @run_of(id) is some(run) {
+      every weight in run.order.plan.weights { @robot.rack.accounts_for(weight.value) }
+    }
+  }
+
   // **Rule 6.** Old runs are kept, so the rack must never forget which weights have left it.
   claim every method {
     every weight: Weight {
@@ -105,8 +112,8 @@ pub fn Lab.place(edit self, weight: Weight, actual: Mass?, details: Details = De
 
 pub fn Lab.remove(edit self, name: Str) { @robot.remove(name) }
 
-// Returns the runs of this weight that are left with other details than the rack's, in rising
-// order.
+// Amends a weight in the rack, and passes its new details on to the runs. Returns the runs of this
+// weight that are left with other details than the rack's, in rising order.
 pub fn Lab.amend(edit self, name: Str, amendment: Details) -> List<Int> {
   // **Rule 12.** It moves nothing, and changes neither a run's record nor any true mass.
   claim every id: Int { identical(@run_of(id), (old self).run_of(id)) }
@@ -204,12 +211,8 @@ pub fn Lab.amend_removed(edit self, id: Int, name: Str, amendment: Details) {
 
   @robot.check_idle()
   weight = @run(id).order.plan.find(name) else fail Refusal.no_such_weight(name)
-  if @robot.rack.register.value.has(weight.serial) { fail Refusal.no_such_weight(name) }
-  amendment.check_kind(is_standard: weight.is_standard())
-  if @kept.at(id).basis.is_final { fail Refusal.final }
-
-  details = @kept.at(id).basis.register.value[weight.serial].amended(amendment)
-  @kept.at_to_edit(id).basis.update(weight.serial, details)
+  if @robot.rack.has(weight.value) { fail Refusal.no_such_weight(name) }
+  @kept.at_to_edit(id).basis.amend(weight.value, amendment)
 }
 
 pub fn Lab.set_air(edit self, air: Air) { @robot.air = air }

@@ -24,6 +24,13 @@ pub data Weight {
 
 pub fn Weight.is_standard(self) -> Bool { @certified is not none }
 
+// Returns the details that the register has for this weight, once they're amended. It fails if the
+// amendment is for the other kind of weight.
+pub fn Weight.amended_details(self, register: Register, amendment: Details) -> Details {
+  amendment.check_kind(is_standard: @is_standard())
+  register[@serial].amended(amendment)
+}
+
 // A weight that's on the pan is still in `weights`, so its position stays its own.
 pub type Rack {
   pub readonly weights: Map<Position, Frozen<Weight>> = Map(),
@@ -55,6 +62,12 @@ pub type Rack {
 // True if the weight isn't here, though its serial number has been given out.
 pub spec fn Rack.has_lost(self, weight: Weight) -> Bool {
   weight.serial <= @placed_count and @weights.get(weight.position)?.value != weight
+}
+
+// True if the weight is here, or else has left and taken its details with it.
+pub spec fn Rack.accounts_for(self, weight: Weight) -> Bool {
+  @weights.get(weight.position)?.value == weight
+    or (@has_lost(weight) and not @register.value.has(weight.serial))
 }
 
 pub spec fn Rack.has_given_out(self, serial: Int) -> Bool { serial <= @placed_count }
@@ -114,8 +127,7 @@ pub fn Rack.amend(edit self, name: Str, amendment: Details) -> Int {
   }
 
   weight = @find(name) else fail Refusal.no_such_weight(name)
-  amendment.check_kind(is_standard: weight.is_standard())
-  amended = @register.value[weight.serial].amended(amendment)
+  amended = weight.amended_details(@register.value, amendment)
   @register.edit_value(register => register[weight.serial] = amended)
   weight.serial
 }
