@@ -1,6 +1,6 @@
 import random
 import ./details { Details }
-import ./fixtures { difference_of, draw_job, draw_ladder, draw_plan, kilogram_set, plan_of }
+import ./fixtures { difference_of, draw_setup, draw_ladder, draw_plan, kilogram_set, plan_of }
 
 fn verdict_of(error: Int, expanded: Int, tolerance: Mass?) -> Verdict {
   judge(Integer.from_int(error), Integer.from_int(expanded), tolerance)
@@ -73,7 +73,7 @@ test "a weight is unverified exactly if a huge error in a weak or unchecked comp
   plan = match each(0..3) {
     0 => draw_plan(edit rng)
     1 => draw_ladder(edit rng)
-    else => draw_job(edit rng).plan()
+    else => draw_setup(edit rng).plan()
   }
 
   report = Report(plan, plan.comparisons.map(_ => difference_of(0)), 100)

@@ -2,7 +2,7 @@ import random
 import ./comparison { Comparison }
 import ./cycles { Reading }
 import ./details { Details }
-import ./fixtures { plan_of, steel }
+import ./fixtures { draw_comparison, plan_of, steel }
 import ./rack { Rack }
 import ./units { cubic_centimeter, gram, kilogram }
 
@@ -69,7 +69,8 @@ fn Beliefs.fit(self, plan: Plan, readings: [List<Reading>]) -> List<F64> {
 
 // Draws a plan for two standards and up to four unknowns. A weight may be in both of its loads.
 fn draw_uncertain_plan(edit rng: random.Rng) -> (Plan, Register) {
-  var rack = Rack(), names = ["S", "A", "B", "T", "C", "D"]
+  var rack = Rack()
+  names = ["S", "A", "B", "T", "C", "D"]
   for i, name in names {
     is_standard = name is "S" | "T"
     weight = Weight {
@@ -87,12 +88,7 @@ fn draw_uncertain_plan(edit rng: random.Rng) -> (Plan, Register) {
   loop {
     words = List.filled_by(2 + rng.below(7), _ => {
       size = 1 + rng.below(3)
-      List
-        .filled_by(2, _ => {
-          rng.shuffle(edit names)
-          names[..size].join("+")
-        })
-        .join(":")
+      draw_comparison(edit rng, names, size)
     })
 
     plan = plan_of(rack, words.join(" ")) catch _ { continue }

@@ -1,6 +1,6 @@
 import random
 import ./fixtures {
-  difference_of, draw_job, draw_ladder, draw_near_gram, draw_plan, kilogram_set, plan_of, steel,
+  difference_of, draw_setup, draw_ladder, draw_near_gram, draw_plan, kilogram_set, plan_of, steel,
   subdivision,
 }
 import ./rack { Rack, Weight }
@@ -162,26 +162,26 @@ fn Report.checks(self) -> List<(Integer, Integer?, Verdict)> {
 test "no certified mass changes what's said of a comparison, and nor does having one" (seed: Int) {
   var rng = random.new(seed)
   for _ in 0..10 {
-    var job = draw_job(edit rng)
-    plan = job.plan()
+    var setup = draw_setup(edit rng)
+    plan = setup.plan()
     differences = plan.comparisons.map(_ => difference_of(rng.below(141) - 70))
     repeated = draw_repeated(edit rng, differences.size)
-    for edit weight in job.weights {
+    for edit weight in setup.weights {
       if weight.certified is not none or rng.below(3) == 0 {
         weight.certified = draw_near_gram(edit rng)
       }
     }
 
-    expect Report(job.plan(), differences, 100, repeated).checks()
+    expect Report(setup.plan(), differences, 100, repeated).checks()
       == Report(plan, differences, 100, repeated).checks()
   }
 }
 
 test "comparisons are checked by a fit in which every weight is an unknown" (seed: Int) {
   var rng = random.new(seed)
-  job = draw_job(edit rng)
-  plan = job.plan()
-  rows = plan.comparisons.map(each => job.weights.map(weight => {
+  setup = draw_setup(edit rng)
+  plan = setup.plan()
+  rows = plan.comparisons.map(each => setup.weights.map(weight => {
     each.net(other => Int(other.name == weight.name))
   }))
 

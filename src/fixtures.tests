@@ -80,19 +80,19 @@ pub fn draw_ladder(edit rng: random.Rng) -> Plan {
 }
 
 // Some weights, in rack order, and comparisons of them that are written as in the protocol.
-pub data Job { weights: List<Weight>, text: Text }
+pub data Setup { weights: List<Weight>, text: Text }
 
-pub fn Job.plan(self) -> Plan {
+pub fn Setup.plan(self) -> Plan {
   var rack = Rack()
   for weight in @weights { rack.place(weight) }
 
   plan_of(rack, @text)
 }
 
-// Draws a sound job for six weights of 1 g, of which any number may be standards. It needn't link
+// Draws a sound setup for six weights of 1 g, of which any number may be standards. It needn't link
 // them all, and a weight may be in both loads of a comparison.
-pub fn draw_job(edit rng: random.Rng) -> Job {
-  var all = ["A", "B", "C", "D", "E", "F"]
+pub fn draw_setup(edit rng: random.Rng) -> Setup {
+  all = ["A", "B", "C", "D", "E", "F"]
   loop {
     weights = List.filled_by(all.size, i => Weight {
       ..steel(i + 1, all[i], 1),
@@ -101,18 +101,24 @@ pub fn draw_job(edit rng: random.Rng) -> Job {
 
     words = List.filled_by(1 + rng.below(9), _ => {
       size = if rng.below(3) == 0 { 2 + rng.below(2) } else { 1 }
-      loads = List.filled_by(2, _ => {
-        rng.shuffle(edit all)
-        all[..size].join("+")
-      })
-
-      loads.join(":")
+      draw_comparison(edit rng, all, size)
     })
 
-    job = Job { weights, text: words.join(" ") }
-    _ = job.plan() catch _ { continue }
-    return job
+    setup = Setup { weights, text: words.join(" ") }
+    _ = setup.plan() catch _ { continue }
+    return setup
   }
+}
+
+// Draws two loads with this many weights each. A weight may be in both.
+pub fn draw_comparison(edit rng: random.Rng, all: [Str], load_size: Size) -> Text {
+  var shuffled = copy all
+  loads = List.filled_by(2, _ => {
+    rng.shuffle(edit shuffled)
+    shuffled[..load_size].join("+")
+  })
+
+  loads.join(":")
 }
 
 pub fn draw_near_gram(edit rng: random.Rng) -> Mass { gram + rng.below(2_001) - 1_000 }

@@ -1,22 +1,22 @@
 import random
 import ./details { Details }
-import ./fixtures { Job, difference_of, draw_job, steel }
+import ./fixtures { Setup, difference_of, draw_setup, steel }
 import ./report { Report }
 import ./units { gram }
 
-fn report_of(job: Job, masses: [Int]) -> Report {
-  Report(job.plan(), masses.map(difference_of), 100)
+fn report_of(setup: Setup, masses: [Int]) -> Report {
+  Report(setup.plan(), masses.map(difference_of), 100)
 }
 
 // ## A slow model, which makes one standard an unknown and fits the plan again
 
 // Returns the standard's offset, or none if the plan doesn't name it or can't determine it.
-fn offset_by_refit(job: Job, at: Int, masses: [Int]) -> Integer? {
-  certified = try job.weights[at].certified
-  var changed = copy job
+fn offset_by_refit(setup: Setup, at: Int, masses: [Int]) -> Integer? {
+  certified = try setup.weights[at].certified
+  var changed = copy setup
   changed.weights[at].certified = none
   plan = changed.plan() catch _ { return none }
-  j = try plan.unknowns().find_where(unknown => unknown.name == job.weights[at].name)
+  j = try plan.unknowns().find_where(unknown => unknown.name == setup.weights[at].name)
 
   values = List.filled_by(masses.size, i => {
     masses[i] - plan.comparisons[i].net(weight => Int(weight.certified else weight.nominal))
@@ -29,36 +29,36 @@ fn offset_by_refit(job: Job, at: Int, masses: [Int]) -> Integer? {
 
 test "an offset is what making that standard an unknown would give" (seed: Int) {
   var rng = random.new(seed)
-  job = draw_job(edit rng)
-  masses = job.plan().comparisons.map(_ => rng.below(2_001) - 1_000)
+  setup = draw_setup(edit rng)
+  masses = setup.plan().comparisons.map(_ => rng.below(2_001) - 1_000)
   expected = List
-    .filled_by(job.weights.size, at => at)
-    .filter_map(at => offset_by_refit(job, at, masses).map(offset => (at + 1, offset)))
-  expect report_of(job, masses).offsets.map(each => (Int(each.weight.position), each.rounded()))
+    .filled_by(setup.weights.size, at => at)
+    .filter_map(at => offset_by_refit(setup, at, masses).map(offset => (at + 1, offset)))
+  expect report_of(setup, masses).offsets.map(each => (Int(each.weight.position), each.rounded()))
     == expected
 }
 
 test "half a nanogram goes to the even offset, whatever the certified masses are" {
   certified = gram + each(0, 1)
   weights = [Weight { ..steel(1, "S", 1), certified }, Weight { ..steel(2, "T", 1), certified }]
-  job = Job { weights, text: "S:T S:T" }
-  expect report_of(job, [0, 1]).offsets.map(each => "{each.rounded()}") == ["0", "0"]
-  expect report_of(job, [1, 2]).offsets.map(each => "{each.rounded()}") == ["2", "-2"]
+  setup = Setup { weights, text: "S:T S:T" }
+  expect report_of(setup, [0, 1]).offsets.map(each => "{each.rounded()}") == ["0", "0"]
+  expect report_of(setup, [1, 2]).offsets.map(each => "{each.rounded()}") == ["2", "-2"]
 }
 
 // The standard deviation of an offset, found by moving each input in turn and fitting again.
-fn deviation_by_refit(job: Job, at: Int, masses: [Int], noise: Int, u_certified: [Int]) -> F64 {
+fn deviation_by_refit(setup: Setup, at: Int, masses: [Int], noise: Int, u_certified: [Int]) -> F64 {
   step = 1_000_000_000
-  before = offset_by_refit(job, at, masses) else panic("it has an offset")
+  before = offset_by_refit(setup, at, masses) else panic("it has an offset")
   var variance = 0.0
   for i in 0..masses.size {
     var moved = copy masses
     moved[i] += step
-    variance += (F64(noise) * slope(before, offset_by_refit(job, at, moved), step)).powi(2)
+    variance += (F64(noise) * slope(before, offset_by_refit(setup, at, moved), step)).powi(2)
   }
 
-  for i, weight in job.weights {
-    var moved = copy job
+  for i, weight in setup.weights {
+    var moved = copy setup
     moved.weights[i].certified = (weight.certified else continue) + step
     shift = F64(u_certified[i]) * slope(before, offset_by_refit(moved, at, masses), step)
     variance += shift.powi(2)
@@ -85,12 +85,12 @@ test "a standard disagrees if its offset is over four deviations, by all that co
   seed: Int,
 ) {
   var rng = random.new(seed)
-  job = draw_job(edit rng)
-  masses = job.plan().comparisons.map(_ => rng.below(2_001) - 1_000)
+  setup = draw_setup(edit rng)
+  masses = setup.plan().comparisons.map(_ => rng.below(2_001) - 1_000)
   noise = rng.below(500)
-  u_certified = job.weights.map(_ => rng.below(2) * rng.below(500))
-  for offset in Report(job.plan(), masses.map(difference_of), noise * noise).offsets {
-    limit = 4.0 * deviation_by_refit(job, offset.weight.position - 1, masses, noise, u_certified)
+  u_certified = setup.weights.map(_ => rng.below(2) * rng.below(500))
+  for offset in Report(setup.plan(), masses.map(difference_of), noise * noise).offsets {
+    limit = 4.0 * deviation_by_refit(setup, offset.weight.position - 1, masses, noise, u_certified)
     size = offset.rounded().abs().to_float() else panic("it's small")
 
     // Within rounding of the limit, this model can't tell. The next test is exact there.
@@ -108,7 +108,7 @@ test "an offset may be exactly four deviations, and is judged before it's rounde
     Weight { ..steel(1, "S", 1), certified: gram },
     Weight { ..steel(2, "T", 1), certified: gram },
   ]
-  plan = Job { weights, text: "S:T ".repeat(5) }.plan()
+  plan = Setup { weights, text: "S:T ".repeat(5) }.plan()
   differences = [40, 40, 40, 40, last].map(mass => difference_of(sign * mass))
   offset = Report(plan, differences, 400).offsets[0]
   expect offset.rounded() == Integer.from_int(sign * 40)

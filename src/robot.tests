@@ -3,16 +3,16 @@ import ./cycles { Densities }
 import ./fixtures { kilogram_set, plan_of, subdivision }
 import ./units { gram, microgram }
 
-type Offset = Int where -1_000_000 <= it <= 1_000_000
+type Correction = Int where -1_000_000 <= it <= 1_000_000
 type Drift = Int where -100_000 <= it <= 100_000
 
 // Returns a robot with the kilogram set, whose unknowns A to E are this far from nominal.
-fn robot_with(offsets: [Int], drift_per_minute: Int = 0) -> Robot {
+fn robot_with(corrections: [Int], drift_per_minute: Int = 0) -> Robot {
   var robot = Robot(Balance(Flaws { drift_per_minute, noise: 0 }, 1))
   for position, weight in kilogram_set().weights {
     robot.place(
       weight.value,
-      if position > 1 { weight.nominal + offsets[position - 2] } else { none },
+      if position > 1 { weight.nominal + corrections[position - 2] } else { none },
     )
   }
 
@@ -54,10 +54,10 @@ test "the loads alternate, and each gets time to settle" {
 }
 
 test "the differences are true to 2 ng, despite drift and air" (
-  offsets: [Offset; 5],
+  corrections: [Correction; 5],
   drift: Drift,
 ) {
-  [a, b, c, d, e] = offsets
+  [a, b, c, d, e] = corrections
   var robot = robot_with([a, b, c, d, e], drift)
   robot.begin(subdivision)
   :measured(differences) = robot.finish() else panic("the run failed")
