@@ -101,7 +101,7 @@ pub fn findings_of(
 fn free_values(differences: [Difference]) -> List<Int> { differences.map(each => each.mass) }
 
 // Returns the indexes of the comparisons to repeat. One is off if its misfit is over the limit.
-fn suspects_in(fit: System, values: [Int], limit: Int, repeated: [Size]) -> List<Int> {
+fn suspects_in(fit: System, values: [Int], limit: Size, repeated: [Size]) -> List<Int> {
   spec misfits = fit.misfits(values)
   claim (any i in 0..misfits.size { result.has(i) })
     == (any misfit in misfits { is_above(misfit, limit) })

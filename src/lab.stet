@@ -140,28 +140,30 @@ pub fn Lab.amend(edit self, name: Str, amendment: Details) -> List<Int> {
   }
 
   serial = @robot.amend(name, amendment)
-  update_bases(edit @kept, serial, @robot.rack.register.value[serial])
+  update_bases(edit @kept, @latest_run, serial, @robot.rack.register.value[serial])
   @runs_not_reached(serial)
 }
 
 // Gives a weight these details in each of the runs, unless they're final there.
-fn update_bases(edit kept: Table<Int, KeptRun>, serial: Int, details: Details) {
+fn update_bases(edit kept: Table<Int, KeptRun>, latest_run: Int, serial: Int, details: Details) {
+  proved require every id: Int {
+    not kept.has(id) or latest_run - runs_kept < id <= latest_run
+  }
+
   claim every id: Int {
     is_updated(kept.get(id), (old kept).get(id), serial, details)
   }
 
-  ids = kept.keys()
-  prove every id: Int { ids.has(id) == kept.has(id) }
-  for at, id in ids {
+  for id in latest_run - runs_kept + 1..latest_run + 1 {
     invariant every other: Int {
-      if ids[..at].has(other) {
+      if other < id {
         is_updated(kept.get(other), (old kept).get(other), serial, details)
       } else {
         identical(kept.get(other), (old kept).get(other))
       }
     }
 
-    kept.at_to_edit(id).basis.update(serial, details)
+    if kept.has(id) { kept.at_to_edit(id).basis.update(serial, details) }
   }
 }
 
@@ -212,7 +214,10 @@ pub fn Lab.amend_removed(edit self, id: Int, name: Str, amendment: Details) {
   @robot.check_idle()
   weight = @run(id).order.plan.find(name) else fail Refusal.no_such_weight(name)
   if @robot.rack.has(weight.value) { fail Refusal.no_such_weight(name) }
-  @kept.at_to_edit(id).basis.amend(weight.value, amendment)
+
+  var basis = @kept.at(id).basis  // A refusal has to leave the row untouched.
+  basis.amend(weight.value, amendment)
+  @kept.at_to_edit(id).basis = basis
 }
 
 pub fn Lab.set_air(edit self, air: Air) { @robot.air = air }

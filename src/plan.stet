@@ -131,9 +131,29 @@ fn find_load(rack: Rack, names: [Name]) -> Load {
 
 // Returns every weight that's compared, in rack order.
 fn weights_in(comparisons: [Comparison]) -> List<Frozen<Weight>> {
+  claim result.all_distinct(weight => weight.position)
+  claim every listed in result {
+    any each in comparisons { (each.a + each.b).has(listed) }
+  }
+
+  claim every each in comparisons {
+    every weight in each.a + each.b {
+      any listed in result { listed.position == weight.position }
+    }
+  }
+
   var weights = comparisons.flat_map(each => each.a + each.b)
   weights.sort_by(weight => weight.position)
+  spec sorted = weights
+  prove every each in comparisons {
+    every weight in each.a + each.b { sorted.has(weight) }
+  }
+
   weights.dedup_by(weight => weight.position)
+  prove every weight in sorted {
+    any listed in weights { listed.position == weight.position }
+  }
+
   weights
 }
 
@@ -219,11 +239,6 @@ spec fn are_weights_of(weights: [Frozen<Weight>], comparisons: [Comparison]) -> 
 
 spec fn count_at(weights: [Frozen<Weight>], position: Int) -> Int {
   weights.sum(weight => if weight.position == position { 1 } else { 0 })
-}
-
-spec fn is_listed_if_unknown(weight: Frozen<Weight>, unknowns: [Frozen<Weight>]) -> Bool {
-  count = count_at(unknowns, weight.position)
-  if weight.certified is none { count == 1 and unknowns.has(weight) } else { count == 0 }
 }
 
 spec fn net_count(comparison: Comparison, weight: Frozen<Weight>) -> Int {

@@ -9,6 +9,21 @@ proof fn counted_once(weights: [Frozen<Weight>], position: Int) {
   if weights.size > 0 { counted_once(weights[..weights.size - 1], position) }
 }
 
+spec fn is_listed_if_unknown(weight: Frozen<Weight>, unknowns: [Frozen<Weight>]) -> Bool {
+  count = count_at(unknowns, weight.position)
+  if weight.certified is none { count == 1 and unknowns.has(weight) } else { count == 0 }
+}
+
+// Each unknown that's compared has just one column in the anchored fit, and a standard has none.
+proof fn Plan.lists_each_unknown(self, i: Int) {
+  require 0 <= i < @comparisons.size
+  claim every weight in @comparisons[i].a + @comparisons[i].b {
+    is_listed_if_unknown(weight, @unknowns())
+  } by {
+    counted_once(@unknowns(), weight.position)
+  }
+}
+
 pub spec fn Plan.corrections_in(self, masses: Masses) -> [Int] {
   @unknowns().map(unknown => masses.correction(unknown))
 }
@@ -27,6 +42,7 @@ pub proof fn Plan.equation_holds(self, masses: Masses, i: Int) {
 
   (a, b) = (@comparisons[i].a, @comparisons[i].b)
   row = @anchored_fit.rows[i]
+  @lists_each_unknown(i)
   load_adds_up(a, @unknowns(), masses)
   load_adds_up(b, @unknowns(), masses)
   row_adds_up(row, a, b, @unknowns(), masses)
@@ -110,6 +126,12 @@ pub proof fn Plan.truth_is_sound(self, masses: Masses) {
   prove every i, comparison in @comparisons {
     masses.difference(comparison) == value_of(rows[i], corrections)
   } by {
+    prove every weight in comparison.a + comparison.b {
+      count_at(weights, weight.position) == 1
+    } by {
+      counted_once(weights, weight.position)
+    }
+
     weights_add_up(comparison.a, weights, masses)
     weights_add_up(comparison.b, weights, masses)
     row_adds_up(rows[i], comparison.a, comparison.b, weights, masses)
