@@ -145,10 +145,6 @@ fn weights_in(comparisons: [Comparison]) -> List<Frozen<Weight>> {
   var weights = comparisons.flat_map(each => each.a + each.b)
   weights.sort_by(weight => weight.position)
   spec sorted = weights
-  prove every each in comparisons {
-    every weight in each.a + each.b { sorted.has(weight) }
-  }
-
   weights.dedup_by(weight => weight.position)
   prove every weight in sorted {
     any listed in weights { listed.position == weight.position }

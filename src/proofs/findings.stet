@@ -14,7 +14,6 @@ proof fn truth_has_no_misfit(
     }
   } by {
     plan.truth_is_sound(masses)
-    prove values == plan.differences_in(masses)
     plan.free_fit.sound_values_fit(values, misfits)
   }
 }
