@@ -9,9 +9,9 @@ import ./plan { Plan }
 import ./rack { Weight }
 import ./refusal { Refusal }
 import ./report { Fitted, Report }
+import ./rounding { root_rounded_up }
 import ./uncertainties { has_uncertainties }
 import ./units { Mass }
-import ./rounding { root_rounded_up }
 
 // A weight is unverified if its mass rests on a comparison that isn't ok, and is just measured if
 // it has no tolerance.

@@ -91,9 +91,23 @@ pub fn column_of(weight: Frozen<Weight>, comparisons: [Comparison]) -> Column {
 }
 
 // The anchored fit has a column for each of these, in this order.
-pub fn Plan.unknowns(self) -> List<Frozen<Weight>> { unknowns_among(@weights) }
+pub fn Plan.unknowns(self) -> List<Frozen<Weight>> {
+  claim result.all_distinct(weight => weight.position)
+  claim every weight: Frozen<Weight> {
+    result.has(weight) == (@weights.has(weight) and weight.certified is none)
+  }
 
-pub fn Plan.standards(self) -> List<Frozen<Weight>> { standards_among(@weights) }
+  unknowns_among(@weights)
+}
+
+pub fn Plan.standards(self) -> List<Frozen<Weight>> {
+  claim result.all_distinct(weight => weight.position)
+  claim every weight: Frozen<Weight> {
+    result.has(weight) == (@weights.has(weight) and weight.certified is not none)
+  }
+
+  standards_among(@weights)
+}
 
 fn unknowns_among(weights: [Frozen<Weight>]) -> List<Frozen<Weight>> {
   weights.filter(weight => not weight.is_standard())
