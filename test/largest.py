@@ -28,6 +28,25 @@ U_VOLUMES = [1_000_000 / 10 ** (at % 10) for at in range(len(NAMES))]  # up to t
 U_CERTIFIED = 10**12
 
 
+class Line:
+    """A line of a listing, such as `MASS A 500.000114963g correction=114.963ug provisional`."""
+
+    def __init__(self, text):
+        self.text = text
+        self.kind, self.subject, *rest = text.split()
+        self.fields = dict(word.split("=") for word in rest if "=" in word)
+        self.last_word = text.split()[-1]
+
+    def micrograms(self, field):
+        return float(self.fields[field].removesuffix("ug"))
+
+    def __eq__(self, other):
+        return self.text == other.text
+
+    def __repr__(self):
+        return self.text
+
+
 class Client:
     def __init__(self):
         self.socket = socket.create_connection(("127.0.0.1", PORT), timeout=900)
@@ -44,20 +63,33 @@ class Client:
         return self.read()
 
     def read_listing(self):
-        return [self.read().split() for _ in range(int(self.read().removeprefix("OK ")))]
+        return [Line(self.read()) for _ in range(int(self.read().removeprefix("OK ")))]
+
+    def ask_listing(self, line):
+        self.send(line)
+        return self.read_listing()
 
     def result_of(self, command):
         started = time.monotonic()
         run = int(self.ask(command).removeprefix("OK "))
         assert self.ask(f"WAIT {run}") == "OK done"
-        self.send(f"RESULT {run}")
-        result = self.read_listing()
+        result = self.ask_listing(f"RESULT {run}")
         print(f"run {run} took {time.monotonic() - started:.1f} s")
         return run, result
 
 
-def micrograms(word):
-    return float(word.split("=")[1].removesuffix("ug"))
+def lines_of(result, kind):
+    return [line for line in result if line.kind == kind]
+
+
+def differences_in(result):
+    return [line.micrograms("difference") for line in lines_of(result, "COMPARISON")]
+
+
+def asked_to_repeat(result):
+    kind, *numbers = result[-1].text.split()
+    assert kind == "REPEAT", result[-1]
+    return [int(number) for number in numbers]
 
 
 def reference_fit(values, columns=range(1, 64)):
@@ -81,13 +113,15 @@ def reference_fits(lists, columns=range(1, 64)):
 
 
 def check_masses(result):
-    differences = [micrograms(words[3]) for words in result if words[0] == "COMPARISON"]
+    differences = differences_in(result)
     values = [each - signs[0] * TRUTH[STANDARD] for signs, each in zip(SIGNS, differences)]
-    masses = [words for words in result if words[0] == "MASS"]
-    for name, words, reference in zip(UNKNOWNS, masses, reference_fit(values), strict=True):
-        assert words[1] == name and len(words) == 5, words
-        assert abs(micrograms(words[3]) - reference) < 0.00051, (words, reference)
-        assert abs(micrograms(words[3]) - TRUTH[name]) < 4 * micrograms(words[4]), words
+    masses = lines_of(result, "MASS")
+    for name, line, reference in zip(UNKNOWNS, masses, reference_fit(values), strict=True):
+        assert line.subject == name and list(line.fields) == ["correction", "uncertainty"], line
+        assert line.last_word.startswith("uncertainty="), line
+        correction = line.micrograms("correction")
+        assert abs(correction - reference) < 0.00051, (line, reference)
+        assert abs(correction - TRUTH[name]) < 4 * line.micrograms("uncertainty"), line
 
 
 def check_detectable(result):
@@ -96,8 +130,9 @@ def check_detectable(result):
     for index in range(0, len(PLAN), 51):
         fit = reference_fit([int(at == index) for at in range(len(PLAN))])
         shown = 1 - sum(sign * mass for sign, mass in zip(SIGNS[index][1:], fit))
-        words = result[index]
-        assert 0 <= micrograms(words[6]) - 4 * deviation / shown**0.5 < 0.001, (words, shown)
+        line = result[index]
+        excess = line.micrograms("detectable") - 4 * deviation / shown**0.5
+        assert 0 <= excess < 0.001, (line, shown)
 
 
 def lift_of_a_cm3(hectopascals):
@@ -107,8 +142,7 @@ def lift_of_a_cm3(hectopascals):
 def check_certificate(lab, run, result, lifts):
     """`lifts` has the micrograms that a cm3 of air weighed during each comparison."""
     started = time.monotonic()
-    lab.send(f"CERTIFICATE {run} air=10000")
-    lines = lab.read_listing()
+    lines = lab.ask_listing(f"CERTIFICATE {run} air=10000")
     print(f"its certificate took {time.monotonic() - started:.2f} s")
 
     by_cm3 = reference_fits(
@@ -117,18 +151,21 @@ def check_certificate(lab, run, result, lifts):
     net_volumes = [sum(sign * volume for sign, volume in zip(signs, VOLUMES)) for signs in SIGNS]
     by_air = reference_fit([lift / 100 * volume for lift, volume in zip(lifts, net_volumes)])
     by_standard = reference_fit([-signs[0] * U_CERTIFIED for signs in SIGNS])
-    masses = [words for words in result if words[0] == "MASS"]
-    for j, (words, fitted) in enumerate(zip(lines, masses, strict=True)):
+    for j, (line, fitted) in enumerate(zip(lines, lines_of(result, "MASS"), strict=True)):
         shifts = [fit[j] * uncertainty for fit, uncertainty in zip(by_cm3, U_VOLUMES)]
         shifts[j + 1] -= 1200 * U_VOLUMES[j + 1]
-        error = micrograms(fitted[3]) - 1200 * VOLUMES[j + 1] + 150_000_000
-        assert words[1] == fitted[1], words
-        assert words[9:] == [f"tolerance={10**12}.000ug", "undecided"], words
-        assert micrograms(words[4]) == micrograms(fitted[4]), words
-        figures = {3: error, 5: abs(by_standard[j]), 6: math.hypot(*shifts), 7: abs(by_air[j])}
-        for at, figure in figures.items():
+        assert line.subject == fitted.subject, line
+        assert line.text.endswith(f" tolerance={10**12}.000ug undecided"), line
+        assert line.micrograms("balance") == fitted.micrograms("uncertainty"), line
+        figures = {
+            "error": fitted.micrograms("correction") - 1200 * VOLUMES[j + 1] + 150_000_000,
+            "standards": abs(by_standard[j]),
+            "volumes": math.hypot(*shifts),
+            "air": abs(by_air[j]),
+        }
+        for field, figure in figures.items():
             slack = 0.00051 + abs(figure) * 1e-12  # The fit here is only as good as its floats.
-            assert abs(micrograms(words[at]) - figure / 0.99985) < slack, (words, at)
+            assert abs(line.micrograms(field) - figure / 0.99985) < slack, (line, field)
 
 
 def dust_on(numbers):
@@ -141,9 +178,8 @@ def check_amendments(lab):
     for _ in range(100):
         run = int(lab.ask(f"RUN cycles=1 {small_plan}").removeprefix("OK "))
         assert lab.ask(f"WAIT {run}") == "OK done"
-    lab.send(f"CERTIFICATE {run}")
-    given = lab.read_listing()
-    assert all(words[6] != "volumes=0.000ug" for words in given), given
+    given = lab.ask_listing(f"CERTIFICATE {run}")
+    assert all(line.fields["volumes"] != "0.000ug" for line in given), given
 
     started = time.monotonic()
     for name in NAMES:
@@ -151,10 +187,9 @@ def check_amendments(lab):
     print(f"{len(NAMES)} amendments took {time.monotonic() - started:.2f} s")
 
     for earlier in (run - 99, run - 1):
-        lab.send(f"CERTIFICATE {earlier}")
-        assert [words[6] for words in lab.read_listing()] == ["volumes=0.000ug"] * len(UNKNOWNS)
-    lab.send(f"CERTIFICATE {run}")
-    assert lab.read_listing() == given
+        lines = lab.ask_listing(f"CERTIFICATE {earlier}")
+        assert [line.fields["volumes"] for line in lines] == ["0.000ug"] * len(UNKNOWNS)
+    assert lab.ask_listing(f"CERTIFICATE {run}") == given
 
 
 def check_standards(lab):
@@ -168,18 +203,18 @@ def check_standards(lab):
         assert lab.ask(f"PLACE {at + 1} {name} 1000kg {VOLUMES[at]}cm3 {options}") == "OK"
 
     run, result = lab.result_of(f"RUN cycles={CYCLES} {dust_on([7])} {PLAN_TEXT}")
-    assert result[-1] == ["REPEAT", "7"], result[-1]
+    assert asked_to_repeat(result) == [7], result[-1]
     check_detectable(result)
     run, result = lab.result_of(f"REPEAT {run}")
     offsets = result[-32:]
-    assert [words[:2] for words in offsets] == [["STANDARD", name] for name in standards]
+    assert [(line.kind, line.subject) for line in offsets] == [("STANDARD", n) for n in standards]
     values = [
-        micrograms(words[3]) - sum(sign * certified[name] for sign, name in zip(signs, standards))
-        for signs, words in zip(SIGNS, result)
+        difference - sum(sign * certified[name] for sign, name in zip(signs, standards))
+        for signs, difference in zip(SIGNS, differences_in(result))
     ]
     for at in (0, 1, 31):
         reference = reference_fit(values, [at, *range(32, 64)])[0]
-        assert abs(micrograms(offsets[at][2]) - reference) < 0.00051, (offsets[at], reference)
+        assert abs(offsets[at].micrograms("offset") - reference) < 0.00051, (offsets[at], reference)
 
     assert lab.ask(f"CERTIFICATE {run}") == f"ERR standards_disagree {NAMES[1]}"
     assert lab.ask(f"REMOVE {NAMES[1]}") == "OK"
@@ -191,8 +226,7 @@ def check_standards(lab):
     while str(run) not in other.ask(f"AMEND {NAMES[-1]} tolerance={tolerance}ug").split():
         tolerance += 1
         assert tolerance < 1_000_000
-    shown = f"tolerance={tolerance - 1 or 10**12}.000ug"
-    assert lab.read_listing()[-1][9] == shown
+    assert lab.read_listing()[-1].fields["tolerance"] == f"{tolerance - 1 or 10**12}.000ug"
 
 
 def check_server():
@@ -202,13 +236,12 @@ def check_server():
         options = f"{kind}={10**12 + TRUTH[name]}ug u_volume={U_VOLUMES[at]:.3f}cm3"
         options += f" u_certified={U_CERTIFIED}ug" if name == STANDARD else " tolerance=1000kg"
         assert lab.ask(f"PLACE {at + 1} {name} 1000kg {VOLUMES[at]}cm3 {options}") == "OK"
-    lab.send("RACK")
-    rack = lab.read_listing()
+    rack = lab.ask_listing("RACK")
 
     # A few bad comparisons are each picked out, and repeating them gives the true masses.
     spoiled = sorted(rng.sample(range(1, 257), 8))
     run, result = lab.result_of(f"RUN cycles={CYCLES} {dust_on(spoiled)} {PLAN_TEXT}")
-    assert result[-1] == ["REPEAT"] + [str(number) for number in spoiled], result[-1]
+    assert asked_to_repeat(result) == spoiled, result[-1]
     check_detectable(result)
     assert lab.ask(f"CERTIFICATE {run}") == "ERR provisional"
     assert lab.ask("AIR 20 900 50").startswith("OK ")
@@ -219,7 +252,7 @@ def check_server():
 
     # The most work that a result can take is when nothing agrees. Others are served meanwhile.
     run, result = lab.result_of(f"RUN cycles=1 {dust_on(range(1, 257))} {PLAN_TEXT}")
-    assert len(result[-1]) > 256 - len(UNKNOWNS), result[-1]
+    assert len(asked_to_repeat(result)) >= 256 - len(UNKNOWNS), result[-1]
     lab.send(f"RESULT {run}")
     assert Client().ask("STATUS") == "OK idle"
     assert lab.read_listing() == result
