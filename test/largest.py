@@ -172,6 +172,52 @@ def dust_on(numbers):
     return " ".join(f"dust={number}:{rng.randint(20, 500_000)}ug" for number in numbers)
 
 
+def fill_rack(lab):
+    for at, name in enumerate(NAMES):
+        kind = "certified" if name == STANDARD else "actual"
+        options = f"{kind}={10**12 + TRUTH[name]}ug u_volume={U_VOLUMES[at]:.3f}cm3"
+        options += f" u_certified={U_CERTIFIED}ug" if name == STANDARD else " tolerance=1000kg"
+        assert lab.ask(f"PLACE {at + 1} {name} 1000kg {VOLUMES[at]}cm3 {options}") == "OK"
+    return lab.ask_listing("RACK")
+
+
+def check_calibration(lab):
+    """A few bad comparisons are each picked out, and repeating them gives the true masses."""
+    spoiled = sorted(rng.sample(range(1, 257), 8))
+    run, result = lab.result_of(f"RUN cycles={CYCLES} {dust_on(spoiled)} {PLAN_TEXT}")
+    assert asked_to_repeat(result) == spoiled, result[-1]
+    check_detectable(result)
+    assert lab.ask(f"CERTIFICATE {run}") == "ERR provisional"
+    assert lab.ask("AIR 20 900 50").startswith("OK ")
+    run, result = lab.result_of(f"REPEAT {run}")
+    check_masses(result)
+    lifts = [lift_of_a_cm3(900 if number in spoiled else 1013.25) for number in range(1, 257)]
+    check_certificate(lab, run, result, lifts)
+
+
+def check_hopeless_run(lab):
+    """The most work that a result can take is when nothing agrees. Others are served meanwhile."""
+    run, result = lab.result_of(f"RUN cycles=1 {dust_on(range(1, 257))} {PLAN_TEXT}")
+    assert len(asked_to_repeat(result)) >= 256 - len(UNKNOWNS), result[-1]
+    lab.send(f"RESULT {run}")
+    assert Client().ask("STATUS") == "OK idle"
+    assert lab.read_listing() == result
+    return run
+
+
+def check_half_closed_wait(lab, run, rack):
+    """A client that has closed its sending side still hears how the run ended.
+
+    `run` is the number that the next run will get, and `rack` is the first listing of the rack."""
+    lab.send(f"RUN cycles=100 {PLAN_TEXT}\nWAIT {run}\nRACK")
+    lab.socket.shutdown(socket.SHUT_WR)
+    assert lab.read() == f"OK {run}"
+    time.sleep(0.2)
+    assert Client().ask(f"CANCEL {run}") == "OK"
+    assert lab.read() == "OK canceled"
+    assert lab.read_listing() == rack
+
+
 def check_amendments(lab):
     """Amends every weight, with as many runs as are kept. Each run names the whole rack."""
     small_plan = " ".join(f"{STANDARD}:{name}" for name in UNKNOWNS)
@@ -230,42 +276,11 @@ def check_standards(lab):
 
 
 def check_server():
-    lab = Client()
-    for at, name in enumerate(NAMES):
-        kind = "certified" if name == STANDARD else "actual"
-        options = f"{kind}={10**12 + TRUTH[name]}ug u_volume={U_VOLUMES[at]:.3f}cm3"
-        options += f" u_certified={U_CERTIFIED}ug" if name == STANDARD else " tolerance=1000kg"
-        assert lab.ask(f"PLACE {at + 1} {name} 1000kg {VOLUMES[at]}cm3 {options}") == "OK"
-    rack = lab.ask_listing("RACK")
-
-    # A few bad comparisons are each picked out, and repeating them gives the true masses.
-    spoiled = sorted(rng.sample(range(1, 257), 8))
-    run, result = lab.result_of(f"RUN cycles={CYCLES} {dust_on(spoiled)} {PLAN_TEXT}")
-    assert asked_to_repeat(result) == spoiled, result[-1]
-    check_detectable(result)
-    assert lab.ask(f"CERTIFICATE {run}") == "ERR provisional"
-    assert lab.ask("AIR 20 900 50").startswith("OK ")
-    run, result = lab.result_of(f"REPEAT {run}")
-    check_masses(result)
-    lifts = [lift_of_a_cm3(900 if number in spoiled else 1013.25) for number in range(1, 257)]
-    check_certificate(lab, run, result, lifts)
-
-    # The most work that a result can take is when nothing agrees. Others are served meanwhile.
-    run, result = lab.result_of(f"RUN cycles=1 {dust_on(range(1, 257))} {PLAN_TEXT}")
-    assert len(asked_to_repeat(result)) >= 256 - len(UNKNOWNS), result[-1]
-    lab.send(f"RESULT {run}")
-    assert Client().ask("STATUS") == "OK idle"
-    assert lab.read_listing() == result
-
-    # A client that has closed its sending side still hears how the run ended.
-    lab.send(f"RUN cycles=100 {PLAN_TEXT}\nWAIT {run + 1}\nRACK")
-    lab.socket.shutdown(socket.SHUT_WR)
-    assert lab.read() == f"OK {run + 1}"
-    time.sleep(0.2)
-    assert Client().ask(f"CANCEL {run + 1}") == "OK"
-    assert lab.read() == "OK canceled"
-    assert lab.read_listing() == rack
-
+    """The scenarios share one rack, and the later ones change its details and its weights."""
+    rack = fill_rack(Client())
+    check_calibration(Client())
+    latest_run = check_hopeless_run(Client())
+    check_half_closed_wait(Client(), latest_run + 1, rack)
     check_amendments(Client())
     check_standards(Client())
 
