@@ -111,22 +111,29 @@ fn suspects_in(fit: System, values: [Int], limit: Size, repeated: [Size]) -> Lis
     }
   }
 
-  // Two bad comparisons can look just like one other, and repeating that one would never help. So
-  // if a repeat still disagrees, we ask for every comparison that's off, and not just the
-  // likeliest.
-  found = fit.misfits(values)
-  var doubts = List.filled_by(found.size, i => i).filter(i => {
-    not repeated.is_empty() and found[i] is some(misfit) and exceeds(misfit, limit)
-  })
+  doubts = doubts_after_repeat(fit, fit.misfits(values), limit, repeated)
+  proof least_squares.has_a_worst(misfits, limit)
+  fit.outliers(values, limit, doubts)
+}
+
+// Two bad comparisons can look just like one other, and repeating that one would never help. So if
+// a repeat still disagrees, we ask for every comparison that's off, and not just the likeliest.
+fn doubts_after_repeat(
+  fit: System,
+  misfits: [Integer?],
+  limit: Size,
+  repeated: [Size],
+) -> List<Int> {
+  if repeated.is_empty() { return [] }
+
+  off = List
+    .filled_by(misfits.size, i => i)
+    .filter(i => { misfits[i] is some(misfit) and exceeds(misfit, limit) })
 
   // If all of those have just been measured again, the fault is likelier to be in the older ones
   // that check them. Each of these may be too little off to show.
-  if not doubts.is_empty() and doubts.all(i => repeated.has(i)) {
-    doubts += fit.checks_on(doubts).filter(i => not repeated.has(Size(i)))
-  }
-
-  proof least_squares.has_a_worst(misfits, limit)
-  fit.outliers(values, limit, doubts)
+  if off.is_empty() or not off.all(i => repeated.has(i)) { return off }
+  off + fit.checks_on(off).filter(i => not repeated.has(Size(i)))
 }
 
 // Returns the verdict on a comparison that isn't a suspect, which says how well it was checked. The
