@@ -1,14 +1,41 @@
 # Robotic weight comparator
-A simulated robot and precision balance for calibrating weights, served over TCP. A laboratory's software fills the rack and sends a plan of comparisons. The robot reads each pair of loads in the order ABBA, waits for the balance to settle, and corrects for drift and for the lift of the air. It returns the differences and the masses that fit them best, and asks to repeat any comparison that disagrees with the rest. A certificate then gives each weight's conventional mass and its uncertainty, and says whether it's within tolerance.
+This is a server that simulates a robot and a precision balance for calibrating weights. A laboratory's software connects to it over TCP, and uses it to find out what some weights really weigh, and whether they're within tolerance.
+
+The balance can only measure the tiny difference between two nearly equal loads. So a calibration works by comparing weights, and has these parts:
+- A *standard* is a weight whose mass is already known from its certificate. An *unknown* is a weight whose mass is to be found. Each has a *nominal* mass, which is the one that's marked on it, and its own position in the robot's rack.
+- A *comparison* weighs one load against another of the same nominal mass. `A:B+C` compares the weight A with B and C together.
+- A *plan* is a list of comparisons that links each of its unknowns to a standard, closely enough to determine its mass. The rack may hold other weights too. Spare comparisons let the robot check the rest.
+- A *run* carries out a plan. The robot reads each pair of loads in the order ABBA, which cancels the balance's drift. It waits for the balance to settle, and corrects for the lift of the air.
+- A run's *result* has the differences and the masses that fit them best. It asks to repeat any comparison that disagrees with the rest, and the client decides whether to do so.
+- A run's *certificate* gives each unknown's *conventional mass*, which is the mass of steel that would balance it in ordinary air. It also gives the uncertainty of that, and says whether the weight is within its tolerance.
 
 ## Running it
+Build the server and start it:
 
     stet build
     tmp/main --listen 127.0.0.1:7000
 
-`--speed` is how many simulated seconds pass in a real one (1000). `--drift` is in micrograms a minute (2), `--noise` is a reading's standard deviation in micrograms (0.2), and `--seed` seeds the simulation. There's no sign-in, and any client may do anything, even cancel another's run. So listen only where you trust every client. Nothing is saved when the server stops.
+Then connect from another terminal, with any program that sends lines of text over TCP:
 
-Here a platinum kilogram K calibrates three steel weights, and a speck of dust spoils the third comparison. The client sends the lines after `>`. It takes about five seconds.
+    nc 127.0.0.1 7000
+
+The server closes a connection after a minute without a request. If that happens, connect again, and the rack and the runs will still be there. Nothing is saved when the server stops. There's no sign-in, and any client may do anything, even cancel another's run. So listen only where you trust every client.
+
+| Option | What it sets | Default |
+|-|-|-|
+| `--speed` | How many simulated seconds pass in a real one, from 1 to 1000000. | 1000 |
+| `--drift` | How many micrograms the balance drifts in a minute, from -100 to 100. | 2 |
+| `--noise` | The standard deviation of a reading in micrograms, from 0 to 10000. | 0.2 |
+| `--seed` | The seed for the simulation's random numbers. | 1 |
+
+If an option is out of range, the server names it and exits with 2.
+
+## A first calibration
+Each example on this page begins on a freshly started server with the default options. Send the lines that follow `>`, without that sign. The other lines are the replies.
+
+Here the standard K, a platinum kilogram, calibrates the steel unknowns A, B and C. `PLACE` gives each a position, a name, a nominal mass and a volume. `certified` makes K a standard, `actual` tells the simulation what A really weighs, and the other options are for the certificate.
+
+The first two plans are refused. In the third, a simulated speck of dust spoils one comparison, so the robot asks for a repeat. The runs take about five seconds in all.
 
     > PLACE 1 K 1kg 46.5cm3 certified=1000.000042g u_certified=6ug u_volume=0.0005cm3
     OK
@@ -60,7 +87,7 @@ Here a platinum kilogram K calibrates three steel weights, and a speck of dust s
 B and C are `unverified` because nothing checks `B:C`. A plan that has it twice would mend that.
 
 ## The protocol
-A request is one line of words, of up to 64 KiB. The reply is `OK …` or `ERR word …`, and a listing is `OK n` followed by n lines. A refused request changes nothing. A mass ends in `kg`, `g`, `mg` or `ug`, and is a whole number of nanograms up to 1000 kg. A volume ends in `cm3`, has at most nine decimal places, and is at most a cubic meter. A name is up to 32 letters, digits, `_`, `-` and `.`.
+A request is one line of words, of up to 64 KiB. The reply is `OK …` or `ERR word …`, and a listing is `OK n` followed by n lines. A refused request changes nothing. A mass ends in `kg`, `g`, `mg` or `ug`, and is a whole number of nanograms up to 1000 kg. A volume ends in `cm3`, has at most nine decimal places, and is at most a cubic meter. A name is up to 32 letters, digits, `_`, `-` and `.`, and its case counts.
 
 | Request | What it does |
 |-|-|
@@ -94,7 +121,7 @@ While any is `repeat`, the masses are `provisional`. `correction` is a mass less
 
 A standard's *offset* is the mass that it would get if it alone were made an unknown, less its certified mass. After the masses comes `STANDARD name offset=…ug`, in rack order, for each standard that the plan could determine that way. That takes at least two standards.
 
-The balance's 1 g range applies before any correction. So drift counts against it, as do loads that differ in volume by about 830 cm3, and a change of air while a large load is being compared.
+The balance's 1 g range applies to the raw readings. So drift counts against it, as do loads that differ in volume by about 830 cm3, and a change of air while a large load is being compared.
 
 | Error | Why |
 |-|-|
@@ -149,25 +176,35 @@ The uncertainty leaves out:
 - every flaw of a real balance but its stated noise, such as unsteady drift, a wrong sensitivity, off-center loads, magnetism and convection. The run's own scatter isn't used.
 
 ## Amendments
-`AMEND` fills in a forgotten uncertainty or mends a mistyped tolerance, with nothing weighed again. Here a sound run has measured K and C, which were placed without their details:
+A weight's *details* are its `u_certified`, `u_volume` and `tolerance`. `AMEND` fills in a forgotten one or mends a mistyped one, with nothing weighed again. Here S and X are placed without any:
 
-    > CERTIFICATE 1
-    ERR no_uncertainty K C
-    > AMEND K u_volume=0.0005cm3 u_certified=6ug
+    > PLACE 1 S 1g 0.125cm3 certified=1g
     OK
-    > AMEND C tolerance=70ug u_volume=0.01cm3
+    > PLACE 2 X 1g 0.125cm3 actual=1.000002g
+    OK
+    > RUN S:X S:X
+    OK 1
+    > WAIT 1
+    OK done
+    > CERTIFICATE 1
+    ERR no_uncertainty S X
+    > AMEND S u_certified=1ug u_volume=0.001cm3
+    OK
+    > AMEND X u_volume=0.001cm3 tolerance=10ug
     OK
     > CERTIFICATE 1
-    OK 3
-    …
+    OK 1
+    CONVENTIONAL X 1.000002076g error=2.076ug balance=0.081ug standards=1.000ug volumes=1.199ug air=0.000ug expanded=3.127ug tolerance=10.000ug pass
+    > AMEND X tolerance=20ug
+    OK not_reached 1
 
-It's still the same weight, so its runs can be repeated. Later runs and repeats go by the amended details, and so do the weight's earlier runs that haven't given a certificate yet.
+An amended weight is still the same weight, so its runs can be repeated. Later runs and repeats go by the amended details, and so do the weight's earlier runs that haven't given a certificate yet.
 
 **A certificate that has been given never changes.** Once `CERTIFICATE` has succeeded for a run, that run keeps its details, whatever `air` is asked for later. So check `RACK` first. If kept runs whose plans name the weight are left with other details for it than the rack has, `AMEND` replies `OK not_reached run…`, in rising order. To get a certificate with other details afterward, `AMEND` the weight and repeat any one comparison, as in `REPEAT 1 1`. The new run keeps all the other differences.
 
 `AMEND` can't take a detail away, or change anything else about a weight. It's refused with the first that applies of `bad_argument` for a missing, malformed or repeated option, `busy`, `no_such_weight`, and `bad_argument` for a detail of the other kind of weight.
 
-**Once a weight has been removed,** its runs keep the details that it had then, and can't be repeated. If it's placed again, it counts as a new weight. To amend the old one, name the run, as in `AMEND C u_volume=0.01cm3 run=1`. That amends the removed weight of that name in the run's plan, for that run alone, and leaves any C in the rack as it is. After `busy`, it's refused with the first that applies of `no_such_run`, `no_such_weight` if the plan has no such weight or it's still in the rack, `bad_argument` for a detail of the other kind of weight, and `final`.
+**Once a weight has been removed,** its runs keep the details that they have for it, and can't be repeated. If it's placed again, it counts as a new weight. To amend the old one, name the run, as in `AMEND X u_volume=0.001cm3 run=1`. That amends the removed weight of that name in the run's plan, for that run alone, and leaves any X in the rack as it is. After `busy`, it's refused with the first that applies of `no_such_run`, `no_such_weight` if the plan has no such weight or it's still in the rack, `bad_argument` for a detail of the other kind of weight, and `final`.
 
 ## What's proved, and what's only tested
 What's *proved* here holds for every input, and `stet prove` checks it. What's *only tested* has been tried on examples and on generated cases.
@@ -260,4 +297,20 @@ Only tested:
 One test runs 256 comparisons of 64 weights through the built server. It checks the masses against the simulation's true ones. It also checks them, their certificate, and some `detectable` errors and offsets against a separate fit.
 
 ## The code
-In src/, talk, protocol and replies handle a connection. lab is the shared state, and driver keeps its robot moving. plan and comparison check a plan, robot carries it out with rack and balance, and cycles and air reduce the readings. runs and report make a result, with least_squares, outliers and offsets, and conventional and certificate make its certificate. details has the uncertainties and tolerances, and basis has the copy that a run goes by. The lemmas are in src/proofs/, and proofs/found/ holds the results of the prover's longer searches.
+The modules are in src/, and a module's own tests are in the .tests file beside it.
+
+| Job | Modules |
+|-|-|
+| Handling a connection | talk, protocol, replies, refusal and units |
+| Holding the shared state | lab, and driver, which keeps its robot moving |
+| Checking a plan | plan and comparison |
+| Carrying it out | robot, rack and balance, with cycles and air to turn readings into differences |
+| Working out a result | runs and report, with findings to check the comparisons, and offsets to check the standards |
+| Working out a certificate | certificate, conventional and uncertainties |
+| Keeping the weights' details | details, and basis, which is the copy that one run goes by |
+| Exact arithmetic | least_squares, outliers and rounding |
+
+The tests in src/scenes/ talk to the whole server on a simulated network, and those in test/ run the built program. The lemmas are in src/proofs/, and proofs/found/ holds the results of the prover's longer searches. NOTES.md has the rules that must always hold. To check a change, run:
+
+    stet prove --thorough
+    stet test --thorough --scripts
